@@ -1,0 +1,155 @@
+// The little English grammar that she needs, both to read what's typed and to word her own lines.
+import unicode
+
+pub fn is_article(word: Str) -> Bool { word is "a" | "an" | "the" }
+
+pub fn capitalized(text: Str) -> Text {
+  first = text.first_chars(1)
+  unicode.upper(first) + text[first.size..]
+}
+
+// Joins items as in "a, b and c".
+pub fn listed(items: [Text], conjunction: Str = "and") -> Text {
+  last = items.last() else return ""
+  if items.size == 1 { return last }
+  "{items[..items.size - 1].join(", ")} {conjunction} {last}"
+}
+
+fn is_word_part(c: Char) -> Bool { unicode.is_letter(c) or c.is_digit() or c is '\'' | '-' }
+
+fn spelled_out(word: Str) -> Text {
+  match word {
+    "can't" | "cant" | "cannot" => "can not"
+    "won't" | "wont" => "will not"
+    "dont" | "doesnt" => "do not"
+    "i'm" | "im" => "i am"
+    "i've" => "i have"
+    "it's" | "that's" | "what's" => "{word.trim_suffix("'s")} is"
+    else => if word.strip_suffix("n't") is some(verb) { "{verb} not" } else { word }
+  }
+}
+
+// Returns the words in lower case, without punctuation, and with contractions spelled out.
+pub fn words(text: Str) -> List<Text> {
+  edges = ascii_set("'-")
+  lower = unicode.lower(unicode.nfc(text)).replace("’", "'")
+  var found = List<Text>()
+  for run in unicode.split_where(lower, c => not is_word_part(c)) {
+    for word in spelled_out(run.trim_chars(edges)).words() { found.push(word) }
+  }
+
+  found
+}
+
+fn takes_es(word: Str) -> Bool {
+  ["ss", "x", "zz", "ch", "sh"].any(ending => word.ends_with(ending)) or word is "go" | "do"
+}
+
+// Turns "fly" into "flies".
+pub fn third_person(verb: Str) -> Text {
+  if verb == "am" { return "is" }
+  if verb == "have" { return "has" }
+  if verb is "can" | "will" | "must" | "never" | "only" { return verb }
+  if takes_es(verb) { return "{verb}es" }
+  if verb.strip_suffix("y") is some(start)
+      and not ["a", "e", "o", "u"].any(v => start.ends_with(v)) {
+    return "{start}ies"
+  }
+
+  "{verb}s"
+}
+
+// Turns "flies" into "fly". A verb that's already in the first person is left alone.
+pub fn first_person(verb: Str) -> Text {
+  if verb == "is" { return "am" }
+  if verb == "has" { return "have" }
+  if verb.strip_suffix("ies") is some(start) and start.size > 1 { return "{start}y" }
+  if verb.strip_suffix("es") is some(start) and takes_es(start) { return start }
+  if ["ss", "us", "was"].any(ending => verb.ends_with(ending)) or verb == "s" { return verb }
+  verb.trim_suffix("s")
+}
+
+// Returns a spelling that a word shares with its plural or its third person. It's only for
+// comparing words, and may not be a word itself.
+pub fn stem(word: Str) -> Text {
+  match word {
+    "teeth" => "tooth"
+    "feet" => "foot"
+    "knives" => "knif"
+    // These would be confused with "not", "can", "pin", "plan" and "bar".
+    "note" | "notes" | "cane" | "canes" | "pine" | "pines" | "plane" | "planes" | "bare" => {
+      word.trim_suffix("s")
+    }
+    else => first_person(word).trim_suffix("e")
+  }
+}
+
+// Turns "eat my own tail" into "eat its own tail", leaving the first verb alone.
+pub fn of_it(phrase: Str) -> Text {
+  var turned = List<Text>()
+  var follows_subject = false
+  for word in phrase.words() {
+    turned.push(match word {
+      "i" | "me" => "it"
+      "my" => "its"
+      "myself" => "itself"
+      else => if follows_subject { third_person(word) } else { word }
+    })
+
+    follows_subject = word == "i"
+  }
+
+  turned.join(" ")
+}
+
+// Turns "wetter the more it dries" into "wetter the more i dry".
+pub fn of_me(phrase: [Text]) -> Text {
+  var turned = List<Text>()
+  var follows_subject = false
+  for at, word in phrase {
+    is_subject = word == "it"
+      and phrase.get(at + 1) is some(next)
+      and next != "as"
+      and first_person(next) != next
+    turned.push(match word {
+      "it" => if is_subject { "i" } else { "me" }
+      "its" => "my"
+      "itself" => "myself"
+      else => if follows_subject { first_person(word) } else { word }
+    })
+
+    follows_subject = is_subject
+  }
+
+  turned.join(" ")
+}
+
+pub fn with_capital_i(phrase: Str) -> Text {
+  phrase.words().map(word => if word == "i" { "I" } else { word }).join(" ")
+}
+
+expect words("What’s WET, but can't -- 'swim'?")
+  == ["what", "is", "wet", "but", "can", "not", "swim"]
+
+expect words("\u{1b}[2J …").join(" ") == "2j"
+expect capitalized("écho") == "Écho" and capitalized("") == ""
+expect listed(["a", "b", "c"], "or") == "a, b or c" and listed(["a"]) == "a"
+expect stem("teeth") == stem("tooth") and stem("potatoes") == stem("potato")
+expect of_it("get wetter the more i dry my hair") == "get wetter the more it dries its hair"
+expect of_me(words("wetter the more it dries")) == "wetter the more i dry"
+expect of_me(words("let you eat it")) == "let you eat me"
+
+test "a verb goes into the third person and back" {
+  (first, third) = each([
+    ("run", "runs"),
+    ("fly", "flies"),
+    ("die", "dies"),
+    ("stay", "stays"),
+    ("go", "goes"),
+    ("pass", "passes"),
+    ("freeze", "freezes"),
+    ("have", "has"),
+  ])
+  expect third_person(first) == third and first_person(third) == first
+  expect first_person(first) == first
+}
