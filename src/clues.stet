@@ -15,16 +15,12 @@ pub data Contradiction { first: Clue, second: Clue }
 
 pub fn Clue.opposite(self) -> Clue { Clue { property: @property, is_denial: not @is_denial } }
 
-fn without_article(phrase: Str) -> Str {
-  if phrase.cut(' ') is (first, some(rest)) and english.is_article(first) { rest } else { phrase }
-}
-
 // Returns the clue as its subject would say it, without the "I".
 pub fn Clue.after_i(self) -> Text {
   words = english.with_capital_i(@property.words)
   match (@property.kind, @is_denial) {
     (:has, false) => "have {words}"
-    (:has, true) => "have no {without_article(words)}"
+    (:has, true) => "have no {english.without_article(words)}"
     (:is_so, false) => "am {words}"
     (:is_so, true) => "am not {words}"
     (:does, false) => words

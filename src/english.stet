@@ -3,6 +3,10 @@ import unicode
 
 pub fn is_article(word: Str) -> Bool { word is "a" | "an" | "the" }
 
+pub fn without_article(phrase: Str) -> Str {
+  if phrase.cut(' ') is (first, some(rest)) and is_article(first) { rest } else { phrase }
+}
+
 pub fn capitalized(text: Str) -> Text {
   first = text.first_chars(1)
   unicode.upper(first) + text[first.size..]

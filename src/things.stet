@@ -1,0 +1,107 @@
+// One thing that she knows, and how a clue stands with it.
+import ./clues { Clue, Property }
+import ./english
+
+// How a double meaning works, as in "the row of prongs on a comb is called its teeth".
+pub type Reason = Text where it.size > 0
+
+// The sense in which a thing has a property. A property that she hasn't heard about has none.
+pub type Sense =
+  | plainly
+  | figuratively(Reason)  // but not literally
+  | sometimes             // some of its kind have it, and some don't
+  | surely_not
+  | presumably_not  // she'd be surprised, but wouldn't put it in a riddle
+
+pub data Fact { property: Property, sense: Sense }
+
+// A name as it's used in a sentence, such as "a comb", "the moon" or "snow".
+pub type Name = Text where it.size > 0
+
+pub type Thing { pub readonly name: Name, pub readonly facts: Map<Property, Sense> }
+
+pub fn Thing.new(name: Name) -> Thing { Thing { name, facts: Map() } }
+
+// Returns the name without its article.
+pub fn Thing.noun(self) -> Str { english.without_article(@name) }
+
+pub fn Thing.sense(self, property: Property) -> Sense? { @facts.get(property) }
+
+// What a sense means for a clue that affirms the property, or denies it.
+//
+// She's strict with herself and generous with a guess. She only says what's `certain`, while a
+// guess also passes on what's `arguable`.
+pub type Standing = certain | arguable | ruled_out | unknown
+
+table standing_of(sense: Sense, is_denial: Bool) -> Standing {
+  :plainly         | false => :certain
+  :plainly         | true  => :ruled_out
+  :figuratively(_) | false => :certain
+  :figuratively(_) | true  => :arguable
+  :sometimes       | _     => :arguable
+  :surely_not      | false => :ruled_out
+  :surely_not      | true  => :certain
+  :presumably_not  | false => :ruled_out
+  :presumably_not  | true  => :arguable
+}
+
+pub fn Thing.standing(self, clue: Clue) -> Standing {
+  // She's only certain of a clue that's literally true, or whose double meaning she can explain.
+  claim (result == :certain)
+    == if clue.is_denial {
+      @facts.get(clue.property) is some(:surely_not)
+    } else {
+      @facts.get(clue.property) is some(:plainly | :figuratively(_))
+    }
+
+  // A clue only rules a thing out if it's false of it in every sense that she knows.
+  claim (result == :ruled_out)
+    == if clue.is_denial {
+      @facts.get(clue.property) is some(:plainly)
+    } else {
+      @facts.get(clue.property) is some(:surely_not | :presumably_not)
+    }
+
+  claim (result == :unknown) == not @facts.has(clue.property)
+
+  sense = @facts.get(clue.property) else return :unknown
+  standing_of(sense, clue.is_denial)
+}
+
+pub fn Thing.fits(self, clue: Clue) -> Bool { @standing(clue) is :certain | :arguable }
+
+// Whether she'd give up one belief for another. What's literally so is never overturned, but
+// there's always room for a double meaning.
+table gives_way(held: Sense, offered: Sense) -> Bool {
+  :presumably_not | _                => true
+  :surely_not     | :figuratively(_) => true
+  _               | _                => false
+}
+
+// Takes in a fact, unless she already holds a belief that doesn't give way to it.
+pub fn Thing.learn(edit self, fact: Fact) -> Bool {
+  // Whatever she could have said of the thing still fits it.
+  claim every clue: Clue {
+    if (old self).standing(clue) == :certain { @fits(clue) }
+  }
+
+  // A fact on something new is always taken in, and no other fact changes.
+  claim if not (old @facts).has(fact.property) { result }
+  claim if result { @facts.get(fact.property) == fact.sense } else { identical(self, old self) }
+  claim every other: Property {
+    other == fact.property or @facts.get(other) == (old @facts).get(other)
+  }
+
+  claim @name == old @name
+
+  if @facts.get(fact.property) is some(held) and not gives_way(held, fact.sense) { return false }
+  @facts[fact.property] = fact.sense
+  true
+}
+
+// Returns each clue that she could say of this thing.
+pub fn Thing.clues(self) -> List<Clue> {
+  @facts
+    .map((property, sense) => Clue { property, is_denial: sense == :surely_not })
+    .filter(clue => @standing(clue) == :certain)
+}
