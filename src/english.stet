@@ -76,16 +76,22 @@ pub fn first_person(verb: Str) -> Text {
 // Returns a spelling that a word shares with its plural or its third person. It's only for
 // comparing words, and may not be a word itself.
 pub fn stem(word: Str) -> Text {
-  match word {
+  singular = match word {
     "teeth" => "tooth"
     "feet" => "foot"
-    "knives" => "knif"
-    // These would be confused with "not", "can", "pin", "plan" and "bar".
-    "note" | "notes" | "cane" | "canes" | "pine" | "pines" | "plane" | "planes" | "bare" => {
-      word.trim_suffix("s")
-    }
-    else => first_person(word).trim_suffix("e")
+    "knives" => "knife"
+    "loaves" => "loaf"
+    "leaves" | "leave" => "leaf"
+    else => first_person(word)
   }
+
+  // A plural doesn't show whether these endings have an e: "echoes", "shoes", "avalanches".
+  if singular.size > 3 and ["oe", "che", "sse"].any(ending => singular.ends_with(ending)) {
+    return singular.trim_suffix("e")
+  }
+
+  if singular.size > 3 and singular.strip_suffix("ie") is some(start) { return "{start}y" }
+  singular
 }
 
 // Turns "eat my own tail" into "eat its own tail", leaving the first verb alone.
@@ -139,6 +145,7 @@ expect words("\u{1b}[2J …").join(" ") == "2j"
 expect capitalized("écho") == "Écho" and capitalized("") == ""
 expect listed(["a", "b", "c"], "or") == "a, b or c" and listed(["a"]) == "a"
 expect stem("teeth") == stem("tooth") and stem("potatoes") == stem("potato")
+expect stem("avalanches") == stem("avalanche") and stem("fir") != stem("fire")
 expect of_it("get wetter the more i dry my hair") == "get wetter the more it dries its hair"
 expect of_me(words("wetter the more it dries")) == "wetter the more i dry"
 expect of_me(words("let you eat it")) == "let you eat me"

@@ -1,0 +1,74 @@
+fn small_vocabulary() -> Vocabulary {
+  var known = Vocabulary.new()
+  for (kind, words) in [
+    (Kind.has, "keys"),
+    (Kind.has, "leaves"),
+    (Kind.has, "legs"),
+    (Kind.is_so, "alive"),
+    (Kind.does, "speak"),
+    (Kind.does, "run"),
+    (Kind.does, "move"),
+    (Kind.does, "leave tracks"),
+  ] {
+    property = Property { kind, words }
+    known.add(property, Clue { property })
+  }
+
+  speak = Clue { property: Property { kind: :does, words: "speak" } }
+  known.add(Property { kind: :does, words: "talk" }, speak)
+  known.add(Property { kind: :is_so, words: "mute" }, speak.opposite())
+  known
+}
+
+fn understood(text: Str) -> Text {
+  reading = read(small_vocabulary(), text)
+  (reading.clues().map(clue => clue.after_i()) + reading.unread.map(words => "?{words}")).join("; ")
+}
+
+expect understood("What has hands but can't clap?") == "have hands; never clap"
+
+expect understood("I have a head and a tail, but no body. What am I?")
+  == "have a head; have a tail; have no body"
+
+expect understood("It has branches and leaves and runs") == "have branches; have leaves; run"
+expect understood("it has keys and pedals") == "have keys; have pedals"
+expect understood("has 88 keys but opens no locks") == "have keys; never open locks"
+expect understood("I don't have four legs") == "have no four legs"
+expect understood("I talk without a mouth") == "speak; have no mouth"
+expect understood("I am mute, yet not alive") == "never speak; am not alive"
+expect understood("it is not mute") == "speak"
+expect understood("I travel without moving or running") == "travel; never move; never run"
+expect understood("I never eat or drink") == "never eat; never drink"
+
+expect understood("It's black and shiny and looks like a coffin")
+  == "am black; am shiny; look like a coffin"
+
+expect understood("What gets wetter the more it dries?") == "get wetter the more I dry"
+expect understood("you can't eat it") == "never let you eat me"
+expect understood("The more you take") == "?the more you take"
+expect understood("it has") == "?it has" and understood(" , but and ") == ""
+
+test "only what follows a contrast is marked as one" {
+  reading = read(small_vocabulary(), "I run and speak, but have no legs")
+  expect reading.statements.map(statement => statement.is_contrast) == [false, false, true]
+}
+
+test "the gist of a clause is the longest phrase of the same kind in it" {
+  expect small_vocabulary().gist("run all day", :does)?.property.words == "run"
+  expect small_vocabulary().gist("run all day", :has) is none
+}
+
+const tricky_words: List<Text> = [
+  "i", "it", "has", "is", "no", "not", "never", "but", "and", "or", "without", "you", "like",
+  "looks", "a", "ing", "s", "keys", "running", ",", "é", "'",
+]
+
+test "any jumble of words is read, and no clue is left without words" (
+  picks: List<u8>,
+  noise: Text,
+) {
+  text = picks.map(pick => tricky_words[Int(pick) % tricky_words.size]).join(" ") + " " + noise
+  for clue in read(small_vocabulary(), text).clues() {
+    expect not clue.property.words.is_blank() and not clue.after_it().is_blank()
+  }
+}
