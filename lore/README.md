@@ -1,0 +1,25 @@
+# What she knows to begin with
+These files are built into the program. A line that starts with `#` is a comment.
+
+**things.txt** has a thing on each line, with its other names after a colon. A heading such as
+`[animals, beasts]` puts the things below it in those groups.
+
+**has.txt, does.txt and is.txt** list properties, worded as they'd follow "I". Other wordings come
+after a `|`, and have to mean the same. The lines below a property say what has it. A later line
+overrules an earlier one, and `*beasts` stands for a group.
+
+    have teeth | am not toothless
+      plainly: *beasts, snake
+      sometimes: fish
+      except: hen
+      comb: the prongs of a comb are called its teeth
+      no others
+
+- `plainly` is for what's literally so, and a line that starts with a thing gives a double meaning.
+- `sometimes` is for whatever could be argued either way. She makes no clue of it, and lets a guess
+  pass on it. When in doubt, put a thing here.
+- She presumes that anything unlisted lacks the property, but only says so in a riddle if the list
+  ends with `no others`. So check each such list when you add a thing.
+
+**contradictions.txt** has a clue, a colon, and the clues that seem to go against it, between `|`s.
+She uses a pair for any thing of which both halves are true.

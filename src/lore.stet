@@ -1,0 +1,136 @@
+// Reads what she knows to begin with. lore/README.md describes the files.
+import ./clues { Clue, Contradiction, Property }
+import ./reading
+import ./stock { Stock }
+import ./things { Fact, Name, Reason, Sense }
+
+pub data Mistake { line: Text, problem: Text }
+
+// The positions of the things under each heading.
+type Groups = Map<Text, List<Size>>
+
+// A property and the indented lines below it.
+data Entry { heading: Str, lines: List<Str> }
+
+fn content_lines(text: Str) -> List<Str> {
+  text.lines().filter(line => not line.is_blank() and not line.starts_with("#"))
+}
+
+fn items(list: Str, separator: Str) -> List<Str> {
+  list.split_text(separator).map(item => item.trim()).filter(item => not item.is_empty())
+}
+
+fn add_things(edit stock: Stock, text: Str) -> Groups {
+  var groups: Groups = Map(), headings = List<Str>()
+  for line in content_lines(text) {
+    if line.strip_prefix("[") is some(inside) {
+      headings = items(inside.trim_suffix("]"), ",")
+      continue
+    }
+
+    (first, others) = line.cut(':')
+    name = Name.of(first) else fail Mistake { line, problem: "no name" }
+    if stock.find(name) is not none { fail Mistake { line, problem: "the name is taken" } }
+    at = stock.admit(name)
+    for other in items(others else "", ",") {
+      if not stock.add_name(at, other) { fail Mistake { line, problem: "{other} is taken" } }
+    }
+
+    for heading in headings { groups.get_or_insert(heading, []).push(at) }
+  }
+
+  groups
+}
+
+fn entries(text: Str) -> List<Entry> {
+  var found = List<Entry>()
+  for line in content_lines(text) {
+    if line.starts_with(" ") and found.size > 0 {
+      found[found.size - 1].lines.push(line.trim())
+    } else {
+      found.push(Entry { heading: line, lines: [] })
+    }
+  }
+
+  found
+}
+
+fn read_clue(stock: Stock, phrase: Str) -> Clue {
+  [clue] = reading.read(stock.vocabulary, "I {phrase}").clues()
+    else fail Mistake { line: phrase, problem: "not one clue" }
+  clue
+}
+
+// Adds each of the heading's wordings, and returns the property that they stand for.
+fn add_wordings(edit stock: Stock, heading: Str) -> Property {
+  var property: Property? = none
+  for phrase in items(heading, "|") {
+    wording = read_clue(stock, phrase)
+    if stock.vocabulary.meaning(wording) is not none {
+      fail Mistake { line: heading, problem: "she already knows {phrase}" }
+    }
+
+    meaning = Clue { property: property else wording.property, is_denial: wording.is_denial }
+    stock.add_wording(wording.property, meaning)
+    property = meaning.property
+  }
+
+  property else fail Mistake { line: heading, problem: "no property" }
+}
+
+fn named(stock: Stock, groups: Groups, list: Str) -> List<Size> {
+  var found = List<Size>()
+  for name in items(list, ",") {
+    unknown = Mistake { line: list, problem: "{name} is unknown" }
+    if name.strip_prefix("*") is some(heading) {
+      found.extend(groups.get(heading) else fail unknown)
+    } else {
+      found.push(stock.find(name) else fail unknown)
+    }
+  }
+
+  found
+}
+
+fn add_property(edit stock: Stock, groups: Groups, entry: Entry) {
+  property = add_wordings(edit stock, entry.heading)
+  unlisted: Sense = if entry.lines.has("no others") { :surely_not } else { :presumably_not }
+  var senses = List.filled(stock.things.size, unlisted)
+  for line in entry.lines.filter(line => line != "no others") {
+    (label, some(rest)) = line.cut(':') else fail Mistake { line, problem: "no colon" }
+    (list, sense): (Str, Sense) = match label {
+      "plainly" => (rest, :plainly)
+      "sometimes" => (rest, :sometimes)
+      "except" => (rest, unlisted)
+      else => {
+        reason = Reason.of(rest.trim()) else fail Mistake { line, problem: "no reason" }
+        (label, :figuratively(reason))
+      }
+    }
+
+    for at in named(stock, groups, list) { senses[at] = sense }
+  }
+
+  for at, sense in senses { stock.add_fact(at, Fact { property, sense }) }
+}
+
+fn add_contradictions(edit stock: Stock, text: Str) {
+  for line in content_lines(text) {
+    (start, some(twists)) = line.cut(':') else fail Mistake { line, problem: "no colon" }
+    first = read_clue(stock, start)
+    for twist in items(twists, "|") {
+      stock.add_contradiction(Contradiction { first, second: read_clue(stock, twist) })
+    }
+  }
+}
+
+pub fn parse(things: Str, properties: [Str], contradictions: Str) -> Stock {
+  var stock = Stock.new()
+  groups = add_things(edit stock, things)
+  for text in properties {
+    for entry in entries(text) { add_property(edit stock, groups, entry) }
+  }
+
+  add_contradictions(edit stock, contradictions)
+  stock
+}
