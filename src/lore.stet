@@ -134,3 +134,12 @@ pub fn parse(things: Str, properties: [Str], contradictions: Str) -> Stock {
   add_contradictions(edit stock, contradictions)
   stock
 }
+
+const thing_names: Str = embed "../lore/things.txt"
+const what_things_have: Str = embed "../lore/has.txt"
+
+pub fn starting_stock() -> Stock {
+  parse(thing_names, [what_things_have], "") catch mistake {
+    panic("the built-in lore has a mistake: {mistake.problem}, in {mistake.line}")
+  }
+}

@@ -34,3 +34,14 @@ expect parse(some_things, ["bite\nbites"], "") fails Mistake {
   problem: "she already knows bites",
   ..,
 }
+
+fn sense_of(stock: Stock, name: Str, phrase: Str) -> Sense? {
+  stock.things[try stock.find(name)].sense(read_clue(stock, phrase).property)
+}
+
+test "she knows what things have, and in what sense" {
+  stock = starting_stock()
+  expect sense_of(stock, "dog", "have teeth") == :plainly
+  expect sense_of(stock, "river", "have a mouth") is some(:figuratively(_))
+  expect sense_of(stock, "river", "have legs") == :surely_not
+}
