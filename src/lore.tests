@@ -45,3 +45,11 @@ test "she knows what things have, and in what sense" {
   expect sense_of(stock, "river", "have a mouth") is some(:figuratively(_))
   expect sense_of(stock, "river", "have legs") == :surely_not
 }
+
+test "she knows what things do" {
+  stock = starting_stock()
+  expect sense_of(stock, "frozen waterfall", "fall all winter") is some(:figuratively(_))
+  expect sense_of(stock, "frozen waterfall", "land") == :surely_not
+  expect sense_of(stock, "waterfall", "land") == :plainly
+  expect sense_of(stock, "person", "talk") == :plainly
+}
