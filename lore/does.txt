@@ -179,8 +179,7 @@ whistle
   wind: it whistles round the hut
   chimney: the wind blows a note across it
 roar | howl | growl
-  plainly: dog
-  sometimes: person, cat, cow, river, chimney, volcano
+  sometimes: dog, person, cat, cow, river, chimney, volcano
   wind, waterfall, avalanche, sea, thunder: that's what we call the noise that it makes
   fire, stove: it roars when there's a good draught
 murmur | whisper | babble
@@ -194,10 +193,10 @@ groan | creak
   glacier: the ice groans as it moves
   staircase, door: old wood complains when it's used
 make a sound | make a noise | am not silent
-  plainly: *backboned, bee, river, sea, waterfall, avalanche, wind, thunder, echo, kettle, clock, bell
-  plainly: fiddle, drum, piano, radio, fire, rain, volcano, glacier, zip, hammer, saw
-  sometimes: *fixtures, *furniture, fish, tree, corn, lake, boat, bridge, breath, lightning, boot, rope
-  sometimes: flag, tent, ski, crampon, coin, key, match, scissors, broom, name, stone, snow, ladder
+  sometimes: *solid, breath, lightning, name, crevasse, cave, cold, promise, secret
+  except: book, map, mushroom, potato, snail
+  plainly: *backboned, bee, river, sea, waterfall, avalanche, wind, thunder, echo, kettle, clock
+  plainly: bell, fiddle, drum, piano, radio, fire, rain, volcano, glacier, zip, hammer, saw
   no others
 make music | play a tune | play music
   plainly: fiddle, piano, drum, bell, radio
@@ -464,12 +463,16 @@ get held | am held | let you hold me
   plainly: *portable, *food, stone, icicle, snow
   sometimes: *living, door, chair, secret, silence
   breath: you can hold your breath, though not for long
-get beaten | am beaten | am hit | am struck
-  plainly: drum, nail, bell
-  sometimes: person, piano, pillow, road, tree, mountain
+get beaten | am beaten
+  plainly: drum
+  sometimes: person, pillow, road, mountain, nail
   egg: you beat eggs for an omelette
+get struck | am struck | get hit | am hit
+  plainly: nail, bell, drum
+  sometimes: person, piano, tree, mountain, stone
   match: you strike a match to light it
   coin: coins are struck at the mint
+  tent: to take a tent down is to strike it
 get cut | am cut
   plainly: loaf, cheese, onion, potato, cabbage, corn, tree, rose, mushroom
   sometimes: rope, stone, soap, shirt, snow, fish, person
@@ -490,3 +493,48 @@ bleed | have blood
   plainly: *backboned
   sometimes: snail, spider, bee, tree
   no others
+go on four legs in the morning | walk on four legs in the morning | have four legs in the morning
+  sometimes: *beasts
+  person: a baby crawls, in the morning of its life
+go on three legs in the evening | walk on three legs in the evening
+  person: in the evening of life, you lean on a stick
+skip
+  sometimes: person, sheep, goat, rope
+  stone: throw a flat one, and it skips across the lake
+roll
+  plainly: stone, coin, egg
+  sometimes: onion, potato, pencil, bottle, dog, boat, cheese, avalanche, sea, cloud
+  thunder, drum: a long rumble is called a roll
+  fog: it rolls in over the col
+get dug | am dug
+  plainly: hole, potato
+  sometimes: snow, cave, onion
+get counted in candles
+  age: there's one on the cake for each year
+turn you grey | turn your hair white
+  age, time: wait long enough, and you'll see
+creep up on you
+  sometimes: cat, person, spider, snake, fog, shadow, time, cold
+  age, darkness: it comes on so slowly that you don't notice
+stay with you all your life
+  plainly: name, shadow, breath
+  sometimes: age, secret
+get called | am called
+  sometimes: person, dog, cat
+  name: people call it when they want you
+leak
+  sometimes: boat, tent, kettle, teapot, boot, bottle, window, umbrella, cup
+  plainly: sieve
+  secret: it leaks out when someone talks
+get whispered | am whispered
+  plainly: secret
+  sometimes: name, promise
+make your nose run
+  plainly: cold, onion
+  sometimes: wind, frost, smoke
+strain
+  sometimes: person, rope
+  sieve: it strains the soup
+come to every meal
+  sometimes: person, dog, cat, loaf, knife, table, chair, teapot
+  spoon, fork, cup: it's laid at each place

@@ -26,7 +26,7 @@ have a tongue
   fire: we speak of tongues of flame
 have an eye
   plainly: *animals
-  sometimes: snowman, ice axe, hammer, cheese, boot
+  sometimes: snowman, ice axe, hammer, cheese, boot, pack of cards, coin, stamp, moon
   needle: the thread goes through the eye of a needle
   potato: the buds on a potato are its eyes
   wind: sailors call the point that it blows from the wind's eye
@@ -71,6 +71,8 @@ have a head
   table: the host sits at the head of the table
   drum: the skin that you beat is the drumhead
   staircase: the top is the head of the stairs
+  sometimes: needle, waterfall, mountain, shadow, pillow, pack of cards, sea, tree, spoon, fork
+  no others
 have a tail
   plainly: *backboned
   except: person
@@ -332,16 +334,15 @@ have dates
   calendar: it has one for every day of the year
   coin: the year that it was struck is its date
 have kings | have queens
-  sometimes: stamp, coin, book
+  sometimes: stamp, coin, book, bee
   pack of cards: there are four of each in a pack
-  bee: each hive has its queen
 have cities | have towns
   map: they're drawn on it
 have forests | have woods
   sometimes: mountain, volcano
   map: they're the green patches
 have houses
-  sometimes: person, mountain, volcano, road, map, snail, dog
+  sometimes: person, mountain, volcano, road, snail, dog
   no others
 have seas | have oceans
   moon: the dark plains on the moon are called seas
@@ -352,3 +353,16 @@ have waves
   radio: it's tuned to long waves or short
 have a silver lining
   cloud: every cloud has one, they say
+have pains | have panes
+  sometimes: person, lantern, door
+  window: say it aloud, and a pane is as good as a pain
+have a fly
+  sometimes: spider, fish
+  tent: the outer sheet of a tent is its fly
+  flag: the end away from the pole is a flag's fly
+have a bowl
+  sometimes: dog, cat, mountain, volcano
+  spoon: the hollow end of a spoon is its bowl
+have gold inside | have golden treasure inside
+  sometimes: mountain, stone, river
+  egg: the yolk is its gold

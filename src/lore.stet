@@ -138,9 +138,15 @@ pub fn parse(things: Str, properties: [Str], contradictions: Str) -> Stock {
 const thing_names: Str = embed "../lore/things.txt"
 const what_things_have: Str = embed "../lore/has.txt"
 const what_things_do: Str = embed "../lore/does.txt"
+const what_things_are: Str = embed "../lore/is.txt"
+const seeming_contradictions: Str = embed "../lore/contradictions.txt"
 
 pub fn starting_stock() -> Stock {
-  parse(thing_names, [what_things_have, what_things_do], "") catch mistake {
+  parse(
+    thing_names,
+    [what_things_have, what_things_do, what_things_are],
+    seeming_contradictions,
+  ) catch mistake {
     panic("the built-in lore has a mistake: {mistake.problem}, in {mistake.line}")
   }
 }

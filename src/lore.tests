@@ -53,3 +53,19 @@ test "she knows what things do" {
   expect sense_of(stock, "waterfall", "land") == :plainly
   expect sense_of(stock, "person", "talk") == :plainly
 }
+
+test "every contradiction is true of something" {
+  stock = starting_stock()
+  idle = stock.contradictions.filter(pair => not stock.things.any(thing => thing.shows(pair)))
+  expect idle.map(pair => "{pair.first.after_i()}: {pair.second.after_i()}") == []
+}
+
+test "every thing has a contradiction, and several properties to make lines of" {
+  stock = starting_stock()
+  dull = stock.things.filter(thing => {
+    not stock.contradictions.any(pair => thing.shows(pair))
+      or thing.clues().count(clue => not clue.is_denial) < 5
+  })
+
+  expect dull.map(thing => thing.name) == []
+}

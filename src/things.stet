@@ -1,5 +1,5 @@
 // One thing that she knows, and how a clue stands with it.
-import ./clues { Clue, Property }
+import ./clues { Clue, Contradiction, Property }
 import ./english
 
 // How a double meaning works, as in "the row of prongs on a comb is called its teeth".
@@ -104,4 +104,8 @@ pub fn Thing.clues(self) -> List<Clue> {
   @facts
     .map((property, sense) => Clue { property, is_denial: sense == :surely_not })
     .filter(clue => @standing(clue) == :certain)
+}
+
+pub fn Thing.shows(self, contradiction: Contradiction) -> Bool {
+  @standing(contradiction.first) == :certain and @standing(contradiction.second) == :certain
 }
