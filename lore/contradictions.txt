@@ -30,8 +30,14 @@ have horns: never make music
 have gills: never swim
 have scales: never swim
 have a shell: never swim
-have a coat: have no hands
-have a jacket: have no arms
+have a coat: have no buttons
+have a collar: have no buttons
+have whiskers: never shave
+have veins: never bleed
+have a bill: have no money
+have arches: have no foot
+have a temper: never argue
+have a jacket: have no arms | have no buttons
 have a cap: have no head
 have a crown: never rule
 have rings: have no fingers
@@ -130,13 +136,22 @@ bear your weight: never get tired
 work standing on my head: have no head
 lose my head: never get hurt
 grow shorter as I work: never get tired
-cross rivers: never swim
+cross rivers: never swim | never move
+drum on the roof: have no hands
+hold the mountains upside down: have no hands
+get kissed at breakfast: have no arms
+run through your hair: have no legs
+turn up in the road: have no legs
+wear a woolly hat: have no head
+am full of leaves: have no roots
 come out at night: never sleep
 grow when you take from me: am made of nothing
 vanish when I am shared: get kept
 get broken when you name me: have no body
 go on four legs in the morning: go on three legs in the evening
 skip: have no legs
+jump over the moon: never fly
+give you my coat: never sew
 leak: never let you touch me
 strain: never get tired
 come to every meal: never eat

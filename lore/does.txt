@@ -538,3 +538,39 @@ strain
 come to every meal
   sometimes: person, dog, cat, loaf, knife, table, chair, teapot
   spoon, fork, cup: it's laid at each place
+get counted at bedtime
+  sheep: people count sheep to fall asleep
+give you my coat
+  sometimes: person, goat
+  sheep: it's shorn, and you wear the wool
+turn green into white
+  sometimes: snow, frost
+  cow, goat, sheep: it eats grass and gives milk
+jump over the moon
+  cow: it did in the nursery rhyme
+drum on the roof
+  rain: listen to it on the tin
+hold the mountains upside down
+  sometimes: spoon
+  lake: they're reflected in it on a still day
+get kissed at breakfast
+  sometimes: person, spoon
+  cup: you put your lips to it
+run through your hair | part your hair
+  sometimes: wind, rain, scissors
+  comb: you run a comb through your hair
+turn up in the road
+  sometimes: stone, hole, nail
+  fork: where a road divides, that's a fork
+wear a woolly hat
+  sometimes: person, snowman, egg
+  teapot: what else would you call a tea cosy?
+make dust | make sawdust
+  plainly: saw
+  sometimes: stove, time, glacier
+spread butter
+  plainly: knife, person
+  sometimes: spoon
+purr
+  plainly: cat
+  sometimes: stove, kettle

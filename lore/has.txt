@@ -366,3 +366,41 @@ have a bowl
 have gold inside | have golden treasure inside
   sometimes: mountain, stone, river
   egg: the yolk is its gold
+have buttons
+  plainly: shirt
+  sometimes: person, radio, snowman, mushroom, clock, glove, pillow, chair, boot
+  no others
+have a collar | wear a collar
+  plainly: dog, shirt
+  sometimes: person, cat, boot, cow, goat
+have nine lives
+  cat: so they say of any beast that always lands on its feet
+have kids
+  sometimes: person
+  goat: a young goat is a kid
+have whiskers
+  plainly: cat, dog
+  sometimes: person, fish, goat, sheep, cow, corn
+have veins
+  plainly: *backboned
+  sometimes: *plants, bee, glacier
+  cheese: the blue streaks in a ripe one are its veins
+  mountain, stone: a seam of ore or quartz is a vein
+have a rind
+  plainly: cheese
+have a bill
+  sometimes: person, ice axe
+  raven: its beak is called a bill
+have arches
+  plainly: bridge
+  sometimes: person, boot, cave, rainbow, footprint, door, window
+have prongs
+  plainly: fork
+  sometimes: crampon, comb
+have a temper
+  sometimes: *beasts, saw, ice axe, scissors, piano, sea
+  plainly: person, goat
+  knife: the hardness of its steel is called its temper
+have a saucer
+  plainly: cup
+  sometimes: cat, candle

@@ -189,3 +189,8 @@ look like a rose
 look like a little mirror
   plainly: spoon
   sometimes: mirror, coin, lake
+am full of leaves
+  sometimes: tree, book, cabbage, cup
+  teapot: they're tea leaves
+am made of milk | am made from milk
+  plainly: cheese

@@ -1,0 +1,71 @@
+// One line of a riddle, and what it says about a thing.
+import unicode
+import ./clues { Clue, Contradiction }
+import ./things { Name, Thing }
+
+// The last two are for ruling out a guess that she knows too little about.
+pub type Line =
+  | single(Clue)
+  | contradiction(Contradiction)
+  | letter(Char, is_in_name: Bool)
+  | not_called(Name)
+
+pub fn Line.clues(self) -> List<Clue> {
+  match self {
+    :single(clue) => [clue]
+    :contradiction(pair) => [pair.first, pair.second]
+    :letter(_, _) | :not_called(_) => []
+  }
+}
+
+fn has_letter(thing: Thing, letter: Char) -> Bool { thing.noun().char_list().has(letter) }
+
+// Whether she could say this line of the thing.
+pub fn Line.is_true_of(self, thing: Thing) -> Bool {
+  match self {
+    :single(clue) => thing.standing(clue) == :certain
+    :contradiction(pair) => thing.shows(pair)
+    :letter(letter, is_in_name) => has_letter(thing, letter) == is_in_name
+    :not_called(name) => thing.name != name
+  }
+}
+
+// Whether the thing would pass as an answer to this line.
+pub fn Line.fits(self, thing: Thing) -> Bool {
+  claim if @is_true_of(thing) { result }
+
+  match self {
+    :single(clue) => thing.fits(clue)
+    :contradiction(pair) => thing.fits(pair.first) and thing.fits(pair.second)
+    :letter(_, _) | :not_called(_) => @is_true_of(thing)
+  }
+}
+
+// A line may neither fit a thing nor rule it out, if she doesn't know enough about the thing.
+pub fn Line.rules_out(self, thing: Thing) -> Bool {
+  claim if result { not @fits(thing) }
+
+  match self {
+    :single(clue) => thing.standing(clue) == :ruled_out
+    :contradiction(pair) => {
+      thing.standing(pair.first) == :ruled_out or thing.standing(pair.second) == :ruled_out
+    }
+    :letter(_, _) | :not_called(_) => not @is_true_of(thing)
+  }
+}
+
+pub fn all_fit(lines: [Line], thing: Thing) -> Bool { lines.all(line => line.fits(thing)) }
+
+// `position` is the line's place in its riddle, so that lines in a row are worded differently.
+pub fn Line.text(self, position: Size) -> Text {
+  match self {
+    :single(clue) => "I {clue.after_i()}."
+    :contradiction(pair) => {
+      turn = ["but I", "and yet I", "though I"][position % 3]
+      "I {pair.first.after_i()}, {turn} {pair.second.after_i()}."
+    }
+    :letter(letter, true) => "You'll find the letter {unicode.upper_char(letter)} in my name."
+    :letter(letter, false) => "You'll find no letter {unicode.upper_char(letter)} in my name."
+    :not_called(name) => "Whatever I am, I am not {name}."
+  }
+}

@@ -1,0 +1,112 @@
+// Composes riddles. Taste only decides the order in which lines are tried, and the rules decide
+// which of them are used.
+import random { Rng }
+import ./clues { Clue }
+import ./english
+import ./lines { Line, all_fit }
+import ./stock { Stock }
+import ./things { Thing }
+
+const opening_contradictions = 2
+const opening_lines = 3
+
+pub type Riddle { pub readonly answer: Thing, pub readonly lines: List<Line> }
+  // She never lies in a riddle.
+  claim every line in @lines { line.is_true_of(@answer) }
+
+pub fn Riddle.verse(self) -> List<Text> { List.filled_by(@lines.size, at => @lines[at].text(at)) }
+
+fn last_word(clue: Clue) -> Text { english.stem(clue.property.words.words().last() else "") }
+
+// Whether the line would sound like one that's been told, as "I fly" does after "I have a fly".
+fn repeats(line: Line, told: [Line]) -> Bool {
+  line.clues().any(clue => {
+    told.any(earlier => earlier.clues().any(other => last_word(other) == last_word(clue)))
+  })
+}
+
+fn gives_away(line: Line, answer: Thing) -> Bool {
+  name = english.words(answer.noun()).filter(word => word != "of").map(word => english.stem(word))
+  line.clues().any(clue => clue.property.words.words().any(word => name.has(english.stem(word))))
+}
+
+// Lower is duller: a denial is dull alone, and so is what half of her stock could say.
+fn interest(stock: Stock, answer: Thing, clue: Clue) -> Int {
+  if clue.is_denial { return -100 }
+  sharers = stock.things.count(thing => thing.fits(clue))
+  is_image =
+    clue.property.kind == :resembles or answer.sense(clue.property) is some(:figuratively(_))
+  (if is_image { 10 } else { 0 }) - min(sharers, 40) / 2
+}
+
+// Returns every line that she could say of the answer, with the best first, give or take chance.
+fn possible_lines(stock: Stock, answer: Thing, edit rng: Rng) -> List<Line> {
+  var scored = List<(Int, Line)>()
+  for pair in stock.contradictions.filter(pair => answer.shows(pair)) {
+    scored.push((100 + interest(stock, answer, pair.first) + rng.below(20), :contradiction(pair)))
+  }
+
+  for clue in answer.clues() {
+    scored.push((interest(stock, answer, clue) + rng.below(20), :single(clue)))
+  }
+
+  scored.sort_by(((score, line)) => (gives_away(line, answer), -score))
+  scored.map(((_, line)) => line)
+}
+
+// Picks a contradiction or two and an image, without repeating herself.
+fn opening(possible: [Line], answer: Thing) -> List<Line> {
+  var lines = List<Line>()
+  for line in possible {
+    is_wanted = match line {
+      :contradiction(_) => lines.size < opening_contradictions
+      :single(clue) => lines.size < opening_lines and (lines.is_empty() or not clue.is_denial)
+      else => false
+    }
+
+    is_discreet = lines.is_empty() or not gives_away(line, answer)
+    if is_wanted and is_discreet and not repeats(line, lines) { lines.push(line) }
+  }
+
+  lines
+}
+
+// Adds lines from `possible` until no thing but the one at `answer_at` fits them all. Returns none
+// if some other thing fits everything that can be said.
+fn single_out(things: [Thing], answer_at: Size, start: [Line], possible: [Line]) -> Riddle? {
+  require answer_at < things.size
+  claim if result is some(riddle) {
+    identical(riddle.answer, things[answer_at])
+      and every at, thing in things { all_fit(riddle.lines, thing) == (at == answer_at) }
+  }
+
+  answer = things[answer_at]
+  var lines = start.filter(line => line.is_true_of(answer))
+  for at, rival in things {
+    invariant every line in lines { line.is_true_of(answer) }
+    invariant every done in 0..at { done == answer_at or not all_fit(lines, things[done]) }
+
+    if at == answer_at or not all_fit(lines, rival) { continue }
+    lines.push(try possible.first_where(line => {
+      line is :single(_) and line.is_true_of(answer) and not line.fits(rival)
+    }))
+  }
+
+  Riddle { answer, lines }
+}
+
+// Returns none if she can't tell this thing from another that she knows, or has nothing to say.
+pub fn compose(stock: Stock, answer_at: Size, edit rng: Rng) -> Riddle? {
+  require answer_at < stock.things.size
+
+  // A finished riddle fits its answer, and nothing else that she knows.
+  claim if result is some(riddle) {
+    identical(riddle.answer, stock.things[answer_at])
+      and every at, thing in stock.things { all_fit(riddle.lines, thing) == (at == answer_at) }
+  }
+
+  answer = stock.things[answer_at]
+  possible = possible_lines(stock, answer, edit rng)
+  if possible.is_empty() { return none }
+  single_out(stock.things, answer_at, opening(possible, answer), possible)
+}
