@@ -56,6 +56,25 @@ pub fn Line.rules_out(self, thing: Thing) -> Bool {
 
 pub fn all_fit(lines: [Line], thing: Thing) -> Bool { lines.all(line => line.fits(thing)) }
 
+pub fn clues_of(lines: [Line]) -> List<Clue> { lines.flat_map(line => line.clues()) }
+
+// How a guess stands with the lines that have been told.
+pub type Verdict = fits | ruled_out_by(position: Size) | unsure
+
+pub fn verdict(lines: [Line], guess: Thing) -> Verdict {
+  // A guess passes exactly when it fits every line. The answer that she had in mind plays no part.
+  claim (result == :fits) == every line in lines { line.fits(guess) }
+
+  // It's only turned down for a line that's false of it.
+  claim if result is :ruled_out_by(at) { at < lines.size and lines[at].rules_out(guess) }
+  claim if result == :unsure {
+    every line in lines { not line.rules_out(guess) }
+  }
+
+  if lines.find_where(line => line.rules_out(guess)) is some(at) { return :ruled_out_by(at) }
+  if all_fit(lines, guess) { :fits } else { :unsure }
+}
+
 // `position` is the line's place in its riddle, so that lines in a row are worded differently.
 pub fn Line.text(self, position: Size) -> Text {
   match self {

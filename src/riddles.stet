@@ -1,6 +1,7 @@
 // Composes riddles. Taste only decides the order in which lines are tried, and the rules decide
 // which of them are used.
 import random { Rng }
+import unicode
 import ./clues { Clue }
 import ./english
 import ./lines { Line, all_fit }
@@ -109,4 +110,57 @@ pub fn compose(stock: Stock, answer_at: Size, edit rng: Rng) -> Riddle? {
   possible = possible_lines(stock, answer, edit rng)
   if possible.is_empty() { return none }
   single_out(stock.things, answer_at, opening(possible, answer), possible)
+}
+
+// Returns lines about the answer's name, for when no property will rule out the guess.
+fn spelling_lines(answer: Thing, guess: Thing, edit rng: Rng) -> List<Line> {
+  var present = answer.noun().char_list().filter(c => unicode.is_letter(c))
+  rng.shuffle(edit present)
+  absent = guess.noun().char_list().filter(c => unicode.is_letter(c))
+  present.map(c => Line.letter(c, true)) + absent.map(c => Line.letter(c, false))
+}
+
+// Adds a line that rules out a wrong guess.
+pub fn Riddle.rule_out(edit self, guess: Thing, stock: Stock, edit rng: Rng) {
+  require guess.name != @answer.name
+
+  // The riddle gains one line, and the guess can't fit that line.
+  claim identical(@answer, old @answer)
+  claim @lines.size == old @lines.size + 1 and @lines[..@lines.size - 1] == old @lines
+  claim @lines[@lines.size - 1].rules_out(guess) and not all_fit(@lines, guess)
+
+  // The line is new, unless she has already had to rule this guess out by name.
+  claim not (old @lines).has(@lines[@lines.size - 1])
+    or @lines[@lines.size - 1] == :not_called(guess.name)
+
+  fresh = possible_lines(stock, @answer, edit rng).filter(line => not repeats(line, @lines))
+  candidates = fresh + spelling_lines(@answer, guess, edit rng)
+  found = candidates.first_where(line => {
+    line.is_true_of(@answer) and line.rules_out(guess) and not @lines.has(line)
+  })
+
+  @lines.push(found else :not_called(guess.name))
+}
+
+// Adds a line that the player has asked for. Returns false if she has nothing left to say.
+pub fn Riddle.add_hint(edit self, stock: Stock, edit rng: Rng) -> Bool {
+  possible = possible_lines(stock, @answer, edit rng)
+  hint = possible.first_where(line => {
+    line.is_true_of(@answer)
+      and not repeats(line, @lines)
+      and line.clues().any(clue => not clue.is_denial)
+  }) else return false
+
+  @lines.push(hint)
+  true
+}
+
+// A clue that's only true in a manner of speaking, and why it's true.
+pub data DoubleMeaning { clue: Clue, reason: Text }
+
+pub fn double_meanings(clues: [Clue], thing: Thing) -> List<DoubleMeaning> {
+  clues.filter_map(clue => {
+    :figuratively(reason) = try thing.sense(clue.property) else return none
+    if clue.is_denial { none } else { DoubleMeaning { clue, reason } }
+  })
 }

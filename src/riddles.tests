@@ -44,3 +44,46 @@ test "she adds lines until the look-alikes are ruled out" {
 }
 
 expect riddle_about(lore.parse("a comb", [], ""), "comb", 1) is none
+
+test "each wrong guess at each riddle is turned down, and earns a new line" {
+  set_time_limit(120s)
+  stock = lore.starting_stock()
+  var rng = random.new(7)
+  for at, _ in stock.things {
+    riddle = compose(stock, at, edit rng) else panic("no riddle")
+    for other, guess in stock.things {
+      expect (lines.verdict(riddle.lines, guess) == :fits) == (other == at)
+      if other == at { continue }
+      var longer = copy riddle
+      longer.rule_out(guess, stock, edit rng)
+      expect longer.lines.last() is some(:single(_) | :contradiction(_) | :letter(_, _))
+    }
+  }
+}
+
+test "a guess that she knows nothing about is ruled out by spelling, and at last by name" {
+  stock = lore.starting_stock()
+  var rng = random.new(1)
+  var riddle = riddle_about(stock, "saw", 1) else panic("no riddle")
+  told = riddle.lines.size
+  for guess in ["a was", "a wasp", "a wasp", "a sat"] {
+    riddle.rule_out(Thing.new(guess), stock, edit rng)
+  }
+
+  expect riddle.verse()[told..] == [
+    "Whatever I am, I am not a was.",
+    "You'll find no letter P in my name.",
+    "Whatever I am, I am not a wasp.",
+    "You'll find the letter W in my name.",
+  ]
+}
+
+test "hints run out, and each double meaning comes with its reason" {
+  stock = lore.parse("a comb", ["have teeth\n  comb: its prongs\nam small\n  plainly: comb"], "")
+  var rng = random.new(1)
+  var riddle = riddle_about(stock, "comb", 1) else panic("no riddle")
+  expect not riddle.add_hint(stock, edit rng)
+  meanings = double_meanings(lines.clues_of(riddle.lines), riddle.answer)
+  expect meanings.map(meaning => (meaning.clue.after_i(), meaning.reason))
+    == [("have teeth", "its prongs")]
+}
