@@ -1,0 +1,128 @@
+// Her riddles, from the first line to the answer.
+part of keeper
+
+type Round { riddle: Riddle }
+
+fn recite(riddle: Riddle, from: Size = 0) {
+  for line in riddle.verse()[from..] { Room.recite(line) }
+}
+
+// Composes a riddle about something that she hasn't used yet, if there's any such thing.
+fn Keeper.fresh_riddle(edit self) -> Riddle? {
+  var order = List.filled_by(@stock.things.size, at => at)
+  @rng.shuffle(edit order)
+  for at in order.sorted_by(at => @asked.has(@stock.things[at].name)) {
+    if riddles.compose(@stock, at, edit @rng) is some(riddle) { return riddle }
+  }
+
+  none
+}
+
+fn Keeper.begin_round(edit self, take riddle: Riddle) {
+  @asked.add(riddle.answer.name)
+  recite(riddle)
+  Room.say("What am I?")
+  @round = Round { riddle }
+}
+
+fn Keeper.ask_new_riddle(edit self) {
+  if @round.take() is some(round) {
+    Room.say("That one was {round.riddle.answer.name}.")
+    @last_riddle = round.riddle
+  }
+
+  riddle = @fresh_riddle() else return Room.say("I can't tell one thing from another any more.")
+  Room.say(@one_of(["Try this one.", "Here's one.", "Listen, now.", "She thinks a moment."]))
+  @begin_round(riddle)
+}
+
+fn Keeper.repeat_riddle(self) {
+  round = @round else return @nudge()
+  recite(round.riddle)
+}
+
+fn Keeper.give_hint(edit self) {
+  edit round = @round else return @nudge()
+  told = round.riddle.lines.size
+  if round.riddle.add_hint(@stock, edit @rng) {
+    recite(round.riddle, from: told)
+  } else {
+    Room.say(`I've told you all that's worth telling. Guess, or say "give up".`)
+  }
+}
+
+fn explain(riddle: Riddle) {
+  meanings = riddles.double_meanings(lines.clues_of(riddle.lines), riddle.answer)
+  for meaning in meanings { Room.recite("I {meaning.clue.after_i()}: {meaning.reason}.") }
+  Room.say(
+    if meanings.is_empty() { "Every word was plain fact." } else { "The rest is plain fact." }
+  )
+}
+
+fn Keeper.explain_last_riddle(self) {
+  if @round is not none {
+    return Room.say(`Not until the answer's out. To hear it now, say "give up".`)
+  }
+
+  riddle = @last_riddle else return @nudge()
+  Room.say("It was {riddle.answer.name}.")
+  explain(riddle)
+}
+
+fn Keeper.end_round(edit self) {
+  round = @round.take() else panic("only an open round is ended")
+  explain(round.riddle)
+  @last_riddle = round.riddle
+  Room.say(@one_of(["Another?", "Shall I make another?", "The night's young. Another?"]))
+}
+
+fn Keeper.give_answer(edit self) {
+  round = @round else return @nudge()
+  Room.say("It was {round.riddle.answer.name}.")
+  @end_round()
+}
+
+fn Keeper.accept(edit self, guess: Thing) {
+  praise = @one_of(["That's it", "You have it", "Well found", "Just so"])
+  Room.say("{praise}: {guess.name}.")
+  @solved += 1
+  @end_round()
+}
+
+// Says what a thing is like instead, given a clue that rules it out.
+fn why_not(thing: Thing, clue: Clue) -> Text {
+  hedge = if thing.sense(clue.property) == :presumably_not { ", so far as I know" } else { "" }
+  "{clue.opposite().after_it()}{hedge}"
+}
+
+// Says why a line rules out a guess, after granting it something that does fit.
+fn objection_to(guess: Thing, told: [Line], line: Line) -> Text {
+  name = english.capitalized(guess.name)
+  wrong = line.clues().first_where(clue => guess.standing(clue) == :ruled_out)
+    else return "{name} won't do for this line: {line.text(0)}"
+  right = lines.clues_of(told)
+      .first_where(clue => not clue.is_denial and guess.standing(clue) == :certain)
+    else return "{name} {why_not(guess, wrong)}."
+  "{name} {right.after_it()}, I grant you, but it {why_not(guess, wrong)}."
+}
+
+fn Keeper.reject(edit self, guess: Thing, position: Size) {
+  opener = @one_of(["No.", "Not that.", "No, not this time."])
+  edit round = @round else panic("only a guess at an open riddle is rejected")
+  told = round.riddle.lines.size
+  objection = objection_to(guess, round.riddle.lines, round.riddle.lines[position])
+  Room.say("{opener} {objection} You've earned another line:")
+  round.riddle.rule_out(guess, @stock, edit @rng)
+  recite(round.riddle, from: told)
+}
+
+fn Keeper.take_guess(edit self, name: Name) {
+  round = @round else return @nudge()
+  at = @stock.find(name) else return Room.say("I don't know {name}.")
+  guess = @stock.things[at]
+  match lines.verdict(round.riddle.lines, guess) {
+    :fits => @accept(guess)
+    :ruled_out_by(position) => @reject(guess, position)
+    :unsure => Room.say("I don't know enough about {guess.name} to say.")
+  }
+}

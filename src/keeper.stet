@@ -1,0 +1,109 @@
+// The hut keeper, who takes each thing that the player says in turn.
+part asking
+
+import random { Rng }
+import ./clues { Clue }
+import ./english
+import ./lines { Line }
+import ./requests { Command, Request }
+import ./riddles { Riddle }
+import ./room { Ending, Room }
+import ./stock { Stock }
+import ./things { Name, Thing }
+
+pub type Keeper {
+  stock: Stock,
+  rng: Rng,
+  round: Round? = none,         // her riddle that's waiting for an answer
+  last_riddle: Riddle? = none,  // the last one whose answer is out
+  asked: Set<Text> = Set(),     // the answers that she has used
+  solved: Size = 0,
+}
+
+pub fn Keeper.new(take stock: Stock, seed: Int) -> Keeper {
+  Keeper { stock, rng: random.new(seed) }
+}
+
+const help_lines: List<Text> = [
+  "a river: guess, in any words you like",
+  "hint: hear another line",
+  "again: hear the riddle again",
+  "give up: hear the answer",
+  "explain: hear the last riddle's double meanings",
+  "riddle: have a new riddle",
+  "goodnight: go to bed",
+]
+
+fn Keeper.one_of(edit self, phrases: [Str]) -> Text { phrases[@rng.below(phrases.size)] }
+
+fn show_help() {
+  Room.say("Here's what you can say to me.")
+  for line in help_lines { Room.recite(line) }
+}
+
+fn Keeper.nudge(self) {
+  Room.say(
+    if @round is none {
+      `Say "riddle" for one of mine, or "help" for what else we can do.`
+    } else {
+      `My riddle still stands. Have a guess, or say "hint", "again", "give up" or "help".`
+    }
+  )
+}
+
+fn Keeper.obey(edit self, command: Command) {
+  match command {
+    :riddle => @ask_new_riddle()
+    :hint => @give_hint()
+    :repeat => @repeat_riddle()
+    :give_up => @give_answer()
+    :explain => @explain_last_riddle()
+    :help => show_help()
+    :quit => fail Ending.goodnight
+    :pose | :teach(_) | :describe(_) | :list | :forget(_) => @nudge()
+  }
+}
+
+fn Keeper.respond(edit self, request: Request) {
+  match request {
+    :command(command) => @obey(command)
+    :guess(name) => @take_guess(name)
+    :yes => if @round is none { @ask_new_riddle() } else { @nudge() }
+    :no | :stuck | :objection(_) | :own_riddle(_) => @nudge()
+    :small_talk => Room.say(@one_of(["She nods, and feeds the stove.", "She tops up your mug."]))
+    :unclear => {
+      Room.say("The wind took that one.")
+      @nudge()
+    }
+  }
+}
+
+fn Keeper.converse(edit self) {
+  loop {
+    line = room.listen()
+    if not line.is_blank() { @respond(requests.parse(line)) }
+  }
+}
+
+fn Keeper.say_goodnight(self) {
+  if @round is some(round) {
+    Room.say("I won't have you lie awake over it. It was {round.riddle.answer.name}.")
+  }
+
+  if @solved > 0 {
+    Room.say("That's {@solved.with_noun("riddle", "riddles")} of mine solved tonight.")
+  }
+
+  Room.say("She banks the stove and takes the lantern. Goodnight.")
+}
+
+// Talks until the player leaves. Fails if their input can't be read.
+pub fn Keeper.keep_evening(edit self) {
+  Room.say(
+    "Snow is up to the shutters, and nobody is going anywhere. The keeper puts another log in the "
+      + "stove and pulls up her chair."
+  )
+  Room.say(`Riddles, then. Guess as often as you like, and say "help" if you're lost.`)
+  @ask_new_riddle()
+  @converse() catch Ending.goodnight { @say_goodnight() }
+}

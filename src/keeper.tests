@@ -1,0 +1,87 @@
+import ./lore
+
+// Says its lines in turn, and then leaves.
+shared type Player { script: Deque<Text> = Deque(), heard: Text = "" }
+
+Player is Room {
+  fn say(edit self, text: Str) { @heard.add("{text}\n") }
+
+  fn recite(edit self, line: Str) { @heard.add("  {line}\n") }
+
+  fn hear(edit self) -> Room.hear {
+    if @script.pop_front() is some(line) { :line(line) } else { :nobody_left }
+  }
+}
+
+fn Player.prepare(edit self, script: [Str]) {
+  @heard = ""
+  for line in script { @script.push_back(line) }
+}
+
+with Room = Player {}
+
+// Returns all that she says in reply to these lines.
+fn Keeper.reply(edit self, script: [Str]) -> Text {
+  Room.prepare(script)
+  @converse() catch Ending.goodnight {}
+  Room.heard
+}
+
+const few_things = "a comb\na saw\na dog: hound\na river"
+
+const few_properties = """
+  have teeth
+    plainly: dog
+    comb: its prongs are teeth
+    saw: its points are teeth
+  bite
+    plainly: dog
+    saw: it bites into wood
+    no others
+  am flat
+    plainly: comb
+  run
+    plainly: dog
+    river: water runs
+  cut
+    plainly: saw
+  """
+
+// Her riddle is "I have teeth, but I never bite. I am flat."
+fn asking_about_comb() -> Keeper {
+  var host = Keeper.new(lore.parse(few_things, [few_properties], "have teeth: never bite"), 1)
+  riddle = riddles.compose(host.stock, 0, edit host.rng) else panic("a comb has a riddle")
+  host.begin_round(riddle)
+  host
+}
+
+test "the right guess ends the riddle, and she explains it" {
+  var host = asking_about_comb()
+  expect host.reply(["again"]) == "  I have teeth, but I never bite.\n  I am flat.\n"
+  expect not host.reply(["explain"]).contains("prongs")
+  expect host.reply(["Is it combs?"]).contains(": a comb.\n  I have teeth: its prongs are teeth.\n")
+  expect host.round is none and host.solved == 1
+  expect host.reply(["explain"]).starts_with("It was a comb.\n  I have teeth: its prongs")
+}
+
+test "a wrong guess is told why, and earns a line" {
+  var host = asking_about_comb()
+  reply = host.reply(["hound"])
+  expect reply.contains("A dog has teeth, I grant you, but it bites. You've earned another line:")
+  expect reply.contains("  You'll find the letter ")
+  expect host.reply(["river"]).contains("A river has no teeth, so far as I know.")
+  expect host.round?.riddle.lines.size == 4 and host.solved == 0
+}
+
+test "giving up or moving on lets the answer out" {
+  var host = asking_about_comb()
+  expect host.reply([each("give up", "another")]).contains(" was a comb.\n")
+  expect host.solved == 0
+}
+
+test "she goes through her whole stock before she repeats an answer" {
+  var host = Keeper.new(lore.starting_stock(), 1)
+  for _ in 0..host.stock.things.size { _ = host.reply(["riddle"]) }
+  expect host.asked.size == host.stock.things.size
+  expect host.reply(["riddle"]).contains("What am I?")
+}

@@ -1,0 +1,141 @@
+// Works out what the player wants from a line that they've typed.
+import ./english
+import ./reading
+import ./things { Name }
+
+// What the player may ask for at any time, even when she's waiting for a yes or a no.
+pub type Command =
+  | riddle
+  | hint
+  | repeat
+  | give_up
+  | explain
+  | pose
+  | teach(Name?)
+  | describe(Name)
+  | list
+  | forget(Name)
+  | help
+  | quit
+
+pub type Request =
+  | command(Command)
+  | guess(Name)
+  | objection(Text)
+  | own_riddle(Text)
+  | yes
+  | no
+  | stuck
+  | small_talk
+  | unclear
+
+// Anything longer is taken for a sentence.
+const max_name_words = 5
+
+// Returns what follows the first of these phrases that `text` starts with.
+pub fn after_any(text: Str, phrases: Str) -> Str? {
+  for phrase in phrases.split('|') {
+    if text.strip_prefix(phrase) is some(rest) and (rest.is_empty() or rest.starts_with(" ")) {
+      return rest.trim()
+    }
+  }
+
+  none
+}
+
+fn is_any(text: Str, phrases: Str) -> Bool { phrases.split('|').has(text) }
+
+pub fn plain_words(line: Str) -> Text { english.words(line).join(" ") }
+
+const guess_openers = "is it|it is|it was|are you|you are|you're|maybe|perhaps|i think|i guess|"
+  + "guess|how about|what about|the answer is|the answer was|could it be|it must be|my guess is|no"
+
+// Finds the name in a line such as "Is it a river?". A bare noun gets "the", which suits any noun.
+pub fn name_in(line: Str) -> Name? {
+  said = plain_words(line)
+  var rest = said[..]
+  while after_any(rest, guess_openers) is some(shorter) { rest = shorter }
+
+  words = rest.words().list()
+  first = try words.first()
+  if words.size > max_name_words or words.has("or") { return none }
+  if words.any(word => word is "i" | "it" | "you" | "is" | "has" | "what" | "not") { return none }
+  if not english.is_article(first) { return Name.of("the {rest}") }
+  if words.size == 1 { none } else { Name.of(rest) }
+}
+
+fn command_in(said: Str) -> Command? {
+  if is_any(said, "riddle|a riddle|another|another one|another riddle|next|new riddle|ask me one") {
+    return :riddle
+  }
+
+  if is_any(said, "hint|a hint|give me a hint|clue|more|another line") { return :hint }
+  if is_any(said, "again|repeat|say it again|say again") { return :repeat }
+  if is_any(said, "give up|i give up|we give up|tell me|answer|what is it") { return :give_up }
+  if is_any(said, "explain|why|how so") { return :explain }
+  if is_any(said, "my turn|my riddle|pose|i have a riddle|i have one|i have got one") {
+    return :pose
+  }
+
+  if is_any(said, "things|list|stock|what do you know") { return :list }
+  if is_any(said, "help|rules") { return :help }
+  if is_any(said, "quit|exit|bye|goodbye|goodnight|good night") { return :quit }
+  if after_any(said, "teach you about|teach you|teach|learn") is some(rest) {
+    return :teach(name_in(rest))
+  }
+
+  if after_any(said, "about|tell me about|describe") is some(rest) {
+    return :describe(try name_in(rest))
+  }
+
+  :forget(try name_in(try after_any(said, "forget about|forget")))
+}
+
+pub const yeses = "yes|y|yeah|yep|aye|right|correct|sure|of course|it does|it is|it has|plainly"
+pub const noes = "no|n|nope|never|wrong|it does not|it do not|it is not|it has not|not really"
+pub const doubts = "i do not know|do not know|dunno|no idea|not sure|i am not sure|skip"
+
+pub fn parse(line: Str) -> Request {
+  whole = plain_words(line)
+  said = whole.trim_prefix("please ").trim_suffix(" please")
+  if said.is_empty() {
+    return if line.trim() == "?" { :command(:help) } else { :unclear }
+  }
+
+  if command_in(said) is some(command) { return :command(command) }
+  if is_any(said, yeses) or is_any(said, "ok|okay|go on") { return :yes }
+  if is_any(said, noes) or said == "no thanks" { return :no }
+  if is_any(said, doubts) { return :stuck }
+  if is_any(said, "hello|hi|thanks|thank you|hm|hmm|oh|ah|ha|nice|good one") { return :small_talk }
+  if after_any(said, "but|argue|objection|i object|unfair|that fits|it fits") is not none {
+    return :objection(line.trim())
+  }
+
+  if after_any(said, "my riddle|my turn|pose|riddle me this") is some(rest) {
+    return :own_riddle(if line.cut(':').1 is some(verse) { verse } else { rest })
+  }
+
+  if reading.asks_what_it_is(line) { return :own_riddle(line) }
+  if name_in(line) is some(name) { return :guess(name) }
+  if after_any(said, "what|i|it has|it is|the more") is not none
+      and after_any(said, "i think|i guess|what about") is none {
+    return :own_riddle(line)
+  }
+
+  :unclear
+}
+
+test "a guess may be put in many ways" {
+  line =
+    each("a river", "Is it a RIVER?", "it's a river!", "I think it is a river", "maybe a river")
+  expect parse(line) == :guess("a river")
+}
+
+expect parse("river") == :guess("the river") and parse("a river or a road") == :unclear
+expect parse("I give up.") == :command(:give_up) and parse("Hint, please") == :command(:hint)
+expect parse("teach an oar") == :command(:teach("an oar"))
+expect parse("teach") == :command(:teach(none)) and parse("teacher") == :guess("the teacher")
+expect parse("butter") == :guess("the butter") and parse("But it has!") == :objection("But it has!")
+expect parse("What has teeth?") == :own_riddle("What has teeth?")
+expect parse("I run") == :own_riddle("I run") and parse("I don't know") == :stuck
+expect parse("") == :unclear and parse("the") == :unclear
