@@ -81,48 +81,3 @@ fn Keeper.give_answer(edit self) {
   Room.say("It was {round.riddle.answer.name}.")
   @end_round()
 }
-
-fn Keeper.accept(edit self, guess: Thing) {
-  praise = @one_of(["That's it", "You have it", "Well found", "Just so"])
-  Room.say("{praise}: {guess.name}.")
-  @solved += 1
-  @end_round()
-}
-
-// Says what a thing is like instead, given a clue that rules it out.
-fn why_not(thing: Thing, clue: Clue) -> Text {
-  hedge = if thing.sense(clue.property) == :presumably_not { ", so far as I know" } else { "" }
-  "{clue.opposite().after_it()}{hedge}"
-}
-
-// Says why a line rules out a guess, after granting it something that does fit.
-fn objection_to(guess: Thing, told: [Line], line: Line) -> Text {
-  name = english.capitalized(guess.name)
-  wrong = line.clues().first_where(clue => guess.standing(clue) == :ruled_out)
-    else return "{name} won't do for this line: {line.text(0)}"
-  right = lines.clues_of(told)
-      .first_where(clue => not clue.is_denial and guess.standing(clue) == :certain)
-    else return "{name} {why_not(guess, wrong)}."
-  "{name} {right.after_it()}, I grant you, but it {why_not(guess, wrong)}."
-}
-
-fn Keeper.reject(edit self, guess: Thing, position: Size) {
-  opener = @one_of(["No.", "Not that.", "No, not this time."])
-  edit round = @round else panic("only a guess at an open riddle is rejected")
-  told = round.riddle.lines.size
-  objection = objection_to(guess, round.riddle.lines, round.riddle.lines[position])
-  Room.say("{opener} {objection} You've earned another line:")
-  round.riddle.rule_out(guess, @stock, edit @rng)
-  recite(round.riddle, from: told)
-}
-
-fn Keeper.take_guess(edit self, name: Name) {
-  round = @round else return @nudge()
-  at = @stock.find(name) else return Room.say("I don't know {name}.")
-  guess = @stock.things[at]
-  match lines.verdict(round.riddle.lines, guess) {
-    :fits => @accept(guess)
-    :ruled_out_by(position) => @reject(guess, position)
-    :unsure => Room.say("I don't know enough about {guess.name} to say.")
-  }
-}

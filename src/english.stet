@@ -94,6 +94,15 @@ pub fn stem(word: Str) -> Text {
   singular
 }
 
+// Whether one letter was added, dropped or changed, or two were swapped.
+pub fn is_one_slip_apart(a: Str, b: Str) -> Bool {
+  same = a.common_prefix(b).size
+  tail = a[same..].common_suffix(b[same..]).size
+  left = a[same..a.size - tail].char_list()
+  right = b[same..b.size - tail].char_list()
+  (left.size <= 1 and right.size <= 1) or (left.size == 2 and left == right.reversed())
+}
+
 // Turns "eat my own tail" into "eat its own tail", leaving the first verb alone.
 pub fn of_it(phrase: Str) -> Text {
   var turned = List<Text>()
@@ -146,6 +155,8 @@ expect capitalized("écho") == "Écho" and capitalized("") == ""
 expect listed(["a", "b", "c"], "or") == "a, b or c" and listed(["a"]) == "a"
 expect stem("teeth") == stem("tooth") and stem("potatoes") == stem("potato")
 expect stem("avalanches") == stem("avalanche") and stem("fir") != stem("fire")
+expect is_one_slip_apart("rivr", "river") and is_one_slip_apart("candel", "candle")
+expect not is_one_slip_apart("rover", "rivet")
 expect of_it("get wetter the more i dry my hair") == "get wetter the more it dries its hair"
 expect of_me(words("wetter the more it dries")) == "wetter the more i dry"
 expect of_me(words("let you eat it")) == "let you eat me"

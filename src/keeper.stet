@@ -1,15 +1,16 @@
 // The hut keeper, who takes each thing that the player says in turn.
-part asking
+part asking, judging
 
 import random { Rng }
 import ./clues { Clue }
 import ./english
-import ./lines { Line }
+import ./lines { Line, Verdict }
+import ./questions { Interruption }
 import ./requests { Command, Request }
 import ./riddles { Riddle }
 import ./room { Ending, Room }
-import ./stock { Stock }
-import ./things { Name, Thing }
+import ./stock { Lesson, Stock }
+import ./things { Fact, Name, Thing }
 
 pub type Keeper {
   stock: Stock,
@@ -35,6 +36,8 @@ const help_lines: List<Text> = [
 ]
 
 fn Keeper.one_of(edit self, phrases: [Str]) -> Text { phrases[@rng.below(phrases.size)] }
+
+fn Keeper.remember(edit self, lesson: Lesson) { _ = @stock.learn(lesson) }
 
 fn show_help() {
   Room.say("Here's what you can say to me.")
@@ -79,9 +82,20 @@ fn Keeper.respond(edit self, request: Request) {
 }
 
 fn Keeper.converse(edit self) {
+  var waiting: Command? = none  // what the player broke off a question to ask for
   loop {
-    line = room.listen()
-    if not line.is_blank() { @respond(requests.parse(line)) }
+    request: Request = if waiting.take() is some(command) {
+      :command(command)
+    } else {
+      line = room.listen()
+      if line.is_blank() { continue }
+      requests.parse(line)
+    }
+
+    @respond(request) catch Interruption(interruption) {
+      waiting = interruption.command
+      if waiting is none { Room.say("We'll let it drop.") }
+    }
   }
 }
 

@@ -85,3 +85,41 @@ test "she goes through her whole stock before she repeats an answer" {
   expect host.asked.size == host.stock.things.size
   expect host.reply(["riddle"]).contains("What am I?")
 }
+
+test "a new thing that fits every line wins, and joins her stock" {
+  var host = asking_about_comb()
+  reply = host.reply(["a rake", "in a way", "its tines are teeth", "no", "what?", "sometimes"])
+  expect reply.contains("Does it have teeth?\nIn what way?")
+  expect reply.contains("Does it bite?\nIs it flat?\nSay \"yes\"")
+  expect reply.contains("a rake fits every line") and reply.contains("I had a comb in mind.")
+  expect host.solved == 1 and host.stock.find("rakes") == 4
+  expect host.stock.things[4].facts.values()
+    == [:figuratively("its tines are teeth"), :surely_not, :sometimes]
+}
+
+test "a new thing that fails a line is ruled out, and isn't kept" {
+  var host = asking_about_comb()
+  reply = host.reply(["a shark", "yes", "yes"])
+  expect reply.contains("A shark has teeth, I grant you, but it bites. You've earned another line:")
+  expect host.round?.riddle.lines.last()?.rules_out(Thing.new("a shark")) == true
+  expect host.stock.find("shark") is none
+}
+
+test "she gives no verdict that neither of them is sure of" {
+  var host = asking_about_comb()
+  expect host.reply(["a rake", "yes", "no idea", "yes"]).ends_with("the riddle stands.\n")
+  expect host.round?.riddle.lines.size == 2 and host.solved == 0
+}
+
+test "she checks a name that's near one of hers" {
+  var host = asking_about_comb()
+  expect host.reply(["rivre", "yes"]).starts_with("Do you mean a river?\n")
+  expect host.reply(["a pocket comb", "yes"]).contains(": a comb.")
+}
+
+test "the player can break off her questions" {
+  var host = asking_about_comb()
+  expect host.reply(["a rake", "never mind"]).ends_with("We'll let it drop.\n")
+  expect host.reply(["a rake", "yes", "give up"]).contains("It was a comb.")
+  expect host.stock.find("rake") is none
+}

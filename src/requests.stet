@@ -43,7 +43,7 @@ pub fn after_any(text: Str, phrases: Str) -> Str? {
   none
 }
 
-fn is_any(text: Str, phrases: Str) -> Bool { phrases.split('|').has(text) }
+pub fn is_any(text: Str, phrases: Str) -> Bool { phrases.split('|').has(text) }
 
 pub fn plain_words(line: Str) -> Text { english.words(line).join(" ") }
 

@@ -26,6 +26,29 @@ pub fn name_key(name: Str) -> Text {
 
 pub fn Stock.find(self, name: Str) -> Size? { @positions.get(name_key(name)) }
 
+// Shorter names are too often one letter from a different word.
+const min_misspelled_size = 5
+
+// Returns the thing that an unknown name may mean, as "an old boot" and "a candel" do.
+pub fn Stock.find_similar(self, name: Str) -> Size? {
+  key = name_key(name)
+  if key.cut_last(' ').1 is some(last) and @positions.get(last) is some(at) { return at }
+  for known, at in @positions {
+    if known.size >= min_misspelled_size and english.is_one_slip_apart(known, key) { return at }
+  }
+
+  none
+}
+
+// Returns a lesson with all that's known of `thing` and isn't in the stock yet.
+pub fn Stock.news_of(self, thing: Thing) -> Lesson {
+  known = @find(thing.name)
+  facts = thing.facts
+    .map((property, sense) => Fact { property, sense })
+    .filter(fact => not (known is some(at) and @things[at].sense(fact.property) == fact.sense))
+  Lesson { name: thing.name, facts }
+}
+
 // Returns the position of the thing with this name, adding it if it's new.
 pub fn Stock.admit(edit self, name: Name) -> Size {
   key = name_key(name)

@@ -1,0 +1,91 @@
+// How she judges a guess at one of her riddles.
+part of keeper
+
+fn Keeper.accept(edit self, guess: Thing) {
+  round = @round else panic("only a guess at an open riddle is accepted")
+  if guess.name == round.riddle.answer.name {
+    praise = @one_of(["That's it", "You have it", "Well found", "Just so"])
+    Room.say("{praise}: {guess.name}.")
+  } else {
+    Room.say(
+      "Fair's fair: {guess.name} fits every line that you had, so you win, and I'll remember it. "
+        + "I had {round.riddle.answer.name} in mind."
+    )
+  }
+
+  @solved += 1
+  @end_round()
+}
+
+// Says what a thing is like instead, given a clue that rules it out.
+fn why_not(thing: Thing, clue: Clue) -> Text {
+  hedge = if thing.sense(clue.property) == :presumably_not { ", so far as I know" } else { "" }
+  "{clue.opposite().after_it()}{hedge}"
+}
+
+// Says why a line rules out a guess, after granting it something that does fit.
+fn objection_to(guess: Thing, told: [Line], line: Line) -> Text {
+  name = english.capitalized(guess.name)
+  wrong = line.clues().first_where(clue => guess.standing(clue) == :ruled_out)
+    else return "{name} won't do for this line: {line.text(0)}"
+  right = lines.clues_of(told)
+      .first_where(clue => not clue.is_denial and guess.standing(clue) == :certain)
+    else return "{name} {why_not(guess, wrong)}."
+  "{name} {right.after_it()}, I grant you, but it {why_not(guess, wrong)}."
+}
+
+fn Keeper.reject(edit self, guess: Thing, position: Size) {
+  opener = @one_of(["No.", "Not that.", "No, not this time."])
+  edit round = @round else panic("only a guess at an open riddle is rejected")
+  told = round.riddle.lines.size
+  objection = objection_to(guess, round.riddle.lines, round.riddle.lines[position])
+  Room.say("{opener} {objection} You've earned another line:")
+  round.riddle.rule_out(guess, @stock, edit @rng)
+  recite(round.riddle, from: told)
+}
+
+// Asks the player whatever she needs to know about a guess. She stays unsure only if they are too.
+fn weigh(edit guess: Thing, told: [Line]) -> Verdict {
+  for clue in lines.clues_of(told) {
+    if lines.verdict(told, guess) != :unsure { break }
+    if guess.standing(clue) == :unknown and questions.whether(clue.property) is some(sense) {
+      _ = guess.learn(Fact { property: clue.property, sense })
+    }
+  }
+
+  lines.verdict(told, guess)
+}
+
+// Returns what she knows of the thing that the player means, which is nothing if it's new to her.
+fn Keeper.identify(self, name: Name) -> Thing {
+  if @stock.find(name) is some(at) { return @stock.things[at] }
+  if @stock.find_similar(name) is some(at)
+      and questions.yes_or_no("Do you mean {@stock.things[at].name}?") {
+    return @stock.things[at]
+  }
+
+  Thing.new(name)
+}
+
+fn Keeper.knows(self, thing: Thing) -> Bool { @stock.find(thing.name) is not none }
+
+fn Keeper.take_guess(edit self, name: Name) {
+  told = copy @round?.riddle.lines else return @nudge()
+  var guess = @identify(name)
+  if lines.verdict(told, guess) == :unsure {
+    Room.say(
+      "I don't know enough about {guess.name} to judge, so you'll have to tell me. "
+        + `(Yes, no, sometimes, or "in a way".)`
+    )
+  }
+
+  verdict = weigh(edit guess, told)
+
+  // A stranger that doesn't fit may only be a slip of the tongue, so it isn't kept.
+  if verdict == :fits or @knows(guess) { @remember(@stock.news_of(guess)) }
+  match verdict {
+    :fits => @accept(guess)
+    :ruled_out_by(position) => @reject(guess, position)
+    :unsure => Room.say("Then neither of us can say, and the riddle stands.")
+  }
+}

@@ -1,0 +1,98 @@
+// The questions that she puts to the player, and how she takes the replies.
+import ./clues { Property }
+import ./english
+import ./requests { Command, after_any }
+import ./room { Room }
+import ./things { Reason, Sense }
+
+// The player has dropped the subject, perhaps to ask for something else.
+pub data Interruption { command: Command? }
+
+// Returns the player's next line, unless it changes the subject.
+pub fn reply() -> Text {
+  line = room.listen()
+  if requests.plain_words(line) is "never mind" | "nevermind" | "cancel" | "stop" | "forget it" {
+    fail Interruption { command: none }
+  }
+
+  if requests.parse(line) is :command(command) { fail Interruption { command } }
+  line
+}
+
+type Answer = sense(Sense) | in_a_way(Reason?) | doubt | other(Reason?)
+
+// Returns a player's explanation without the words and marks around it.
+pub fn reason_in(text: Str) -> Reason? {
+  marks = ascii_set(" \t,.:;!()-")
+  reason = text.trim_chars(marks).trim_prefix("because ").trim_prefix("Because ").trim()
+  if english.words(reason).is_empty() { none } else { Reason.of(reason) }
+}
+
+fn answer_in(line: Str) -> Answer {
+  said = requests.plain_words(line)
+  for hedge in ["in a way", "in a sense", "sort of", "kind of", "figuratively"] {
+    if after_any(said.trim_prefix("yes ").trim_prefix("only "), hedge) is not none {
+      at = line.lower_ascii().bytes.find_bytes(hedge) else return :in_a_way(none)
+      return :in_a_way(reason_in(line[at + hedge.size..]))
+    }
+  }
+
+  if after_any(said, requests.doubts) is not none { return :doubt }
+  if after_any(said, "sometimes|some do|some are|it depends|not always") is not none {
+    return :sense(:sometimes)
+  }
+
+  if requests.is_any(said, requests.noes) or after_any(said, "no|nope|of course not") is not none {
+    return :sense(:surely_not)
+  }
+
+  if requests.is_any(said, requests.yeses) or after_any(said, "yes|yeah") is not none {
+    return :sense(:plainly)
+  }
+
+  :other(reason_in(line))
+}
+
+pub fn yes_or_no(question: Str) -> Bool {
+  Room.say(question)
+  loop {
+    match answer_in(reply()) {
+      :sense(:plainly) => return true
+      :sense(:surely_not) => return false
+      else => Room.say(`Yes or no? Or say "never mind".`)
+    }
+  }
+}
+
+// Returns the sense that the player gives, which is a double meaning if they explain one, or none
+// if they can't say.
+pub fn in_what_way(question: Str) -> Sense? {
+  Room.say(question)
+  loop {
+    match answer_in(reply()) {
+      :sense(sense) => return sense
+      :doubt => return none
+      :in_a_way(some(reason)) | :other(some(reason)) => return :figuratively(reason)
+      :in_a_way(none) | :other(none) => Room.say("In what way? I have to be able to explain it.")
+    }
+  }
+}
+
+// Asks whether the thing under discussion has a property. Returns none if the player can't say.
+pub fn whether(property: Property) -> Sense? {
+  Room.say(property.question())
+  loop {
+    match answer_in(reply()) {
+      :sense(sense) => return sense
+      :doubt => return none
+      :in_a_way(some(reason)) => return :figuratively(reason)
+      :in_a_way(none) => return in_what_way("In what way? I have to be able to explain it.")
+      :other(_) => Room.say(`Say "yes", "no", "sometimes", "in a way", "no idea" or "never mind".`)
+    }
+  }
+}
+
+expect answer_in("Yes, it does") == :sense(:plainly) and answer_in("no way") == :sense(:surely_not)
+expect answer_in("No idea") == :doubt and answer_in("sort of") == :in_a_way(none)
+expect answer_in("In a way: because its tines are Teeth.") == :in_a_way("its tines are Teeth")
+expect answer_in("it has cogs") == :other("it has cogs") and answer_in(" ... ") == :other(none)
