@@ -1,7 +1,7 @@
 // Her riddles, from the first line to the answer.
 part of keeper
 
-type Round { riddle: Riddle }
+type Round { riddle: Riddle, rejection: Rejection? = none }
 
 fn recite(riddle: Riddle, from: Size = 0) {
   for line in riddle.verse()[from..] { Room.recite(line) }

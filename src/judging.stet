@@ -42,6 +42,12 @@ fn Keeper.reject(edit self, guess: Thing, position: Size) {
   Room.say("{opener} {objection} You've earned another line:")
   round.riddle.rule_out(guess, @stock, edit @rng)
   recite(round.riddle, from: told)
+  round.rejection = Rejection { guess, lines_heard: told }
+  if not @has_offered_argument {
+    Room.say(`If you think I've wronged a guess, say "but" and argue.`)
+  }
+
+  @has_offered_argument = true
 }
 
 // Asks the player whatever she needs to know about a guess. She stays unsure only if they are too.

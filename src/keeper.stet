@@ -1,5 +1,5 @@
 // The hut keeper, who takes each thing that the player says in turn.
-part asking, judging
+part asking, judging, arguing
 
 import random { Rng }
 import ./clues { Clue }
@@ -10,7 +10,7 @@ import ./requests { Command, Request }
 import ./riddles { Riddle }
 import ./room { Ending, Room }
 import ./stock { Lesson, Stock }
-import ./things { Fact, Name, Thing }
+import ./things { Fact, Name, Reason, Sense, Thing }
 
 pub type Keeper {
   stock: Stock,
@@ -19,6 +19,7 @@ pub type Keeper {
   last_riddle: Riddle? = none,  // the last one whose answer is out
   asked: Set<Text> = Set(),     // the answers that she has used
   solved: Size = 0,
+  has_offered_argument: Bool = false,
 }
 
 pub fn Keeper.new(take stock: Stock, seed: Int) -> Keeper {
@@ -27,6 +28,7 @@ pub fn Keeper.new(take stock: Stock, seed: Int) -> Keeper {
 
 const help_lines: List<Text> = [
   "a river: guess, in any words you like",
+  "but ...: argue for the guess that I've just turned down",
   "hint: hear another line",
   "again: hear the riddle again",
   "give up: hear the answer",
@@ -72,7 +74,8 @@ fn Keeper.respond(edit self, request: Request) {
     :command(command) => @obey(command)
     :guess(name) => @take_guess(name)
     :yes => if @round is none { @ask_new_riddle() } else { @nudge() }
-    :no | :stuck | :objection(_) | :own_riddle(_) => @nudge()
+    :objection(text) => @hear_objection(text)
+    :no | :stuck | :own_riddle(_) => @nudge()
     :small_talk => Room.say(@one_of(["She nods, and feeds the stove.", "She tops up your mug."]))
     :unclear => {
       Room.say("The wind took that one.")

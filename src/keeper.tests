@@ -123,3 +123,42 @@ test "the player can break off her questions" {
   expect host.reply(["a rake", "yes", "give up"]).contains("It was a comb.")
   expect host.stock.find("rake") is none
 }
+
+test "an argument is judged by the lines that came before the guess" {
+  var host = asking_about_comb()
+  _ = host.reply(["a saw"])
+  reply = host.reply(["but it is flat!", "it's cut from a sheet of steel"])
+  expect reply.starts_with("Convince me that it is flat.")
+    and reply.contains("a saw fits every line")
+
+  // A saw now fits all that she can say of a comb, so she has no fair riddle about one.
+  expect riddles.compose(host.stock, 0, edit host.rng) is none
+}
+
+test "an objection may bring its own reason" {
+  var host = asking_about_comb()
+  expect host.reply(["a saw", "but it's flat because it's a sheet"]).contains("so you win")
+  expect host.stock.things[1].facts.values().has(:figuratively("it's a sheet"))
+}
+
+test "every failed clue has to be won, and a lost argument teaches her nothing" {
+  var host = asking_about_comb()
+  before = copy host.stock.things
+  reply = host.reply(["a river", "but", "its rocks are like teeth", "no"])
+  expect reply.contains("You have 2 points") and reply.ends_with("Then my ruling stands.\n")
+  expect host.stock.things == before and host.solved == 0
+}
+
+test "she stands firm on plain fact" {
+  var host = asking_about_comb()
+  expect host.reply(["but"]).starts_with("Make a guess first")
+  expect host.reply(["a dog", "but mine doesn't"])
+    .ends_with("I said that I never bite, and a dog bites, in the plainest sense.\n")
+  expect host.reply(["a yew", "but"]).contains("I told you: You'll find the letter")
+}
+
+test "a bare contradiction is no argument" {
+  var host = asking_about_comb()
+  expect host.reply(["a plate", "no", "but", "yes"]).contains("Not literally")
+  expect host.solved == 0
+}

@@ -1,0 +1,71 @@
+// The player may dispute a guess that she has turned down.
+part of keeper
+
+// A guess is argued against the lines that had been told when it was made. The line that it earned
+// was chosen to rule it out, so it would be unfair to count that.
+type Rejection { guess: Thing, lines_heard: Size }
+
+// Returns why no double meaning could save the guess, if that's so.
+fn beyond_argument(guess: Thing, told: [Line]) -> Text? {
+  for line in told {
+    if line.clues().is_empty() and line.rules_out(guess) { return "I told you: {line.text(0)}" }
+    for clue in line.clues() {
+      if clue.is_denial and guess.standing(clue) == :ruled_out {
+        return "I said that I {clue.after_i()}, and {guess.name} {clue.opposite().after_it()}, "
+          + "in the plainest sense."
+      }
+    }
+  }
+
+  none
+}
+
+// Returns the explanation in a line such as "it has teeth because its cogs have".
+fn reason_given(line: Str) -> Reason? { questions.reason_in(try line.cut_text("because ").1) }
+
+// Hears the player out on one clue that the guess fails. Returns whether she's persuaded.
+fn concede(edit guess: Thing, clue: Clue, offered: Reason?) -> Bool {
+  sense = if offered is some(reason) {
+    Sense.figuratively(reason)
+  } else {
+    questions.in_what_way("Convince me that it {clue.after_it()}. In what way?") else return false
+  }
+
+  if not guess.learn(Fact { property: clue.property, sense }) and sense != :surely_not {
+    Room.say("Not literally, I'm sure of that. It would take a double meaning.")
+  }
+
+  guess.fits(clue)
+}
+
+fn Keeper.hear_objection(edit self, objection: Str) {
+  round = @round else return @nudge()
+  rejection = round.rejection else return Room.say("Make a guess first, and then we can argue.")
+  told = copy round.riddle.lines[..rejection.lines_heard]
+
+  // She may have been taught more about it since.
+  var guess = if @stock.find(rejection.guess.name) is some(at) {
+    copy @stock.things[at]
+  } else {
+    copy rejection.guess
+  }
+
+  if beyond_argument(guess, told) is some(reason) {
+    return Room.say("I can't give you that one. {reason}")
+  }
+
+  failed = lines.clues_of(told).filter(clue => guess.standing(clue) == :ruled_out)
+  if failed.size > 1 {
+    Room.say("You have {failed.size} points to win for {guess.name}, then.")
+  }
+
+  for clue in failed {
+    offered = if failed.size == 1 { reason_given(objection) } else { none }
+    if not concede(edit guess, clue, offered) { return Room.say("Then my ruling stands.") }
+    Room.say(@one_of(["I'll allow that.", "Hm. That's fair.", "I hadn't thought of that."]))
+  }
+
+  if weigh(edit guess, told) != :fits { return Room.say("Then my ruling stands.") }
+  @remember(@stock.news_of(guess))
+  @accept(guess)
+}
