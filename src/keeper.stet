@@ -1,11 +1,13 @@
 // The hut keeper, who takes each thing that the player says in turn.
-part asking, judging, arguing
+part asking, judging, arguing, teaching
 
 import random { Rng }
-import ./clues { Clue }
+import unicode
+import ./clues { Clue, Contradiction, Property }
 import ./english
 import ./lines { Line, Verdict }
 import ./questions { Interruption }
+import ./reading { Reading, Statement }
 import ./requests { Command, Request }
 import ./riddles { Riddle }
 import ./room { Ending, Room }
@@ -34,6 +36,9 @@ const help_lines: List<Text> = [
   "give up: hear the answer",
   "explain: hear the last riddle's double meanings",
   "riddle: have a new riddle",
+  "teach an oar: tell me about a thing",
+  "about a clock: hear what I know of a thing",
+  "things: hear what's in my stock",
   "goodnight: go to bed",
 ]
 
@@ -65,7 +70,10 @@ fn Keeper.obey(edit self, command: Command) {
     :explain => @explain_last_riddle()
     :help => show_help()
     :quit => fail Ending.goodnight
-    :pose | :teach(_) | :describe(_) | :list | :forget(_) => @nudge()
+    :teach(name) => @take_lesson(name)
+    :describe(name) => @describe(name)
+    :list => @list_things()
+    :pose | :forget(_) => @nudge()
   }
 }
 

@@ -162,3 +162,48 @@ test "a bare contradiction is no argument" {
   expect host.reply(["a plate", "no", "but", "yes"]).contains("Not literally")
   expect host.solved == 0
 }
+
+fn between_riddles() -> Keeper {
+  var host = asking_about_comb()
+  _ = host.reply(["give up"])
+  host
+}
+
+test "a thing that she's taught joins her stock, and she makes a riddle of it" {
+  var host = between_riddles()
+  reply = host.reply([
+    "teach",
+    "a piano",
+    "A piano has keys (the black and white kind) but never opens a lock",
+    "the lid",
+    "done",
+  ])
+  expect reply.contains("So it has keys (the black and white kind) and never opens a lock.\n")
+  expect reply.contains(`I can't follow "the lid"`)
+  expect reply.ends_with("  I have keys, but I never open a lock.\n")
+  expect host.reply(["things"]) == "I know 5 things: comb, dog, piano, river and saw.\n"
+  expect host.reply(["about pianos"])
+    .ends_with("  It has keys (the black and white kind).\n  It never opens a lock.\n")
+  expect host.reply(["riddle", "riddle", "riddle", "riddle"]).contains("I have keys")
+}
+
+test "she asks after the other half of a contradiction, and says if she can't tell things apart" {
+  var host = between_riddles()
+  reply = host.reply(["teach a rake", "it has teeth", "", "no"])
+  expect reply.contains("You say that it has teeth.\nDoes it bite?\n")
+  expect reply.contains("fits a comb too")
+  expect host.reply(["teach a rake", "it gathers hay", "done"]).contains("  I gather hay.\n")
+}
+
+test "she won't be taught what would make her riddle a lie" {
+  var host = asking_about_comb()
+  reply = host.reply(["teach a comb", "it bites and is not flat", "done", "comb"])
+  expect reply.contains("I know that a comb never bites.") and reply.contains("a comb is flat.")
+  expect host.solved == 1
+}
+
+test "a name with nothing to it isn't kept" {
+  var host = between_riddles()
+  _ = host.reply(["teach a thingummy", "done"])
+  expect host.stock.things.size == 4
+}

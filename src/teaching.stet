@@ -1,0 +1,182 @@
+// The player teaches her about a thing, or asks what she knows.
+part of keeper
+
+// She'd be tiresome if she asked more than this after a lesson.
+const max_follow_ups = 4
+
+// Returns the pairs that the player has set against each other with "but" or "without".
+fn contradictions_in(statements: [Statement]) -> List<Contradiction> {
+  var found = List<Contradiction>()
+  for at in 1..statements.size {
+    (first, second) = (statements[at - 1].clue, statements[at].clue)
+    if statements[at].is_contrast and not first.is_denial and first.property != second.property {
+      found.push(Contradiction { first, second })
+    }
+  }
+
+  found
+}
+
+// Takes in one clue, and says so if she doesn't believe it.
+fn take_in(edit thing: Thing, clue: Clue, reason: Reason?) -> Bool {
+  sense: Sense = if clue.is_denial {
+    :surely_not
+  } else if reason is some(given) {
+    :figuratively(given)
+  } else {
+    :plainly
+  }
+
+  if thing.learn(Fact { property: clue.property, sense }) or thing.fits(clue) { return true }
+  Room.say("That can't be so, for I know that {thing.name} {clue.opposite().after_it()}.")
+  false
+}
+
+// Turns "A piano has keys" into "it has keys".
+fn with_it_for(thing: Thing, said: Str) -> Text {
+  lower = unicode.lower(said.trim())
+  rest = english.without_article(lower).strip_prefix("{thing.noun()} ") else return said
+  "it {rest}"
+}
+
+// What a line says, and the explanation that follows each statement, by its position.
+type Explained { heard: Reading, reasons: Map<Int, Reason> }
+
+// Reads a line such as "it has keys (the black and white kind) but never opens a lock".
+fn Keeper.read_explained(self, thing: Thing, line: Str) -> Explained {
+  bracketed = line.replace(" because ", " (")
+  var said = "", reasons = Map<Int, Reason>()
+  for at, part in bracketed.split_text("(") {
+    if at == 0 {
+      said = with_it_for(thing, part)
+      continue
+    }
+
+    (aside, rest) = part.cut(')')
+    if questions.reason_in(aside) is some(reason) {
+      reasons[reading.read(@stock.vocabulary, said).statements.size - 1] = reason
+    }
+
+    said.add(" {rest else ""}")
+  }
+
+  Explained { heard: reading.read(@stock.vocabulary, said), reasons }
+}
+
+fn Keeper.learn_line(edit self, edit thing: Thing, line: Str) {
+  Explained { heard, reasons } = @read_explained(thing, line)
+  var noted = List<Text>()
+  for at, clue in heard.clues() {
+    if take_in(edit thing, clue, reasons.get(at)) { noted.push(described(thing, clue)) }
+  }
+
+  if not noted.is_empty() {
+    contradictions = contradictions_in(heard.statements).filter(pair => thing.shows(pair))
+    @remember(Lesson { ..@stock.news_of(thing), contradictions })
+    Room.say("So it {english.listed(noted)}.")
+  }
+
+  for words in heard.unread {
+    Room.say(`I can't follow "` + words + `". Try "it has", "it is" or "it" and what it does.`)
+  }
+}
+
+// Returns a contradiction whose first half she has been told, if she has yet to hear the second.
+fn Keeper.curiosity(self, thing: Thing, asked: [Property]) -> Contradiction? {
+  @stock.contradictions.first_where(pair => {
+    thing.standing(pair.first) == :certain
+      and thing.standing(pair.second) == :unknown
+      and not asked.has(pair.second.property)
+      and not @stock.contradictions.any(other => other.first == pair.first and thing.shows(other))
+  })
+}
+
+fn Keeper.follow_up(edit self, edit thing: Thing) {
+  var asked = List<Property>()
+  while asked.size < max_follow_ups and @curiosity(thing, asked) is some(pair) {
+    property = pair.second.property
+    asked.push(property)
+    Room.say("You say that it {pair.first.after_it()}.")
+    sense = questions.whether(property) else continue
+    _ = thing.learn(Fact { property, sense })
+    @remember(@stock.news_of(thing))
+  }
+}
+
+// Shows the riddle that she could now make, or says why she can't.
+fn Keeper.try_out(edit self, thing: Thing) {
+  // Her open riddle's answer mustn't slip out, nor be singled out by her silence.
+  if @round is not none {
+    return Room.say("I have {thing.name} in my stock. My riddle still stands.")
+  }
+
+  at = @stock.find(thing.name) else panic("a thing is remembered before it's tried out")
+  if riddles.compose(@stock, at, edit @rng) is some(riddle) {
+    Room.say("I have {thing.name} in my stock. Here's how I might put it to the next party:")
+    return recite(riddle)
+  }
+
+  twin = @stock.things.first_where(other => {
+    other.name != thing.name and thing.clues().all(clue => other.fits(clue))
+  })
+
+  Room.say(
+    "I have {thing.name} in my stock, but all that I could say of it fits "
+      + "{twin?.name else "anything"} too. Teach me more, and I'll make a riddle of it."
+  )
+}
+
+fn ask_name(question: Str) -> Name {
+  Room.say(question)
+  loop {
+    if requests.name_in(questions.reply()) is some(name) { return name }
+    Room.say(`Just its name, such as "a wheelbarrow". Or say "never mind".`)
+  }
+}
+
+fn Keeper.take_lesson(edit self, named: Name?) {
+  var thing = @identify(named else ask_name("Gladly. What's the thing?"))
+  Room.say(
+    "Tell me what {thing.name} has, does, is or looks like, a line at a time, and then say "
+      + `"done". Explain a double meaning in brackets, as in: it has keys (the black and white `
+      + "kind) but never opens a lock."
+  )
+  loop {
+    line = questions.reply()
+    if requests.is_any(requests.plain_words(line), "|done|that is all|that is it|no more") { break }
+    @learn_line(edit thing, line)
+  }
+
+  if not @knows(thing) {
+    return Room.say("A bare name is no use to me, so we'll let it drop.")
+  }
+
+  @follow_up(edit thing)
+  @try_out(thing)
+}
+
+// Words a clue that fits the thing, with the sense in which it does.
+fn described(thing: Thing, clue: Clue) -> Text {
+  match thing.sense(clue.property) {
+    some(:figuratively(reason)) if not clue.is_denial => "{clue.after_it()} ({reason})"
+    some(:sometimes) => "{clue.after_it()} (sometimes)"
+    else => clue.after_it()
+  }
+}
+
+fn Keeper.describe(self, name: Name) {
+  at = @stock.find(name) else return Room.say(`That's new to me. Say "teach ` + name + `".`)
+  thing = @stock.things[at]
+  Room.say("Here's what I'd say of {thing.name}.")
+
+  // Most of what a thing lacks isn't worth saying.
+  twists = @stock.contradictions.filter(pair => thing.shows(pair)).map(pair => pair.second)
+  for clue in thing.clues().sorted_by(clue => clue.is_denial) {
+    if not clue.is_denial or twists.has(clue) { Room.recite("It {described(thing, clue)}.") }
+  }
+}
+
+fn Keeper.list_things(self) {
+  nouns = @stock.things.map(thing => Text(thing.noun())).sorted()
+  Room.say("I know {nouns.size.with_noun("thing", "things")}: {english.listed(nouns)}.")
+}
