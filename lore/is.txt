@@ -135,7 +135,7 @@ look like a snake
 look like a sheep | look like wool
   plainly: cloud
   sometimes: sheep, goat, fog, snow, smoke
-look like a person | look like a man | look like you
+look like a person | look like a man
   plainly: snowman, shadow
   sometimes: person, mirror, shirt
 look like a ghost

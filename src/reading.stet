@@ -18,7 +18,7 @@ type Link = pause | addition | alternative | contrast | lack
 data Clause { link: Link, words: List<Text> }
 
 table link_of(word: Str) -> Link? {
-  "and"                                    => :addition
+  "and" or "while"                         => :addition
   "or" or "nor"                            => :alternative
   "but" or "yet" or "though" or "although" => :contrast
   "without"                                => :lack
@@ -89,14 +89,34 @@ fn complement(kind: Kind, words: [Text], is_denial: Bool) -> Clue? {
   Clue { property: Property { kind, words: english.of_me(rest) }, is_denial: is_denied }
 }
 
-// Makes a clue of words that begin with a verb. "Opens no locks" denies "open locks".
+// Makes a clue of words that begin with a verb. "Takes up no space" denies "take up space", and
+// "weighs nothing" denies "weigh anything".
 fn action(words: [Text], is_denial: Bool) -> Clue {
   require words.size > 0
 
-  has_no = words.get(1) is some("no")
-  rest = english.of_me(words[if has_no { 2 } else { 1 }..])
-  phrase = "{english.first_person(words[0])} {rest}"
-  Clue { property: Property { kind: :does, words: phrase.trim() }, is_denial: is_denial or has_no }
+  var rest = copy words[1..]
+  negation = rest.first_items(2).find_where(word => word is "no" | "nothing")
+  if negation is some(at) {
+    if rest[at] == "no" { _ = rest.remove(at) } else { rest[at] = "anything" }
+  }
+
+  phrase = "{english.first_person(words[0])} {english.of_me(rest)}"
+  Clue {
+    property: Property { kind: :does, words: phrase.trim() },
+    is_denial: is_denial or negation is not none,
+  }
+}
+
+// Reads "staying in a corner" as "stay in a corner", if she knows that.
+fn known_gerund(vocabulary: Vocabulary, words: [Text]) -> Clue? {
+  root = try (try words.first()).strip_suffix("ing")
+
+  // "Moving" has lost an e, and "running" has doubled its last letter.
+  for verb in [root, "{root}e", root.first_bytes(max(root.size - 1, 0))] {
+    if vocabulary.meaning(action([Text(verb)] + words[1..], false)) is some(known) { return known }
+  }
+
+  none
 }
 
 // Reads what follows "without".
@@ -106,11 +126,7 @@ fn lacking(vocabulary: Vocabulary, words: [Text]) -> Clue? {
     return complement(:has, words, true)  // It's a noun, such as "wing" or "string".
   }
 
-  // "Moving" has lost an e, and "running" has doubled its last letter.
-  for verb in [root, "{root}e", root.first_bytes(max(root.size - 1, 0))] {
-    if vocabulary.meaning(action([Text(verb)] + words[1..], true)) is some(known) { return known }
-  }
-
+  if known_gerund(vocabulary, words) is some(known) { return known.opposite() }
   action([Text("do"), Text("any")] + words, true)
 }
 
@@ -130,6 +146,10 @@ fn continuation(vocabulary: Vocabulary, link: Link, said: Predicate, previous: K
 
   for reading in [as_before, as_action, complement(:is_so, said.words, said.is_denial)] {
     if reading is some(clue) and vocabulary.meaning(clue) is not none { return clue }
+  }
+
+  if known_gerund(vocabulary, said.words) is some(known) {
+    return if said.is_denial { known.opposite() } else { known }
   }
 
   is_third_person = english.first_person(first) != first

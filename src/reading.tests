@@ -38,6 +38,11 @@ expect understood("I talk without a mouth") == "speak; have no mouth"
 expect understood("I am mute, yet not alive") == "never speak; am not alive"
 expect understood("it is not mute") == "speak"
 expect understood("I travel without moving or running") == "travel; never move; never run"
+expect understood("I speak while running") == "speak; run"
+
+expect understood("It takes up no room and weighs nothing")
+  == "never take up room; never weigh anything"
+
 expect understood("I never eat or drink") == "never eat; never drink"
 
 expect understood("It's black and shiny and looks like a coffin")
