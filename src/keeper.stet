@@ -1,5 +1,5 @@
 // The hut keeper, who takes each thing that the player says in turn.
-part asking, judging, arguing, teaching
+part asking, judging, arguing, teaching, solving
 
 import random { Rng }
 import unicode
@@ -11,6 +11,7 @@ import ./reading { Reading, Statement }
 import ./requests { Command, Request }
 import ./riddles { Riddle }
 import ./room { Ending, Room }
+import ./solver
 import ./stock { Lesson, Stock }
 import ./things { Fact, Name, Reason, Sense, Thing }
 
@@ -36,6 +37,8 @@ const help_lines: List<Text> = [
   "give up: hear the answer",
   "explain: hear the last riddle's double meanings",
   "riddle: have a new riddle",
+  "What has ...?: ask me a riddle",
+  "my turn: ask me one of several lines",
   "teach an oar: tell me about a thing",
   "about a clock: hear what I know of a thing",
   "things: hear what's in my stock",
@@ -73,7 +76,8 @@ fn Keeper.obey(edit self, command: Command) {
     :teach(name) => @take_lesson(name)
     :describe(name) => @describe(name)
     :list => @list_things()
-    :pose | :forget(_) => @nudge()
+    :pose => @solve(hear_verse())
+    :forget(_) => @nudge()
   }
 }
 
@@ -83,7 +87,8 @@ fn Keeper.respond(edit self, request: Request) {
     :guess(name) => @take_guess(name)
     :yes => if @round is none { @ask_new_riddle() } else { @nudge() }
     :objection(text) => @hear_objection(text)
-    :no | :stuck | :own_riddle(_) => @nudge()
+    :own_riddle(verse) => @solve(verse)
+    :no | :stuck => @nudge()
     :small_talk => Room.say(@one_of(["She nods, and feeds the stove.", "She tops up your mug."]))
     :unclear => {
       Room.say("The wind took that one.")

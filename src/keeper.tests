@@ -207,3 +207,35 @@ test "a name with nothing to it isn't kept" {
   _ = host.reply(["teach a thingummy", "done"])
   expect host.stock.things.size == 4
 }
+
+test "she solves a riddle of one line or several, and her own stays open" {
+  var host = asking_about_comb()
+  expect host.reply(["What runs but never bites?", "yes"])
+    .starts_with("I know something that runs (water runs) and never bites. Is it a river?\n")
+  expect host.reply(["my turn", "I have teeth", "and I run", "What am I?", "a dog"])
+    .contains("Is it a dog?\n")
+  expect not Room.heard.contains("one to you") and host.round is not none
+}
+
+test "she claims a further line for a fair guess, and uses it" {
+  var host = between_riddles()
+  reply = host.reply(["What has teeth and bites?", "no", "it runs", "yes"])
+  expect reply.contains("Is it a saw?\nIt fits every line") and reply.contains("Is it a dog?")
+}
+
+test "a riddle that beats her teaches her its answer" {
+  var host = between_riddles()
+  riddle = "What has a tongue but never talks?"
+  reply = host.reply([riddle, "It's a boot", "the flap under the laces"])
+  expect reply.starts_with(`I can make nothing of "I have a tongue" or "I never talk".`)
+  expect reply.contains("A boot! That's one to you.")
+  expect reply.ends_with("  I have a tongue, but I never talk.\n")
+  expect host.reply([riddle, "yes"])
+    .contains("(the flap under the laces) and never talks. Is it a boot?")
+}
+
+test "she objects to a riddle that's false of its answer" {
+  var host = between_riddles()
+  reply = host.reply(["What runs but never bites?", "no, it's a dog"])
+  expect reply.contains("I know that a dog bites.") and reply.contains("don't count myself beaten")
+}

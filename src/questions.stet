@@ -8,13 +8,16 @@ import ./things { Reason, Sense }
 // The player has dropped the subject, perhaps to ask for something else.
 pub data Interruption { command: Command? }
 
-// Returns the player's next line, unless it changes the subject.
-pub fn reply() -> Text {
-  line = room.listen()
+pub fn allow_never_mind(line: Str) {
   if requests.plain_words(line) is "never mind" | "nevermind" | "cancel" | "stop" | "forget it" {
     fail Interruption { command: none }
   }
+}
 
+// Returns the player's next line, unless it changes the subject.
+pub fn reply() -> Text {
+  line = room.listen()
+  allow_never_mind(line)
   if requests.parse(line) is :command(command) { fail Interruption { command } }
   line
 }

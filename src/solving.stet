@@ -1,0 +1,147 @@
+// The player poses a riddle, and she tries to solve it.
+part of keeper
+
+// A player's riddle so far, and the answers that they've turned down.
+type Puzzle { heard: Reading = Reading {}, refused: List<Text> = [] }
+
+// What the player says after a guess of hers, or after she has given up.
+type Retort = yes | no | further_line(Text) | answer(Name)
+
+// Returns the lines of a riddle, up to its question or an empty line.
+fn hear_verse() -> Text {
+  Room.say(`Go on, then. Take as many lines as you like, and end with "What am I?"`)
+  var verse = ""
+  loop {
+    line = room.listen()
+    if requests.parse(line) == :command(:quit) { fail Ending.goodnight }
+    questions.allow_never_mind(line)
+    verse.add("{line}. ")
+    if line.is_blank() or line.trim().ends_with("?") or reading.asks_what_it_is(line) {
+      return verse
+    }
+  }
+}
+
+fn Keeper.retort_in(self, line: Str) -> Retort? {
+  said = requests.plain_words(line)
+  if requests.is_any(said, requests.yeses) or requests.after_any(said, "yes") is not none {
+    return :yes
+  }
+
+  if requests.is_any(said, requests.noes) or said is "try again" | "guess again" { return :no }
+
+  // "It's cold" is a further line, and "it's a cold" is the answer.
+  rest = requests.after_any(said, "no|nope|wrong") else said[..]
+  clues = reading.read(@stock.vocabulary, rest).clues()
+  is_description = clues.any(clue => @stock.vocabulary.meaning(clue) is not none)
+    and requests.after_any(rest, "it is a|it is an|it is the") is none
+    and requests.after_any(rest, "it") is not none
+  if not is_description and requests.name_in(rest) is some(name) { return :answer(name) }
+  if clues.is_empty() { return none }
+  :further_line(if rest == said { line } else { line.trim_start().cut(' ').1 else "" })
+}
+
+fn Keeper.hear_retort(self) -> Retort {
+  loop {
+    if @retort_in(questions.reply()) is some(retort) { return retort }
+    Room.say(`Say yes or no, give me another line, or name the answer. Or say "never mind".`)
+  }
+}
+
+fn Keeper.add_lines(self, edit puzzle: Puzzle, verse: Str) {
+  heard = reading.read(@stock.vocabulary, verse)
+  baffling = solver.understand(@stock.vocabulary, heard).baffling.map(words => `"` + words + `"`)
+  if not baffling.is_empty() {
+    Room.say("I can make nothing of {english.listed(baffling, "or")}.")
+  }
+
+  puzzle.heard.statements.append(heard.statements)
+  puzzle.heard.unread.append(heard.unread)
+}
+
+fn offer(guess: Thing, clues: [Clue]) {
+  fitting = clues.filter(clue => guess.fits(clue)).map(clue => described(guess, clue))
+  doubt = if solver.fits_all(guess, clues) { "" } else { "This doesn't meet every line, mind. " }
+  Room.say("{doubt}I know something that {english.listed(fitting)}. Is it {guess.name}?")
+}
+
+// Learns one clue of the player's answer. Returns false if she thinks that it was a false one.
+fn learn_clue(edit answer: Thing, clue: Clue) -> Bool {
+  if answer.fits(clue) { return true }
+  if clue.is_denial { return take_in(edit answer, clue, none) }
+  sense = questions.in_what_way(
+    `You said "I ` + clue.after_i() + `". Is that plainly so? Say "yes", or tell me in what way.`
+  ) else return true
+  _ = answer.learn(Fact { property: clue.property, sense })
+  answer.fits(clue)
+}
+
+// Checks the player's answer against their own riddle, and learns from it.
+fn Keeper.learn_answer(edit self, name: Name, puzzle: Puzzle) {
+  var answer = @identify(name)
+  is_new = not @knows(answer)
+  var is_fair = true
+  for clue in puzzle.heard.clues() {
+    if not learn_clue(edit answer, clue) { is_fair = false }
+  }
+
+  contradictions = contradictions_in(puzzle.heard.statements).filter(pair => answer.shows(pair))
+  lesson = Lesson { ..@stock.news_of(answer), contradictions }
+  if not lesson.facts.is_empty() { @remember(lesson) }
+
+  if not is_fair {
+    Room.say("Then your riddle wasn't true of {answer.name}, and I don't count myself beaten.")
+  } else if lesson.facts.is_empty() and is_new {
+    Room.say(
+      `You win, though I'm none the wiser. Say "teach ` + answer.name + `", and I'll learn it.`
+    )
+  } else {
+    Room.say("{english.capitalized(answer.name)}! That's one to you.")
+  }
+
+  if is_new and @knows(answer) { @try_out(answer) }
+}
+
+fn Keeper.solve(edit self, verse: Str) {
+  var puzzle = Puzzle {}
+  @add_lines(edit puzzle, verse)
+  loop {
+    clues = solver.understand(@stock.vocabulary, puzzle.heard).clues
+    guess = solver.best_guess(@stock.things, clues, puzzle.refused)
+    if guess is some(thing) {
+      offer(thing, clues)
+    } else {
+      Room.say("You have me there. Give me another line, or tell me the answer.")
+    }
+
+    var retort = @hear_retort()
+    if guess is some(thing) {
+      if retort == :yes
+          or (retort is :answer(name) and @stock.find(name) == @stock.find(thing.name)) {
+        return Room.say(@one_of([
+          "Ha! One to me.",
+          "I've had long winters to practise.",
+          "I thought so.",
+        ]))
+      }
+
+      if retort == :no {
+        puzzle.refused.push(thing.name)
+        owed = if puzzle.heard.unread.is_empty() and solver.fits_all(thing, puzzle.heard.clues()) {
+          "It fits every line, and I'd have allowed it from you. You owe me a line that rules it out"
+        } else {
+          "Then give me another line"
+        }
+
+        Room.say(owed + `, or tell me the answer, or say "try again".`)
+        retort = @hear_retort()
+      }
+    }
+
+    match retort {
+      :further_line(line) => @add_lines(edit puzzle, line)
+      :answer(name) => return @learn_answer(name, puzzle)
+      :yes | :no => {}
+    }
+  }
+}
