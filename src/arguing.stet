@@ -28,7 +28,8 @@ fn concede(edit guess: Thing, clue: Clue, offered: Reason?) -> Bool {
   sense = if offered is some(reason) {
     Sense.figuratively(reason)
   } else {
-    questions.in_what_way("Convince me that it {clue.after_it()}. In what way?") else return false
+    questions.in_what_way("Convince me that it {clue.after_it()}. In what way?", clue.property)
+      else return false
   }
 
   if not guess.learn(Fact { property: clue.property, sense }) and sense != :surely_not {

@@ -11,7 +11,13 @@ fn recite(riddle: Riddle, from: Size = 0) {
 fn Keeper.fresh_riddle(edit self) -> Riddle? {
   var order = List.filled_by(@stock.things.size, at => at)
   @rng.shuffle(edit order)
-  for at in order.sorted_by(at => @asked.has(@stock.things[at].name)) {
+
+  // What she's been taught would seldom come up among so much else, so it often goes first.
+  favors_taught = @rng.below(3) == 0
+  order.sort_by(
+    at => (@asked.has(@stock.things[at].name), favors_taught and at < @lore.things.size)
+  )
+  for at in order {
     if riddles.compose(@stock, at, edit @rng) is some(riddle) { return riddle }
   }
 

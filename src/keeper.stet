@@ -1,11 +1,12 @@
 // The hut keeper, who takes each thing that the player says in turn.
-part asking, judging, arguing, teaching, solving
+part asking, judging, arguing, teaching, solving, memory
 
 import random { Rng }
 import unicode
 import ./clues { Clue, Contradiction, Property }
 import ./english
 import ./lines { Line, Verdict }
+import ./notebook
 import ./questions { Interruption }
 import ./reading { Reading, Statement }
 import ./requests { Command, Request }
@@ -16,7 +17,11 @@ import ./stock { Lesson, Stock }
 import ./things { Fact, Name, Reason, Sense, Thing }
 
 pub type Keeper {
-  stock: Stock,
+  lore: Stock,  // what she knew before any lesson
+  lessons: List<Lesson>,
+  stock: Stock,  // the two together
+  notebook_path: Path?,
+  pub readonly has_lost_notes: Bool = false,
   rng: Rng,
   round: Round? = none,         // her riddle that's waiting for an answer
   last_riddle: Riddle? = none,  // the last one whose answer is out
@@ -25,8 +30,10 @@ pub type Keeper {
   has_offered_argument: Bool = false,
 }
 
-pub fn Keeper.new(take stock: Stock, seed: Int) -> Keeper {
-  Keeper { stock, rng: random.new(seed) }
+// Fails if there's a notebook that can't be read, since going on might overwrite it.
+pub fn Keeper.new(take lore: Stock, seed: Int, take notebook_path: Path? = none) -> Keeper {
+  lessons = if notebook_path is some(path) { notebook.read(path) } else { [] }
+  Keeper { stock: with_lessons(lore, lessons), lore, lessons, notebook_path, rng: random.new(seed) }
 }
 
 const help_lines: List<Text> = [
@@ -41,13 +48,12 @@ const help_lines: List<Text> = [
   "my turn: ask me one of several lines",
   "teach an oar: tell me about a thing",
   "about a clock: hear what I know of a thing",
+  "forget the oar: take back what I was taught of it",
   "things: hear what's in my stock",
   "goodnight: go to bed",
 ]
 
 fn Keeper.one_of(edit self, phrases: [Str]) -> Text { phrases[@rng.below(phrases.size)] }
-
-fn Keeper.remember(edit self, lesson: Lesson) { _ = @stock.learn(lesson) }
 
 fn show_help() {
   Room.say("Here's what you can say to me.")
@@ -77,7 +83,7 @@ fn Keeper.obey(edit self, command: Command) {
     :describe(name) => @describe(name)
     :list => @list_things()
     :pose => @solve(hear_verse())
-    :forget(_) => @nudge()
+    :forget(name) => @forget(name)
   }
 }
 
@@ -122,6 +128,10 @@ fn Keeper.say_goodnight(self) {
 
   if @solved > 0 {
     Room.say("That's {@solved.with_noun("riddle", "riddles")} of mine solved tonight.")
+  }
+
+  if @notebook_path is none and not @lessons.is_empty() {
+    Room.say("(She'll have forgotten your lessons by morning. To keep them, use --notebook FILE.)")
   }
 
   Room.say("She banks the stove and takes the lantern. Goodnight.")

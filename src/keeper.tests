@@ -159,7 +159,8 @@ test "she stands firm on plain fact" {
 
 test "a bare contradiction is no argument" {
   var host = asking_about_comb()
-  expect host.reply(["a plate", "no", "but", "yes"]).contains("Not literally")
+  reply = host.reply(["a plate", "no", "but", "it just does", each("yes", "It has teeth!")])
+  expect reply.contains("I have to be able to explain it.\nNot literally")
   expect host.solved == 0
 }
 
@@ -238,4 +239,14 @@ test "she objects to a riddle that's false of its answer" {
   var host = between_riddles()
   reply = host.reply(["What runs but never bites?", "no, it's a dog"])
   expect reply.contains("I know that a dog bites.") and reply.contains("don't count myself beaten")
+}
+
+test "she forgets what she was taught, but not mid-riddle, and not what she knew" {
+  var host = asking_about_comb()
+  before = copy host.stock.things
+  _ = host.reply(["teach a rake", "it gathers hay", "done", "teach a hound", "it barks", "done"])
+  expect host.reply(["forget the rake"]).starts_with("Not in the middle of a riddle")
+  _ = host.reply(["give up", "forget the rake", "forget hounds"])
+  expect host.stock.things == before
+  expect host.reply(["forget the dog"]).contains("what I know I keep")
 }

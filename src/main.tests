@@ -1,5 +1,8 @@
 // These tests run the real main on a simulated machine.
-import server/scenarios { becomes_true, run_command, start_command }
+import server/scenarios {
+  becomes_true, check_all_or_nothing, check_concurrent, read_file, run_command, start_command,
+  write_file,
+}
 
 fn with_tool(scene: fn()) { scenarios.run(main, autostart: false, scene) }
 
@@ -22,5 +25,53 @@ test "she answers each line as it comes" with scenarios {
     expect becomes_true(1s, () => process.stdout().contains("It was "))
     process.type_text("goodnight\n")
     expect process.wait_for_exit(1s) == 0
+  })
+}
+
+const oar_lesson = "teach an oar\nit has a blade (the flat end) but never cuts\ndone\n"
+
+test "a lesson lasts from one evening to the next, until it's taken back" with scenarios {
+  with_tool(() => {
+    expect run_command("--notebook book", input: oar_lesson).exit_code == 0
+    expect run_command("--notebook book", input: "about an oar\n").stdout
+      .contains("It has a blade (the flat end).\n    It never cuts.")
+    expect run_command("", input: "about an oar\n").stdout.contains("That's new to me.")
+    _ = run_command("--notebook book", input: "give up\nforget the oar\n")
+    expect run_command("--notebook book", input: "about an oar\n").stdout.contains("new to me.")
+  })
+}
+
+test "a damaged notebook is reported, and left alone" with scenarios {
+  with_tool(() => {
+    write_file("book", "shopping list")
+    evening = run_command("--notebook book", input: oar_lesson)
+    expect evening.exit_code == 1 and evening.stderr.contains("isn't a notebook")
+    expect read_file("book") == "shopping list"
+  })
+}
+
+test "a lesson that can't be written down is reported, and lasts the evening" with scenarios {
+  with_tool(() => {
+    evening = run_command("--notebook nowhere/book", input: oar_lesson + "about an oar\n")
+    expect evening.exit_code == 1 and evening.stdout.contains("I can't write that")
+    expect evening.stdout.contains("It never cuts.")
+  })
+}
+
+test "two evenings can share a notebook" with scenarios {
+  with_tool(
+    () => check_concurrent(
+      "--seed 1 --notebook book",
+      "--seed 1 --notebook book",
+      first_input: oar_lesson,
+      second_input: "teach a yak\nit grunts\ndone\n",
+    )
+  )
+}
+
+test "whatever fails, a lesson is saved whole or not at all" with scenarios {
+  with_tool(() => {
+    _ = run_command("--notebook book", input: "teach a yak\nit grunts\ndone\n")
+    check_all_or_nothing("--seed 1 --notebook book", input: oar_lesson)
   })
 }

@@ -1,6 +1,5 @@
 // The questions that she puts to the player, and how she takes the replies.
-import ./clues { Property }
-import ./english
+import ./clues { Clue, Property }
 import ./requests { Command, after_any }
 import ./room { Room }
 import ./things { Reason, Sense }
@@ -24,11 +23,15 @@ pub fn reply() -> Text {
 
 type Answer = sense(Sense) | in_a_way(Reason?) | doubt | other(Reason?)
 
-// Returns a player's explanation without the words and marks around it.
+const non_reasons = "because|just because|it just does|it just is|it just has|i say so|trust me|"
+  + "obviously|somehow"
+
+// Returns a player's explanation without the words and marks around it, if it explains anything.
 pub fn reason_in(text: Str) -> Reason? {
   marks = ascii_set(" \t,.:;!()-")
   reason = text.trim_chars(marks).trim_prefix("because ").trim_prefix("Because ").trim()
-  if english.words(reason).is_empty() { none } else { Reason.of(reason) }
+  said = requests.plain_words(reason)
+  if said.is_empty() or requests.is_any(said, non_reasons) { none } else { Reason.of(reason) }
 }
 
 fn answer_in(line: Str) -> Answer {
@@ -67,16 +70,20 @@ pub fn yes_or_no(question: Str) -> Bool {
   }
 }
 
+const ask_for_reason = "In what way? I have to be able to explain it."
+
 // Returns the sense that the player gives, which is a double meaning if they explain one, or none
 // if they can't say.
-pub fn in_what_way(question: Str) -> Sense? {
+pub fn in_what_way(question: Str, property: Property) -> Sense? {
   Room.say(question)
   loop {
-    match answer_in(reply()) {
+    line = reply()
+    if requests.plain_words(line) == "it {Clue { property }.after_it()}" { return :plainly }
+    match answer_in(line) {
       :sense(sense) => return sense
       :doubt => return none
       :in_a_way(some(reason)) | :other(some(reason)) => return :figuratively(reason)
-      :in_a_way(none) | :other(none) => Room.say("In what way? I have to be able to explain it.")
+      :in_a_way(none) | :other(none) => Room.say(ask_for_reason)
     }
   }
 }
@@ -89,7 +96,7 @@ pub fn whether(property: Property) -> Sense? {
       :sense(sense) => return sense
       :doubt => return none
       :in_a_way(some(reason)) => return :figuratively(reason)
-      :in_a_way(none) => return in_what_way("In what way? I have to be able to explain it.")
+      :in_a_way(none) => return in_what_way(ask_for_reason, property)
       :other(_) => Room.say(`Say "yes", "no", "sometimes", "in a way", "no idea" or "never mind".`)
     }
   }

@@ -70,7 +70,8 @@ fn learn_clue(edit answer: Thing, clue: Clue) -> Bool {
   if answer.fits(clue) { return true }
   if clue.is_denial { return take_in(edit answer, clue, none) }
   sense = questions.in_what_way(
-    `You said "I ` + clue.after_i() + `". Is that plainly so? Say "yes", or tell me in what way.`
+    `You said "I ` + clue.after_i() + `". Is that plainly so? Say "yes", or tell me in what way.`,
+    clue.property,
   ) else return true
   _ = answer.learn(Fact { property: clue.property, sense })
   answer.fits(clue)
@@ -87,7 +88,7 @@ fn Keeper.learn_answer(edit self, name: Name, puzzle: Puzzle) {
 
   contradictions = contradictions_in(puzzle.heard.statements).filter(pair => answer.shows(pair))
   lesson = Lesson { ..@stock.news_of(answer), contradictions }
-  if not lesson.facts.is_empty() { @remember(lesson) }
+  @remember(lesson)
 
   if not is_fair {
     Room.say("Then your riddle wasn't true of {answer.name}, and I don't count myself beaten.")
