@@ -1,7 +1,7 @@
 // Everything that she knows: things, their names, and the contradictions that riddles are made of.
 import ./clues { Clue, Contradiction, Property }
 import ./english
-import ./things { Fact, Name, Thing }
+import ./things { Fact, Name, Thing, is_true }
 import ./vocabulary { Vocabulary }
 
 // What she's told about one thing, which may be new to her.
@@ -86,6 +86,18 @@ pub fn Stock.add_contradiction(edit self, contradiction: Contradiction) {
 // Takes in a lesson, apart from any fact that goes against what she's sure of. Returns the
 // position of its thing.
 pub fn Stock.learn(edit self, lesson: Lesson) -> Size {
+  // The thing can be found by its name, and she has a view on each property in the lesson.
+  claim result < @things.size and @find(lesson.name) == result
+  claim every fact in lesson.facts { @things[result].facts.has(fact.property) }
+
+  // No thing is lost, and no clue that was true of one stops being true.
+  claim @things.size >= old @things.size
+  claim every at, thing in old @things {
+    @things[at].name == thing.name and every clue: Clue {
+      if is_true(clue, thing) { is_true(clue, @things[at]) }
+    }
+  }
+
   at = @admit(lesson.name)
   for fact in lesson.facts {
     @add_fact(at, fact)

@@ -27,6 +27,17 @@ pub fn Thing.noun(self) -> Str { english.without_article(@name) }
 
 pub fn Thing.sense(self, property: Property) -> Sense? { @facts.get(property) }
 
+// Whether a clue is true of a thing, literally or through a double meaning. What only has a
+// property in a manner of speaking does literally lack it.
+pub spec fn is_true(clue: Clue, thing: Thing) -> Bool {
+  match thing.facts.get(clue.property) {
+    some(:plainly) => not clue.is_denial
+    some(:surely_not) => clue.is_denial
+    some(:figuratively(_)) => true
+    else => false
+  }
+}
+
 // What a sense means for a clue that affirms the property, or denies it.
 //
 // She's strict with herself and generous with a guess. She only says what's `certain`, while a
@@ -62,6 +73,9 @@ pub fn Thing.standing(self, clue: Clue) -> Standing {
       @facts.get(clue.property) is some(:surely_not | :presumably_not)
     }
 
+  // What she'd say is true, and what's true is never held against a guess.
+  claim if result == :certain { is_true(clue, self) }
+  claim if is_true(clue, self) { result is :certain | :arguable }
   claim (result == :unknown) == not @facts.has(clue.property)
 
   sense = @facts.get(clue.property) else return :unknown
@@ -80,9 +94,9 @@ table gives_way(held: Sense, offered: Sense) -> Bool {
 
 // Takes in a fact, unless she already holds a belief that doesn't give way to it.
 pub fn Thing.learn(edit self, fact: Fact) -> Bool {
-  // Whatever she could have said of the thing still fits it.
+  // No lesson makes a true clue false.
   claim every clue: Clue {
-    if (old self).standing(clue) == :certain { @fits(clue) }
+    if is_true(clue, old self) { is_true(clue, self) }
   }
 
   // A fact on something new is always taken in, and no other fact changes.
