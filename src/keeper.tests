@@ -15,6 +15,7 @@ Player is Room {
 
 fn Player.prepare(edit self, script: [Str]) {
   @heard = ""
+  @script = Deque()
   for line in script { @script.push_back(line) }
 }
 
@@ -249,4 +250,76 @@ test "she forgets what she was taught, but not mid-riddle, and not what she knew
   _ = host.reply(["give up", "forget the rake", "forget hounds"])
   expect host.stock.things == before
   expect host.reply(["forget the dog"]).contains("what I know I keep")
+}
+
+const chatter: List<Text> = [
+  "a comb",
+  "a saw",
+  "dog",
+  "a rake",
+  "rakes",
+  "rivre",
+  "yes",
+  "no",
+  "sometimes",
+  "in a way",
+  "no idea",
+  "never mind",
+  "but",
+  "but because it's so shaped",
+  "its edge is like that",
+  "hint",
+  "again",
+  "give up",
+  "riddle",
+  "explain",
+  "teach a comb",
+  "teach a rake",
+  "teach",
+  "it bites",
+  "it bites (at tangles)",
+  "it has teeth but never runs",
+  "it isn't flat",
+  "it cuts",
+  "done",
+  "",
+  "What has teeth but never cuts?",
+  "my turn",
+  "What am I?",
+  "try again",
+  "forget the rake",
+  "forget the comb",
+  "about a rake",
+  "things",
+]
+
+test "whatever is said, her open riddle stays true, and its answer is accepted" (
+  talks: List<List<u8>>,
+  noise: Text,
+) {
+  var host = asking_about_comb()
+  for talk in talks {
+    _ = host.reply(talk.map(pick => chatter.get(Int(pick) % (chatter.size + 1)) else noise[..]))
+
+    round = host.round else continue
+    answer = host.stock.things[host.stock.find(round.riddle.answer.name) else panic("it's gone")]
+    expect lines.all_fit(round.riddle.lines, answer)
+  }
+
+  answer = copy host.round?.riddle.answer.name else return
+  solved = host.solved
+  _ = host.reply([answer])
+  expect host.solved == solved + 1
+}
+
+test "each of her riddles turns down a wrong name with a line, and then takes the right one" {
+  var host = Keeper.new(lore.starting_stock(), 2)
+  for _ in 0..host.stock.things.size {
+    _ = host.reply(["riddle"])
+    riddle = copy host.round?.riddle else panic("no riddle")
+    others = host.stock.things.map(thing => thing.name).filter(name => name != riddle.answer.name)
+    expect host.reply([others[host.rng.below(others.size)]]).contains("You've earned another line")
+    expect host.round?.riddle.lines.size == riddle.lines.size + 1
+    expect host.reply([riddle.answer.noun()]).contains(": {riddle.answer.name}.\n")
+  }
 }

@@ -1,0 +1,26 @@
+#!/bin/sh
+# Gives the built program, $PROGRAM, far more than any evening would. The spec sets no limits.
+set -eu
+
+# Half of these things can't be told apart, so she has to pass them over.
+awk 'BEGIN {
+  printf "{\"lessons\":["
+  for (n = 0; n < 5000; n++) {
+    printf "%s{\"name\":\"a gadget%d\",\"facts\":[{\"property\":{\"kind\":\"has\",", n ? "," : "", n
+    printf "\"words\":\"a knob%d\"},\"sense\":\"plainly\"}]}", n % 2 ? n : 0
+  }
+  print "]}"
+}' > book
+
+{
+  yes 'riddle
+a gadget7
+never mind
+hint' | head -n 800
+  printf 'I have a knob4999'
+  yes ', I have a knob4999 and never whatsit' | head -n 5000 | tr -d '\n'
+  printf '\nyes\n'
+} | "$PROGRAM" --seed 1 --notebook book > out
+
+test "$(grep -c '^What am I?$' out)" -eq 201
+tr '\n' ' ' < out | grep -qF 'Is it a gadget4999?'
