@@ -129,7 +129,7 @@ get caught: never get thrown
 get taken: get left behind
 belong to you: get used more by others
 let you feel me: never let you see me
-let you see me: never weigh anything
+let you see me: have no weight
 make a sound: never let you see me
 dry things: get wetter as I work
 bear your weight: never get tired

@@ -201,6 +201,7 @@ make a sound | make a noise | am not silent
 make music | play a tune | play music
   plainly: fiddle, piano, drum, bell, radio
   sometimes: person, raven, clock, comb, saw, spoon, bottle
+  sometimes: hammer, wind
   no others
 ring
   plainly: bell
@@ -271,6 +272,7 @@ cut
   sometimes: person, stone, ski, crampon, fork, spoon, rope
   wind: a keen wind cuts through any coat
   river, glacier: it carves its own valley
+  sometimes: nail, hammer
   no others
 burn
   plainly: fire, candle, match, lantern, stove, lightning, volcano
@@ -301,8 +303,9 @@ fill a room
 take up space | take up room | take space
   plainly: *solid, *sky, cloud, fog, rain
   sometimes: *hollows, smoke, breath, fire, wind
+  sometimes: lightning
   no others
-weigh anything | have weight | weigh something | am not weightless
+have weight | weigh anything | weigh something | am not weightless
   plainly: *solid, *sky, cloud, rain
   sometimes: *airs
   no others
@@ -319,6 +322,7 @@ hold water
   plainly: kettle, teapot, bottle, cup, sponge, lake, sea, river, cloud
   sometimes: *living, *ice, *hollows, spoon, towel, boot, boat, sock, glove, shirt, fog, waterfall, bell
   sometimes: pillow, rope, rucksack, umbrella, cheese, rain, breath
+  sometimes: bed, flag, tent
   no others
 dry things | dry
   plainly: towel, sun, wind, stove, fire
@@ -333,11 +337,13 @@ keep off the rain | keep you dry
 keep you warm
   plainly: stove, fire, sun, sock, glove, shirt, boot, bed, tent
   sometimes: dog, cat, sheep, snow, teapot, kettle, candle, cave, cup, person
+  sometimes: chimney, pillow, towel, chair, door, window, lantern, match, volcano
   no others
 bear your weight | carry you | hold you up
   plainly: chair, bed, bridge, road, staircase, ladder, rope, ski, boat, glacier, frozen waterfall
   plainly: mountain, volcano, boot, crampon, ice axe
   sometimes: table, stone, tree, snow, lake, sea, river, cow, person, piano, avalanche, sock, nail, stove
+  sometimes: pillow, rucksack
   no others
 cross rivers | cross water
   plainly: bridge, boat, road
@@ -347,6 +353,7 @@ travel | go on journeys | travel the world | travel around the world | go around
   sometimes: name, secret, sea, snow, *food, darkness
   plainly: person, raven, boat, stamp, coin, rucksack, cloud, wind, moon, boot, ski, tent
   road: it goes from town to town
+  sometimes: stone
   no others
 stay in a corner | stay in one corner | sit in a corner
   plainly: stamp
@@ -365,6 +372,7 @@ leave a trail | leave tracks | leave a mark
 open a lock | open doors | unlock doors
   plainly: key, person
   sometimes: needle, nail, wind, dog, cat, name
+  sometimes: hammer
   no others
 open | shut | close
   plainly: door, window, book, umbrella, zip, scissors, rucksack, bottle, tent, piano, rose, crevasse
@@ -421,6 +429,7 @@ let you feel me | am felt
 let you see through me | am transparent | am clear
   plainly: window, icicle, bottle, hourglass, wind, breath, hole, rainbow
   sometimes: *waters, frozen waterfall, rain, sieve, smoke, fire, lantern, shadow
+  sometimes: ladder, comb, bridge, door, chimney, needle
   no others
 let you through a wall | let you look through a wall
   plainly: door, window

@@ -369,6 +369,7 @@ have gold inside | have golden treasure inside
 have buttons
   plainly: shirt
   sometimes: person, radio, snowman, mushroom, clock, glove, pillow, chair, boot
+  sometimes: rucksack, tent
   no others
 have a collar | wear a collar
   plainly: dog, shirt

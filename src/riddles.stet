@@ -37,7 +37,7 @@ fn interest(stock: Stock, answer: Thing, clue: Clue) -> Int {
   sharers = stock.things.count(thing => thing.fits(clue))
   is_image =
     clue.property.kind == :resembles or answer.sense(clue.property) is some(:figuratively(_))
-  (if is_image { 10 } else { 0 }) - min(sharers, 40) / 2
+  (if is_image { 10 } else { 0 }) - min(sharers, 80) / 2
 }
 
 // Returns every line that she could say of the answer, with the best first, give or take chance.
