@@ -20,8 +20,13 @@ fn beyond_argument(guess: Thing, told: [Line]) -> Text? {
   none
 }
 
-// Returns the explanation in a line such as "it has teeth because its cogs have".
-fn reason_given(line: Str) -> Reason? { questions.reason_in(try line.cut_text("because ").1) }
+// Returns the explanation in a line such as "it has teeth because its cogs do", unless the line is
+// about some other clue.
+fn Keeper.reason_given(self, line: Str, clue: Clue) -> Reason? {
+  (point, reason) = line.cut_text("because ")
+  argued = reading.read(@stock.vocabulary, point).clues()
+  if argued.is_empty() or argued.has(clue) { questions.reason_in(try reason) } else { none }
+}
 
 // Hears the player out on one clue that the guess fails. Returns whether she's persuaded.
 fn concede(edit guess: Thing, clue: Clue, offered: Reason?) -> Bool {
@@ -61,7 +66,7 @@ fn Keeper.hear_objection(edit self, objection: Str) {
   }
 
   for clue in failed {
-    offered = if failed.size == 1 { reason_given(objection) } else { none }
+    offered = if failed.size == 1 { @reason_given(objection, clue) } else { none }
     if not concede(edit guess, clue, offered) { return Room.say("Then my ruling stands.") }
     Room.say(@one_of(["I'll allow that.", "Hm. That's fair.", "I hadn't thought of that."]))
   }

@@ -142,6 +142,13 @@ test "an objection may bring its own reason" {
   expect host.stock.things[1].facts.values().has(:figuratively("it's a sheet"))
 }
 
+test "a reason for some other clue doesn't win the point" {
+  var host = asking_about_comb()
+  _ = host.reply(["a saw"])
+  expect host.reply(["but it has teeth because it cuts"])
+    .starts_with("Convince me that it is flat.")
+}
+
 test "every failed clue has to be won, and a lost argument teaches her nothing" {
   var host = asking_about_comb()
   before = copy host.stock.things

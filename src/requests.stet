@@ -47,8 +47,9 @@ pub fn is_any(text: Str, phrases: Str) -> Bool { phrases.split('|').has(text) }
 
 pub fn plain_words(line: Str) -> Text { english.words(line).join(" ") }
 
-const guess_openers = "is it|it is|it was|are you|you are|you're|maybe|perhaps|i think|i guess|"
-  + "guess|how about|what about|the answer is|the answer was|could it be|it must be|my guess is|no"
+const guess_openers =
+  "is it|it is|it was|are you|you are|you're|maybe|perhaps|probably|i think|i guess|"
+    + "guess|how about|what about|the answer is|the answer was|could it be|it must be|my guess is|no"
 
 // Finds the name in a line such as "Is it a river?". A bare noun gets "the", which suits any noun.
 pub fn name_in(line: Str) -> Name? {
@@ -117,7 +118,7 @@ pub fn parse(line: Str) -> Request {
 
   if reading.asks_what_it_is(line) { return :own_riddle(line) }
   if name_in(line) is some(name) { return :guess(name) }
-  if after_any(said, "what|i|it has|it is|the more") is not none
+  if after_any(said, "what|i|it has|it is|the more|you can") is not none
       and after_any(said, "i think|i guess|what about") is none {
     return :own_riddle(line)
   }
@@ -131,6 +132,7 @@ test "a guess may be put in many ways" {
   expect parse(line) == :guess("a river")
 }
 
+expect parse("I think it's probably a river") == :guess("a river")
 expect parse("river") == :guess("the river") and parse("a river or a road") == :unclear
 expect parse("I give up.") == :command(:give_up) and parse("Hint, please") == :command(:hint)
 expect parse("teach an oar") == :command(:teach("an oar"))
