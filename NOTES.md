@@ -4,7 +4,8 @@
 - **Should what she's taught outlast the evening?** The spec only says that it joins her stock. She
   keeps it in a file if she's given one, and touches no file otherwise.
 - **Who says what's true of a thing that a player teaches or argues for?** She has no way to check,
-  so she takes the player's word, unless it contradicts something that she knows for certain.
+  so she takes the player's word, unless it contradicts something that she knows for certain. A bad
+  explanation gets past her, and can turn up in her later riddles until someone says "forget".
 - **When is a riddle finished?** She tells it whole, so it fits one thing from the start. Another
   answer can only fit if it's new to her, or if the player shows her something new about it.
 
@@ -16,3 +17,20 @@
 4. A wrong guess earns me a further line, which rules that guess out.
 5. If my riddle fits something that she knows, she answers with something that fits.
 6. What I teach her joins her stock, and never makes a line that she has told untrue.
+
+## Other rules
+- A denial is meant literally, so a saw, which only bites in a manner of speaking, fits "I never bite".
+- What's only sometimes so lets a guess pass, but she makes no clue of it.
+- If no fresh property rules out a wrong guess, the further line is about a letter in her name for
+  the answer, or failing that says "I am not" the guess. That's usual for a guess that's new to her.
+- A new thing that's guessed joins her stock only if it fits. If the player can't answer her
+  questions about it, there's no verdict and no further line.
+- An argument is judged by the lines that came before the guess. She gives way to a double meaning,
+  or on something that she only presumed, but never on a plain fact that a line denies.
+- She passes over a thing that she can't tell from another, and uses each of the rest before she
+  repeats one. One time in three, she starts with the things that she's been taught.
+- Asking for a new riddle, or leaving, gives away the open one's answer. Teaching her or asking her a
+  riddle leaves it open. She won't explain or forget anything while it's open.
+- A name of more than five words is taken for a sentence. A new name with no article gets "the".
+- A notebook that can't be read stops her from starting. A lesson that can't be saved lasts the
+  evening. Two evenings that share a notebook see each other's lessons when they next start.
