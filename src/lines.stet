@@ -1,7 +1,7 @@
 // One line of a riddle, and what it says about a thing.
 import unicode
 import ./clues { Clue, Contradiction }
-import ./things { Name, Thing }
+import ./things { Name, Thing, is_true }
 
 // The last two are for ruling out a guess that she knows too little about.
 pub type Line =
@@ -22,6 +22,10 @@ fn has_letter(thing: Thing, letter: Char) -> Bool { thing.noun().char_list().has
 
 // Whether she could say this line of the thing.
 pub fn Line.is_true_of(self, thing: Thing) -> Bool {
+  claim if result {
+    every clue in @clues() { is_true(clue, thing) }
+  }
+
   match self {
     :single(clue) => thing.standing(clue) == :certain
     :contradiction(pair) => thing.shows(pair)
@@ -33,6 +37,9 @@ pub fn Line.is_true_of(self, thing: Thing) -> Bool {
 // Whether the thing would pass as an answer to this line.
 pub fn Line.fits(self, thing: Thing) -> Bool {
   claim if @is_true_of(thing) { result }
+  claim if @clues().size > 0 {
+    result == every clue in @clues() { thing.fits(clue) }
+  }
 
   match self {
     :single(clue) => thing.fits(clue)
@@ -44,6 +51,9 @@ pub fn Line.fits(self, thing: Thing) -> Bool {
 // A line may neither fit a thing nor rule it out, if she doesn't know enough about the thing.
 pub fn Line.rules_out(self, thing: Thing) -> Bool {
   claim if result { not @fits(thing) }
+  claim if @clues().size > 0 {
+    result == any clue in @clues() { thing.standing(clue) == :ruled_out }
+  }
 
   match self {
     :single(clue) => thing.standing(clue) == :ruled_out

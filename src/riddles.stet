@@ -85,6 +85,8 @@ fn single_out(things: [Thing], answer_at: Size, start: [Line], possible: [Line])
   var lines = start.filter(line => line.is_true_of(answer))
   for at, rival in things {
     invariant every line in lines { line.is_true_of(answer) }
+
+    // A further line can only narrow the field, so a rival that's out stays out.
     invariant every done in 0..at { done == answer_at or not all_fit(lines, things[done]) }
 
     if at == answer_at or not all_fit(lines, rival) { continue }

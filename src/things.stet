@@ -82,7 +82,11 @@ pub fn Thing.standing(self, clue: Clue) -> Standing {
   standing_of(sense, clue.is_denial)
 }
 
-pub fn Thing.fits(self, clue: Clue) -> Bool { @standing(clue) is :certain | :arguable }
+pub fn Thing.fits(self, clue: Clue) -> Bool {
+  claim result == (@facts.has(clue.property) and @standing(clue) != :ruled_out)
+
+  @standing(clue) is :certain | :arguable
+}
 
 // Whether she'd give up one belief for another. What's literally so is never overturned, but
 // there's always room for a double meaning.
