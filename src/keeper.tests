@@ -330,3 +330,55 @@ test "each of her riddles turns down a wrong name with a line, and then takes th
     expect host.reply([riddle.answer.noun()]).contains(": {riddle.answer.name}.\n")
   }
 }
+
+// She has all of her lore, and no riddle is open.
+fn well_read() -> Keeper { Keeper.new(lore.starting_stock(), 1) }
+
+// Returns every clue that she could put in a riddle about a thing.
+fn Keeper.could_say(self, name: Str) -> List<Text> {
+  at = @stock.find(name) else return []
+  @stock.things[at].clues().map(clue => clue.after_i())
+}
+
+test "a denied list is denied in a lesson" {
+  var host = well_read()
+  expect host.reply([
+    "teach a worm",
+    "it has no legs, arms or eyes",
+    "it lives in the soil",
+    "done",
+  ]).contains("So it has no legs, has no arms and has no eye.\n")
+  expect host.could_say("worm")
+    == ["have no legs", "have no arms", "have no eye", "live in the soil"]
+  expect host.reply(["about a worm"]).ends_with("a worm.\n  It lives in the soil.\n")
+
+  reply =
+    host.reply(["teach a slug", "it doesn't walk, fly, or swim", "it is not hot, white or sharp"])
+  expect reply.contains("So it never walks, never flies and never swims.\n")
+  expect reply.contains("So it is not hot, is not white and is not sharp.\n")
+}
+
+test "a denied list is denied in a riddle" {
+  var host = well_read()
+  expect host.reply(["What has a neck but no head, arms or legs?"]).starts_with(
+    "I know something that has a neck (the narrow part is its neck), has no head, has no "
+      + "arms and has no legs. Is it "
+  )
+  expect host.reply(["What has a face but can't walk, talk or see?"])
+    .starts_with("I know something that has a face (")
+  expect Room.heard.contains("), never walks, never speaks and never sees. Is it ")
+}
+
+test "a clause that starts afresh is affirmed, and one that a denial may reach is not" {
+  var host = well_read()
+  reply = host.reply([
+    "teach a slug",
+    "it has no bones, eats lettuce and leaves a trail",
+    "it has no legs and a soft body",
+    "it has no arms and hands",
+  ])
+  expect reply.contains("So it has no bones, eats lettuce and leaves a trail.\n")
+  expect reply.contains("So it has no legs and has a soft body.\n")
+  expect reply.contains("So it has no arms.\nI can't follow \"hands\".")
+  expect not host.could_say("slug").has("have hands")
+}
