@@ -382,3 +382,126 @@ test "a clause that starts afresh is affirmed, and one that a denial may reach i
   expect reply.contains("So it has no arms.\nI can't follow \"hands\".")
   expect not host.could_say("slug").has("have hands")
 }
+
+// She knows some of the words in the lists below, and not others.
+const listed_properties = """
+  have legs
+  have arms
+  have a tail
+  have a shell
+  am hot
+  am white
+  am sharp
+  walk
+  sing
+  swim
+  move
+  eat
+  """
+
+fn with_listed_properties() -> Keeper {
+  Keeper.new(lore.parse("a comb", [listed_properties], ""), 1)
+}
+
+// A way to open a denial, three items that may follow it, and how she'd deny each of them.
+const denied_lists: List<(Text, Text, Text)> = [
+  ("has no", "legs|fins|arms", "have no legs|have no fins|have no arms"),
+  ("has no", "tail|lining|shell", "have no tail|have no lining|have no shell"),
+  ("has neither", "legs|fins|arms", "have no legs|have no fins|have no arms"),
+  ("doesn't have", "a tail|a fin|a shell", "have no tail|have no fin|have no shell"),
+  ("hasn't got", "legs|any fins|a shell", "have no legs|have no fins|have no shell"),
+  ("is not", "hot|boring|sharp", "am not hot|am not boring|am not sharp"),
+  ("is neither", "hot|furry|white", "am not hot|am not furry|am not white"),
+  ("is never", "hot|furry|white", "am not hot|am not furry|am not white"),
+  ("doesn't", "walk|sing|yodel", "never walk|never sing|never yodel"),
+  ("can't", "walk|swim|yodel", "never walk|never swim|never yodel"),
+  ("never", "walks|sings|yodels", "never walk|never sing|never yodel"),
+  ("neither", "walks|sings|has legs", "never walk|never sing|have no legs"),
+  ("doesn't", "walk|have legs|eat meat", "never walk|have no legs|never eat meat"),
+  ("doesn't eat", "meat|fish|eggs", "never eat meat|never eat fish|never eat eggs"),
+  ("eats no", "meat|fish|eggs", "never eat meat|never eat fish|never eat eggs"),
+  ("goes without", "legs|fins|a tail", "have no legs|have no fins|have no tail"),
+  ("goes without", "moving|walking|legs", "never move|never walk|have no legs"),
+  ("goes with no", "legs|fins|arms", "have no legs|have no fins|have no arms"),
+]
+
+// Returns what she learns from a lesson, and what she goes by in a riddle and in a further line.
+fn taken_from(predicate: Str) -> List<List<Text>> {
+  var host = with_listed_properties()
+  _ = host.reply(["teach a worm", "it {predicate}"])
+  var taken: List<List<Text>> = [host.could_say("worm")]
+
+  // She now has the lesson's words, so none of them baffles her.
+  :own_riddle(verse) = requests.parse("Riddle me this, what {predicate}?") else panic("no riddle")
+  some(:further_line(line)) = host.retort_in("No, it {predicate}") else panic("no further line")
+  for text in [verse, line] {
+    heard = reading.read(host.stock.vocabulary, text)
+    taken.push(solver.understand(host.stock.vocabulary, heard).clues.map(clue => clue.after_i()))
+  }
+
+  taken.map(clues => clues.filter(clue => clue != "go").sorted())
+}
+
+fn rotated(items: Str, by: Size) -> List<Text> {
+  all = items.split('|').list()
+  List.filled_by(all.size, at => Text(all[(at + by) % all.size]))
+}
+
+test "a denial reaches each item of a list that closes with or, and nothing that starts afresh" {
+  (opener, items, denials) = each(denied_lists)
+  for turn in 0..3 {
+    [a, b, c] = rotated(items, turn) else panic("three items")
+    for list in ["{a}, {b} or {c}", "{a}, {b}, or {c}", "{a}, {b} nor {c}", "{a} or {b} or {c}"] {
+      denied = rotated(denials, 0).sorted()
+      expect taken_from("{opener} {list}") == List.filled(3, denied)
+      expect taken_from("is wet, {opener} {list}, and is dull")
+        == List.filled(3, (denied + ["am wet", "am dull"]).sorted())
+    }
+  }
+}
+
+test "however a list goes on after a denial, she affirms none of it" {
+  (opener, items, denials) = each(denied_lists)
+  for turn in 0..3 {
+    [a, b, c] = rotated(items, turn) else panic("three items")
+    if c == "has legs" or b == "has legs" { continue }  // That starts afresh, unless "or" follows.
+    for list in ["{a} and {b}", "{a}, {b}", "{a}, {b} and {c}", "{a} and {b} or {c}", "{a}/{b}"] {
+      for clues in taken_from("{opener} {list}") {
+        expect clues.has(rotated(denials, turn)[0])
+        expect clues.filter(clue => not rotated(denials, 0).has(clue)) == []
+      }
+    }
+  }
+}
+
+test "she affirms nothing that follows a denial that she can't place" {
+  var host = with_listed_properties()
+  start = each("is a thing that can't", "was never able to", "is unable to", "would not")
+  heard = reading.read(host.stock.vocabulary, "it {start} walk, {each("sing or", "sing and")} swim")
+  expect solver.understand(host.stock.vocabulary, heard).clues.filter(clue => not clue.is_denial)
+    == []
+}
+
+test "a further line may open with its denial" {
+  host = with_listed_properties()
+  (line, expected) = each([
+    ("no legs, arms or tail", "have no legs; have no arms; have no tail"),
+    ("No legs", "have no legs"),
+    ("neither hot, white nor sharp", "am not hot; am not white; am not sharp"),
+    ("no it has legs", "have legs"),
+    ("No, not hot, white or sharp", "am not hot; am not white; am not sharp"),
+  ])
+  some(:further_line(text)) = host.retort_in(line) else panic("no further line")
+  expect reading.read(host.stock.vocabulary, text).clues().map(clue => clue.after_i()).join("; ")
+    == expected
+}
+
+test "a denial that's given as an answer isn't taken for a double meaning" {
+  var host = between_riddles()
+  _ = host.reply([
+    "What has a tongue?",
+    "a boot",
+    each("it has no tongue", "It doesn't have a tongue"),
+  ])
+  expect host.could_say("boot") == ["have no tongue"]
+}
