@@ -3,6 +3,7 @@ part asking, judging, arguing, teaching, solving, memory
 
 import random { Rng }
 import unicode
+import ./clauses
 import ./clues { Clue, Contradiction, Property }
 import ./english
 import ./lines { Line, Verdict }

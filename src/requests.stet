@@ -1,6 +1,6 @@
 // Works out what the player wants from a line that they've typed.
 import ./english
-import ./reading
+import ./clauses
 import ./things { Name }
 
 // What the player may ask for at any time, even when she's waiting for a yes or a no.
@@ -116,7 +116,7 @@ pub fn parse(line: Str) -> Request {
     return :own_riddle(if line.cut(':').1 is some(verse) { verse } else { rest })
   }
 
-  if reading.asks_what_it_is(line) { return :own_riddle(line) }
+  if clauses.asks_what_it_is(line) { return :own_riddle(line) }
   if name_in(line) is some(name) { return :guess(name) }
   if after_any(said, "what|i|it has|it is|the more|you can") is not none
       and after_any(said, "i think|i guess|what about") is none {

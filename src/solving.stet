@@ -16,7 +16,7 @@ fn hear_verse() -> Text {
     if requests.parse(line) == :command(:quit) { fail Ending.goodnight }
     questions.allow_never_mind(line)
     verse.add("{line}. ")
-    if line.is_blank() or line.trim().ends_with("?") or reading.asks_what_it_is(line) {
+    if line.is_blank() or line.trim().ends_with("?") or clauses.asks_what_it_is(line) {
       return verse
     }
   }
