@@ -17,6 +17,7 @@
 4. A wrong guess earns me a further line, which rules that guess out.
 5. If my riddle fits something that she knows, she answers with something that fits.
 6. What I teach her joins her stock, and never makes a line that she has told untrue.
+7. She never learns, or solves by, the opposite of what I denied.
 
 ## Other rules
 - A denial is meant literally, so a saw, which only bites in a manner of speaking, fits "I never bite".

@@ -1,34 +1,71 @@
 // Splits a sentence into clauses, and finds where the verb of each one starts.
 import unicode
 import ./english
+import ./vocabulary { Vocabulary }
 
 // How a clause is joined to the one before it.
-pub type Link = pause | addition | alternative | contrast | lack
+pub type Link = stop | comma | addition | alternative | nor | contrast | lack
 
-pub data Clause { link: Link, words: List<Text> }
+// A list here is one that closes with "or" or "nor".
+pub data Clause {
+  link: Link,
+  words: List<Text>,
+  is_listed: Bool = false,      // it follows the clause before it in a list
+  has_next_item: Bool = false,  // the next clause follows it in a list
+}
 
 table link_of(word: Str) -> Link? {
   "and" or "while"                         => :addition
-  "or" or "nor"                            => :alternative
+  "or"                                     => :alternative
+  "nor"                                    => :nor
   "but" or "yet" or "though" or "although" => :contrast
   "without"                                => :lack
   else                                     => none
 }
 
-pub fn split(text: Str) -> List<Clause> {
+pub fn split(vocabulary: Vocabulary, text: Str) -> List<Clause> {
   var found = List<Clause>()
-  for part in unicode.split_where(text, c => c is ',' | ';' | ':' | '.' | '?' | '!' | '—' | '/') {
-    found.push(Clause { link: :pause, words: [] })
-    for word in english.words(part).join(" ").replace(" with no ", " without ").words() {
-      if link_of(word) is some(link) {
-        found.push(Clause { link, words: [] })
-      } else {
-        found[found.size - 1].words.push(word)
+  for sentence in unicode.split_where(text, c => c is ';' | '.' | '?' | '!') {
+    for at, part in unicode.split_where(sentence, c => c is ',' | ':' | '—' | '/') {
+      found.push(Clause { link: if at == 0 { :stop } else { :comma }, words: [] })
+      for word in english.words(part).join(" ").replace(" with no ", " without no ").words() {
+        if link_of(word) is some(link) {
+          found.push(Clause { link, words: [] })
+        } else {
+          found[found.size - 1].words.push(word)
+        }
       }
     }
   }
 
-  found.filter(clause => not clause.words.is_empty() and not is_closing_question(clause.words))
+  found.retain(clause => not clause.words.is_empty() and not is_closing_question(clause.words))
+  mark_lists(vocabulary, edit found)
+  found
+}
+
+// Works back from each "or" to the first item of its list.
+fn mark_lists(vocabulary: Vocabulary, edit found: [Clause]) {
+  var last_item: Size? = none
+  for at in reverse 0..found.size {
+    found[at].has_next_item = last_item is not none
+    if found[at].link is :alternative | :nor {
+      last_item = at
+    } else if last_item is some(last) and not is_middle_item(vocabulary, found[at], found[last]) {
+      last_item = none
+    }
+
+    found[at].is_listed = last_item is not none
+  }
+}
+
+// The items of a list are alike. So in "has no legs, is black or brown", where the last item has no
+// verb, the list can't have started before "is black".
+fn is_middle_item(vocabulary: Vocabulary, clause: Clause, last: Clause) -> Bool {
+  if clause.link is not :comma | :stop or english.has_denial(clause.words) { return false }
+  (item, closing) = (predicate(clause.words), predicate(last.words))
+  if not item.starts_with_verb and not item.has_plain_verb(vocabulary) { return true }
+  if clause.link == :stop { return false }
+  closing.starts_with_verb or (not item.starts_with_verb and closing.may_have_verb(vocabulary))
 }
 
 fn is_closing_question(words: [Text]) -> Bool {
@@ -39,25 +76,52 @@ fn is_closing_question(words: [Text]) -> Bool {
 pub fn asks_what_it_is(text: Str) -> Bool { is_closing_question(english.words(text).last_items(3)) }
 
 // A clause without the words that come before its verb.
-pub data Predicate { words: [Text], is_denial: Bool, starts_with_verb: Bool }
+pub data Predicate {
+  words: [Text],
+  is_denial: Bool = false,
+  starts_with_verb: Bool = false,
+  is_third_person: Bool? = none,  // of its subject, if it has one
+  is_emphatic: Bool = false,      // as "only a foot" is
+}
 
 pub fn predicate(words: [Text]) -> Predicate {
-  var rest = words, is_denial = false, starts_with_verb = false
-  while rest.first() is some(word) {
+  var said = Predicate { words }
+  while said.words.first() is some(word) {
     match word {
-      "i" | "it" | "what" | "who" | "that" | "which" | "they" => starts_with_verb = true
-      "can" | "could" | "do" | "does" | "will" => starts_with_verb = true
-      "not" | "neither" => is_denial = true
-      "never" => {
-        is_denial = true
-        starts_with_verb = true
+      "i" | "it" | "what" | "who" | "they" => {
+        said.starts_with_verb = true
+        said.is_third_person = word is not "i" | "they"
       }
-      "also" | "still" | "always" | "often" | "sometimes" | "just" | "only" | "even" | "ever" => {}
+      "that" | "which" | "can" | "could" | "do" | "does" | "will" => said.starts_with_verb = true
+      "not" | "neither" => said.is_denial = true
+      "never" => {
+        said.is_denial = true
+        said.starts_with_verb = true
+      }
+      "still" | "always" | "just" | "only" => said.is_emphatic = true
+      "also" | "often" | "sometimes" | "even" | "ever" => {}
       else => break
     }
 
-    rest = rest[1..]
+    said.words = said.words[1..]
   }
 
-  Predicate { words: rest, is_denial, starts_with_verb }
+  said
+}
+
+// Whether it says what a thing has, is or looks like.
+pub fn Predicate.has_linking_verb(self) -> Bool {
+  @words.first() is some(word)
+    and english.first_person(word) is "have" | "am" | "are" | "be" | "look" | "resemble"
+}
+
+// Whether its first word is one that she knows as a verb, though it may be a noun too.
+pub fn Predicate.may_have_verb(self, vocabulary: Vocabulary) -> Bool {
+  @has_linking_verb() or (@words.first() is some(word) and vocabulary.has_verb(word))
+}
+
+// Whether its first word could hardly be anything but a verb, as in "eats lettuce".
+pub fn Predicate.has_plain_verb(self, vocabulary: Vocabulary) -> Bool {
+  @has_linking_verb()
+    or (@words.size > 1 and vocabulary.has_verb(@words[0]) and english.is_third_person(@words[0]))
 }

@@ -3,6 +3,18 @@ import unicode
 
 pub fn is_article(word: Str) -> Bool { word is "a" | "an" | "the" }
 
+pub fn is_quantity(word: Str) -> Bool {
+  word.to_int() is not none
+    or word is "one" | "two" | "three" | "four" | "five" | "six" | "seven" | "eight" | "nine"
+    or word is "ten" | "many" | "several" | "some" | "single" | "lot" | "lots" | "of"
+}
+
+pub fn is_denial(word: Str) -> Bool {
+  word is "no" | "not" | "never" | "neither" | "none" | "nothing" | "unable" | "lack" | "lacks"
+}
+
+pub fn has_denial(phrase: [Text]) -> Bool { phrase.any(word => is_denial(word)) }
+
 pub fn without_article(phrase: Str) -> Str {
   if phrase.cut(' ') is (first, some(rest)) and is_article(first) { rest } else { phrase }
 }
@@ -73,6 +85,9 @@ pub fn first_person(verb: Str) -> Text {
   verb.trim_suffix("s")
 }
 
+// Whether the word has the ending of a verb that follows "it", which most plurals have too.
+pub fn is_third_person(word: Str) -> Bool { first_person(word) != word }
+
 // Returns a spelling that a word shares with its plural or its third person. It's only for
 // comparing words, and may not be a word itself.
 pub fn stem(word: Str) -> Text {
@@ -126,10 +141,8 @@ pub fn of_me(phrase: [Text]) -> Text {
   var turned = List<Text>()
   var follows_subject = false
   for at, word in phrase {
-    is_subject = word == "it"
-      and phrase.get(at + 1) is some(next)
-      and next != "as"
-      and first_person(next) != next
+    is_subject =
+      word == "it" and phrase.get(at + 1) is some(next) and next != "as" and is_third_person(next)
     turned.push(match word {
       "it" => if is_subject { "i" } else { "me" }
       "its" => "my"

@@ -16,6 +16,7 @@ import ./room { Ending, Room }
 import ./solver
 import ./stock { Lesson, Stock }
 import ./things { Fact, Name, Reason, Sense, Thing }
+import ./vocabulary { Vocabulary }
 
 pub type Keeper {
   lore: Stock,  // what she knew before any lesson

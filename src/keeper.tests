@@ -487,6 +487,7 @@ test "a further line may open with its denial" {
   (line, expected) = each([
     ("no legs, arms or tail", "have no legs; have no arms; have no tail"),
     ("No legs", "have no legs"),
+    ("no fins and legs", "have no fins"),
     ("neither hot, white nor sharp", "am not hot; am not white; am not sharp"),
     ("no it has legs", "have legs"),
     ("No, not hot, white or sharp", "am not hot; am not white; am not sharp"),

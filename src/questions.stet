@@ -1,8 +1,10 @@
 // The questions that she puts to the player, and how she takes the replies.
 import ./clues { Clue, Property }
+import ./reading
 import ./requests { Command, after_any }
 import ./room { Room }
 import ./things { Reason, Sense }
+import ./vocabulary { Vocabulary }
 
 // The player has dropped the subject, perhaps to ask for something else.
 pub data Interruption { command: Command? }
@@ -70,6 +72,15 @@ pub fn yes_or_no(question: Str) -> Bool {
   }
 }
 
+// Returns the sense of a line that only affirms or denies the property, and so explains nothing.
+fn restated(line: Str, property: Property) -> Sense? {
+  if requests.plain_words(line) == "it {Clue { property }.after_it()}" { return :plainly }
+  heard = reading.read(Vocabulary.new(), line)
+  [clue] = heard.clues() else return none
+  is_denied = heard.unread.is_empty() and clue.after_it() == Clue { property }.opposite().after_it()
+  if is_denied { :surely_not } else { none }
+}
+
 const ask_for_reason = "In what way? I have to be able to explain it."
 
 // Returns the sense that the player gives, which is a double meaning if they explain one, or none
@@ -78,7 +89,7 @@ pub fn in_what_way(question: Str, property: Property) -> Sense? {
   Room.say(question)
   loop {
     line = reply()
-    if requests.plain_words(line) == "it {Clue { property }.after_it()}" { return :plainly }
+    if restated(line, property) is some(sense) { return sense }
     match answer_in(line) {
       :sense(sense) => return sense
       :doubt => return none

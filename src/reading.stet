@@ -1,4 +1,6 @@
 // Reads clues out of sentences such as "What has hands but can't clap?"
+part reach
+
 import ./clauses { Clause, Link, Predicate, predicate }
 import ./clues { Clue, Kind, Property }
 import ./english
@@ -7,8 +9,10 @@ import ./vocabulary { Vocabulary }
 // A clue, in her own words if she knows it. `is_contrast` says that "but" or the like led up to it.
 pub data Statement { clue: Clue, is_contrast: Bool }
 
-// `unread` has the clauses that she couldn't make a clue of.
-pub data Reading { statements: List<Statement> = [], unread: List<Text> = [] }
+// A clause that she couldn't make a clue of.
+pub data Unread { words: Text, may_be_denied: Bool }
+
+pub data Reading { statements: List<Statement> = [], unread: List<Unread> = [] }
 
 pub fn Reading.clues(self) -> List<Clue> { @statements.map(statement => statement.clue) }
 
@@ -92,24 +96,43 @@ fn continuation(vocabulary: Vocabulary, link: Link, said: Predicate, previous: K
     return if said.is_denial { known.opposite() } else { known }
   }
 
-  is_third_person = english.first_person(first) != first
   is_verb = vocabulary.has_verb(first) or match previous {
     some(:has) => link == :contrast
     some(:does) => true
-    else => is_third_person
+    else => english.is_third_person(first)
   }
 
   if is_verb { as_action } else { as_before }
 }
 
-fn read_clause(vocabulary: Vocabulary, clause: Clause, previous: Clue?) -> Clue? {
-  carries_denial = clause.link == :alternative and previous is some(before) and before.is_denial
-  if clause.link == :lack or (carries_denial and clause.words[0].ends_with("ing")) {
-    return lacking(vocabulary, clause.words)
+// Reads one word of a list as being in place of the word before it, as "fish" is in "never eats
+// meat or fish". Returns none if it may be a verb.
+fn other_item(vocabulary: Vocabulary, said: Predicate, context: Context) -> Clue? {
+  [word] = said.words else return none
+  previous = (try context.previous).property
+  may_be_verb = vocabulary.has_verb(word)
+    and english.is_third_person(word) == context.verb_is_third_person
+    and (context.denial is none or context.governs_verbs or previous.kind == :does)
+  if may_be_verb or said.starts_with_verb { return none }
+  if previous.kind == :does {
+    (start, some(_)) = previous.words.cut_last(' ') else return none
+    return action(english.words("{start} {word}"), said.is_denial)
   }
 
-  var said = predicate(clause.words)
-  if carries_denial { said.is_denial = true }
+  is_gerund = previous.kind == :is_so and known_gerund(vocabulary, said.words) is not none
+  if context.denial is none or is_gerund { return none }
+  complement(previous.kind, said.words, said.is_denial)
+}
+
+fn read_clause(vocabulary: Vocabulary, clause: Clause, said: Predicate, context: Context) -> Clue? {
+  if clause.link == :lack { return lacking(vocabulary, clause.words) }
+  if clause.is_listed {
+    if context.denial == :without and not said.starts_with_verb {
+      return lacking(vocabulary, said.words)
+    }
+
+    if other_item(vocabulary, said, context) is some(clue) { return clue }
+  }
 
   words = said.words
   match words {
@@ -131,19 +154,19 @@ fn read_clause(vocabulary: Vocabulary, clause: Clause, previous: Clue?) -> Clue?
     _ if said.starts_with_verb => {
       if english.is_article(words[0]) { none } else { action(words, said.is_denial) }
     }
-    else => continuation(vocabulary, clause.link, said, previous?.property.kind)
+    else => continuation(vocabulary, clause.link, said, context.previous?.property.kind)
   }
 }
 
 pub fn read(vocabulary: Vocabulary, text: Str) -> Reading {
-  var reading = Reading {}, previous: Clue? = none
-  for clause in clauses.split(text) {
-    previous = read_clause(vocabulary, clause, previous)
-    if previous is some(clue) {
+  var reading = Reading {}, context = Context {}
+  for clause in clauses.split(vocabulary, text) {
+    if context.read(vocabulary, clause) is some(clue) {
       is_contrast = clause.link is :contrast | :lack
       reading.statements.push(Statement { clue: vocabulary.meaning(clue) else clue, is_contrast })
     } else {
-      reading.unread.push(clause.words.join(" "))
+      may_be_denied = context.denial is not none
+      reading.unread.push(Unread { words: clause.words.join(" "), may_be_denied })
     }
   }
 

@@ -22,7 +22,9 @@ fn small_vocabulary() -> Vocabulary {
 
 fn understood(text: Str) -> Text {
   reading = read(small_vocabulary(), text)
-  (reading.clues().map(clue => clue.after_i()) + reading.unread.map(words => "?{words}")).join("; ")
+  (
+    reading.clues().map(clue => clue.after_i()) + reading.unread.map(unread => "?{unread.words}")
+  ).join("; ")
 }
 
 expect understood("What has hands but can't clap?") == "have hands; never clap"
@@ -52,6 +54,27 @@ expect understood("What gets wetter the more it dries?") == "get wetter the more
 expect understood("you can't eat it") == "never let you eat me"
 expect understood("The more you take") == "?the more you take"
 expect understood("it has") == "?it has" and understood(" , but and ") == ""
+
+// These say where a denial ends.
+test understood {
+  "it has no legs and two keys"               => "have no legs; have keys"
+  "it has no legs, only keys"                 => "have no legs; have keys"
+  "it has no legs and runs"                   => "have no legs; run"
+  "it doesn't speak and runs"                 => "never speak; run"
+  "it never speaks and runs"                  => "never speak; ?runs"
+  "it never speaks and leaves tracks"         => "never speak; leave tracks"
+  "it never runs far and leaves tracks"       => "never run far; ?leaves tracks"
+  "it never speaks, leaves tracks or yodels"  => "never speak; ?leaves tracks; ?yodels"
+  "I never speak, have legs but never run"    => "never speak; have legs; never run"
+  "it has no keys and leaves"                 => "have no keys; ?leaves"
+  "it doesn't have a head and a tail"         => "have no head; ?a tail"
+  "it runs with no legs and a tail"           => "run; have no legs; have a tail"
+  "it has no legs, a tail, is black or brown" => "have no legs; have a tail; am black; am brown"
+  "it is not alive or moving"                 => "am not alive; never move"
+  "it makes no sound or moves"                => "never make sound; never move"
+  "I have no legs,. keys or leaves."          => "have no legs; have no keys; have no leaves"
+  "it has no legs, nor does it speak"         => "have no legs; never speak"
+}
 
 test "only what follows a contrast is marked as one" {
   reading = read(small_vocabulary(), "I run and speak, but have no legs")

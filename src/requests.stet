@@ -1,6 +1,6 @@
 // Works out what the player wants from a line that they've typed.
-import ./english
 import ./clauses
+import ./english
 import ./things { Name }
 
 // What the player may ask for at any time, even when she's waiting for a yes or a no.
@@ -47,6 +47,18 @@ pub fn is_any(text: Str, phrases: Str) -> Bool { phrases.split('|').has(text) }
 
 pub fn plain_words(line: Str) -> Text { english.words(line).join(" ") }
 
+// Returns the end of a line that has these plain words, with the commas that hold its lists
+// together.
+pub fn as_typed(line: Str, rest: Str) -> Text {
+  var typed = line
+  loop {
+    said = plain_words(typed)
+    if said.starts_with(rest) { return typed }
+    if said.size < rest.size { return rest }
+    typed = typed.cut(' ').1 else return rest
+  }
+}
+
 const guess_openers =
   "is it|it is|it was|are you|you are|you're|maybe|perhaps|probably|i think|i guess|"
     + "guess|how about|what about|the answer is|the answer was|could it be|it must be|my guess is|no"
@@ -59,7 +71,7 @@ pub fn name_in(line: Str) -> Name? {
 
   words = rest.words().list()
   first = try words.first()
-  if words.size > max_name_words or words.has("or") { return none }
+  if words.size > max_name_words or words.has("or") or words.has("nor") { return none }
   if words.any(word => word is "i" | "it" | "you" | "is" | "has" | "what" | "not") { return none }
   if not english.is_article(first) { return Name.of("the {rest}") }
   if words.size == 1 { none } else { Name.of(rest) }
@@ -113,7 +125,9 @@ pub fn parse(line: Str) -> Request {
   }
 
   if after_any(said, "my riddle|my turn|pose|riddle me this") is some(rest) {
-    return :own_riddle(if line.cut(':').1 is some(verse) { verse } else { rest })
+    return :own_riddle(
+      if line.cut(':').1 is some(verse) { Text(verse) } else { as_typed(line, rest) }
+    )
   }
 
   if clauses.asks_what_it_is(line) { return :own_riddle(line) }

@@ -20,12 +20,11 @@ pub fn understand(vocabulary: Vocabulary, heard: Reading) -> Understanding {
     }
   }
 
-  for words in heard.unread {
-    is_denial = words.words().any(word => word is "no" | "not" | "never")
-    if not is_denial and vocabulary.gist(words, none) is some(gist) {
+  for unread in heard.unread {
+    if not unread.may_be_denied and vocabulary.gist(unread.words, none) is some(gist) {
       found.clues.push_unique(gist)
     } else {
-      found.baffling.push(words)
+      found.baffling.push(unread.words)
     }
   }
 

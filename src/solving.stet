@@ -30,15 +30,32 @@ fn Keeper.retort_in(self, line: Str) -> Retort? {
 
   if requests.is_any(said, requests.noes) or said is "try again" | "guess again" { return :no }
 
+  // "No legs" is a denial, and not a no with something after it.
+  if opens_with_denial(@stock.vocabulary, line) { return :further_line(line) }
+
   // "It's cold" is a further line, and "it's a cold" is the answer.
   rest = requests.after_any(said, "no|nope|wrong") else said[..]
-  clues = reading.read(@stock.vocabulary, rest).clues()
+  typed = requests.as_typed(line, rest)
+  clues = reading.read(@stock.vocabulary, typed).clues()
   is_description = clues.any(clue => @stock.vocabulary.meaning(clue) is not none)
     and requests.after_any(rest, "it is a|it is an|it is the") is none
     and requests.after_any(rest, "it") is not none
   if not is_description and requests.name_in(rest) is some(name) { return :answer(name) }
-  if clues.is_empty() { return none }
-  :further_line(if rest == said { line } else { line.trim_start().cut(' ').1 else "" })
+  if clues.is_empty() { none } else { :further_line(typed) }
+}
+
+// Whether a line such as "no legs" or "no fins or gills" says what the answer lacks.
+fn opens_with_denial(vocabulary: Vocabulary, line: Str) -> Bool {
+  if not line.trim().lower_ascii().starts_with("no ") { return false }
+  rest = copy english.words(line)[1..]
+  first = rest.first() else return false
+  said = clauses.predicate(rest)
+  if said.words.size < rest.size or said.has_linking_verb() or english.is_article(first) {
+    return false
+  }
+
+  clauses.split(vocabulary, line).size > 1
+    or reading.read(vocabulary, line).clues().any(clue => vocabulary.meaning(clue) is not none)
 }
 
 fn Keeper.hear_retort(self) -> Retort {

@@ -76,8 +76,10 @@ fn Keeper.learn_line(edit self, edit thing: Thing, line: Str) {
     Room.say("So it {english.listed(noted)}.")
   }
 
-  for words in heard.unread {
-    Room.say(`I can't follow "` + words + `". Try "it has", "it is" or "it" and what it does.`)
+  for unread in heard.unread {
+    Room.say(
+      `I can't follow "` + unread.words + `". Try "it has", "it is" or "it" and what it does.`
+    )
   }
 }
 

@@ -14,12 +14,6 @@ fn is_small_word(word: Str) -> Bool {
     or word is "i" | "me" | "my" | "it" | "its" | "am" | "is" | "are" | "any" | "ever" | "can"
 }
 
-fn is_quantity(word: Str) -> Bool {
-  word.to_int() is not none
-    or word is "one" | "two" | "three" | "four" | "five" | "six" | "seven" | "eight" | "nine"
-    or word is "ten" | "many" | "several" | "some" | "single" | "lot" | "lots" | "of"
-}
-
 fn stems_of(words: Str) -> List<Text> {
   words.words().filter(word => not is_small_word(word)).map(word => english.stem(word))
 }
@@ -44,14 +38,17 @@ pub fn Vocabulary.meaning(self, clue: Clue) -> Clue? {
 
   // Whatever has 88 keys has keys, but what lacks four legs may still have three.
   if clue.is_denial or clue.property.kind != :has { return none }
-  words = clue.property.words.words().filter(word => not is_quantity(word)).join(" ")
+  words = clue.property.words.words().filter(word => not english.is_quantity(word)).join(" ")
   @meanings.get(phrase_of(Property { kind: :has, words }))
 }
 
 // Returns the meaning of the longest phrase that's somewhere in these words, so that "open locks"
-// may be taken as "open". That's good enough to guess by, but not to learn from.
+// may be taken as "open". That's good enough to guess by, but not to learn from. It stops at a
+// denial, so that "have a face that never smiles" can't be taken as "smile".
 pub fn Vocabulary.gist(self, words: Str, kind: Kind?) -> Clue? {
-  stems = Set.of(stems_of(words))
+  all = words.words().list()
+  end = all.find_where(word => english.is_denial(word)) else all.size
+  stems = Set.of(stems_of(all[..end].join(" ")))
   var best: Clue? = none, best_size = 0
   for phrase, meaning in @meanings {
     if phrase.stems.size > best_size
