@@ -506,3 +506,22 @@ test "a denial that's given as an answer isn't taken for a double meaning" {
   ])
   expect host.could_say("boot") == ["have no tongue"]
 }
+
+test "what's only sometimes so is marked, and makes no clue" {
+  var host = well_read()
+  reply = host.reply([
+    "teach a mole",
+    "it has a velvet coat",
+    "it sometimes swims",
+    "it rarely sees the sun",
+    "it is black, brown or grey",
+    "it usually digs",
+    "done",
+  ])
+  expect reply.contains("So it swims (sometimes).\nSo it sees the sun (sometimes).\n")
+  expect reply.contains(
+    "So it is black (sometimes), is brown (sometimes) and is grey (sometimes).\n"
+  )
+  expect reply.contains("So it digs (sometimes).\n")
+  expect host.could_say("mole") == ["have a velvet coat"]
+}

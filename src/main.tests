@@ -75,3 +75,18 @@ test "whatever fails, a lesson is saved whole or not at all" with scenarios {
     check_all_or_nothing("--seed 1 --notebook book", input: oar_lesson)
   })
 }
+
+test "what's only sometimes so is still only that the next evening" with scenarios {
+  with_tool(() => {
+    lesson = "teach a mole\nit has a velvet coat\nit sometimes swims\nit rarely sees the sun\n"
+      + "it is black, brown or grey\ndone\n"
+    expect run_command("--notebook book", input: lesson).exit_code == 0
+    input = "give up\nteach a mole\ndone\nWhat has a velvet coat and often swims?\n"
+    expect run_command("--notebook book", input: input).stdout
+      .replace("\n", " ")
+      .contains(
+        "party:     I have a velvet coat.  I know something that has a velvet coat and swims "
+          + "(sometimes). Is it a mole?"
+      )
+  })
+}
