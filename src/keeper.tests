@@ -525,3 +525,94 @@ test "what's only sometimes so is marked, and makes no clue" {
   expect reply.contains("So it digs (sometimes).\n")
   expect host.could_say("mole") == ["have a velvet coat"]
 }
+
+// Returns the words of each property that she has for a thing, with its sense.
+fn Keeper.senses(self, name: Str) -> List<(Text, Sense)> {
+  at = @stock.find(name) else return []
+  @stock.things[at].facts.map((property, sense) => (property.words, sense))
+}
+
+const hedge_words: List<Text> = ["sometimes", "often", "usually", "rarely", "seldom", "hardly ever"]
+
+// A line with HEDGE in it, and the properties that it's about.
+const hedged_lines: List<(Text, Text)> = [
+  ("it HEDGE swims", "swim"),
+  ("it HEDGE yodels", "yodel"),
+  ("it can HEDGE swim", "swim"),
+  ("HEDGE it swims", "swim"),
+  ("HEDGE, it swims", "swim"),
+  ("it swims HEDGE", "swim"),
+  ("it swims, HEDGE", "swim"),
+  ("it swims (HEDGE)", "swim"),
+  ("it swims, but only HEDGE", "swim"),
+  ("it very HEDGE swims", "swim"),
+  ("it doesn't HEDGE swim", "swim"),
+  ("it HEDGE swims (in floods)", "swim"),
+  ("it is HEDGE hot", "hot"),
+  ("it is not HEDGE hot", "hot"),
+  ("it HEDGE has a tail", "a tail"),
+  ("it HEDGE has no tail", "a tail"),
+  ("it has a tail HEDGE", "a tail"),
+  ("it HEDGE looks like a twig", "a twig"),
+  ("it HEDGE swims and sings", "swim|sing"),
+  ("it swims and sings, HEDGE", "swim|sing"),
+  ("it HEDGE swims without legs", "swim|legs"),
+  ("it is HEDGE hot, white and furry", "hot|white|furry"),
+  ("it doesn't HEDGE walk, sing or swim", "walk|sing|swim"),
+  ("it is hot or white", "hot|white"),
+  ("it is either hot, furry, or white", "hot|furry|white"),
+  ("it is hot, it is furry or it is white", "hot|furry|white"),
+  ("it has legs, fins or a tail", "legs|fins|a tail"),
+  ("it has legs or no legs", "legs"),
+  ("it walks, swims or yodels", "walk|swim|yodel"),
+  ("it can walk, swim or yodel", "walk|swim|yodel"),
+  ("it swims or has legs", "swim|legs"),
+  ("it eats meat, fish or eggs", "eat meat|eat fish|eat eggs"),
+  ("it is not always hot", "hot"),
+  ("it almost never swims", "swim"),
+]
+
+test "a hedge or a choice is learned as only sometimes so, and what's beside it as plain" {
+  (pattern, properties) = each(hedged_lines)
+  hedged = properties.split('|').map(words => (Text(words), Sense.sometimes))
+  for hedge in hedge_words {
+    line = pattern.replace("HEDGE", hedge)
+    var host = with_listed_properties()
+    _ = host.reply(["teach a mole", line])
+    expect host.senses("mole") == hedged and host.could_say("mole") == []
+    expect Room.heard.count(" (sometimes)") >= hedged.size
+
+    _ = host.reply(["teach a vole", "it is wet. {line}, and is dull"])
+    expect host.could_say("vole") == ["am wet", "am dull"]
+  }
+}
+
+test "a hedge is kept in a riddle that beats her, in an answer and in an argument" {
+  hedge = each(hedge_words)
+  conversation = each([
+    "What HEDGE has a tongue?|a boot|yes",
+    "What has a tongue?|a boot|HEDGE",
+    "What has a tongue?|a boot|it HEDGE has a tongue",
+    "a boot|HEDGE|no|yes",
+    "a boot|yes, HEDGE|no|yes",
+    "a boot|it HEDGE does|no|yes",
+    "a saw|but|only HEDGE",
+    "a saw|but it's HEDGE flat because it's a sheet",
+  ])
+  var host = asking_about_comb()
+  _ = host.reply(conversation.replace("HEDGE", hedge).split('|').list())
+  expect host.lessons.first()?.facts[0].sense == :sometimes
+}
+
+test "a hedge in a riddle points her to things that do it" {
+  var host = between_riddles()
+  expect host.reply(["What {each("sometimes", "often", "usually")} cuts?"])
+    == "I know something that cuts. Is it a saw?\n"
+}
+
+test "a hedge doesn't unsettle what she's sure of, and she says so" {
+  var host = asking_about_comb()
+  reply = host.reply(["teach a comb", "it is sometimes flat", "it often bites"])
+  expect reply.contains("for I know that a comb is flat.\n")
+  expect reply.contains("for I know that a comb never bites.\n") and host.lessons.is_empty()
+}
