@@ -8,6 +8,11 @@
   explanation gets past her, and can turn up in her later riddles until someone says "forget".
 - **When is a riddle finished?** She tells it whole, so it fits one thing from the start. Another
   answer can only fit if it's new to her, or if the player shows her something new about it.
+- **What if the player hedges something that she's already sure of?** Rules 6 and 8 clash there, as
+  she may have told it in a riddle. She keeps what she knew and says so. If it was taught, "forget"
+  takes it back.
+- **What does "rarely" mean in a player's riddle?** Like the other hedges, it points her to things
+  that do it.
 
 ## Rules that must always hold
 1. She never lies in a riddle. Every line is true of the answer, and she can explain each double
@@ -18,10 +23,13 @@
 5. If my riddle fits something that she knows, she answers with something that fits.
 6. What I teach her joins her stock, and never makes a line that she has told untrue.
 7. She never learns, or solves by, the opposite of what I denied.
+8. What I said is only sometimes so never becomes a line in her riddle.
 
 ## Other rules
 - A denial is meant literally, so a saw, which only bites in a manner of speaking, fits "I never bite".
 - What's only sometimes so lets a guess pass, but she makes no clue of it.
+- A hedge counts wherever she learns: in a lesson or its brackets, an answer to her question, an
+  argument, or a riddle that beats her. It outweighs a double meaning that's given with it.
 - If no fresh property rules out a wrong guess, the further line is about a letter in her name for
   the answer, or failing that says "I am not" the guess. That's usual for a guess that's new to her.
 - A new thing that's guessed joins her stock only if it fits. If the player can't answer her

@@ -20,22 +20,21 @@ fn beyond_argument(guess: Thing, told: [Line]) -> Text? {
   none
 }
 
-// Returns the explanation in a line such as "it has teeth because its cogs do", unless the line is
-// about some other clue.
-fn Keeper.reason_given(self, line: Str, clue: Clue) -> Reason? {
-  (point, reason) = line.cut_text("because ")
-  argued = reading.read(@stock.vocabulary, point).clues()
-  if argued.is_empty() or argued.has(clue) { questions.reason_in(try reason) } else { none }
+// Returns the sense that's argued for in a line such as "it has teeth because its cogs do", unless
+// the line is about some other clue.
+fn Keeper.sense_argued(self, line: Str, clue: Clue) -> Sense? {
+  (point, explanation) = line.cut_text("because ")
+  reason = try questions.reason_in(try explanation)
+  argued = reading.read(@stock.vocabulary, point).statements
+  if argued.is_empty() { return :figuratively(reason) }
+  argued.first_where(statement => statement.clue == clue)?.sense(reason)
 }
 
 // Hears the player out on one clue that the guess fails. Returns whether she's persuaded.
-fn concede(edit guess: Thing, clue: Clue, offered: Reason?) -> Bool {
-  sense = if offered is some(reason) {
-    Sense.figuratively(reason)
-  } else {
-    questions.in_what_way("Convince me that it {clue.after_it()}. In what way?", clue.property)
-      else return false
-  }
+fn concede(edit guess: Thing, clue: Clue, offered: Sense?) -> Bool {
+  sense = offered
+    else questions.in_what_way("Convince me that it {clue.after_it()}. In what way?", clue.property)
+    else return false
 
   if not guess.learn(Fact { property: clue.property, sense }) and sense != :surely_not {
     Room.say("Not literally, I'm sure of that. It would take a double meaning.")
@@ -66,7 +65,7 @@ fn Keeper.hear_objection(edit self, objection: Str) {
   }
 
   for clue in failed {
-    offered = if failed.size == 1 { @reason_given(objection, clue) } else { none }
+    offered = if failed.size == 1 { @sense_argued(objection, clue) } else { none }
     if not concede(edit guess, clue, offered) { return Room.say("Then my ruling stands.") }
     Room.say(@one_of(["I'll allow that.", "Hm. That's fair.", "I hadn't thought of that."]))
   }

@@ -1,17 +1,23 @@
 // Splits a sentence into clauses, and finds where the verb of each one starts.
 import unicode
 import ./english
+import ./hedges
 import ./vocabulary { Vocabulary }
 
 // How a clause is joined to the one before it.
 pub type Link = stop | comma | addition | alternative | nor | contrast | lack
 
-// A list here is one that closes with "or" or "nor".
+// A hedge such as "sometimes" reaches the clauses that go with its own: those after it if it's
+// `leading`, and those before it if it's `trailing`.
+pub type Hedge = leading | trailing
+
+// The words leave out the hedge. A list here is one that closes with "or" or "nor".
 pub data Clause {
   link: Link,
   words: List<Text>,
-  is_listed: Bool = false,      // it follows the clause before it in a list
-  has_next_item: Bool = false,  // the next clause follows it in a list
+  hedge: Hedge? = none,
+  is_listed: Bool = false,     // it follows the clause before it in a list
+  closing_link: Link? = none,  // that of the last item, if the next clause follows it in a list
 }
 
 table link_of(word: Str) -> Link? {
@@ -39,7 +45,40 @@ pub fn split(vocabulary: Vocabulary, text: Str) -> List<Clause> {
   }
 
   found.retain(clause => not clause.words.is_empty() and not is_closing_question(clause.words))
-  mark_lists(vocabulary, edit found)
+  var hedged = with_hedges(found)
+  mark_lists(vocabulary, edit hedged)
+  hedged
+}
+
+// Takes the hedges out of the words. One that stands alone goes to the clauses beside it, as in
+// "sometimes, it swims" and "it swims, but rarely".
+fn with_hedges(plain: [Clause]) -> List<Clause> {
+  var found = List<Clause>(), is_introduced = false
+  for at, clause in plain {
+    said = hedges.take_out(clause.words)
+    if said.is_bare() {
+      is_introduced = plain.get(at + 1)?.link == :comma
+      is_opening = is_introduced and clause.link is :stop | :addition
+      if not is_opening and found.size > 0 {
+        edit previous = found[found.size - 1]
+        previous.hedge = previous.hedge else :trailing
+      }
+
+      continue
+    }
+
+    hedge: Hedge? = if is_introduced or (said.had_hedge and not said.is_at_end) {
+      :leading
+    } else if said.had_hedge {
+      :trailing
+    } else {
+      none
+    }
+
+    found.push(Clause { link: clause.link, words: said.words, hedge })
+    is_introduced = false
+  }
+
   found
 }
 
@@ -47,7 +86,7 @@ pub fn split(vocabulary: Vocabulary, text: Str) -> List<Clause> {
 fn mark_lists(vocabulary: Vocabulary, edit found: [Clause]) {
   var last_item: Size? = none
   for at in reverse 0..found.size {
-    found[at].has_next_item = last_item is not none
+    if last_item is some(last) { found[at].closing_link = found[last].link }
     if found[at].link is :alternative | :nor {
       last_item = at
     } else if last_item is some(last) and not is_middle_item(vocabulary, found[at], found[last]) {
@@ -99,7 +138,7 @@ pub fn predicate(words: [Text]) -> Predicate {
         said.starts_with_verb = true
       }
       "still" | "always" | "just" | "only" => said.is_emphatic = true
-      "also" | "often" | "sometimes" | "even" | "ever" => {}
+      "also" | "either" | "even" | "ever" => {}
       else => break
     }
 

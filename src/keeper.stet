@@ -15,7 +15,7 @@ import ./riddles { Riddle }
 import ./room { Ending, Room }
 import ./solver
 import ./stock { Lesson, Stock }
-import ./things { Fact, Name, Reason, Sense, Thing }
+import ./things { Fact, Name, Reason, Sense, Thing, is_true }
 import ./vocabulary { Vocabulary }
 
 pub type Keeper {

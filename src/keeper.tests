@@ -544,6 +544,8 @@ const hedged_lines: List<(Text, Text)> = [
   ("it swims HEDGE", "swim"),
   ("it swims, HEDGE", "swim"),
   ("it swims (HEDGE)", "swim"),
+  ("it swims (HEDGE, in floods)", "swim"),
+  ("it swims (HEDGE) in floods", "swim in floods"),
   ("it swims, but only HEDGE", "swim"),
   ("it very HEDGE swims", "swim"),
   ("it doesn't HEDGE swim", "swim"),

@@ -1,5 +1,7 @@
 // The questions that she puts to the player, and how she takes the replies.
 import ./clues { Clue, Property }
+import ./english
+import ./hedges
 import ./reading
 import ./requests { Command, after_any }
 import ./room { Room }
@@ -36,6 +38,16 @@ pub fn reason_in(text: Str) -> Reason? {
   if said.is_empty() or requests.is_any(said, non_reasons) { none } else { Reason.of(reason) }
 }
 
+// Whether an answer or an aside is a hedge, opens with one, or is a yes with one in it.
+pub fn is_hedged(line: Str) -> Bool {
+  said = requests.plain_words(line)
+  whole = hedges.take_out(english.words(said))
+  opening = english.words(said.trim_prefix("not ").trim_prefix("only ")).first_items(1)
+  whole.is_bare()
+    or hedges.take_out(opening).had_hedge
+    or (whole.had_hedge and after_any(said, "yes|yeah|not always") is not none)
+}
+
 fn answer_in(line: Str) -> Answer {
   said = requests.plain_words(line)
   for hedge in ["in a way", "in a sense", "sort of", "kind of", "figuratively"] {
@@ -46,7 +58,7 @@ fn answer_in(line: Str) -> Answer {
   }
 
   if after_any(said, requests.doubts) is not none { return :doubt }
-  if after_any(said, "sometimes|some do|some are|it depends|not always") is not none {
+  if is_hedged(line) or after_any(said, "some do|some are|it depends") is not none {
     return :sense(:sometimes)
   }
 
@@ -72,13 +84,18 @@ pub fn yes_or_no(question: Str) -> Bool {
   }
 }
 
-// Returns the sense of a line that only affirms or denies the property, and so explains nothing.
+// Returns the sense of a line that only affirms, hedges or denies the property, and so explains
+// nothing.
 fn restated(line: Str, property: Property) -> Sense? {
   if requests.plain_words(line) == "it {Clue { property }.after_it()}" { return :plainly }
   heard = reading.read(Vocabulary.new(), line)
-  [clue] = heard.clues() else return none
-  is_denied = heard.unread.is_empty() and clue.after_it() == Clue { property }.opposite().after_it()
-  if is_denied { :surely_not } else { none }
+  [statement] = heard.statements else return none
+  expected = Clue { property, is_denial: statement.clue.is_denial }
+  if heard.unread.is_empty() and statement.clue.after_it() == expected.after_it() {
+    statement.sense()
+  } else {
+    none
+  }
 }
 
 const ask_for_reason = "In what way? I have to be able to explain it."

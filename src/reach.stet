@@ -1,4 +1,4 @@
-// How far a denial reaches into the clauses that follow it.
+// How far a denial or a hedge reaches into the clauses that follow it.
 part of reading
 
 type Denial =
@@ -14,6 +14,8 @@ type Context {
   verb_is_third_person: Bool = false,  // as the last one is in "never walks", but not "can't walk"
   denial: Denial? = none,
   governs_verbs: Bool = false,  // whether the list may go on with verbs, as after "can't walk"
+  is_hedged: Bool = false,
+  is_choice: Bool = false,  // whether the last clause is in an affirmed list that closes with "or"
 }
 
 fn denial_in(clause: Clause, clue: Clue?) -> Denial? {
@@ -27,7 +29,8 @@ fn denial_in(clause: Clause, clue: Clue?) -> Denial? {
 fn Context.is_left_by(self, vocabulary: Vocabulary, clause: Clause, said: Predicate) -> Bool {
   if clause.link is :contrast | :lack { return true }
   if clause.link is :alternative | :nor { return false }
-  if said.starts_with_verb or (said.is_emphatic and not clause.is_listed) { return true }
+  is_marked = said.is_emphatic or clause.hedge == :leading
+  if said.starts_with_verb or (is_marked and not clause.is_listed) { return true }
   if not @has_own_verb(vocabulary, clause, said) { return false }
 
   // "It never walks and swims" may deny both, but "it doesn't walk and swims" can't.
@@ -38,7 +41,7 @@ fn Context.is_left_by(self, vocabulary: Vocabulary, clause: Clause, said: Predic
 
   // Nor is "eats lettuce" like "walks", as two things that are denied together would be.
   is_unlike = said.has_plain_verb(vocabulary) and @previous?.property.words.has(' ') == false
-  said.has_linking_verb() or (is_unlike and not clause.has_next_item)
+  said.has_linking_verb() or (is_unlike and clause.closing_link is none)
 }
 
 fn Context.has_own_verb(self, vocabulary: Vocabulary, clause: Clause, said: Predicate) -> Bool {
@@ -54,16 +57,24 @@ fn Context.has_own_verb(self, vocabulary: Vocabulary, clause: Clause, said: Pred
   complement(kind, said.words, false) is some(clue) and vocabulary.meaning(clue) is none
 }
 
-// Reads the next clause. A denial reaches every item of a list that closes with "or" or "nor". She
-// doesn't read any other clause that it may reach, since she might learn the opposite of what's
-// meant.
-fn Context.read(edit self, vocabulary: Vocabulary, clause: Clause) -> Clue? {
-  var said = predicate(clause.words)
+// Ends whatever doesn't reach the next clause. Returns whether it goes with the one before it.
+fn Context.attach(edit self, vocabulary: Vocabulary, clause: Clause) -> Bool {
+  said = predicate(clause.words)
   is_fresh = @is_left_by(vocabulary, clause, said)
   is_counted =
     said.words.first() is some(word) and (english.is_article(word) or english.is_quantity(word))
   if is_fresh or (@denial == :no and is_counted and not clause.is_listed) { @denial = none }
 
+  is_attached = not is_fresh or clause.link == :lack
+  @is_hedged = (@is_hedged and is_attached) or clause.hedge == :leading
+  is_attached
+}
+
+// Reads the clause that was last attached. A denial reaches every item of a list that closes with
+// "or" or "nor". She doesn't read any other clause that it may reach, since she might learn the
+// opposite of what's meant.
+fn Context.read(edit self, vocabulary: Vocabulary, clause: Clause) -> Clue? {
+  var said = predicate(clause.words)
   is_denied = clause.is_listed and @denial is some(:no | :without | :other)
   if is_denied or clause.link == :nor { said.is_denial = true }
   clue = read_clause(vocabulary, clause, said, self)
@@ -73,10 +84,14 @@ fn Context.read(edit self, vocabulary: Vocabulary, clause: Clause) -> Clue? {
   }
 
   @follow(clause, said, clue)
+  is_other_choice = clause.link == :alternative and @denial is none
   if not is_denied {
     @denial = denial_in(clause, clue)
-    @governs_verbs = said.is_denial or @denial == :unclear
+    is_action = clue is some(read) and read.property.kind == :does and not read.is_denial
+    @governs_verbs = said.is_denial or is_action or @denial == :unclear
   }
+
+  @is_choice = is_other_choice or (clause.closing_link == :alternative and @denial is none)
 
   clue
 }

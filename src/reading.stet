@@ -4,10 +4,22 @@ part reach
 import ./clauses { Clause, Link, Predicate, predicate }
 import ./clues { Clue, Kind, Property }
 import ./english
+import ./things { Reason, Sense }
 import ./vocabulary { Vocabulary }
 
-// A clue, in her own words if she knows it. `is_contrast` says that "but" or the like led up to it.
-pub data Statement { clue: Clue, is_contrast: Bool }
+// A clue, in her own words if she knows it.
+pub data Statement {
+  clue: Clue,
+  is_contrast: Bool,  // "but" or the like led up to it
+  is_hedged: Bool,    // it's only sometimes so
+}
+
+// Returns the sense in which the statement gives a thing its property.
+pub fn Statement.sense(self, reason: Reason? = none) -> Sense {
+  if @is_hedged { return :sometimes }
+  if @clue.is_denial { return :surely_not }
+  if reason is some(given) { :figuratively(given) } else { :plainly }
+}
 
 // A clause that she couldn't make a clue of.
 pub data Unread { words: Text, may_be_denied: Bool }
@@ -22,7 +34,7 @@ fn complement(kind: Kind, words: [Text], is_denial: Bool) -> Clue? {
   while rest.first() is some(word) {
     match word {
       "no" | "not" | "never" | "neither" => is_denied = true
-      "got" | "any" | "always" | "still" | "also" => {}
+      "got" | "any" | "always" | "still" | "also" | "either" => {}
       else => break
     }
 
@@ -160,13 +172,24 @@ fn read_clause(vocabulary: Vocabulary, clause: Clause, said: Predicate, context:
 
 pub fn read(vocabulary: Vocabulary, text: Str) -> Reading {
   var reading = Reading {}, context = Context {}
+  var first_in_reach = 0  // of the statements that a trailing hedge would cover
   for clause in clauses.split(vocabulary, text) {
+    is_attached = context.attach(vocabulary, clause)
+    if not is_attached { first_in_reach = reading.statements.size }
     if context.read(vocabulary, clause) is some(clue) {
-      is_contrast = clause.link is :contrast | :lack
-      reading.statements.push(Statement { clue: vocabulary.meaning(clue) else clue, is_contrast })
+      reading.statements.push(Statement {
+        clue: vocabulary.meaning(clue) else clue,
+        is_contrast: clause.link is :contrast | :lack,
+        is_hedged: context.is_hedged or context.is_choice,
+      })
     } else {
       may_be_denied = context.denial is not none
       reading.unread.push(Unread { words: clause.words.join(" "), may_be_denied })
+    }
+
+    if clause.hedge == :trailing {
+      for edit statement in reading.statements[first_in_reach..] { statement.is_hedged = true }
+      first_in_reach = reading.statements.size
     }
   }
 

@@ -20,11 +20,12 @@ fn small_vocabulary() -> Vocabulary {
   known
 }
 
+// A hedged clue has ~ after it, and an unread clause has ? before it.
 fn understood(text: Str) -> Text {
   reading = read(small_vocabulary(), text)
-  (
-    reading.clues().map(clue => clue.after_i()) + reading.unread.map(unread => "?{unread.words}")
-  ).join("; ")
+  clues =
+    reading.statements.map(said => said.clue.after_i() + if said.is_hedged { "~" } else { "" })
+  (clues + reading.unread.map(unread => "?{unread.words}")).join("; ")
 }
 
 expect understood("What has hands but can't clap?") == "have hands; never clap"
@@ -69,11 +70,28 @@ test understood {
   "it has no keys and leaves"                 => "have no keys; ?leaves"
   "it doesn't have a head and a tail"         => "have no head; ?a tail"
   "it runs with no legs and a tail"           => "run; have no legs; have a tail"
-  "it has no legs, a tail, is black or brown" => "have no legs; have a tail; am black; am brown"
+  "it has no legs, a tail, is black or brown" => "have no legs; have a tail; am black~; am brown~"
   "it is not alive or moving"                 => "am not alive; never move"
   "it makes no sound or moves"                => "never make sound; never move"
   "I have no legs,. keys or leaves."          => "have no legs; have no keys; have no leaves"
   "it has no legs, nor does it speak"         => "have no legs; never speak"
+}
+
+// These say where a hedge or a choice starts and ends.
+test understood {
+  "it runs and sometimes speaks"             => "run; speak~"
+  "it often runs and has legs"               => "run~; have legs"
+  "it often runs but speaks"                 => "run~; speak"
+  "it often runs and always speaks"          => "run~; speak"
+  "it is usually black and leaves tracks"    => "am black~; leave tracks"
+  "it runs sometimes and speaks"             => "run~; speak"
+  "it never runs and sometimes speaks"       => "never run; speak~"
+  "it runs. Sometimes, it speaks"            => "run; speak~"
+  "it is small and black or brown"           => "am small; am black~; am brown~"
+  "it has legs, is black or brown, and runs" => "have legs; am black~; am brown~; run"
+  "I have legs. I run or I speak."           => "have legs; run~; speak~"
+  "it has legs, no keys or leaves"           => "have legs; have no keys; have no leaves"
+  "it has legs, nor does it speak"           => "have legs; never speak"
 }
 
 test "only what follows a contrast is marked as one" {
@@ -88,7 +106,8 @@ test "the gist of a clause is the longest phrase of the same kind in it" {
 
 const tricky_words: List<Text> = [
   "i", "it", "has", "is", "no", "not", "never", "but", "and", "or", "without", "you", "like",
-  "looks", "a", "ing", "s", "keys", "running", ",", "é", "'",
+  "looks", "a", "ing", "s", "keys", "running", ",", "é", "'", "nor", "sometimes", "very", "ever",
+  ".", "with",
 ]
 
 test "any jumble of words is read, and no clue is left without words" (

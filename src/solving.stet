@@ -83,9 +83,10 @@ fn offer(guess: Thing, clues: [Clue]) {
 }
 
 // Learns one clue of the player's answer. Returns false if she thinks that it was a false one.
-fn learn_clue(edit answer: Thing, clue: Clue) -> Bool {
+fn learn_clue(edit answer: Thing, statement: Statement) -> Bool {
+  clue = statement.clue
   if answer.fits(clue) { return true }
-  if clue.is_denial { return take_in(edit answer, clue, none) }
+  if clue.is_denial or statement.is_hedged { return take_in(edit answer, statement, none) }
   sense = questions.in_what_way(
     `You said "I ` + clue.after_i() + `". Is that plainly so? Say "yes", or tell me in what way.`,
     clue.property,
@@ -99,8 +100,8 @@ fn Keeper.learn_answer(edit self, name: Name, puzzle: Puzzle) {
   var answer = @identify(name)
   is_new = not @knows(answer)
   var is_fair = true
-  for clue in puzzle.heard.clues() {
-    if not learn_clue(edit answer, clue) { is_fair = false }
+  for statement in puzzle.heard.statements {
+    if not learn_clue(edit answer, statement) { is_fair = false }
   }
 
   contradictions = contradictions_in(puzzle.heard.statements).filter(pair => answer.shows(pair))

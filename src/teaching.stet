@@ -17,17 +17,32 @@ fn contradictions_in(statements: [Statement]) -> List<Contradiction> {
   found
 }
 
-// Takes in one clue, and says so if she doesn't believe it.
-fn take_in(edit thing: Thing, clue: Clue, reason: Reason?) -> Bool {
-  sense: Sense = if clue.is_denial {
-    :surely_not
-  } else if reason is some(given) {
-    :figuratively(given)
-  } else {
-    :plainly
+// Takes in one statement, and says so if she doesn't believe it.
+fn take_in(edit thing: Thing, statement: Statement, reason: Reason?) -> Bool {
+  // What's only sometimes so gives her nothing new to say in a riddle.
+  claim if statement.is_hedged {
+    every clue: Clue {
+      if is_true(clue, thing) { is_true(clue, old thing) }
+    }
   }
 
-  if thing.learn(Fact { property: clue.property, sense }) or thing.fits(clue) { return true }
+  // A denial never has her say that a thing has, is or does anything.
+  claim if statement.clue.is_denial {
+    every clue: Clue {
+      if not clue.is_denial and is_true(clue, thing) { is_true(clue, old thing) }
+    }
+  }
+
+  clue = statement.clue
+  if thing.learn(Fact { property: clue.property, sense: statement.sense(reason) }) { return true }
+  held = thing.sense(clue.property)
+  if statement.is_hedged and held != :sometimes {
+    known = Clue { property: clue.property, is_denial: held == :surely_not }
+    Room.say("There's no sometimes about it, for I know that {thing.name} {known.after_it()}.")
+    return false
+  }
+
+  if thing.fits(clue) { return true }
   Room.say("That can't be so, for I know that {thing.name} {clue.opposite().after_it()}.")
   false
 }
@@ -53,7 +68,9 @@ fn Keeper.read_explained(self, thing: Thing, line: Str) -> Explained {
     }
 
     (aside, rest) = part.cut(')')
-    if questions.reason_in(aside) is some(reason) {
+    if questions.is_hedged(aside) {
+      said.add(" sometimes")
+    } else if questions.reason_in(aside) is some(reason) {
       reasons[reading.read(@stock.vocabulary, said).statements.size - 1] = reason
     }
 
@@ -66,8 +83,17 @@ fn Keeper.read_explained(self, thing: Thing, line: Str) -> Explained {
 fn Keeper.learn_line(edit self, edit thing: Thing, line: Str) {
   Explained { heard, reasons } = @read_explained(thing, line)
   var noted = List<Text>()
-  for at, clue in heard.clues() {
-    if take_in(edit thing, clue, reasons.get(at)) { noted.push(described(thing, clue)) }
+  for at, statement in heard.statements {
+    if not take_in(edit thing, statement, reasons.get(at)) { continue }
+
+    // What's seldom so is sometimes so, and "never swims (sometimes)" would be nonsense.
+    clue = if statement.is_hedged {
+      Clue { property: statement.clue.property }
+    } else {
+      statement.clue
+    }
+
+    noted.push(described(thing, clue))
   }
 
   if not noted.is_empty() {
