@@ -618,3 +618,19 @@ test "a hedge doesn't unsettle what she's sure of, and she says so" {
   expect reply.contains("for I know that a comb is flat.\n")
   expect reply.contains("for I know that a comb never bites.\n") and host.lessons.is_empty()
 }
+
+test "she doesn't make verbs of words that aren't" {
+  var host = well_read()
+  reply = host.reply([
+    "teach a mole",
+    "it was born blind",
+    "it goes up and down",
+    "it usually digs",
+    "done",
+    "about a mole",
+  ])
+  expect not ["wass", "downs", "usuallies", "I down."].any(garbled => reply.contains(garbled))
+  expect reply.contains(`I can't follow "it was born blind".`)
+  expect reply.contains("So it goes up.\nI can't follow \"down\".")
+  expect host.could_say("mole") == ["go up"]
+}
