@@ -634,3 +634,60 @@ test "she doesn't make verbs of words that aren't" {
   expect reply.contains("So it goes up.\nI can't follow \"down\".")
   expect host.could_say("mole") == ["go up"]
 }
+
+// Sound English that doesn't start with a verb in the present tense.
+const not_verbs: List<Text> = [
+  "was born blind", "were born blind", "had a tail", "did tricks", "may bite", "must eat",
+  "would swim", "slowly crawls", "almost swims", "once swam", "crawled", "came from an egg",
+]
+
+// What may follow a verb and its object, without being a verb.
+const more_objects: List<Text> = [
+  "down", "out", "around", "under stones", "at night", "beetles", "cabbage", "dry grass",
+  "small insects", "very slowly", "quietly", "with its paws",
+]
+
+test "a part that doesn't start with a verb is never learned as something that a thing does" {
+  subject = each("it", "I")
+  starts: List<(Text, Text)> = if subject == "it" {
+    [("eats worms", "eat worms"), ("can eat worms", "eat worms"), ("goes up", "go up")]
+  } else {
+    [("eat worms", "eat worms"), ("go up", "go up")]
+  }
+
+  for words in not_verbs {
+    var host = with_listed_properties()
+    _ = host.reply(["teach a mole", "{subject} {words}"])
+    expect host.senses("mole") == [] and Room.heard.contains("I can't follow")
+  }
+
+  for (start, learned) in starts {
+    for words in not_verbs + more_objects {
+      for link in [" and ", ", ", " but "] {
+        var host = with_listed_properties()
+        _ = host.reply(["teach a mole", "{subject} {start}{link}{words} (so they say)"])
+        expect host.senses("mole") == [(learned, Sense.plainly)]
+        expect Room.heard.contains(`I can't follow "` + words)
+      }
+    }
+  }
+}
+
+test "what she does follow, she says back as it was said" {
+  first = each("has a tail", "is soft", "digs", "eats worms", "looks like a twig")
+  for second in ["crawls", "swims", "hunts beetles", "has legs", "is hot", "flies"] {
+    var host = with_listed_properties()
+    expect host.reply(["teach a mole", "it {first} and {second}"])
+      .ends_with("So it {first} and {second}.\n")
+  }
+}
+
+test "a part that she can't follow isn't made into something that a thing has or is" {
+  var host = with_listed_properties()
+  (start, learned) = each([("has fur", "have fur"), ("is soft", "am soft")])
+  _ = host.reply([
+    "teach a mole",
+    "it {start} and {each("was born white", "may be hot")} and sharp",
+  ])
+  expect host.could_say("mole") == [learned]
+}
