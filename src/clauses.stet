@@ -119,6 +119,7 @@ pub data Predicate {
   words: [Text],
   is_denial: Bool = false,
   starts_with_verb: Bool = false,
+  has_helper: Bool = false,       // such as "can", after which a verb has no ending
   is_third_person: Bool? = none,  // of its subject, if it has one
   is_emphatic: Bool = false,      // as "only a foot" is
 }
@@ -131,15 +132,22 @@ pub fn predicate(words: [Text]) -> Predicate {
         said.starts_with_verb = true
         said.is_third_person = word is not "i" | "they"
       }
-      "that" | "which" | "can" | "could" | "do" | "does" | "will" => said.starts_with_verb = true
+      "that" | "which" => said.starts_with_verb = true
+      "can" | "could" | "do" | "does" | "will" => {
+        said.starts_with_verb = true
+        said.has_helper = true
+      }
       "not" | "neither" => said.is_denial = true
       "never" => {
         said.is_denial = true
         said.starts_with_verb = true
       }
       "still" | "always" | "just" | "only" => said.is_emphatic = true
-      "also" | "either" | "even" | "ever" => {}
-      else => break
+      "also" | "either" | "even" | "ever" | "then" => {}
+      else => {
+        if english.is_helping_verb(word) { said.starts_with_verb = true }
+        break
+      }
     }
 
     said.words = said.words[1..]

@@ -14,6 +14,7 @@ type Context {
   verb_is_third_person: Bool = false,  // as the last one is in "never walks", but not "can't walk"
   denial: Denial? = none,
   governs_verbs: Bool = false,  // whether the list may go on with verbs, as after "can't walk"
+  lists_verbs: Bool = false,    // whether the list has done so already
   is_hedged: Bool = false,
   is_choice: Bool = false,  // whether the last clause is in an affirmed list that closes with "or"
 }
@@ -65,6 +66,7 @@ fn Context.attach(edit self, vocabulary: Vocabulary, clause: Clause) -> Bool {
     said.words.first() is some(word) and (english.is_article(word) or english.is_quantity(word))
   if is_fresh or (@denial == :no and is_counted and not clause.is_listed) { @denial = none }
 
+  if not clause.is_listed { @lists_verbs = false }
   is_attached = not is_fresh or clause.link == :lack
   @is_hedged = (@is_hedged and is_attached) or clause.hedge == :leading
   is_attached
@@ -87,8 +89,8 @@ fn Context.read(edit self, vocabulary: Vocabulary, clause: Clause) -> Clue? {
   is_other_choice = clause.link == :alternative and @denial is none
   if not is_denied {
     @denial = denial_in(clause, clue)
-    is_action = clue is some(read) and read.property.kind == :does and not read.is_denial
-    @governs_verbs = said.is_denial or is_action or @denial == :unclear
+    is_doing = clue is some(read) and read.property.kind == :does and not read.is_denial
+    @governs_verbs = said.is_denial or is_doing or @denial == :unclear
   }
 
   @is_choice = is_other_choice or (clause.closing_link == :alternative and @denial is none)
@@ -101,10 +103,12 @@ fn Context.follow(edit self, clause: Clause, said: Predicate, clue: Clue?) {
   if clue is not none or not clause.is_listed { @previous = clue }
   @subject_is_third_person = said.is_third_person else @subject_is_third_person
   verb = said.words.first() else return
-  is_action = clue is some(read)
+  is_doing = clue is some(read)
     and read.property.words.cut(' ').0 == english.first_person(verb)
     and read.property.kind == :does
-  if said.starts_with_verb or said.has_linking_verb() or is_action {
+  if said.starts_with_verb or said.has_linking_verb() or is_doing {
     @verb_is_third_person = english.is_third_person(verb)
   }
+
+  if is_doing and clause.is_listed { @lists_verbs = true }
 }

@@ -10,6 +10,7 @@ import ./vocabulary { Vocabulary }
 // A clue, in her own words if she knows it.
 pub data Statement {
   clue: Clue,
+  position: Size,     // of its clause, counting those that she couldn't read
   is_contrast: Bool,  // "but" or the like led up to it
   is_hedged: Bool,    // it's only sometimes so
 }
@@ -34,7 +35,7 @@ fn complement(kind: Kind, words: [Text], is_denial: Bool) -> Clue? {
   while rest.first() is some(word) {
     match word {
       "no" | "not" | "never" | "neither" => is_denied = true
-      "got" | "any" | "always" | "still" | "also" | "either" => {}
+      "i" | "it" | "got" | "any" | "always" | "still" | "also" | "either" => {}
       else => break
     }
 
@@ -77,30 +78,74 @@ fn known_gerund(vocabulary: Vocabulary, words: [Text]) -> Clue? {
 
 // Reads what follows "without".
 fn lacking(vocabulary: Vocabulary, words: [Text]) -> Clue? {
-  root = (try words.first()).strip_suffix("ing") else return complement(:has, words, true)
-  if not root.bytes.any(c => c is 'a' | 'e' | 'i' | 'o' | 'u' | 'y') {
-    return complement(:has, words, true)  // It's a noun, such as "wing" or "string".
-  }
-
+  if english.gerund_root(try words.first()) is none { return complement(:has, words, true) }
   if known_gerund(vocabulary, words) is some(known) { return known.opposite() }
   action([Text("do"), Text("any")] + words, true)
 }
 
+// Whether a clause starts with a verb that she can put into words. If she doesn't know the word, it
+// has to have the right ending, and stand where little else could.
+fn is_action(vocabulary: Vocabulary, link: Link, said: Predicate, context: Context) -> Bool {
+  first = said.words.first() else return false
+  if not english.may_be_verb(first) { return false }
+  is_third_person = english.is_third_person(first)
+  is_known = vocabulary.has_verb(first)
+  if said.has_helper { return is_known or not is_third_person }
+  if said.is_third_person is some(subject) { return is_known or is_third_person == subject }
+
+  // "Dry" is no verb in "it eats nuts and dry grass".
+  is_in_step = is_third_person or not context.verb_is_third_person
+  if said.starts_with_verb { return is_known or is_in_step }
+  if not is_in_step { return false }
+  if is_known or context.lists_verbs { return true }
+
+  has_object = said.words.size > 1
+  previous = context.previous else return is_third_person and (has_object or link == :stop)
+  if previous.property.kind == :has {
+    return link == :contrast
+      and not said.is_denial
+      and is_third_person == context.subject_is_third_person
+      and (has_object or not previous.is_denial)
+  }
+
+  // After "eats worms", a word such as "beetles" may be a second object.
+  if previous.property.words.has(' ') { return is_third_person and has_object }
+  is_third_person or previous.property.kind == :does
+}
+
 // Reads a clause that may lean on the one before it, as "a tail" does in "I have a head and a
 // tail".
-fn continuation(vocabulary: Vocabulary, link: Link, said: Predicate, previous: Kind?) -> Clue? {
+fn continuation(vocabulary: Vocabulary, link: Link, said: Predicate, context: Context) -> Clue? {
   first = try said.words.first()
-  as_action = action(said.words, said.is_denial)
-  as_before = if previous is some(kind) and kind != :does {
-    complement(kind, said.words, said.is_denial)
+  if first == "no" { return complement(:has, said.words, true) }
+
+  // "Slowly crawls" is nothing that a thing has or is.
+  if english.is_adverb(first)
+      and said.words.get(1) is some(next)
+      and english.is_third_person(next)
+      and vocabulary.has_verb(next) {
+    return none
+  }
+
+  as_before = match context.previous?.property.kind {
+    some(:has) if not english.is_preposition(first) => complement(:has, said.words, said.is_denial)
+    some(kind) if kind is :is_so | :resembles and not english.is_third_person(first) =>
+      complement(kind, said.words, said.is_denial)
+    else => none
+  }
+
+  if english.is_article(first) { return as_before }
+
+  as_action = if is_action(vocabulary, link, said, context) {
+    action(said.words, said.is_denial)
   } else {
     none
   }
 
-  if first == "no" { return complement(:has, said.words, true) }
-  if english.is_article(first) { return as_before }
-
-  for reading in [as_before, as_action, complement(:is_so, said.words, said.is_denial)] {
+  // What leans on a clause that she couldn't read is lost with it, as in "was born blind and deaf".
+  is_lost = context.previous is none and link != :stop
+  as_quality = if is_lost { none } else { complement(:is_so, said.words, said.is_denial) }
+  for reading in [as_before, as_action, as_quality] {
     if reading is some(clue) and vocabulary.meaning(clue) is not none { return clue }
   }
 
@@ -108,13 +153,7 @@ fn continuation(vocabulary: Vocabulary, link: Link, said: Predicate, previous: K
     return if said.is_denial { known.opposite() } else { known }
   }
 
-  is_verb = vocabulary.has_verb(first) or match previous {
-    some(:has) => link == :contrast
-    some(:does) => true
-    else => english.is_third_person(first)
-  }
-
-  if is_verb { as_action } else { as_before }
+  as_action else as_before
 }
 
 // Reads one word of a list as being in place of the word before it, as "fish" is in "never eats
@@ -122,7 +161,7 @@ fn continuation(vocabulary: Vocabulary, link: Link, said: Predicate, previous: K
 fn other_item(vocabulary: Vocabulary, said: Predicate, context: Context) -> Clue? {
   [word] = said.words else return none
   previous = (try context.previous).property
-  may_be_verb = vocabulary.has_verb(word)
+  may_be_verb = (vocabulary.has_verb(word) or context.lists_verbs)
     and english.is_third_person(word) == context.verb_is_third_person
     and (context.denial is none or context.governs_verbs or previous.kind == :does)
   if may_be_verb or said.starts_with_verb { return none }
@@ -149,7 +188,7 @@ fn read_clause(vocabulary: Vocabulary, clause: Clause, said: Predicate, context:
   words = said.words
   match words {
     [] => none
-    ["have" | "has", ..] => complement(:has, words[1..], said.is_denial)
+    ["have" | "has", ..] | ["is", "got", ..] => complement(:has, words[1..], said.is_denial)
     ["look" | "looks" | "am" | "is", "like", ..] =>
       complement(:resembles, words[2..], said.is_denial)
     ["look" | "looks", "nothing", "like", ..] => complement(:resembles, words[3..], true)
@@ -158,27 +197,32 @@ fn read_clause(vocabulary: Vocabulary, clause: Clause, said: Predicate, context:
     ["am" | "is" | "are" | "be", ..] => complement(:is_so, words[1..], said.is_denial)
     ["you", ..] => {
       inner = predicate(words[1..])
-      if inner.words.is_empty() { return none }
+      if not english.may_be_verb(try inner.words.first()) { return none }
       action([Text("let"), Text("you")] + inner.words, inner.is_denial)
     }
     ["my" | "its" | "if" | "when" | "where" | "how" | "why" | "in" | "on" | "by" | "for", ..] =>
       none
     _ if said.starts_with_verb => {
-      if english.is_article(words[0]) { none } else { action(words, said.is_denial) }
+      if is_action(vocabulary, clause.link, said, context) {
+        action(words, said.is_denial)
+      } else {
+        none
+      }
     }
-    else => continuation(vocabulary, clause.link, said, context.previous?.property.kind)
+    else => continuation(vocabulary, clause.link, said, context)
   }
 }
 
 pub fn read(vocabulary: Vocabulary, text: Str) -> Reading {
   var reading = Reading {}, context = Context {}
   var first_in_reach = 0  // of the statements that a trailing hedge would cover
-  for clause in clauses.split(vocabulary, text) {
+  for position, clause in clauses.split(vocabulary, text) {
     is_attached = context.attach(vocabulary, clause)
     if not is_attached { first_in_reach = reading.statements.size }
     if context.read(vocabulary, clause) is some(clue) {
       reading.statements.push(Statement {
         clue: vocabulary.meaning(clue) else clue,
+        position,
         is_contrast: clause.link is :contrast | :lack,
         is_hedged: context.is_hedged or context.is_choice,
       })

@@ -94,6 +94,23 @@ test understood {
   "it has legs, nor does it speak"           => "have legs; never speak"
 }
 
+// These say what she takes for a verb.
+test understood {
+  "it yodels and juggles"                  => "yodel; juggle"
+  "it eats worms and hoards nuts"          => "eat worms; hoard nuts"
+  "it eats worms and yodels"               => "eat worms; ?yodels"
+  "it goes up or down"                     => "go up~; go down~"
+  "it can't speak, leave tracks or juggle" => "never speak; never leave tracks; never juggle"
+  "it has fur and slowly crawls"           => "have fur; ?slowly crawls"
+  "it digs and then hides"                 => "dig; hide"
+  "it has no legs but fins"                => "have no legs; have fins"
+  "it has legs but not fins"               => "have legs; have no fins"
+  "it has no legs but soft fur"            => "have no legs; have soft fur"
+  "it is made of wood and nails"           => "am made of wood; ?nails"
+  "it was born blind and runs"             => "run; ?it was born blind"
+  "it's got no legs, nor is it alive"      => "have no legs; am not alive"
+}
+
 test "only what follows a contrast is marked as one" {
   reading = read(small_vocabulary(), "I run and speak, but have no legs")
   expect reading.statements.map(statement => statement.is_contrast) == [false, false, true]

@@ -71,7 +71,8 @@ fn Keeper.read_explained(self, thing: Thing, line: Str) -> Explained {
     if questions.is_hedged(aside) {
       said.add(" sometimes")
     } else if questions.reason_in(aside) is some(reason) {
-      reasons[reading.read(@stock.vocabulary, said).statements.size - 1] = reason
+      so_far = reading.read(@stock.vocabulary, said)
+      reasons[so_far.statements.size + so_far.unread.size - 1] = reason
     }
 
     said.add(" {rest else ""}")
@@ -83,8 +84,8 @@ fn Keeper.read_explained(self, thing: Thing, line: Str) -> Explained {
 fn Keeper.learn_line(edit self, edit thing: Thing, line: Str) {
   Explained { heard, reasons } = @read_explained(thing, line)
   var noted = List<Text>()
-  for at, statement in heard.statements {
-    if not take_in(edit thing, statement, reasons.get(at)) { continue }
+  for statement in heard.statements {
+    if not take_in(edit thing, statement, reasons.get(statement.position)) { continue }
 
     // What's seldom so is sometimes so, and "never swims (sometimes)" would be nonsense.
     clue = if statement.is_hedged {

@@ -28,7 +28,10 @@ pub fn Vocabulary.add(edit self, wording: Property, meaning: Clue) {
   if wording.kind == :does { @verbs.add(english.stem(wording.words.cut(' ').0)) }
 }
 
-pub fn Vocabulary.has_verb(self, word: Str) -> Bool { @verbs.has(english.stem(word)) }
+pub fn Vocabulary.has_verb(self, word: Str) -> Bool {
+  // An old notebook may have had her take "down" for one.
+  english.is_everyday_verb(word) or (@verbs.has(english.stem(word)) and english.may_be_verb(word))
+}
 
 // Returns her own way to say the same thing, if she has one.
 pub fn Vocabulary.meaning(self, clue: Clue) -> Clue? {
