@@ -420,6 +420,12 @@ const denied_lists: List<(Text, Text, Text)> = [
   ("doesn't", "walk|have legs|eat meat", "never walk|have no legs|never eat meat"),
   ("doesn't eat", "meat|fish|eggs", "never eat meat|never eat fish|never eat eggs"),
   ("eats no", "meat|fish|eggs", "never eat meat|never eat fish|never eat eggs"),
+  ("doesn't make", "a sound|a mess|a web", "never make a sound|never make a mess|never make a web"),
+  (
+    "never digs",
+    "in sand|under trees|at night",
+    "never dig in sand|never dig under trees|never dig at night",
+  ),
   ("goes without", "legs|fins|a tail", "have no legs|have no fins|have no tail"),
   ("goes without", "moving|walking|legs", "never move|never walk|have no legs"),
   ("goes with no", "legs|fins|arms", "have no legs|have no fins|have no arms"),
@@ -570,6 +576,7 @@ const hedged_lines: List<(Text, Text)> = [
   ("it can walk, swim or yodel", "walk|swim|yodel"),
   ("it swims or has legs", "swim|legs"),
   ("it eats meat, fish or eggs", "eat meat|eat fish|eat eggs"),
+  ("it digs in the soil or under stones", "dig in the soil|dig under stones"),
   ("it is not always hot", "hot"),
   ("it almost never swims", "swim"),
 ]

@@ -156,11 +156,31 @@ fn continuation(vocabulary: Vocabulary, link: Link, said: Predicate, context: Co
   as_action else as_before
 }
 
+// Reads "in trees" as being in place of "in the sea" in "never lives in the sea or in trees", and
+// likewise for a phrase that starts with an article.
+fn other_phrase(previous: Property, said: Predicate) -> Clue? {
+  first = try said.words.first()
+  words = english.words(previous.words)
+  at = try words.find_last_where(word => {
+    (english.is_article(word) and english.is_article(first))
+      or (english.is_preposition(word) and english.is_preposition(first))
+  })
+
+  if at == 0 or said.starts_with_verb {
+    none
+  } else {
+    action(words[..at] + said.words, said.is_denial)
+  }
+}
+
 // Reads one word of a list as being in place of the word before it, as "fish" is in "never eats
 // meat or fish". Returns none if it may be a verb.
 fn other_item(vocabulary: Vocabulary, said: Predicate, context: Context) -> Clue? {
-  [word] = said.words else return none
+  word = try said.words.first()
   previous = (try context.previous).property
+  if previous.kind == :does and said.words.size > 1 { return other_phrase(previous, said) }
+  if said.words.size > 1 { return none }
+
   may_be_verb = (vocabulary.has_verb(word) or context.lists_verbs)
     and english.is_third_person(word) == context.verb_is_third_person
     and (context.denial is none or context.governs_verbs or previous.kind == :does)
