@@ -698,3 +698,15 @@ test "a part that she can't follow isn't made into something that a thing has or
   ])
   expect host.could_say("mole") == [learned]
 }
+
+test "never mind is no guess" {
+  var host = asking_about_comb()
+  riddle = host.reply(["again"])
+  for phrase in ["never mind", "cancel"] {
+    expect host.reply([phrase]).starts_with("My riddle still stands.")
+  }
+
+  expect host.reply(["again"]) == riddle
+  _ = host.reply(["give up"])
+  expect host.reply(["never mind"]).starts_with(`Say "riddle"`)
+}
