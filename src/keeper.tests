@@ -710,3 +710,21 @@ test "never mind is no guess" {
   _ = host.reply(["give up"])
   expect host.reply(["never mind"]).starts_with(`Say "riddle"`)
 }
+
+test "whatever drops a question only reminds the player how things stand, if there's none" {
+  phrase = each("never mind", "nevermind", "cancel", "stop", "forget it")
+  line = each("{phrase}", "{english.capitalized(phrase)}!", " {phrase}. ", "{phrase}, please")
+  var questioner = asking_about_comb()
+  expect questioner.reply(["a rake", line]).ends_with("We'll let it drop.\n")
+
+  for before in ["", "a dog", "hint", "give up", "a comb", "teach a rake|it gathers hay|done"] {
+    var host = asking_about_comb(), untouched = asking_about_comb()
+    _ = host.reply(before.split('|').list())
+    _ = untouched.reply(before.split('|').list())
+
+    reminder = untouched.reply(["no idea"])
+    expect host.reply([line]) == reminder
+    after: List<Str> = ["again", "but", "never mind", "hint", "things", "riddle"]
+    expect host.reply(after) == untouched.reply(after)
+  }
+}
