@@ -40,6 +40,8 @@
   repeats one. One time in three, she starts with the things that she's been taught.
 - Asking for a new riddle, or leaving, gives away the open one's answer. Teaching her or asking her a
   riddle leaves it open. She won't explain or forget anything while it's open.
+- With no question waiting, "never mind", "nevermind", "cancel", "stop" and "forget it" only get a
+  reminder of how things stand.
 - A name of more than five words is taken for a sentence. A new name with no article gets "the".
 - A notebook that can't be read stops her from starting. A lesson that can't be saved lasts the
   evening. Two evenings that share a notebook see each other's lessons when they next start.

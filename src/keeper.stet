@@ -96,7 +96,7 @@ fn Keeper.respond(edit self, request: Request) {
     :yes => if @round is none { @ask_new_riddle() } else { @nudge() }
     :objection(text) => @hear_objection(text)
     :own_riddle(verse) => @solve(verse)
-    :no | :stuck => @nudge()
+    :no | :stuck | :never_mind => @nudge()
     :small_talk => Room.say(@one_of(["She nods, and feeds the stove.", "She tops up your mug."]))
     :unclear => {
       Room.say("The wind took that one.")

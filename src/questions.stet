@@ -12,9 +12,7 @@ import ./vocabulary { Vocabulary }
 pub data Interruption { command: Command? }
 
 pub fn allow_never_mind(line: Str) {
-  if requests.plain_words(line) is "never mind" | "nevermind" | "cancel" | "stop" | "forget it" {
-    fail Interruption { command: none }
-  }
+  if requests.parse(line) == :never_mind { fail Interruption { command: none } }
 }
 
 // Returns the player's next line, unless it changes the subject.

@@ -26,6 +26,7 @@ pub type Request =
   | yes
   | no
   | stuck
+  | never_mind
   | small_talk
   | unclear
 
@@ -115,6 +116,7 @@ pub fn parse(line: Str) -> Request {
     return if line.trim() == "?" { :command(:help) } else { :unclear }
   }
 
+  if is_any(said, "never mind|nevermind|cancel|stop|forget it") { return :never_mind }
   if command_in(said) is some(command) { return :command(command) }
   if is_any(said, yeses) or is_any(said, "ok|okay|go on") { return :yes }
   if is_any(said, noes) or said == "no thanks" { return :no }
