@@ -57,40 +57,46 @@ pub fn words(text: Str) -> List<Text> {
   found
 }
 
-const helping_verbs = "was were been had did may might must shall should would ought"
-
-const past_tenses =
-  "ate became began came drank fell flew gave got grew held kept knew left lost made "
-    + "ran sang sat slept stood swam took went wore"
-
-const prepositions =
-  "about above across after against along among around as at before behind below "
-    + "beneath beside besides between by down during for from in inside into near of off on onto out "
-    + "outside over past since through to toward towards under until up upon with within"
-
-const adverbs =
-  "again all almost away because back forth here more most much no now once perhaps quite "
-    + "rather so there this too very well"
-
-// With these she can tell "eats worms and crawls" from "eats worms and beetles". None is likely to
-// be something that a thing has.
-const everyday_verbs =
-  "bark bend bounce build burrow buzz carry catch chase chew climb crawl creep dig "
-    + "dive eat feel float flutter fly gallop glide graze hatch hibernate hide hiss hop hum hunt jump kick kill "
-    + "lay leap look lose sit slither smell squeak stink swim taste wag weigh wriggle"
-
-fn is_among(word: Str, list: Str) -> Bool { list.words().has(word) }
-
-pub fn is_helping_verb(word: Str) -> Bool { is_among(word, helping_verbs) }
-
-pub fn is_preposition(word: Str) -> Bool { is_among(word, prepositions) }
-
-pub fn is_adverb(word: Str) -> Bool {
-  is_among(word, adverbs)
-    or (word.ends_with("ly") and not is_among(word, "apply fly multiply rely reply supply"))
+fn word_set(list: Str) -> Set<Text> {
+  Set.of(list.split_in(ascii_set(" \n")).map(word => Text(word)))
 }
 
-pub fn is_everyday_verb(word: Str) -> Bool { is_among(first_person(word), everyday_verbs) }
+const helping_verbs = word_set("was were been had did may might must shall should would ought")
+
+const past_tenses = word_set("""
+  ate became began came drank fell flew gave got grew held kept knew left lost made ran sang sat
+  slept stood swam took went wore
+  """)
+
+const prepositions = word_set("""
+  about above across after against along among around as at before behind below beneath beside
+  besides between by down during for from in inside into near of off on onto out outside over past
+  since through to toward towards under until up upon with within
+  """)
+
+const adverbs = word_set("""
+  again all almost away because back forth here more most much no now once perhaps quite rather so
+  there this too very well
+  """)
+
+// With these she can tell "eats worms and crawls" from "eats worms and beetles". Few of them could
+// be something that a thing has.
+const everyday_verbs = word_set("""
+  bark bend bounce build burrow buzz carry catch chase chew climb crawl creep dig dive eat feel float
+  flutter fly gallop glide graze hatch hibernate hide hiss hop hum hunt jump kick kill lay leap look
+  lose sit slither smell squeak stink swim taste wag weigh wriggle
+  """)
+
+pub fn is_helping_verb(word: Str) -> Bool { helping_verbs.has(word) }
+
+pub fn is_preposition(word: Str) -> Bool { prepositions.has(word) }
+
+pub fn is_adverb(word: Str) -> Bool {
+  is_verb = word is "apply" | "fly" | "multiply" | "rely" | "reply" | "supply"
+  adverbs.has(word) or (word.ends_with("ly") and not is_verb)
+}
+
+pub fn is_everyday_verb(word: Str) -> Bool { everyday_verbs.has(first_person(word)) }
 
 // Returns "mov" for "moving", but none for "wing" or "string".
 pub fn gerund_root(word: Str) -> Str? {
@@ -101,8 +107,9 @@ pub fn gerund_root(word: Str) -> Str? {
 // Whether a word could be a verb in the present tense, which is all that she can put into words.
 pub fn may_be_verb(word: Str) -> Bool {
   is_past = word.ends_with("ed") and not word.ends_with("eed") and word != "shed"
-  is_other = [helping_verbs, past_tenses, prepositions].any(list => is_among(word, list))
-  not (is_past or is_other or is_adverb(word) or is_article(word) or gerund_root(word) is not none)
+  is_other_form = is_past or past_tenses.has(word) or gerund_root(word) is not none
+  is_small = is_helping_verb(word) or is_preposition(word) or is_article(word)
+  not (is_other_form or is_small or is_adverb(word))
 }
 
 fn takes_es(word: Str) -> Bool {
