@@ -12,7 +12,7 @@
   she may have told it in a riddle. She keeps what she knew and says so. If it was taught, "forget"
   takes it back.
 - **What does "rarely" mean in a player's riddle?** Like the other hedges, it points her to things
-  that do it.
+  that do it. For a choice such as "black or white", she looks for a thing that can be either.
 
 ## Rules that must always hold
 1. She never lies in a riddle. Every line is true of the answer, and she can explain each double
@@ -43,5 +43,6 @@
 - With no question waiting, "never mind", "nevermind", "cancel", "stop" and "forget it" only get a
   reminder of how things stand.
 - A name of more than five words is taken for a sentence. A new name with no article gets "the".
+- A lesson in a notebook stays as she wrote it, even if she misread it, until it's forgotten.
 - A notebook that can't be read stops her from starting. A lesson that can't be saved lasts the
   evening. Two evenings that share a notebook see each other's lessons when they next start.

@@ -90,3 +90,20 @@ test "what's only sometimes so is still only that the next evening" with scenari
       )
   })
 }
+
+// She wrote this when she took any word for a verb.
+const old_notebook = `{"lessons":[{"name":"a mole","facts":[`
+  + `{"property":{"kind":"does","words":"go up"},"sense":"plainly"},`
+  + `{"property":{"kind":"does","words":"down"},"sense":"plainly"}],"contradictions":[]}]}`
+
+test "an old notebook opens with its lessons as they are, and doesn't garble new ones"
+    with scenarios {
+  with_tool(() => {
+    write_file("book", old_notebook)
+    expect run_command("--notebook book", input: "about a mole\n").stdout
+      .contains("It goes up.\n    It downs.\n")
+    expect read_file("book") == old_notebook
+    expect run_command("--notebook book", input: "teach a lift\nit can go up and down\n").stdout
+      .contains("So it goes up.\nI can't follow")
+  })
+}

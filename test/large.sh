@@ -24,3 +24,13 @@ hint' | head -n 800
 
 test "$(grep -c '^What am I?$' out)" -eq 201
 tr '\n' ' ' < out | grep -qF 'Is it a gadget4999?'
+
+# A denial and a choice each reach the far end of a very long list.
+{
+  echo 'teach a worm'
+  echo "it has no $(seq -f 'fin%g,' 20000 | tr '\n' ' ')or legs"
+  echo "it is $(seq -f 'shade%g,' 20000 | tr '\n' ' ')or white"
+} | "$PROGRAM" --seed 1 | tr '\n' ' ' > out
+
+grep -qF 'has no fin20000 and has no legs.' out
+grep -qF 'So it is shade1 (sometimes),' out
