@@ -163,7 +163,7 @@ pub fn Predicate.has_linking_verb(self) -> Bool {
 }
 
 // Whether its first word is one that she knows as a verb, though it may be a noun too.
-pub fn Predicate.may_have_verb(self, vocabulary: Vocabulary) -> Bool {
+fn Predicate.may_have_verb(self, vocabulary: Vocabulary) -> Bool {
   @has_linking_verb() or (@words.first() is some(word) and vocabulary.has_verb(word))
 }
 

@@ -82,9 +82,9 @@ const adverbs = word_set("""
 // With these she can tell "eats worms and crawls" from "eats worms and beetles". Few of them could
 // be something that a thing has.
 const everyday_verbs = word_set("""
-  bark bend bounce build burrow buzz carry catch chase chew climb crawl creep dig dive eat feel float
-  flutter fly gallop glide graze hatch hibernate hide hiss hop hum hunt jump kick kill lay leap look
-  lose sit slither smell squeak stink swim taste wag weigh wriggle
+  bark bend bounce build burrow buzz carry catch chase chew climb crawl creep dig dive eat feel
+  float flutter fly gallop glide graze hatch hibernate hide hiss hop hum hunt jump kick kill lay
+  leap look lose sit slither smell squeak stink swim taste wag weigh wriggle
   """)
 
 pub fn is_helping_verb(word: Str) -> Bool { helping_verbs.has(word) }

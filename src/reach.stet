@@ -41,15 +41,20 @@ fn Context.is_left_by(self, vocabulary: Vocabulary, clause: Clause, said: Predic
   if clause.is_listed { return false }
 
   // Nor is "eats lettuce" like "walks", as two things that are denied together would be.
-  is_unlike = said.has_plain_verb(vocabulary) and @previous?.property.words.has(' ') == false
+  is_unlike = is_third_person and said.words.size > 1 and @follows_one_word()
   said.has_linking_verb() or (is_unlike and clause.closing_link is none)
 }
 
+fn Context.follows_one_word(self) -> Bool { @previous?.property.words.has(' ') == false }
+
 fn Context.has_own_verb(self, vocabulary: Vocabulary, clause: Clause, said: Predicate) -> Bool {
   if said.has_linking_verb() { return true }
-  if not said.may_have_verb(vocabulary)
-      or (clause.is_listed and not said.has_plain_verb(vocabulary)) {
-    return false
+  if clause.is_listed and not said.has_plain_verb(vocabulary) { return false }
+  if not is_action(vocabulary, clause.link, said, self) { return false }
+
+  // A verb that's new to her is only plain if it couldn't be a second object.
+  if not vocabulary.has_verb(said.words[0]) {
+    return said.words.get(1) is some(next) and (english.is_article(next) or @follows_one_word())
   }
 
   // "Leaves" is a noun in "it has no roots and leaves".

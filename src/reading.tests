@@ -64,6 +64,10 @@ test understood {
   "it doesn't speak and runs"                 => "never speak; run"
   "it never speaks and runs"                  => "never speak; ?runs"
   "it never speaks and leaves tracks"         => "never speak; leave tracks"
+  "it never cuts and rows a boat"             => "never cut; row a boat"
+  "it doesn't cut wood and rows a boat"       => "never cut wood; row a boat"
+  "it is not alive and glistens"              => "am not alive; ?glistens"
+  "it doesn't eat meat and seeds of any kind" => "never eat meat; ?seeds of any kind"
   "it never runs far and leaves tracks"       => "never run far; ?leaves tracks"
   "it never speaks, leaves tracks or yodels"  => "never speak; ?leaves tracks; ?yodels"
   "I never speak, have legs but never run"    => "never speak; have legs; never run"
