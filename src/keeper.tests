@@ -728,3 +728,34 @@ test "whatever drops a question only reminds the player how things stand, if the
     expect host.reply(after) == untouched.reply(after)
   }
 }
+
+test "a pony doesn't fit in your pocket" {
+  (name, said, swapped) = each([
+    ("a pony", "is small", "pocket"),
+    ("a pancake", "is thin", "long"),
+    ("a catapult", "throws", "thrown"),
+    ("a beehive", "has a queen", "kings"),
+    ("a wolf", "howls", "roar"),
+    ("a slipper", "has a sole", "soul"),
+    ("a trap", "shuts", "it opens"),
+    ("a mouse", "lives in a house", "hut"),
+  ])
+  var host = well_read()
+  reply = host.reply(["teach {name}", "it {said}", "it has a mane", "done", "about {name}"])
+  expect reply.contains("So it {said}.\n") and reply.contains("  It {said}.\n  It has a mane.\n")
+  expect reply.contains("  I have a mane.\n") and not reply.contains(swapped)
+}
+
+test "what isn't made of iron may be made of metal, and what talks speaks" {
+  var host = well_read()
+  expect host.reply(["teach a saucepan", "it is not made of iron", "it is made of metal"])
+    .ends_with("So it is not made of iron.\nSo it is made of metal.\n")
+  expect host.reply(["teach a parrot", "it talks"]).ends_with("So it speaks.\n")
+}
+
+test "a near word still points her to an answer" {
+  var host = well_read()
+  expect host.reply(["What has a sole but no soul?"]).ends_with("Is it a boot?\n")
+  expect host.reply(["What has a thumb and four fingers but is not alive?"])
+    .ends_with("Is it a glove?\n")
+}

@@ -107,3 +107,11 @@ test "an old notebook opens with its lessons as they are, and doesn't garble new
       .contains("So it goes up.\nI can't follow")
   })
 }
+
+test "she still has the player's own word the next evening" with scenarios {
+  with_tool(() => {
+    _ = run_command("--notebook book", input: "teach a pony\nit is small\nit has a mane\ndone\n")
+    expect run_command("--notebook book", input: "about a pony\n").stdout
+      .contains("a pony.\n    It is small.\n    It has a mane.\n")
+  })
+}
