@@ -759,3 +759,80 @@ test "a near word still points her to an answer" {
   expect host.reply(["What has a thumb and four fingers but is not alive?"])
     .ends_with("Is it a glove?\n")
 }
+
+test "a phrase that's only spelled like one of hers is said back as it was said" {
+  var changed = List<Text>()
+  for said in [
+    "is a cold",
+    "opens a can",
+    "never opens a can",
+    "never bites it",
+    "lets you see",
+    "carries a house",
+    "loses a head",
+    "never opens the lock",
+    "has 0 legs",
+    "is like a dagger",
+    "is shaped like a snake",
+  ] {
+    var host = well_read()
+    if not host.reply(["teach a gadget", "it {said}"]).ends_with("So it {said}.\n") {
+      changed.push(Room.heard.lines().last() else "")
+    }
+  }
+
+  expect changed == []
+}
+
+test "she keeps the player's word wherever she learns" {
+  (conversation, learned) = each([
+    ("teach a wolf|it sometimes howls", ""),
+    ("teach a wolf|it howls (at the moon)", "howl"),
+    ("teach a wolf|it hunts without howling", "hunt|never howl"),
+    ("teach a wolf|it hunts without seeking", "hunt|never do any seeking"),
+    ("teach a wolf|it is not small, thin or dark", "am not small|am not thin|am not dark"),
+    ("What howls and is not small?|a wolf|yes", "howl|am not small"),
+  ])
+  var host = well_read()
+  _ = host.reply(conversation.split('|').list())
+  expect host.could_say("wolf").join("|") == learned
+  expect not host.senses("wolf").any(((words, _)) => words == "roar")
+}
+
+test "a thing that she's taught is found by a near word, and described in its own" {
+  (taught, asked) = each([
+    ("howls", "howls"),
+    ("howls", "roars"),
+    ("howls", "growls"),
+    ("roars", "howls"),
+    ("is blind", "never sees"),
+    ("never sees", "is blind"),
+    ("is like a dagger", "looks like a dagger"),
+    ("carries a house", "carries its house"),
+  ])
+  var host = well_read()
+  _ = host.reply(["teach a beast", "it {taught}", "it has fangs", "done"])
+  expect host.reply(["What {asked} and has fangs?"])
+    == "I know something that {taught} and has fangs. Is it a beast?\n"
+}
+
+test "she makes no riddle that she'd answer with something else" {
+  var host = well_read()
+  lesson = each("it is small and round", "it howls", "it has a sole", "it is not made of iron")
+  expect host.reply(["teach a gadget", lesson, "done"]).contains("Teach me more")
+}
+
+test "she won't be told in other words the opposite of what she's sure of" {
+  (first, second) = each([
+    ("is not made of metal", "is made of iron"),
+    ("is made of steel", "is not made of metal"),
+    ("is blind", "sees"),
+    ("is alive", "is dead"),
+    ("fits in your pocket", "is not small"),
+    ("has no blood", "bleeds"),
+  ])
+  var host = well_read()
+  expect host.reply(["teach a gadget", "it {first}", "it {second}"])
+    .ends_with("That can't be so, for I know that a gadget {first}.\n")
+  expect host.senses("gadget").size == 1
+}

@@ -1,3 +1,6 @@
+import ./solver
+import ./vocabulary { Vocabulary }
+
 const some_things = "[pets]\na dog: hound\na fish\n[tools]\na comb\n"
 
 const some_properties = """
@@ -68,4 +71,76 @@ test "every thing has a contradiction, and several properties to make lines of" 
   })
 
   expect dull.map(thing => thing.name) == []
+}
+
+// Returns each wording in her lore, and the first wording of its entry.
+fn all_wordings() -> List<(Text, Text)> {
+  var found = List<(Text, Text)>()
+  for text in [what_things_have, what_things_do, what_things_are] {
+    for entry in entries(text) {
+      first = items(entry.heading, "|")[0]
+      for phrase in items(entry.heading, "|") { found.push((phrase, first)) }
+    }
+  }
+
+  found
+}
+
+fn clue_in(vocabulary: Vocabulary, phrase: Str) -> Clue {
+  [clue] = reading.read(vocabulary, "I {phrase}").clues() else panic("not one clue: {phrase}")
+  clue
+}
+
+// What she may say in place of the player's words. Each pair has been read both affirmed and
+// denied, and with other things in mind than those in her lore.
+const same_meanings = """
+  am not motionless = move; tire = get tired; grow tired = get tired; get bigger = grow
+  grow bigger = grow; get larger = grow; grow down = grow downward; talk = speak
+  die when I drink = die if I drink; say a word = speak; reply = answer; tell tales = tell stories
+  make a noise = make a sound; am not silent = make a sound; shed tears = weep
+  disappear in the light = vanish in the light; take up room = take up space
+  take space = take up space; weigh anything = have weight; weigh something = have weight
+  am not weightless = have weight; mimic you = copy you; imitate you = copy you
+  grow shorter = get shorter; go on journeys = travel; stay in one corner = stay in a corner
+  close = shut; am used more by others = get used more by others; am visible = let you see me
+  am not invisible = let you see me; am broken before I am used = get broken before I am used
+  am kept = get kept; am caught = get caught; am thrown = get thrown; am held = get held
+  am beaten = get beaten; am struck = get struck; get hit = get struck; am hit = get struck
+  am cut = get cut; am left behind = get left behind; am taken = get taken; am dug = get dug
+  am called = get called; am whispered = get whispered; am worn = get worn; get eaten = am eaten
+  live = am alive; have life = am alive; am living = am alive; am wooden = am made of wood
+  have many colors = have many colours; am colorful = am colourful; descend = go down
+  am made of rock = am made of stone; am man-made = am made by people
+  live underground = live in the ground; am made from milk = am made of milk
+  have a backbone = have a spine
+  """
+
+test "she reads each wording in her lore as it was said, or as one that means just the same" {
+  stock = starting_stock()
+  pairs = content_lines(same_meanings).flat_map(line => items(line, ";"))
+  var swaps = List<Text>()
+  for (wording, _) in all_wordings() {
+    same = pairs.filter_map(pair => pair.strip_prefix("{wording} = ")).first() else wording[..]
+    (said, meant) = (clue_in(Vocabulary.new(), wording), clue_in(Vocabulary.new(), same))
+    for (given, allowed) in [(said, meant), (said.opposite(), meant.opposite())] {
+      heard = clue_in(stock.vocabulary, given.after_i())
+      if heard != given and heard != allowed { swaps.push("{given.after_i()}: {heard.after_i()}") }
+    }
+  }
+
+  expect swaps == []
+}
+
+fn guess_from(stock: Stock, phrase: Str) -> Text? {
+  understood = solver.understand(stock.vocabulary, reading.read(stock.vocabulary, "I {phrase}"))
+  solver.best_guess(stock.things, understood.clues, [])?.name
+}
+
+test "in a riddle, each wording leads her to the same guess as the first of its entry" {
+  stock = starting_stock()
+  for (wording, first) in all_wordings() {
+    if wording == first { continue }
+    expect guess_from(stock, wording) == guess_from(stock, first)
+    expect guess_from(stock, wording) is not none
+  }
 }
