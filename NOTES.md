@@ -24,10 +24,18 @@
 6. What I teach her joins her stock, and never makes a line that she has told untrue.
 7. She never learns, or solves by, the opposite of what I denied.
 8. What I said is only sometimes so never becomes a line in her riddle.
+9. Every line that she makes from my lesson follows from what I told her.
 
 ## Other rules
 - A denial is meant literally, so a saw, which only bites in a manner of speaking, fits "I never bite".
 - What's only sometimes so lets a guess pass, but she makes no clue of it.
+- She changes my words only for some that mean just the same, or for the other number, and may drop
+  a count, as in "88 keys". In my riddle a near word points her to an answer, though a thing that
+  fits my own words comes first. She describes her guess in the words in which she knows it.
+- She won't count on a near word to tell two things apart, so "small and round" gets no riddle while
+  she knows a coin. To judge a guess by such a word, she asks.
+- She refuses a fact that goes against one in other words, where her lore says that one follows from
+  the other, as with "made of iron" and "not made of metal".
 - A hedge counts wherever she learns: in a lesson or its brackets, an answer to her question, an
   argument, or a riddle that beats her. It outweighs a double meaning that's given with it.
 - If no fresh property rules out a wrong guess, the further line is about a letter in her name for

@@ -5,16 +5,22 @@ These files are built into the program. A line that starts with `#` is a comment
 `[animals, beasts]` puts the things below it in those groups.
 
 **has.txt, does.txt and is.txt** list properties, worded as they'd follow "I". Other wordings come
-after a `|`, and have to mean the same. The lines below a property say what has it. A later line
-overrules an earlier one, and `*beasts` stands for a group.
+after a `|`. She'll use the first in place of a player's own, so they have to mean just the same,
+affirmed or denied, and of any thing. Add them to the list in src/lore.tests too. The lines below a
+property say what has it. A later line overrules an earlier one, and `*beasts` stands for a group.
 
     have teeth | am not toothless
+      narrower: have fangs, have tusks
+      near: chew | munch
       plainly: *beasts, snake
       sometimes: fish
       except: hen
       comb: the prongs of a comb are called its teeth
       no others
 
+- `narrower`, `broader` and `near` list words that point to the property in a player's riddle, but
+  that she learns as they're said. The property follows from what's narrower, and what's broader
+  follows from it, so she won't be told one and the opposite of the other.
 - `plainly` is for what's literally so, and a line that starts with a thing gives a double meaning.
 - `sometimes` is for whatever could be argued either way. She makes no clue of it, and lets a guess
   pass on it. When in doubt, put a thing here.

@@ -1,4 +1,5 @@
-move | am not motionless | never stand still | never stay still
+move | am not motionless
+  narrower: never stand still | never stay still
   plainly: *animals, *airs, *sky, river, sea, waterfall, glacier, avalanche, shadow, boat, door, clock
   sometimes: *portable, *furniture, *plants, *food, stone, lake, snow, window, time, darkness
   sometimes: thunder, echo, crevasse, cold, rainbow, secret
@@ -29,20 +30,23 @@ swim
   plainly: fish
   sometimes: *beasts, person, snake, snail, spider, boat
   no others
-go up | climb
+go up
+  narrower: climb
   sometimes: *animals, *airs, *sky, *waters, rose, rope, flag, ladder, tent, zip, ski, ice axe
   sometimes: crampon, boot, rucksack, mountain, volcano, tree, bridge, chimney
   plainly: person, goat, cat, spider, raven, smoke
   road, staircase: it takes you higher, so we say that it goes up
   age: it goes up by one each birthday
   umbrella: you put it up when it rains
-rise | rise in the morning
+rise
+  narrower: rise in the morning
   sometimes: *animals, *airs, *waters, star, road, staircase, flag, volcano, tree
   plainly: person, smoke
   sun, moon: it comes up over the ridge
   mountain: it rises above the valley
   loaf: the yeast makes the dough rise
-come down | go down | descend
+come down
+  narrower: go down | descend
   sometimes: *solid, *airs, *sky, darkness, silence, shadow
   plainly: person, rain, snow, avalanche, waterfall, river, glacier
   staircase, road: it leads down just as well as up
@@ -56,15 +60,18 @@ fall
 fall all winter
   sometimes: snow, rain, waterfall
   frozen waterfall: it's a fall from first frost to thaw, though it hangs there without stirring
-land | reach the ground
+land
+  near: reach the ground
   plainly: raven, bee, rain, snow, waterfall, avalanche
   sometimes: *animals, *portable, *food, stone, icicle, boat, lightning, shadow, fog, rainbow
   no others
-get hurt | am hurt | feel pain
+get hurt
+  narrower: am hurt, feel pain
   plainly: *backboned
   sometimes: snail, spider, bee, tree
   no others
-get tired | tire | am tired | grow tired
+get tired | tire | grow tired
+  narrower: am tired
   plainly: *animals
   no others
 grow | get bigger | grow bigger | get larger
@@ -74,25 +81,32 @@ grow | get bigger | grow bigger | get larger
   shadow: shadows grow long toward evening
   moon: it waxes night by night until it's full
   avalanche: it gathers snow all the way down
-grow downward | grow down | grow upside down
+grow downward | grow down
+  near: grow upside down
   plainly: icicle, frozen waterfall
   sometimes: *plants
-grow shorter as I work | get shorter | grow shorter | am short when I am old | shrink
+grow shorter as I work
+  broader: get shorter | grow shorter
+  near: am short when I am old, shrink
   plainly: candle, pencil, match, soap
   sometimes: person, icicle, snowman, glacier, shadow, calendar, time, sock, shirt
-grow when you take from me | get bigger the more you take | grow the more you take
+grow when you take from me
+  near: get bigger the more you take, grow the more you take
   plainly: hole
   sometimes: cave
-die | am killed
+die
+  narrower: am killed
   plainly: *living
   sometimes: snowman, icicle, star, radio, lantern, stove, volcano, frost, snow, glacier
   fire, candle: a flame dies when it goes out
   wind: the wind dies at dusk
   echo: an echo dies away
-die if I drink | die when I drink | am killed by water | die in water | die if you give me water
+die if I drink | die when I drink
+  near: am killed by water, die in water, die if you give me water
   sometimes: candle, match, stove, lantern, radio
   fire: water puts it out
-eat | feed | am fed
+eat
+  near: feed, am fed
   plainly: *animals
   sometimes: *plants, mushroom, lake, glacier
   fire, stove: it consumes all the wood that you feed it
@@ -120,7 +134,8 @@ lick
   plainly: *beasts
   sometimes: person, sea
   fire: flames lick the logs
-breathe | need air
+breathe
+  broader: need air
   plainly: *animals
   sometimes: *plants, mushroom, wind, cave, shirt, tent
   fire, stove, candle, lantern: a flame has to draw air, or it smothers
@@ -130,27 +145,34 @@ sleep
   sometimes: *plants
   volcano: a quiet one is dormant, which means asleep
   no others
-see | am not blind
+see
+  broader: am not blind
   plainly: *animals
   no others
-hear | listen | am not deaf
+hear
+  narrower: listen
+  broader: am not deaf
   plainly: *backboned
   sometimes: spider, bee, echo
   no others
-think | have a brain
+think
+  broader: have a brain
   plainly: *backboned
   sometimes: spider, bee, snail
   no others
-speak | talk | am not mute | say a word
+speak | talk | say a word
+  broader: am not mute
   plainly: person
   sometimes: raven, fiddle, bell, drum
   echo: it says whatever you said
   radio: voices come out of it
   no others
-answer | reply | answer back
+answer | reply
+  narrower: answer back
   plainly: person
   echo: call out, and it calls back
-ask questions | ask
+ask questions
+  broader: ask
   plainly: person
   sometimes: radio, book, echo
   no others
@@ -165,7 +187,8 @@ tell stories | tell tales
   sometimes: radio
   book: the stories are printed in it
   footprint: a tracker can read in it who passed, and when
-tell you the way | show the way
+tell you the way
+  near: show the way
   sometimes: person, road, lantern, sun, footprint, book
   map, compass, star: you can steer by it
 sing
@@ -178,16 +201,19 @@ whistle
   kettle: the steam shrieks through the spout
   wind: it whistles round the hut
   chimney: the wind blows a note across it
-roar | howl | growl
+roar
+  near: howl, growl
   sometimes: dog, person, cat, cow, river, chimney, volcano
   wind, waterfall, avalanche, sea, thunder: that's what we call the noise that it makes
   fire, stove: it roars when there's a good draught
-murmur | whisper | babble
+murmur
+  near: whisper, babble
   plainly: person
   sometimes: sea, echo, radio
   river: water murmurs over the stones
   wind, tree, corn: moving leaves sound like whispering
-groan | creak
+groan
+  near: creak
   plainly: person
   sometimes: tree, boat, chair, bed, rope, lake, snow, bridge, boot
   glacier: the ice groans as it moves
@@ -198,7 +224,8 @@ make a sound | make a noise | am not silent
   plainly: *backboned, bee, river, sea, waterfall, avalanche, wind, thunder, echo, kettle, clock
   plainly: bell, fiddle, drum, piano, radio, fire, rain, volcano, glacier, zip, hammer, saw
   no others
-make music | play a tune | play music
+make music
+  narrower: play a tune, play music
   plainly: fiddle, piano, drum, bell, radio
   sometimes: person, raven, clock, comb, saw, spoon, bottle
   sometimes: hammer, wind
@@ -217,7 +244,8 @@ strike
   clock: it strikes the hours
   lightning: lightning strikes the summit
   match: it strikes on the side of the box
-weep | cry | shed tears
+weep | shed tears
+  broader: cry
   plainly: person
   sometimes: tree, window, cheese, raven, wind, frozen waterfall
   cloud: the rain is its tears
@@ -280,19 +308,23 @@ burn
   sun: it burns your face, even on the glacier
   frost: the cold sears leaves and skin like a flame
   rope: let it run through your hands, and you'll get a rope burn
-shine | give light | glow
+shine
+  near: give light, glow
   plainly: sun, star, fire, candle, lantern, lightning, match
   sometimes: stove, volcano, rainbow, snow, frost, icicle, lake, knife, spoon, frozen waterfall
   moon: it borrows the sun's light
   mirror, coin: it gleams when it's polished
-melt | thaw
+melt
+  near: thaw
   plainly: *ice, candle
   sometimes: cheese, soap, lake, fog, cloud, crevasse
-vanish in the light | disappear in the light | die in the light
+vanish in the light | disappear in the light
+  near: die in the light
   plainly: darkness
   sometimes: shadow, fog, frost, snowman, moon
   star: the daylight hides it
-come out at night | come at night
+come out at night
+  near: come at night
   plainly: star, moon, darkness, frost
   sometimes: cat, snail, spider, candle, lantern, mushroom
 fill a room
@@ -309,13 +341,15 @@ have weight | weigh anything | weigh something | am not weightless
   plainly: *solid, *sky, cloud, rain
   sometimes: *airs
   no others
-follow you | follow you everywhere
+follow you
+  narrower: follow you everywhere
   plainly: shadow, footprint
   sometimes: dog, cat, sheep, goat, person, moon, echo, name, rope, rucksack
 copy you | mimic you | imitate you
   plainly: mirror, shadow, echo
   sometimes: person, raven, lake, window, spoon
-show you your face | reflect
+show you your face
+  broader: reflect
   plainly: mirror, lake
   sometimes: window, spoon, kettle, knife, river, sea
 hold water
@@ -324,13 +358,17 @@ hold water
   sometimes: pillow, rope, rucksack, umbrella, cheese, rain, breath
   sometimes: bed, flag, tent
   no others
-dry things | dry
+dry things
+  near: dry
   plainly: towel, sun, wind, stove, fire
   sometimes: sponge, person
-get wetter as I work | get wetter | get wet the more I dry | get wetter the more I dry
+get wetter as I work
+  broader: get wetter
+  near: get wet the more I dry, get wetter the more I dry
   plainly: towel, sponge, umbrella, soap
   sometimes: boot, sock, person
-keep off the rain | keep you dry
+keep off the rain
+  near: keep you dry
   plainly: umbrella, tent, window, cave
   sometimes: tree, door, bridge, boot, shirt, glove
   no others
@@ -339,23 +377,28 @@ keep you warm
   sometimes: dog, cat, sheep, snow, teapot, kettle, candle, cave, cup, person
   sometimes: chimney, pillow, towel, chair, door, window, lantern, match, volcano
   no others
-bear your weight | carry you | hold you up
+bear your weight
+  narrower: carry you
+  near: hold you up
   plainly: chair, bed, bridge, road, staircase, ladder, rope, ski, boat, glacier, frozen waterfall
   plainly: mountain, volcano, boot, crampon, ice axe
   sometimes: table, stone, tree, snow, lake, sea, river, cow, person, piano, avalanche, sock, nail, stove
   sometimes: pillow, rucksack
   no others
-cross rivers | cross water
+cross rivers
+  broader: cross water
   plainly: bridge, boat, road
   sometimes: *animals, *airs, rainbow, shadow, echo, rope, sun, moon, stamp
-travel | go on journeys | travel the world | travel around the world | go around the world
+travel | go on journeys
+  narrower: travel the world, travel around the world, go around the world
   sometimes: *animals, *portable, *airs, river, glacier, avalanche, sun, star, thunder, echo, shadow, cold
   sometimes: name, secret, sea, snow, *food, darkness
   plainly: person, raven, boat, stamp, coin, rucksack, cloud, wind, moon, boot, ski, tent
   road: it goes from town to town
   sometimes: stone
   no others
-stay in a corner | stay in one corner | sit in a corner
+stay in a corner | stay in one corner
+  near: sit in a corner
   plainly: stamp
   sometimes: spider, broom, stove, piano
 carry my house
@@ -366,28 +409,35 @@ leave home
   plainly: person, *beasts, raven, bee
   sometimes: *portable, *food, snake, spider, fish, boat
   no others
-leave a trail | leave tracks | leave a mark
+leave a trail
+  near: leave tracks, leave a mark
   plainly: *beasts, person, snail, ski, boot, crampon, pencil, avalanche, boat
   sometimes: raven, snake, spider, glacier, fire, smoke, lightning, time, footprint
-open a lock | open doors | unlock doors
+open a lock
+  narrower: unlock doors
+  near: open doors
   plainly: key, person
   sometimes: needle, nail, wind, dog, cat, name
   sometimes: hammer
   no others
-open | shut | close
+open
+  near: shut | close
   plainly: door, window, book, umbrella, zip, scissors, rucksack, bottle, tent, piano, rose, crevasse
   sometimes: kettle, teapot, stove, map, knife, compass, road, lantern, hole, key, person, shirt
 tie a knot
   plainly: person
   sometimes: rope, spider
   no others
-shoot arrows | shoot
+shoot arrows
+  broader: shoot
   sometimes: person, star, *plants
   no others
-rule | rule a country | reign
+rule
+  narrower: rule a country, reign
   sometimes: person, silence, darkness, time
   no others
-wash | take a bath
+wash
+  narrower: take a bath
   plainly: person, cat, soap, sponge
   sometimes: rain, sea, river, raven, dog, waterfall
 sweep
@@ -402,7 +452,8 @@ point north
   sometimes: map, star, shadow
 work standing on my head
   hourglass: it only starts when you turn it upside down
-lose my head | lose my head in the morning
+lose my head
+  narrower: lose my head in the morning
   sometimes: person, hammer, nail, snowman
   pillow: the sleeper takes it away each morning
   match: the head burns off when it's struck
@@ -413,62 +464,80 @@ pass
 belong to you
   plainly: name, shadow, age, breath, footprint, secret, promise
   sometimes: *portable, *furniture, dog, cat, cold, time, echo
-get used more by others | am used more by others | am used by others
+get used more by others | am used more by others
+  broader: am used by others
   plainly: name
-let you touch me | am touched
+let you touch me
+  narrower: am touched
   plainly: *solid, rain
   sometimes: *airs, *hollows
   no others
-let you see me | am seen | am visible | am not invisible
+let you see me | am visible | am not invisible
+  narrower: am seen
   plainly: *solid, *hollows, *sky, rain, cloud, fog, smoke, fire, lightning, rainbow, shadow
   sometimes: breath, darkness, name, age
   no others
-let you feel me | am felt
+let you feel me
+  near: am felt
   plainly: *solid, wind, rain, fire, sun, cold, breath
   sometimes: fog, smoke, age, thunder, lightning
-let you see through me | am transparent | am clear
+let you see through me
+  narrower: am transparent
+  near: am clear
   plainly: window, icicle, bottle, hourglass, wind, breath, hole, rainbow
   sometimes: *waters, frozen waterfall, rain, sieve, smoke, fire, lantern, shadow
   sometimes: ladder, comb, bridge, door, chimney, needle
   no others
-let you through a wall | let you look through a wall
+let you through a wall
+  near: let you look through a wall
   plainly: door, window
   sometimes: hole
-get broken | break | am broken
+get broken
+  narrower: am broken
+  near: break
   sometimes: *made, *ice, stone, loaf, boat, bridge, tree, cloud, thunder
   plainly: egg, window, mirror, cup, teapot, bottle, icicle, hourglass
   promise: it's broken when it isn't kept
   silence: any noise breaks it
   sea: waves break on the shore
-get broken before I am used | have to be broken before you can use me | am broken before I am used
+get broken before I am used | am broken before I am used
+  near: have to be broken before you can use me
   plainly: egg
-get broken when you name me | break when you say my name | disappear when you say my name
+get broken when you name me
+  near: break when you say my name, disappear when you say my name
   silence: say the word, and it's gone
-get kept | am kept | let you keep me
+get kept | am kept
+  broader: let you keep me
   sometimes: *portable, *beasts, bee, name
   promise: you keep it by doing what you said
   secret: you keep it by telling nobody
   time: a drummer keeps time
-get given away | am given | let you give me
+get given away
+  near: am given, let you give me
   sometimes: *portable, *food, rose, secret, time
   promise: you give your word
   name: it was given to you when you were born
   cold: you can give it to the whole hut, and still have it
-vanish when I am shared | am gone if you share me | am lost when shared
+vanish when I am shared
+  near: am gone if you share me, am lost when shared
   sometimes: *food
   secret: once it's told, it's no secret
-get caught | am caught | let you catch me
+get caught | am caught
+  broader: let you catch me
   plainly: fish
   sometimes: *animals, *small, stone, rain, snow, sun, wind, boat, rope
   cold: you catch a cold
   breath: you stop to catch your breath
   fire: dry wood catches fire
-get thrown | am thrown | let you throw me | throw
+get thrown | am thrown
+  broader: let you throw me
+  near: throw
   plainly: stone, rope
   sometimes: *portable, *food, *living, snow, icicle
   shadow: a lamp throws shadows on the wall
   no others
-get held | am held | let you hold me
+get held | am held
+  broader: let you hold me
   plainly: *portable, *food, stone, icicle, snow
   sometimes: *living, door, chair, secret, silence
   breath: you can hold your breath, though not for long
@@ -487,25 +556,33 @@ get cut | am cut
   sometimes: rope, stone, soap, shirt, snow, fish, person
   pack of cards: you cut the pack before you deal
   key: a locksmith cuts keys
-get left behind | am left behind | let you leave me behind | leave behind
+get left behind | am left behind
+  broader: let you leave me behind
+  near: leave behind
   plainly: footprint
   sometimes: *portable, name, shadow
-get taken | am taken | let you take me
+get taken | am taken
+  broader: let you take me
   sometimes: *portable, *food, staircase, time, name
   footprint: you take a step to make one
   breath: you take a breath
   road: you take the road to the pass
-misbehave | deserve it
+misbehave
+  near: deserve it
   sometimes: person, dog, cat, goat, raven
   no others
-bleed | have blood
+bleed
+  broader: have blood
   plainly: *backboned
   sometimes: snail, spider, bee, tree
   no others
-go on four legs in the morning | walk on four legs in the morning | have four legs in the morning
+go on four legs in the morning
+  narrower: walk on four legs in the morning
+  broader: have four legs in the morning
   sometimes: *beasts
   person: a baby crawls, in the morning of its life
-go on three legs in the evening | walk on three legs in the evening
+go on three legs in the evening
+  narrower: walk on three legs in the evening
   person: in the evening of life, you lean on a stick
 skip
   sometimes: person, sheep, goat, rope
@@ -520,7 +597,8 @@ get dug | am dug
   sometimes: snow, cave, onion
 get counted in candles
   age: there's one on the cake for each year
-turn you grey | turn your hair white
+turn you grey
+  near: turn your hair white
   age, time: wait long enough, and you'll see
 creep up on you
   sometimes: cat, person, spider, snake, fog, shadow, time, cold
@@ -565,7 +643,8 @@ hold the mountains upside down
 get kissed at breakfast
   sometimes: person, spoon
   cup: you put your lips to it
-run through your hair | part your hair
+run through your hair
+  near: part your hair
   sometimes: wind, rain, scissors
   comb: you run a comb through your hair
 turn up in the road
@@ -574,7 +653,8 @@ turn up in the road
 wear a woolly hat
   sometimes: person, snowman, egg
   teapot: what else would you call a tea cosy?
-make dust | make sawdust
+make dust
+  narrower: make sawdust
   plainly: saw
   sometimes: stove, time, glacier
 spread butter

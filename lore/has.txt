@@ -36,7 +36,8 @@ have ears
   sometimes: fish, snake, cup, book, needle, loaf
   corn: the grain grows in ears
   no others
-have a nose | have a snout
+have a nose
+  narrower: have a snout
   plainly: *beasts, person
   sometimes: fish, snake, raven, ski, boat, mountain
   glacier: the very end of a glacier is its snout
@@ -105,7 +106,8 @@ have hands
   clock: the pointers are its hands
   pack of cards: the cards that each player is dealt are a hand
   no others
-have fingers | have a thumb
+have fingers
+  near: have a thumb
   plainly: person
   sometimes: frost, fog
   glove: each part of a glove is named for the finger that goes in it
@@ -131,7 +133,8 @@ have a heel
   sometimes: *beasts, ski, knife, saw, crampon
   boot, sock: the back of the foot is called its heel
   loaf: the crusty end of a loaf is the heel
-have a soul | have a sole
+have a soul
+  near: have a sole
   sometimes: person, sock, ski, snail, fiddle
   boot: say it aloud, and a sole is as good as a soul
 have a back
@@ -172,7 +175,8 @@ have a waist
 have hips
   plainly: *beasts, person, raven
   rose: the red fruits of a rose are hips
-have a skin | have a peel
+have a skin
+  narrower: have a peel
   plainly: *backboned
   sometimes: snail, mushroom, cheese, tent, boat
   potato, onion: its peel is called its skin
@@ -212,24 +216,29 @@ have lungs
   plainly: *backboned
   sometimes: fish, snail, spider
   no others
-have a coat | wear a coat
+have a coat
+  narrower: wear a coat
   sometimes: person, door, table, chair, mountain, boat
   *beasts: its fur or wool is called its coat
-have a jacket | wear a jacket
+have a jacket
+  narrower: wear a jacket
   sometimes: person
   potato: a potato is baked in its jacket
   book: the loose paper cover is a book's jacket
-have a cap | wear a cap
+have a cap
+  narrower: wear a cap
   sometimes: person, snowman, volcano, chimney, sea
   mushroom: the top of a mushroom is its cap
   mountain: a high one wears a cap of snow
   bottle: you screw the cap on a bottle
-have a crown | wear a crown
+have a crown
+  narrower: wear a crown
   sometimes: person, mountain, road, clock, coin
   tree: the top branches are a tree's crown
   bell: a bell hangs by the loops called its crown
   avalanche: the wall that's left where the slab broke away is the crown
-have rings | wear rings
+have rings
+  narrower: wear rings
   sometimes: person, mushroom, key
   tree: a tree adds a ring to its wood each year
   onion: slice one, and it falls into rings
@@ -254,7 +263,8 @@ have branches
   lightning: a bolt forks into branches
 have a trunk
   plainly: tree
-have a bark | bark
+have a bark
+  near: bark
   plainly: dog
   tree: a tree is covered in bark
 have thorns
@@ -302,7 +312,8 @@ have hammers
 have a needle
   sometimes: tree, person, radio
   compass: the pointer of a compass is its needle
-have a point | am pointed
+have a point
+  narrower: am pointed
   sometimes: mountain, scissors, saw, umbrella, rose
   needle, nail, pencil, knife, icicle, crampon, ice axe, fork: its sharp end is its point
   compass: north and south are points of the compass
@@ -333,18 +344,22 @@ have dates
   sometimes: person, tree, book
   calendar: it has one for every day of the year
   coin: the year that it was struck is its date
-have kings | have queens
+have kings
+  near: have a queen
   sometimes: stamp, coin, book, bee
   pack of cards: there are four of each in a pack
-have cities | have towns
+have cities
+  near: have towns
   map: they're drawn on it
-have forests | have woods
+have forests
+  near: have woods
   sometimes: mountain, volcano
   map: they're the green patches
 have houses
   sometimes: person, mountain, volcano, road, snail, dog
   no others
-have seas | have oceans
+have seas
+  near: have oceans
   moon: the dark plains on the moon are called seas
   map: they're the blue parts
 have waves
@@ -353,7 +368,8 @@ have waves
   radio: it's tuned to long waves or short
 have a silver lining
   cloud: every cloud has one, they say
-have pains | have panes
+have pains
+  near: have panes
   sometimes: person, lantern, door
   window: say it aloud, and a pane is as good as a pain
 have a fly
@@ -363,7 +379,8 @@ have a fly
 have a bowl
   sometimes: dog, cat, mountain, volcano
   spoon: the hollow end of a spoon is its bowl
-have gold inside | have golden treasure inside
+have gold inside
+  narrower: have golden treasure inside
   sometimes: mountain, stone, river
   egg: the yolk is its gold
 have buttons
@@ -371,7 +388,8 @@ have buttons
   sometimes: person, radio, snowman, mushroom, clock, glove, pillow, chair, boot
   sometimes: rucksack, tent
   no others
-have a collar | wear a collar
+have a collar
+  narrower: wear a collar
   plainly: dog, shirt
   sometimes: person, cat, boot, cow, goat
 have nine lives

@@ -1,8 +1,10 @@
-am alive | live | am not dead | have life | am living
+am alive | live | have life | am living
+  broader: am not dead
   plainly: *living
   sometimes: egg, cheese
   no others
-am cold | am frozen
+am cold
+  narrower: am frozen
   plainly: *ice, crevasse
   sometimes: *waters, mountain, stone, cave, wind, rain, fog, cloud, moon, fish, snake, snail, cold
   sometimes: ice axe, crampon, window, key, knife, darkness
@@ -16,26 +18,31 @@ am white
   sometimes: *ice, cloud, fog, sheep, goat, egg, moon, star, pillow, candle, soap, waterfall, mushroom
   sometimes: dog, cat, cow, shirt, towel, cup, teapot, smoke, breath, lightning, mountain, rose, loaf
   plainly: snow, frost, snowman, avalanche
-am black | am dark
+am black
+  broader: am dark
   plainly: raven, darkness, shadow, cave
   sometimes: *beasts, stove, chimney, kettle, piano, umbrella, boot, smoke, cloud, spider, hole, road
 am green
   sometimes: *plants, snake, lake, sea
   plainly: cabbage
-am golden | am yellow
+am golden
+  near: am yellow
   sometimes: fire, star, moon, onion, coin, cheese, bee, bell, key, loaf, sponge
   corn: it turns gold when it's ripe
   sun: it's the colour of gold
-have many colours | have many colors | am colourful | am colorful
+have many colours | have many colors
+  near: am colourful | am colorful
   plainly: rainbow
   sometimes: map, flag, stamp, rope, pack of cards
 am round
   plainly: sun, moon, coin, onion, cabbage, drum, star
   sometimes: egg, potato, cheese, loaf, clock, compass, cup, sieve, hole, stone, table, bell, teapot
-am long | am thin
+am long
+  near: am thin
   plainly: rope, snake, river, road, needle, ski, pencil, icicle, ladder
   sometimes: glacier, crevasse, nail, match, candle, broom, shadow, zip, bridge, time, lightning, saw
-am tall | am high
+am tall
+  near: am high
   plainly: mountain, volcano, tree, waterfall, frozen waterfall, chimney
   sometimes: *sky, cloud, ladder, candle, person, rainbow, staircase, corn, door, bridge
 am deep
@@ -51,19 +58,24 @@ am sharp
 am salty
   plainly: sea
   sometimes: cheese
-am older than the hills | am very old | am ancient
+am older than the hills
+  broader: am very old, am ancient
   plainly: *sky, sea, time, darkness, wind
   sometimes: mountain, volcano, stone, river, glacier, cave, silence, rain, fire
-am full of holes | have holes
+am full of holes
+  broader: have holes
   plainly: sponge, sieve
   sometimes: cheese, loaf, sock, road, boot, moon, glacier, shirt, fiddle
-am made of water | am water | am made of ice
+am made of water
+  narrower: am water
+  near: am made of ice
   plainly: *waters, *ice, rain, cloud, fog
   sometimes: rainbow, crevasse, breath
 am made of wood | am wooden
   plainly: table, chair, tree, pencil, match, fiddle, door, broom
   sometimes: bed, piano, staircase, ladder, boat, bridge, ski, spoon, drum, hammer, clock, comb, window
-am made of metal | am made of iron | am made of steel
+am made of metal
+  narrower: am made of iron, am made of steel
   plainly: stove, kettle, key, coin, nail, needle, bell, knife, fork, saw, scissors, crampon, ice axe
   sometimes: spoon, hammer, sieve, zip, lantern, ladder, bridge, compass, clock, cup, boat, bed, comb
 am made of glass
@@ -71,28 +83,35 @@ am made of glass
   sometimes: bottle, lantern, cup
 am made of paper
   plainly: book, map, stamp, calendar, pack of cards
-am made of cloth | am woven | am knitted
+am made of cloth
+  near: am woven, am knitted
   plainly: towel, shirt, sock, tent, flag, rucksack
   sometimes: glove, pillow, umbrella, rope
 am made of stone | am made of rock
   plainly: mountain, volcano, stone, moon, cave
   sometimes: chimney, bridge, road, staircase
-am made of nothing | am nothing
+am made of nothing
+  near: am nothing
   sometimes: *bodiless, *hollows
   plainly: hole, silence, darkness, shadow
 am made by people | am man-made
   plainly: *made, loaf, cheese, snowman, road, bridge, boat, promise, name
   sometimes: footprint, hole, fire, secret, smoke, echo, shadow, lake
-am good to eat | am eaten | get eaten | let you eat me | am edible
+am good to eat
+  broader: let you eat me, am edible
+  near: am eaten | get eaten
   plainly: *food, potato, onion, cabbage, corn
   sometimes: mushroom, fish, sheep, cow, goat, snail, snow
-fit in your pocket | am small
+fit in your pocket
+  broader: am small
   sometimes: stone, egg, potato, onion, mushroom, snail, spider, bee, candle, book, mirror, clock, radio
   plainly: *small
-live in this hut | live in a house
+live in this hut
+  near: live in a house
   sometimes: *portable, *food, person, dog, cat, spider, fire
   plainly: *fixtures, *furniture, kettle, teapot, cup, spoon, fork, sieve, broom, pillow, calendar, clock
-live in the sky | am in the sky
+live in the sky
+  broader: am in the sky
   plainly: *sky, cloud, rainbow, lightning, thunder
   sometimes: raven, wind, rain, snow, smoke
 live in the mountains
@@ -105,10 +124,12 @@ come in pairs
   plainly: boot, sock, glove, ski, crampon
   sometimes: ice axe, footprint, rope
   scissors: even one is called a pair
-come climbing with you | go climbing
+come climbing with you
+  broader: go climbing
   plainly: rope, boot, rucksack, ice axe, crampon, glove, sock, compass, map, zip
   sometimes: person, tent, ski, shirt, bottle, knife, dog, hammer, shadow, ladder
-come after a flash | follow lightning
+come after a flash
+  narrower: follow lightning
   plainly: thunder
 come after the rain
   plainly: rainbow, mushroom
@@ -116,7 +137,8 @@ come after the rain
 come with winter
   plainly: snow, frost, icicle, snowman, frozen waterfall, avalanche, cold
   sometimes: darkness, ski, fog
-get worn | am worn | let you wear me
+get worn | am worn
+  broader: let you wear me
   plainly: boot, sock, glove, shirt, crampon, rucksack, ski
   sometimes: zip, clock, rope, comb
   staircase, road, stone, coin, soap: long use wears it down
@@ -132,10 +154,12 @@ look like a blanket
 look like a snake
   plainly: rope, river
   sometimes: snake, road, zip, glacier
-look like a sheep | look like wool
+look like a sheep
+  near: look like wool
   plainly: cloud
   sometimes: sheep, goat, fog, snow, smoke
-look like a person | look like a man
+look like a person
+  narrower: look like a man
   plainly: snowman, shadow
   sometimes: person, mirror, shirt
 look like a ghost
@@ -146,7 +170,8 @@ look like a hand
 look like a foot
   plainly: footprint, sock
   sometimes: boot
-look like a bridge | look like an arch
+look like a bridge
+  near: look like an arch
   plainly: rainbow
   sometimes: bridge, ladder
 look like an umbrella

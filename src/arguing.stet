@@ -31,12 +31,14 @@ fn Keeper.sense_argued(self, line: Str, clue: Clue) -> Sense? {
 }
 
 // Hears the player out on one clue that the guess fails. Returns whether she's persuaded.
-fn concede(edit guess: Thing, clue: Clue, offered: Sense?) -> Bool {
+fn concede(vocabulary: Vocabulary, edit guess: Thing, clue: Clue, offered: Sense?) -> Bool {
   sense = offered
     else questions.in_what_way("Convince me that it {clue.after_it()}. In what way?", clue.property)
     else return false
 
-  if not guess.learn(Fact { property: clue.property, sense }) and sense != :surely_not {
+  fact = Fact { property: clue.property, sense }
+  if refuse_clash(vocabulary, guess, fact) { return false }
+  if not guess.learn(fact) and sense != :surely_not {
     Room.say("Not literally, I'm sure of that. It would take a double meaning.")
   }
 
@@ -66,11 +68,17 @@ fn Keeper.hear_objection(edit self, objection: Str) {
 
   for clue in failed {
     offered = if failed.size == 1 { @sense_argued(objection, clue) } else { none }
-    if not concede(edit guess, clue, offered) { return Room.say("Then my ruling stands.") }
+    if not concede(@stock.vocabulary, edit guess, clue, offered) {
+      return Room.say("Then my ruling stands.")
+    }
+
     Room.say(@one_of(["I'll allow that.", "Hm. That's fair.", "I hadn't thought of that."]))
   }
 
-  if weigh(edit guess, told) != :fits { return Room.say("Then my ruling stands.") }
+  if weigh(@stock.vocabulary, edit guess, told) != :fits {
+    return Room.say("Then my ruling stands.")
+  }
+
   @remember(@stock.news_of(guess))
   @accept(guess)
 }

@@ -15,6 +15,20 @@ pub data Contradiction { first: Clue, second: Clue }
 
 pub fn Clue.opposite(self) -> Clue { Clue { property: @property, is_denial: not @is_denial } }
 
+pub fn Clue.denied_if(self, is_denied: Bool) -> Clue {
+  if is_denied { @opposite() } else { self }
+}
+
+// Splits being "shaped like a pear" into "shaped like" and "a pear".
+pub fn Property.likeness(self) -> (Text, Text)? {
+  if @kind != :is_so { return none }
+  for start in ["like", "shaped like"] {
+    if @words.strip_prefix("{start} ") is some(image) { return (start, image) }
+  }
+
+  none
+}
+
 // Returns the clue as its subject would say it, without the "I".
 pub fn Clue.after_i(self) -> Text {
   words = english.with_capital_i(@property.words)

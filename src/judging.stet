@@ -51,11 +51,11 @@ fn Keeper.reject(edit self, guess: Thing, position: Size) {
 }
 
 // Asks the player whatever she needs to know about a guess. She stays unsure only if they are too.
-fn weigh(edit guess: Thing, told: [Line]) -> Verdict {
+fn weigh(vocabulary: Vocabulary, edit guess: Thing, told: [Line]) -> Verdict {
   for clue in lines.clues_of(told) {
     if lines.verdict(told, guess) != :unsure { break }
     if guess.standing(clue) == :unknown and questions.whether(clue.property) is some(sense) {
-      _ = guess.learn(Fact { property: clue.property, sense })
+      take_answer(vocabulary, edit guess, Fact { property: clue.property, sense })
     }
   }
 
@@ -85,7 +85,7 @@ fn Keeper.take_guess(edit self, name: Name) {
     )
   }
 
-  verdict = weigh(edit guess, told)
+  verdict = weigh(@stock.vocabulary, edit guess, told)
 
   // A stranger that doesn't fit may only be a slip of the tongue, so it isn't kept.
   if verdict == :fits or @knows(guess) { @remember(@stock.news_of(guess)) }

@@ -836,3 +836,10 @@ test "she won't be told in other words the opposite of what she's sure of" {
     .ends_with("That can't be so, for I know that a gadget {first}.\n")
   expect host.senses("gadget").size == 1
 }
+
+test "nor will she take it as the answer to a question" {
+  var host = well_read()
+  reply = host.reply(["What is dead and has fangs?", "a dog", "yes", "yes"])
+  expect reply.contains("That can't be so, for I know that a dog is alive.\n")
+  expect reply.contains("I don't count myself beaten") and not host.could_say("dog").has("am dead")
+}

@@ -1,5 +1,5 @@
 // Reads what she knows to begin with. lore/README.md describes the files.
-import ./clues { Clue, Contradiction, Property }
+import ./clues { Clue, Contradiction }
 import ./reading
 import ./stock { Stock }
 import ./things { Fact, Name, Reason, Sense }
@@ -61,21 +61,39 @@ fn read_clue(stock: Stock, phrase: Str) -> Clue {
   clue
 }
 
-// Adds each of the heading's wordings, and returns the property that they stand for.
-fn add_wordings(edit stock: Stock, heading: Str) -> Property {
-  var property: Property? = none
-  for phrase in items(heading, "|") {
+// Adds wordings that mean just the same, and returns the clue that they stand for.
+fn add_wordings(edit stock: Stock, wordings: Str, points_to: Clue? = none) -> Clue {
+  var first: Clue? = none
+  for phrase in items(wordings, "|") {
     wording = read_clue(stock, phrase)
-    if stock.vocabulary.meaning(wording) is not none {
-      fail Mistake { line: heading, problem: "she already knows {phrase}" }
+    if stock.vocabulary.recognizes(wording) {
+      fail Mistake { line: wordings, problem: "she already knows {phrase}" }
     }
 
-    meaning = Clue { property: property else wording.property, is_denial: wording.is_denial }
-    stock.add_wording(wording.property, meaning)
-    property = meaning.property
+    if points_to is some(clue) {
+      stock.add_pointer(wording.property, clue.denied_if(wording.is_denial))
+    }
+
+    meaning = first else wording
+    stock.add_wording(wording.property, meaning.denied_if(wording.is_denial))
+    first = meaning
   }
 
-  property else fail Mistake { line: heading, problem: "no property" }
+  first else fail Mistake { line: wordings, problem: "no property" }
+}
+
+// How other words stand to a heading that they point to.
+type Nearness = narrower | broader | near
+
+fn add_near_wordings(edit stock: Stock, heading: Clue, nearness: Nearness, list: Str) {
+  for wordings in items(list, ",") {
+    clue = add_wordings(edit stock, wordings, points_to: heading)
+    match nearness {
+      :narrower => stock.add_consequence(clue, heading)
+      :broader => stock.add_consequence(heading, clue)
+      :near => {}
+    }
+  }
 }
 
 fn named(stock: Stock, groups: Groups, list: Str) -> List<Size> {
@@ -93,11 +111,16 @@ fn named(stock: Stock, groups: Groups, list: Str) -> List<Size> {
 }
 
 fn add_property(edit stock: Stock, groups: Groups, entry: Entry) {
-  property = add_wordings(edit stock, entry.heading)
+  heading = add_wordings(edit stock, entry.heading)
   unlisted: Sense = if entry.lines.has("no others") { :surely_not } else { :presumably_not }
   var senses = List.filled(stock.things.size, unlisted)
   for line in entry.lines.filter(line => line != "no others") {
     (label, some(rest)) = line.cut(':') else fail Mistake { line, problem: "no colon" }
+    if Nearness.from_name(label) is some(nearness) {
+      add_near_wordings(edit stock, heading, nearness, rest)
+      continue
+    }
+
     (list, sense): (Str, Sense) = match label {
       "plainly" => (rest, :plainly)
       "sometimes" => (rest, :sometimes)
@@ -111,7 +134,9 @@ fn add_property(edit stock: Stock, groups: Groups, entry: Entry) {
     for at in named(stock, groups, list) { senses[at] = sense }
   }
 
-  for at, sense in senses { stock.add_fact(at, Fact { property, sense }) }
+  for at, sense in senses {
+    stock.add_fact(at, Fact { property: heading.property, sense })
+  }
 }
 
 fn add_contradictions(edit stock: Stock, text: Str) {

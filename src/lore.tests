@@ -79,7 +79,14 @@ fn all_wordings() -> List<(Text, Text)> {
   for text in [what_things_have, what_things_do, what_things_are] {
     for entry in entries(text) {
       first = items(entry.heading, "|")[0]
-      for phrase in items(entry.heading, "|") { found.push((phrase, first)) }
+      var wordings = Text(entry.heading)
+      for line in entry.lines {
+        if line.cut(':') is (label, some(list)) and Nearness.from_name(label) is not none {
+          wordings.add("|{list.replace(",", "|")}")
+        }
+      }
+
+      for phrase in items(wordings, "|") { found.push((phrase, first)) }
     }
   }
 
@@ -112,7 +119,7 @@ const same_meanings = """
   have many colors = have many colours; am colorful = am colourful; descend = go down
   am made of rock = am made of stone; am man-made = am made by people
   live underground = live in the ground; am made from milk = am made of milk
-  have a backbone = have a spine
+  have a backbone = have a spine; never stay still = never stand still
   """
 
 test "she reads each wording in her lore as it was said, or as one that means just the same" {
@@ -133,7 +140,7 @@ test "she reads each wording in her lore as it was said, or as one that means ju
 
 fn guess_from(stock: Stock, phrase: Str) -> Text? {
   understood = solver.understand(stock.vocabulary, reading.read(stock.vocabulary, "I {phrase}"))
-  solver.best_guess(stock.things, understood.clues, [])?.name
+  solver.best_guess(stock, understood.clues, [])?.name
 }
 
 test "in a riddle, each wording leads her to the same guess as the first of its entry" {

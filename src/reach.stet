@@ -60,7 +60,7 @@ fn Context.has_own_verb(self, vocabulary: Vocabulary, clause: Clause, said: Pred
   // "Leaves" is a noun in "it has no roots and leaves".
   kind = @previous?.property.kind else return true
   if kind == :does { return true }
-  complement(kind, said.words, false) is some(clue) and vocabulary.meaning(clue) is none
+  complement(kind, said.words, false) is some(clue) and not vocabulary.recognizes(clue)
 }
 
 // Ends whatever doesn't reach the next clause. Returns whether it goes with the one before it.

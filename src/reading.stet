@@ -7,7 +7,7 @@ import ./english
 import ./things { Reason, Sense }
 import ./vocabulary { Vocabulary }
 
-// A clue, in her own words if she knows it.
+// A clue, in her own words if she has some that follow from it.
 pub data Statement {
   clue: Clue,
   position: Size,     // of its clause, counting those that she couldn't read
@@ -69,8 +69,11 @@ fn known_gerund(vocabulary: Vocabulary, words: [Text]) -> Clue? {
   root = try (try words.first()).strip_suffix("ing")
 
   // "Moving" has lost an e, and "running" has doubled its last letter.
-  for verb in [root, "{root}e", root.first_bytes(max(root.size - 1, 0))] {
-    if vocabulary.meaning(action([Text(verb)] + words[1..], false)) is some(known) { return known }
+  last = root.last_bytes(1)
+  undoubled = if root.ends_with(last.repeat(2)) { root.trim_suffix(last) } else { root }
+  for verb in [root, "{root}e", undoubled] {
+    clue = action([Text(verb)] + words[1..], false)
+    if vocabulary.recognizes(clue) { return clue }
   }
 
   none
@@ -146,12 +149,10 @@ fn continuation(vocabulary: Vocabulary, link: Link, said: Predicate, context: Co
   is_lost = context.previous is none and link != :stop
   as_quality = if is_lost { none } else { complement(:is_so, said.words, said.is_denial) }
   for reading in [as_before, as_action, as_quality] {
-    if reading is some(clue) and vocabulary.meaning(clue) is not none { return clue }
+    if reading is some(clue) and vocabulary.recognizes(clue) { return clue }
   }
 
-  if known_gerund(vocabulary, said.words) is some(known) {
-    return if said.is_denial { known.opposite() } else { known }
-  }
+  if known_gerund(vocabulary, said.words) is some(known) { return known.denied_if(said.is_denial) }
 
   as_action else as_before
 }
@@ -195,8 +196,16 @@ fn other_item(vocabulary: Vocabulary, said: Predicate, context: Context) -> Clue
   complement(previous.kind, said.words, said.is_denial)
 }
 
+// Reads "a donkey" as "like a donkey" in "is like a horse or a donkey".
+fn other_image(said: Predicate, context: Context) -> Clue? {
+  (start, _) = try (try context.previous).property.likeness()
+  if said.starts_with_verb or not english.is_article(try said.words.first()) { return none }
+  complement(:is_so, english.words(start) + said.words, said.is_denial)
+}
+
 fn read_clause(vocabulary: Vocabulary, clause: Clause, said: Predicate, context: Context) -> Clue? {
   if clause.link == :lack { return lacking(vocabulary, clause.words) }
+  if other_image(said, context) is some(clue) { return clue }
   if clause.is_listed {
     if context.denial == :without and not said.starts_with_verb {
       return lacking(vocabulary, said.words)
@@ -209,10 +218,8 @@ fn read_clause(vocabulary: Vocabulary, clause: Clause, said: Predicate, context:
   match words {
     [] => none
     ["have" | "has", ..] | ["is", "got", ..] => complement(:has, words[1..], said.is_denial)
-    ["look" | "looks" | "am" | "is", "like", ..] =>
-      complement(:resembles, words[2..], said.is_denial)
+    ["look" | "looks", "like", ..] => complement(:resembles, words[2..], said.is_denial)
     ["look" | "looks", "nothing", "like", ..] => complement(:resembles, words[3..], true)
-    ["am" | "is", "shaped", "like", ..] => complement(:resembles, words[3..], said.is_denial)
     ["resemble" | "resembles", ..] => complement(:resembles, words[1..], said.is_denial)
     ["am" | "is" | "are" | "be", ..] => complement(:is_so, words[1..], said.is_denial)
     ["you", ..] => {
@@ -241,7 +248,7 @@ pub fn read(vocabulary: Vocabulary, text: Str) -> Reading {
     if not is_attached { first_in_reach = reading.statements.size }
     if context.read(vocabulary, clause) is some(clue) {
       reading.statements.push(Statement {
-        clue: vocabulary.meaning(clue) else clue,
+        clue: vocabulary.reworded(clue),
         position,
         is_contrast: clause.link is :contrast | :lack,
         is_hedged: context.is_hedged or context.is_choice,

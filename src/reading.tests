@@ -112,6 +112,7 @@ test understood {
   "it has no legs but soft fur"            => "have no legs; have soft fur"
   "it is made of wood and nails"           => "am made of wood; ?nails"
   "it was born blind and runs"             => "run; ?it was born blind"
+  "it is not like a horse or a mule"       => "am not like a horse; am not like a mule"
   "it's got no legs, nor is it alive"      => "have no legs; am not alive"
 }
 

@@ -72,9 +72,44 @@ fn opening(possible: [Line], answer: Thing) -> List<Line> {
   lines
 }
 
+// What some clues point to, as "I am small" does to "I fit in your pocket".
+type Pointers = Map<Clue, Clue>
+
+fn pointers_of(stock: Stock, answer: Thing) -> Pointers {
+  Map.of_pairs(answer.clues().filter_map(clue => {
+    pointer = try stock.vocabulary.pointer(clue)
+    if pointer == clue { none } else { (clue, pointer) }
+  }))
+}
+
+// She hasn't been told that a coin is small, but she wouldn't count on that line to rule it out.
+fn might_fit(line: Line, rival: Thing, pointers: Pointers) -> Bool {
+  claim if line.fits(rival) { result }
+
+  if line.fits(rival) { return true }
+  not pointers.is_empty() and line.clues().all(clue => {
+    is_unknown = rival.standing(clue) == :unknown
+    rival.fits(if is_unknown { pointers.get(clue) else clue } else { clue })
+  })
+}
+
+// Returns another thing that might fit all that she could say of this one.
+pub fn twin_of(stock: Stock, thing: Thing) -> Thing? {
+  (clues, pointers) = (thing.clues(), pointers_of(stock, thing))
+  stock.things.first_where(other => {
+    other.name != thing.name and clues.all(clue => might_fit(:single(clue), other, pointers))
+  })
+}
+
 // Adds lines from `possible` until no thing but the one at `answer_at` fits them all. Returns none
-// if some other thing fits everything that can be said.
-fn single_out(things: [Thing], answer_at: Size, start: [Line], possible: [Line]) -> Riddle? {
+// if some other thing might fit everything that can be said.
+fn single_out(
+  things: [Thing],
+  answer_at: Size,
+  start: [Line],
+  possible: [Line],
+  pointers: Pointers,
+) -> Riddle? {
   require answer_at < things.size
   claim if result is some(riddle) {
     identical(riddle.answer, things[answer_at])
@@ -89,9 +124,9 @@ fn single_out(things: [Thing], answer_at: Size, start: [Line], possible: [Line])
     // A further line can only narrow the field, so a rival that's out stays out.
     invariant every done in 0..at { done == answer_at or not all_fit(lines, things[done]) }
 
-    if at == answer_at or not all_fit(lines, rival) { continue }
+    if at == answer_at or not lines.all(line => might_fit(line, rival, pointers)) { continue }
     lines.push(try possible.first_where(line => {
-      line is :single(_) and line.is_true_of(answer) and not line.fits(rival)
+      line is :single(_) and line.is_true_of(answer) and not might_fit(line, rival, pointers)
     }))
   }
 
@@ -111,7 +146,13 @@ pub fn compose(stock: Stock, answer_at: Size, edit rng: Rng) -> Riddle? {
   answer = stock.things[answer_at]
   possible = possible_lines(stock, answer, edit rng)
   if possible.is_empty() { return none }
-  single_out(stock.things, answer_at, opening(possible, answer), possible)
+  single_out(
+    stock.things,
+    answer_at,
+    opening(possible, answer),
+    possible,
+    pointers_of(stock, answer),
+  )
 }
 
 // Returns lines about the answer's name, for when no property will rule out the guess.

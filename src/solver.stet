@@ -2,19 +2,20 @@
 import ./clues { Clue }
 import ./reading { Reading }
 import ./riddles
+import ./stock { Stock }
 import ./things { Thing }
 import ./vocabulary { Vocabulary }
 
-// What she makes of a riddle: clues in her own words, and the parts that meant nothing to her.
+// What she makes of a riddle: clues that she recognizes, and the parts that meant nothing to her.
 pub data Understanding { clues: List<Clue> = [], baffling: List<Text> = [] }
 
 pub fn understand(vocabulary: Vocabulary, heard: Reading) -> Understanding {
   var found = Understanding {}
   for clue in heard.clues() {
-    if vocabulary.meaning(clue) is some(known) {
-      found.clues.push_unique(known)
-    } else if vocabulary.gist(clue.property.words, clue.property.kind) is some(gist) {
-      found.clues.push_unique(if clue.is_denial { gist.opposite() } else { gist })
+    if vocabulary.recognizes(clue) {
+      found.clues.push_unique(clue)
+    } else if vocabulary.gist_of(clue) is some(gist) {
+      found.clues.push_unique(gist)
     } else {
       found.baffling.push("I {clue.after_i()}")
     }
@@ -54,21 +55,65 @@ fn is_worth_a_try(thing: Thing, clues: [Clue]) -> Bool {
   against <= 1 and points_for(thing, clues) > against
 }
 
+// A clue, and those in other words that may stand in for it.
+pub data Lead { clue: Clue, near: List<Clue> }
+
+pub fn leads_from(vocabulary: Vocabulary, clues: [Clue]) -> List<Lead> {
+  clues.map(clue => Lead { clue, near: vocabulary.near(clue) })
+}
+
+// A near word only stands in where she hasn't been told about the player's own.
+fn Lead.nearest(self, thing: Thing) -> Clue {
+  if thing.sense(@clue.property) is some(sense) and sense != :presumably_not { return @clue }
+  known = ([@clue] + @near).filter(clue => thing.standing(clue) != :unknown)
+  known.first_where(clue => thing.standing(clue) == :certain)
+    else known.first_where(clue => thing.fits(clue))
+    else known.first()
+    else @clue
+}
+
+// Returns a riddle's clues in the words in which she knows a thing.
+pub fn nearest(thing: Thing, leads: [Lead]) -> List<Clue> {
+  Set.of(leads.map(lead => lead.nearest(thing))).keys()
+}
+
+// Whether a thing fits every clue, if near words may stand in for some.
+spec fn nearly_fits(vocabulary: Vocabulary, thing: Thing, clues: [Clue]) -> Bool {
+  fits_all(thing, nearest(thing, leads_from(vocabulary, clues)))
+}
+
 // Returns her best guess, leaving out the names that the player has refused.
-pub fn best_guess(things: [Thing], clues: [Clue], refused: [Text]) -> Thing? {
+pub fn best_guess(stock: Stock, clues: [Clue], refused: [Text]) -> Thing? {
   claim if result is some(guess) { not refused.has(guess.name) }
 
   // If anything that's left fits every clue, she makes a guess that does.
   claim if clues.size > 0
-      and things.any(thing => not refused.has(thing.name) and fits_all(thing, clues)) {
+      and stock.things.any(thing => not refused.has(thing.name) and fits_all(thing, clues)) {
     result is some(guess) and every clue in clues { guess.fits(clue) }
   }
 
+  // The same goes if it takes near words to fit them.
+  claim if clues.size > 0 and stock.things.any(thing => {
+    not refused.has(thing.name) and nearly_fits(stock.vocabulary, thing, clues)
+  }) {
+    result is some(guess)
+      and (fits_all(guess, clues) or nearly_fits(stock.vocabulary, guess, clues))
+  }
+
   if clues.is_empty() { return none }
-  fitting = things.filter(thing => not refused.has(thing.name) and fits_all(thing, clues))
+  fitting = stock.things.filter(thing => not refused.has(thing.name) and fits_all(thing, clues))
   if fitting.max_by(thing => likelihood(thing, clues)) is some(best) { return best }
 
-  things
-    .filter(thing => not refused.has(thing.name) and is_worth_a_try(thing, clues))
-    .max_by(thing => (clues.count(clue => thing.fits(clue)), likelihood(thing, clues)))
+  leads = leads_from(stock.vocabulary, clues)
+  close = stock.things.filter(
+    thing => not refused.has(thing.name) and fits_all(thing, nearest(thing, leads))
+  )
+  if close.max_by(thing => likelihood(thing, nearest(thing, leads))) is some(best) { return best }
+
+  stock.things
+    .filter(thing => not refused.has(thing.name) and is_worth_a_try(thing, nearest(thing, leads)))
+    .max_by(thing => {
+      near = nearest(thing, leads)
+      (near.count(clue => thing.fits(clue)), likelihood(thing, near))
+    })
 }

@@ -4,7 +4,7 @@ import ./stock { Stock }
 
 fn first_guess(stock: Stock, riddle: Str) -> Text? {
   understood = understand(stock.vocabulary, reading.read(stock.vocabulary, riddle))
-  best_guess(stock.things, understood.clues, [])?.name
+  best_guess(stock, understood.clues, [])?.name
 }
 
 const old_riddles: List<(Text, Text)> = [
@@ -56,7 +56,7 @@ test "where several things fit, she comes to the usual answer after the others" 
   clues = reading.read(stock.vocabulary, riddle).clues()
   var refused = List<Text>()
   while not refused.has(answer) {
-    guess = best_guess(stock.things, clues, refused) else panic("she ran out of guesses")
+    guess = best_guess(stock, clues, refused) else panic("she ran out of guesses")
     expect fits_all(guess, clues)
     refused.push(guess.name)
   }

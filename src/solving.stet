@@ -37,7 +37,7 @@ fn Keeper.retort_in(self, line: Str) -> Retort? {
   rest = requests.after_any(said, "no|nope|wrong") else said[..]
   typed = requests.as_typed(line, rest)
   clues = reading.read(@stock.vocabulary, typed).clues()
-  is_description = clues.any(clue => @stock.vocabulary.meaning(clue) is not none)
+  is_description = clues.any(clue => @stock.vocabulary.recognizes(clue))
     and requests.after_any(rest, "it is a|it is an|it is the") is none
     and requests.after_any(rest, "it") is not none
   if not is_description and requests.name_in(rest) is some(name) { return :answer(name) }
@@ -55,7 +55,7 @@ fn opens_with_denial(vocabulary: Vocabulary, line: Str) -> Bool {
   }
 
   clauses.split(vocabulary, line).size > 1
-    or reading.read(vocabulary, line).clues().any(clue => vocabulary.meaning(clue) is not none)
+    or reading.read(vocabulary, line).clues().any(clue => vocabulary.recognizes(clue))
 }
 
 fn Keeper.hear_retort(self) -> Retort {
@@ -83,15 +83,18 @@ fn offer(guess: Thing, clues: [Clue]) {
 }
 
 // Learns one clue of the player's answer. Returns false if she thinks that it was a false one.
-fn learn_clue(edit answer: Thing, statement: Statement) -> Bool {
+fn learn_clue(vocabulary: Vocabulary, edit answer: Thing, statement: Statement) -> Bool {
   clue = statement.clue
   if answer.fits(clue) { return true }
-  if clue.is_denial or statement.is_hedged { return take_in(edit answer, statement, none) }
+  if clue.is_denial or statement.is_hedged {
+    return take_in(vocabulary, edit answer, statement, none)
+  }
+
   sense = questions.in_what_way(
     `You said "I ` + clue.after_i() + `". Is that plainly so? Say "yes", or tell me in what way.`,
     clue.property,
   ) else return true
-  _ = answer.learn(Fact { property: clue.property, sense })
+  take_answer(vocabulary, edit answer, Fact { property: clue.property, sense })
   answer.fits(clue)
 }
 
@@ -101,7 +104,7 @@ fn Keeper.learn_answer(edit self, name: Name, puzzle: Puzzle) {
   is_new = not @knows(answer)
   var is_fair = true
   for statement in puzzle.heard.statements {
-    if not learn_clue(edit answer, statement) { is_fair = false }
+    if not learn_clue(@stock.vocabulary, edit answer, statement) { is_fair = false }
   }
 
   contradictions = contradictions_in(puzzle.heard.statements).filter(pair => answer.shows(pair))
@@ -126,9 +129,9 @@ fn Keeper.solve(edit self, verse: Str) {
   @add_lines(edit puzzle, verse)
   loop {
     clues = solver.understand(@stock.vocabulary, puzzle.heard).clues
-    guess = solver.best_guess(@stock.things, clues, puzzle.refused)
+    guess = solver.best_guess(@stock, clues, puzzle.refused)
     if guess is some(thing) {
-      offer(thing, clues)
+      offer(thing, solver.nearest(thing, solver.leads_from(@stock.vocabulary, clues)))
     } else {
       Room.say("You have me there. Give me another line, or tell me the answer.")
     }

@@ -73,6 +73,14 @@ pub fn Stock.add_wording(edit self, wording: Property, meaning: Clue) {
   @vocabulary.add(wording, meaning)
 }
 
+pub fn Stock.add_pointer(edit self, wording: Property, pointer: Clue) {
+  @vocabulary.add_pointer(wording, pointer)
+}
+
+pub fn Stock.add_consequence(edit self, clue: Clue, consequence: Clue) {
+  @vocabulary.add_consequence(clue, consequence)
+}
+
 pub fn Stock.add_fact(edit self, at: Size, fact: Fact) {
   require at < @things.size
 

@@ -17,8 +17,34 @@ fn contradictions_in(statements: [Statement]) -> List<Contradiction> {
   found
 }
 
+fn refuse(thing: Thing, known: Clue) {
+  Room.say("That can't be so, for I know that {thing.name} {known.after_it()}.")
+}
+
+// Refuses a fact, and returns true, if it goes against what she's sure of in other words.
+fn refuse_clash(vocabulary: Vocabulary, thing: Thing, fact: Fact) -> Bool {
+  if fact.sense is not :plainly | :surely_not { return false }
+  clue = Clue { property: fact.property, is_denial: fact.sense == :surely_not }
+  clash = vocabulary.consequences_of(clue).first_where(consequence => {
+    not thing.fits(consequence) and thing.standing(consequence.opposite()) == :certain
+  }) else return false
+
+  refuse(thing, clash.opposite())
+  true
+}
+
+// Takes in the player's answer to one of her questions.
+fn take_answer(vocabulary: Vocabulary, edit thing: Thing, fact: Fact) {
+  if not refuse_clash(vocabulary, thing, fact) { _ = thing.learn(fact) }
+}
+
 // Takes in one statement, and says so if she doesn't believe it.
-fn take_in(edit thing: Thing, statement: Statement, reason: Reason?) -> Bool {
+fn take_in(
+  vocabulary: Vocabulary,
+  edit thing: Thing,
+  statement: Statement,
+  reason: Reason?,
+) -> Bool {
   // What's only sometimes so gives her nothing new to say in a riddle.
   claim if statement.is_hedged {
     every clue: Clue {
@@ -34,7 +60,9 @@ fn take_in(edit thing: Thing, statement: Statement, reason: Reason?) -> Bool {
   }
 
   clue = statement.clue
-  if thing.learn(Fact { property: clue.property, sense: statement.sense(reason) }) { return true }
+  fact = Fact { property: clue.property, sense: statement.sense(reason) }
+  if refuse_clash(vocabulary, thing, fact) { return false }
+  if thing.learn(fact) { return true }
   held = thing.sense(clue.property)
   if statement.is_hedged and held != :sometimes {
     known = Clue { property: clue.property, is_denial: held == :surely_not }
@@ -43,7 +71,7 @@ fn take_in(edit thing: Thing, statement: Statement, reason: Reason?) -> Bool {
   }
 
   if thing.fits(clue) { return true }
-  Room.say("That can't be so, for I know that {thing.name} {clue.opposite().after_it()}.")
+  refuse(thing, clue.opposite())
   false
 }
 
@@ -85,7 +113,9 @@ fn Keeper.learn_line(edit self, edit thing: Thing, line: Str) {
   Explained { heard, reasons } = @read_explained(thing, line)
   var noted = List<Text>()
   for statement in heard.statements {
-    if not take_in(edit thing, statement, reasons.get(statement.position)) { continue }
+    if not take_in(@stock.vocabulary, edit thing, statement, reasons.get(statement.position)) {
+      continue
+    }
 
     // What's seldom so is sometimes so, and "never swims (sometimes)" would be nonsense.
     clue = if statement.is_hedged {
@@ -127,7 +157,7 @@ fn Keeper.follow_up(edit self, edit thing: Thing) {
     asked.push(property)
     Room.say("You say that it {pair.first.after_it()}.")
     sense = questions.whether(property) else continue
-    _ = thing.learn(Fact { property, sense })
+    take_answer(@stock.vocabulary, edit thing, Fact { property, sense })
     @remember(@stock.news_of(thing))
   }
 }
@@ -145,12 +175,15 @@ fn Keeper.try_out(edit self, thing: Thing) {
     return recite(riddle)
   }
 
-  twin = @stock.things.first_where(other => {
-    other.name != thing.name and thing.clues().all(clue => other.fits(clue))
-  })
+  twin = riddles.twin_of(@stock, thing)
+  fits = if twin is some(other) and not solver.fits_all(other, thing.clues()) {
+    "might fit"
+  } else {
+    "fits"
+  }
 
   Room.say(
-    "I have {thing.name} in my stock, but all that I could say of it fits "
+    "I have {thing.name} in my stock, but all that I could say of it {fits} "
       + "{twin?.name else "anything"} too. Teach me more, and I'll make a riddle of it."
   )
 }
