@@ -843,3 +843,21 @@ test "nor will she take it as the answer to a question" {
   expect reply.contains("That can't be so, for I know that a dog is alive.\n")
   expect reply.contains("I don't count myself beaten") and not host.could_say("dog").has("am dead")
 }
+
+test "what a thing does isn't learned as something that it has" {
+  var host = well_read()
+  reply = host.reply([
+    "teach a tractor",
+    "it has wheels and pulls a plough",
+    "it has a hose and sucks up dust",
+    "it has a lamp and warns ships",
+    "it has jaws and sharp teeth",
+    "it has keys and pedals",
+  ])
+  expect reply.contains("So it has wheels and pulls a plough.\n")
+  expect reply.contains("So it has a hose.\nI can't follow \"sucks up dust\".")
+  expect reply.contains("So it has a lamp and warns ships.\n")
+  expect reply.contains("So it has jaws and has sharp teeth.\nSo it has keys and has pedals.\n")
+  expect host.reply(["never mind", "What has a spout and pours tea?"])
+    .contains(`I can make nothing of "I pour tea".`)
+}
