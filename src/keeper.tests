@@ -861,3 +861,80 @@ test "what a thing does isn't learned as something that it has" {
   expect host.reply(["never mind", "What has a spout and pours tea?"])
     .contains(`I can make nothing of "I pour tea".`)
 }
+
+// A verb that's new to her, what follows it, and whether that settles that it's a verb when it has
+// its -s, and when it doesn't.
+const deeds: List<(Text, Text, Bool, Bool)> = [
+  ("pull", "a plough", true, true),
+  ("mow", "the lawn", true, true),
+  ("wake", "you up", true, true),
+  ("toast", "your bread", true, true),
+  ("pour", "tea", true, false),
+  ("warn", "ships", true, false),
+  ("grind", "coffee beans", true, false),
+  ("tow", "broken cars", true, false),
+  ("suck", "up dust", false, false),
+  ("perch", "on branches", false, false),
+  ("whirr", "loudly", false, false),
+  ("reek", "of fish", false, false),
+]
+
+test "after what a thing has or is, what it does is learned as that, or not at all" {
+  (verb, rest, is_plain_after_it, is_plain_after_i) = each(deeds)
+  third = english.third_person(verb)
+  for link in [" and ", ", ", " and also "] {
+    for (start, form, is_plain) in [
+      ("it has a lid", third, is_plain_after_it),
+      ("it's got legs", third, is_plain_after_it),
+      ("it is red", third, true),
+      ("I have a lid", verb, is_plain_after_i),
+      ("they have lids", verb, is_plain_after_i),
+      ("they are red", verb, is_plain_after_i),
+    ] {
+      var host = with_listed_properties()
+      _ = host.reply(["teach a gadget", "{start}{link}{form} {rest}"])
+      expect host.could_say("gadget")[1..].join("|") == if is_plain { "{verb} {rest}" } else { "" }
+      expect Room.heard.contains("I can't follow") == not is_plain
+    }
+  }
+}
+
+test "a further thing that it has is learned as that, or not at all" {
+  (part, is_plain) = each([
+    ("sharp teeth", true),
+    ("a long handle", true),
+    ("two brass bells", true),
+    ("lots of gears", true),
+    ("webbed feet", true),
+    ("enormous ears", true),
+    ("curly horns", true),
+    ("canvas sails", true),
+    ("its own bed", false),
+    ("legs of steel", true),
+    ("claws that pinch", true),
+    ("eyes on stalks", false),
+    ("wings made of wax", false),
+    ("legs a yard long", false),
+    ("pockets full of sand", false),
+    ("ears bigger than plates", false),
+  ])
+  for start in ["it has a lid", "they have lids"] {
+    var host = with_listed_properties()
+    _ = host.reply(["teach a gadget", "{start} and {part}"])
+    learned = host.could_say("gadget")[1..].join("|")
+    expect learned == "have {part.replace("its ", "my ")}"
+      or (not is_plain and learned == "" and Room.heard.contains("I can't follow"))
+  }
+}
+
+test "a lone verb isn't taken for a noun that's spelled like it" {
+  (line, echo) = each([
+    ("it has wings and flies", "has wings and flies"),
+    ("they have wings and fly", "has wings and flies"),
+    ("it has a tail and barks", "has a tail and barks"),
+    ("they have leaves and bark", "has leaves and has a bark"),
+    ("it has a trunk and rings", "has a trunk and has rings"),
+  ])
+  var host = well_read()
+  expect host.reply(["teach a gadget", line]).ends_with("So it {echo}.\n")
+}

@@ -116,6 +116,16 @@ test understood {
   "it's got no legs, nor is it alive"      => "have no legs; am not alive"
 }
 
+// These say whether a part is something that a thing has or does.
+test understood {
+  "it has legs and slowly pulls a plough"        => "have legs; ?slowly pulls a plough"
+  "it has legs and leaves of gold"               => "have legs; have leaves of gold"
+  "it has no legs and pours tea"                 => "have no legs; pour tea"
+  "it has legs, eyes on stalks and spots on top" => "have legs; ?eyes on stalks; ?spots on top"
+  "I have no legs but soft fur"                  => "have no legs; have soft fur"
+  "I am small and afraid of cats"                => "am small; am afraid of cats"
+}
+
 test "only what follows a contrast is marked as one" {
   reading = read(small_vocabulary(), "I run and speak, but have no legs")
   expect reading.statements.map(statement => statement.is_contrast) == [false, false, true]
