@@ -75,8 +75,8 @@ const prepositions = word_set("""
   """)
 
 const adverbs = word_set("""
-  again all almost away because back forth here more most much no now once perhaps quite rather so
-  there this too very well
+  again all almost away because back enough everywhere forth here more most much no now once
+  perhaps quite rather so there this too very well
   """)
 
 // With these she can tell "eats worms and crawls" from "eats worms and beetles". Few of them could
@@ -86,6 +86,29 @@ const everyday_verbs = word_set("""
   float flutter fly gallop glide graze hatch hibernate hide hiss hop hum hunt jump kick kill lay
   leap look lose sit slither smell squeak stink swim taste wag weigh wriggle
   """)
+
+// With these she can tell "have jaws and sharp teeth" from "have a spout and pour tea". Few of them
+// could be something that a thing does.
+const everyday_adjectives = word_set("""
+  able afraid bad big bitter black blue bright broad broken brown bushy cold dark deep easy fat
+  flat fluffy fond full furry golden good great green grey gray hairy half hard heavy high hollow
+  hot huge large little long loud low made narrow new old orange other pale pink purple red rough
+  round sharp shiny short silver small soft sticky stiff strong such sweet tall thick thin tiny
+  tough twice wet white wide wooden worth yellow young
+  """)
+
+// Whether a word is more likely to describe a thing than to be a verb in the present tense.
+pub fn may_describe(word: Str) -> Bool {
+  has_ending = ["ous", "less", "ful", "able", "ible", "est"].any(ending => word.ends_with(ending))
+  everyday_adjectives.has(word)
+    or (has_ending and word.size > 6)
+    or is_past(word)
+    or gerund_root(word) is not none
+}
+
+pub fn opens_object(word: Str) -> Bool {
+  is_article(word) or word is "you" | "your" | "me" | "my" | "it" | "its" | "them" | "their"
+}
 
 pub fn is_helping_verb(word: Str) -> Bool { helping_verbs.has(word) }
 
@@ -104,12 +127,16 @@ pub fn gerund_root(word: Str) -> Str? {
   if root.bytes.any(c => c is 'a' | 'e' | 'i' | 'o' | 'u' | 'y') { root } else { none }
 }
 
+fn is_past(word: Str) -> Bool {
+  word.ends_with("ed") and not word.ends_with("eed") and word != "shed"
+}
+
 // Whether a word could be a verb in the present tense, which is all that she can put into words.
 pub fn may_be_verb(word: Str) -> Bool {
-  is_past = word.ends_with("ed") and not word.ends_with("eed") and word != "shed"
-  is_other_form = is_past or past_tenses.has(word) or gerund_root(word) is not none
+  is_other_form = is_past(word) or past_tenses.has(word) or gerund_root(word) is not none
   is_small = is_helping_verb(word) or is_preposition(word) or is_article(word)
-  not (is_other_form or is_small or is_adverb(word))
+  is_noun = word.has('\'') or word is "brass" | "canvas" | "gas" | "glass" | "lens" | "sports"
+  not (is_other_form or is_small or is_noun or is_adverb(word))
 }
 
 fn takes_es(word: Str) -> Bool {

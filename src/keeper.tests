@@ -914,7 +914,9 @@ test "a further thing that it has is learned as that, or not at all" {
     ("claws that pinch", true),
     ("eyes on stalks", false),
     ("wings made of wax", false),
-    ("legs a yard long", false),
+    ("tusks a yard long", false),
+    ("claws like hooks", false),
+    ("stripes everywhere", false),
     ("pockets full of sand", false),
     ("ears bigger than plates", false),
   ])

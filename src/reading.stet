@@ -1,5 +1,5 @@
 // Reads clues out of sentences such as "What has hands but can't clap?"
-part reach
+part reach, doing
 
 import ./clauses { Clause, Link, Predicate, predicate }
 import ./clues { Clue, Kind, Property }
@@ -96,14 +96,18 @@ fn is_action(vocabulary: Vocabulary, link: Link, said: Predicate, context: Conte
   if said.has_helper { return is_known or not is_third_person }
   if said.is_third_person is some(subject) { return is_known or is_third_person == subject }
 
-  // "Dry" is no verb in "it eats nuts and dry grass".
-  is_in_step = is_third_person or not context.verb_is_third_person
+  is_in_step = context.is_in_step(first)
   if said.starts_with_verb { return is_known or is_in_step }
   if not is_in_step { return false }
-  if is_known or context.lists_verbs { return true }
+  if context.lists_verbs { return true }
+  if role_of(vocabulary, said, context) is some(role) {
+    if role != :unsettled or link != :contrast { return role == :doing }
+  }
 
+  if is_known { return true }
   has_object = said.words.size > 1
-  previous = context.previous else return is_third_person and (has_object or link == :stop)
+  previous =
+    context.previous else return is_third_person and (link == :stop or has_plain_object(said.words))
   if previous.property.kind == :has {
     return link == :contrast
       and not said.is_denial
@@ -126,7 +130,7 @@ fn continuation(vocabulary: Vocabulary, link: Link, said: Predicate, context: Co
   if english.is_adverb(first)
       and said.words.get(1) is some(next)
       and english.is_third_person(next)
-      and vocabulary.has_verb(next) {
+      and (vocabulary.has_verb(next) or has_plain_object(said.words[1..])) {
     return none
   }
 
@@ -145,6 +149,14 @@ fn continuation(vocabulary: Vocabulary, link: Link, said: Predicate, context: Co
     none
   }
 
+  if said.words.size == 1
+      and as_before is some(noun)
+      and noun.property.kind == :has
+      and as_action is some(verb)
+      and is_verb_after_all(vocabulary, first, noun, verb) {
+    return verb
+  }
+
   // What leans on a clause that she couldn't read is lost with it, as in "was born blind and deaf".
   is_lost = context.previous is none and link != :stop
   as_quality = if is_lost { none } else { complement(:is_so, said.words, said.is_denial) }
@@ -154,7 +166,11 @@ fn continuation(vocabulary: Vocabulary, link: Link, said: Predicate, context: Co
 
   if known_gerund(vocabulary, said.words) is some(known) { return known.denied_if(said.is_denial) }
 
-  as_action else as_before
+  if role_of(vocabulary, said, context) == :unsettled {
+    as_action
+  } else {
+    as_action else as_before
+  }
 }
 
 // Reads "in trees" as being in place of "in the sea" in "never lives in the sea or in trees", and

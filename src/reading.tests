@@ -122,6 +122,9 @@ test understood {
   "it has legs and leaves of gold"               => "have legs; have leaves of gold"
   "it has no legs and pours tea"                 => "have no legs; pour tea"
   "it has legs, eyes on stalks and spots on top" => "have legs; ?eyes on stalks; ?spots on top"
+  "I have no legs or tail feathers"              => "have no legs; have no tail feathers"
+  "I don't have legs or any fins"                => "have no legs; have no fins"
+  "I am small but bigger than a flea"            => "am small; am bigger than a flea"
   "I have no legs but soft fur"                  => "have no legs; have soft fur"
   "I am small and afraid of cats"                => "am small; am afraid of cats"
 }
