@@ -940,3 +940,14 @@ test "a lone verb isn't taken for a noun that's spelled like it" {
   var host = well_read()
   expect host.reply(["teach a gadget", line]).ends_with("So it {echo}.\n")
 }
+
+test "the thing's name in the plural is no verb" {
+  (name, line, echo) = each([
+    ("a mole", "moles dig tunnels", "digs tunnels"),
+    ("a mole", "moles don't fly or sing", "never flies and never sings"),
+    ("a pony", "ponies have manes", "has manes"),
+    ("a lighthouse", "lighthouses are tall", "is tall"),
+  ])
+  var host = well_read()
+  expect host.reply(["teach {name}", line]).ends_with("So it {echo}.\n")
+}
