@@ -29,9 +29,13 @@ table link_of(word: Str) -> Link? {
   else                                     => none
 }
 
+pub fn sentences(text: Str) -> List<Str> {
+  unicode.split_where(text, c => c is ';' | '.' | '?' | '!')
+}
+
 pub fn split(vocabulary: Vocabulary, text: Str) -> List<Clause> {
   var found = List<Clause>()
-  for sentence in unicode.split_where(text, c => c is ';' | '.' | '?' | '!') {
+  for sentence in sentences(text) {
     for at, part in unicode.split_where(sentence, c => c is ',' | ':' | '—' | '/') {
       found.push(Clause { link: if at == 0 { :stop } else { :comma }, words: [] })
       for word in english.words(part).join(" ").replace(" with no ", " without no ").words() {

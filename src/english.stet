@@ -157,6 +157,16 @@ pub fn third_person(verb: Str) -> Text {
   "{verb}s"
 }
 
+// Returns each way in which a regular plural of a name might be spelled.
+pub fn plurals(name: Str) -> List<Text> {
+  (noun, more) = name.cut_text(" of ")
+  var forms: List<Text> = ["{noun}s", "{noun}es"]
+  if noun.strip_suffix("y") is some(start) { forms.push("{start}ies") }
+  if noun.trim_suffix("e").strip_suffix("f") is some(start) { forms.push("{start}ves") }
+  if noun.ends_with("z") { forms.push("{noun}zes") }
+  forms.map(form => if more is some(rest) { "{form} of {rest}" } else { form })
+}
+
 // Turns "flies" into "fly". A verb that's already in the first person is left alone.
 pub fn first_person(verb: Str) -> Text {
   if verb == "is" { return "am" }

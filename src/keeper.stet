@@ -2,7 +2,6 @@
 part asking, judging, arguing, teaching, solving, memory
 
 import random { Rng }
-import unicode
 import ./clauses
 import ./clues { Clue, Contradiction, Property }
 import ./english
@@ -15,6 +14,7 @@ import ./riddles { Riddle }
 import ./room { Ending, Room }
 import ./solver
 import ./stock { Lesson, Stock }
+import ./subjects
 import ./things { Fact, Name, Reason, Sense, Thing, is_true }
 import ./vocabulary { Vocabulary }
 

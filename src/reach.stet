@@ -45,9 +45,11 @@ fn Context.is_left_by(self, vocabulary: Vocabulary, clause: Clause, said: Predic
   said.has_linking_verb() or (is_unlike and clause.closing_link is none)
 }
 
-// Whether a word has the ending for a further verb. "Dry" hasn't in "it eats nuts and dry grass".
+// Whether a word has the ending for a further verb. "Dry" hasn't in "it eats nuts and dry grass",
+// nor has "flies" in "they eat mice and flies".
 fn Context.is_in_step(self, word: Str) -> Bool {
-  english.is_third_person(word) or not @verb_is_third_person
+  if not english.is_third_person(word) { return not @verb_is_third_person }
+  @verb_is_third_person or @subject_is_third_person
 }
 
 fn Context.follows_one_word(self) -> Bool { @previous?.property.words.has(' ') == false }

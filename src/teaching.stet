@@ -75,23 +75,16 @@ fn take_in(
   false
 }
 
-// Turns "A piano has keys" into "it has keys".
-fn with_it_for(thing: Thing, said: Str) -> Text {
-  lower = unicode.lower(said.trim())
-  rest = english.without_article(lower).strip_prefix("{thing.noun()} ") else return said
-  "it {rest}"
-}
-
 // What a line says, and the explanation that follows each statement, by its position.
 type Explained { heard: Reading, reasons: Map<Int, Reason> }
 
 // Reads a line such as "it has keys (the black and white kind) but never opens a lock".
-fn Keeper.read_explained(self, thing: Thing, line: Str) -> Explained {
+fn Keeper.read_explained(self, names: [Name], line: Str) -> Explained {
   bracketed = line.replace(" because ", " (")
   var said = "", reasons = Map<Int, Reason>()
   for at, part in bracketed.split_text("(") {
     if at == 0 {
-      said = with_it_for(thing, part)
+      said = part
       continue
     }
 
@@ -99,18 +92,19 @@ fn Keeper.read_explained(self, thing: Thing, line: Str) -> Explained {
     if questions.is_hedged(aside) {
       said.add(" sometimes")
     } else if questions.reason_in(aside) is some(reason) {
-      so_far = reading.read(@stock.vocabulary, said)
+      so_far = reading.read(@stock.vocabulary, subjects.with_pronouns(names, said))
       reasons[so_far.statements.size + so_far.unread.size - 1] = reason
     }
 
     said.add(" {rest else ""}")
   }
 
-  Explained { heard: reading.read(@stock.vocabulary, said), reasons }
+  Explained { heard: reading.read(@stock.vocabulary, subjects.with_pronouns(names, said)), reasons }
 }
 
-fn Keeper.learn_line(edit self, edit thing: Thing, line: Str) {
-  Explained { heard, reasons } = @read_explained(thing, line)
+// `called` is the player's name for the thing, which may not be hers.
+fn Keeper.learn_line(edit self, edit thing: Thing, called: Name, line: Str) {
+  Explained { heard, reasons } = @read_explained([thing.name, called], line)
   var noted = List<Text>()
   for statement in heard.statements {
     if not take_in(@stock.vocabulary, edit thing, statement, reasons.get(statement.position)) {
@@ -197,7 +191,8 @@ fn ask_name(question: Str) -> Name {
 }
 
 fn Keeper.take_lesson(edit self, named: Name?) {
-  var thing = @identify(named else ask_name("Gladly. What's the thing?"))
+  called = named else ask_name("Gladly. What's the thing?")
+  var thing = @identify(called)
   Room.say(
     "Tell me what {thing.name} has, does, is or looks like, a line at a time, and then say "
       + `"done". Explain a double meaning in brackets, as in: it has keys (the black and white `
@@ -206,7 +201,7 @@ fn Keeper.take_lesson(edit self, named: Name?) {
   loop {
     line = questions.reply()
     if requests.is_any(requests.plain_words(line), "|done|that is all|that is it|no more") { break }
-    @learn_line(edit thing, line)
+    @learn_line(edit thing, called, line)
   }
 
   if not @knows(thing) {
