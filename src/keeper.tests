@@ -1017,3 +1017,30 @@ test "what's said of several is learned of one" {
   ])
   expect echo_of("a cat", line).starts_with(echo)
 }
+
+test "you can't see, hear or touch a ghost, which not only moans but rattles" {
+  var host = well_read(), other = well_read()
+  reply = host.reply([
+    "teach a ghost",
+    "you can't see, hear or touch it",
+    "it not only moans but also rattles",
+  ])
+  _ = other.reply([
+    "teach a ghost",
+    "you can't see it",
+    "you can't hear it",
+    "you can't touch it",
+    "it moans and rattles",
+  ])
+  expect host.senses("ghost") == other.senses("ghost") and host.senses("ghost").size == 5
+  expect reply.ends_with("So it moans and rattles.\n")
+}
+
+test "both turns of phrase are followed in a riddle" {
+  var host = well_read()
+  one_by_one = host.reply(["You can't see me. You can't hold me. You can't touch me. What am I?"])
+  expect host.reply(["You can't see, hold or touch me. What am I?"]) == one_by_one
+  expect one_by_one.starts_with("I know something that never lets you see it")
+  expect host.reply(["I not only run but roar. What am I?"])
+    .starts_with("I know something that runs (we say that water runs) and roars (")
+}
