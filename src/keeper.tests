@@ -1044,3 +1044,110 @@ test "both turns of phrase are followed in a riddle" {
   expect host.reply(["I not only run but roar. What am I?"])
     .starts_with("I know something that runs (we say that water runs) and roars (")
 }
+
+// Returns what she takes from some lines in a lesson, and then from the same lines as a riddle.
+fn taken_from_lines(text: Str) -> (List<(Text, Sense)>, List<Clue>, Bool) {
+  var host = with_listed_properties()
+  _ = host.reply(["teach a ghost"] + text.split('|').list())
+  is_followed = not Room.heard.contains("I can't follow")
+  heard = reading.read(host.stock.vocabulary, text.replace("|", ". "))
+  (host.senses("ghost"), solver.understand(host.stock.vocabulary, heard).clues, is_followed)
+}
+
+fn expect_same_as(line: Str, sentences: Str) {
+  (senses, clues, is_followed) = taken_from_lines(sentences)
+  expect is_followed and senses.size == sentences.count("|") + 1 and clues.size == senses.size
+  expect taken_from_lines(line) == (senses, clues, true)
+}
+
+test "each verb that you can or can't do to a thing is taken as in a sentence of its own" {
+  (you, object) =
+    (each("you can't", "you cannot", "you can never", "you can"), each("it", "me", "its tail"))
+  for turn in 0..3 {
+    [a, b, c] = rotated("see|tickle|eat", turn) else panic("three verbs")
+    sentences = "{you} {a} {object}|{you} {b} {object}|{you} {c} {object}"
+    var lists: List<Text> = [
+      "{a}, {b} or {c}",
+      "{a}, {b}, or {c}",
+      "{a} or {b} or {c}",
+      "{a} {object}, {b} {object} or {c} {object}",
+    ]
+    lists.push(if you == "you can" { "{a}, {b} and {c}" } else { "{a}, {b} nor {c}" })
+    for list in lists {
+      line = "{you} {list.trim_suffix(" {object}")} {object}"
+      expect_same_as(line, sentences)
+      expect_same_as("it has no legs. {line}, and it sings", "it has no legs|{sentences}|it sings")
+    }
+  }
+}
+
+test "what you do to a thing is never learned as what it does" {
+  (line, sentences) = each([
+    ("you can see but not touch it", "you can see it|you can't touch it"),
+    ("you can see it but can't eat it", "you can see it|you can't eat it"),
+    ("you can't see it but can eat it", "you can't see it|you can eat it"),
+    ("you can't see it and you can eat it", "you can't see it|you can eat it"),
+    ("you can neither see nor eat it", "you can't see it|you can't eat it"),
+    ("you can't see or eat it and has legs", "you can't see it|you can't eat it|it has legs"),
+    ("you can't often see or eat it", "you can often see it|you can often eat it"),
+    ("you can't pick up or throw it", "you can't pick it up|you can't throw it"),
+    ("you can't eat or throw it away", "you can't eat it|you can't throw it away"),
+    ("you can't see or eat it by day", "you can't see it by day|you can't eat it by day"),
+    ("you can eat or throw it at people", "you can eat it|you can throw it at people"),
+    ("you can't sit or stand on it", "you can't sit on it|you can't stand on it"),
+    ("you can sit on it and sing", "you can sit on it|you can sing"),
+    ("you can't see its head or tail", "you can't see its head|you can't see its tail"),
+    ("what can't you see or eat", "you can't see it|you can't eat it"),
+    ("what can you catch, but not throw", "you can catch it|you can't throw it"),
+  ])
+  expect_same_as(line, sentences)
+}
+
+test "she doesn't guess at the object of one verb in a list, nor affirm what may be denied" {
+  expect echo_of("a wall", "you can climb or look at it")
+    .starts_with("So it lets you look at it.\nI can't follow \"you can climb\".")
+  expect echo_of("a ghost", "you can't see and eat it")
+    .starts_with("So it never lets you see it.\nI can't follow \"eat it\".")
+}
+
+test "not only one but the other affirms both" {
+  (line, sentences) = each([
+    ("it NOT moans BUT rattles", "it moans|it rattles"),
+    ("I NOT moan BUT rattle", "it moans|it rattles"),
+    ("it NOT moans and sings, BUT rattles too", "it moans|it sings|it rattles"),
+    ("it does NOT moan BUT rattles", "it moans|it rattles"),
+    ("NOT does it moan, BUT it rattles", "it moans|it rattles"),
+    ("it NOT moans, it rattles", "it moans|it rattles"),
+    ("it can NOT swim BUT yodel", "it swims|it yodels"),
+    ("it NOT pulls a plough BUT rumbles", "it pulls a plough|it rumbles"),
+    ("it NOT has a lid BUT sucks up dust", "it has a lid|it sucks up dust"),
+    ("it NOT has a tail BUT legs", "it has a tail|it has legs"),
+    ("it NOT sings BUT has legs", "it sings|it has legs"),
+    ("it NOT never sings BUT rattles", "it never sings|it rattles"),
+    ("it NOT moans BUT never sings", "it moans|it never sings"),
+    ("it has NOT legs BUT fins", "it has legs|it has fins"),
+    ("it is NOT hot BUT furry", "it is hot|it is furry"),
+    ("NOT is it hot BUT furry", "it is hot|it is furry"),
+    ("it is NOT hot BUT rattles", "it is hot|it rattles"),
+    ("it eats NOT worms BUT beetles", "it eats worms|it eats beetles"),
+    ("it digs NOT in sand BUT under trees", "it digs in sand|it digs under trees"),
+    ("it looks NOT like a twig BUT like a leaf", "it looks like a twig|it looks like a leaf"),
+    ("it often NOT moans BUT rattles", "it often moans|it often rattles"),
+    ("you can NOT see BUT eat it", "you can see it|you can eat it"),
+    ("it has no legs and NOT moans BUT rattles", "it has no legs|it moans|it rattles"),
+    ("it NOT moans BUT rattles but never sings", "it moans|it rattles|it never sings"),
+  ])
+  for opener in ["not only", "not just"] {
+    for link in ["but", "but also"] {
+      expect_same_as(line.replace("NOT", opener).replace("BUT", link), sentences)
+    }
+  }
+}
+
+test "not only one but the other is no contradiction, and makes no verb of a second object" {
+  var host = with_listed_properties()
+  _ = host.reply(["teach a ghost", "it not only moans but rattles"])
+  expect host.stock.contradictions == []
+  expect echo_of("a mole", "it not only eats worms but beetles")
+    .starts_with("So it eats worms.\nI can't follow \"beetles\".")
+}
