@@ -1,5 +1,8 @@
 // Splits a sentence into clauses, and finds where the verb of each one starts.
+part your_verbs
+
 import unicode
+import ./clues { Clue, Property }
 import ./english
 import ./hedges
 import ./vocabulary { Vocabulary }
@@ -18,6 +21,9 @@ pub data Clause {
   hedge: Hedge? = none,
   is_listed: Bool = false,     // it follows the clause before it in a list
   closing_link: Link? = none,  // that of the last item, if the next clause follows it in a list
+  // it goes on from "you", as "eat it" does in "you can cook and eat it"
+  is_about_you: Bool = false,
+  is_unclear: Bool = false,  // it's short of an object, and she can't tell which
 }
 
 table link_of(word: Str) -> Link? {
@@ -50,6 +56,7 @@ pub fn split(vocabulary: Vocabulary, text: Str) -> List<Clause> {
 
   found.retain(clause => not clause.words.is_empty() and not is_closing_question(clause.words))
   var hedged = with_hedges(found)
+  share_your_verbs(vocabulary, edit hedged)
   mark_lists(vocabulary, edit hedged)
   hedged
 }
@@ -126,6 +133,7 @@ pub data Predicate {
   has_helper: Bool = false,       // such as "can", after which a verb has no ending
   is_third_person: Bool? = none,  // of its subject, if it has one
   is_emphatic: Bool = false,      // as "only a foot" is
+  is_about_you: Bool = false,
 }
 
 pub fn predicate(words: [Text]) -> Predicate {
@@ -135,6 +143,10 @@ pub fn predicate(words: [Text]) -> Predicate {
       "i" | "it" | "what" | "who" | "they" => {
         said.starts_with_verb = true
         said.is_third_person = word is not "i" | "they"
+      }
+      "you" => {
+        said.starts_with_verb = true
+        said.is_about_you = true
       }
       "that" | "which" => said.starts_with_verb = true
       "can" | "could" | "do" | "does" | "will" => {

@@ -1089,7 +1089,7 @@ test "what you do to a thing is never learned as what it does" {
     ("you can't see it and you can eat it", "you can't see it|you can eat it"),
     ("you can neither see nor eat it", "you can't see it|you can't eat it"),
     ("you can't see or eat it and has legs", "you can't see it|you can't eat it|it has legs"),
-    ("you can't often see or eat it", "you can often see it|you can often eat it"),
+    ("you can't often see or eat it", "you can't often see it|you can't often eat it"),
     ("you can't pick up or throw it", "you can't pick it up|you can't throw it"),
     ("you can't eat or throw it away", "you can't eat it|you can't throw it away"),
     ("you can't see or eat it by day", "you can't see it by day|you can't eat it by day"),

@@ -32,7 +32,7 @@ fn Context.is_left_by(self, vocabulary: Vocabulary, clause: Clause, said: Predic
   if clause.link is :alternative | :nor { return false }
   is_marked = said.is_emphatic or clause.hedge == :leading
   if said.starts_with_verb or (is_marked and not clause.is_listed) { return true }
-  if not @has_own_verb(vocabulary, clause, said) { return false }
+  if clause.is_about_you or not @has_own_verb(vocabulary, clause, said) { return false }
 
   // "It never walks and swims" may deny both, but "it doesn't walk and swims" can't.
   is_third_person = english.is_third_person(said.words[0])

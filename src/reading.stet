@@ -236,6 +236,11 @@ fn other_image(said: Predicate, context: Context) -> Clue? {
 
 fn read_clause(vocabulary: Vocabulary, clause: Clause, said: Predicate, context: Context) -> Clue? {
   if clause.link == :lack { return lacking(vocabulary, clause.words) }
+  if said.is_about_you or clause.is_about_you {
+    if clause.is_unclear or not english.may_be_verb(try said.words.first()) { return none }
+    return action([Text("let"), Text("you")] + said.words, said.is_denial)
+  }
+
   if other_image(said, context) is some(clue) { return clue }
   if clause.is_listed {
     if context.denial == :without and not said.starts_with_verb {
@@ -253,11 +258,6 @@ fn read_clause(vocabulary: Vocabulary, clause: Clause, said: Predicate, context:
     ["look" | "looks", "nothing", "like", ..] => complement(:resembles, words[3..], true)
     ["resemble" | "resembles", ..] => complement(:resembles, words[1..], said.is_denial)
     ["am" | "is" | "are" | "be", ..] => complement(:is_so, words[1..], said.is_denial)
-    ["you", ..] => {
-      inner = predicate(words[1..])
-      if not english.may_be_verb(try inner.words.first()) { return none }
-      action([Text("let"), Text("you")] + inner.words, inner.is_denial)
-    }
     ["my" | "its" | "if" | "when" | "where" | "how" | "why" | "in" | "on" | "by" | "for", ..] =>
       none
     _ if said.starts_with_verb => {
