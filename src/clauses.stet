@@ -1,5 +1,5 @@
 // Splits a sentence into clauses, and finds where the verb of each one starts.
-part your_verbs
+part not_only, your_verbs
 
 import unicode
 import ./clues { Clue, Property }
@@ -55,6 +55,7 @@ pub fn split(vocabulary: Vocabulary, text: Str) -> List<Clause> {
   }
 
   found.retain(clause => not clause.words.is_empty() and not is_closing_question(clause.words))
+  affirm_both_halves(vocabulary, edit found)
   var hedged = with_hedges(found)
   share_your_verbs(vocabulary, edit hedged)
   mark_lists(vocabulary, edit hedged)

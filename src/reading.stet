@@ -35,7 +35,7 @@ fn complement(kind: Kind, words: [Text], is_denial: Bool) -> Clue? {
   while rest.first() is some(word) {
     match word {
       "no" | "not" | "never" | "neither" => is_denied = true
-      "i" | "it" | "got" | "any" | "always" | "still" | "also" | "either" => {}
+      "i" | "it" | "they" | "got" | "any" | "always" | "still" | "also" | "either" => {}
       else => break
     }
 

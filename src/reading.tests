@@ -142,7 +142,7 @@ test "the gist of a clause is the longest phrase of the same kind in it" {
 const tricky_words: List<Text> = [
   "i", "it", "has", "is", "no", "not", "never", "but", "and", "or", "without", "you", "like",
   "looks", "a", "ing", "s", "keys", "running", ",", "é", "'", "nor", "sometimes", "very", "ever",
-  ".", "with",
+  ".", "with", "only", "also", "too", "can", "what", "see", "up", "on", "its", "they",
 ]
 
 test "any jumble of words is read, and no clue is left without words" (

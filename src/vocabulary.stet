@@ -88,6 +88,10 @@ pub fn Vocabulary.has_verb(self, word: Str) -> Bool {
   english.is_everyday_verb(word) or (@verbs.has(english.stem(word)) and english.may_be_verb(word))
 }
 
+pub fn Vocabulary.has_noun(self, word: Str) -> Bool {
+  @recognizes(Clue { property: Property { kind: :has, words: word } })
+}
+
 // Whatever has 88 keys has keys, but what lacks four legs may still have three.
 fn without_quantity(clue: Clue) -> Property? {
   if clue.is_denial or clue.property.kind != :has { return none }
