@@ -23,7 +23,7 @@ pub data Clause {
   closing_link: Link? = none,  // that of the last item, if the next clause follows it in a list
   // it goes on from "you", as "eat it" does in "you can cook and eat it"
   is_about_you: Bool = false,
-  is_unclear: Bool = false,  // it's short of an object, and she can't tell which
+  is_unclear: Bool = false,  // she can't tell what it shares with the clauses beside it
 }
 
 table link_of(word: Str) -> Link? {
@@ -87,7 +87,7 @@ fn with_hedges(plain: [Clause]) -> List<Clause> {
       none
     }
 
-    found.push(Clause { link: clause.link, words: said.words, hedge })
+    found.push(Clause { ..clause, words: said.words, hedge })
     is_introduced = false
   }
 

@@ -1150,4 +1150,6 @@ test "not only one but the other is no contradiction, and makes no verb of a sec
   expect host.stock.contradictions == []
   expect echo_of("a mole", "it not only eats worms but beetles")
     .starts_with("So it eats worms.\nI can't follow \"beetles\".")
+  expect echo_of("a ghost", "it not only has chains but rattles")
+    .starts_with("So it has chains.\nI can't follow \"rattles\".")
 }

@@ -30,12 +30,18 @@ fn FirstHalf.is_matched_by(self, vocabulary: Vocabulary, second: [Text]) -> Bool
 
   if not english.is_third_person(word) { return not english.is_third_person(verb) }
 
-  // People do say "it not only eats worms but beetles".
-  if second.size == 1 and first.size > 1 and english.is_third_person(first[first.size - 1]) {
-    return false
-  }
-
   english.is_third_person(verb) or @lead.has("does")
+}
+
+// People say both "it not only has chains but rattles" and "it not only has keys but pedals".
+fn FirstHalf.leaves_in_doubt(self, vocabulary: Vocabulary, second: [Text]) -> Bool {
+  [word] = second else return false
+  [_, .., object] = predicate(@rest).words else return false
+  english.is_third_person(object)
+    and english.is_third_person(word)
+    and not vocabulary.has_verb(word)
+    and @is_matched_by(vocabulary, second)
+    and predicate(hedges.take_out(@lead).words).words.is_empty()
 }
 
 // Returns the words that the second half shares with the first, unless it does without them.
@@ -62,7 +68,12 @@ fn affirm_both_halves(vocabulary: Vocabulary, edit found: [Clause]) {
       said = clause.words.join(" ").trim_prefix("also ").trim_suffix(" too").trim_suffix(" as well")
       second = english.words(said)
       clause.link = :addition
-      clause.words = half.shared_with(vocabulary, second) + second
+      clause.is_unclear = half.leaves_in_doubt(vocabulary, second)
+      clause.words = if clause.is_unclear {
+        second
+      } else {
+        half.shared_with(vocabulary, second) + second
+      }
     }
 
     if first_half(clause.words) is some(half) {

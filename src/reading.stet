@@ -235,9 +235,10 @@ fn other_image(said: Predicate, context: Context) -> Clue? {
 }
 
 fn read_clause(vocabulary: Vocabulary, clause: Clause, said: Predicate, context: Context) -> Clue? {
+  if clause.is_unclear { return none }
   if clause.link == :lack { return lacking(vocabulary, clause.words) }
   if said.is_about_you or clause.is_about_you {
-    if clause.is_unclear or not english.may_be_verb(try said.words.first()) { return none }
+    if not english.may_be_verb(try said.words.first()) { return none }
     return action([Text("let"), Text("you")] + said.words, said.is_denial)
   }
 
