@@ -13,6 +13,10 @@
   takes it back.
 - **What does "rarely" mean in a player's riddle?** Like the other hedges, it points her to things
   that do it. For a choice such as "black or white", she looks for a thing that can be either.
+- **May she drop a count?** "It has four legs" is learned as "it has legs". That follows from it,
+  though it's neither the same wording nor just the other number.
+- **Is "you can ride or drive it" a choice?** She takes each verb as a sentence of its own, so both
+  are plain fact. Without "can", or in "it can walk or swim", each is only sometimes so.
 
 ## Rules that must always hold
 1. She never lies in a riddle. Every line is true of the answer, and she can explain each double
@@ -29,9 +33,8 @@
 ## Other rules
 - A denial is meant literally, so a saw, which only bites in a manner of speaking, fits "I never bite".
 - What's only sometimes so lets a guess pass, but she makes no clue of it.
-- She changes my words only for some that mean just the same, or for the other number, and may drop
-  a count, as in "88 keys". In my riddle a near word points her to an answer, though a thing that
-  fits my own words comes first. She describes her guess in the words in which she knows it.
+- In my riddle, a thing that fits my own words comes before one that fits near words. She describes
+  her guess in the words in which she knows it.
 - She won't count on a near word to tell two things apart, so "small and round" gets no riddle while
   she knows a coin. To judge a guess by such a word, she asks.
 - She refuses a fact that goes against one in other words, where her lore says that one follows from
@@ -50,6 +53,7 @@
   riddle leaves it open. She won't explain or forget anything while it's open.
 - With no question waiting, "never mind", "nevermind", "cancel", "stop" and "forget it" only get a
   reminder of how things stand.
+- In a lesson's sentence about "they", "their" and "themselves" are taken to mean the thing.
 - A name of more than five words is taken for a sentence. A new name with no article gets "the".
 - A lesson in a notebook stays as she wrote it, even if she misread it, until it's forgotten.
 - A notebook that can't be read stops her from starting. A lesson that can't be saved lasts the

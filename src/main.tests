@@ -115,3 +115,19 @@ test "she still has the player's own word the next evening" with scenarios {
       .contains("a pony.\n    It is small.\n    It has a mane.\n")
   })
 }
+
+// She wrote this when she took "small" for "fits in your pocket", and "pulls" for a noun.
+const pony_notebook = `{"lessons":[{"name":"a pony","facts":[`
+  + `{"property":{"kind":"does","words":"fit in your pocket"},"sense":"plainly"},`
+  + `{"property":{"kind":"has","words":"pulls a cart"},"sense":"plainly"},`
+  + `{"property":{"kind":"has","words":"a mane"},"sense":"plainly"}],"contradictions":[]}]}`
+
+test "a word that she once swapped stays in her notebook, and still solves a riddle"
+    with scenarios {
+  with_tool(() => {
+    write_file("book", pony_notebook)
+    evening = run_command("--notebook book", input: "about a pony\nWhat is small and has a mane?\n")
+    expect evening.stdout.contains("It fits in your pocket.\n    It has pulls a cart.\n")
+    expect evening.stdout.contains("Is it a pony?") and read_file("book") == pony_notebook
+  })
+}

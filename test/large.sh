@@ -34,3 +34,14 @@ tr '\n' ' ' < out | grep -qF 'Is it a gadget4999?'
 
 grep -qF 'has no fin20000 and has no legs.' out
 grep -qF 'So it is shade1 (sometimes),' out
+
+# So do "you" and its object, and a very long line may be full of plurals and "not only".
+{
+  echo 'teach a ghost'
+  echo "you can't $(seq -f 'poke%g,' 20000 | tr '\n' ' ')or touch it"
+  seq -f 'ghosts not only moan%g but rattle.' 10000 | tr '\n' ' '
+  echo
+} | "$PROGRAM" --seed 1 | tr '\n' ' ' > out
+
+grep -qF 'So it never lets you poke1 it,' out
+grep -qF 'moan10000s and rattles.' out
