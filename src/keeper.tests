@@ -1152,4 +1152,6 @@ test "not only one but the other is no contradiction, and makes no verb of a sec
     .starts_with("So it eats worms.\nI can't follow \"beetles\".")
   expect echo_of("a ghost", "it not only has chains but rattles")
     .starts_with("So it has chains.\nI can't follow \"rattles\".")
+  expect echo_of("a pony", "it not only has a mane but also hooves")
+    .starts_with("So it has a mane.\nI can't follow \"hooves\".")
 }

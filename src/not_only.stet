@@ -29,15 +29,14 @@ fn FirstHalf.is_matched_by(self, vocabulary: Vocabulary, second: [Text]) -> Bool
   }
 
   if not english.is_third_person(word) { return not english.is_third_person(verb) }
-
   english.is_third_person(verb) or @lead.has("does")
 }
 
 // People say both "it not only has chains but rattles" and "it not only has keys but pedals".
 fn FirstHalf.leaves_in_doubt(self, vocabulary: Vocabulary, second: [Text]) -> Bool {
   [word] = second else return false
-  [_, .., object] = predicate(@rest).words else return false
-  english.is_third_person(object)
+  [verb, .., object] = predicate(@rest).words else return false
+  (verb == "has" or english.is_third_person(object))
     and english.is_third_person(word)
     and not vocabulary.has_verb(word)
     and @is_matched_by(vocabulary, second)
