@@ -62,24 +62,26 @@ pub fn leads_from(vocabulary: Vocabulary, clues: [Clue]) -> List<Lead> {
   clues.map(clue => Lead { clue, near: vocabulary.near(clue) })
 }
 
-// A near word only stands in where she hasn't been told about the player's own.
-fn Lead.nearest(self, thing: Thing) -> Clue {
-  if thing.sense(@clue.property) is some(sense) and sense != :presumably_not { return @clue }
-  known = ([@clue] + @near).filter(clue => thing.standing(clue) != :unknown)
-  known.first_where(clue => thing.standing(clue) == :certain)
-    else known.first_where(clue => thing.fits(clue))
-    else known.first()
-    else @clue
+// Returns the clue by which she judges a thing, if she has a view on any. A near word only stands
+// in where she hasn't been told about the player's own.
+fn Lead.nearest(self, thing: Thing) -> Clue? {
+  sense = thing.sense(@clue.property)
+  if sense is not none and sense != :presumably_not { return @clue }
+  if @near.first_where(clue => thing.standing(clue) == :certain) is some(sure) { return sure }
+  if thing.fits(@clue) { return @clue }
+  if @near.first_where(clue => thing.fits(clue)) is some(passable) { return passable }
+  if sense is not none { return @clue }
+  @near.first_where(clue => thing.standing(clue) != :unknown)
 }
 
 // Returns a riddle's clues in the words in which she knows a thing.
 pub fn nearest(thing: Thing, leads: [Lead]) -> List<Clue> {
-  Set.of(leads.map(lead => lead.nearest(thing))).keys()
+  Set.of(leads.filter_map(lead => lead.nearest(thing))).keys()
 }
 
 // Whether a thing fits every clue, if near words may stand in for some.
-spec fn nearly_fits(vocabulary: Vocabulary, thing: Thing, clues: [Clue]) -> Bool {
-  fits_all(thing, nearest(thing, leads_from(vocabulary, clues)))
+pub fn nearly_fits(thing: Thing, leads: [Lead]) -> Bool {
+  leads.all(lead => lead.nearest(thing) is some(clue) and thing.fits(clue))
 }
 
 // Returns her best guess, leaving out the names that the player has refused.
@@ -94,10 +96,10 @@ pub fn best_guess(stock: Stock, clues: [Clue], refused: [Text]) -> Thing? {
 
   // The same goes if it takes near words to fit them.
   claim if clues.size > 0 and stock.things.any(thing => {
-    not refused.has(thing.name) and nearly_fits(stock.vocabulary, thing, clues)
+    not refused.has(thing.name) and nearly_fits(thing, leads_from(stock.vocabulary, clues))
   }) {
     result is some(guess)
-      and (fits_all(guess, clues) or nearly_fits(stock.vocabulary, guess, clues))
+      and (fits_all(guess, clues) or nearly_fits(guess, leads_from(stock.vocabulary, clues)))
   }
 
   if clues.is_empty() { return none }
@@ -105,9 +107,7 @@ pub fn best_guess(stock: Stock, clues: [Clue], refused: [Text]) -> Thing? {
   if fitting.max_by(thing => likelihood(thing, clues)) is some(best) { return best }
 
   leads = leads_from(stock.vocabulary, clues)
-  close = stock.things.filter(
-    thing => not refused.has(thing.name) and fits_all(thing, nearest(thing, leads))
-  )
+  close = stock.things.filter(thing => not refused.has(thing.name) and nearly_fits(thing, leads))
   if close.max_by(thing => likelihood(thing, nearest(thing, leads))) is some(best) { return best }
 
   stock.things

@@ -76,9 +76,11 @@ fn Keeper.add_lines(self, edit puzzle: Puzzle, verse: Str) {
   puzzle.heard.unread.append(heard.unread)
 }
 
-fn offer(guess: Thing, clues: [Clue]) {
-  fitting = clues.filter(clue => guess.fits(clue)).map(clue => described(guess, clue))
-  doubt = if solver.fits_all(guess, clues) { "" } else { "This doesn't meet every line, mind. " }
+fn offer(guess: Thing, leads: [solver.Lead]) {
+  fitting = solver.nearest(guess, leads)
+    .filter(clue => guess.fits(clue))
+    .map(clue => described(guess, clue))
+  doubt = if solver.nearly_fits(guess, leads) { "" } else { "This doesn't meet every line, mind. " }
   Room.say("{doubt}I know something that {english.listed(fitting)}. Is it {guess.name}?")
 }
 
@@ -131,7 +133,7 @@ fn Keeper.solve(edit self, verse: Str) {
     clues = solver.understand(@stock.vocabulary, puzzle.heard).clues
     guess = solver.best_guess(@stock, clues, puzzle.refused)
     if guess is some(thing) {
-      offer(thing, solver.nearest(thing, solver.leads_from(@stock.vocabulary, clues)))
+      offer(thing, solver.leads_from(@stock.vocabulary, clues))
     } else {
       Room.say("You have me there. Give me another line, or tell me the answer.")
     }
