@@ -39,6 +39,9 @@
   she knows a coin. To judge a guess by such a word, she asks.
 - She refuses a fact that goes against one in other words, where her lore says that one follows from
   the other, as with "made of iron" and "not made of metal".
+- Her echo of a lesson, "So it ...", has only what she now holds just as it was said. Where she
+  already knew a property in another sense, such as a double meaning or "sometimes", she says that
+  she'll keep to that.
 - A hedge counts wherever she learns: in a lesson or its brackets, an answer to her question, an
   argument, or a riddle that beats her. It outweighs a double meaning that's given with it.
 - If no fresh property rules out a wrong guess, the further line is about a letter in her name for

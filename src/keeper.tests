@@ -1155,3 +1155,37 @@ test "not only one but the other is no contradiction, and makes no verb of a sec
   expect echo_of("a pony", "it not only has a mane but also hooves")
     .starts_with("So it has a mane.\nI can't follow \"hooves\".")
 }
+
+test "she doesn't echo what she hasn't kept" {
+  var host = well_read()
+  expect host.reply(["teach a clock", "it has no hands", "it is made of wood"]).ends_with(
+    "I'll keep to what I knew, that a clock has hands (the pointers are its hands).\n"
+      + "I'll keep to what I knew, that a clock is made of wood (sometimes).\n"
+  )
+  expect not Room.heard.contains("So it") and host.lessons.is_empty()
+}
+
+// A way to tell her about teeth, and the sense that it gives them.
+const ways_with_teeth: List<(Text, Sense)> = [
+  ("has teeth", :plainly),
+  ("has teeth (its tines)", :figuratively("its tines")),
+  ("has teeth (its spikes)", :figuratively("its spikes")),
+  ("has teeth (sometimes)", :sometimes),
+  ("has no teeth", :surely_not),
+]
+
+test "whatever she knew before, she echoes a statement just when she holds it as it was said" {
+  (said, sense) = each(ways_with_teeth)
+  for name in ["a rake", "a dog", "a comb", "a river"] {
+    for before in ["gathers hay"] + ways_with_teeth.map(way => way.0) {
+      var host = between_riddles()
+      _ = host.reply(["teach {name}", "it {before}"])
+      reply = host.reply(["teach {name}", "it {said}"]).cut('\n').1 else ""
+      if host.senses(name).has(("teeth", sense)) {
+        expect reply == "So it {said}.\n"
+      } else {
+        expect not reply.contains("So it") and reply.contains(" that {name} has ")
+      }
+    }
+  }
+}

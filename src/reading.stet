@@ -4,7 +4,7 @@ part reach, doing
 import ./clauses { Clause, Link, Predicate, predicate }
 import ./clues { Clue, Kind, Property }
 import ./english
-import ./things { Reason, Sense }
+import ./things { Fact, Reason, Sense }
 import ./vocabulary { Vocabulary }
 
 // A clue, in her own words if she has some that follow from it.
@@ -20,6 +20,10 @@ pub fn Statement.sense(self, reason: Reason? = none) -> Sense {
   if @is_hedged { return :sometimes }
   if @clue.is_denial { return :surely_not }
   if reason is some(given) { :figuratively(given) } else { :plainly }
+}
+
+pub fn Statement.fact(self, reason: Reason? = none) -> Fact {
+  Fact { property: @clue.property, sense: @sense(reason) }
 }
 
 // A clause that she couldn't make a clue of.

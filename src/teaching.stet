@@ -60,7 +60,7 @@ fn take_in(
   }
 
   clue = statement.clue
-  fact = Fact { property: clue.property, sense: statement.sense(reason) }
+  fact = statement.fact(reason)
   if refuse_clash(vocabulary, thing, fact) { return false }
   if thing.learn(fact) { return true }
   held = thing.sense(clue.property)
@@ -102,29 +102,33 @@ fn Keeper.read_explained(self, names: [Name], line: Str) -> Explained {
   Explained { heard: reading.read(@stock.vocabulary, subjects.with_pronouns(names, said)), reasons }
 }
 
+fn echo(kept: [Fact]) {
+  if kept.is_empty() { return }
+  Room.say("So it {english.listed(kept.map(fact => fact.after_it()))}.")
+}
+
 // `called` is the player's name for the thing, which may not be hers.
 fn Keeper.learn_line(edit self, edit thing: Thing, called: Name, line: Str) {
   Explained { heard, reasons } = @read_explained([thing.name, called], line)
-  var noted = List<Text>()
+  var believed = List<Fact>()
   for statement in heard.statements {
-    if not take_in(@stock.vocabulary, edit thing, statement, reasons.get(statement.position)) {
-      continue
+    reason = reasons.get(statement.position)
+    if take_in(@stock.vocabulary, edit thing, statement, reason) {
+      believed.push(statement.fact(reason))
     }
-
-    // What's seldom so is sometimes so, and "never swims (sometimes)" would be nonsense.
-    clue = if statement.is_hedged {
-      Clue { property: statement.clue.property }
-    } else {
-      statement.clue
-    }
-
-    noted.push(described(thing, clue))
   }
 
-  if not noted.is_empty() {
+  if not believed.is_empty() {
     contradictions = contradictions_in(heard.statements).filter(pair => thing.shows(pair))
     @remember(Lesson { ..@stock.news_of(thing), contradictions })
-    Room.say("So it {english.listed(noted)}.")
+  }
+
+  echo(believed.filter(fact => thing.holds(fact)))
+
+  // She can believe that a clock has no hands, and still keep the double meaning in its place.
+  for fact in believed.filter(fact => not thing.holds(fact)) {
+    known = described(thing, Clue { property: fact.property })
+    Room.say("I'll keep to what I knew, that {thing.name} {known}.")
   }
 
   for unread in heard.unread {

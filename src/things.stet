@@ -15,6 +15,17 @@ pub type Sense =
 
 pub data Fact { property: Property, sense: Sense }
 
+// Returns the fact as it's said of a thing, without the "it".
+pub fn Fact.after_it(self) -> Text {
+  clue = Clue { property: @property }
+  match @sense {
+    :plainly => clue.after_it()
+    :figuratively(reason) => "{clue.after_it()} ({reason})"
+    :sometimes => "{clue.after_it()} (sometimes)"
+    :surely_not | :presumably_not => clue.opposite().after_it()
+  }
+}
+
 // A name as it's used in a sentence, such as "a comb", "the moon" or "snow".
 pub type Name = Text where it.size > 0
 
@@ -26,6 +37,8 @@ pub fn Thing.new(name: Name) -> Thing { Thing { name, facts: Map() } }
 pub fn Thing.noun(self) -> Str { english.without_article(@name) }
 
 pub fn Thing.sense(self, property: Property) -> Sense? { @facts.get(property) }
+
+pub fn Thing.holds(self, fact: Fact) -> Bool { @facts.get(fact.property) == fact.sense }
 
 // Whether a clue is true of a thing, literally or through a double meaning. What only has a
 // property in a manner of speaking does literally lack it.
