@@ -44,6 +44,8 @@
   she'll keep to that.
 - A hedge counts wherever she learns: in a lesson or its brackets, an answer to her question, an
   argument, or a riddle that beats her. It outweighs a double meaning that's given with it.
+- An explanation that does no more than deny the point, such as "not at all", is no double meaning.
+  She asks again.
 - If no fresh property rules out a wrong guess, the further line is about a letter in her name for
   the answer, or failing that says "I am not" the guess. That's usual for a guess that's new to her.
 - A new thing that's guessed joins her stock only if it fits. If the player can't answer her

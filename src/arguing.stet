@@ -21,19 +21,30 @@ fn beyond_argument(guess: Thing, told: [Line]) -> Text? {
 }
 
 // Returns the sense that's argued for in a line such as "it has teeth because its cogs do", unless
-// the line is about some other clue.
+// the line denies the clue or is about some other one.
 fn Keeper.sense_argued(self, line: Str, clue: Clue) -> Sense? {
   (point, explanation) = line.cut_text("because ")
   reason = try questions.reason_in(try explanation)
   argued = reading.read(@stock.vocabulary, point).statements
-  if argued.is_empty() { return :figuratively(reason) }
-  argued.first_where(statement => statement.clue == clue)?.sense(reason)
+  if argued.is_empty() {
+    said = hedges.take_out(english.words(point))
+    if said.had_hedge { return :sometimes }
+    if english.has_denial(said.words) { return none }
+  } else if (try argued.first_where(statement => statement.clue == clue)).is_hedged {
+    return :sometimes
+  }
+
+  questions.sense_explained(@stock.vocabulary, reason, clue.property)
 }
 
 // Hears the player out on one clue that the guess fails. Returns whether she's persuaded.
 fn concede(vocabulary: Vocabulary, edit guess: Thing, clue: Clue, offered: Sense?) -> Bool {
   sense = offered
-    else questions.in_what_way("Convince me that it {clue.after_it()}. In what way?", clue.property)
+    else questions.in_what_way(
+      vocabulary,
+      "Convince me that it {clue.after_it()}. In what way?",
+      clue.property,
+    )
     else return false
 
   fact = Fact { property: clue.property, sense }

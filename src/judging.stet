@@ -54,7 +54,8 @@ fn Keeper.reject(edit self, guess: Thing, position: Size) {
 fn weigh(vocabulary: Vocabulary, edit guess: Thing, told: [Line]) -> Verdict {
   for clue in lines.clues_of(told) {
     if lines.verdict(told, guess) != :unsure { break }
-    if guess.standing(clue) == :unknown and questions.whether(clue.property) is some(sense) {
+    if guess.standing(clue) == :unknown
+        and questions.whether(vocabulary, clue.property) is some(sense) {
       take_answer(vocabulary, edit guess, Fact { property: clue.property, sense })
     }
   }

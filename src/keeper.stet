@@ -5,6 +5,7 @@ import random { Rng }
 import ./clauses
 import ./clues { Clue, Contradiction, Property }
 import ./english
+import ./hedges
 import ./lines { Line, Verdict }
 import ./notebook
 import ./questions { Interruption }

@@ -39,7 +39,7 @@ const few_properties = """
     plainly: dog
     saw: it bites into wood
     no others
-  am flat
+  am flat | am level
     plainly: comb
   run
     plainly: dog
@@ -1187,5 +1187,67 @@ test "whatever she knew before, she echoes a statement just when she holds it as
         expect not reply.contains("So it") and reply.contains(" that {name} has ")
       }
     }
+  }
+}
+
+// Each way of reaching the point where the player may explain how a saw is flat. REPLY is what
+// they say then.
+const chances_to_explain: List<Text> = [
+  "a saw|but|REPLY",
+  "a saw|but|in a way, REPLY",
+  "a saw|but because REPLY",
+  "a saw|but it's flat because REPLY",
+  "What is flat and cuts?|a saw|REPLY",
+  "a plank|yes|no|in a way|REPLY",
+  "a plank|yes|no|sort of: REPLY",
+]
+
+// Returns the senses in which she has been taught that anything is flat.
+fn flatness_after(conversation: Str) -> List<Sense> {
+  var host = asking_about_comb()
+  _ = host.reply(conversation.split('|').list())
+  host.lessons
+    .flat_map(lesson => lesson.facts)
+    .filter_map(fact => if fact.property.words == "flat" { fact.sense } else { none })
+}
+
+test "however it's put, a denial isn't taken for a double meaning" {
+  conversation = each(chances_to_explain)
+  for denial in [
+    "no",
+    "not at all",
+    "certainly not",
+    "it never is",
+    "it can't be",
+    "I don't think so",
+    "it isn't flat",
+    "it isn't flat at all",
+    "it was never flat",
+    "it isn't level",
+    "it is not level on top",
+  ] {
+    senses = flatness_after(conversation.replace("REPLY", denial))
+    expect senses.filter(sense => sense != :surely_not) == []
+  }
+}
+
+test "however it's put, a hedge isn't taken for a double meaning" {
+  (conversation, hedge) = (each(chances_to_explain), each(hedge_words))
+  for reply in ["HEDGE", "it HEDGE is", "it is HEDGE level", "it is HEDGE flat on top"] {
+    expect flatness_after(conversation.replace("REPLY", reply.replace("HEDGE", hedge)))
+      == [:sometimes]
+  }
+}
+
+test "a hedge or a denial counts when it comes before because" {
+  expect flatness_after("a saw|but {each("sometimes", "it often is")} because it's a sheet")
+    == [:sometimes]
+  expect flatness_after("a saw|but {each("it isn't", "it was never flat")} because it's bent") == []
+}
+
+test "a real explanation may have a denial or a hedge in it" {
+  conversation = each(chances_to_explain)
+  for reason in ["it has no bumps", "it isn't flat but its note is", "its note is often flat"] {
+    expect flatness_after(conversation.replace("REPLY", reason)) == [:figuratively(reason)]
   }
 }

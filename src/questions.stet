@@ -84,9 +84,9 @@ pub fn yes_or_no(question: Str) -> Bool {
 
 // Returns the sense of a line that only affirms, hedges or denies the property, and so explains
 // nothing.
-fn restated(line: Str, property: Property) -> Sense? {
+fn restated(vocabulary: Vocabulary, line: Str, property: Property) -> Sense? {
   if requests.plain_words(line) == "it {Clue { property }.after_it()}" { return :plainly }
-  heard = reading.read(Vocabulary.new(), line)
+  heard = reading.read(vocabulary, line)
   [statement] = heard.statements else return none
   expected = Clue { property, is_denial: statement.clue.is_denial }
   if heard.unread.is_empty() and statement.clue.after_it() == expected.after_it() {
@@ -96,33 +96,80 @@ fn restated(line: Str, property: Property) -> Sense? {
   }
 }
 
+fn stems_in(words: Str) -> List<Text> { english.words(words).map(word => english.stem(word)) }
+
+// Whether a clue has the property somewhere in it, as "am flat on top" has "am flat".
+fn is_about(vocabulary: Vocabulary, clue: Clue, property: Property) -> Bool {
+  said = stems_in(clue.property.words)
+  vocabulary.gist_of(clue)?.property == property
+    or stems_in(english.without_article(property.words)).all(stem => said.has(stem))
+}
+
+const fillers = "i|it|they|that|do|does|is|are|be|has|have|got|can|could|will|a|an|any|one|at|in|"
+  + "the|of|ever|even|just|but|think|least|bit|course|way"
+
+// Whether a text says no and nothing else, as "certainly not" and "it was never flat" do.
+fn is_bare_denial(text: Str, property: Property) -> Bool {
+  (words, own) = (english.words(text), stems_in(property.words))
+  english.has_denial(words) and words.all(word => {
+    english.is_denial(word)
+      or english.is_adverb(word)
+      or english.is_helping_verb(word)
+      or requests.is_any(word, fillers)
+      or own.has(english.stem(word))
+  })
+}
+
+// Returns the sense in which an explanation gives a thing the property. That's a double meaning,
+// unless it hedges the property. It's none if all that it does is deny it.
+pub fn sense_explained(vocabulary: Vocabulary, reason: Reason, property: Property) -> Sense? {
+  heard = reading.read(vocabulary, reason)
+  relevant = heard.statements.filter(statement => is_about(vocabulary, statement.clue, property))
+  if is_hedged(reason) or relevant.any(statement => statement.is_hedged) { return :sometimes }
+
+  affirms_nothing = heard.statements.all(statement => statement.clue.is_denial)
+    and heard.unread.all(unread => unread.may_be_denied)
+  if is_bare_denial(reason, property) or (affirms_nothing and not relevant.is_empty()) {
+    return none
+  }
+
+  :figuratively(reason)
+}
+
 const ask_for_reason = "In what way? I have to be able to explain it."
+const ask_if_denied = `That sounds like a no. Say "no", or tell me in what way it's so.`
 
 // Returns the sense that the player gives, which is a double meaning if they explain one, or none
 // if they can't say.
-pub fn in_what_way(question: Str, property: Property) -> Sense? {
+pub fn in_what_way(vocabulary: Vocabulary, question: Str, property: Property) -> Sense? {
   Room.say(question)
   loop {
     line = reply()
-    if restated(line, property) is some(sense) { return sense }
+    if restated(vocabulary, line, property) is some(sense) { return sense }
     match answer_in(line) {
       :sense(sense) => return sense
       :doubt => return none
-      :in_a_way(some(reason)) | :other(some(reason)) => return :figuratively(reason)
+      :in_a_way(some(reason)) | :other(some(reason)) => {
+        if sense_explained(vocabulary, reason, property) is some(sense) { return sense }
+        Room.say(ask_if_denied)
+      }
       :in_a_way(none) | :other(none) => Room.say(ask_for_reason)
     }
   }
 }
 
 // Asks whether the thing under discussion has a property. Returns none if the player can't say.
-pub fn whether(property: Property) -> Sense? {
+pub fn whether(vocabulary: Vocabulary, property: Property) -> Sense? {
   Room.say(property.question())
   loop {
     match answer_in(reply()) {
       :sense(sense) => return sense
       :doubt => return none
-      :in_a_way(some(reason)) => return :figuratively(reason)
-      :in_a_way(none) => return in_what_way(ask_for_reason, property)
+      :in_a_way(some(reason)) => {
+        return sense_explained(vocabulary, reason, property)
+          else in_what_way(vocabulary, ask_if_denied, property)
+      }
+      :in_a_way(none) => return in_what_way(vocabulary, ask_for_reason, property)
       :other(_) => Room.say(`Say "yes", "no", "sometimes", "in a way", "no idea" or "never mind".`)
     }
   }

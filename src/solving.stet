@@ -93,6 +93,7 @@ fn learn_clue(vocabulary: Vocabulary, edit answer: Thing, statement: Statement) 
   }
 
   sense = questions.in_what_way(
+    vocabulary,
     `You said "I ` + clue.after_i() + `". Is that plainly so? Say "yes", or tell me in what way.`,
     clue.property,
   ) else return true

@@ -154,7 +154,7 @@ fn Keeper.follow_up(edit self, edit thing: Thing) {
     property = pair.second.property
     asked.push(property)
     Room.say("You say that it {pair.first.after_it()}.")
-    sense = questions.whether(property) else continue
+    sense = questions.whether(@stock.vocabulary, property) else continue
     take_answer(@stock.vocabulary, edit thing, Fact { property, sense })
     @remember(@stock.news_of(thing))
   }
