@@ -7,7 +7,9 @@
   so she takes the player's word, unless it contradicts something that she knows for certain. A bad
   explanation gets past her, and can turn up in her later riddles until someone says "forget".
 - **When is a riddle finished?** She tells it whole, so it fits one thing from the start. Another
-  answer can only fit if it's new to her, or if the player shows her something new about it.
+  answer can only fit if it's new to her, or if the player shows her something new about it. If a
+  lesson does that, the second answer wins until she next tells any of the riddle: by "again", a
+  hint or an earned line. She then adds a line that rules it out, and says so.
 - **What if the player hedges something that she's already sure of?** Rules 6 and 8 clash there, as
   she may have told it in a riddle. She keeps what she knew and says so. If it was taught, "forget"
   takes it back.

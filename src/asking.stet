@@ -42,16 +42,27 @@ fn Keeper.ask_new_riddle(edit self) {
   @begin_round(riddle)
 }
 
-fn Keeper.repeat_riddle(self) {
-  round = @round else return @nudge()
-  recite(round.riddle)
+// Tells her open riddle from one of its lines on. A lesson may have given it a second answer, which
+// is a fair guess until the player has heard the line that rules it out.
+fn retell(edit riddle: Riddle, from: Size, stock: Stock, edit rng: Rng) {
+  size = riddle.lines.size
+  riddle.narrow(stock, edit rng)
+  recite(riddle, from)
+  if riddle.lines.size > size {
+    Room.say("Something that you've taught me fitted it too, so it has grown.")
+  }
+}
+
+fn Keeper.repeat_riddle(edit self) {
+  edit round = @round else return @nudge()
+  retell(edit round.riddle, 0, @stock, edit @rng)
 }
 
 fn Keeper.give_hint(edit self) {
   edit round = @round else return @nudge()
   told = round.riddle.lines.size
   if round.riddle.add_hint(@stock, edit @rng) {
-    recite(round.riddle, from: told)
+    retell(edit round.riddle, told, @stock, edit @rng)
   } else {
     Room.say(`I've told you all that's worth telling. Guess, or say "give up".`)
   }

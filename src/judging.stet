@@ -41,7 +41,7 @@ fn Keeper.reject(edit self, guess: Thing, position: Size) {
   objection = objection_to(guess, round.riddle.lines, round.riddle.lines[position])
   Room.say("{opener} {objection} You've earned another line:")
   round.riddle.rule_out(guess, @stock, edit @rng)
-  recite(round.riddle, from: told)
+  retell(edit round.riddle, told, @stock, edit @rng)
   round.rejection = Rejection { guess, lines_heard: told }
   if not @has_offered_argument {
     Room.say(`If you think I've wronged a guess, say "but" and argue.`)

@@ -1251,3 +1251,40 @@ test "a real explanation may have a denial or a hedge in it" {
     expect flatness_after(conversation.replace("REPLY", reason)) == [:figuratively(reason)]
   }
 }
+
+fn Keeper.teach_rake_like_a_comb(edit self) {
+  _ = @reply(["teach a rake", "it has teeth (its tines) but never bites", "it is flat", "done"])
+}
+
+test "if a lesson gives her open riddle a second answer, it grows when she next tells any of it" {
+  var host = asking_about_comb()
+  host.teach_rake_like_a_comb()
+  reply = host.reply([each("again", "a dog")])
+  told = copy host.round?.riddle.lines else panic("no riddle")
+  expect host.stock.things.filter(thing => lines.all_fit(told, thing)).map(thing => thing.name)
+    == ["a comb"]
+  expect reply.contains("  {told[told.size - 1].text(told.size - 1)}\n")
+  expect host.reply(["a rake"]).contains("You've earned another line")
+}
+
+test "she says why the riddle has grown, and only when it has" {
+  var host = asking_about_comb()
+  host.teach_rake_like_a_comb()
+  expect host.reply(["again"]).ends_with("so it has grown.\n")
+  expect not host.reply(["again"]).contains("grown") and host.round?.riddle.lines.size == 3
+}
+
+test "until the player has heard a further line, the second answer wins" {
+  var host = asking_about_comb()
+  host.teach_rake_like_a_comb()
+  expect host.reply(["a rake"]).contains("a rake fits every line that you had, so you win")
+}
+
+test "a hint leaves her riddle with one answer too" {
+  var host = well_read()
+  _ = host.reply(["riddle"])
+  answer = copy host.round?.riddle.answer else panic("no riddle")
+  host.remember(Lesson { ..Stock.new().news_of(answer), name: "a twin" })
+  expect host.reply(["hint"]).ends_with("so it has grown.\n")
+  expect host.reply(["a twin"]).contains("You've earned another line")
+}

@@ -185,6 +185,13 @@ pub fn Riddle.rule_out(edit self, guess: Thing, stock: Stock, edit rng: Rng) {
   @lines.push(found else :not_called(guess.name))
 }
 
+// Adds a line for each other thing that has come to fit since the riddle was composed.
+pub fn Riddle.narrow(edit self, stock: Stock, edit rng: Rng) {
+  for rival in stock.things {
+    if rival.name != @answer.name and all_fit(@lines, rival) { @rule_out(rival, stock, edit rng) }
+  }
+}
+
 // Adds a line that the player has asked for. Returns false if she has nothing left to say.
 pub fn Riddle.add_hint(edit self, stock: Stock, edit rng: Rng) -> Bool {
   possible = possible_lines(stock, @answer, edit rng)
