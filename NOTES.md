@@ -10,6 +10,11 @@
   answer can only fit if it's new to her, or if the player shows her something new about it. If a
   lesson does that, the second answer wins until she next tells any of the riddle: by "again", a
   hint or an earned line. She then adds a line that rules it out, and says so.
+- **Does a thing fit a line that she has never asked about?** She can't ask whether each thing that
+  she knows grunts, so it counts as not fitting, and she asks if it's guessed. But she only counts
+  on that as a last resort: if anything that she could say would rule the thing out, she adds such a
+  line. The exception is a taught thing in a riddle about one that she started with, or every lesson
+  would make all her riddles longer.
 - **What if the player hedges something that she's already sure of?** Rules 6 and 8 clash there, as
   she may have told it in a riddle. She keeps what she knew and says so. If it was taught, "forget"
   takes it back.

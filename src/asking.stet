@@ -7,6 +7,12 @@ fn recite(riddle: Riddle, from: Size = 0) {
   for line in riddle.verse()[from..] { Room.recite(line) }
 }
 
+fn Keeper.riddle_about(edit self, at: Size) -> Riddle? {
+  require at < @stock.things.size
+
+  riddles.compose(@stock, at, edit @rng, lore_size: @lore.things.size)
+}
+
 // Composes a riddle about something that she hasn't used yet, if there's any such thing.
 fn Keeper.fresh_riddle(edit self) -> Riddle? {
   var order = List.filled_by(@stock.things.size, at => at)
@@ -18,7 +24,7 @@ fn Keeper.fresh_riddle(edit self) -> Riddle? {
     at => (@asked.has(@stock.things[at].name), favors_taught and at < @lore.things.size)
   )
   for at in order {
-    if riddles.compose(@stock, at, edit @rng) is some(riddle) { return riddle }
+    if @riddle_about(at) is some(riddle) { return riddle }
   }
 
   none

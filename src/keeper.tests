@@ -1288,3 +1288,24 @@ test "a hint leaves her riddle with one answer too" {
   expect host.reply(["hint"]).ends_with("so it has grown.\n")
   expect host.reply(["a twin"]).contains("You've earned another line")
 }
+
+test "a taught thing's riddle rules out what she can, and doesn't rest on what she never asked" {
+  var host = Keeper.new(lore.starting_stock(), each(0..8))
+  lesson = "it grunts, hauls salt, wears tassels and butts strangers. It has teeth. It never flies"
+  reply = host.reply(["teach a yak", lesson, "done"] + List.filled(max_follow_ups, "no idea"))
+  verse = reply.cut_text("next party:").1 else panic("no riddle")
+  heard = reading.read(host.stock.vocabulary, verse).clues()
+  left = host.stock.things.filter(thing => heard.all(clue => thing.standing(clue) != :ruled_out))
+  expect not left.any(thing => thing.name is "a stone" | "a raven")
+
+  // She has no way to tell whether a cow does all that, so she asks if one is guessed.
+  expect left.any(thing => thing.name == "a cow")
+}
+
+test "a lesson about something else makes her own riddles no longer" {
+  var fresh = well_read(), taught = well_read()
+  _ = taught.reply(["teach a yak", "it has legs"])
+  for at in 0..fresh.stock.things.size {
+    expect taught.riddle_about(at)?.lines == fresh.riddle_about(at)?.lines
+  }
+}

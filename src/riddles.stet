@@ -102,13 +102,15 @@ pub fn twin_of(stock: Stock, thing: Thing) -> Thing? {
 }
 
 // Adds lines from `possible` until no thing but the one at `answer_at` fits them all. Returns none
-// if some other thing might fit everything that can be said.
+// if some other thing might fit everything that can be said. A thing also fails a line on which she
+// has no view, but for the first `close_rivals` things she only counts on that as a last resort.
 fn single_out(
   things: [Thing],
   answer_at: Size,
   start: [Line],
   possible: [Line],
   pointers: Pointers,
+  close_rivals: Size,
 ) -> Riddle? {
   require answer_at < things.size
   claim if result is some(riddle) {
@@ -124,7 +126,16 @@ fn single_out(
     // A further line can only narrow the field, so a rival that's out stays out.
     invariant every done in 0..at { done == answer_at or not all_fit(lines, things[done]) }
 
-    if at == answer_at or not lines.all(line => might_fit(line, rival, pointers)) { continue }
+    if at == answer_at { continue }
+    if at < close_rivals
+        and not lines.any(line => line.rules_out(rival))
+        and possible.first_where(line => {
+          line is :single(_) and line.is_true_of(answer) and line.rules_out(rival)
+        }) is some(line) {
+      lines.push(line)
+    }
+
+    if not lines.all(line => might_fit(line, rival, pointers)) { continue }
     lines.push(try possible.first_where(line => {
       line is :single(_) and line.is_true_of(answer) and not might_fit(line, rival, pointers)
     }))
@@ -134,7 +145,8 @@ fn single_out(
 }
 
 // Returns none if she can't tell this thing from another that she knows, or has nothing to say.
-pub fn compose(stock: Stock, answer_at: Size, edit rng: Rng) -> Riddle? {
+// `lore_size` is the number of things that she started with.
+pub fn compose(stock: Stock, answer_at: Size, edit rng: Rng, lore_size: Size = 0) -> Riddle? {
   require answer_at < stock.things.size
 
   // A finished riddle fits its answer, and nothing else that she knows.
@@ -146,12 +158,16 @@ pub fn compose(stock: Stock, answer_at: Size, edit rng: Rng) -> Riddle? {
   answer = stock.things[answer_at]
   possible = possible_lines(stock, answer, edit rng)
   if possible.is_empty() { return none }
+
+  // She knows little of a taught thing, and each would add a dull line to all her old riddles.
+  close_rivals = if answer_at < lore_size { lore_size } else { stock.things.size }
   single_out(
     stock.things,
     answer_at,
     opening(possible, answer),
     possible,
     pointers_of(stock, answer),
+    close_rivals,
   )
 }
 

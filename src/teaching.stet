@@ -168,7 +168,7 @@ fn Keeper.try_out(edit self, thing: Thing) {
   }
 
   at = @stock.find(thing.name) else panic("a thing is remembered before it's tried out")
-  if riddles.compose(@stock, at, edit @rng) is some(riddle) {
+  if @riddle_about(at) is some(riddle) {
     Room.say("I have {thing.name} in my stock. Here's how I might put it to the next party:")
     return recite(riddle)
   }
