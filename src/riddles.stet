@@ -7,6 +7,7 @@ import ./english
 import ./lines { Line, all_fit }
 import ./stock { Stock }
 import ./things { Thing }
+import ./vocabulary { Vocabulary }
 
 const opening_contradictions = 2
 const opening_lines = 3
@@ -14,6 +15,13 @@ const opening_lines = 3
 pub type Riddle { pub readonly answer: Thing, pub readonly lines: List<Line> }
   // She never lies in a riddle.
   claim every line in @lines { line.is_true_of(@answer) }
+
+// Whether this is the earlier riddle, perhaps with further lines.
+pub spec fn Riddle.goes_on_from(self, earlier: Riddle) -> Bool {
+  identical(@answer, earlier.answer)
+    and @lines.size >= earlier.lines.size
+    and every at, line in earlier.lines { @lines[at] == line }
+}
 
 pub fn Riddle.verse(self) -> List<Text> { List.filled_by(@lines.size, at => @lines[at].text(at)) }
 
@@ -42,21 +50,38 @@ fn interest(stock: Stock, answer: Thing, clue: Clue) -> Int {
 
 // Returns every line that she could say of the answer, with the best first, give or take chance.
 fn possible_lines(stock: Stock, answer: Thing, edit rng: Rng) -> List<Line> {
+  claim every line in result { line.is_true_of(answer) and line.clues().size > 0 }
+  claim every clue: Clue {
+    if answer.standing(clue) == :certain { result.has(:single(clue)) }
+  }
+
   var scored = List<(Int, Line)>()
   for pair in stock.contradictions.filter(pair => answer.shows(pair)) {
     scored.push((100 + interest(stock, answer, pair.first) + rng.below(20), :contradiction(pair)))
   }
 
-  for clue in answer.clues() {
+  clues = answer.clues()
+  for at, clue in clues {
+    invariant every done in clues[..at] {
+      any entry in scored { entry.1 == :single(done) }
+    }
+
     scored.push((interest(stock, answer, clue) + rng.below(20), :single(clue)))
   }
 
   scored.sort_by(((score, line)) => (gives_away(line, answer), -score))
+  prove every clue in clues {
+    any entry in scored { entry.1 == :single(clue) }
+  }
+
   scored.map(((_, line)) => line)
 }
 
 // Picks a contradiction or two and an image, without repeating herself.
 fn opening(possible: [Line], answer: Thing) -> List<Line> {
+  claim every line in result { possible.has(line) }
+  claim if possible.size > 0 and possible[0].clues().size > 0 { result.size > 0 }
+
   var lines = List<Line>()
   for line in possible {
     is_wanted = match line {
@@ -76,6 +101,8 @@ fn opening(possible: [Line], answer: Thing) -> List<Line> {
 type Pointers = Map<Clue, Clue>
 
 fn pointers_of(stock: Stock, answer: Thing) -> Pointers {
+  claim every clue, pointer in result { stock.vocabulary.pointer(clue) == pointer }
+
   Map.of_pairs(answer.clues().filter_map(clue => {
     pointer = try stock.vocabulary.pointer(clue)
     if pointer == clue { none } else { (clue, pointer) }
@@ -85,6 +112,12 @@ fn pointers_of(stock: Stock, answer: Thing) -> Pointers {
 // She hasn't been told that a coin is small, but she wouldn't count on that line to rule it out.
 fn might_fit(line: Line, rival: Thing, pointers: Pointers) -> Bool {
   claim if line.fits(rival) { result }
+  claim if result and line is :single(clue) {
+    rival.fits(clue)
+      or (rival.standing(clue) == :unknown
+        and pointers.get(clue) is some(near)
+        and rival.fits(near))
+  }
 
   if line.fits(rival) { return true }
   not pointers.is_empty() and line.clues().all(clue => {
@@ -99,6 +132,17 @@ pub fn twin_of(stock: Stock, thing: Thing) -> Thing? {
   stock.things.first_where(other => {
     other.name != thing.name and clues.all(clue => might_fit(:single(clue), other, pointers))
   })
+}
+
+spec fn is_ruled_out_if_possible(
+  told: [Line],
+  rival: Thing,
+  answer: Thing,
+  possible: [Line],
+) -> Bool {
+  (any line in told { line.rules_out(rival) }) or every line in possible {
+    not (line is :single(_) and line.is_true_of(answer) and line.rules_out(rival))
+  }
 }
 
 // Adds lines from `possible` until no thing but the one at `answer_at` fits them all. Returns none
@@ -118,6 +162,30 @@ fn single_out(
       and every at, thing in things { all_fit(riddle.lines, thing) == (at == answer_at) }
   }
 
+  claim if result is some(riddle) {
+    every line in start {
+      not line.is_true_of(things[answer_at]) or riddle.lines.has(line)
+    }
+  }
+
+  claim if result is some(riddle) {
+    every at, rival in things {
+      at == answer_at
+        or at >= close_rivals
+        or is_ruled_out_if_possible(riddle.lines, rival, things[answer_at], possible)
+    }
+  }
+
+  claim if result is none {
+    any at, rival in things {
+      at != answer_at and every line in possible {
+        if line is :single(_) and line.is_true_of(things[answer_at]) {
+          might_fit(line, rival, pointers)
+        }
+      }
+    }
+  }
+
   answer = things[answer_at]
   var lines = start.filter(line => line.is_true_of(answer))
   for at, rival in things {
@@ -125,6 +193,13 @@ fn single_out(
 
     // A further line can only narrow the field, so a rival that's out stays out.
     invariant every done in 0..at { done == answer_at or not all_fit(lines, things[done]) }
+
+    invariant every line in start { not line.is_true_of(answer) or lines.has(line) }
+    invariant every done in 0..at {
+      done == answer_at
+        or done >= close_rivals
+        or is_ruled_out_if_possible(lines, things[done], answer, possible)
+    }
 
     if at == answer_at { continue }
     if at < close_rivals
@@ -144,6 +219,25 @@ fn single_out(
   Riddle { answer, lines }
 }
 
+// Whether a clue tells the answer from a rival: she could say it of the answer, and the rival fits
+// neither it nor, if she has no view on it, the near words that it points to.
+pub spec fn tells_apart(clue: Clue, answer: Thing, rival: Thing, vocabulary: Vocabulary) -> Bool {
+  answer.standing(clue) == :certain and match rival.standing(clue) {
+    :ruled_out => true
+    :unknown => not (vocabulary.pointer(clue) is some(near) and rival.fits(near))
+    :certain | :arguable => false
+  }
+}
+
+// Whether she has something to say of a thing, and can tell it from each of the rest.
+pub spec fn stands_out(stock: Stock, answer_at: Size) -> Bool {
+  stock.things.get(answer_at) is some(answer)
+    and (any clue: Clue { answer.standing(clue) == :certain })
+    and every at, rival in stock.things {
+      at == answer_at or any clue: Clue { tells_apart(clue, answer, rival, stock.vocabulary) }
+    }
+}
+
 // Returns none if she can't tell this thing from another that she knows, or has nothing to say.
 // `lore_size` is the number of things that she started with.
 pub fn compose(stock: Stock, answer_at: Size, edit rng: Rng, lore_size: Size = 0) -> Riddle? {
@@ -153,6 +247,24 @@ pub fn compose(stock: Stock, answer_at: Size, edit rng: Rng, lore_size: Size = 0
   claim if result is some(riddle) {
     identical(riddle.answer, stock.things[answer_at])
       and every at, thing in stock.things { all_fit(riddle.lines, thing) == (at == answer_at) }
+  }
+
+  claim if result is some(riddle) { riddle.lines.size > 0 }
+
+  // She has a riddle for whatever she can tell from the rest.
+  claim if stands_out(stock, answer_at) { result is not none }
+
+  // If anything that she could say would rule another thing out, then one of the lines does. That
+  // leaves out a taught thing, in a riddle about one that she started with.
+  claim if result is some(riddle) {
+    every at, rival in stock.things {
+      at == answer_at
+        or answer_at < lore_size <= at
+        or (any line in riddle.lines { line.rules_out(rival) })
+        or every clue: Clue {
+          riddle.answer.standing(clue) != :certain or rival.standing(clue) != :ruled_out
+        }
+    }
   }
 
   answer = stock.things[answer_at]
@@ -203,13 +315,34 @@ pub fn Riddle.rule_out(edit self, guess: Thing, stock: Stock, edit rng: Rng) {
 
 // Adds a line for each other thing that has come to fit since the riddle was composed.
 pub fn Riddle.narrow(edit self, stock: Stock, edit rng: Rng) {
-  for rival in stock.things {
+  claim @goes_on_from(old self)
+  claim every thing in stock.things { thing.name == @answer.name or not all_fit(@lines, thing) }
+
+  // A riddle that still has one answer is left alone.
+  claim if stock.things.all(thing => thing.name == @answer.name or not all_fit(old @lines, thing)) {
+    @lines == old @lines
+  }
+
+  for at, rival in stock.things {
+    invariant @goes_on_from(old self)
+    invariant every thing in stock.things[..at] {
+      thing.name == @answer.name or not all_fit(@lines, thing)
+    }
+
+    invariant if stock.things.all(
+      thing => thing.name == @answer.name or not all_fit(old @lines, thing)
+    ) {
+      @lines == old @lines
+    }
+
     if rival.name != @answer.name and all_fit(@lines, rival) { @rule_out(rival, stock, edit rng) }
   }
 }
 
 // Adds a line that the player has asked for. Returns false if she has nothing left to say.
 pub fn Riddle.add_hint(edit self, stock: Stock, edit rng: Rng) -> Bool {
+  claim @goes_on_from(old self) and @lines.size == old @lines.size + if result { 1 } else { 0 }
+
   possible = possible_lines(stock, @answer, edit rng)
   hint = possible.first_where(line => {
     line.is_true_of(@answer)
@@ -225,6 +358,17 @@ pub fn Riddle.add_hint(edit self, stock: Stock, edit rng: Rng) -> Bool {
 pub data DoubleMeaning { clue: Clue, reason: Text }
 
 pub fn double_meanings(clues: [Clue], thing: Thing) -> List<DoubleMeaning> {
+  // Each clue that's only true in a manner of speaking comes with her reason, and no other does.
+  claim every clue in clues {
+    if not clue.is_denial and thing.sense(clue.property) is some(:figuratively(reason)) {
+      result.has(DoubleMeaning { clue, reason })
+    }
+  }
+
+  claim every meaning in result {
+    clues.has(meaning.clue) and thing.sense(meaning.clue.property) == :figuratively(meaning.reason)
+  }
+
   clues.filter_map(clue => {
     :figuratively(reason) = try thing.sense(clue.property) else return none
     if clue.is_denial { none } else { DoubleMeaning { clue, reason } }

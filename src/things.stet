@@ -132,6 +132,8 @@ pub fn Thing.learn(edit self, fact: Fact) -> Bool {
 
 // Returns each clue that she could say of this thing.
 pub fn Thing.clues(self) -> List<Clue> {
+  claim every clue: Clue { result.has(clue) == (@standing(clue) == :certain) }
+
   @facts
     .map((property, sense) => Clue { property, is_denial: sense == :surely_not })
     .filter(clue => @standing(clue) == :certain)
