@@ -1,7 +1,7 @@
 // Everything that she knows: things, their names, and the contradictions that riddles are made of.
 import ./clues { Clue, Contradiction, Property }
 import ./english
-import ./things { Fact, Name, Thing, is_true }
+import ./things { Fact, Name, Sense, Thing, is_true }
 import ./vocabulary { Vocabulary }
 
 // What she's told about one thing, which may be new to her.
@@ -16,6 +16,11 @@ pub type Stock {
 }
   claim every _, at in @positions { at < @things.size }
 
+  // Each thing answers to its own name, so no two have the same one.
+  claim every at, thing in @things {
+    if @find(thing.name) returns found { found == at }
+  }
+
 pub fn Stock.new() -> Stock { Stock {} }
 
 // Returns what "a boot", "Boots" and "the boot" have in common.
@@ -25,6 +30,24 @@ pub fn name_key(name: Str) -> Text {
 }
 
 pub fn Stock.find(self, name: Str) -> Size? { @positions.get(name_key(name)) }
+
+// Returns the sense in which the thing with this name has a property.
+pub spec fn Stock.sense(self, name: Str, property: Property) -> Sense? {
+  (try @things.get(try @find(name))).facts.get(property)
+}
+
+// Whether this has each thing of the earlier stock, in its place and with all that was true of it.
+pub spec fn Stock.grew_from(self, earlier: Stock) -> Bool {
+  @things.size >= earlier.things.size
+    and (every at, thing in earlier.things { @things[at].grew_from(thing) })
+    and every key, at in earlier.positions { @positions.get(key) == at }
+}
+
+// Whether a thing is new to her, or is one of hers with whatever she has heard of it since.
+pub spec fn Stock.is_behind(self, thing: Thing) -> Bool {
+  at = @find(thing.name) else return true
+  @things.get(at) is some(known) and thing.grew_from(known)
+}
 
 // Shorter names are too often one letter from a different word.
 const min_misspelled_size = 5
@@ -42,6 +65,12 @@ pub fn Stock.find_similar(self, name: Str) -> Size? {
 
 // Returns a lesson with all that's known of `thing` and isn't in the stock yet.
 pub fn Stock.news_of(self, thing: Thing) -> Lesson {
+  claim result.name == thing.name and result.contradictions.is_empty()
+  claim every fact in result.facts { thing.holds(fact) }
+  claim every property, sense in thing.facts {
+    @sense(thing.name, property) == sense or result.facts.has(Fact { property, sense })
+  }
+
   known = @find(thing.name)
   facts = thing.facts
     .map((property, sense) => Fact { property, sense })
@@ -106,8 +135,52 @@ pub fn Stock.learn(edit self, lesson: Lesson) -> Size {
     }
   }
 
+  claim @grew_from(old self)
+
+  // No other thing or name changes.
+  claim (old self).find(lesson.name) == result
+    or ((old self).find(lesson.name) is none
+      and result == old @things.size
+      and @things[result].name == lesson.name)
+  claim @things.size == max(old @things.size, result + 1)
+  claim every at, thing in old @things { at == result or identical(@things[at], thing) }
+  claim every key: Text {
+    key == name_key(lesson.name) or @positions.get(key) == (old @positions).get(key)
+  }
+
+  // The thing gains nothing but the lesson's facts.
+  claim every property, sense in @things[result].facts {
+    (old self).sense(lesson.name, property) == sense or lesson.facts.has(Fact { property, sense })
+  }
+
+  // It gains each one that she's open to, unless the lesson gives that property two senses.
+  claim every fact in lesson.facts {
+    if (result == old @things.size or (old @things)[result].is_open_to(fact))
+        and every other in lesson.facts { other.property != fact.property or other == fact } {
+      @things[result].holds(fact)
+    }
+  }
+
   at = @admit(lesson.name)
-  for fact in lesson.facts {
+  spec start = self
+  for done, fact in lesson.facts {
+    invariant identical(@positions, start.positions) and @things.size == start.things.size
+    invariant every other, thing in start.things { other == at or identical(@things[other], thing) }
+    invariant @things[at].grew_from(start.things[at])
+    invariant every earlier in lesson.facts[..done] { @things[at].facts.has(earlier.property) }
+    invariant every property, sense in @things[at].facts {
+      start.things[at].facts.get(property) == sense
+        or lesson.facts[..done].has(Fact { property, sense })
+    }
+
+    invariant every earlier in lesson.facts[..done] {
+      if start.things[at].is_open_to(earlier) and every other in lesson.facts {
+        other.property != earlier.property or other == earlier
+      } {
+        @things[at].holds(earlier)
+      }
+    }
+
     @add_fact(at, fact)
     @add_wording(fact.property, Clue { property: fact.property })
   }

@@ -109,6 +109,19 @@ table gives_way(held: Sense, offered: Sense) -> Bool {
   _               | _                => false
 }
 
+// Whether this is the same thing, with every belief kept but those that give way.
+pub spec fn Thing.grew_from(self, earlier: Thing) -> Bool {
+  @name == earlier.name and every property, held in earlier.facts {
+    @facts.get(property) is some(now) and (now == held or gives_way(held, now))
+  }
+}
+
+// Whether she has no belief that stands in the way of a fact.
+pub spec fn Thing.is_open_to(self, fact: Fact) -> Bool {
+  held = @facts.get(fact.property) else return true
+  gives_way(held, fact.sense)
+}
+
 // Takes in a fact, unless she already holds a belief that doesn't give way to it.
 pub fn Thing.learn(edit self, fact: Fact) -> Bool {
   // No lesson makes a true clue false.
@@ -124,6 +137,8 @@ pub fn Thing.learn(edit self, fact: Fact) -> Bool {
   }
 
   claim @name == old @name
+  claim result == (old self).is_open_to(fact)
+  claim @grew_from(old self)
 
   if @facts.get(fact.property) is some(held) and not gives_way(held, fact.sense) { return false }
   @facts[fact.property] = fact.sense
