@@ -90,6 +90,6 @@ fn Keeper.hear_objection(edit self, objection: Str) {
     return Room.say("Then my ruling stands.")
   }
 
-  @remember(@stock.news_of(guess))
+  @remember(guess)
   @accept(guess)
 }

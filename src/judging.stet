@@ -89,7 +89,7 @@ fn Keeper.take_guess(edit self, name: Name) {
   verdict = weigh(@stock.vocabulary, edit guess, told)
 
   // A stranger that doesn't fit may only be a slip of the tongue, so it isn't kept.
-  if verdict == :fits or @knows(guess) { @remember(@stock.news_of(guess)) }
+  if verdict == :fits or @knows(guess) { @remember(guess) }
   match verdict {
     :fits => @accept(guess)
     :ruled_out_by(position) => @reject(guess, position)

@@ -32,6 +32,8 @@ pub type Keeper {
   solved: Size = 0,
   has_offered_argument: Bool = false,
 }
+  // She knows just what she'd know if she started afresh with the same lessons in her notebook.
+  claim replayed(@lore, @lessons) is some(expected) and identical(@stock, expected)
 
 // Fails if there's a notebook that can't be read, since going on might overwrite it.
 pub fn Keeper.new(take lore: Stock, seed: Int, take notebook_path: Path? = none) -> Keeper {

@@ -1284,7 +1284,9 @@ test "a hint leaves her riddle with one answer too" {
   var host = well_read()
   _ = host.reply(["riddle"])
   answer = copy host.round?.riddle.answer else panic("no riddle")
-  host.remember(Lesson { ..Stock.new().news_of(answer), name: "a twin" })
+  var twin = Thing.new("a twin")
+  for property, sense in answer.facts { _ = twin.learn(Fact { property, sense }) }
+  host.remember(twin)
   expect host.reply(["hint"]).ends_with("so it has grown.\n")
   expect host.reply(["a twin"]).contains("You've earned another line")
 }

@@ -1,8 +1,35 @@
 // What she has been taught, and how she keeps or forgets it.
 part of keeper
 
-// She learns the lesson even if it can't be written down, and says so.
-fn Keeper.remember(edit self, lesson: Lesson) {
+// Keeps whatever is new in what she has heard of a thing. She does that even if it can't be written
+// down, and says so.
+fn Keeper.remember(edit self, thing: Thing, contradictions: List<Contradiction> = []) {
+  // She then holds each of its facts, and has gained no others.
+  claim if old @stock.is_behind(thing) {
+    @stock.is_behind(thing)
+      and every property, sense in thing.facts { @stock.sense(thing.name, property) == sense }
+  }
+
+  claim every at, known in @stock.things {
+    every property, sense in known.facts {
+      (old @stock).things.get(at)?.facts.get(property) == sense
+        or (@stock.find(thing.name) == at and thing.facts.get(property) == sense)
+    }
+  }
+
+  claim @stock.grew_from(old @stock) and identical(@round, old @round) and @solved == old @solved
+
+  // The notebook gets the very lesson that she does, or else the evening ends with an error.
+  claim before notebook.add(_, lesson) {
+    last Stock.learn(_, learned) returned _ and learned == lesson
+  }
+
+  claim @lessons == old @lessons
+    or @notebook_path is none
+    or @has_lost_notes
+    or notebook.add returned _
+
+  lesson = Lesson { ..@stock.news_of(thing), contradictions }
   if lesson.facts.is_empty() and lesson.contradictions.is_empty() { return }
   _ = @stock.learn(lesson)
   @lessons.push(lesson)
@@ -14,8 +41,27 @@ fn Keeper.remember(edit self, lesson: Lesson) {
   }
 }
 
-fn with_lessons(take stock: Stock, lessons: [Lesson]) -> Stock {
-  for lesson in lessons { _ = stock.learn(lesson) }
+fn with_lesson(take stock: Stock, lesson: Lesson) -> Stock? {
+  _ = stock.learn(lesson)
+  stock
+}
+
+// What she'd know after learning these lessons in turn.
+spec fn replayed(lore: Stock, lessons: [Lesson]) -> Stock? {
+  last = lessons.last() else return lore
+  with_lesson(try replayed(lore, lessons[..lessons.size - 1]), last)
+}
+
+fn with_lessons(lore: Stock, lessons: [Lesson]) -> Stock {
+  claim replayed(lore, lessons) is some(expected) and identical(result, expected)
+
+  var stock = copy lore
+  for at, lesson in lessons {
+    invariant replayed(lore, lessons[..at]) is some(expected) and identical(stock, expected)
+
+    _ = stock.learn(lesson)
+  }
+
   stock
 }
 

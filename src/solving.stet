@@ -111,12 +111,11 @@ fn Keeper.learn_answer(edit self, name: Name, puzzle: Puzzle) {
   }
 
   contradictions = contradictions_in(puzzle.heard.statements).filter(pair => answer.shows(pair))
-  lesson = Lesson { ..@stock.news_of(answer), contradictions }
-  @remember(lesson)
+  @remember(answer, contradictions)
 
   if not is_fair {
     Room.say("Then your riddle wasn't true of {answer.name}, and I don't count myself beaten.")
-  } else if lesson.facts.is_empty() and is_new {
+  } else if answer.facts.is_empty() and is_new {
     Room.say(
       `You win, though I'm none the wiser. Say "teach ` + answer.name + `", and I'll learn it.`
     )

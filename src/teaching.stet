@@ -120,7 +120,7 @@ fn Keeper.learn_line(edit self, edit thing: Thing, called: Name, line: Str) {
 
   if not believed.is_empty() {
     contradictions = contradictions_in(heard.statements).filter(pair => thing.shows(pair))
-    @remember(Lesson { ..@stock.news_of(thing), contradictions })
+    @remember(thing, contradictions)
   }
 
   echo(believed.filter(fact => thing.holds(fact)))
@@ -156,7 +156,7 @@ fn Keeper.follow_up(edit self, edit thing: Thing) {
     Room.say("You say that it {pair.first.after_it()}.")
     sense = questions.whether(@stock.vocabulary, property) else continue
     take_answer(@stock.vocabulary, edit thing, Fact { property, sense })
-    @remember(@stock.news_of(thing))
+    @remember(thing)
   }
 }
 
