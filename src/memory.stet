@@ -55,9 +55,25 @@ spec fn replayed(lore: Stock, lessons: [Lesson]) -> Stock? {
 fn with_lessons(lore: Stock, lessons: [Lesson]) -> Stock {
   claim replayed(lore, lessons) is some(expected) and identical(result, expected)
 
+  // A thing that no lesson is about is as her lore has it, or is unknown to her.
+  claim every name: Text {
+    if every lesson in lessons { not lesson.is_about(name, lore) } { result.agrees_on(name, lore) }
+  }
+
   var stock = copy lore
   for at, lesson in lessons {
     invariant replayed(lore, lessons[..at]) is some(expected) and identical(stock, expected)
+    invariant stock.things.size >= lore.things.size
+    invariant every key, position in lore.positions { stock.positions.get(key) == position }
+    invariant every key, position in stock.positions {
+      lore.positions.has(key) or position >= lore.things.size
+    }
+
+    invariant every name: Text {
+      if every done in lessons[..at] { not done.is_about(name, lore) } {
+        stock.agrees_on(name, lore)
+      }
+    }
 
     _ = stock.learn(lesson)
   }
@@ -67,6 +83,26 @@ fn with_lessons(lore: Stock, lessons: [Lesson]) -> Stock {
 
 // This is how a player takes back a mistake, since she won't be told the opposite of a fact.
 fn Keeper.forget(edit self, name: Name) {
+  // Nothing is forgotten while a riddle is open.
+  claim if old @round is not none { identical(self, old self) }
+
+  // Otherwise just the lessons about this thing go, and it's as her lore has it, or unknown.
+  claim if old @round is none and old @stock.find(name) is not none {
+    @lessons == (old @lessons).filter(lesson => not lesson.is_about(name, @lore))
+  }
+
+  claim if @lessons != old @lessons { @stock.agrees_on(name, @lore) }
+
+  // They're struck out of the notebook too, or else the evening ends with an error.
+  claim before notebook.strike_out(_, struck, lore) {
+    struck == name and identical(lore, old @lore)
+  }
+
+  claim @lessons == old @lessons
+    or @notebook_path is none
+    or @has_lost_notes
+    or notebook.strike_out returned _
+
   if @round is not none {
     return Room.say(
       `Not in the middle of a riddle, or it might stop being true. Guess or "give up".`
@@ -75,16 +111,17 @@ fn Keeper.forget(edit self, name: Name) {
 
   at = @stock.find(name) else return Room.say("I never knew {name}.")
   known_as = copy @stock.things[at].name
-  if not @lessons.any(lesson => notebook.is_about(lesson, known_as)) {
+  if not @lessons.any(lesson => lesson.is_about(name, @lore)) {
     return Room.say("Nobody has taught me anything about {known_as}, and what I know I keep.")
   }
 
-  @lessons.retain(lesson => not notebook.is_about(lesson, known_as))
+  @lessons.retain(lesson => not lesson.is_about(name, @lore))
+  prove every lesson in @lessons { not lesson.is_about(name, @lore) }
   @stock = with_lessons(@lore, @lessons)
   Room.say("I've forgotten all that I was taught about {known_as}.")
 
   path = @notebook_path else return
-  notebook.strike_out(path, known_as) catch e {
+  notebook.strike_out(path, name, @lore) catch e {
     Room.say("But I can't strike it out of my notebook: {e.message}")
     @has_lost_notes = true
   }

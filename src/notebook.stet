@@ -1,7 +1,7 @@
 // The file in which she keeps her lessons from one evening to the next.
 import io
 import json { Json }
-import ./stock { Lesson, name_key }
+import ./stock { Lesson, Stock }
 
 data Pages { lessons: List<Lesson> }
 
@@ -40,8 +40,6 @@ fn change(path: Path, apply: readonly fn(edit List<Lesson>)) {
 
 pub fn add(path: Path, lesson: Lesson) { change(path, lessons => lessons.push_unique(lesson)) }
 
-pub fn is_about(lesson: Lesson, name: Str) -> Bool { name_key(lesson.name) == name_key(name) }
-
-pub fn strike_out(path: Path, name: Str) {
-  change(path, lessons => lessons.retain(lesson => not is_about(lesson, name)))
+pub fn strike_out(path: Path, name: Str, lore: Stock) {
+  change(path, lessons => lessons.retain(lesson => not lesson.is_about(name, lore)))
 }

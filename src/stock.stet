@@ -31,6 +31,17 @@ pub fn name_key(name: Str) -> Text {
 
 pub fn Stock.find(self, name: Str) -> Size? { @positions.get(name_key(name)) }
 
+// Only her lore gives a thing more than one name.
+pub fn Lesson.is_about(self, name: Str, lore: Stock) -> Bool {
+  name_key(@name) == name_key(name) or (lore.find(name) is some(at) and lore.find(@name) == at)
+}
+
+// Whether two stocks know the same of the thing with this name, or neither knows it.
+pub spec fn Stock.agrees_on(self, name: Str, other: Stock) -> Bool {
+  @find(name) == other.find(name)
+    and if @find(name) is some(at) { identical(@things.get(at), other.things.get(at)) }
+}
+
 // Returns the sense in which the thing with this name has a property.
 pub spec fn Stock.sense(self, name: Str, property: Property) -> Sense? {
   (try @things.get(try @find(name))).facts.get(property)
@@ -145,7 +156,8 @@ pub fn Stock.learn(edit self, lesson: Lesson) -> Size {
   claim @things.size == max(old @things.size, result + 1)
   claim every at, thing in old @things { at == result or identical(@things[at], thing) }
   claim every key: Text {
-    key == name_key(lesson.name) or @positions.get(key) == (old @positions).get(key)
+    @positions.get(key)
+      == if key == name_key(lesson.name) { result } else { (old @positions).get(key) }
   }
 
   // The thing gains nothing but the lesson's facts.
