@@ -37,6 +37,13 @@ pub type Keeper {
 
 // Fails if there's a notebook that can't be read, since going on might overwrite it.
 pub fn Keeper.new(take lore: Stock, seed: Int, take notebook_path: Path? = none) -> Keeper {
+  claim if succeeds {
+    identical(result.lore, lore) and match notebook_path {
+      some(_) => notebook.read returned result.lessons
+      none => result.lessons.is_empty()
+    }
+  }
+
   lessons = if notebook_path is some(path) { notebook.read(path) } else { [] }
   Keeper { stock: with_lessons(lore, lessons), lore, lessons, notebook_path, rng: random.new(seed) }
 }

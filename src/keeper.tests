@@ -1,3 +1,4 @@
+import system { FakeDisk }
 import ./lore
 
 // Says its lines in turn, and then leaves.
@@ -48,9 +49,13 @@ const few_properties = """
     plainly: saw
   """
 
+fn few_things_lore() -> Stock {
+  lore.parse(few_things, [few_properties], "have teeth: never bite")
+}
+
 // Her riddle is "I have teeth, but I never bite. I am flat."
 fn asking_about_comb() -> Keeper {
-  var host = Keeper.new(lore.parse(few_things, [few_properties], "have teeth: never bite"), 1)
+  var host = Keeper.new(few_things_lore(), 1)
   riddle = riddles.compose(host.stock, 0, edit host.rng) else panic("a comb has a riddle")
   host.begin_round(riddle)
   host
@@ -1309,5 +1314,61 @@ test "a lesson about something else makes her own riddles no longer" {
   _ = taught.reply(["teach a yak", "it has legs"])
   for at in 0..fresh.stock.things.size {
     expect taught.riddle_about(at)?.lines == fresh.riddle_about(at)?.lines
+  }
+}
+
+// A whole exchange, with her questions answered. THING stands for a name.
+const exchanges: List<Text> = [
+  "teach THING|it has teeth (its tines) but never bites|it is flat|done",
+  "teach THING|it has teeth|it bites|done",
+  "teach THING|it sometimes bites|it isn't flat|done",
+  "teach THING|it bites (at tangles)|it has no teeth|done",
+  "teach THING|it runs but never cuts|it gathers hay|done",
+  "teach THING|it has teeth|done|sometimes",
+  "teach THING|it cuts|it never gathers hay|never mind",
+  "What is flat and often runs?|no|THING|yes",
+  "What gathers hay but never bites?|no|THING|it's so shaped",
+  "THING|yes|no|yes",
+  "THING|sometimes|in a way, it nips|no idea",
+  "THING|no|no|no",
+  "but|it's so shaped|it's so shaped|yes",
+  "but|sometimes|not at all|no",
+  "again",
+  "hint",
+  "riddle",
+  "give up|forget THING",
+]
+
+const few_names: List<Text> = ["a rake", "rakes", "a plank", "a comb", "a saw", "a hound"]
+
+type Exchange { script: u8, name: u8 }
+type Exchanges = List<Exchange> where it.size <= 24
+
+fn Exchange.lines(self) -> List<Text> {
+  name = few_names[Int(@name) % few_names.size]
+  exchanges[Int(@script) % exchanges.size].replace("THING", name).split('|').map(line => Text(line))
+}
+
+test "whatever is said, she knows the next evening just what she knew at bedtime" (
+  evening: Exchanges,
+) with Fs, Disk, FileInfo, FileControl = FakeDisk.new() {
+  var host = Keeper.new(few_things_lore(), 1, "book")
+  for exchange in evening {
+    _ = host.reply(exchange.lines().map(line => line[..]))
+    next = Keeper.new(few_things_lore(), 1, "book")
+    expect next.stock == host.stock and not host.has_lost_notes
+  }
+}
+
+test "forgetting a thing leaves all that she knows of the others" (evening: Exchanges) {
+  var taught = asking_about_comb()
+  for exchange in evening { _ = taught.reply(exchange.lines().map(line => line[..])) }
+  for name in few_names {
+    var host = copy taught
+    _ = host.reply(["give up", "forget {name}"])
+    others =
+      taught.stock.things.filter(thing => taught.stock.find(thing.name) != taught.stock.find(name))
+    expect host.stock.things.filter(thing => host.stock.find(thing.name) != host.stock.find(name))
+      == others
   }
 }
