@@ -47,9 +47,9 @@ fn concede(vocabulary: Vocabulary, edit guess: Thing, clue: Clue, offered: Sense
     )
     else return false
 
-  fact = Fact { property: clue.property, sense }
-  if refuse_clash(vocabulary, guess, fact) { return false }
-  if not guess.learn(fact) and sense != :surely_not {
+  uptake = take_fact(vocabulary, edit guess, Fact { property: clue.property, sense })
+  if uptake == :clashed { return false }
+  if uptake == :unmoved and sense != :surely_not {
     Room.say("Not literally, I'm sure of that. It would take a double meaning.")
   }
 

@@ -56,7 +56,7 @@ fn weigh(vocabulary: Vocabulary, edit guess: Thing, told: [Line]) -> Verdict {
     if lines.verdict(told, guess) != :unsure { break }
     if guess.standing(clue) == :unknown
         and questions.whether(vocabulary, clue.property) is some(sense) {
-      take_answer(vocabulary, edit guess, Fact { property: clue.property, sense })
+      _ = take_fact(vocabulary, edit guess, Fact { property: clue.property, sense })
     }
   }
 

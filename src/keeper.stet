@@ -151,6 +151,18 @@ fn Keeper.say_goodnight(self) {
 
 // Talks until the player leaves. Fails if their input can't be read.
 pub fn Keeper.keep_evening(edit self) {
+  // She learns nothing but what she has just been told: a statement, an answer or an argument.
+  claim before take_fact(_, _, fact) {
+    last Statement.fact returned fact
+      or last questions.whether(_, fact.property) returned some(fact.sense)
+      or last questions.in_what_way(_, _, fact.property) returned some(fact.sense)
+      or (last Keeper.sense_argued(_, _, clue) returned some(fact.sense)
+        and clue.property == fact.property)
+  }
+
+  claim never uses Thing.learn except [take_fact, Stock.learn]
+  claim never uses Stock.learn except [Keeper.remember, with_lessons]
+
   Room.say(
     "Snow is up to the shutters, and nobody is going anywhere. The keeper puts another log in the "
       + "stove and pulls up her chair."

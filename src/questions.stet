@@ -123,6 +123,10 @@ fn is_bare_denial(text: Str, property: Property) -> Bool {
 // Returns the sense in which an explanation gives a thing the property. That's a double meaning,
 // unless it hedges the property. It's none if all that it does is deny it.
 pub fn sense_explained(vocabulary: Vocabulary, reason: Reason, property: Property) -> Sense? {
+  claim result is none | some(:sometimes) or result == :figuratively(reason)
+  claim if is_hedged(reason) { result == :sometimes }
+  claim if is_bare_denial(reason, property) { result is none | some(:sometimes) }
+
   heard = reading.read(vocabulary, reason)
   relevant = heard.statements.filter(statement => is_about(vocabulary, statement.clue, property))
   if is_hedged(reason) or relevant.any(statement => statement.is_hedged) { return :sometimes }
@@ -136,12 +140,22 @@ pub fn sense_explained(vocabulary: Vocabulary, reason: Reason, property: Propert
   :figuratively(reason)
 }
 
+// Whether the player's last reply gives the property this sense.
+spec fn is_how_reply_was_read(sense: Sense, property: Property) -> Bool {
+  last reply returned line
+    and (last restated(_, line, property) returned some(sense)
+      or last answer_in(line) returned :sense(sense)
+      or last sense_explained(_, _, property) returned some(sense))
+}
+
 const ask_for_reason = "In what way? I have to be able to explain it."
 const ask_if_denied = `That sounds like a no. Say "no", or tell me in what way it's so.`
 
 // Returns the sense that the player gives, which is a double meaning if they explain one, or none
 // if they can't say.
 pub fn in_what_way(vocabulary: Vocabulary, question: Str, property: Property) -> Sense? {
+  claim if succeeds and result is some(sense) { is_how_reply_was_read(sense, property) }
+
   Room.say(question)
   loop {
     line = reply()
@@ -160,6 +174,8 @@ pub fn in_what_way(vocabulary: Vocabulary, question: Str, property: Property) ->
 
 // Asks whether the thing under discussion has a property. Returns none if the player can't say.
 pub fn whether(vocabulary: Vocabulary, property: Property) -> Sense? {
+  claim if succeeds and result is some(sense) { is_how_reply_was_read(sense, property) }
+
   Room.say(property.question())
   loop {
     match answer_in(reply()) {

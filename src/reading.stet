@@ -23,6 +23,9 @@ pub fn Statement.sense(self, reason: Reason? = none) -> Sense {
 }
 
 pub fn Statement.fact(self, reason: Reason? = none) -> Fact {
+  // It gives her a line just if it isn't hedged, and that line is the statement's own clue.
+  claim every clue: Clue { result.says(clue) == (clue == @clue and not @is_hedged) }
+
   Fact { property: @clue.property, sense: @sense(reason) }
 }
 

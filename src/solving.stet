@@ -97,7 +97,7 @@ fn learn_clue(vocabulary: Vocabulary, edit answer: Thing, statement: Statement) 
     `You said "I ` + clue.after_i() + `". Is that plainly so? Say "yes", or tell me in what way.`,
     clue.property,
   ) else return true
-  take_answer(vocabulary, edit answer, Fact { property: clue.property, sense })
+  _ = take_fact(vocabulary, edit answer, Fact { property: clue.property, sense })
   answer.fits(clue)
 }
 

@@ -33,9 +33,26 @@ fn refuse_clash(vocabulary: Vocabulary, thing: Thing, fact: Fact) -> Bool {
   true
 }
 
-// Takes in the player's answer to one of her questions.
-fn take_answer(vocabulary: Vocabulary, edit thing: Thing, fact: Fact) {
-  if not refuse_clash(vocabulary, thing, fact) { _ = thing.learn(fact) }
+// `clashed` is for a fact that goes against one in other words, which she has told the player.
+type Uptake = learned | clashed | unmoved
+
+// Whatever the player tells her of a thing comes through here.
+fn take_fact(vocabulary: Vocabulary, edit thing: Thing, fact: Fact) -> Uptake {
+  // She gains no line for a riddle but one that says what the fact does. So a denial never has her
+  // affirm anything, and what's only sometimes so gives her no line at all.
+  claim every clue: Clue {
+    if thing.standing(clue) == :certain {
+      (old thing).standing(clue) == :certain or fact.says(clue)
+    }
+  }
+
+  // She takes any fact that doesn't go against her beliefs.
+  claim (result == :learned) == ((old thing).is_open_to(fact) and refuse_clash returned false)
+  claim if result == :learned { thing.holds(fact) } else { identical(thing, old thing) }
+  claim thing.grew_from(old thing)
+
+  if refuse_clash(vocabulary, thing, fact) { return :clashed }
+  if thing.learn(fact) { :learned } else { :unmoved }
 }
 
 // Takes in one statement, and says so if she doesn't believe it.
@@ -59,10 +76,19 @@ fn take_in(
     }
   }
 
+  // A refused statement leaves no trace, and one on something new is only refused for a clash.
+  claim thing.grew_from(old thing) and (result or identical(thing, old thing))
+  claim if (old thing).is_open_to(statement.fact(reason)) and refuse_clash returned false {
+    result and thing.holds(statement.fact(reason))
+  }
+
   clue = statement.clue
-  fact = statement.fact(reason)
-  if refuse_clash(vocabulary, thing, fact) { return false }
-  if thing.learn(fact) { return true }
+  match take_fact(vocabulary, edit thing, statement.fact(reason)) {
+    :learned => return true
+    :clashed => return false
+    :unmoved => {}
+  }
+
   held = thing.sense(clue.property)
   if statement.is_hedged and held != :sometimes {
     known = Clue { property: clue.property, is_denial: held == :surely_not }
@@ -155,7 +181,7 @@ fn Keeper.follow_up(edit self, edit thing: Thing) {
     asked.push(property)
     Room.say("You say that it {pair.first.after_it()}.")
     sense = questions.whether(@stock.vocabulary, property) else continue
-    take_answer(@stock.vocabulary, edit thing, Fact { property, sense })
+    _ = take_fact(@stock.vocabulary, edit thing, Fact { property, sense })
     @remember(thing)
   }
 }

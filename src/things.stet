@@ -15,6 +15,15 @@ pub type Sense =
 
 pub data Fact { property: Property, sense: Sense }
 
+// Whether a clue says just what the fact does. What's only sometimes so makes no clue.
+pub spec fn Fact.says(self, clue: Clue) -> Bool {
+  clue.property == @property and match @sense {
+    :plainly | :figuratively(_) => not clue.is_denial
+    :surely_not => clue.is_denial
+    :sometimes | :presumably_not => false
+  }
+}
+
 // Returns the fact as it's said of a thing, without the "it".
 pub fn Fact.after_it(self) -> Text {
   clue = Clue { property: @property }
@@ -30,6 +39,7 @@ pub fn Fact.after_it(self) -> Text {
 pub type Name = Text where it.size > 0
 
 pub type Thing { pub readonly name: Name, pub readonly facts: Map<Property, Sense> }
+  claim every method { @grew_from(old self) }
 
 pub fn Thing.new(name: Name) -> Thing { Thing { name, facts: Map() } }
 
@@ -138,7 +148,6 @@ pub fn Thing.learn(edit self, fact: Fact) -> Bool {
 
   claim @name == old @name
   claim result == (old self).is_open_to(fact)
-  claim @grew_from(old self)
 
   if @facts.get(fact.property) is some(held) and not gives_way(held, fact.sense) { return false }
   @facts[fact.property] = fact.sense
