@@ -39,6 +39,8 @@ fn Keeper.sense_argued(self, line: Str, clue: Clue) -> Sense? {
 
 // Hears the player out on one clue that the guess fails. Returns whether she's persuaded.
 fn concede(vocabulary: Vocabulary, edit guess: Thing, clue: Clue, offered: Sense?) -> Bool {
+  claim guess.grew_from(old guess)
+
   sense = offered
     else questions.in_what_way(
       vocabulary,
@@ -78,6 +80,8 @@ fn Keeper.hear_objection(edit self, objection: Str) {
   }
 
   for clue in failed {
+    invariant @stock.is_behind(guess)
+
     offered = if failed.size == 1 { @sense_argued(objection, clue) } else { none }
     if not concede(@stock.vocabulary, edit guess, clue, offered) {
       return Room.say("Then my ruling stands.")

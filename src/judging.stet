@@ -52,6 +52,8 @@ fn Keeper.reject(edit self, guess: Thing, position: Size) {
 
 // Asks the player whatever she needs to know about a guess. She stays unsure only if they are too.
 fn weigh(vocabulary: Vocabulary, edit guess: Thing, told: [Line]) -> Verdict {
+  claim guess.grew_from(old guess)
+
   for clue in lines.clues_of(told) {
     if lines.verdict(told, guess) != :unsure { break }
     if guess.standing(clue) == :unknown
@@ -65,6 +67,9 @@ fn weigh(vocabulary: Vocabulary, edit guess: Thing, told: [Line]) -> Verdict {
 
 // Returns what she knows of the thing that the player means, which is nothing if it's new to her.
 fn Keeper.identify(self, name: Name) -> Thing {
+  claim if succeeds { @stock.is_behind(result) and @stock.has_all_of(result) }
+  claim if @stock.find(name) is some(at) { succeeds and identical(result, @stock.things[at]) }
+
   if @stock.find(name) is some(at) { return @stock.things[at] }
   if @stock.find_similar(name) is some(at)
       and questions.yes_or_no("Do you mean {@stock.things[at].name}?") {

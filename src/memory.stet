@@ -4,11 +4,10 @@ part of keeper
 // Keeps whatever is new in what she has heard of a thing. She does that even if it can't be written
 // down, and says so.
 fn Keeper.remember(edit self, thing: Thing, contradictions: List<Contradiction> = []) {
+  proved require @stock.is_behind(thing)
+
   // She then holds each of its facts, and has gained no others.
-  claim if old @stock.is_behind(thing) {
-    @stock.is_behind(thing)
-      and every property, sense in thing.facts { @stock.sense(thing.name, property) == sense }
-  }
+  claim @stock.is_behind(thing) and @stock.has_all_of(thing)
 
   claim every at, known in @stock.things {
     every property, sense in known.facts {

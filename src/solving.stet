@@ -86,6 +86,18 @@ fn offer(guess: Thing, leads: [solver.Lead]) {
 
 // Learns one clue of the player's answer. Returns false if she thinks that it was a false one.
 fn learn_clue(vocabulary: Vocabulary, edit answer: Thing, statement: Statement) -> Bool {
+  claim answer.grew_from(old answer)
+
+  // She doesn't ask about a denial or a hedge, so no reply can turn one into something affirmed.
+  claim if statement.clue.is_denial or statement.is_hedged {
+    every clue: Clue {
+      if answer.standing(clue) == :certain {
+        (old answer).standing(clue) == :certain
+          or (clue == statement.clue and not statement.is_hedged)
+      }
+    }
+  }
+
   clue = statement.clue
   if answer.fits(clue) { return true }
   if clue.is_denial or statement.is_hedged {
@@ -107,6 +119,8 @@ fn Keeper.learn_answer(edit self, name: Name, puzzle: Puzzle) {
   is_new = not @knows(answer)
   var is_fair = true
   for statement in puzzle.heard.statements {
+    invariant @stock.is_behind(answer)
+
     if not learn_clue(@stock.vocabulary, edit answer, statement) { is_fair = false }
   }
 

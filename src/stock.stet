@@ -60,6 +60,14 @@ pub spec fn Stock.is_behind(self, thing: Thing) -> Bool {
   @things.get(at) is some(known) and thing.grew_from(known)
 }
 
+pub spec fn Stock.holds(self, name: Str, fact: Fact) -> Bool {
+  any known in @things { known.name == name and known.holds(fact) }
+}
+
+pub spec fn Stock.has_all_of(self, thing: Thing) -> Bool {
+  every property, sense in thing.facts { @holds(thing.name, Fact { property, sense }) }
+}
+
 // Shorter names are too often one letter from a different word.
 const min_misspelled_size = 5
 

@@ -135,9 +135,35 @@ fn echo(kept: [Fact]) {
 
 // `called` is the player's name for the thing, which may not be hers.
 fn Keeper.learn_line(edit self, edit thing: Thing, called: Name, line: Str) {
+  proved require @stock.is_behind(thing) and @stock.has_all_of(thing)
+  claim @stock.is_behind(thing) and @stock.has_all_of(thing) and thing.grew_from(old thing)
+
+  // She's given each statement that she has read in the line, and no other.
+  claim any Keeper.read_explained(_, _, read) returned explained {
+    read == line
+      and every statement in explained.heard.statements { take_in(statement: statement) called }
+  }
+
+  claim before take_in(_, _, statement, _) {
+    last Keeper.read_explained returned explained and explained.heard.statements.has(statement)
+  }
+
+  // Whatever she echoes was in the line, and is in her stock just as it's echoed.
+  claim before echo(kept) {
+    every fact in kept { Statement.fact returned fact }
+  }
+
+  claim every echo(kept) returned _ {
+    every fact in kept { @stock.holds(thing.name, fact) }
+  }
+
   Explained { heard, reasons } = @read_explained([thing.name, called], line)
   var believed = List<Fact>()
-  for statement in heard.statements {
+  for at, statement in heard.statements {
+    invariant thing.grew_from(old thing) and (believed.size > 0 or identical(thing, old thing))
+    invariant every fact in believed { Statement.fact returned fact }
+    invariant every done in heard.statements[..at] { take_in(statement: done) called }
+
     reason = reasons.get(statement.position)
     if take_in(@stock.vocabulary, edit thing, statement, reason) {
       believed.push(statement.fact(reason))
@@ -175,8 +201,12 @@ fn Keeper.curiosity(self, thing: Thing, asked: [Property]) -> Contradiction? {
 }
 
 fn Keeper.follow_up(edit self, edit thing: Thing) {
+  proved require @stock.is_behind(thing)
+
   var asked = List<Property>()
   while asked.size < max_follow_ups and @curiosity(thing, asked) is some(pair) {
+    invariant @stock.is_behind(thing)
+
     property = pair.second.property
     asked.push(property)
     Room.say("You say that it {pair.first.after_it()}.")
@@ -229,6 +259,8 @@ fn Keeper.take_lesson(edit self, named: Name?) {
       + "kind) but never opens a lock."
   )
   loop {
+    invariant @stock.is_behind(thing) and @stock.has_all_of(thing)
+
     line = questions.reply()
     if requests.is_any(requests.plain_words(line), "|done|that is all|that is it|no more") { break }
     @learn_line(edit thing, called, line)
