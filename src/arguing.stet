@@ -59,6 +59,8 @@ fn concede(vocabulary: Vocabulary, edit guess: Thing, clue: Clue, offered: Sense
 }
 
 fn Keeper.hear_objection(edit self, objection: Str) {
+  claim @round is none or identical(@round, old @round)
+
   round = @round else return @nudge()
   rejection = round.rejection else return Room.say("Make a guess first, and then we can argue.")
   told = copy round.riddle.lines[..rejection.lines_heard]

@@ -4,18 +4,54 @@ part of keeper
 type Round { riddle: Riddle, rejection: Rejection? = none }
 
 fn recite(riddle: Riddle, from: Size = 0) {
+  require from <= riddle.lines.size
+  claim Room.recite.calls.size == riddle.lines.size - from
+  claim every at, call in Room.recite.calls {
+    call.args.line == riddle.lines[from + at].text(from + at)
+  }
+
   for line in riddle.verse()[from..] { Room.recite(line) }
+}
+
+// Whether she has just recited all of a riddle, or all that it has gained since an earlier round.
+spec fn was_told(riddle: Riddle, earlier: Round?) -> Bool {
+  last recite(told, from) returned _
+    and identical(told, riddle)
+    and (from == 0
+      or (earlier is some(round)
+        and riddle.goes_on_from(round.riddle)
+        and from == round.riddle.lines.size))
+}
+
+// Whether her open riddle is as it was and she has told none, or else she has just told what's new
+// in it, and it has one answer. So its lines are always the ones that the player has heard.
+spec fn Keeper.has_told_fairly(self, earlier: Round?) -> Bool {
+  if @round is some(round) {
+    (recite never called and identical(round.riddle, earlier?.riddle))
+      or (was_told(round.riddle, earlier) and round.riddle.has_one_answer_in(@stock))
+  }
 }
 
 fn Keeper.riddle_about(edit self, at: Size) -> Riddle? {
   require at < @stock.things.size
+  claim if result is some(riddle) { riddle.has_one_answer_in(@stock) }
+  claim if riddles.stands_out(@stock, at) { result is not none }
+  claim identical(self, Keeper { ..old self, rng: @rng })
 
   riddles.compose(@stock, at, edit @rng, lore_size: @lore.things.size)
 }
 
 // Composes a riddle about something that she hasn't used yet, if there's any such thing.
 fn Keeper.fresh_riddle(edit self) -> Riddle? {
+  claim if result is some(riddle) { riddle.has_one_answer_in(@stock) }
+
+  // She only runs out if there's no thing that she can tell from the rest.
+  claim if result is none {
+    every at in 0..@stock.things.size { not riddles.stands_out(@stock, at) }
+  }
+
   var order = List.filled_by(@stock.things.size, at => at)
+  prove every at in 0..@stock.things.size { order[at] == at and order.has(at) }
   @rng.shuffle(edit order)
 
   // What she's been taught would seldom come up among so much else, so it often goes first.
@@ -23,7 +59,11 @@ fn Keeper.fresh_riddle(edit self) -> Riddle? {
   order.sort_by(
     at => (@asked.has(@stock.things[at].name), favors_taught and at < @lore.things.size)
   )
-  for at in order {
+  prove every at in 0..@stock.things.size { order.has(at) }
+  for tried, at in order {
+    invariant identical(@stock, old @stock)
+    invariant every passed in order[..tried] { not riddles.stands_out(@stock, passed) }
+
     if @riddle_about(at) is some(riddle) { return riddle }
   }
 
@@ -31,6 +71,8 @@ fn Keeper.fresh_riddle(edit self) -> Riddle? {
 }
 
 fn Keeper.begin_round(edit self, take riddle: Riddle) {
+  proved require riddle.has_one_answer_in(@stock)
+
   @asked.add(riddle.answer.name)
   recite(riddle)
   Room.say("What am I?")
@@ -38,6 +80,8 @@ fn Keeper.begin_round(edit self, take riddle: Riddle) {
 }
 
 fn Keeper.ask_new_riddle(edit self) {
+  claim @has_told_fairly(old @round)
+
   if @round.take() is some(round) {
     Room.say("That one was {round.riddle.answer.name}.")
     @last_riddle = round.riddle
@@ -51,6 +95,10 @@ fn Keeper.ask_new_riddle(edit self) {
 // Tells her open riddle from one of its lines on. A lesson may have given it a second answer, which
 // is a fair guess until the player has heard the line that rules it out.
 fn retell(edit riddle: Riddle, from: Size, stock: Stock, edit rng: Rng) {
+  proved require riddle.is_true_in(stock)
+  claim riddle.goes_on_from(old riddle) and riddle.has_one_answer_in(stock)
+  claim last recite(told, start) returned _ and identical(told, riddle) and start == from
+
   size = riddle.lines.size
   riddle.narrow(stock, edit rng)
   recite(riddle, from)
@@ -60,11 +108,15 @@ fn retell(edit riddle: Riddle, from: Size, stock: Stock, edit rng: Rng) {
 }
 
 fn Keeper.repeat_riddle(edit self) {
+  claim @has_told_fairly(old @round)
+
   edit round = @round else return @nudge()
   retell(edit round.riddle, 0, @stock, edit @rng)
 }
 
 fn Keeper.give_hint(edit self) {
+  claim @has_told_fairly(old @round)
+
   edit round = @round else return @nudge()
   told = round.riddle.lines.size
   if round.riddle.add_hint(@stock, edit @rng) {
@@ -93,6 +145,8 @@ fn Keeper.explain_last_riddle(self) {
 }
 
 fn Keeper.end_round(edit self) {
+  claim @round is none and @solved == old @solved
+
   round = @round.take() else panic("only an open round is ended")
   explain(round.riddle)
   @last_riddle = round.riddle

@@ -2,6 +2,8 @@
 part of keeper
 
 fn Keeper.accept(edit self, guess: Thing) {
+  claim @round is none and @solved == old @solved + 1
+
   round = @round else panic("only a guess at an open riddle is accepted")
   if guess.name == round.riddle.answer.name {
     praise = @one_of(["That's it", "You have it", "Well found", "Just so"])
@@ -35,6 +37,8 @@ fn objection_to(guess: Thing, told: [Line], line: Line) -> Text {
 }
 
 fn Keeper.reject(edit self, guess: Thing, position: Size) {
+  claim @has_told_fairly(old @round)
+
   opener = @one_of(["No.", "Not that.", "No, not this time."])
   edit round = @round else panic("only a guess at an open riddle is rejected")
   told = round.riddle.lines.size
@@ -82,6 +86,8 @@ fn Keeper.identify(self, name: Name) -> Thing {
 fn Keeper.knows(self, thing: Thing) -> Bool { @stock.find(thing.name) is not none }
 
 fn Keeper.take_guess(edit self, name: Name) {
+  claim @has_told_fairly(old @round)
+
   told = copy @round?.riddle.lines else return @nudge()
   var guess = @identify(name)
   if lines.verdict(told, guess) == :unsure {

@@ -35,6 +35,9 @@ pub type Keeper {
   // She knows just what she'd know if she started afresh with the same lessons in her notebook.
   claim replayed(@lore, @lessons) is some(expected) and identical(@stock, expected)
 
+  // Nothing that she learns or forgets makes her open riddle untrue.
+  claim if @round is some(round) { round.riddle.is_true_in(@stock) }
+
 // Fails if there's a notebook that can't be read, since going on might overwrite it.
 pub fn Keeper.new(take lore: Stock, seed: Int, take notebook_path: Path? = none) -> Keeper {
   claim if succeeds {
@@ -83,6 +86,8 @@ fn Keeper.nudge(self) {
 }
 
 fn Keeper.obey(edit self, command: Command) {
+  claim @has_told_fairly(old @round)
+
   match command {
     :riddle => @ask_new_riddle()
     :hint => @give_hint()
@@ -100,6 +105,8 @@ fn Keeper.obey(edit self, command: Command) {
 }
 
 fn Keeper.respond(edit self, request: Request) {
+  claim @has_told_fairly(old @round)
+
   match request {
     :command(command) => @obey(command)
     :guess(name) => @take_guess(name)

@@ -85,6 +85,8 @@ fn Keeper.forget(edit self, name: Name) {
   // Nothing is forgotten while a riddle is open.
   claim if old @round is not none { identical(self, old self) }
 
+  claim identical(@round, old @round)
+
   // Otherwise just the lessons about this thing go, and it's as her lore has it, or unknown.
   claim if old @round is none and old @stock.find(name) is not none {
     @lessons == (old @lessons).filter(lesson => not lesson.is_about(name, @lore))

@@ -6,7 +6,7 @@ import ./clues { Clue }
 import ./english
 import ./lines { Line, all_fit }
 import ./stock { Stock }
-import ./things { Thing }
+import ./things { Thing, is_true }
 import ./vocabulary { Vocabulary }
 
 const opening_contradictions = 2
@@ -21,6 +21,24 @@ pub spec fn Riddle.goes_on_from(self, earlier: Riddle) -> Bool {
   identical(@answer, earlier.answer)
     and @lines.size >= earlier.lines.size
     and every at, line in earlier.lines { @lines[at] == line }
+}
+
+// Whether the stock has the answer, with all that was true of it when the riddle was composed.
+pub spec fn Riddle.is_true_in(self, stock: Stock) -> Bool {
+  any thing in stock.things { thing.grew_from(@answer) }
+}
+
+pub spec fn Riddle.has_one_answer_in(self, stock: Stock) -> Bool {
+  @is_true_in(stock)
+    and every thing in stock.things { all_fit(@lines, thing) == (thing.name == @answer.name) }
+}
+
+// Whatever she goes on to learn of the answer, each line stays true of it, and it fits them all.
+pub proof fn stays_true(riddle: Riddle, later: Thing) {
+  require later.grew_from(riddle.answer)
+  claim every line in riddle.lines {
+    line.fits(later) and every clue in line.clues() { is_true(clue, later) }
+  }
 }
 
 pub fn Riddle.verse(self) -> List<Text> { List.filled_by(@lines.size, at => @lines[at].text(at)) }

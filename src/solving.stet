@@ -141,6 +141,9 @@ fn Keeper.learn_answer(edit self, name: Name, puzzle: Puzzle) {
 }
 
 fn Keeper.solve(edit self, verse: Str) {
+  // Her own riddle stays open, and she tells no other meanwhile.
+  claim identical(@round, old @round) and (@round is none or recite never called)
+
   var puzzle = Puzzle {}
   @add_lines(edit puzzle, verse)
   loop {

@@ -21,6 +21,10 @@ pub type Stock {
     if @find(thing.name) returns found { found == at }
   }
 
+  claim every at, thing in @things {
+    every earlier in 0..at { @things[earlier].name != thing.name }
+  }
+
 pub fn Stock.new() -> Stock { Stock {} }
 
 // Returns what "a boot", "Boots" and "the boot" have in common.

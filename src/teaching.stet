@@ -251,6 +251,9 @@ fn ask_name(question: Str) -> Name {
 }
 
 fn Keeper.take_lesson(edit self, named: Name?) {
+  // Her own riddle stays open, and she tells no other meanwhile.
+  claim identical(@round, old @round) and (@round is none or recite never called)
+
   called = named else ask_name("Gladly. What's the thing?")
   var thing = @identify(called)
   Room.say(
