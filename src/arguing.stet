@@ -5,8 +5,18 @@ part of keeper
 // was chosen to rule it out, so it would be unfair to count that.
 type Rejection { guess: Thing, lines_heard: Size }
 
+spec fn Round.lines_before(self, rejection: Rejection) -> [Line] {
+  @riddle.lines.first_items(rejection.lines_heard)
+}
+
 // Returns why no double meaning could save the guess, if that's so.
 fn beyond_argument(guess: Thing, told: [Line]) -> Text? {
+  // That's when a line denies a plain fact about it, or is about the answer's name.
+  claim (result is not none) == any line in told {
+    (line.clues().is_empty() and line.rules_out(guess))
+      or any clue in line.clues() { clue.is_denial and guess.sense(clue.property) == :plainly }
+  }
+
   for line in told {
     if line.clues().is_empty() and line.rules_out(guess) { return "I told you: {line.text(0)}" }
     for clue in line.clues() {
@@ -39,7 +49,15 @@ fn Keeper.sense_argued(self, line: Str, clue: Clue) -> Sense? {
 
 // Hears the player out on one clue that the guess fails. Returns whether she's persuaded.
 fn concede(vocabulary: Vocabulary, edit guess: Thing, clue: Clue, offered: Sense?) -> Bool {
+  proved require not clue.is_denial  // or the player's "yes" would be taken the wrong way
   claim guess.grew_from(old guess)
+  claim if succeeds and result { guess.fits(clue) }
+
+  // She always gives way to a double meaning.
+  claim if offered is some(:figuratively(_)) { succeeds and result }
+  claim if succeeds and offered is none and questions.in_what_way returned some(:figuratively(_)) {
+    result
+  }
 
   sense = offered
     else questions.in_what_way(
@@ -59,19 +77,36 @@ fn concede(vocabulary: Vocabulary, edit guess: Thing, clue: Clue, offered: Sense
 }
 
 fn Keeper.hear_objection(edit self, objection: Str) {
-  claim @round is none or identical(@round, old @round)
+  // Either the player wins, or her ruling stands and she has learned nothing.
+  claim @has_accepted(old self)
+    or (identical(@round, old @round) and identical(@stock, old @stock) and @solved == old @solved)
+
+  // They only win with the guess that she turned down, if it now fits each line that came before
+  // it.
+  claim before Keeper.accept(_, guess) {
+    old @round is some(round)
+      and round.rejection is some(rejection)
+      and guess.grew_from((old @stock).latest(rejection.guess))
+      and every line in round.lines_before(rejection) { line.fits(guess) }
+  }
+
+  // They only lose on one of those lines: if it's beyond argument, if they fail to win one of its
+  // clues, or if the guess still doesn't fit it.
+  claim if succeeds and old @round is some(round) and round.rejection is some(rejection) {
+    heard = round.lines_before(rejection)
+    @has_accepted(old self)
+      or beyond_argument(_, heard) returned some(_)
+      or (last concede(_, _, clue, _) returned false and lines.clues_of(heard).has(clue))
+      or (last weigh(_, guess, _) returned _ and any line in heard { not line.fits(guess) })
+  }
 
   round = @round else return @nudge()
   rejection = round.rejection else return Room.say("Make a guess first, and then we can argue.")
   told = copy round.riddle.lines[..rejection.lines_heard]
 
   // She may have been taught more about it since.
-  var guess = if @stock.find(rejection.guess.name) is some(at) {
-    copy @stock.things[at]
-  } else {
-    copy rejection.guess
-  }
-
+  var guess = @stock.latest(rejection.guess)
+  spec disputed = guess
   if beyond_argument(guess, told) is some(reason) {
     return Room.say("I can't give you that one. {reason}")
   }
@@ -82,7 +117,7 @@ fn Keeper.hear_objection(edit self, objection: Str) {
   }
 
   for clue in failed {
-    invariant @stock.is_behind(guess)
+    invariant @stock.is_behind(guess) and guess.grew_from(disputed)
 
     offered = if failed.size == 1 { @sense_argued(objection, clue) } else { none }
     if not concede(@stock.vocabulary, edit guess, clue, offered) {

@@ -1,8 +1,39 @@
 // How she judges a guess at one of her riddles.
 part of keeper
 
+// Whether the player has just won the riddle that was open.
+spec fn Keeper.has_accepted(self, earlier: Keeper) -> Bool {
+  @round is none and @solved == earlier.solved + 1
+}
+
+// Whether the riddle is still open, and its next line after those that the player had heard rules
+// the guess out. An argument would be about those that they'd heard.
+spec fn Keeper.has_rejected(self, guess: Thing, earlier: Keeper) -> Bool {
+  @round is some(round)
+    and earlier.round is some(was)
+    and round.riddle.goes_on_from(was.riddle)
+    and round.riddle.lines.get(was.riddle.lines.size) is some(earned)
+    and earned.rules_out(guess)
+    and round.rejection is some(rejection)
+    and identical(rejection.guess, guess)
+    and rejection.lines_heard == was.riddle.lines.size
+    and @solved == earlier.solved
+}
+
+// Whether she has acted as the lines that the player had heard say that she should.
+spec fn Keeper.has_judged(self, guess: Thing, earlier: Keeper) -> Bool {
+  earlier.round is some(round)
+    and if every line in round.riddle.lines { line.fits(guess) } {
+      @has_accepted(earlier)
+    } else if any line in round.riddle.lines { line.rules_out(guess) } {
+      @has_rejected(guess, earlier)
+    } else {
+      identical(@round, earlier.round) and @solved == earlier.solved
+    }
+}
+
 fn Keeper.accept(edit self, guess: Thing) {
-  claim @round is none and @solved == old @solved + 1
+  claim @has_accepted(old self) and identical(@stock, old @stock)
 
   round = @round else panic("only a guess at an open riddle is accepted")
   if guess.name == round.riddle.answer.name {
@@ -37,7 +68,11 @@ fn objection_to(guess: Thing, told: [Line], line: Line) -> Text {
 }
 
 fn Keeper.reject(edit self, guess: Thing, position: Size) {
-  claim @has_told_fairly(old @round)
+  proved require @round is some(open)
+    and guess.name != open.riddle.answer.name
+    and open.riddle.lines.get(position) is some(line)
+    and line.rules_out(guess)
+  claim @has_rejected(guess, old self) and @has_told_fairly(old @round)
 
   opener = @one_of(["No.", "Not that.", "No, not this time."])
   edit round = @round else panic("only a guess at an open riddle is rejected")
@@ -57,8 +92,25 @@ fn Keeper.reject(edit self, guess: Thing, position: Size) {
 // Asks the player whatever she needs to know about a guess. She stays unsure only if they are too.
 fn weigh(vocabulary: Vocabulary, edit guess: Thing, told: [Line]) -> Verdict {
   claim guess.grew_from(old guess)
+  claim if succeeds { result == lines.verdict(told, guess) }
 
-  for clue in lines.clues_of(told) {
+  // She asks nothing if she can already judge.
+  claim if lines.verdict(told, old guess) != :unsure { succeeds and identical(guess, old guess) }
+
+  // She's only left unsure of a clue that she has asked about.
+  claim if succeeds and result == :unsure {
+    every clue in lines.clues_of(told) {
+      guess.facts.has(clue.property) or questions.whether(_, clue.property) called
+    }
+  }
+
+  for at, clue in lines.clues_of(told) {
+    invariant guess.grew_from(old guess)
+    invariant lines.verdict(told, old guess) == :unsure or identical(guess, old guess)
+    invariant every done in lines.clues_of(told)[..at] {
+      guess.facts.has(done.property) or questions.whether(_, done.property) called
+    }
+
     if lines.verdict(told, guess) != :unsure { break }
     if guess.standing(clue) == :unknown
         and questions.whether(vocabulary, clue.property) is some(sense) {
@@ -72,6 +124,10 @@ fn weigh(vocabulary: Vocabulary, edit guess: Thing, told: [Line]) -> Verdict {
 // Returns what she knows of the thing that the player means, which is nothing if it's new to her.
 fn Keeper.identify(self, name: Name) -> Thing {
   claim if succeeds { @stock.is_behind(result) and @stock.has_all_of(result) }
+  claim if succeeds {
+    every known in @stock.things { known.name != result.name or identical(known, result) }
+  }
+
   claim if @stock.find(name) is some(at) { succeeds and identical(result, @stock.things[at]) }
 
   if @stock.find(name) is some(at) { return @stock.things[at] }
@@ -86,6 +142,28 @@ fn Keeper.identify(self, name: Name) -> Thing {
 fn Keeper.knows(self, thing: Thing) -> Bool { @stock.find(thing.name) is not none }
 
 fn Keeper.take_guess(edit self, name: Name) {
+  // She judges the thing that was named, with whatever the player then tells her of it.
+  claim if succeeds and old @round is not none {
+    last Keeper.identify(_, name) returned named
+      and last weigh(_, guess, _) returned _
+      and guess.grew_from(named)
+      and @has_judged(guess, old self)
+  }
+
+  // If what she knows of it settles the matter, she does so without a question.
+  claim if old @round is some(round)
+      and old @stock.find(name) is some(at)
+      and lines.verdict(round.riddle.lines, old @stock.things[at]) != :unsure {
+    succeeds and @has_judged(old @stock.things[at], old self)
+  }
+
+  // She never turns down the answer that she had in mind.
+  claim if old @round is some(round)
+      and old @stock.find(name) is some(at)
+      and old @stock.things[at].name == round.riddle.answer.name {
+    succeeds and @has_accepted(old self)
+  }
+
   claim @has_told_fairly(old @round)
 
   told = copy @round?.riddle.lines else return @nudge()
@@ -98,6 +176,9 @@ fn Keeper.take_guess(edit self, name: Name) {
   }
 
   verdict = weigh(@stock.vocabulary, edit guess, told)
+  prove if @round is some(round) and guess.name == round.riddle.answer.name {
+    guess.grew_from(round.riddle.answer) and verdict == :fits
+  }
 
   // A stranger that doesn't fit may only be a slip of the tongue, so it isn't kept.
   if verdict == :fits or @knows(guess) { @remember(guess) }

@@ -105,6 +105,11 @@ fn Keeper.obey(edit self, command: Command) {
 }
 
 fn Keeper.respond(edit self, request: Request) {
+  claim if request is :guess(name) { Keeper.take_guess(_, name) called }
+  claim if request is :objection(text) { Keeper.hear_objection(_, text) called }
+
+  // Nothing else wins a riddle.
+  claim request is :guess(_) | :objection(_) or @solved == old @solved
   claim @has_told_fairly(old @round)
 
   match request {

@@ -35,6 +35,11 @@ pub fn name_key(name: Str) -> Text {
 
 pub fn Stock.find(self, name: Str) -> Size? { @positions.get(name_key(name)) }
 
+// Returns the thing as she now knows it, if she does.
+pub fn Stock.latest(self, thing: Thing) -> Thing {
+  if @find(thing.name) is some(at) { @things[at] } else { thing }
+}
+
 // Only her lore gives a thing more than one name.
 pub fn Lesson.is_about(self, name: Str, lore: Stock) -> Bool {
   name_key(@name) == name_key(name) or (lore.find(name) is some(at) and lore.find(@name) == at)
