@@ -1372,3 +1372,51 @@ test "forgetting a thing leaves all that she knows of the others" (evening: Exch
       == others
   }
 }
+
+// Whether a thing passes a line as the player would read it, going by its words alone.
+fn passes(thing: Thing, line: Str, vocabulary: Vocabulary) -> Bool {
+  letters = thing.noun().upper_ascii()
+  if line.strip_prefix("You'll find the letter ") is some(rest) {
+    return letters.contains(rest[..1])
+  }
+
+  if line.strip_prefix("You'll find no letter ") is some(rest) {
+    return not letters.contains(rest[..1])
+  }
+
+  if line.strip_prefix("Whatever I am, I am not ") is some(rest) { return rest != "{thing.name}." }
+  heard = reading.read(vocabulary, line)
+  expect heard.unread.is_empty() and not heard.statements.is_empty()
+  solver.fits_all(thing, heard.clues())
+}
+
+fn recited_in(reply: Str) -> List<Text> {
+  reply.lines().filter_map(line => Text(try line.strip_prefix("  ")))
+}
+
+test "whatever is said, the words that she recites fit one thing, and each guess gets its due" (
+  evening: Exchanges,
+) {
+  var host = asking_about_comb()
+  for exchange in evening {
+    _ = host.reply(exchange.lines().map(line => line[..]))
+    var teller = copy host
+    verse = recited_in(teller.reply(["again"]))
+    if verse.is_empty() { continue }
+
+    vocabulary = teller.stock.vocabulary
+    var winners = 0
+    for thing in teller.stock.things {
+      var judge = copy teller
+      reply = judge.reply([thing.name])
+      if verse.all(line => passes(thing, line, vocabulary)) {
+        expect judge.solved == teller.solved + 1
+        winners += 1
+      } else if not reply.starts_with("I don't know enough") {
+        expect not passes(thing, recited_in(reply)[0], vocabulary) and judge.solved == teller.solved
+      }
+    }
+
+    expect winners == 1
+  }
+}

@@ -26,6 +26,10 @@ pub fn Line.is_true_of(self, thing: Thing) -> Bool {
     every clue in @clues() { is_true(clue, thing) }
   }
 
+  claim if @clues().size > 0 {
+    result == every clue in @clues() { thing.standing(clue) == :certain }
+  }
+
   match self {
     :single(clue) => thing.standing(clue) == :certain
     :contradiction(pair) => thing.shows(pair)

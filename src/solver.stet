@@ -10,6 +10,11 @@ import ./vocabulary { Vocabulary }
 pub data Understanding { clues: List<Clue> = [], baffling: List<Text> = [] }
 
 pub fn understand(vocabulary: Vocabulary, heard: Reading) -> Understanding {
+  // A clue that she recognizes is gone by as it was read, so a denial stays a denial.
+  claim every statement in heard.statements {
+    if vocabulary.recognizes(statement.clue) { result.clues.has(statement.clue) }
+  }
+
   var found = Understanding {}
   for clue in heard.clues() {
     if vocabulary.recognizes(clue) {

@@ -141,12 +141,32 @@ fn Keeper.learn_answer(edit self, name: Name, puzzle: Puzzle) {
 }
 
 fn Keeper.solve(edit self, verse: Str) {
+  // She searches her whole stock by the clues that she understood, leaving out only what she has
+  // already offered, and she offers what she finds before she listens again.
+  claim before solver.best_guess(stock, clues, refused) {
+    identical(stock, old @stock)
+      and last solver.understand returned understood
+      and understood.clues == clues
+      and every name in refused {
+        any offer(guess, _) returned _ { guess.name == name }
+      }
+  }
+
+  claim before Keeper.hear_retort(_) {
+    last solver.best_guess returned found
+      and (found is none or (last offer(guess, _) returned _ and identical(found, guess)))
+  }
+
   // Her own riddle stays open, and she tells no other meanwhile.
   claim identical(@round, old @round) and (@round is none or recite never called)
 
   var puzzle = Puzzle {}
   @add_lines(edit puzzle, verse)
   loop {
+    invariant every name in puzzle.refused {
+      any offer(guess, _) returned _ { guess.name == name }
+    }
+
     clues = solver.understand(@stock.vocabulary, puzzle.heard).clues
     guess = solver.best_guess(@stock, clues, puzzle.refused)
     if guess is some(thing) {
