@@ -33,6 +33,7 @@ spec fn Keeper.has_judged(self, guess: Thing, earlier: Keeper) -> Bool {
 }
 
 fn Keeper.accept(edit self, guess: Thing) {
+  proved require @stock.has_all_of(guess)  // She says that she'll remember it.
   claim @has_accepted(old self) and identical(@stock, old @stock)
 
   round = @round else panic("only a guess at an open riddle is accepted")

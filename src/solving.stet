@@ -115,11 +115,24 @@ fn learn_clue(vocabulary: Vocabulary, edit answer: Thing, statement: Statement) 
 
 // Checks the player's answer against their own riddle, and learns from it.
 fn Keeper.learn_answer(edit self, name: Name, puzzle: Puzzle) {
+  // She goes through each of its statements and no other, and keeps all that she takes from them.
+  claim before learn_clue(_, _, statement) { puzzle.heard.statements.has(statement) }
+  claim if succeeds {
+    every statement in puzzle.heard.statements { learn_clue(statement: statement) called }
+  }
+
+  claim if succeeds {
+    puzzle.heard.statements.is_empty()
+      or (last learn_clue(_, answer, _) returned _ and @stock.has_all_of(answer))
+  }
+
   var answer = @identify(name)
   is_new = not @knows(answer)
   var is_fair = true
-  for statement in puzzle.heard.statements {
+  for at, statement in puzzle.heard.statements {
     invariant @stock.is_behind(answer)
+    invariant every done in puzzle.heard.statements[..at] { learn_clue(statement: done) called }
+    invariant at == 0 or (last learn_clue(_, learned, _) returned _ and identical(learned, answer))
 
     if not learn_clue(@stock.vocabulary, edit answer, statement) { is_fair = false }
   }

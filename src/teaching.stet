@@ -201,11 +201,12 @@ fn Keeper.curiosity(self, thing: Thing, asked: [Property]) -> Contradiction? {
 }
 
 fn Keeper.follow_up(edit self, edit thing: Thing) {
-  proved require @stock.is_behind(thing)
+  proved require @stock.is_behind(thing) and @stock.has_all_of(thing)
+  claim @stock.has_all_of(thing)
 
   var asked = List<Property>()
   while asked.size < max_follow_ups and @curiosity(thing, asked) is some(pair) {
-    invariant @stock.is_behind(thing)
+    invariant @stock.is_behind(thing) and @stock.has_all_of(thing)
 
     property = pair.second.property
     asked.push(property)
