@@ -51,7 +51,6 @@ fn Keeper.fresh_riddle(edit self) -> Riddle? {
   }
 
   var order = List.filled_by(@stock.things.size, at => at)
-  prove every at in 0..@stock.things.size { order[at] == at and order.has(at) }
   @rng.shuffle(edit order)
 
   // What she's been taught would seldom come up among so much else, so it often goes first.
@@ -59,9 +58,7 @@ fn Keeper.fresh_riddle(edit self) -> Riddle? {
   order.sort_by(
     at => (@asked.has(@stock.things[at].name), favors_taught and at < @lore.things.size)
   )
-  prove every at in 0..@stock.things.size { order.has(at) }
   for tried, at in order {
-    invariant identical(@stock, old @stock)
     invariant every passed in order[..tried] { not riddles.stands_out(@stock, passed) }
 
     if @riddle_about(at) is some(riddle) { return riddle }

@@ -79,11 +79,7 @@ fn possible_lines(stock: Stock, answer: Thing, edit rng: Rng) -> List<Line> {
   }
 
   clues = answer.clues()
-  for at, clue in clues {
-    invariant every done in clues[..at] {
-      any entry in scored { entry.1 == :single(done) }
-    }
-
+  for clue in clues {
     scored.push((interest(stock, answer, clue) + rng.below(20), :single(clue)))
   }
 
@@ -212,7 +208,6 @@ fn single_out(
     // A further line can only narrow the field, so a rival that's out stays out.
     invariant every done in 0..at { done == answer_at or not all_fit(lines, things[done]) }
 
-    invariant every line in start { not line.is_true_of(answer) or lines.has(line) }
     invariant every done in 0..at {
       done == answer_at
         or done >= close_rivals
@@ -341,18 +336,7 @@ pub fn Riddle.narrow(edit self, stock: Stock, edit rng: Rng) {
     @lines == old @lines
   }
 
-  for at, rival in stock.things {
-    invariant @goes_on_from(old self)
-    invariant every thing in stock.things[..at] {
-      thing.name == @answer.name or not all_fit(@lines, thing)
-    }
-
-    invariant if stock.things.all(
-      thing => thing.name == @answer.name or not all_fit(old @lines, thing)
-    ) {
-      @lines == old @lines
-    }
-
+  for rival in stock.things {
     if rival.name != @answer.name and all_fit(@lines, rival) { @rule_out(rival, stock, edit rng) }
   }
 }

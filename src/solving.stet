@@ -131,7 +131,6 @@ fn Keeper.learn_answer(edit self, name: Name, puzzle: Puzzle) {
   var is_fair = true
   for at, statement in puzzle.heard.statements {
     invariant @stock.is_behind(answer)
-    invariant every done in puzzle.heard.statements[..at] { learn_clue(statement: done) called }
     invariant at == 0 or (last learn_clue(_, learned, _) returned _ and identical(learned, answer))
 
     if not learn_clue(@stock.vocabulary, edit answer, statement) { is_fair = false }

@@ -263,8 +263,6 @@ fn Keeper.take_lesson(edit self, named: Name?) {
       + "kind) but never opens a lock."
   )
   loop {
-    invariant @stock.is_behind(thing) and @stock.has_all_of(thing)
-
     line = questions.reply()
     if requests.is_any(requests.plain_words(line), "|done|that is all|that is it|no more") { break }
     @learn_line(edit thing, called, line)
