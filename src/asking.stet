@@ -41,14 +41,16 @@ fn Keeper.riddle_about(edit self, at: Size) -> Riddle? {
   riddles.compose(@stock, at, edit @rng, lore_size: @lore.things.size)
 }
 
+// Whether there's no thing that she can tell from the rest.
+spec fn Keeper.has_no_riddle(self) -> Bool {
+  every at in 0..@stock.things.size { not riddles.stands_out(@stock, at) }
+}
+
 // Composes a riddle about something that she hasn't used yet, if there's any such thing.
 fn Keeper.fresh_riddle(edit self) -> Riddle? {
   claim if result is some(riddle) { riddle.has_one_answer_in(@stock) }
 
-  // She only runs out if there's no thing that she can tell from the rest.
-  claim if result is none {
-    every at in 0..@stock.things.size { not riddles.stands_out(@stock, at) }
-  }
+  claim if result is none { @has_no_riddle() }
 
   var order = List.filled_by(@stock.things.size, at => at)
   @rng.shuffle(edit order)
@@ -77,6 +79,7 @@ fn Keeper.begin_round(edit self, take riddle: Riddle) {
 }
 
 fn Keeper.ask_new_riddle(edit self) {
+  claim @round is not none or @has_no_riddle()
   claim @has_told_fairly(old @round)
 
   if @round.take() is some(round) {

@@ -219,6 +219,12 @@ fn Keeper.follow_up(edit self, edit thing: Thing) {
 
 // Shows the riddle that she could now make, or says why she can't.
 fn Keeper.try_out(edit self, thing: Thing) {
+  claim if @round is none
+      and @stock.find(thing.name) is some(at)
+      and riddles.stands_out(@stock, at) {
+    recite called
+  }
+
   // Her open riddle's answer mustn't slip out, nor be singled out by her silence.
   if @round is not none {
     return Room.say("I have {thing.name} in my stock. My riddle still stands.")
