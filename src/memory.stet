@@ -84,7 +84,6 @@ fn with_lessons(lore: Stock, lessons: [Lesson]) -> Stock {
 fn Keeper.forget(edit self, name: Name) {
   // Nothing is forgotten while a riddle is open.
   claim if old @round is not none { identical(self, old self) }
-
   claim identical(@round, old @round)
 
   // Otherwise just the lessons about this thing go, and it's as her lore has it, or unknown.

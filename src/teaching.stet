@@ -23,6 +23,15 @@ fn refuse(thing: Thing, known: Clue) {
 
 // Refuses a fact, and returns true, if it goes against what she's sure of in other words.
 fn refuse_clash(vocabulary: Vocabulary, thing: Thing, fact: Fact) -> Bool {
+  claim if result { fact.sense is :plainly | :surely_not }
+  claim if result {
+    any said: Clue {
+      fact.says(said) and any consequence in vocabulary.consequences_of(said) {
+        thing.standing(consequence.opposite()) == :certain
+      }
+    }
+  }
+
   if fact.sense is not :plainly | :surely_not { return false }
   clue = Clue { property: fact.property, is_denial: fact.sense == :surely_not }
   clash = vocabulary.consequences_of(clue).first_where(consequence => {
