@@ -67,6 +67,8 @@
   reminder of how things stand.
 - In a lesson's sentence about "they", "their" and "themselves" are taken to mean the thing.
 - A name of more than five words is taken for a sentence. A new name with no article gets "the".
-- A lesson in a notebook stays as she wrote it, even if she misread it, until it's forgotten.
+- A lesson in a notebook stays as she wrote it, even if she misread it, until it's forgotten. That
+  takes any of the thing's names.
 - A notebook that can't be read stops her from starting. A lesson that can't be saved lasts the
-  evening. Two evenings that share a notebook see each other's lessons when they next start.
+  evening. Two evenings that share a notebook see each other's lessons when they next start. Where
+  those disagree, it's as if she had been told them in the order in which they were written.
