@@ -112,6 +112,12 @@ fn Keeper.hear_objection(edit self, objection: Str) {
   }
 
   failed = lines.clues_of(told).filter(clue => guess.standing(clue) == :ruled_out)
+
+  // This step makes the proof much quicker.
+  prove every clue in failed {
+    any line in told { line.clues().has(clue) } and not clue.is_denial
+  }
+
   if failed.size > 1 {
     Room.say("You have {failed.size} points to win for {guess.name}, then.")
   }
