@@ -1420,3 +1420,10 @@ test "whatever is said, the words that she recites fit one thing, and each guess
     expect winners == 1
   }
 }
+
+test "a denial in a lesson's brackets is no double meaning" {
+  var host = between_riddles()
+  reply = host.reply(["teach a rake", "it bites (not really)"])
+  expect host.could_say("rake") == []
+  expect reply.contains(`I can't follow "it bites (not really)".`)
+}
