@@ -108,9 +108,10 @@ fn is_about(vocabulary: Vocabulary, clue: Clue, property: Property) -> Bool {
 const fillers = "i|it|they|that|do|does|is|are|be|has|have|got|can|could|will|a|an|any|one|at|in|"
   + "the|of|ever|even|just|but|think|least|bit|course|way"
 
-// Whether a text says no and nothing else, as "certainly not" and "it was never flat" do.
-fn is_bare_denial(text: Str, property: Property) -> Bool {
-  (words, own) = (english.words(text), stems_in(property.words))
+// Whether a text says no and nothing else, as "certainly not" does, and as "it was never flat" does
+// if the topic is "flat".
+pub fn is_bare_denial(text: Str, topic: Str = "") -> Bool {
+  (words, own) = (english.words(text), stems_in(topic))
   english.has_denial(words) and words.all(word => {
     english.is_denial(word)
       or english.is_adverb(word)
@@ -125,7 +126,7 @@ fn is_bare_denial(text: Str, property: Property) -> Bool {
 pub fn sense_explained(vocabulary: Vocabulary, reason: Reason, property: Property) -> Sense? {
   claim result is none | some(:sometimes) or result == :figuratively(reason)
   claim if is_hedged(reason) { result == :sometimes }
-  claim if is_bare_denial(reason, property) { result is none | some(:sometimes) }
+  claim if is_bare_denial(reason, property.words) { result is none | some(:sometimes) }
 
   heard = reading.read(vocabulary, reason)
   relevant = heard.statements.filter(statement => is_about(vocabulary, statement.clue, property))
@@ -133,7 +134,7 @@ pub fn sense_explained(vocabulary: Vocabulary, reason: Reason, property: Propert
 
   affirms_nothing = heard.statements.all(statement => statement.clue.is_denial)
     and heard.unread.all(unread => unread.may_be_denied)
-  if is_bare_denial(reason, property) or (affirms_nothing and not relevant.is_empty()) {
+  if is_bare_denial(reason, property.words) or (affirms_nothing and not relevant.is_empty()) {
     return none
   }
 

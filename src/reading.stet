@@ -49,7 +49,12 @@ fn complement(kind: Kind, words: [Text], is_denial: Bool) -> Clue? {
     rest = rest[1..]
   }
 
-  if rest.is_empty() { return none }
+  // There's no property in "is not really" or "is certainly not".
+  if rest.all(word => word is "really" | "actually" | "literally" | "quite" | "at" | "all")
+      or rest.last() is some("not" | "never") {
+    return none
+  }
+
   Clue { property: Property { kind, words: english.of_me(rest) }, is_denial: is_denied }
 }
 

@@ -113,10 +113,15 @@ fn take_in(
 // What a line says, and the explanation that follows each statement, by its position.
 type Explained { heard: Reading, reasons: Map<Int, Reason> }
 
+fn unfollowed(line: Str) -> Explained {
+  unread = reading.Unread { words: line.trim(), may_be_denied: true }
+  Explained { heard: Reading { unread: [unread] }, reasons: Map() }
+}
+
 // Reads a line such as "it has keys (the black and white kind) but never opens a lock".
 fn Keeper.read_explained(self, names: [Name], line: Str) -> Explained {
   bracketed = line.replace(" because ", " (")
-  var said = "", reasons = Map<Int, Reason>()
+  var said = "", reasons = Map<Int, Reason>(), asides = List<Text>()
   for at, part in bracketed.split_text("(") {
     if at == 0 {
       said = part
@@ -124,6 +129,7 @@ fn Keeper.read_explained(self, names: [Name], line: Str) -> Explained {
     }
 
     (aside, rest) = part.cut(')')
+    asides.push(aside)
     if questions.is_hedged(aside) {
       said.add(" sometimes")
     } else if questions.reason_in(aside) is some(reason) {
@@ -134,7 +140,21 @@ fn Keeper.read_explained(self, names: [Name], line: Str) -> Explained {
     said.add(" {rest else ""}")
   }
 
-  Explained { heard: reading.read(@stock.vocabulary, subjects.with_pronouns(names, said)), reasons }
+  var heard = reading.read(@stock.vocabulary, subjects.with_pronouns(names, said))
+  asides.extend(heard.unread.map(unread => unread.words))
+  has_bare_denial = asides.any(aside => questions.is_bare_denial(aside))
+  for edit statement in heard.statements {
+    if statement.clue.is_denial { continue }
+
+    // She can't tell how much of the line a "not really" takes back.
+    if has_bare_denial { return unfollowed(line) }
+    reason = reasons.get(statement.position) else continue
+    sense = questions.sense_explained(@stock.vocabulary, reason, statement.clue.property)
+      else return unfollowed(line)
+    if sense == :sometimes { statement.is_hedged = true }
+  }
+
+  Explained { heard, reasons }
 }
 
 fn echo(kept: [Fact]) {
