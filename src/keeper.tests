@@ -1465,3 +1465,5 @@ test "an aside gives the same sense in a lesson as in an answer" {
       == flatness_after("What is flat?|a rake|in a way, {aside}")
   }
 }
+
+test "as if is no double meaning" { expect flatness_after("a saw|but|as if") == [] }
