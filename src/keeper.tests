@@ -1467,3 +1467,30 @@ test "an aside gives the same sense in a lesson as in an answer" {
 }
 
 test "as if is no double meaning" { expect flatness_after("a saw|but|as if") == [] }
+
+test "a reply that explains nothing is no double meaning, wherever it's given" {
+  conversation = each(chances_to_explain + ["teach a rake|it is flat (REPLY)"])
+  for reply in [
+    "as if",
+    "nah",
+    "false",
+    "I doubt it",
+    "I was wrong",
+    "you wish",
+    "fat chance",
+    "it is untrue",
+    "you're right, it isn't",
+    "I have no idea",
+    "who knows",
+    "I can't say",
+    "what?",
+    "what do you mean?",
+    "ok",
+    "thanks",
+    "I think so",
+    "a bit",
+  ] {
+    senses = flatness_after(conversation.replace("REPLY", reply))
+    expect senses.filter(sense => sense != :surely_not) == []
+  }
+}
