@@ -108,30 +108,46 @@ fn is_about(vocabulary: Vocabulary, clue: Clue, property: Property) -> Bool {
 const fillers = "i|it|they|that|do|does|is|are|be|has|have|got|can|could|will|a|an|any|one|at|in|"
   + "the|of|ever|even|just|but|think|least|bit|course|way"
 
+fn is_filler(word: Str) -> Bool {
+  english.is_denial(word) or english.is_helping_verb(word) or requests.is_any(word, fillers)
+}
+
 // Whether a text says no and nothing else, as "certainly not" does, and as "it was never flat" does
 // if the topic is "flat".
 pub fn is_bare_denial(text: Str, topic: Str = "") -> Bool {
   (words, own) = (english.words(text), stems_in(topic))
-  english.has_denial(words) and words.all(word => {
-    english.is_denial(word)
-      or english.is_adverb(word)
-      or english.is_helping_verb(word)
-      or requests.is_any(word, fillers)
-      or own.has(english.stem(word))
-  })
+  english.has_denial(words)
+    and words.all(word => is_filler(word) or english.is_adverb(word) or own.has(english.stem(word)))
+}
+
+// With these a player agrees, disagrees or doubts, but says nothing of a thing.
+const reply_words = "yes|ok|okay|thanks|right|true|sure|so|as|if|nah|nope|false|untrue|wrong|doubt|"
+  + "am|you|you're|who|what|know|knows|idea|clue|guess|suppose|mean"
+
+const stock_replies = "you wish|fat chance|no chance|dream on|in your dreams|just kidding|"
+  + "just joking|i can not say|i can not tell"
+
+// Whether a text is a question, or has no word that could explain anything.
+fn explains_nothing(text: Str) -> Bool {
+  text.ends_with("?")
+    or requests.is_any(requests.plain_words(text), stock_replies)
+    or english.words(text).all(word => is_filler(word) or requests.is_any(word, reply_words))
 }
 
 // Returns the sense in which an explanation gives a thing the property. That's a double meaning,
-// unless it hedges the property. It's none if all that it does is deny it.
+// unless it hedges the property. It's none if all that it does is deny it, or it explains nothing.
 pub fn sense_explained(vocabulary: Vocabulary, reason: Reason, property: Property) -> Sense? {
   claim result is none | some(:sometimes) or result == :figuratively(reason)
   claim if is_hedged(reason) { result == :sometimes }
-  claim if is_bare_denial(reason, property.words) { result is none | some(:sometimes) }
+  claim if is_bare_denial(reason, property.words) or explains_nothing(reason) {
+    result is none | some(:sometimes)
+  }
 
   heard = reading.read(vocabulary, reason)
   relevant = heard.statements.filter(statement => is_about(vocabulary, statement.clue, property))
   if is_hedged(reason) or relevant.any(statement => statement.is_hedged) { return :sometimes }
 
+  if explains_nothing(reason) { return none }
   affirms_nothing = heard.statements.all(statement => statement.clue.is_denial)
     and heard.unread.all(unread => unread.may_be_denied)
   if is_bare_denial(reason, property.words) or (affirms_nothing and not relevant.is_empty()) {
@@ -150,7 +166,7 @@ spec fn is_how_reply_was_read(sense: Sense, property: Property) -> Bool {
 }
 
 const ask_for_reason = "In what way? I have to be able to explain it."
-const ask_if_denied = `That sounds like a no. Say "no", or tell me in what way it's so.`
+const ask_again = `That's no explanation. Say "no", or tell me in what way it's so.`
 
 // Returns the sense that the player gives, which is a double meaning if they explain one, or none
 // if they can't say.
@@ -166,7 +182,7 @@ pub fn in_what_way(vocabulary: Vocabulary, question: Str, property: Property) ->
       :doubt => return none
       :in_a_way(some(reason)) | :other(some(reason)) => {
         if sense_explained(vocabulary, reason, property) is some(sense) { return sense }
-        Room.say(ask_if_denied)
+        Room.say(ask_again)
       }
       :in_a_way(none) | :other(none) => Room.say(ask_for_reason)
     }
@@ -184,7 +200,7 @@ pub fn whether(vocabulary: Vocabulary, property: Property) -> Sense? {
       :doubt => return none
       :in_a_way(some(reason)) => {
         return sense_explained(vocabulary, reason, property)
-          else in_what_way(vocabulary, ask_if_denied, property)
+          else in_what_way(vocabulary, ask_again, property)
       }
       :in_a_way(none) => return in_what_way(vocabulary, ask_for_reason, property)
       :other(_) => Room.say(`Say "yes", "no", "sometimes", "in a way", "no idea" or "never mind".`)
