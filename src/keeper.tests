@@ -1494,3 +1494,9 @@ test "a reply that explains nothing is no double meaning, wherever it's given" {
     expect senses.filter(sense => sense != :surely_not) == []
   }
 }
+
+test "no doubt is not a no" {
+  var host = between_riddles()
+  _ = host.reply(["teach a rake", "it has teeth", "done", each("no doubt", "no clue")])
+  expect host.could_say("rake") == ["have teeth"]
+}
