@@ -1500,3 +1500,51 @@ test "no doubt is not a no" {
   _ = host.reply(["teach a rake", "it has teeth", "done", each("no doubt", "no clue")])
   expect host.could_say("rake") == ["have teeth"]
 }
+
+// Each way of reaching her question whether a thing is flat.
+const chances_to_answer: List<Text> = [
+  "a plank|yes|no|REPLY",
+  "a river|but|its rocks are teeth|REPLY|never mind",
+  "What is flat and cuts?|a saw|REPLY",
+]
+
+// Returns each line about flatness that she could say of anything but a comb.
+fn flat_lines_after(conversation: Str, reply: Str) -> List<Text> {
+  var host = asking_about_comb()
+  _ = host.reply(conversation.replace("REPLY", reply).split('|').list())
+  ["plank", "river", "saw"]
+    .flat_map(name => host.could_say(name))
+    .filter(line => line.ends_with(" flat"))
+}
+
+test "a yes or a no that's taken back or qualified gives her no line" {
+  (conversation, opening) = (each(chances_to_answer), each("yes", "yeah", "no", "nope"))
+  opposite = if opening.starts_with("y") { "it isn't" } else { "it is" }
+  for rest in [
+    opposite,
+    "and yes and no",
+    "but not really",
+    "but only figuratively",
+    "in a manner of speaking",
+    "except when it's bent",
+    "unless it's bent",
+    "it sometimes lies flat",
+  ] {
+    expect flat_lines_after(conversation, "{opening}, {rest}") == []
+  }
+
+  for reply in ["no doubt", "no clue", "no one knows", "no question about it"] {
+    expect not flat_lines_after(conversation, reply).has("am not flat")
+  }
+}
+
+test "a yes or a no that's only added to is taken" {
+  conversation = "What is flat and cuts?|a saw|REPLY"
+  for reply in ["yes", "yes it is", "yes, like a sheet", "Yeah, of course"] {
+    expect flat_lines_after(conversation, reply) == ["am flat"]
+  }
+
+  for reply in ["no way", "no it isn't", "no, never", "no, it's bumpy", "no it has bumps", "nope"] {
+    expect flat_lines_after(conversation, reply) == ["am not flat"]
+  }
+}
