@@ -23,7 +23,8 @@ pub fn reply() -> Text {
   line
 }
 
-type Answer = sense(Sense) | in_a_way(Reason?) | doubt | other(Reason?)
+// `mixed` opens with a yes or a no, but doesn't keep to it.
+type Answer = sense(Sense) | in_a_way(Reason?) | doubt | mixed | other(Reason?)
 
 const non_reasons = "because|just because|it just does|it just is|it just has|i say so|trust me|"
   + "obviously|somehow"
@@ -46,6 +47,15 @@ pub fn is_hedged(line: Str) -> Bool {
     or (whole.had_hedge and after_any(said, "yes|yeah|not always") is not none)
 }
 
+const qualifiers =
+  "but|and|though|although|except|unless|if|when|only|sense|manner|figuratively|" + "metaphorically"
+
+// Whether what follows a yes or a no might take some of it back.
+fn is_qualified(rest: Str) -> Bool {
+  words = english.words(rest)
+  hedges.take_out(words).had_hedge or words.any(word => requests.is_any(word, qualifiers))
+}
+
 fn answer_in(line: Str) -> Answer {
   said = requests.plain_words(line)
   for hedge in ["in a way", "in a sense", "sort of", "kind of", "figuratively"] {
@@ -60,12 +70,19 @@ fn answer_in(line: Str) -> Answer {
     return :sense(:sometimes)
   }
 
-  if requests.is_any(said, requests.noes) or after_any(said, "no|nope|of course not") is not none {
-    return :sense(:surely_not)
+  if requests.is_any(said, requests.noes) { return :sense(:surely_not) }
+  if requests.is_any(said, requests.yeses) { return :sense(:plainly) }
+  if after_any(said, "no|nope|of course not") is some(rest) {
+    // In "no doubt" and "no clue", the "no" isn't a word by itself.
+    is_alone = not line.trim().lower_ascii().starts_with("no ")
+      or after_any(rest, "it|they|i|no|not|never|way|thanks|of course") is not none
+    is_plain = is_alone and not is_qualified(rest) and not requests.is_any(rest, requests.yeses)
+    return if is_plain { :sense(:surely_not) } else { :mixed }
   }
 
-  if requests.is_any(said, requests.yeses) or after_any(said, "yes|yeah") is not none {
-    return :sense(:plainly)
+  if after_any(said, "yes|yeah") is some(rest) {
+    is_plain = not is_qualified(rest) and not english.has_denial(english.words(rest))
+    return if is_plain { :sense(:plainly) } else { :mixed }
   }
 
   :other(reason_in(line))
@@ -166,6 +183,7 @@ spec fn is_how_reply_was_read(sense: Sense, property: Property) -> Bool {
 }
 
 const ask_for_reason = "In what way? I have to be able to explain it."
+const ask_for_one_answer = `Say "yes", "no", "sometimes", "in a way", "no idea" or "never mind".`
 const ask_again = `That's no explanation. Say "no", or tell me in what way it's so.`
 
 // Returns the sense that the player gives, which is a double meaning if they explain one, or none
@@ -185,6 +203,7 @@ pub fn in_what_way(vocabulary: Vocabulary, question: Str, property: Property) ->
         Room.say(ask_again)
       }
       :in_a_way(none) | :other(none) => Room.say(ask_for_reason)
+      :mixed => Room.say(ask_for_one_answer)
     }
   }
 }
@@ -203,7 +222,7 @@ pub fn whether(vocabulary: Vocabulary, property: Property) -> Sense? {
           else in_what_way(vocabulary, ask_again, property)
       }
       :in_a_way(none) => return in_what_way(vocabulary, ask_for_reason, property)
-      :other(_) => Room.say(`Say "yes", "no", "sometimes", "in a way", "no idea" or "never mind".`)
+      :mixed | :other(_) => Room.say(ask_for_one_answer)
     }
   }
 }
