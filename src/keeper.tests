@@ -1548,3 +1548,9 @@ test "a yes or a no that's only added to is taken" {
     expect flat_lines_after(conversation, reply) == ["am not flat"]
   }
 }
+
+test "well done is no answer to a riddle" {
+  var host = between_riddles()
+  _ = host.reply(["What never bites?", "well done"])
+  expect host.stock.things.size == 4
+}
