@@ -1554,3 +1554,16 @@ test "well done is no answer to a riddle" {
   _ = host.reply(["What never bites?", "well done"])
   expect host.stock.things.size == 4
 }
+
+test "an everyday verdict on her guess does what a plain one does" {
+  (plain, others) = each([
+    ("yes", "That's right!|that's it|that's correct|exactly|yup|you got it|Well done|spot on"),
+    ("no", "nah|no, sorry|Sorry, no|not quite|close|afraid not|I'm afraid not|that's wrong"),
+  ])
+  var expected = between_riddles()
+  reply = expected.reply(["What never bites?", plain])
+  for other in others.split('|') {
+    var host = between_riddles()
+    expect host.reply(["What never bites?", other]) == reply
+  }
+}
