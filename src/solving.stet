@@ -22,13 +22,21 @@ fn hear_verse() -> Text {
   }
 }
 
+// These would otherwise pass for the name of the answer, or for a further line.
+const praises = "that is right|that is correct|that is it|exactly|indeed|yup|you got it|got it|"
+  + "you have it|well done|spot on|good guess|bravo"
+
+const regrets = "try again|guess again|nah|sorry|no sorry|sorry no|not quite|close|nearly|almost|"
+  + "afraid not|i am afraid not|that is wrong|that is not it|incorrect"
+
 fn Keeper.retort_in(self, line: Str) -> Retort? {
   said = requests.plain_words(line)
+  if requests.is_any(said, praises) { return :yes }
   if requests.is_any(said, requests.yeses) or requests.after_any(said, "yes") is not none {
     return :yes
   }
 
-  if requests.is_any(said, requests.noes) or said is "try again" | "guess again" { return :no }
+  if requests.is_any(said, requests.noes) or requests.is_any(said, regrets) { return :no }
 
   // "No legs" is a denial, and not a no with something after it.
   if opens_with_denial(@stock.vocabulary, line) { return :further_line(line) }
