@@ -1567,3 +1567,9 @@ test "an everyday verdict on her guess does what a plain one does" {
     expect host.reply(["What never bites?", other]) == reply
   }
 }
+
+test "what a thing can be is only sometimes so" {
+  var host = between_riddles()
+  _ = host.reply(["teach a rake", "it can be red", "it bites, now and then"])
+  expect host.senses("rake") == [("red", Sense.sometimes), ("bite", Sense.sometimes)]
+}
