@@ -1573,3 +1573,40 @@ test "what a thing can be is only sometimes so" {
   _ = host.reply(["teach a rake", "it can be red", "it bites, now and then"])
   expect host.senses("rake") == [("red", Sense.sometimes), ("bite", Sense.sometimes)]
 }
+
+test "a hedge of several words, or a doubt, does what sometimes does" {
+  (pattern, _) = each(hedged_lines)
+  expected = echo_of("a mole", pattern.replace("HEDGE", "sometimes"))
+  for hedge in [
+    "at times",
+    "now and then",
+    "now and again",
+    "every now and then",
+    "from time to time",
+    "once in a while",
+    "on occasion",
+    "maybe",
+    "perhaps",
+    "possibly",
+    "probably",
+  ] {
+    expect echo_of("a mole", pattern.replace("HEDGE", hedge)) == expected
+  }
+}
+
+test "can is a hedge of what a thing is or has, but not of what it does, nor in a denial" {
+  (line, same) = each([
+    ("it can be hot", "it is sometimes hot"),
+    ("it could be hot, white and furry", "it is sometimes hot, white and furry"),
+    ("they can also be hot", "it is sometimes hot"),
+    ("it has legs and can be hot", "it has legs and is sometimes hot"),
+    ("it can have a tail", "it sometimes has a tail"),
+    ("it can look like a twig", "it sometimes looks like a twig"),
+    ("it can be hot but swims", "it is sometimes hot but swims"),
+    ("it can swim", "it swims"),
+    ("it can look up", "it looks up"),
+    ("it can't be hot", "it isn't hot"),
+    ("it can never have a tail", "it has no tail"),
+  ])
+  expect echo_of("a mole", line) == echo_of("a mole", same)
+}
