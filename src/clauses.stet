@@ -44,7 +44,8 @@ pub fn split(vocabulary: Vocabulary, text: Str) -> List<Clause> {
   for sentence in sentences(text) {
     for at, part in unicode.split_where(sentence, c => c is ',' | ':' | '—' | '/') {
       found.push(Clause { link: if at == 0 { :stop } else { :comma }, words: [] })
-      for word in english.words(part).join(" ").replace(" with no ", " without no ").words() {
+      said = hedges.shortened(english.words(part)).join(" ")
+      for word in said.replace(" with no ", " without no ").words() {
         if link_of(word) is some(link) {
           found.push(Clause { link, words: [] })
         } else {
@@ -60,6 +61,15 @@ pub fn split(vocabulary: Vocabulary, text: Str) -> List<Clause> {
   share_your_verbs(vocabulary, edit hedged)
   mark_lists(vocabulary, edit hedged)
   hedged
+}
+
+// What can swim does swim, but what can be red needn't be.
+fn is_only_possible(words: [Text]) -> Bool {
+  said = predicate(words)
+  lead = words[..words.size - said.words.size]
+  (lead.has("can") or lead.has("could"))
+    and not (said.is_denial or said.is_about_you)
+    and said.words is ["be" | "have" | "resemble", _, ..] | ["look", "like", ..]
 }
 
 // Takes the hedges out of the words. One that stands alone goes to the clauses beside it, as in
@@ -79,7 +89,8 @@ fn with_hedges(plain: [Clause]) -> List<Clause> {
       continue
     }
 
-    hedge: Hedge? = if is_introduced or (said.had_hedge and not said.is_at_end) {
+    is_opened = (said.had_hedge and not said.is_at_end) or is_only_possible(said.words)
+    hedge: Hedge? = if is_introduced or is_opened {
       :leading
     } else if said.had_hedge {
       :trailing

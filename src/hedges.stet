@@ -3,6 +3,19 @@
 fn is_hedge(word: Str) -> Bool {
   word is "sometimes" | "often" | "usually" | "rarely" | "seldom" | "hardly"
     or word is "occasionally" | "frequently" | "generally" | "normally"
+    or word is "maybe" | "perhaps" | "possibly" | "probably"
+}
+
+const hedge_phrases: List<Text> = [
+  "at times", "every now and then", "now and then", "now and again", "from time to time",
+  "once in a while", "on occasion",
+]
+
+// Returns the words with "sometimes" in place of each hedge that takes several.
+pub fn shortened(phrase: [Text]) -> List<Text> {
+  var text = " {phrase.join(" ")} "
+  for hedge in hedge_phrases { text = text.replace(" {hedge} ", " sometimes ") }
+  text.words().map(word => Text(word))
 }
 
 fn is_degree(word: Str) -> Bool {
@@ -14,7 +27,7 @@ pub data Unhedged { words: List<Text> = [], had_hedge: Bool = false, is_at_end: 
 
 pub fn take_out(phrase: [Text]) -> Unhedged {
   var found = Unhedged {}
-  for word in phrase {
+  for word in shortened(phrase) {
     if word == "ever" and found.is_at_end { continue }
     before = found.words.last() else ""
     found.is_at_end = is_hedge(word)

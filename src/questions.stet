@@ -41,7 +41,8 @@ pub fn reason_in(text: Str) -> Reason? {
 pub fn is_hedged(line: Str) -> Bool {
   said = requests.plain_words(line)
   whole = hedges.take_out(english.words(said))
-  opening = english.words(said.trim_prefix("not ").trim_prefix("only ")).first_items(1)
+  rest = english.words(said.trim_prefix("not ").trim_prefix("only "))
+  opening = hedges.shortened(rest).first_items(1)
   whole.is_bare()
     or hedges.take_out(opening).had_hedge
     or (whole.had_hedge and after_any(said, "yes|yeah|not always") is not none)
@@ -66,6 +67,7 @@ fn answer_in(line: Str) -> Answer {
   }
 
   if after_any(said, requests.doubts) is not none { return :doubt }
+  if said is "maybe" | "perhaps" | "possibly" { return :doubt }
   if is_hedged(line) or after_any(said, "some do|some are|it depends") is not none {
     return :sense(:sometimes)
   }
