@@ -1610,3 +1610,8 @@ test "can is a hedge of what a thing is or has, but not of what it does, nor in 
   ])
   expect echo_of("a mole", line) == echo_of("a mole", same)
 }
+
+test "maybe is no answer, and wins no point" {
+  reply = each("maybe", "perhaps", "possibly", "probably") + each("", " not")
+  expect flatness_after("{each("a saw|but", "a plank|yes|no")}|{reply}") == []
+}

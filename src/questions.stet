@@ -67,7 +67,7 @@ fn answer_in(line: Str) -> Answer {
   }
 
   if after_any(said, requests.doubts) is not none { return :doubt }
-  if said is "maybe" | "perhaps" | "possibly" { return :doubt }
+  if said.trim_suffix(" not") is "maybe" | "perhaps" | "possibly" | "probably" { return :doubt }
   if is_hedged(line) or after_any(said, "some do|some are|it depends") is not none {
     return :sense(:sometimes)
   }
