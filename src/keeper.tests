@@ -1615,3 +1615,9 @@ test "maybe is no answer, and wins no point" {
   reply = each("maybe", "perhaps", "possibly", "probably") + each("", " not")
   expect flatness_after("{each("a saw|but", "a plank|yes|no")}|{reply}") == []
 }
+
+test "what's far from hot isn't hot" {
+  var host = well_read()
+  reply = host.reply([each("What is far from hot?", "Riddle me this: it isnt hot")])
+  expect not reply.contains("something that is hot")
+}
