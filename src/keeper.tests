@@ -1621,3 +1621,45 @@ test "what's far from hot isn't hot" {
   reply = host.reply([each("What is far from hot?", "Riddle me this: it isnt hot")])
   expect not reply.contains("something that is hot")
 }
+
+test "however a denial is spelled, she takes the same from it" {
+  line = each([
+    "it isn't hot",
+    "they aren't hot",
+    "it hasn't got legs",
+    "they haven't got legs",
+    "it doesn't swim",
+    "it can't swim",
+    "it won't swim",
+    "it couldn't swim",
+    "it wouldn't swim",
+    "it didn't swim",
+    "it wasn't hot",
+    "it ain't hot",
+    "it mustn't swim",
+  ])
+  expected = taken_from_lines(line)
+  expect expected.1.all(clue => clue.is_denial)
+  for mark in ["", "’", "‘", "`", "´", "ʼ"] {
+    expect taken_from_lines(line.replace("'", mark)) == expected
+  }
+}
+
+test "however a denial is implied, she doesn't go by its opposite" {
+  (pattern, items) = each([
+    ("it is far from ITEM", "hot|white"),
+    ("it is the opposite of ITEM", "hot|white"),
+    ("it is too dull to be ITEM", "hot|white"),
+    ("it refuses to ITEM", "swim|sing"),
+    ("it fails to ITEM", "swim|sing"),
+    ("nobody saw it ITEM", "swim|sing"),
+    ("nowhere does it ITEM", "swim|sing"),
+    ("it has fins instead of ITEM", "legs|arms"),
+    ("it has everything except ITEM", "legs|arms"),
+  ])
+  vocabulary = with_listed_properties().stock.vocabulary
+  for item in items.split('|') {
+    heard = reading.read(vocabulary, pattern.replace("ITEM", item))
+    expect solver.understand(vocabulary, heard).clues.filter(clue => not clue.is_denial) == []
+  }
+}
