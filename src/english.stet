@@ -13,6 +13,13 @@ pub fn is_denial(word: Str) -> Bool {
   word is "no" | "not" | "never" | "neither" | "none" | "nothing" | "unable" | "lack" | "lacks"
 }
 
+// Whether what follows a word may be untrue of the thing, as in "far from hot" or "refuses to fly".
+pub fn may_deny(word: Str) -> Bool {
+  is_denial(word)
+    or word is "nobody" | "nowhere" | "far" | "opposite" | "too" | "instead" | "except" | "unlike"
+    or first_person(word) is "refuse" | "fail"
+}
+
 pub fn has_denial(phrase: [Text]) -> Bool { phrase.any(word => is_denial(word)) }
 
 pub fn without_article(phrase: Str) -> Str {
@@ -38,6 +45,8 @@ fn spelled_out(word: Str) -> Text {
     "can't" | "cant" | "cannot" => "can not"
     "won't" | "wont" => "will not"
     "dont" | "doesnt" => "do not"
+    "isnt" | "arent" | "wasnt" | "werent" | "aint" | "hasnt" | "havent" | "hadnt" | "didnt"
+      | "couldnt" | "wouldnt" | "shouldnt" | "mustnt" => "{word.trim_suffix("nt")} not"
     "i'm" | "im" => "i am"
     "i've" => "i have"
     "it's" | "that's" | "what's" => "{word.trim_suffix("'s")} is"
@@ -48,7 +57,8 @@ fn spelled_out(word: Str) -> Text {
 // Returns the words in lower case, without punctuation, and with contractions spelled out.
 pub fn words(text: Str) -> List<Text> {
   edges = ascii_set("'-")
-  lower = unicode.lower(unicode.nfc(text)).replace("’", "'")
+  var lower = unicode.lower(unicode.nfc(text))
+  for mark in ["’", "‘", "`", "´", "ʼ"] { lower = lower.replace(mark, "'") }
   var found = List<Text>()
   for run in unicode.split_where(lower, c => not is_word_part(c)) {
     for word in spelled_out(run.trim_chars(edges)).words() { found.push(word) }

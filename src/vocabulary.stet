@@ -131,7 +131,7 @@ pub fn Vocabulary.near(self, clue: Clue) -> List<Clue> {
 // can't be taken as "smile".
 pub fn Vocabulary.gist(self, words: Str, kind: Kind?) -> Clue? {
   all = words.words().list()
-  end = all.find_where(word => english.is_denial(word)) else all.size
+  end = all.find_where(word => english.may_deny(word)) else all.size
   stems = Set.of(stems_of(all[..end].join(" ")))
   var best: Clue? = none, best_size = 0
   for phrase, pointer in @pointers {
