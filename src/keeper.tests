@@ -1663,3 +1663,9 @@ test "however a denial is implied, she doesn't go by its opposite" {
     expect solver.understand(vocabulary, heard).clues.filter(clue => not clue.is_denial) == []
   }
 }
+
+test "what can't live without water isn't dead" {
+  var host = well_read()
+  _ = host.reply(["teach a newt", "it can't live without water", "it never bites, unless provoked"])
+  expect host.could_say("newt") == ["never live without water"]
+}
