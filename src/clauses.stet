@@ -1,5 +1,5 @@
 // Splits a sentence into clauses, and finds where the verb of each one starts.
-part not_only, your_verbs
+part conditions, not_only, your_verbs
 
 import unicode
 import ./clues { Clue, Property }
@@ -23,7 +23,8 @@ pub data Clause {
   closing_link: Link? = none,  // that of the last item, if the next clause follows it in a list
   // it goes on from "you", as "eat it" does in "you can cook and eat it"
   is_about_you: Bool = false,
-  is_unclear: Bool = false,  // she can't tell what it shares with the clauses beside it
+  is_conditional: Bool = false,  // it follows a condition such as "when it is wet"
+  is_unclear: Bool = false,      // she can't tell what it shares with the clauses beside it
 }
 
 table link_of(word: Str) -> Link? {
@@ -39,25 +40,44 @@ pub fn sentences(text: Str) -> List<Str> {
   unicode.split_where(text, c => c is ';' | '.' | '?' | '!')
 }
 
+fn add_clauses(vocabulary: Vocabulary, sentence: Str, edit found: List<Clause>) {
+  all_words = english.words(sentence)
+  var is_denied = false
+  for part_at, part in unicode.split_where(sentence, c => c is ',' | ':' | '—' | '/') {
+    var clause = Clause { link: if part_at == 0 { :stop } else { :comma }, words: [] }
+    words = hedges.shortened(english.words(part))
+    for at, word in words {
+      after = words[at + 1..]
+      joint = if at > 0 and word == "with" and after is ["no", _, ..] {
+        "without"
+      } else {
+        word[..]
+      }
+
+      if starts_exception(vocabulary, joint, clause, after) {
+        clause.is_unclear = true
+      } else if link_of(joint) is some(link)
+          and not starts_condition(joint, clause, is_denied, all_words) {
+        found.push(replace(edit clause, Clause { link, words: [] }))
+        if link == :contrast { is_denied = false }
+        continue
+      }
+
+      clause.words.push(word)
+      if english.is_denial(word) { is_denied = true }
+    }
+
+    found.push(clause)
+  }
+}
+
 pub fn split(vocabulary: Vocabulary, text: Str) -> List<Clause> {
   var found = List<Clause>()
-  for sentence in sentences(text) {
-    for at, part in unicode.split_where(sentence, c => c is ',' | ':' | '—' | '/') {
-      found.push(Clause { link: if at == 0 { :stop } else { :comma }, words: [] })
-      said = hedges.shortened(english.words(part)).join(" ")
-      for word in said.replace(" with no ", " without no ").words() {
-        if link_of(word) is some(link) {
-          found.push(Clause { link, words: [] })
-        } else {
-          found[found.size - 1].words.push(word)
-        }
-      }
-    }
-  }
-
+  for sentence in sentences(text) { add_clauses(vocabulary, sentence, edit found) }
   found.retain(clause => not clause.words.is_empty() and not is_closing_question(clause.words))
   affirm_both_halves(vocabulary, edit found)
   var hedged = with_hedges(found)
+  mark_conditions(edit hedged)
   share_your_verbs(vocabulary, edit hedged)
   mark_lists(vocabulary, edit hedged)
   hedged

@@ -13,10 +13,15 @@ pub fn is_denial(word: Str) -> Bool {
   word is "no" | "not" | "never" | "neither" | "none" | "nothing" | "unable" | "lack" | "lacks"
 }
 
+pub fn opens_condition(word: Str) -> Bool {
+  word is "if" | "when" | "whenever" | "while" | "until" | "unless" | "except" | "without"
+}
+
 // Whether what follows a word may be untrue of the thing, as in "far from hot" or "refuses to fly".
 pub fn may_deny(word: Str) -> Bool {
   is_denial(word)
     or word is "nobody" | "nowhere" | "far" | "opposite" | "too" | "instead" | "except" | "unlike"
+    or word is "but" | "without" | "unless"
     or first_person(word) is "refuse" | "fail"
 }
 

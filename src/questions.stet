@@ -37,7 +37,8 @@ pub fn reason_in(text: Str) -> Reason? {
   if said.is_empty() or requests.is_any(said, non_reasons) { none } else { Reason.of(reason) }
 }
 
-// Whether an answer or an aside is a hedge, opens with one, or is a yes with one in it.
+// Whether an answer or an aside is a hedge, opens with one or with an exception, or is a yes with a
+// hedge in it.
 pub fn is_hedged(line: Str) -> Bool {
   said = requests.plain_words(line)
   whole = hedges.take_out(english.words(said))
@@ -45,6 +46,7 @@ pub fn is_hedged(line: Str) -> Bool {
   opening = hedges.shortened(rest).first_items(1)
   whole.is_bare()
     or hedges.take_out(opening).had_hedge
+    or after_any(said, "only if|only when|unless|except|apart from") is not none
     or (whole.had_hedge and after_any(said, "yes|yeah|not always") is not none)
 }
 

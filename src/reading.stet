@@ -64,7 +64,8 @@ fn action(words: [Text], is_denial: Bool) -> Clue {
   require words.size > 0
 
   var rest = copy words[1..]
-  negation = rest.first_items(2).find_where(word => word is "no" | "nothing")
+  opening = rest.first_items(if rest is ["with", "no", ..] { 1 } else { 2 })
+  negation = opening.find_where(word => word is "no" | "nothing")
   if negation is some(at) {
     if rest[at] == "no" { _ = rest.remove(at) } else { rest[at] = "anything" }
   }
@@ -295,7 +296,7 @@ pub fn read(vocabulary: Vocabulary, text: Str) -> Reading {
         clue: vocabulary.reworded(clue),
         position,
         is_contrast: clause.link is :contrast | :lack,
-        is_hedged: context.is_hedged or context.is_choice,
+        is_hedged: context.is_hedged or context.is_choice or clause.is_conditional,
       })
     } else {
       may_be_denied = context.denial is not none

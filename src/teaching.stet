@@ -144,11 +144,15 @@ fn Keeper.read_explained(self, names: [Name], line: Str) -> Explained {
   asides.extend(heard.unread.map(unread => unread.words))
   has_bare_denial = asides.any(aside => questions.is_bare_denial(aside))
   for edit statement in heard.statements {
-    if statement.clue.is_denial { continue }
+    given = reasons.get(statement.position)
+    if statement.clue.is_denial {
+      if clauses.is_condition(english.words(given else "")) { statement.is_hedged = true }
+      continue
+    }
 
     // She can't tell how much of the line a "not really" takes back.
     if has_bare_denial { return unfollowed(line) }
-    reason = reasons.get(statement.position) else continue
+    reason = given else continue
     sense = questions.sense_explained(@stock.vocabulary, reason, statement.clue.property)
       else return unfollowed(line)
     if sense == :sometimes { statement.is_hedged = true }

@@ -147,6 +147,11 @@ pub fn Vocabulary.gist(self, words: Str, kind: Kind?) -> Clue? {
 }
 
 pub fn Vocabulary.gist_of(self, clue: Clue) -> Clue? {
+  // What never flies without wind does fly.
+  is_limited =
+    clue.property.words.words().any(word => english.opens_condition(word) or word == "no")
+  if clue.is_denial and is_limited { return none }
+
   rough = rough_property(clue.property)
   @gist(rough.words, rough.kind)?.denied_if(clue.is_denial)
 }
