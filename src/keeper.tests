@@ -1739,3 +1739,9 @@ test "a part that's no condition still stands by itself" {
   ])
   expect_same_as(line, sentences)
 }
+
+test "what eats birds, which fly, doesn't fly" {
+  var host = between_riddles()
+  _ = host.reply(["teach a cat", "it eats birds, which fly"])
+  expect host.could_say("cat") == ["eat birds"]
+}
