@@ -1745,3 +1745,40 @@ test "what eats birds, which fly, doesn't fly" {
   _ = host.reply(["teach a cat", "it eats birds, which fly"])
   expect host.could_say("cat") == ["eat birds"]
 }
+
+test "a verb that may belong to something else gives her no line" {
+  (pattern, kept) = each([
+    ("it eats birds, which DO", "eat birds"),
+    ("it eats birds, which hop and DO", "eat birds"),
+    ("it follows people, who DO", "follow people"),
+    ("it has a lid, which DOES", "have a lid"),
+    ("it has a lid that opens and DOES", "have a lid that opens"),
+    ("it eats mice that have fur and DO", "eat mice that have fur"),
+    ("it looks like a bird that flies and DOES", "look like a bird that flies"),
+    ("it is able to hop and DO", "am able to hop"),
+    ("it never hops while it eats or DOES", "never hop while I eat"),
+    ("no one can DO", ""),
+    ("no birds can DO", ""),
+  ])
+  for (plain, third) in [
+    ("swim", "swims"),
+    ("have legs", "has legs"),
+    ("never sing", "never sings"),
+  ] {
+    var host = with_listed_properties()
+    reply = host.reply(["teach a cat", pattern.replace("DOES", third).replace("DO", plain)])
+    expect host.could_say("cat").join("|") == kept and reply.contains("I can't follow")
+  }
+}
+
+test "a verb that can only be the thing's is learned" {
+  (line, sentences) = each([
+    ("it has claws that pinch and swims", "it has claws that pinch|it swims"),
+    ("it has a lid that opens and it swims", "it has a lid that opens|it swims"),
+    ("it has a lid that opens and a tail", "it has a lid that opens|it has a tail"),
+    ("it is a bird that hops and swims", "it is a bird that hops|it swims"),
+    ("it likes to hop and swims", "it likes to hop|it swims"),
+    ("I belong to you and swim", "I belong to you|I swim"),
+  ])
+  expect taken_from_lines(line) == taken_from_lines(sentences)
+}
