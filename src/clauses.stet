@@ -1,5 +1,5 @@
 // Splits a sentence into clauses, and finds where the verb of each one starts.
-part conditions, not_only, your_verbs
+part conditions, not_only, other_subjects, your_verbs
 
 import unicode
 import ./clues { Clue, Property }
@@ -78,6 +78,7 @@ pub fn split(vocabulary: Vocabulary, text: Str) -> List<Clause> {
   affirm_both_halves(vocabulary, edit found)
   var hedged = with_hedges(found)
   mark_conditions(edit hedged)
+  mark_other_subjects(vocabulary, edit hedged)
   share_your_verbs(vocabulary, edit hedged)
   mark_lists(vocabulary, edit hedged)
   hedged
