@@ -1782,3 +1782,9 @@ test "a verb that can only be the thing's is learned" {
   ])
   expect taken_from_lines(line) == taken_from_lines(sentences)
 }
+
+test "a millipede's numbers stay whole" {
+  var host = between_riddles()
+  _ = host.reply(["teach a millipede", "it has 1,000 legs", "it weighs 2.5 grams"])
+  expect host.could_say("millipede") == ["have 1,000 legs", "weigh 2.5 grams"]
+}
