@@ -1788,3 +1788,10 @@ test "a millipede's numbers stay whole" {
   _ = host.reply(["teach a millipede", "it has 1,000 legs", "it weighs 2.5 grams"])
   expect host.could_say("millipede") == ["have 1,000 legs", "weigh 2.5 grams"]
 }
+
+test "any number is said back as it was typed" (whole: u16, part: u16) {
+  number = "{whole}{each(".", ",", ":", "/", "-")}{part}"
+  expect echo_of("a mole", "it digs {number} holes") == "So it digs {number} holes.\n"
+  expect echo_of("a mole", "it weighs {number}. It swims") == "So it weighs {number} and swims.\n"
+  expect echo_of("a mole", "it weighs {number}, is hot") == "So it weighs {number} and is hot.\n"
+}
