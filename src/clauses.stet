@@ -1,7 +1,6 @@
 // Splits a sentence into clauses, and finds where the verb of each one starts.
 part conditions, not_only, other_subjects, your_verbs
 
-import unicode
 import ./clues { Clue, Property }
 import ./english
 import ./hedges
@@ -36,14 +35,12 @@ table link_of(word: Str) -> Link? {
   else                                     => none
 }
 
-pub fn sentences(text: Str) -> List<Str> {
-  unicode.split_where(text, c => c is ';' | '.' | '?' | '!')
-}
+pub fn sentences(text: Str) -> List<Str> { english.split_at(text, c => c is ';' | '.' | '?' | '!') }
 
 fn add_clauses(vocabulary: Vocabulary, sentence: Str, edit found: List<Clause>) {
   all_words = english.words(sentence)
   var is_denied = false
-  for part_at, part in unicode.split_where(sentence, c => c is ',' | ':' | '—' | '/') {
+  for part_at, part in english.split_at(sentence, c => c is ',' | ':' | '—' | '/') {
     var clause = Clause { link: if part_at == 0 { :stop } else { :comma }, words: [] }
     words = hedges.shortened(english.words(part))
     for at, word in words {

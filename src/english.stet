@@ -45,6 +45,22 @@ pub fn listed(items: [Text], conjunction: Str = "and") -> Text {
 
 fn is_word_part(c: Char) -> Bool { unicode.is_letter(c) or c.is_digit() or c is '\'' | '-' }
 
+// Splits a text at each mark, apart from one inside a number such as "1,000" or "2.5".
+pub fn split_at(text: Str, is_mark: fn(Char) -> Bool) -> List<Str> {
+  var parts = List<Str>(), start = 0
+  for (at, c) in unicode.char_indices(text) {
+    is_in_number = c is '.' | ',' | ':' | '/'
+      and text.get(at - 1)?.is_digit() == true
+      and text.get(at + 1)?.is_digit() == true
+    if is_in_number or not is_mark(c) { continue }
+    parts.push(text[start..at])
+    start = at + c.utf8_size()
+  }
+
+  parts.push(text[start..])
+  parts
+}
+
 fn spelled_out(word: Str) -> Text {
   match word {
     "can't" | "cant" | "cannot" => "can not"
@@ -65,7 +81,7 @@ pub fn words(text: Str) -> List<Text> {
   var lower = unicode.lower(unicode.nfc(text))
   for mark in ["’", "‘", "`", "´", "ʼ"] { lower = lower.replace(mark, "'") }
   var found = List<Text>()
-  for run in unicode.split_where(lower, c => not is_word_part(c)) {
+  for run in split_at(lower, c => not is_word_part(c)) {
     for word in spelled_out(run.trim_chars(edges)).words() { found.push(word) }
   }
 
