@@ -1795,3 +1795,9 @@ test "any number is said back as it was typed" (whole: u16, part: u16) {
   expect echo_of("a mole", "it weighs {number}. It swims") == "So it weighs {number} and swims.\n"
   expect echo_of("a mole", "it weighs {number}, is hot") == "So it weighs {number} and is hot.\n"
 }
+
+test "a zebra doesn't have black" {
+  var host = between_riddles()
+  _ = host.reply(["teach a zebra", "it has black and white stripes", "it has a long, bushy tail"])
+  expect host.could_say("zebra") == ["have black and white stripes", "have a long bushy tail"]
+}
