@@ -1,5 +1,5 @@
 // Splits a sentence into clauses, and finds where the verb of each one starts.
-part conditions, not_only, other_subjects, your_verbs
+part adjectives, conditions, not_only, other_subjects, your_verbs
 
 import ./clues { Clue, Property }
 import ./english
@@ -73,7 +73,7 @@ pub fn split(vocabulary: Vocabulary, text: Str) -> List<Clause> {
   for sentence in sentences(text) { add_clauses(vocabulary, sentence, edit found) }
   found.retain(clause => not clause.words.is_empty() and not is_closing_question(clause.words))
   affirm_both_halves(vocabulary, edit found)
-  var hedged = with_hedges(found)
+  var hedged = with_nouns(vocabulary, with_hedges(found))
   mark_conditions(edit hedged)
   mark_other_subjects(vocabulary, edit hedged)
   share_your_verbs(vocabulary, edit hedged)

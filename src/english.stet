@@ -128,6 +128,8 @@ const everyday_adjectives = word_set("""
   tough twice wet white wide wooden worth yellow young
   """)
 
+pub fn is_everyday_adjective(word: Str) -> Bool { everyday_adjectives.has(word) }
+
 // Whether a word is more likely to describe a thing than to be a verb in the present tense.
 pub fn may_describe(word: Str) -> Bool {
   has_ending = ["ous", "less", "ful", "able", "ible", "est"].any(ending => word.ends_with(ending))
