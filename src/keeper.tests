@@ -1831,3 +1831,9 @@ test "a describing word that's complete stays apart from what follows it" {
   ])
   expect_same_as(line, sentences)
 }
+
+test "a parasol is neither the weather nor the player" {
+  var host = between_riddles()
+  _ = host.reply(["teach a parasol", "it opens when it rains", "it keeps me dry"])
+  expect host.could_say("parasol") == ["open when it rains", "keep you dry"]
+}
