@@ -1837,3 +1837,45 @@ test "a parasol is neither the weather nor the player" {
   _ = host.reply(["teach a parasol", "it opens when it rains", "it keeps me dry"])
   expect host.could_say("parasol") == ["open when it rains", "keep you dry"]
 }
+
+test "just the pronouns that mean the thing become I" {
+  (line, kept) = each([
+    ("DOES when it rains", "DO when it rains"),
+    ("DOES if it doesn't snow", "DO if it does not snow"),
+    ("DOES until it is dark", "DO until it is dark"),
+    ("DOES when it gets windy", "DO when it gets windy"),
+    ("DOES when it is hungry", "DO when I am hungry"),
+    ("DOES if it can", "DO if I can"),
+    ("DOES with its tail", "DO with my tail"),
+    ("DOES with me", "DO with you"),
+    ("DOES in my bath", "DO in your bath"),
+    ("DOES when I am near it", "DO when you are near me"),
+    ("DOES, I think", "DO"),
+    ("DOES, and I have legs", "DO"),
+  ])
+  for (start, verb, said) in [
+    ("it", "swims", "swim"),
+    ("a mole", "swims", "swim"),
+    ("moles", "swim", "swim"),
+    ("it can", "sing", "sing"),
+  ] {
+    var host = with_listed_properties()
+    _ = host.reply(["teach a mole", "{start} {line.replace("DOES", verb)}"])
+    expect host.could_say("mole") == [kept.replace("DO", said)]
+  }
+}
+
+test "I and me are the thing where it speaks for itself, and not where the player does" {
+  (line, kept) = each([
+    ("I swim with my tail", "swim with my tail"),
+    ("I open when it rains", "open when it rains"),
+    ("you can't see me", "never let you see me"),
+    ("it is hot. I swim with my tail", "am hot|swim with my tail"),
+    ("I think it swims", ""),
+    ("I don't think it swims", ""),
+    ("I doubt they swim", ""),
+  ])
+  var host = with_listed_properties()
+  _ = host.reply(["teach a mole", line])
+  expect host.could_say("mole").join("|") == kept
+}
