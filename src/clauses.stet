@@ -74,6 +74,7 @@ pub fn split(vocabulary: Vocabulary, text: Str) -> List<Clause> {
   found.retain(clause => not clause.words.is_empty() and not is_closing_question(clause.words))
   affirm_both_halves(vocabulary, edit found)
   var hedged = with_nouns(vocabulary, with_hedges(found))
+  mark_player(edit hedged)
   mark_conditions(edit hedged)
   mark_other_subjects(vocabulary, edit hedged)
   share_your_verbs(vocabulary, edit hedged)

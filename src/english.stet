@@ -261,13 +261,31 @@ pub fn of_it(phrase: Str) -> Text {
   turned.join(" ")
 }
 
+const weather = word_set("""
+  rain rains raining snow snows snowing hail hails thunder thunders dark night daytime winter summer
+  cloudy foggy rainy stormy sunny windy
+  """)
+
+// Whether an "it" is nothing at all, going by what follows it in "when it is not raining".
+fn is_about_weather(after: [Text]) -> Bool {
+  after.first_where(word => word is not "is" | "does" | "gets" | "will" | "not") is some(word)
+    and weather.has(word)
+}
+
 // Turns "wetter the more it dries" into "wetter the more i dry".
 pub fn of_me(phrase: [Text]) -> Text {
   var turned = List<Text>()
   var follows_subject = false
   for at, word in phrase {
-    is_subject =
-      word == "it" and phrase.get(at + 1) is some(next) and next != "as" and is_third_person(next)
+    is_subject = word == "it"
+      and phrase.get(at + 1) is some(next)
+      and next != "as"
+      and (is_third_person(next) or next is "can" | "will")
+    if is_subject and is_about_weather(phrase[at + 1..]) {
+      turned.push(word)
+      continue
+    }
+
     turned.push(match word {
       "it" => if is_subject { "i" } else { "me" }
       "its" => "my"
@@ -279,6 +297,17 @@ pub fn of_me(phrase: [Text]) -> Text {
   }
 
   turned.join(" ")
+}
+
+// Turns "rings when i press my thumb on it" into "rings when you press your thumb on it".
+pub fn of_you(phrase: [Text]) -> List<Text> {
+  phrase.map(word => match word {
+    "i" | "me" => "you"
+    "am" => "are"
+    "my" => "your"
+    "myself" => "yourself"
+    else => word
+  })
 }
 
 pub fn with_capital_i(phrase: Str) -> Text {
