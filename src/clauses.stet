@@ -68,13 +68,13 @@ fn add_clauses(vocabulary: Vocabulary, sentence: Str, edit found: List<Clause>) 
   }
 }
 
-pub fn split(vocabulary: Vocabulary, text: Str) -> List<Clause> {
+pub fn split(vocabulary: Vocabulary, text: Str, is_lesson: Bool = false) -> List<Clause> {
   var found = List<Clause>()
   for sentence in sentences(text) { add_clauses(vocabulary, sentence, edit found) }
   found.retain(clause => not clause.words.is_empty() and not is_closing_question(clause.words))
   affirm_both_halves(vocabulary, edit found)
   var hedged = with_nouns(vocabulary, with_hedges(found))
-  mark_player(edit hedged)
+  if is_lesson { mark_player(edit hedged) }
   mark_conditions(edit hedged)
   mark_other_subjects(vocabulary, edit hedged)
   share_your_verbs(vocabulary, edit hedged)

@@ -1879,3 +1879,9 @@ test "I and me are the thing where it speaks for itself, and not where the playe
   _ = host.reply(["teach a mole", line])
   expect host.could_say("mole").join("|") == kept
 }
+
+test "in a riddle, I is the answer whoever else is spoken of" {
+  var host = between_riddles()
+  expect host.reply(["They pull me about, but I never bite. I am flat. What am I?"])
+    .ends_with("I know something that never bites and is flat. Is it a comb?\n")
+}

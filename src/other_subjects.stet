@@ -48,7 +48,7 @@ fn mark_other_subjects(vocabulary: Vocabulary, edit found: [Clause]) {
   }
 }
 
-// Where the thing is "it" or "they", "I" is the player, who is "you" in one of her lines.
+// Where a lesson calls the thing "it" or "they", "I" is the player, who is "you" in her lines.
 fn mark_player(edit found: [Clause]) {
   var is_about_it = false
   for edit clause in found {

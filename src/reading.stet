@@ -285,10 +285,10 @@ fn read_clause(vocabulary: Vocabulary, clause: Clause, said: Predicate, context:
   }
 }
 
-pub fn read(vocabulary: Vocabulary, text: Str) -> Reading {
+pub fn read(vocabulary: Vocabulary, text: Str, is_lesson: Bool = false) -> Reading {
   var reading = Reading {}, context = Context {}
   var first_in_reach = 0  // of the statements that a trailing hedge would cover
-  for position, clause in clauses.split(vocabulary, text) {
+  for position, clause in clauses.split(vocabulary, text, is_lesson) {
     is_attached = context.attach(vocabulary, clause)
     if not is_attached { first_in_reach = reading.statements.size }
     if context.read(vocabulary, clause) is some(clue) {

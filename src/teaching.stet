@@ -140,7 +140,7 @@ fn Keeper.read_explained(self, names: [Name], line: Str) -> Explained {
     said.add(" {rest else ""}")
   }
 
-  var heard = reading.read(@stock.vocabulary, subjects.with_pronouns(names, said))
+  var heard = reading.read(@stock.vocabulary, subjects.with_pronouns(names, said), is_lesson: true)
   asides.extend(heard.unread.map(unread => unread.words))
   has_bare_denial = asides.any(aside => questions.is_bare_denial(aside))
   for edit statement in heard.statements {
