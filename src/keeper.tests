@@ -1885,3 +1885,9 @@ test "in a riddle, I is the answer whoever else is spoken of" {
   expect host.reply(["They pull me about, but I never bite. I am flat. What am I?"])
     .ends_with("I know something that never bites and is flat. Is it a comb?\n")
 }
+
+test "a question in a lesson is no fact" {
+  var host = between_riddles()
+  _ = host.reply(["teach a rake", "does it bite?"])
+  expect host.senses("rake") == []
+}
