@@ -1891,3 +1891,17 @@ test "a question in a lesson is no fact" {
   _ = host.reply(["teach a rake", "does it bite?"])
   expect host.senses("rake") == []
 }
+
+test "nothing that's put as a question is learned" {
+  said = each(ways_with_teeth.map(way => way.0) + ["is flat", "never bites", "runs and cuts"])
+  for line in ["it {said}?", "what {said}?", "it {said}, doesn't it?", "it {said}? I forget."] {
+    var host = between_riddles()
+    expect host.reply(["teach a rake", line]).contains("I can't follow") and host.lessons.is_empty()
+  }
+}
+
+test "the question that closes a riddle spoils no lesson" {
+  var host = between_riddles()
+  _ = host.reply(["teach a rake", "I gather hay. What am I?"])
+  expect host.could_say("rake") == ["gather hay"]
+}
