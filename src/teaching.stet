@@ -120,6 +120,8 @@ fn unfollowed(line: Str) -> Explained {
 
 // Reads a line such as "it has keys (the black and white kind) but never opens a lock".
 fn Keeper.read_explained(self, names: [Name], line: Str) -> Explained {
+  if line.count("?") > if clauses.asks_what_it_is(line) { 1 } else { 0 } { return unfollowed(line) }
+
   bracketed = line.replace(" because ", " (")
   var said = "", reasons = Map<Int, Reason>(), asides = List<Text>()
   for at, part in bracketed.split_text("(") {
