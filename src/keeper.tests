@@ -1905,3 +1905,10 @@ test "the question that closes a riddle spoils no lesson" {
   _ = host.reply(["teach a rake", "I gather hay. What am I?"])
   expect host.could_say("rake") == ["gather hay"]
 }
+
+test "iron is metal, so it's no way to tell two things apart" {
+  var host = well_read()
+  _ = host.reply(["teach a gadget", "it has a widget and is made of iron", "done"])
+  expect host.reply(["teach a gizmo", "it has a widget and is made of metal", "done"])
+    .contains("might fit a gadget too")
+}
