@@ -1,5 +1,6 @@
 import ./lore
 import ./reading
+import ./solver
 
 fn riddle_about(stock: Stock, name: Str, seed: Int) -> Riddle? {
   var rng = random.new(seed)
@@ -86,4 +87,38 @@ test "hints run out, and each double meaning comes with its reason" {
   meanings = double_meanings(lines.clues_of(riddle.lines), riddle.answer)
   expect meanings.map(meaning => (meaning.clue.after_i(), meaning.reason))
     == [("have teeth", "its prongs")]
+}
+
+test "her solver finds no second answer to a riddle that rests on a near word" {
+  starting = lore.starting_stock()
+  widget = Clue { property: clues.Property { kind: :has, words: "a widget" } }
+  var pairs = 0
+  for property, _ in starting.things[0].facts {
+    heading = Clue { property }
+    group = [heading] + starting.vocabulary.near(heading)
+    if group.size == 1 { continue }
+
+    // Each thing is taught one word of the group.
+    var stock = copy starting
+    for at, clue in group {
+      sense: things.Sense = if clue.is_denial { :surely_not } else { :plainly }
+      _ = stock.learn(stock.Lesson {
+        name: "a gadget{at}",
+        facts: [
+          things.Fact { property: widget.property, sense: :plainly },
+          things.Fact { property: clue.property, sense },
+        ],
+      })
+    }
+
+    for at in 0..group.size {
+      pairs += 1
+      riddle = riddle_about(stock, "gadget{at}", 1) else continue
+      leads = solver.leads_from(stock.vocabulary, lines.clues_of(riddle.lines))
+      expect stock.things.filter(thing => solver.nearly_fits(thing, leads)).map(thing => thing.name)
+        == [riddle.answer.name]
+    }
+  }
+
+  expect pairs > 100
 }
