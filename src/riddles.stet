@@ -111,40 +111,48 @@ fn opening(possible: [Line], answer: Thing) -> List<Line> {
   lines
 }
 
-// What some clues point to, as "I am small" does to "I fit in your pocket".
-type Pointers = Map<Clue, Clue>
+// The other words for some clues, as "I am small" is for "I fit in your pocket", and the reverse.
+type NearClues = Map<Clue, List<Clue>>
 
-fn pointers_of(stock: Stock, answer: Thing) -> Pointers {
-  claim every clue, pointer in result { stock.vocabulary.pointer(clue) == pointer }
+fn near_clues_of(stock: Stock, answer: Thing) -> NearClues {
+  claim every clue, near in result { stock.vocabulary.near(clue) == near }
 
   Map.of_pairs(answer.clues().filter_map(clue => {
-    pointer = try stock.vocabulary.pointer(clue)
-    if pointer == clue { none } else { (clue, pointer) }
+    near = stock.vocabulary.near(clue)
+    if near.is_empty() { none } else { (clue, near) }
   }))
 }
 
-// She hasn't been told that a coin is small, but she wouldn't count on that line to rule it out.
-fn might_fit(line: Line, rival: Thing, pointers: Pointers) -> Bool {
-  claim if line.fits(rival) { result }
-  claim if result and line is :single(clue) {
-    rival.fits(clue)
-      or (rival.standing(clue) == :unknown
-        and pointers.get(clue) is some(near)
-        and rival.fits(near))
-  }
+// Whether she has no view of a clue, or none but a presumption.
+fn is_untold(thing: Thing, clue: Clue) -> Bool {
+  thing.sense(clue.property) is none | some(:presumably_not)
+}
 
-  if line.fits(rival) { return true }
-  not pointers.is_empty() and line.clues().all(clue => {
-    is_unknown = rival.standing(clue) == :unknown
-    rival.fits(if is_unknown { pointers.get(clue) else clue } else { clue })
-  })
+fn might_fit_clue(clue: Clue, rival: Thing, near_clues: NearClues) -> Bool {
+  rival.fits(clue)
+    or (is_untold(rival, clue)
+      and near_clues.get(clue) is some(near)
+      and near.any(other => rival.fits(other)))
+}
+
+// She hasn't been told that a coin is small, but she wouldn't count on that line to rule it out.
+fn might_fit(line: Line, rival: Thing, near_clues: NearClues) -> Bool {
+  claim if line.fits(rival) { result }
+  claim if result and line is :single(clue) { might_fit_clue(clue, rival, near_clues) }
+
+  match line {
+    :single(_) | :contradiction(_) => {
+      line.clues().all(clue => might_fit_clue(clue, rival, near_clues))
+    }
+    :letter(_, _) | :not_called(_) => line.fits(rival)
+  }
 }
 
 // Returns another thing that might fit all that she could say of this one.
 pub fn twin_of(stock: Stock, thing: Thing) -> Thing? {
-  (clues, pointers) = (thing.clues(), pointers_of(stock, thing))
+  (clues, near_clues) = (thing.clues(), near_clues_of(stock, thing))
   stock.things.first_where(other => {
-    other.name != thing.name and clues.all(clue => might_fit(:single(clue), other, pointers))
+    other.name != thing.name and clues.all(clue => might_fit(:single(clue), other, near_clues))
   })
 }
 
@@ -167,7 +175,7 @@ fn single_out(
   answer_at: Size,
   start: [Line],
   possible: [Line],
-  pointers: Pointers,
+  near_clues: NearClues,
   close_rivals: Size,
 ) -> Riddle? {
   require answer_at < things.size
@@ -194,7 +202,7 @@ fn single_out(
     any at, rival in things {
       at != answer_at and every line in possible {
         if line is :single(_) and line.is_true_of(things[answer_at]) {
-          might_fit(line, rival, pointers)
+          might_fit(line, rival, near_clues)
         }
       }
     }
@@ -223,9 +231,9 @@ fn single_out(
       lines.push(line)
     }
 
-    if not lines.all(line => might_fit(line, rival, pointers)) { continue }
+    if not lines.all(line => might_fit(line, rival, near_clues)) { continue }
     lines.push(try possible.first_where(line => {
-      line is :single(_) and line.is_true_of(answer) and not might_fit(line, rival, pointers)
+      line is :single(_) and line.is_true_of(answer) and not might_fit(line, rival, near_clues)
     }))
   }
 
@@ -233,13 +241,12 @@ fn single_out(
 }
 
 // Whether a clue tells the answer from a rival: she could say it of the answer, and the rival fits
-// neither it nor, if she has no view on it, the near words that it points to.
+// neither it nor, if she hasn't been told either way, any of its near words.
 pub spec fn tells_apart(clue: Clue, answer: Thing, rival: Thing, vocabulary: Vocabulary) -> Bool {
-  answer.standing(clue) == :certain and match rival.standing(clue) {
-    :ruled_out => true
-    :unknown => not (vocabulary.pointer(clue) is some(near) and rival.fits(near))
-    :certain | :arguable => false
-  }
+  answer.standing(clue) == :certain
+    and not rival.fits(clue)
+    and (rival.facts.get(clue.property) is some(:plainly | :surely_not)
+      or every near in vocabulary.near(clue) { not rival.fits(near) })
 }
 
 // Whether she has something to say of a thing, and can tell it from each of the rest.
@@ -291,7 +298,7 @@ pub fn compose(stock: Stock, answer_at: Size, edit rng: Rng, lore_size: Size = 0
     answer_at,
     opening(possible, answer),
     possible,
-    pointers_of(stock, answer),
+    near_clues_of(stock, answer),
     close_rivals,
   )
 }

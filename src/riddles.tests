@@ -92,7 +92,7 @@ test "hints run out, and each double meaning comes with its reason" {
 test "her solver finds no second answer to a riddle that rests on a near word" {
   starting = lore.starting_stock()
   widget = Clue { property: clues.Property { kind: :has, words: "a widget" } }
-  var pairs = 0
+  var tried = 0
   for property, _ in starting.things[0].facts {
     heading = Clue { property }
     group = [heading] + starting.vocabulary.near(heading)
@@ -112,13 +112,13 @@ test "her solver finds no second answer to a riddle that rests on a near word" {
     }
 
     for at in 0..group.size {
-      pairs += 1
-      riddle = riddle_about(stock, "gadget{at}", 1) else continue
-      leads = solver.leads_from(stock.vocabulary, lines.clues_of(riddle.lines))
-      expect stock.things.filter(thing => solver.nearly_fits(thing, leads)).map(thing => thing.name)
-        == [riddle.answer.name]
+      tried += 1
+      told = riddle_about(stock, "gadget{at}", 1)?.lines else []
+      leads = solver.leads_from(stock.vocabulary, lines.clues_of(told))
+      answers = stock.things.filter(thing => solver.nearly_fits(thing, leads))
+      expect told.is_empty() or answers.map(thing => thing.name) == ["a gadget{at}"]
     }
   }
 
-  expect pairs > 100
+  expect tried > 100
 }
