@@ -143,3 +143,16 @@ test "a lesson that's written under another of a thing's names can be forgotten"
     expect read_file("book") == `{"lessons":[]}`
   })
 }
+
+const tines_notebook = `{"lessons":[`
+  + `{"name":"a spike","facts":[{"property":{"kind":"has","words":"a tine"},"sense":"plainly"}]},`
+  + `{"name":"a hoe","facts":[{"property":{"kind":"has","words":"tines"},"sense":"plainly"},`
+  + `{"property":{"kind":"is_so","words":"rusty"},"sense":"plainly"}]}]}`
+
+test "two evenings may spell a word differently" with scenarios {
+  with_tool(() => {
+    write_file("book", tines_notebook)
+    expect run_command("--notebook book", input: "What has tines and is rusty?\n").stdout
+      .contains("\nI know something that has tines and is rusty. Is it a hoe?")
+  })
+}
