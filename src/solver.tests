@@ -72,3 +72,27 @@ test "she solves each of her own riddles from its words" {
 }
 
 expect first_guess(lore.starting_stock(), "What has a carburettor?") is none
+
+test "she finds a thing by its own words, in whatever order she learned their spellings" {
+  spellings = each([
+    "have a tine|have tines|have tine",
+    "hoard a nut|hoard nuts|hoard any nuts",
+    "look like a pebble|look like pebbles",
+    "am fond of a nap|am fond of naps",
+  ])
+    .split('|')
+    .list()
+  (first, second) = (each(spellings), each(spellings))
+  var known = Stock.new()
+
+  // Each lesson is read by an evening that hasn't seen the other.
+  for (name, said) in [("a spike", "I {first}"), ("a hoe", "I {second}. I am rusty")] {
+    facts = reading.read(Vocabulary.new(), said).statements.map(statement => statement.fact())
+    _ = known.learn(stock.Lesson { name, facts })
+  }
+
+  clues =
+    understand(known.vocabulary, reading.read(known.vocabulary, "I {second}. I am rusty")).clues
+  expect nearly_fits(known.things[1], leads_from(known.vocabulary, clues))
+  expect best_guess(known, clues, [])?.name == "a hoe"
+}
