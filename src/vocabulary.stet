@@ -54,11 +54,10 @@ fn rough_phrase(property: Property) -> Phrase {
   Phrase { kind: rough.kind, stems: stems_of(rough.words) }
 }
 
-// Has `wording` stand for `meaning`, unless it already stands for something.
+// Has `wording` stand for `meaning`. If it already stands for something, as "tines" does once she
+// has "a tine", the two become near words.
 pub fn Vocabulary.add(edit self, wording: Property, meaning: Clue) {
-  phrase = exact_phrase(wording)
-  if @meanings.has(phrase) { return }
-  @meanings[phrase] = meaning
+  _ = @meanings.get_or_insert(exact_phrase(wording), meaning)
   if wording.kind == :does { @verbs.add(english.stem(wording.words.cut(' ').0)) }
 
   pointer = @pointers.get_or_insert(rough_phrase(wording), meaning)
