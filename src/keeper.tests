@@ -1912,3 +1912,11 @@ test "iron is metal, so it's no way to tell two things apart" {
   expect host.reply(["teach a gizmo", "it has a widget and is made of metal", "done"])
     .contains("might fit a gadget too")
 }
+
+test "she takes her own name for a thing of five words" {
+  var host = between_riddles()
+  _ = host.reply(["teach pair of old leather boots", "it gathers hay", "done"])
+  host.begin_round(host.riddle_about(4) else panic("no riddle"))
+  expect host.reply(["the pair of old leather boots"])
+    .contains(": the pair of old leather boots.\n")
+}
