@@ -157,3 +157,10 @@ expect parse("butter") == :guess("the butter") and parse("But it has!") == :obje
 expect parse("What has teeth?") == :own_riddle("What has teeth?")
 expect parse("I run") == :own_riddle("I run") and parse("I don't know") == :stuck
 expect parse("") == :unclear and parse("the") == :unclear
+
+test "each name that she gives a thing can be guessed" (picks: [u8; 7]) {
+  words: List<Str> = ["a", "the", "pair", "of", "old", "boots", "maybe", "guess", "2.5", "cat's"]
+  said = picks.first_items(each(1..=7)).map(pick => words[Int(pick) % words.size]).join(" ")
+  name = name_in(said) else return
+  expect parse(name) == :guess(name) and parse("Is it {name}?") == :guess(name)
+}
