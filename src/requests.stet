@@ -30,7 +30,7 @@ pub type Request =
   | small_talk
   | unclear
 
-// Anything longer is taken for a sentence.
+// Anything longer, not counting its article, is taken for a sentence.
 const max_name_words = 5
 
 // Returns what follows the first of these phrases that `text` starts with.
@@ -72,7 +72,8 @@ pub fn name_in(line: Str) -> Name? {
 
   words = rest.words().list()
   first = try words.first()
-  if words.size > max_name_words or words.has("or") or words.has("nor") { return none }
+  size = english.without_article(rest).words().count()
+  if size > max_name_words or words.has("or") or words.has("nor") { return none }
   if words.any(word => word is "i" | "it" | "you" | "is" | "has" | "what" | "not") { return none }
   if not english.is_article(first) { return Name.of("the {rest}") }
   if words.size == 1 { none } else { Name.of(rest) }
