@@ -5,7 +5,26 @@
   keeps it in a file if she's given one, and touches no file otherwise.
 - **Who says what's true of a thing that a player teaches or argues for?** She has no way to check,
   so she takes the player's word, unless it contradicts something that she knows for certain. A bad
-  explanation gets past her, and can turn up in her later riddles until someone says "forget".
+  explanation gets past her, and can turn up in her later riddles until someone says "forget". That
+  includes a no in words that she doesn't know, such as "pigs might fly". She could instead read
+  each explanation back, and ask before she keeps it.
+- **Should she ask before she keeps a lesson?** Some English can't be settled without knowing the
+  words, so rule 9 fails for the cases in README.md, such as "it has no bells and whistles" and
+  "ducks quack". She echoes what she understood, and keeps it at once. She could instead wait for a
+  yes.
+- **Is a watch a clock?** Her lore gives a thing other names so that a close guess counts, but some
+  are different things, such as a lettuce for a cabbage. So "teach a watch" adds to what she knows
+  of a clock, and a line about a letter goes by her name for a guess, and not the player's. Without
+  those names each would be new to her: it could be taught, and she'd ask about it when it's
+  guessed.
+- **Should a lesson overturn what she only presumed in other words?** Told that a chair is made of
+  iron, she still presumes that it isn't made of metal, and turns it down for that line until the
+  player argues. She could instead learn what follows from a lesson, but then not every line would
+  be one that the player said.
+- **What if two evenings that share a notebook disagree in other words?** If one says "made of iron"
+  and the other "not made of metal", she keeps both, and may put both in a riddle until the thing is
+  forgotten. She could drop the later one as she starts, but then a lesson wouldn't stay as she
+  wrote it.
 - **When is a riddle finished?** She tells it whole, so it fits one thing from the start. Another
   answer can only fit if it's new to her, or if the player shows her something new about it. If a
   lesson does that, the second answer wins until she next tells any of the riddle: by "again", a
@@ -43,7 +62,7 @@
 - In my riddle, a thing that fits my own words comes before one that fits near words. She describes
   her guess in the words in which she knows it.
 - She won't count on a near word to tell two things apart, so "small and round" gets no riddle while
-  she knows a coin. To judge a guess by such a word, she asks.
+  she knows a coin. That goes for either thing's words. To judge a guess by such a word, she asks.
 - She refuses a fact that goes against one in other words, where her lore says that one follows from
   the other, as with "made of iron" and "not made of metal".
 - Her echo of a lesson, "So it ...", has only what she now holds just as it was said. Where she
@@ -51,8 +70,9 @@
   she'll keep to that.
 - A hedge counts wherever she learns: in a lesson or its brackets, an answer to her question, an
   argument, or a riddle that beats her. It outweighs a double meaning that's given with it.
-- An explanation that does no more than deny the point, such as "not at all", is no double meaning.
-  She asks again.
+- An explanation that only denies the point or explains nothing, such as "not at all" or "as if", is
+  no double meaning. She asks again, or in a lesson can't follow the line. A bare "maybe" means "no
+  idea".
 - If no fresh property rules out a wrong guess, the further line is about a letter in her name for
   the answer, or failing that says "I am not" the guess. That's usual for a guess that's new to her.
 - A new thing that's guessed joins her stock only if it fits. If the player can't answer her
@@ -66,9 +86,11 @@
 - With no question waiting, "never mind", "nevermind", "cancel", "stop" and "forget it" only get a
   reminder of how things stand.
 - In a lesson's sentence about "they", "their" and "themselves" are taken to mean the thing.
-- A name of more than five words is taken for a sentence. A new name with no article gets "the".
+- A name of more than five words besides its article is taken for a sentence. A new name with no
+  article gets "the".
 - A lesson in a notebook stays as she wrote it, even if she misread it, until it's forgotten. That
   takes any of the thing's names.
 - A notebook that can't be read stops her from starting. A lesson that can't be saved lasts the
   evening. Two evenings that share a notebook see each other's lessons when they next start. Where
-  those disagree, it's as if she had been told them in the order in which they were written.
+  those disagree on one property, it's as if she had been told them in the order in which they were
+  written. Two spellings, such as "a tine" and "tines", count as near words.
