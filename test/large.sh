@@ -45,3 +45,8 @@ grep -qF 'So it is shade1 (sometimes),' out
 
 grep -qF 'So it never lets you poke1 it,' out
 grep -qF 'moan10000s and rattles.' out
+
+# A very long word is ruled out again and again, though its one letter has been used.
+word=$(yes z | head -n 300000 | tr -d '\n')
+for _ in 1 2 3 4 5 6; do printf '%s\nno\n' "$word"; done | timeout 20 "$PROGRAM" --seed 1 > out
+test "$(grep -c 'earned' out)" -eq 6
