@@ -122,3 +122,9 @@ test "her solver finds no second answer to a riddle that rests on a near word" {
 
   expect tried > 100
 }
+
+test "she tries each letter once, however long the names" (answer: Text, guess: Text) {
+  var rng = random.new(1)
+  tried = spelling_lines(Thing.new("a {answer}{answer}"), Thing.new("a {guess}{guess}"), edit rng)
+  expect Set.of(tried).size == tried.size
+}
