@@ -308,7 +308,7 @@ fn spelling_lines(answer: Thing, guess: Thing, edit rng: Rng) -> List<Line> {
   var present = answer.noun().char_list().filter(c => unicode.is_letter(c))
   rng.shuffle(edit present)
   absent = guess.noun().char_list().filter(c => unicode.is_letter(c))
-  present.map(c => Line.letter(c, true)) + absent.map(c => Line.letter(c, false))
+  Set.of(present).map(c => Line.letter(c, true)) + Set.of(absent).map(c => Line.letter(c, false))
 }
 
 // Adds a line that rules out a wrong guess.
