@@ -30,7 +30,12 @@ fn Keeper.remember(edit self, thing: Thing, contradictions: List<Contradiction> 
 
   lesson = Lesson { ..@stock.news_of(thing), contradictions }
   if lesson.facts.is_empty() and lesson.contradictions.is_empty() { return }
-  _ = @stock.learn(lesson)
+  taught = @stock.learn(lesson)
+
+  // These steps make the proof much quicker.
+  prove @stock.things[taught].name == thing.name
+  prove every property, sense in thing.facts { @stock.things[taught].facts.get(property) == sense }
+
   @lessons.push(lesson)
 
   path = @notebook_path else return
