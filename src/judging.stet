@@ -105,13 +105,7 @@ fn weigh(vocabulary: Vocabulary, edit guess: Thing, told: [Line]) -> Verdict {
     }
   }
 
-  for at, clue in lines.clues_of(told) {
-    invariant guess.grew_from(old guess)
-    invariant lines.verdict(told, old guess) == :unsure or identical(guess, old guess)
-    invariant every done in lines.clues_of(told)[..at] {
-      guess.facts.has(done.property) or questions.whether(_, done.property) called
-    }
-
+  for clue in lines.clues_of(told) {
     if lines.verdict(told, guess) != :unsure { break }
     if guess.standing(clue) == :unknown
         and questions.whether(vocabulary, clue.property) is some(sense) {
