@@ -1920,3 +1920,64 @@ test "she takes her own name for a thing of five words" {
   expect host.reply(["the pair of old leather boots"])
     .contains(": the pair of old leather boots.\n")
 }
+
+// Returns all that she says in reply to these lines, which have a | between them.
+fn Keeper.talk(edit self, script: Str) -> Text { @reply(script.split('|').list()) }
+
+// She has all of her lore, and has just told a riddle with this answer.
+fn asking_about(name: Str) -> Keeper {
+  var host = well_read()
+  at = host.stock.find(name) else panic("no such thing")
+  host.begin_round(host.riddle_about(at) else panic("no riddle"))
+  host
+}
+
+test "a lamp is not a lantern, nor a bird a raven, but a spud is a potato" {
+  var host = well_read()
+  lantern = host.talk("about a lantern")
+  reply = host.talk("teach a lamp|it has a bulb|it never burns|done")
+  expect reply.starts_with("Tell me what a lamp has")
+  expect reply.contains("So it has a bulb.\nSo it never burns.\n")
+  expect host.talk("about a lantern") == lantern
+  expect host.senses("lamp") == [("a bulb", Sense.plainly), ("burn", Sense.surely_not)]
+
+  expect host.talk("teach a bird|it is not black").ends_with("So it is not black.\n")
+  expect host.could_say("raven").has("am black")
+  expect host.talk("teach a spud|it makes chips").starts_with("Tell me what a potato has")
+  expect host.could_say("potato").has("make chips")
+}
+
+test "a watch wins a riddle for a clock, but only while it's new to her" {
+  var host = Keeper.new(lore.starting_stock(), 53)
+  expect recited_in(host.talk("riddle"))
+    == ["I have hands, but I never clap.", "I tell the time, and yet I never speak.", "I strike."]
+
+  var untaught = copy host
+  expect untaught.talk("a watch|about a watch").contains("That's new to me.")
+  expect untaught.solved == 1
+
+  expect host.talk("teach a watch|it has a strap|it never strikes|done|a watch")
+    .contains("A watch never strikes. You've earned another line")
+  expect host.solved == 0 and host.talk("a clock").contains(": a clock.\n") and host.solved == 1
+
+  _ = host.talk("forget the watch")
+  host.begin_round(untaught.last_riddle else panic("no riddle"))
+  expect host.talk("a watch").contains(": a clock.\n") and host.solved == 2
+}
+
+test "she asks about a bird as she does about a goose, and judges a spud at once" {
+  var host = asking_about("a name")
+  goose = host.talk("is it a goose?")
+  expect goose.ends_with("Does it belong to you?\n")
+  expect host.talk("is it a bird?") == goose.replace("goose", "bird")
+  expect host.talk("is it a spud?").contains(" A potato ") and Room.heard.contains("You've earned")
+}
+
+test "a watch that answers the player's riddle gives a clock no strap" {
+  var host = well_read()
+  clock = host.senses("clock")
+  reply = host.talk("What has a strap and tells the time?|no|a watch|yes|yes")
+  expect reply.contains("Is it a clock?") and reply.contains("A watch! That's one to you.")
+  expect host.could_say("watch") == ["have a strap", "tell the time"]
+  expect host.senses("clock") == clock
+}

@@ -156,3 +156,36 @@ test "two evenings may spell a word differently" with scenarios {
       .contains("\nI know something that has tines and is rusty. Is it a hoe?")
   })
 }
+
+test "a lamp is still no lantern the next evening" with scenarios {
+  with_tool(() => {
+    lantern = run_command("--seed 2", input: "about a lantern\n").stdout
+    lesson = "teach a lamp\nit has a bulb\nit never burns\ndone\n"
+    expect run_command("--notebook book", input: lesson).exit_code == 0
+    expect run_command("--notebook book", input: "about a lamp\n").stdout
+      .contains("of a lamp.\n    It has a bulb.\n")
+    expect described_in(run_command("--notebook book", input: "about a lantern\n").stdout)
+      == described_in(lantern)
+  })
+}
+
+// Returns her first answer to "about".
+fn described_in(evening: Str) -> Text {
+  rest = evening.cut_text("Here's what I'd say of ").1 else panic("nothing was described")
+  rest.cut_text("\n\n").0
+}
+
+// She wrote this after "teach a watch", when she took a watch for a clock.
+const strap_notebook = `{"lessons":[{"name":"a clock","facts":[`
+  + `{"property":{"kind":"has","words":"a strap"},"sense":"plainly"}],"contradictions":[]}]}`
+
+test "an old lesson stays under the name that she gave it" with scenarios {
+  with_tool(() => {
+    write_file("book", strap_notebook)
+    evening = run_command("--notebook book", input: "about a clock\nabout a watch\n").stdout
+    expect described_in(evening).contains("It has a strap.") and evening.contains("new to me.")
+    evening_after =
+      run_command("--notebook book", input: "give up\nforget the clock\nabout a clock\n")
+    expect not described_in(evening_after.stdout).contains("strap")
+  })
+}
