@@ -1981,3 +1981,72 @@ test "a watch that answers the player's riddle gives a clock no strap" {
   expect host.could_say("watch") == ["have a strap", "tell the time"]
   expect host.senses("clock") == clock
 }
+
+// The other names that mean just the same thing. Whatever is true by one name is true by the other.
+const same_names = """
+  a human = a person; a human being = a person; people = a person; a spud = a potato
+  a loaf of bread = a loaf; the dark = darkness; your age = age; your name = a name
+  a common cold = a cold; stairs = a staircase; a stairway = a staircase
+  a looking glass = a mirror; a violin = a fiddle; a wireless = a radio; a backpack = a rucksack
+  an ice ax = an ice axe; a postage stamp = a stamp; scissors = a pair of scissors
+  a deck of cards = a pack of cards; a zipper = a zip
+  """
+
+const listed_things: Str = embed "../lore/things.txt"
+
+// Another name in her lore, and the thing on whose line it is.
+type OtherName { name: Text, beside: Text, is_same: Bool }
+
+fn other_names() -> List<OtherName> {
+  pairs = same_names.split_in(ascii_set(";\n")).filter_map(pair => {
+    (name, some(thing)) = pair.trim().cut_text(" = ") else return none
+    (stock.name_key(name), Text(thing))
+  })
+
+  listed_things.lines().filter(line => not line.starts_with("[")).flat_map(line => {
+    names = line.split_in(ascii_set(":,~")).map(name => name.trim())
+    names.last_items(max(names.size - 1, 0)).map(name => OtherName {
+      name: "the {name}",
+      beside: names[0],
+      is_same: pairs.has((stock.name_key(name), Text(names[0]))),
+    })
+  })
+}
+
+test "by whatever name she's told of a thing, she learns it of that thing alone" {
+  conversation = each("teach NAME|it has a widget|done", "What has a widget?|NAME|yes", "NAME|yes")
+
+  // Her open riddle is "I have a widget."
+  var start = well_read()
+  _ = start.talk("teach a gadget|it has a widget|done")
+  start.begin_round(start.riddle_about(start.lore.things.size) else panic("no riddle"))
+
+  expect other_names().size > 100
+  for other in other_names() {
+    var host = copy start
+    reply = host.talk(conversation.replace("NAME", other.name))
+    changed = host.stock.things.filter(thing => not start.stock.things.has(thing))
+    expect changed.map(thing => thing.name)
+      == [if other.is_same { other.beside } else { other.name }]
+    expect not reply.contains("Do you mean")
+  }
+}
+
+test "any name but a same one is new to her, except that it wins for the thing that it's close to" {
+  start = well_read()
+  for other in other_names() {
+    var host = copy start
+    expect host.talk("about {other.name}").starts_with("That's new to me.") == not other.is_same
+    expect host.talk("forget {other.name}").starts_with("I never knew") == not other.is_same
+
+    at = host.stock.find(other.beside) else panic("no such thing")
+    host.begin_round(host.riddle_about(at) else panic("no riddle"))
+    var taught = copy host
+    expect host.talk(other.name).contains(": {other.beside}.\n") and host.solved == 1
+    expect host.lessons.is_empty()
+
+    // She has yet to hear whether the thing that she was taught fits the lines.
+    _ = taught.talk("teach {other.name}|it has a widget|done|{other.name}")
+    expect taught.solved == if other.is_same { 1 } else { 0 }
+  }
+}
