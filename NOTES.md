@@ -12,11 +12,6 @@
   words, so rule 9 fails for the cases in README.md, such as "it has no bells and whistles" and
   "ducks quack". She echoes what she understood, and keeps it at once. She could instead wait for a
   yes.
-- **Is a watch a clock?** Her lore gives a thing other names so that a close guess counts, but some
-  are different things, such as a lettuce for a cabbage. So "teach a watch" adds to what she knows
-  of a clock, and a line about a letter goes by her name for a guess, and not the player's. Without
-  those names each would be new to her: it could be taught, and she'd ask about it when it's
-  guessed.
 - **Should a lesson overturn what she only presumed in other words?** Told that a chair is made of
   iron, she still presumes that it isn't made of metal, and turns it down for that line until the
   player argues. She could instead learn what follows from a lesson, but then not every line would
@@ -55,6 +50,7 @@
 7. She never learns, or solves by, the opposite of what I denied.
 8. What I said is only sometimes so never becomes a line in her riddle.
 9. Every line that she makes from my lesson follows from what I told her.
+10. What I tell her of one thing never changes what she knows of another.
 
 ## Other rules
 - A denial is meant literally, so a saw, which only bites in a manner of speaking, fits "I never bite".

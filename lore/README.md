@@ -1,8 +1,14 @@
 # What she knows to begin with
 These files are built into the program. A line that starts with `#` is a comment.
 
-**things.txt** has a thing on each line, with its other names after a colon. A heading such as
-`[animals, beasts]` puts the things below it in those groups.
+**things.txt** has a thing on each line. A heading such as `[animals, beasts]` puts the things below
+it in those groups.
+
+    an ice axe: ice ax ~ axe, ax
+
+- A name after the colon means just the same thing. Add it to the list in src/keeper.tests too.
+- A name after the `~` is only close: a kind, a young one, a relative or a broader word. It's a thing
+  that's new to her, but it wins as a guess. When in doubt, put a name here.
 
 **has.txt, does.txt and is.txt** list properties, worded as they'd follow "I". Other wordings come
 after a `|`. She'll use the first in place of a player's own, so they have to mean just the same,

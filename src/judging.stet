@@ -125,6 +125,11 @@ fn Keeper.identify(self, name: Name) -> Thing {
 
   claim if @stock.find(name) is some(at) { succeeds and identical(result, @stock.things[at]) }
 
+  // A name that's only close to one of hers is never taken for any of them.
+  claim if @stock.find(name) is none and @stock.find_close(name) is not none {
+    succeeds and result.name == name and result.facts.is_empty()
+  }
+
   if @stock.find(name) is some(at) { return @stock.things[at] }
   if @stock.find_similar(name) is some(at)
       and questions.yes_or_no("Do you mean {@stock.things[at].name}?") {
@@ -136,9 +141,26 @@ fn Keeper.identify(self, name: Name) -> Thing {
 
 fn Keeper.knows(self, thing: Thing) -> Bool { @stock.find(thing.name) is not none }
 
+// Whether a name is new to her, but close to a thing that fits her open riddle.
+spec fn Keeper.is_close_enough(self, name: Name) -> Bool {
+  @round is some(round)
+    and @stock.find(name) is none
+    and @stock.find_close(name) is some(at)
+    and @stock.things.get(at) is some(close)
+    and every line in round.riddle.lines { line.fits(close) }
+}
+
 fn Keeper.take_guess(edit self, name: Name) {
-  // She judges the thing that was named, with whatever the player then tells her of it.
-  claim if succeeds and old @round is not none {
+  // A guess that's close enough wins, and she learns nothing by it.
+  claim if (old self).is_close_enough(name) {
+    succeeds
+      and @has_accepted(old self)
+      and identical(@stock, old @stock)
+      and @lessons == old @lessons
+  }
+
+  // Otherwise she judges the thing that was named, with whatever the player then tells her of it.
+  claim if succeeds and old @round is not none and not (old self).is_close_enough(name) {
     last Keeper.identify(_, name) returned named
       and last weigh(_, guess, _) returned _
       and guess.grew_from(named)
@@ -162,6 +184,13 @@ fn Keeper.take_guess(edit self, name: Name) {
   claim @has_told_fairly(old @round)
 
   told = copy @round?.riddle.lines else return @nudge()
+  if @stock.find(name) is none
+      and @stock.find_close(name) is some(at)
+      and lines.all_fit(told, @stock.things[at]) {
+    Room.say("That's close enough to {@stock.things[at].name}.")
+    return @accept(@stock.things[at])
+  }
+
   var guess = @identify(name)
   if lines.verdict(told, guess) == :unsure {
     Room.say(

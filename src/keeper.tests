@@ -29,7 +29,7 @@ fn Keeper.reply(edit self, script: [Str]) -> Text {
   Room.heard
 }
 
-const few_things = "a comb\na saw\na dog: hound\na river"
+const few_things = "a comb ~ brush\na saw\na dog: hound\na river"
 
 const few_properties = """
   have teeth
@@ -1339,7 +1339,9 @@ const exchanges: List<Text> = [
   "give up|forget THING",
 ]
 
-const few_names: List<Text> = ["a rake", "rakes", "a plank", "a comb", "a saw", "a hound"]
+const few_names: List<Text> = [
+  "a rake", "rakes", "a plank", "a comb", "a saw", "a hound", "a brush",
+]
 
 type Exchange { script: u8, name: u8 }
 type Exchanges = List<Exchange> where it.size <= 24

@@ -28,12 +28,17 @@ fn add_things(edit stock: Stock, text: Str) -> Groups {
       continue
     }
 
-    (first, others) = line.cut(':')
-    name = Name.of(first) else fail Mistake { line, problem: "no name" }
-    if stock.find(name) is not none { fail Mistake { line, problem: "the name is taken" } }
+    (same, close) = line.cut('~')
+    (first, others) = same.cut(':')
+    name = Name.of(first.trim()) else fail Mistake { line, problem: "no name" }
+    if stock.has_name(name) { fail Mistake { line, problem: "the name is taken" } }
     at = stock.admit(name)
     for other in items(others else "", ",") {
       if not stock.add_name(at, other) { fail Mistake { line, problem: "{other} is taken" } }
+    }
+
+    for other in items(close else "", ",") {
+      if not stock.add_close_name(at, other) { fail Mistake { line, problem: "{other} is taken" } }
     }
 
     for heading in headings { groups.get_or_insert(heading, []).push(at) }

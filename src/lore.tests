@@ -28,6 +28,16 @@ test "each thing gets a sense of each property, and a later line overrules an ea
 
 expect parse("a dog\na puppy: dogs", [], "") fails Mistake { problem: "dogs is taken", .. }
 
+test "a name can't be close to one thing and also stand for another, or be close to two" {
+  text = each(
+    "a dog\na wolf ~ dog",
+    "a wolf ~ dog\na dog",
+    "a dog ~ cub\na wolf: cub",
+    "a dog ~ cub\na wolf ~ cub",
+  )
+  expect parse(text, [], "") fails Mistake { .. }
+}
+
 expect parse(some_things, ["bite\n  plainly: cat"], "") fails Mistake {
   problem: "cat is unknown",
   ..,

@@ -134,8 +134,8 @@ test "a word that she once swapped stays in her notebook, and still solves a rid
 
 test "a lesson that's written under another of a thing's names can be forgotten" with scenarios {
   with_tool(() => {
-    write_file("book", old_notebook.replace("a mole", "a hound"))
-    input = "give up\nforget the dog\nabout a dog\n"
+    write_file("book", old_notebook.replace("a mole", "a spud"))
+    input = "give up\nforget the potato\nabout a potato\n"
     for _ in 0..2 {
       expect not run_command("--notebook book", input: input).stdout.contains("It downs.")
     }

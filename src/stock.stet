@@ -13,8 +13,12 @@ pub type Stock {
   pub readonly contradictions: List<Contradiction> = [],
   pub readonly vocabulary: Vocabulary = Vocabulary.new(),
   pub readonly positions: Map<Text, Size> = Map(),  // by the key of each name
+
+  // The thing that a name is close to, as "a watch" is to a clock. It's no name for that thing.
+  pub readonly close_positions: Map<Text, Size> = Map(),
 }
   claim every _, at in @positions { at < @things.size }
+  claim every _, at in @close_positions { at < @things.size }
 
   // Each thing answers to its own name, so no two have the same one.
   claim every at, thing in @things {
@@ -34,6 +38,14 @@ pub fn name_key(name: Str) -> Text {
 }
 
 pub fn Stock.find(self, name: Str) -> Size? { @positions.get(name_key(name)) }
+
+// Returns the thing that a name is close to, whether or not it has since become a thing itself.
+pub fn Stock.find_close(self, name: Str) -> Size? { @close_positions.get(name_key(name)) }
+
+// Whether a name is a thing's, or is close to one.
+pub fn Stock.has_name(self, name: Str) -> Bool {
+  @find(name) is not none or @find_close(name) is not none
+}
 
 // Returns the thing as she now knows it, if she does.
 pub fn Stock.latest(self, thing: Thing) -> Thing {
@@ -82,6 +94,8 @@ const min_misspelled_size = 5
 
 // Returns the thing that an unknown name may mean, as "an old boot" and "a candel" do.
 pub fn Stock.find_similar(self, name: Str) -> Size? {
+  if @find_close(name) is not none { return none }  // "A mountain goat" means what it says.
+
   key = name_key(name)
   if key.cut_last(' ').1 is some(last) and @positions.get(last) is some(at) { return at }
   for known, at in @positions {
@@ -120,9 +134,17 @@ pub fn Stock.admit(edit self, name: Name) -> Size {
 pub fn Stock.add_name(edit self, at: Size, name: Str) -> Bool {
   require at < @things.size
 
-  key = name_key(name)
-  if @positions.has(key) { return false }
-  @positions[key] = at
+  if @has_name(name) { return false }
+  @positions[name_key(name)] = at
+  true
+}
+
+// Returns false if the name is taken.
+pub fn Stock.add_close_name(edit self, at: Size, name: Str) -> Bool {
+  require at < @things.size
+
+  if @has_name(name) { return false }
+  @close_positions[name_key(name)] = at
   true
 }
 
