@@ -64,6 +64,8 @@
 - Her echo of a lesson, "So it ...", has only what she now holds just as it was said. Where she
   already knew a property in another sense, such as a double meaning or "sometimes", she says that
   she'll keep to that.
+- "About" leaves out what a thing lacks, unless that's half of a contradiction, or the thing that it's
+  close to has it. So she says that a lamp never burns, since a lantern does.
 - A hedge counts wherever she learns: in a lesson or its brackets, an answer to her question, an
   argument, or a riddle that beats her. It outweighs a double meaning that's given with it.
 - An explanation that only denies the point or explains nothing, such as "not at all" or "as if", is

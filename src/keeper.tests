@@ -2052,3 +2052,9 @@ test "any name but a same one is new to her, except that it wins for the thing t
     expect taught.solved == if other.is_same { 1 } else { 0 }
   }
 }
+
+test "she says what a thing lacks if the one that it's close to has it" {
+  var host = well_read()
+  _ = host.talk("teach a lamp|it has a bulb|it never burns|it never swims|done")
+  expect host.talk("about a lamp").ends_with("of a lamp.\n  It has a bulb.\n  It never burns.\n")
+}

@@ -162,8 +162,8 @@ test "a lamp is still no lantern the next evening" with scenarios {
     lantern = run_command("--seed 2", input: "about a lantern\n").stdout
     lesson = "teach a lamp\nit has a bulb\nit never burns\ndone\n"
     expect run_command("--notebook book", input: lesson).exit_code == 0
-    expect run_command("--notebook book", input: "about a lamp\n").stdout
-      .contains("of a lamp.\n    It has a bulb.\n")
+    expect described_in(run_command("--notebook book", input: "about a lamp\n").stdout)
+      == "a lamp.\n    It has a bulb.\n    It never burns."
     expect described_in(run_command("--notebook book", input: "about a lantern\n").stdout)
       == described_in(lantern)
   })

@@ -331,10 +331,15 @@ fn Keeper.describe(self, name: Name) {
   thing = @stock.things[at]
   Room.say("Here's what I'd say of {thing.name}.")
 
-  // Most of what a thing lacks isn't worth saying.
+  // What a thing lacks is only worth saying if it's odd, or sets it apart from one that it's close
+  // to.
   twists = @stock.contradictions.filter(pair => thing.shows(pair)).map(pair => pair.second)
+  close = @stock.find_close(name)
   for clue in thing.clues().sorted_by(clue => clue.is_denial) {
-    if not clue.is_denial or twists.has(clue) { Room.recite("It {described(thing, clue)}.") }
+    sets_apart = close is some(other) and @stock.things[other].standing(clue.opposite()) == :certain
+    if not clue.is_denial or twists.has(clue) or sets_apart {
+      Room.recite("It {described(thing, clue)}.")
+    }
   }
 }
 
