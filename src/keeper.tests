@@ -2058,3 +2058,32 @@ test "she says what a thing lacks if the one that it's close to has it" {
   _ = host.talk("teach a lamp|it has a bulb|it never burns|it never swims|done")
   expect host.talk("about a lamp").ends_with("of a lamp.\n  It has a bulb.\n  It never burns.\n")
 }
+
+test "a correction takes a line back, and her riddle still stands" {
+  var host = asking_about("a clock")
+  riddle = host.talk("again")
+  reply = host.talk(
+    "teach a wasp|it stings|ducks quack|no, that's wrong|it has wings and buzzes|oops|"
+      + "it has no wings|done"
+  )
+  expect reply.contains("So it ducks quack.\nI've dropped that it ducks quack. Go on.\n")
+  expect reply.contains("I've dropped that it has wings and buzzes. Go on.\nSo it has no wings.\n")
+  expect host.senses("wasp") == [("sting", Sense.plainly), ("wings", Sense.surely_not)]
+  expect host.talk("again") == riddle
+}
+
+test "she only takes back what this lesson taught her" {
+  var host = well_read()
+  expect host.talk("teach a wasp|it stings|undo|undo|done")
+    .contains("I've dropped that it stings. Go on.\nThere's nothing in this lesson to take back.\n")
+  expect host.talk("about a wasp").starts_with("That's new to me.")
+
+  _ = host.talk("teach a wasp|it stings|done")
+  expect host.talk("teach a wasp|undo").ends_with("nothing in this lesson to take back.\n")
+  expect host.could_say("wasp") == ["sting"]
+
+  cat = host.talk("about a cat")
+  expect host.talk("teach a cat|it purrs and hunts voles|undo|done")
+    .contains("I've dropped that it hunts voles.")
+  expect host.talk("about a cat") == cat and cat.contains("It purrs.")
+}

@@ -189,3 +189,13 @@ test "an old lesson stays under the name that she gave it" with scenarios {
     expect not described_in(evening_after.stdout).contains("strap")
   })
 }
+
+test "a line that was taken back isn't there the next evening" with scenarios {
+  with_tool(() => {
+    corrected = "teach a wasp\nit stings\nducks quack\nno, that's wrong\nit has wings and buzzes\n"
+      + "oops\nit has no wings\ndone\n"
+    expect run_command("--notebook book", input: corrected).exit_code == 0
+    _ = run_command("--notebook fair", input: "teach a wasp\nit stings\nit has no wings\ndone\n")
+    expect read_file("book") == read_file("fair") and read_file("book") is not none
+  })
+}
