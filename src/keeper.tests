@@ -2087,3 +2087,103 @@ test "she only takes back what this lesson taught her" {
     .contains("I've dropped that it hunts voles.")
   expect host.talk("about a cat") == cat and cat.contains("It purrs.")
 }
+
+const corrections: List<Text> = [
+  "that's wrong",
+  "that is wrong",
+  "wrong",
+  "that's not right",
+  "that's not what I meant",
+  "take that back",
+  "undo",
+  "oops",
+]
+
+test "each correction takes a line back, with or without a no, and is never learned" {
+  phrase = each(corrections)
+  for line in [phrase, "no {phrase}", "No, {phrase}!", "{english.capitalized(phrase)}."] {
+    var host = between_riddles()
+    reply = host.talk("teach|{line}|a rake|{line}|it cuts|it gathers hay|{line}")
+    expect reply.count("There's nothing in this lesson to take back.") == 2
+    expect reply.ends_with("I've dropped that it gathers hay. Go on.\n")
+    expect host.could_say("rake") == ["cut"] and host.stock.things.size == 5
+  }
+}
+
+test "a line that's more than a correction is still a statement" {
+  said = each("is wrong", "is not right", "takes that back", "has no undo")
+  expect echo_of("a rake", "it {said}") == "So it {said}.\n"
+}
+
+const lesson_lines: List<Text> = [
+  "undo",
+  "no, that's wrong",
+  "oops",
+  "it has teeth",
+  "it has teeth (its tines) but never bites",
+  "it bites",
+  "it bites (at tangles)",
+  "it never bites",
+  "it sometimes runs",
+  "it runs but never cuts",
+  "it runs and never cuts",
+  "it has tines and gathers hay",
+  "it has a tine",
+  "it is flat but gathers hay",
+  "it isn't flat",
+  "ducks quack",
+  "it was born blind",
+]
+
+type Picks = List<u8> where it.size <= 12
+
+fn lesson_from(name: Str, picks: Picks) -> List<Text> {
+  ["teach {name}"] + picks.map(pick => lesson_lines[Int(pick) % lesson_lines.size])
+}
+
+// Returns a lesson as it would be if each line that's taken back had never been typed. It also
+// leaves out the lines that teach her nothing.
+fn fair_copy(start: Keeper, lesson: [Text]) -> Text {
+  var kept = copy lesson[..1]
+  for line in lesson[1..] {
+    if lesson_lines[..3].has(line) {
+      if kept.size > 1 { _ = kept.pop() }
+      continue
+    }
+
+    var without = Keeper { ..start, notebook_path: none }
+    var with_it = copy without
+    _ = without.talk(kept.join("|"))
+    _ = with_it.talk((kept + [line]).join("|"))
+    if with_it.stock != without.stock { kept.push(line) }
+  }
+
+  kept.join("|")
+}
+
+// Returns an evening with this notebook, which has had a lesson and may have a riddle open.
+fn after_lesson(notebook_path: Path, lesson: [Text], has_riddle: Bool) -> Keeper {
+  var host = Keeper.new(few_things_lore(), 1, notebook_path)
+  _ = host.talk(lesson.join("|"))
+  if has_riddle { _ = host.talk("riddle") }
+  host
+}
+
+test "whatever is taken back, it's as if it had never been typed" (
+  earlier: Picks,
+  picks: Picks,
+  name_pick: u8,
+  has_riddle: Bool,
+) with Fs, Disk, FileInfo, FileControl = FakeDisk.new() {
+  name = few_names[Int(name_pick) % few_names.size]
+  var host = after_lesson("book", lesson_from(name, earlier), has_riddle)
+  var fair = after_lesson("fair", lesson_from(name, earlier), has_riddle)
+  lesson = lesson_from(name, picks)
+
+  // Her reply to "the end" marks where her questions start.
+  ending = "|the end|done|no|yes|no|yes|again"
+  expected = fair.talk(fair_copy(fair, lesson) + ending).cut_text("the end").1
+  expect host.talk(lesson.join("|") + ending).cut_text("the end").1 == expected
+  expect expected is not none and host.stock == fair.stock and host.round == fair.round
+  expect notebook.read("book") == notebook.read("fair") and not host.has_lost_notes
+}
