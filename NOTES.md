@@ -8,10 +8,6 @@
   explanation gets past her, and can turn up in her later riddles until someone says "forget". That
   includes a no in words that she doesn't know, such as "pigs might fly". She could instead read
   each explanation back, and ask before she keeps it.
-- **Should she ask before she keeps a lesson?** Some English can't be settled without knowing the
-  words, so rule 9 fails for the cases in README.md, such as "it has no bells and whistles" and
-  "ducks quack". She echoes what she understood, and keeps it at once. She could instead wait for a
-  yes.
 - **Should a lesson overturn what she only presumed in other words?** Told that a chair is made of
   iron, she still presumes that it isn't made of metal, and turns it down for that line until the
   player argues. She could instead learn what follows from a lesson, but then not every line would
@@ -51,6 +47,7 @@
 8. What I said is only sometimes so never becomes a line in her riddle.
 9. Every line that she makes from my lesson follows from what I told her.
 10. What I tell her of one thing never changes what she knows of another.
+11. A line that I take back leaves no trace, and every line that she has told stays true.
 
 ## Other rules
 - A denial is meant literally, so a saw, which only bites in a manner of speaking, fits "I never bite".
@@ -66,6 +63,12 @@
   she'll keep to that.
 - "About" leaves out what a thing lacks, unless that's half of a contradiction, or the thing that it's
   close to has it. So she says that a lamp never burns, since a lantern does.
+- Taking a line back passes over any later one that taught her nothing. She doesn't go back to those,
+  so one that she refused stays refused.
+- If two evenings each write the same line in a notebook, and one takes it back, the other's stays. A
+  notebook whose only line is taken back is left empty, and isn't removed.
+- Any command, such as "hint" or "help", ends a lesson as "never mind" does, and its lines can then
+  only be forgotten. When she asks "Do you mean ...?", "wrong" is a no.
 - A hedge counts wherever she learns: in a lesson or its brackets, an answer to her question, an
   argument, or a riddle that beats her. It outweighs a double meaning that's given with it.
 - An explanation that only denies the point or explains nothing, such as "not at all" or "as if", is

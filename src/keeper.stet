@@ -62,6 +62,7 @@ const help_lines: List<Text> = [
   "What has ...?: ask me a riddle",
   "my turn: ask me one of several lines",
   "teach an oar: tell me about a thing",
+  "undo: take back a line while you're teaching me",
   "about a clock: hear what I know of a thing",
   "forget the oar: take back what I was taught of it",
   "things: hear what's in my stock",

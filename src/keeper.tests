@@ -2141,21 +2141,29 @@ fn lesson_from(name: Str, picks: Picks) -> List<Text> {
   ["teach {name}"] + picks.map(pick => lesson_lines[Int(pick) % lesson_lines.size])
 }
 
-// Returns a lesson as it would be if each line that's taken back had never been typed. It also
-// leaves out the lines that teach her nothing.
+// Returns what she'd know after a lesson.
+fn stock_after(start: Keeper, lesson: [Text]) -> Stock {
+  var host = Keeper { ..start, notebook_path: none }
+  _ = host.talk(lesson.join("|"))
+  host.stock
+}
+
+// Returns a lesson without its corrections. Each one cuts it short before the latest line that
+// taught her anything.
 fn fair_copy(start: Keeper, lesson: [Text]) -> Text {
   var kept = copy lesson[..1]
   for line in lesson[1..] {
-    if lesson_lines[..3].has(line) {
-      if kept.size > 1 { _ = kept.pop() }
+    if not lesson_lines[..3].has(line) {
+      kept.push(line)
       continue
     }
 
-    var without = Keeper { ..start, notebook_path: none }
-    var with_it = copy without
-    _ = without.talk(kept.join("|"))
-    _ = with_it.talk((kept + [line]).join("|"))
-    if with_it.stock != without.stock { kept.push(line) }
+    known = stock_after(start, kept)
+    for size in reverse 1..kept.size {
+      if stock_after(start, kept[..size]) == known { continue }
+      kept.truncate(size)
+      break
+    }
   }
 
   kept.join("|")
@@ -2186,4 +2194,20 @@ test "whatever is taken back, it's as if it had never been typed" (
   expect host.talk(lesson.join("|") + ending).cut_text("the end").1 == expected
   expect expected is not none and host.stock == fair.stock and host.round == fair.round
   expect notebook.read("book") == notebook.read("fair") and not host.has_lost_notes
+}
+
+test "she passes over a line that taught her nothing, and says if one only added a contradiction" {
+  var host = between_riddles()
+  lesson =
+    "teach a saw|it gathers hay|it cuts but gathers hay|it cuts but gathers hay|it never cuts"
+  expect host.talk("{lesson}|undo|undo").ends_with(
+    `I've dropped just the "but" in "it cuts but gathers hay". Go on.`
+      + "\nI've dropped that it gathers hay. Go on.\n"
+  )
+  expect host.stock == host.lore and host.lessons.is_empty()
+}
+
+test "she says how to take a line back, in her help and at the start of a lesson" {
+  var host = between_riddles()
+  expect host.talk(each("help", "teach a rake")).contains("undo")
 }

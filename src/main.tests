@@ -199,3 +199,49 @@ test "a line that was taken back isn't there the next evening" with scenarios {
     expect read_file("book") == read_file("fair") and read_file("book") is not none
   })
 }
+
+test "a line that one evening takes back stays if another taught it too" with scenarios {
+  with_tool(() => {
+    evenings = [start_command("--notebook book"), start_command("--notebook book")]
+    for evening in evenings {
+      expect becomes_true(1s, () => evening.stdout().contains("What am I?"))
+    }
+
+    for evening in evenings {
+      evening.type_text("teach a wasp\nit stings\n")
+      expect becomes_true(1s, () => evening.stdout().contains("So it stings."))
+    }
+
+    first = each(0, 1)
+    for (at, is_kept) in [(first, true), (1 - first, false)] {
+      evenings[at].type_text("undo\ngoodnight\n")
+      expect evenings[at].wait_for_exit(1s) == 0
+      expect run_command("--notebook book", input: "about a wasp\n").stdout.contains("It stings.")
+        == is_kept
+    }
+  })
+}
+
+test "one evening can take a line back while another writes" with scenarios {
+  with_tool(
+    () => check_concurrent(
+      "--seed 1 --notebook book",
+      "--seed 1 --notebook book",
+      first_input: "teach an oar\nducks quack\nundo\nit rows a boat\ndone\n",
+      second_input: "teach a yak\nit grunts\ndone\n",
+    )
+  )
+}
+
+test "a line that can't be struck out is reported, and is gone for the evening" with scenarios {
+  with_tool(() => {
+    evening = start_command("--notebook book")
+    evening.type_text("teach a wasp\nit stings\n")
+    expect becomes_true(1s, () => evening.stdout().contains("So it stings."))
+    write_file("book", "shopping list")
+    evening.type_text("undo\ndone\nabout a wasp\ngoodnight\n")
+    expect evening.wait_for_exit(1s) == 1 and read_file("book") == "shopping list"
+    expect evening.stdout().contains("can't strike it out")
+      and evening.stdout().contains("new to me")
+  })
+}

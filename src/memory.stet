@@ -85,7 +85,35 @@ fn with_lessons(lore: Stock, lessons: [Lesson]) -> Stock {
   stock
 }
 
-// This is how a player takes back a mistake, since she won't be told the opposite of a fact.
+// Words what a lesson added to what she knew.
+fn gain_from(lesson: Lesson) -> Text {
+  if not lesson.facts.is_empty() {
+    return "that it {english.listed(lesson.facts.map(fact => fact.after_it()))}"
+  }
+
+  pairs = lesson.contradictions.map(pair => "{pair.first.after_it()} but {pair.second.after_it()}")
+  `just the "but" in "it ` + english.listed(pairs) + `"`
+}
+
+// Drops one of her lessons. Any that came after it only repeated what she knew, and go with it.
+fn Keeper.take_back(edit self, at: Size) {
+  require at < @lessons.size
+
+  dropped = @lessons.split_off(at)
+  @stock = with_lessons(@lore, @lessons)
+  Room.say("I've dropped {gain_from(dropped[0])}. Go on.")
+
+  path = @notebook_path else return
+  for _, lesson in reverse dropped {
+    notebook.take_back(path, lesson) catch e {
+      Room.say("But I can't strike it out of my notebook: {e.message}")
+      @has_lost_notes = true
+      return
+    }
+  }
+}
+
+// This is how a player takes back an older mistake, since she won't be told the opposite of a fact.
 fn Keeper.forget(edit self, name: Name) {
   // Nothing is forgotten while a riddle is open.
   claim if old @round is not none { identical(self, old self) }

@@ -49,15 +49,14 @@ pub fn read(path: Path) -> List<Lesson> {
   decode(path, bytes)
 }
 
-// Returns the file's new contents.
+// Returns the file's new contents. A lesson that's there already is written again, so that taking
+// one of the two back leaves the other.
 fn with_added(path: Path, saved: [u8]?, lesson: Lesson) -> List<u8> {
-  // It has all the lessons that were there, and then this one if it wasn't.
-  claim if decode(path, saved) returns had {
-    succeeds and is_notebook_of(result, if had.has(lesson) { had } else { had + [lesson] })
-  }
+  // It has all the lessons that were there, and then this one.
+  claim if decode(path, saved) returns had { succeeds and is_notebook_of(result, had + [lesson]) }
 
   var lessons = decode(path, saved)
-  lessons.push_unique(lesson)
+  lessons.push(lesson)
   encode(lessons)
 }
 
@@ -69,12 +68,22 @@ fn with_struck_out(path: Path, saved: [u8]?, name: Str, lore: Stock) -> List<u8>
   encode(decode(path, saved).filter(lesson => not lesson.is_about(name, lore)))
 }
 
+fn with_taken_back(path: Path, saved: [u8]?, lesson: Lesson) -> List<u8> {
+  var lessons = decode(path, saved)
+  if lessons.find_last_where(other => other == lesson) is some(at) { _ = lessons.remove(at) }
+  encode(lessons)
+}
+
 // Starts from what's in the file now, since another evening may be using it too.
 fn change(path: Path, revised: readonly fn([u8]?) -> List<u8> fails Failure) {
   io.update(path, saved => revised(saved)) catch io.Error(e) { fail Failure { message: "{e}" } }
 }
 
 pub fn add(path: Path, lesson: Lesson) { change(path, saved => with_added(path, saved, lesson)) }
+
+pub fn take_back(path: Path, lesson: Lesson) {
+  change(path, saved => with_taken_back(path, saved, lesson))
+}
 
 pub fn strike_out(path: Path, name: Str, lore: Stock) {
   change(path, saved => with_struck_out(path, saved, name, lore))

@@ -110,6 +110,14 @@ pub const yeses = "yes|y|yeah|yep|aye|right|correct|sure|of course|it does|it is
 pub const noes = "no|n|nope|never|wrong|it does not|it do not|it is not|it has not|not really"
 pub const doubts = "i do not know|do not know|dunno|no idea|not sure|i am not sure|skip"
 
+const corrections =
+  "that is wrong|wrong|that is not right|that is not what i meant|take that back|" + "undo|oops"
+
+// Whether a line of a lesson takes an earlier one back.
+pub fn is_correction(line: Str) -> Bool {
+  is_any(plain_words(line).trim_prefix("no "), corrections)
+}
+
 pub fn parse(line: Str) -> Request {
   whole = plain_words(line)
   said = whole.trim_prefix("please ").trim_suffix(" please")

@@ -284,10 +284,18 @@ fn Keeper.try_out(edit self, thing: Thing) {
   )
 }
 
+const nothing_to_take_back = "There's nothing in this lesson to take back."
+
 fn ask_name(question: Str) -> Name {
   Room.say(question)
   loop {
-    if requests.name_in(questions.reply()) is some(name) { return name }
+    line = questions.reply()
+    if requests.is_correction(line) {
+      Room.say(nothing_to_take_back)
+    } else if requests.name_in(line) is some(name) {
+      return name
+    }
+
     Room.say(`Just its name, such as "a wheelbarrow". Or say "never mind".`)
   }
 }
@@ -301,12 +309,23 @@ fn Keeper.take_lesson(edit self, named: Name?) {
   Room.say(
     "Tell me what {thing.name} has, does, is or looks like, a line at a time, and then say "
       + `"done". Explain a double meaning in brackets, as in: it has keys (the black and white `
-      + "kind) but never opens a lock."
+      + `kind) but never opens a lock. If I get a line wrong, say "undo" to take it back.`
   )
+
+  var taught = List<Size>()  // for each line that taught her anything, its place in her lessons
   loop {
     line = questions.reply()
     if requests.is_any(requests.plain_words(line), "|done|that is all|that is it|no more") { break }
-    @learn_line(edit thing, called, line)
+    if not requests.is_correction(line) {
+      (at, known, pair_count) = (@lessons.size, copy thing, @stock.contradictions.size)
+      @learn_line(edit thing, called, line)
+      if thing != known or @stock.contradictions.size > pair_count { taught.push(at) }
+    } else if taught.pop() is some(at) {
+      @take_back(at)
+      thing = @stock.latest(Thing.new(thing.name))
+    } else {
+      Room.say(nothing_to_take_back)
+    }
   }
 
   if not @knows(thing) {
