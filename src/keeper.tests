@@ -2211,3 +2211,16 @@ test "she says how to take a line back, in her help and at the start of a lesson
   var host = between_riddles()
   expect host.talk(each("help", "teach a rake")).contains("undo")
 }
+
+test "a violin has an O, and a fiddle has a D" {
+  var host = Keeper.new(lore.starting_stock(), 43)
+  _ = host.talk("riddle")
+  expect host.round?.riddle.answer.name == "a radio"
+  earned = recited_in(host.reply(List.filled(20, "is it a violin?")))
+  expect earned.filter(line => line.contains(" letter ")).sorted() == [
+    "You'll find no letter L in my name.",
+    "You'll find the letter A in my name.",
+    "You'll find the letter R in my name.",
+  ]
+  expect earned.last() == "Whatever I am, I am not a violin."
+}
