@@ -2224,3 +2224,52 @@ test "a violin has an O, and a fiddle has a D" {
   ]
   expect earned.last() == "Whatever I am, I am not a violin."
 }
+
+// Guesses a name until she has run out of other lines, and returns those that it earns.
+fn Keeper.earn_all(edit self, guess: Str) -> List<Text> {
+  var earned = List<Text>()
+  while earned.last()?.starts_with("Whatever I am") != true {
+    reply = @talk(guess)
+    expect reply.contains("You've earned another line")
+    earned.push(recited_in(reply)[0])
+  }
+
+  earned
+}
+
+test "however a guess is put, a line about a letter rules out both that name and hers" {
+  start = asking_about(each("a radio", "snow", "a sieve"))
+  var guesses: List<(Text, Text, Text)> = [
+    ("dogs", "", "a dog"),
+    ("knives", "", "a knife"),
+    ("a pocket comb", "|yes", "a comb"),
+    ("a candel", "|yes", "a candle"),
+    ("a kettel", "|yes", "a kettle"),
+    ("a hummer", "|yes", "a hammer"),
+  ]
+  for other in other_names().filter(other => other.is_same and other.beside != "a radio") {
+    guesses.push((other.name, "", other.beside))
+  }
+
+  answer = start.round?.riddle.answer else panic("no riddle")
+  for (name, answers, own) in guesses {
+    var host = copy start
+    for line in host.earn_all(name + answers).filter(line => line.contains(" letter ")) {
+      expect passes(answer, line, host.stock.vocabulary)
+      expect not passes(Thing.new(name), line, host.stock.vocabulary)
+      expect not passes(Thing.new(own), line, host.stock.vocabulary)
+    }
+  }
+}
+
+test "her last resort denies a same name as it was guessed" {
+  start = asking_about("snow")
+  for other in other_names().filter(other => other.is_same) {
+    var host = copy start
+    expect host.earn_all(other.name).last() == "Whatever I am, I am not {other.name}."
+  }
+
+  var host = copy start
+  expect host.earn_all(each("dogs", "dog", "an old dog|yes")).last()
+    == "Whatever I am, I am not a dog."
+}
