@@ -40,7 +40,7 @@
    meaning.
 2. A riddle, as she tells it, fits exactly one thing that she knows.
 3. If my guess fits every line that I've heard, she accepts it, even if she meant something else.
-4. A wrong guess earns me a further line, which rules that guess out.
+4. A wrong guess earns me a further line, which rules that guess out by the name that I used.
 5. If my riddle fits something that she knows, she answers with something that fits.
 6. What I teach her joins her stock, and never makes a line that she has told untrue.
 7. She never learns, or solves by, the opposite of what I denied.
@@ -75,7 +75,10 @@
   no double meaning. She asks again, or in a lesson can't follow the line. A bare "maybe" means "no
   idea".
 - If no fresh property rules out a wrong guess, the further line is about a letter in her name for
-  the answer, or failing that says "I am not" the guess. That's usual for a guess that's new to her.
+  the answer. That's usual for a guess that's new to her. It rules out both the name that I typed and
+  her own, but a later guess is only held to it by her own.
+- Failing that, the line says "I am not" the guess. It has my name for it, such as "a violin", or hers
+  if mine was only a plural or a near miss.
 - A new thing that's guessed joins her stock only if it fits. If the player can't answer her
   questions about it, there's no verdict and no further line.
 - An argument is judged by the lines that came before the guess. She gives way to a double meaning,

@@ -7,13 +7,15 @@ spec fn Keeper.has_accepted(self, earlier: Keeper) -> Bool {
 }
 
 // Whether the riddle is still open, and its next line after those that the player had heard rules
-// the guess out. An argument would be about those that they'd heard.
-spec fn Keeper.has_rejected(self, guess: Thing, earlier: Keeper) -> Bool {
+// the guess out, and the spelling of what they `called` it. An argument would be about those that
+// they'd heard.
+spec fn Keeper.has_rejected(self, guess: Thing, called: Name, earlier: Keeper) -> Bool {
   @round is some(round)
     and earlier.round is some(was)
     and round.riddle.goes_on_from(was.riddle)
     and round.riddle.lines.get(was.riddle.lines.size) is some(earned)
     and earned.rules_out(guess)
+    and not earned.fits_spelling_of(called)
     and round.rejection is some(rejection)
     and identical(rejection.guess, guess)
     and rejection.lines_heard == was.riddle.lines.size
@@ -21,12 +23,12 @@ spec fn Keeper.has_rejected(self, guess: Thing, earlier: Keeper) -> Bool {
 }
 
 // Whether she has acted as the lines that the player had heard say that she should.
-spec fn Keeper.has_judged(self, guess: Thing, earlier: Keeper) -> Bool {
+spec fn Keeper.has_judged(self, guess: Thing, called: Name, earlier: Keeper) -> Bool {
   earlier.round is some(round)
     and if every line in round.riddle.lines { line.fits(guess) } {
       @has_accepted(earlier)
     } else if any line in round.riddle.lines { line.rules_out(guess) } {
-      @has_rejected(guess, earlier)
+      @has_rejected(guess, called, earlier)
     } else {
       identical(@round, earlier.round) and @solved == earlier.solved
     }
@@ -68,19 +70,19 @@ fn objection_to(guess: Thing, told: [Line], line: Line) -> Text {
   "{name} {right.after_it()}, I grant you, but it {why_not(guess, wrong)}."
 }
 
-fn Keeper.reject(edit self, guess: Thing, position: Size) {
+fn Keeper.reject(edit self, guess: Thing, called: Name, position: Size) {
   proved require @round is some(open)
     and guess.name != open.riddle.answer.name
     and open.riddle.lines.get(position) is some(line)
     and line.rules_out(guess)
-  claim @has_rejected(guess, old self) and @has_told_fairly(old @round)
+  claim @has_rejected(guess, called, old self) and @has_told_fairly(old @round)
 
   opener = @one_of(["No.", "Not that.", "No, not this time."])
   edit round = @round else panic("only a guess at an open riddle is rejected")
   told = round.riddle.lines.size
   objection = objection_to(guess, round.riddle.lines, round.riddle.lines[position])
   Room.say("{opener} {objection} You've earned another line:")
-  round.riddle.rule_out(guess, @stock, edit @rng)
+  round.riddle.rule_out(guess, called, @stock, edit @rng)
   retell(edit round.riddle, told, @stock, edit @rng)
   round.rejection = Rejection { guess, lines_heard: told }
   if not @has_offered_argument {
@@ -164,14 +166,14 @@ fn Keeper.take_guess(edit self, name: Name) {
     last Keeper.identify(_, name) returned named
       and last weigh(_, guess, _) returned _
       and guess.grew_from(named)
-      and @has_judged(guess, old self)
+      and @has_judged(guess, name, old self)
   }
 
   // If what she knows of it settles the matter, she does so without a question.
   claim if old @round is some(round)
       and old @stock.find(name) is some(at)
       and lines.verdict(round.riddle.lines, old @stock.things[at]) != :unsure {
-    succeeds and @has_judged(old @stock.things[at], old self)
+    succeeds and @has_judged(old @stock.things[at], name, old self)
   }
 
   // She never turns down the answer that she had in mind.
@@ -208,7 +210,7 @@ fn Keeper.take_guess(edit self, name: Name) {
   if verdict == :fits or @knows(guess) { @remember(guess) }
   match verdict {
     :fits => @accept(guess)
-    :ruled_out_by(position) => @reject(guess, position)
+    :ruled_out_by(position) => @reject(guess, name, position)
     :unsure => Room.say("Then neither of us can say, and the riddle stands.")
   }
 }

@@ -1,6 +1,7 @@
 // One line of a riddle, and what it says about a thing.
 import unicode
 import ./clues { Clue, Contradiction }
+import ./english
 import ./things { Name, Thing, is_true }
 
 // The last two are for ruling out a guess that she knows too little about.
@@ -8,13 +9,13 @@ pub type Line =
   | single(Clue)
   | contradiction(Contradiction)
   | letter(Char, is_in_name: Bool)
-  | not_called(Name)
+  | not_called(Name, wording: Text)  // her name for a thing, and how she puts it
 
 pub fn Line.clues(self) -> List<Clue> {
   match self {
     :single(clue) => [clue]
     :contradiction(pair) => [pair.first, pair.second]
-    :letter(_, _) | :not_called(_) => []
+    :letter(_, _) | :not_called(_, _) => []
   }
 }
 
@@ -34,7 +35,7 @@ pub fn Line.is_true_of(self, thing: Thing) -> Bool {
     :single(clue) => thing.standing(clue) == :certain
     :contradiction(pair) => thing.shows(pair)
     :letter(letter, is_in_name) => has_letter(thing, letter) == is_in_name
-    :not_called(name) => thing.name != name
+    :not_called(name, _) => thing.name != name
   }
 }
 
@@ -48,7 +49,7 @@ pub fn Line.fits(self, thing: Thing) -> Bool {
   match self {
     :single(clue) => thing.fits(clue)
     :contradiction(pair) => thing.fits(pair.first) and thing.fits(pair.second)
-    :letter(_, _) | :not_called(_) => @is_true_of(thing)
+    :letter(_, _) | :not_called(_, _) => @is_true_of(thing)
   }
 }
 
@@ -64,8 +65,14 @@ pub fn Line.rules_out(self, thing: Thing) -> Bool {
     :contradiction(pair) => {
       thing.standing(pair.first) == :ruled_out or thing.standing(pair.second) == :ruled_out
     }
-    :letter(_, _) | :not_called(_) => not @is_true_of(thing)
+    :letter(_, _) | :not_called(_, _) => not @is_true_of(thing)
   }
+}
+
+// Whether this is a line about a letter that's true of a name, leaving out its article.
+pub spec fn Line.fits_spelling_of(self, name: Name) -> Bool {
+  self is :letter(letter, is_in_name)
+    and english.without_article(name).char_list().has(letter) == is_in_name
 }
 
 pub fn all_fit(lines: [Line], thing: Thing) -> Bool { lines.all(line => line.fits(thing)) }
@@ -99,6 +106,6 @@ pub fn Line.text(self, position: Size) -> Text {
     }
     :letter(letter, true) => "You'll find the letter {unicode.upper_char(letter)} in my name."
     :letter(letter, false) => "You'll find no letter {unicode.upper_char(letter)} in my name."
-    :not_called(name) => "Whatever I am, I am not {name}."
+    :not_called(_, wording) => "Whatever I am, I am not {wording}."
   }
 }

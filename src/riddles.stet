@@ -5,8 +5,8 @@ import unicode
 import ./clues { Clue }
 import ./english
 import ./lines { Line, all_fit }
-import ./stock { Stock }
-import ./things { Thing, is_true }
+import ./stock { Stock, name_key }
+import ./things { Name, Thing, is_true }
 import ./vocabulary { Vocabulary }
 
 const opening_contradictions = 2
@@ -144,7 +144,7 @@ fn might_fit(line: Line, rival: Thing, near_clues: NearClues) -> Bool {
     :single(_) | :contradiction(_) => {
       line.clues().all(clue => might_fit_clue(clue, rival, near_clues))
     }
-    :letter(_, _) | :not_called(_) => line.fits(rival)
+    :letter(_, _) | :not_called(_, _) => line.fits(rival)
   }
 }
 
@@ -311,8 +311,15 @@ fn spelling_lines(answer: Thing, guess: Thing, edit rng: Rng) -> List<Line> {
   Set.of(present).map(c => Line.letter(c, true)) + Set.of(absent).map(c => Line.letter(c, false))
 }
 
-// Adds a line that rules out a wrong guess.
-pub fn Riddle.rule_out(edit self, guess: Thing, stock: Stock, edit rng: Rng) {
+// Returns what follows "I am not" when nothing else will rule out the guess. That's the player's
+// name for it if it's another of hers, and not just a plural or a near miss.
+fn denial_of(guess: Thing, called: Name, stock: Stock) -> Text {
+  is_other_name = stock.find(called) is not none and name_key(called) != name_key(guess.name)
+  if is_other_name { called } else { guess.name }
+}
+
+// Adds a line that rules out a wrong guess. `called` is the player's name for it.
+pub fn Riddle.rule_out(edit self, guess: Thing, called: Name, stock: Stock, edit rng: Rng) {
   require guess.name != @answer.name
 
   // The riddle gains one line, and the guess can't fit that line.
@@ -320,17 +327,22 @@ pub fn Riddle.rule_out(edit self, guess: Thing, stock: Stock, edit rng: Rng) {
   claim @lines.size == old @lines.size + 1 and @lines[..@lines.size - 1] == old @lines
   claim @lines[@lines.size - 1].rules_out(guess) and not all_fit(@lines, guess)
 
+  // If it's about a letter, it rules out the player's name too.
+  claim not @lines[@lines.size - 1].fits_spelling_of(called)
+
   // The line is new, unless she has already had to rule this guess out by name.
   claim not (old @lines).has(@lines[@lines.size - 1])
-    or @lines[@lines.size - 1] == :not_called(guess.name)
+    or (@lines[@lines.size - 1] is :not_called(name, _) and name == guess.name)
 
   fresh = possible_lines(stock, @answer, edit rng).filter(line => not repeats(line, @lines))
-  candidates = fresh + spelling_lines(@answer, guess, edit rng)
+  as_called = Thing.new(called)
+  spellings = spelling_lines(@answer, guess, edit rng).filter(line => line.rules_out(as_called))
+  candidates = fresh + spellings
   found = candidates.first_where(line => {
     line.is_true_of(@answer) and line.rules_out(guess) and not @lines.has(line)
   })
 
-  @lines.push(found else :not_called(guess.name))
+  @lines.push(found else :not_called(guess.name, denial_of(guess, called, stock)))
 }
 
 // Adds a line for each other thing that has come to fit since the riddle was composed.
@@ -344,7 +356,9 @@ pub fn Riddle.narrow(edit self, stock: Stock, edit rng: Rng) {
   }
 
   for rival in stock.things {
-    if rival.name != @answer.name and all_fit(@lines, rival) { @rule_out(rival, stock, edit rng) }
+    if rival.name != @answer.name and all_fit(@lines, rival) {
+      @rule_out(rival, rival.name, stock, edit rng)
+    }
   }
 }
 

@@ -56,7 +56,7 @@ test "each wrong guess at each riddle is turned down, and earns a new line" {
       expect (lines.verdict(riddle.lines, guess) == :fits) == (other == at)
       if other == at { continue }
       var longer = copy riddle
-      longer.rule_out(guess, stock, edit rng)
+      longer.rule_out(guess, guess.name, stock, edit rng)
       expect longer.lines.last() is some(:single(_) | :contradiction(_) | :letter(_, _))
     }
   }
@@ -68,7 +68,7 @@ test "a guess that she knows nothing about is ruled out by spelling, and at last
   var riddle = riddle_about(stock, "saw", 1) else panic("no riddle")
   told = riddle.lines.size
   for guess in ["a was", "a wasp", "a wasp", "a sat"] {
-    riddle.rule_out(Thing.new(guess), stock, edit rng)
+    riddle.rule_out(Thing.new(guess), guess, stock, edit rng)
   }
 
   expect riddle.verse()[told..] == [
