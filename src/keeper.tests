@@ -2273,3 +2273,23 @@ test "her last resort denies a same name as it was guessed" {
   expect host.earn_all(each("dogs", "dog", "an old dog|yes")).last()
     == "Whatever I am, I am not a dog."
 }
+
+test "she never says that a raven is not a bird, nor so of any two things that are close" {
+  close = other_names().filter(other => not other.is_same)
+  var pairs: List<(Text, Text)> = [("the crow", "the bird")]
+  for other in close {
+    pairs.extend([(other.beside, other.name), (other.name, other.beside)])
+  }
+
+  lore = lore.starting_stock()
+  for (answer, guess) in pairs {
+    var host = Keeper.new(lore, 1)
+    _ = host.talk("teach {answer}|it has a widget|never mind|teach {guess}|it has no widget")
+    host.begin_round(
+      host.riddle_about(host.stock.find(answer) else panic("untaught")) else panic("no riddle")
+    )
+    _ = host.talk("{guess}|no")  // She may have to ask about it the first time.
+    expect host.earn_all(guess).last()
+      == `Whatever I am, I am not named "` + english.without_article(guess) + `".`
+  }
+}
