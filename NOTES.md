@@ -78,7 +78,8 @@
   the answer. That's usual for a guess that's new to her. It rules out both the name that I typed and
   her own, but a later guess is only held to it by her own.
 - Failing that, the line says "I am not" the guess. It has my name for it, such as "a violin", or hers
-  if mine was only a plural or a near miss.
+  if mine was only a plural or a near miss. If the two are close, as a bird is to a raven, she only
+  says that the answer is not named that.
 - A new thing that's guessed joins her stock only if it fits. If the player can't answer her
   questions about it, there's no verdict and no further line.
 - An argument is judged by the lines that came before the guess. She gives way to a double meaning,

@@ -313,9 +313,16 @@ fn spelling_lines(answer: Thing, guess: Thing, edit rng: Rng) -> List<Line> {
 
 // Returns what follows "I am not" when nothing else will rule out the guess. That's the player's
 // name for it if it's another of hers, and not just a plural or a near miss.
-fn denial_of(guess: Thing, called: Name, stock: Stock) -> Text {
+fn denial_of(guess: Thing, called: Name, answer: Thing, stock: Stock) -> Text {
   is_other_name = stock.find(called) is not none and name_key(called) != name_key(guess.name)
-  if is_other_name { called } else { guess.name }
+  name = if is_other_name { called } else { guess.name }
+
+  // A raven is a bird, so she can only deny that that's its name.
+  if stock.are_close(name, answer.name) {
+    `named "` + english.without_article(name) + `"`
+  } else {
+    name
+  }
 }
 
 // Adds a line that rules out a wrong guess. `called` is the player's name for it.
@@ -342,7 +349,7 @@ pub fn Riddle.rule_out(edit self, guess: Thing, called: Name, stock: Stock, edit
     line.is_true_of(@answer) and line.rules_out(guess) and not @lines.has(line)
   })
 
-  @lines.push(found else :not_called(guess.name, denial_of(guess, called, stock)))
+  @lines.push(found else :not_called(guess.name, denial_of(guess, called, @answer, stock)))
 }
 
 // Adds a line for each other thing that has come to fit since the riddle was composed.

@@ -42,6 +42,12 @@ pub fn Stock.find(self, name: Str) -> Size? { @positions.get(name_key(name)) }
 // Returns the thing that a name is close to, whether or not it has since become a thing itself.
 pub fn Stock.find_close(self, name: Str) -> Size? { @close_positions.get(name_key(name)) }
 
+// Whether two names come down to one thing of hers, as "a raven", "a crow" and "a bird" do.
+pub fn Stock.are_close(self, name: Str, other: Str) -> Bool {
+  at = @find_close(name) else @find(name) else return false
+  (@find_close(other) else @find(other)) == at
+}
+
 // Whether a name is a thing's, or is close to one.
 pub fn Stock.has_name(self, name: Str) -> Bool {
   @find(name) is not none or @find_close(name) is not none
