@@ -1,39 +1,10 @@
 # Notes
 
 ## Open questions
-- **Should what she's taught outlast the evening?** The spec only says that it joins her stock. She
-  keeps it in a file if she's given one, and touches no file otherwise.
-- **Who says what's true of a thing that a player teaches or argues for?** She has no way to check,
-  so she takes the player's word, unless it contradicts something that she knows for certain. A bad
-  explanation gets past her, and can turn up in her later riddles until someone says "forget". That
-  includes a no in words that she doesn't know, such as "pigs might fly". She could instead read
-  each explanation back, and ask before she keeps it.
-- **Should a lesson overturn what she only presumed in other words?** Told that a chair is made of
-  iron, she still presumes that it isn't made of metal, and turns it down for that line until the
-  player argues. She could instead learn what follows from a lesson, but then not every line would
-  be one that the player said.
-- **What if two evenings that share a notebook disagree in other words?** If one says "made of iron"
-  and the other "not made of metal", she keeps both, and may put both in a riddle until the thing is
-  forgotten. She could drop the later one as she starts, but then a lesson wouldn't stay as she
-  wrote it.
 - **When is a riddle finished?** She tells it whole, so it fits one thing from the start. Another
   answer can only fit if it's new to her, or if the player shows her something new about it. If a
   lesson does that, the second answer wins until she next tells any of the riddle: by "again", a
   hint or an earned line. She then adds a line that rules it out, and says so.
-- **Does a thing fit a line that she has never asked about?** She can't ask whether each thing that
-  she knows grunts, so it counts as not fitting, and she asks if it's guessed. But she only counts
-  on that as a last resort: if anything that she could say would rule the thing out, she adds such a
-  line. The exception is a taught thing in a riddle about one that she started with, or every lesson
-  would make all her riddles longer.
-- **What if the player hedges something that she's already sure of?** Rules 6 and 8 clash there, as
-  she may have told it in a riddle. She keeps what she knew and says so. If it was taught, "forget"
-  takes it back.
-- **What does "rarely" mean in a player's riddle?** Like the other hedges, it points her to things
-  that do it. For a choice such as "black or white", she looks for a thing that can be either.
-- **May she drop a count?** "It has four legs" is learned as "it has legs". That follows from it,
-  though it's neither the same wording nor just the other number.
-- **Is "you can ride or drive it" a choice?** She takes each verb as a sentence of its own, so both
-  are plain fact. Without "can", or in "it can walk or swim", each is only sometimes so.
 
 ## Rules that must always hold
 1. She never lies in a riddle. Every line is true of the answer, and she can explain each double
@@ -50,6 +21,14 @@
 11. A line that I take back leaves no trace, and every line that she has told stays true.
 
 ## Other rules
+- She takes my word for what's true of a thing, unless it goes against something that she's sure of.
+  She doesn't ask before she keeps a lesson or an explanation.
+- If I hedge something that she's sure of, she keeps what she knew and says so, since she may have
+  told it in a riddle.
+- A "but" that I teach her of one thing can turn up in her riddles about another, and in "about", if
+  she already knows both halves of that one.
+- In my riddle, "rarely" points her to things that do it, as the other hedges do. For a choice such as
+  "black or white", she looks for a thing that can be either.
 - A denial is meant literally, so a saw, which only bites in a manner of speaking, fits "I never bite".
 - What's only sometimes so lets a guess pass, but she makes no clue of it.
 - In my riddle, a thing that fits my own words comes before one that fits near words. She describes
