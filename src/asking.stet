@@ -154,6 +154,8 @@ fn Keeper.end_round(edit self) {
 }
 
 fn Keeper.give_answer(edit self) {
+  claim @round is none
+
   round = @round else return @nudge()
   Room.say("It was {round.riddle.answer.name}.")
   @end_round()

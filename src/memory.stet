@@ -1,6 +1,13 @@
 // What she has been taught, and how she keeps or forgets it.
 part of keeper
 
+// Whether she has the same lore and lessons as she had earlier, and perhaps further lessons.
+spec fn Keeper.adds_to_lessons_of(self, earlier: Keeper) -> Bool {
+  identical(@lore, earlier.lore)
+    and @lessons.size >= earlier.lessons.size
+    and @lessons[..earlier.lessons.size] == earlier.lessons
+}
+
 // Keeps whatever is new in what she has heard of a thing. She does that even if it can't be written
 // down, and says so.
 fn Keeper.remember(edit self, thing: Thing, contradictions: List<Contradiction> = []) {
@@ -17,6 +24,8 @@ fn Keeper.remember(edit self, thing: Thing, contradictions: List<Contradiction> 
   }
 
   claim @stock.grew_from(old @stock) and identical(@round, old @round) and @solved == old @solved
+
+  claim @adds_to_lessons_of(old self)
 
   // The notebook gets the very lesson that she does, or else the evening ends with an error.
   claim before notebook.add(_, lesson) {
@@ -95,16 +104,37 @@ fn gain_from(lesson: Lesson) -> Text {
   `just the "but" in "it ` + english.listed(pairs) + `"`
 }
 
+// Whether her open riddle would still be true if she had only had her first few lessons.
+spec fn Keeper.can_go_back_to(self, count: Size) -> Bool {
+  count <= @lessons.size
+    and if @round is some(round) {
+      replayed(@lore, @lessons[..count]) is some(earlier) and round.riddle.is_true_in(earlier)
+    }
+}
+
 // Drops one of her lessons. Any that came after it only repeated what she knew, and go with it.
 fn Keeper.take_back(edit self, at: Size) {
   require at < @lessons.size
+  proved require @can_go_back_to(at)
+
+  // She's left with just the lessons before it, and so knows just what she knew then.
+  claim @lessons == (old @lessons)[..at] and identical(@lore, old @lore)
+  claim identical(@round, old @round) and @solved == old @solved
+
+  // The notebook loses those lessons and no other, or else the evening ends with an error.
+  claim before notebook.take_back(_, lesson) { (old @lessons)[at..].has(lesson) }
+  claim @notebook_path is none
+    or @has_lost_notes
+    or every lesson in (old @lessons)[at..] { notebook.take_back(_, lesson) returned _ }
 
   dropped = @lessons.split_off(at)
   @stock = with_lessons(@lore, @lessons)
   Room.say("I've dropped {gain_from(dropped[0])}. Go on.")
 
   path = @notebook_path else return
-  for _, lesson in reverse dropped {
+  for left, lesson in reverse dropped {
+    invariant every done in dropped[left..] { notebook.take_back(_, done) returned _ }
+
     notebook.take_back(path, lesson) catch e {
       Room.say("But I can't strike it out of my notebook: {e.message}")
       @has_lost_notes = true

@@ -69,6 +69,18 @@ fn with_struck_out(path: Path, saved: [u8]?, name: Str, lore: Stock) -> List<u8>
 }
 
 fn with_taken_back(path: Path, saved: [u8]?, lesson: Lesson) -> List<u8> {
+  // It loses one copy of the lesson, if it has any, and keeps the rest in order.
+  claim if decode(path, saved) returns had {
+    succeeds
+      and if had.has(lesson) {
+        any at, other in had {
+          other == lesson and is_notebook_of(result, had[..at] + had[at + 1..])
+        }
+      } else {
+        is_notebook_of(result, had)
+      }
+  }
+
   var lessons = decode(path, saved)
   if lessons.find_last_where(other => other == lesson) is some(at) { _ = lessons.remove(at) }
   encode(lessons)

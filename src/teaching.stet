@@ -173,6 +173,8 @@ fn Keeper.learn_line(edit self, edit thing: Thing, called: Name, line: Str) {
   proved require @stock.is_behind(thing) and @stock.has_all_of(thing)
   claim @stock.is_behind(thing) and @stock.has_all_of(thing) and thing.grew_from(old thing)
 
+  claim @adds_to_lessons_of(old self)
+
   // She's given each statement that she has read in the line, and no other.
   claim any Keeper.read_explained(_, _, read) returned explained {
     read == line
@@ -237,11 +239,12 @@ fn Keeper.curiosity(self, thing: Thing, asked: [Property]) -> Contradiction? {
 
 fn Keeper.follow_up(edit self, edit thing: Thing) {
   proved require @stock.is_behind(thing) and @stock.has_all_of(thing)
-  claim @stock.has_all_of(thing)
+  claim @stock.has_all_of(thing) and @adds_to_lessons_of(old self)
 
   var asked = List<Property>()
   while asked.size < max_follow_ups and @curiosity(thing, asked) is some(pair) {
     invariant @stock.is_behind(thing) and @stock.has_all_of(thing)
+    invariant @adds_to_lessons_of(old self)
 
     property = pair.second.property
     asked.push(property)
@@ -304,6 +307,12 @@ fn Keeper.take_lesson(edit self, named: Name?) {
   // Her own riddle stays open, and she tells no other meanwhile.
   claim identical(@round, old @round) and (@round is none or recite never called)
 
+  // However much is taken back, she keeps each lesson that she had before this one.
+  claim @adds_to_lessons_of(old self)
+
+  // A correction is never read as a statement.
+  claim before Keeper.learn_line(_, _, _, line) { not requests.is_correction(line) }
+
   called = named else ask_name("Gladly. What's the thing?")
   var thing = @identify(called)
   Room.say(
@@ -314,6 +323,11 @@ fn Keeper.take_lesson(edit self, named: Name?) {
 
   var taught = List<Size>()  // for each line that taught her anything, its place in her lessons
   loop {
+    invariant @stock.is_behind(thing) and @stock.has_all_of(thing)
+    invariant @adds_to_lessons_of(old self) and identical(@round, old @round)
+    invariant taught.is_sorted()
+    invariant every at in taught { at >= (old @lessons).size and @can_go_back_to(at) }
+
     line = questions.reply()
     if requests.is_any(requests.plain_words(line), "|done|that is all|that is it|no more") { break }
     if not requests.is_correction(line) {
