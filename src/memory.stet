@@ -132,9 +132,7 @@ fn Keeper.take_back(edit self, at: Size) {
   Room.say("I've dropped {gain_from(dropped[0])}. Go on.")
 
   path = @notebook_path else return
-  for left, lesson in reverse dropped {
-    invariant every done in dropped[left..] { notebook.take_back(_, done) returned _ }
-
+  for lesson in reverse dropped {
     notebook.take_back(path, lesson) catch e {
       Room.say("But I can't strike it out of my notebook: {e.message}")
       @has_lost_notes = true

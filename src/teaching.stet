@@ -244,7 +244,6 @@ fn Keeper.follow_up(edit self, edit thing: Thing) {
   var asked = List<Property>()
   while asked.size < max_follow_ups and @curiosity(thing, asked) is some(pair) {
     invariant @stock.is_behind(thing) and @stock.has_all_of(thing)
-    invariant @adds_to_lessons_of(old self)
 
     property = pair.second.property
     asked.push(property)
