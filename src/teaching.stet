@@ -330,9 +330,10 @@ fn Keeper.take_lesson(edit self, named: Name?) {
     line = questions.reply()
     if requests.is_any(requests.plain_words(line), "|done|that is all|that is it|no more") { break }
     if not requests.is_correction(line) {
-      (at, known, pair_count) = (@lessons.size, copy thing, @stock.contradictions.size)
+      (at, pair_count) = (@lessons.size, @stock.contradictions.size)
       @learn_line(edit thing, called, line)
-      if thing != known or @stock.contradictions.size > pair_count { taught.push(at) }
+      lesson = @lessons.get(at) else continue
+      if not lesson.facts.is_empty() or @stock.contradictions.size > pair_count { taught.push(at) }
     } else if taught.pop() is some(at) {
       @take_back(at)
       thing = @stock.latest(Thing.new(thing.name))

@@ -50,3 +50,12 @@ grep -qF 'moan10000s and rattles.' out
 word=$(yes z | head -n 300000 | tr -d '\n')
 for _ in 1 2 3 4 5 6; do printf '%s\nno\n' "$word"; done | timeout 20 "$PROGRAM" --seed 1 > out
 test "$(grep -c 'earned' out)" -eq 6
+
+# A very long lesson is taken back a line at a time, and leaves the notebook empty.
+{
+  echo 'teach a worm'
+  seq -f 'it has a fin%g' 300
+  yes undo | head -n 300
+} | "$PROGRAM" --seed 1 --notebook short > out
+test "$(grep -c "^I've dropped" out)" -eq 300
+test "$(cat short)" = '{"lessons":[]}'
