@@ -27,9 +27,10 @@
   told it in a riddle.
 - A "but" that I teach her of one thing can turn up in her riddles about another, and in "about", if
   she already knows both halves of that one.
-- In my riddle, "rarely" points her to things that do it, as the other hedges do. For a choice such as
-  "black or white", she looks for a thing that can be either.
-- A denial is meant literally, so a saw, which only bites in a manner of speaking, fits "I never bite".
+- In my riddle, "rarely" points her to things that do it, as the other hedges do. For a choice such
+  as "black or white", she looks for a thing that can be either.
+- A denial is meant literally, so a saw, which only bites in a manner of speaking, fits "I never
+  bite".
 - What's only sometimes so lets a guess pass, but she makes no clue of it.
 - In my riddle, a thing that fits my own words comes before one that fits near words. She describes
   her guess in the words in which she knows it.
@@ -40,12 +41,12 @@
 - Her echo of a lesson, "So it ...", has only what she now holds just as it was said. Where she
   already knew a property in another sense, such as a double meaning or "sometimes", she says that
   she'll keep to that.
-- "About" leaves out what a thing lacks, unless that's half of a contradiction, or the thing that it's
-  close to has it. So she says that a lamp never burns, since a lantern does.
-- Taking a line back passes over any later one that taught her nothing. She doesn't go back to those,
-  so one that she refused stays refused.
-- If two evenings each write the same line in a notebook, and one takes it back, the other's stays. A
-  notebook whose only line is taken back is left empty, and isn't removed.
+- "About" leaves out what a thing lacks, unless that's half of a contradiction, or the thing that
+  it's close to has it. So she says that a lamp never burns, since a lantern does.
+- Taking a line back passes over any later one that taught her nothing. She doesn't go back to
+  those, so one that she refused stays refused.
+- If two evenings each write the same line in a notebook, and one takes it back, the other's stays.
+  A notebook whose only line is taken back is left empty, and isn't removed.
 - Any command, such as "hint" or "help", ends a lesson as "never mind" does, and its lines can then
   only be forgotten. When she asks "Do you mean ...?", "wrong" is a no.
 - A hedge counts wherever she learns: in a lesson or its brackets, an answer to her question, an
@@ -54,19 +55,21 @@
   no double meaning. She asks again, or in a lesson can't follow the line. A bare "maybe" means "no
   idea".
 - If no fresh property rules out a wrong guess, the further line is about a letter in her name for
-  the answer. That's usual for a guess that's new to her. It rules out both the name that I typed and
-  her own, but a later guess is only held to it by her own.
-- Failing that, the line says "I am not" the guess. It has my name for it, such as "a violin", or hers
-  if mine was only a plural or a near miss. If the two are close, as a bird is to a raven, she only
-  says that the answer is not named that.
+  the answer. That's usual for a guess that's new to her. It rules out both the name that I typed
+  and her own, but a later guess is only held to it by her own.
+- Failing that, the line says "I am not" the guess. It has my name for it, such as "a violin", or
+  hers if mine was only a plural or a near miss. If the two are close, as a bird is to a raven, she
+  only says that the answer is not named that.
+- A close name wins whenever the thing that it's close to fits, whatever its own letters. That holds
+  even if it was turned down before a lesson made that thing fit.
 - A new thing that's guessed joins her stock only if it fits. If the player can't answer her
   questions about it, there's no verdict and no further line.
 - An argument is judged by the lines that came before the guess. She gives way to a double meaning,
   or on something that she only presumed, but never on a plain fact that a line denies.
 - She passes over a thing that she can't tell from another, and uses each of the rest before she
   repeats one. One time in three, she starts with the things that she's been taught.
-- Asking for a new riddle, or leaving, gives away the open one's answer. Teaching her or asking her a
-  riddle leaves it open. She won't explain or forget anything while it's open.
+- Asking for a new riddle, or leaving, gives away the open one's answer. Teaching her or asking her
+  a riddle leaves it open. She won't explain or forget anything while it's open.
 - With no question waiting, "never mind", "nevermind", "cancel", "stop" and "forget it" only get a
   reminder of how things stand.
 - In a lesson's sentence about "they", "their" and "themselves" are taken to mean the thing.

@@ -7,8 +7,8 @@ it in those groups.
     an ice axe: ice ax ~ axe, ax
 
 - A name after the colon means just the same thing. Add it to the list in src/keeper.tests too.
-- A name after the `~` is only close: a kind, a young one, a relative or a broader word. It's a thing
-  that's new to her, but it wins as a guess. When in doubt, put a name here.
+- A name after the `~` is only close: a kind, a young one, a relative or a broader word. It's a
+  thing that's new to her, but it wins as a guess. When in doubt, put a name here.
 
 **has.txt, does.txt and is.txt** list properties, worded as they'd follow "I". Other wordings come
 after a `|`. She'll use the first in place of a player's own, so they have to mean just the same,
