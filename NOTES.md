@@ -1,15 +1,17 @@
 # Notes
 
 ## Open questions
-- **When is a riddle finished?** She tells it whole, so it fits one thing from the start. Another
-  answer can only fit if it's new to her, or if the player shows her something new about it. If a
-  lesson does that, the second answer wins until she next tells any of the riddle: by "again", a
-  hint or an earned line. She then adds a line that rules it out, and says so.
+- **Does "points only for scores" reach what she knows of a thing?** It's taken to be about her own
+  talk. In a contest she still quotes her lore and her lessons as they are, so a compass "points
+  north", and a saw's teeth are "the points along a saw's edge".
+- **What does "riddle" start when it ends a contest's last riddle?** She names the winner, and then
+  tells an ordinary riddle, whole.
 
 ## Rules that must always hold
 1. She never lies in a riddle. Every line is true of the answer, and she can explain each double
    meaning.
-2. A riddle, as she tells it, fits exactly one thing that she knows.
+2. A riddle is finished once she has told all of its lines, which outside a contest is at once. From
+   then on it fits exactly one thing that she knows, whenever she tells any of it.
 3. If my guess fits every line that I've heard, she accepts it, even if she meant something else.
 4. A wrong guess earns me a further line, which rules that guess out by the name that I used.
 5. If my riddle fits something that she knows, she answers with something that fits.
@@ -19,8 +21,14 @@
 9. Every line that she makes from my lesson follows from what I told her.
 10. What I tell her of one thing never changes what she knows of another.
 11. A line that I take back leaves no trace, and every line that she has told stays true.
+12. A line that she hasn't told never counts against a guess, and nothing that she asks or objects
+    gives it away.
+13. Points go only to the climber whose guess earned them, once, and are never taken away.
 
 ## Other rules
+- If a lesson gives a finished riddle a second answer, that one is accepted until she next tells any
+  of the riddle: by "again", a hint or an earned line. She then adds a line that rules it out, and
+  says so.
 - She takes my word for what's true of a thing, unless it goes against something that she's sure of.
   She doesn't ask before she keeps a lesson or an explanation.
 - If I hedge something that she's sure of, she keeps what she knew and says so, since she may have
@@ -47,8 +55,9 @@
   those, so one that she refused stays refused.
 - If two evenings each write the same line in a notebook, and one takes it back, the other's stays.
   A notebook whose only line is taken back is left empty, and isn't removed.
-- Any command, such as "hint" or "help", ends a lesson as "never mind" does, and its lines can then
-  only be forgotten. When she asks "Do you mean ...?", "wrong" is a no.
+- Any command, such as "hint", "help", "score" or "pass", ends a lesson or a question as "never
+  mind" does. The lesson's lines can then only be forgotten. When she asks "Do you mean ...?",
+  "wrong" is a no.
 - A hedge counts wherever she learns: in a lesson or its brackets, an answer to her question, an
   argument, or a riddle that beats her. It outweighs a double meaning that's given with it.
 - An explanation that only denies the point or explains nothing, such as "not at all" or "as if", is
@@ -60,8 +69,8 @@
 - Failing that, the line says "I am not" the guess. It has my name for it, such as "a violin", or
   hers if mine was only a plural or a near miss. If the two are close, as a bird is to a raven, she
   only says that the answer is not named that.
-- A close name wins whenever the thing that it's close to fits, whatever its own letters. That holds
-  even if it was turned down before a lesson made that thing fit.
+- A close name is accepted whenever the thing that it's close to fits, whatever its own letters.
+  That holds even if it was turned down before a lesson made that thing fit.
 - A new thing that's guessed joins her stock only if it fits. If the player can't answer her
   questions about it, there's no verdict and no further line.
 - An argument is judged by the lines that came before the guess. She gives way to a double meaning,
@@ -81,3 +90,11 @@
   evening. Two evenings that share a notebook see each other's lessons when they next start. Where
   those disagree on one property, it's as if she had been told them in the order in which they were
   written. Two spellings, such as "a tine" and "tines", count as near words.
+- A climber's name has letters or digits, and no mark inside it but a hyphen, an apostrophe, a stop
+  or an underscore. A comma and an "and" together part two names, as in "Ann, Bo, and Cy".
+- While a contest's riddle is open, she says whose turn it is after everything that she's asked.
+- A pass takes a turn even if she has no hint left. Between riddles, it takes none.
+- A climber who loses an argument may try again, until the next turn is taken.
+- A line that she makes up in a contest repeats no part of one that she has yet to tell.
+- Between riddles, "score" names the riddle that has just ended. If nobody has scored, all tie.
+- At goodnight, a contest's riddle counts as solved only if her own answer was named.
