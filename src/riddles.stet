@@ -12,9 +12,29 @@ import ./vocabulary { Vocabulary }
 const opening_contradictions = 2
 const opening_lines = 3
 
-pub type Riddle { pub readonly answer: Thing, pub readonly lines: List<Line> }
+pub type Riddle {
+  pub readonly answer: Thing,
+  pub readonly lines: List<Line>,        // in the order told, and all that a guess is judged by
+  pub readonly untold: List<Line> = [],  // those that she's holding back in a contest
+}
   // She never lies in a riddle.
   claim every line in @lines { line.is_true_of(@answer) }
+  claim every line in @untold { line.is_true_of(@answer) }
+
+pub fn Riddle.is_finished(self) -> Bool { @untold.is_empty() }
+
+// Holds back all but the first line.
+pub fn Riddle.hold_back(edit self) {
+  require @lines.size > 0 and @is_finished()
+
+  @untold = @lines.split_off(1)
+}
+
+fn Riddle.tell_untold(edit self, at: Size) {
+  require at < @untold.size
+
+  @lines.push(@untold.remove(at))
+}
 
 // Whether this is the earlier riddle, perhaps with further lines.
 pub spec fn Riddle.goes_on_from(self, earlier: Riddle) -> Bool {
@@ -325,7 +345,8 @@ fn denial_of(guess: Thing, called: Name, answer: Thing, stock: Stock) -> Text {
   }
 }
 
-// Adds a line that rules out a wrong guess. `called` is the player's name for it.
+// Adds a line that rules out a guess: the first untold one that does, or else one that she makes
+// up. `called` is the player's name for the guess.
 pub fn Riddle.rule_out(edit self, guess: Thing, called: Name, stock: Stock, edit rng: Rng) {
   require guess.name != @answer.name
 
@@ -341,7 +362,10 @@ pub fn Riddle.rule_out(edit self, guess: Thing, called: Name, stock: Stock, edit
   claim not (old @lines).has(@lines[@lines.size - 1])
     or (@lines[@lines.size - 1] is :not_called(name, _) and name == guess.name)
 
-  fresh = possible_lines(stock, @answer, edit rng).filter(line => not repeats(line, @lines))
+  if @untold.find_where(line => line.rules_out(guess)) is some(at) { return @tell_untold(at) }
+
+  fresh = possible_lines(stock, @answer, edit rng)
+    .filter(line => not repeats(line, @lines) and not repeats(line, @untold))
   as_called = Thing.new(called)
   spellings = spelling_lines(@answer, guess, edit rng).filter(line => line.rules_out(as_called))
   candidates = fresh + spellings
@@ -369,9 +393,15 @@ pub fn Riddle.narrow(edit self, stock: Stock, edit rng: Rng) {
   }
 }
 
-// Adds a line that the player has asked for. Returns false if she has nothing left to say.
+// Adds a line that the player has asked for, which is the next untold one if there's any. Returns
+// false if she has nothing left to say.
 pub fn Riddle.add_hint(edit self, stock: Stock, edit rng: Rng) -> Bool {
   claim @goes_on_from(old self) and @lines.size == old @lines.size + if result { 1 } else { 0 }
+
+  if not @is_finished() {
+    @tell_untold(0)
+    return true
+  }
 
   possible = possible_lines(stock, @answer, edit rng)
   hint = possible.first_where(line => {

@@ -128,3 +128,43 @@ test "she tries each letter once, however long the names" (answer: Text, guess: 
   tried = spelling_lines(Thing.new("a {answer}{answer}"), Thing.new("a {guess}{guess}"), edit rng)
   expect Set.of(tried).size == tried.size
 }
+
+test "hints bring the lines that she held back, in order, before any that she makes up" {
+  stock = lore.starting_stock()
+  var rng = random.new(1)
+  whole = riddle_about(stock, each("fish", "clock", "bed"), 1) else panic("no riddle")
+  var riddle = copy whole
+  riddle.hold_back()
+  for told in 1..whole.lines.size {
+    expect riddle.lines == whole.lines[..told] and not riddle.is_finished()
+    expect riddle.add_hint(stock, edit rng)
+  }
+
+  expect riddle == whole and riddle.is_finished()
+  expect riddle.add_hint(stock, edit rng) and riddle.lines.size == whole.lines.size + 1
+}
+
+test "a guess earns the first untold line that's false of it, or else one that repeats none" {
+  set_time_limit(120s)
+  stock = lore.starting_stock()
+  var rng = random.new(7), made_up = 0
+  for at, answer in stock.things {
+    var riddle = compose(stock, at, edit rng) else panic("no riddle")
+    riddle.hold_back()
+    for guess in stock.things.filter(thing => thing.name != answer.name) {
+      var longer = copy riddle
+      longer.rule_out(guess, guess.name, stock, edit rng)
+      [first, earned] = longer.lines else panic("one line is earned")
+      expect first == riddle.lines[0] and earned.rules_out(guess)
+      expect longer.untold == riddle.untold.filter(line => line != earned)
+      if riddle.untold.filter(line => line.rules_out(guess)).first() is some(expected) {
+        expect earned == expected
+      } else {
+        made_up += 1
+        expect not earned.clues().any(clue => lines.clues_of(riddle.untold).has(clue))
+      }
+    }
+  }
+
+  expect made_up > 100
+}
