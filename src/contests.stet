@@ -1,0 +1,112 @@
+// A contest's climbers, their turns and their points.
+import unicode
+import ./english
+
+const max_climbers = 6
+const riddles_each = 2
+const first_worth = 8
+const least_worth = 3
+const points_for_fit = 2  // for a guess that fits, but isn't her own answer
+
+pub data Climber { name: Text, points: Size = 0 }
+
+pub type Contest {
+  pub readonly climbers: List<Climber>,  // in the order named
+  pub readonly played: Size = 0,         // the riddles whose answers are out
+  pub readonly turns: Size = 0,          // taken on the riddle after those
+  pub readonly arguer: Size? = none,     // the climber whose guess has just been turned down
+}
+  claim 1 <= @climbers.size <= max_climbers
+  claim if @arguer is some(at) { at < @climbers.size }
+
+pub table Refusal | reason: Str {
+  no_names        | "I need to know who's playing"
+  too_many        | "There's only room for six at the stove"
+  not_one_word    | `Each name has to be one word, with a comma or "and" between names`
+  alike           | "No two names can be alike, or I'd muddle the scores"
+}
+
+fn is_one_word(name: Str) -> Bool {
+  not english.words(name).is_empty() and name.char_list().all(c => {
+    not (c.is_space() or unicode.is_punctuation_or_symbol(c)) or c is '-' | '\'' | '’' | '.' | '_'
+  })
+}
+
+// Returns what stands between each comma or "and" in a list such as "Ann, Bo, and Cy."
+fn items_in(list: Str) -> List<Text> {
+  var items: List<List<Text>> = [[]], is_after_comma = false
+  for word in unicode.words(list.replace(",", " , ")) {
+    is_and = word.equals_no_case_ascii("and")
+    if word == "," or (is_and and not is_after_comma) {
+      items.push([])
+    } else if not is_and {
+      items[items.size - 1].push(word)
+    }
+
+    is_after_comma = word == ","
+  }
+
+  items.map(words => Text(words.join(" ").trim_chars(ascii_set(" .!?"))))
+}
+
+// Fails with a Refusal unless the list is of one to six names, each of one word, and no two alike.
+pub fn Contest.new(list: Str) -> Contest {
+  names = items_in(list)
+  if names.all(name => name.is_empty()) { fail Refusal.no_names }
+  if not names.all(name => is_one_word(name)) { fail Refusal.not_one_word }
+  if names.size > max_climbers { fail Refusal.too_many }
+  if Set.of(names.map(name => unicode.name_key(name))).size < names.size { fail Refusal.alike }
+  Contest { climbers: names.map(name => Climber { name }) }
+}
+
+pub fn Contest.riddle_count(self) -> Int { riddles_each * @climbers.size }
+
+pub fn Contest.is_over(self) -> Bool { @played >= @riddle_count() }
+
+// Returns the position of the climber whose turn it is.
+pub fn Contest.player(self) -> Size { (@played + @turns) % @climbers.size }
+
+// Returns what her own answer would win on this turn.
+pub fn Contest.worth(self) -> Size { max(first_worth - @turns, least_worth) }
+
+pub type Turn = pass | wrong_guess | other_answer | own_answer
+
+// Says who has just scored, and how much.
+pub data Award { name: Text, points: Size }
+
+fn Contest.award(edit self, at: Size, points: Size) -> Award {
+  require at < @climbers.size
+
+  @climbers[at].points += points
+  Award { name: @climbers[at].name, points }
+}
+
+pub fn Contest.take_turn(edit self, turn: Turn) -> Award {
+  (at, worth) = (@player(), @worth())
+  @turns += 1
+  @arguer = if turn == :wrong_guess { at } else { none }
+  @award(at, match turn {
+    :pass | :wrong_guess => 0
+    :other_answer => points_for_fit
+    :own_answer => worth
+  })
+}
+
+// An argument takes no turn, and can only be won once.
+pub fn Contest.win_argument(edit self) -> Award {
+  at = @arguer.take() else panic("only a guess that has just been turned down is argued")
+  @award(at, points_for_fit)
+}
+
+pub fn Contest.end_riddle(edit self) {
+  @played += 1
+  @turns = 0
+  @arguer = none
+}
+
+// Returns the climbers with the highest first, and with ties in the order named.
+pub fn Contest.ranking(self) -> List<Climber> { @climbers.sorted_by(climber => -climber.points) }
+
+pub fn Contest.winners(self) -> List<Climber> {
+  @climbers.filter(climber => @climbers.all(other => other.points <= climber.points))
+}
