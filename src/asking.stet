@@ -73,34 +73,45 @@ fn Keeper.begin_round(edit self, take riddle: Riddle) {
   proved require riddle.has_one_answer_in(@stock)
 
   @asked.add(riddle.answer.name)
+  if @contest is not none { riddle.hold_back() }
   recite(riddle)
   Room.say("What am I?")
   @round = Round { riddle }
+}
+
+// Lets out the answer of any open riddle, to make way for another.
+fn Keeper.give_away(edit self) {
+  round = @round.take() else return
+  Room.say("That one was {round.riddle.answer.name}.")
+  if @contest is not none { explain(round.riddle) }
+  @last_riddle = round.riddle
+  @count_riddle()
 }
 
 fn Keeper.ask_new_riddle(edit self) {
   claim @round is not none or @has_no_riddle()
   claim @has_told_fairly(old @round)
 
-  if @round.take() is some(round) {
-    Room.say("That one was {round.riddle.answer.name}.")
-    @last_riddle = round.riddle
+  @give_away()
+  riddle = @fresh_riddle() else return Room.say("I can't tell one thing from another any more.")
+  if @contest is some(contest) {
+    Room.say("Riddle {contest.played + 1} of {contest.riddle_count()}.")
   }
 
-  riddle = @fresh_riddle() else return Room.say("I can't tell one thing from another any more.")
   Room.say(@one_of(["Try this one.", "Here's one.", "Listen, now.", "She thinks a moment."]))
   @begin_round(riddle)
 }
 
 // Tells her open riddle from one of its lines on. A lesson may have given it a second answer, which
-// is a fair guess until the player has heard the line that rules it out.
+// is a fair guess until the player has heard the line that rules it out. One that isn't finished
+// may well have several.
 fn retell(edit riddle: Riddle, from: Size, stock: Stock, edit rng: Rng) {
   proved require riddle.is_true_in(stock)
   claim riddle.goes_on_from(old riddle) and riddle.has_one_answer_in(stock)
   claim last recite(told, start) returned _ and identical(told, riddle) and start == from
 
   size = riddle.lines.size
-  riddle.narrow(stock, edit rng)
+  if riddle.is_finished() { riddle.narrow(stock, edit rng) }
   recite(riddle, from)
   if riddle.lines.size > size {
     Room.say("Something that you've taught me fitted it too, so it has grown.")
@@ -124,6 +135,8 @@ fn Keeper.give_hint(edit self) {
   } else {
     Room.say(`I've told you all that's worth telling. Guess, or say "give up".`)
   }
+
+  @count_turn(:pass)
 }
 
 fn explain(riddle: Riddle) {
@@ -150,6 +163,7 @@ fn Keeper.end_round(edit self) {
   round = @round.take() else panic("only an open round is ended")
   explain(round.riddle)
   @last_riddle = round.riddle
+  @count_riddle()
   Room.say(@one_of(["Another?", "Shall I make another?", "The night's young. Another?"]))
 }
 

@@ -1,9 +1,10 @@
 // The hut keeper, who takes each thing that the player says in turn.
-part asking, judging, arguing, teaching, solving, memory
+part asking, judging, arguing, teaching, solving, memory, scoring
 
 import random { Rng }
 import ./clauses
 import ./clues { Clue, Contradiction, Property }
+import ./contests { Contest, Turn }
 import ./english
 import ./hedges
 import ./lines { Line, Verdict }
@@ -29,6 +30,7 @@ pub type Keeper {
   round: Round? = none,         // her riddle that's waiting for an answer
   last_riddle: Riddle? = none,  // the last one whose answer is out
   asked: Set<Text> = Set(),     // the answers that she has used
+  contest: Contest? = none,
   solved: Size = 0,
   has_offered_argument: Bool = false,
 }
@@ -59,6 +61,10 @@ const help_lines: List<Text> = [
   "give up: hear the answer",
   "explain: hear the last riddle's double meanings",
   "riddle: have a new riddle",
+  "contest Ann, Bo and Cy: take turns for points, a line at a time",
+  "pass: give up your turn in a contest, and hear another line",
+  "score: hear how the contest stands",
+  "end contest: stop it early",
   "What has ...?: ask me a riddle",
   "my turn: ask me one of several lines",
   "teach an oar: tell me about a thing",
@@ -102,6 +108,10 @@ fn Keeper.obey(edit self, command: Command) {
     :list => @list_things()
     :pose => @solve(hear_verse())
     :forget(name) => @forget(name)
+    :contest(names) => @start_contest(names)
+    :pass => if @contest is none { say_how_to_start() } else { @give_hint() }
+    :score => @tell_score()
+    :end_contest => @end_contest()
   }
 }
 
@@ -143,10 +153,13 @@ fn Keeper.converse(edit self) {
       waiting = interruption.command
       if waiting is none { Room.say("We'll let it drop.") }
     }
+
+    if waiting is none { @call_turn() }
   }
 }
 
-fn Keeper.say_goodnight(self) {
+fn Keeper.say_goodnight(edit self) {
+  if @contest is not none { @end_contest() }
   if @round is some(round) {
     Room.say("I won't have you lie awake over it. It was {round.riddle.answer.name}.")
   }
@@ -181,6 +194,7 @@ pub fn Keeper.keep_evening(edit self) {
       + "stove and pulls up her chair."
   )
   Room.say(`Riddles, then. Guess as often as you like, and say "help" if you're lost.`)
+  Room.say(`To take turns and keep score, say "contest" and your names.`)
   @ask_new_riddle()
   @converse() catch Ending.goodnight { @say_goodnight() }
 }

@@ -15,6 +15,10 @@ pub type Command =
   | describe(Name)
   | list
   | forget(Name)
+  | contest(names: Text)
+  | pass
+  | score
+  | end_contest
   | help
   | quit
 
@@ -93,6 +97,9 @@ fn command_in(said: Str) -> Command? {
   }
 
   if is_any(said, "things|list|stock|what do you know") { return :list }
+  if said == "pass" { return :pass }
+  if said == "score" { return :score }
+  if said == "end contest" { return :end_contest }
   if is_any(said, "help|rules") { return :help }
   if is_any(said, "quit|exit|bye|goodbye|goodnight|good night") { return :quit }
   if after_any(said, "teach you about|teach you|teach|learn") is some(rest) {
@@ -104,6 +111,14 @@ fn command_in(said: Str) -> Command? {
   }
 
   :forget(try name_in(try after_any(said, "forget about|forget")))
+}
+
+// Returns what follows "contest" as it was typed, since the names need their capitals and commas.
+fn climbers_in(line: Str) -> Text {
+  at = line.lower_ascii().bytes.find_bytes("contest") else return ""
+  names = line[at + "contest".size..].trim_chars(ascii_set(" \t:.!?"))
+  (before, some(last)) = names.cut_last(' ') else return names
+  if plain_words(last) == "please" { before.trim().trim_suffix(",") } else { names }
 }
 
 pub const yeses = "yes|y|yeah|yep|aye|right|correct|sure|of course|it does|it is|it has|plainly"
@@ -127,6 +142,10 @@ pub fn parse(line: Str) -> Request {
 
   if is_any(said, "never mind|nevermind|cancel|stop|forget it") { return :never_mind }
   if command_in(said) is some(command) { return :command(command) }
+  if after_any(said, "contest") is some(rest) {
+    return :command(:contest(if rest.is_empty() { "" } else { climbers_in(line) }))
+  }
+
   if is_any(said, yeses) or is_any(said, "ok|okay|go on") { return :yes }
   if is_any(said, noes) or said == "no thanks" { return :no }
   if is_any(said, doubts) { return :stuck }
@@ -165,6 +184,12 @@ expect parse("teach") == :command(:teach(none)) and parse("teacher") == :guess("
 expect parse("butter") == :guess("the butter") and parse("But it has!") == :objection("But it has!")
 expect parse("What has teeth?") == :own_riddle("What has teeth?")
 expect parse("I run") == :own_riddle("I run") and parse("I don't know") == :stuck
+
+expect parse(each("contest Ann, Bo", "Please, CONTEST: Ann, Bo!", "contest Ann, Bo, please."))
+  == :command(:contest("Ann, Bo"))
+
+expect parse(each("contest", "Contest, please")) == :command(:contest(""))
+expect parse("a pass") == :guess("a pass") and parse("contestant") == :guess("the contestant")
 expect parse("") == :unclear and parse("the") == :unclear
 
 test "each name that she gives a thing can be guessed" (picks: [u8; 7]) {
