@@ -50,7 +50,21 @@ fn Keeper.accept(edit self, guess: Thing) {
   }
 
   @solved += 1
+  @count_turn(:own_answer)
   @end_round()
+}
+
+// In a contest, only her own answer ends the riddle. Another that fits scores, and is ruled out.
+fn Keeper.take_fit(edit self, guess: Thing, called: Name) {
+  edit round = @round else panic("only a guess at an open riddle is accepted")
+  if @contest is none or guess.name == round.riddle.answer.name { return @accept(guess) }
+
+  Room.say("Fair's fair: {guess.name} fits every line so far, though it isn't my answer.")
+  told = round.riddle.lines.size
+  round.riddle.rule_out(guess, called, @stock, edit @rng)
+  Room.say("Here's a line to rule it out:")
+  retell(edit round.riddle, told, @stock, edit @rng)
+  @count_turn(:other_answer)
 }
 
 // Says what a thing is like instead, given a clue that rules it out.
@@ -90,6 +104,7 @@ fn Keeper.reject(edit self, guess: Thing, called: Name, position: Size) {
   }
 
   @has_offered_argument = true
+  @count_turn(:wrong_guess)
 }
 
 // Asks the player whatever she needs to know about a guess. She stays unsure only if they are too.
@@ -190,7 +205,7 @@ fn Keeper.take_guess(edit self, name: Name) {
       and @stock.find_close(name) is some(at)
       and lines.all_fit(told, @stock.things[at]) {
     Room.say("That's close enough to {@stock.things[at].name}.")
-    return @accept(@stock.things[at])
+    return @take_fit(@stock.things[at], name)
   }
 
   var guess = @identify(name)
@@ -209,7 +224,7 @@ fn Keeper.take_guess(edit self, name: Name) {
   // A stranger that doesn't fit may only be a slip of the tongue, so it isn't kept.
   if verdict == :fits or @knows(guess) { @remember(guess) }
   match verdict {
-    :fits => @accept(guess)
+    :fits => @take_fit(guess, name)
     :ruled_out_by(position) => @reject(guess, name, position)
     :unsure => Room.say("Then neither of us can say, and the riddle stands.")
   }

@@ -245,3 +245,19 @@ test "a line that can't be struck out is reported, and is gone for the evening" 
       and evening.stdout().contains("new to me")
   })
 }
+
+test "a contest ends when the climbers leave, and only its lessons are kept" with scenarios {
+  with_tool(() => {
+    guesses = "contest Ann and Bo\na statue\nnever mind\na statue\nyes\nno\n"
+    ending = each("end contest\n", "goodnight\n", "", "a gargoyle\n")
+    evening = run_command("--seed 1936 --notebook book", input: guesses + ending)
+    expect evening.exit_code == 0 and evening.stdout.count("It was a clock.\n") == 1
+    expect evening.stdout.contains(
+      "Scores: Ann 2, Bo 0.\nThe contest is over. Ann wins by 2 to 0.\n"
+    )
+    expect read_file("book")?.contains("Ann") == false
+
+    next = run_command("--notebook book", input: "about a statue\nscore\n").stdout
+    expect next.contains("It has hands.") and next.contains("There's no contest on.")
+  })
+}

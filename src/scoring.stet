@@ -39,10 +39,14 @@ fn Keeper.call_turn(self) {
   }
 }
 
+fn announce(award: contests.Award) {
+  if award.points > 0 { Room.say("{award.name} scores {with_points(award.points)}.") }
+}
+
 // Does nothing unless there's a contest on.
 fn Keeper.count_turn(edit self, turn: Turn) {
   edit contest = @contest else return
-  _ = contest.take_turn(turn)
+  announce(contest.take_turn(turn))
 }
 
 fn say_scores(contest: Contest) {

@@ -109,3 +109,94 @@ test "her help and her greeting tell of contests" {
   host.keep_evening()
   expect Room.heard.contains(`say "contest"`)
 }
+
+test "a snake scores 2 and brings the gills, and a fish then wins 6" {
+  var host = in_contest("Ann, Bo and Cy", fish)
+  expect host.talk("a snake")
+    .ends_with("  I have gills.\nAnn scores 2 points.\nIt's Bo's turn, for 7 points.\n")
+  expect not Room.heard.contains("fish")
+  expect host.talk("pass")
+    == "  I have a face, though I never smile.\nIt's Cy's turn, for 6 points.\n"
+  expect recited_in(host.talk("again")) == [
+    "I have a tail, but I have no legs.",
+    "I have gills.",
+    "I have a face, though I never smile.",
+  ]
+  expect host.talk("a fish").contains(
+    ": a fish.\nCy scores 6 points.\nEvery word was plain fact.\nScores: Cy 6, Ann 2, Bo 0.\n"
+  )
+  expect host.talk("yes").starts_with("Riddle 2 of 6.\n")
+  expect Room.heard.ends_with("It's Bo's turn, for 8 points.\n") and host.solved == 1
+}
+
+test "a glove only scores once, and a watch wins for a clock" {
+  var host = in_contest("Ann and Bo", clock)
+  expect host.talk("a glove").contains("  I tell the time, and yet I never speak.\nAnn scores 2 ")
+  reply = host.talk("a glove")
+  expect reply.contains("You've earned another line:\n  I strike.\n")
+    and not reply.contains("scores")
+  expect host.talk("a watch").contains("Ann scores 6 points.\n")
+  expect Room.heard.contains("Scores: Ann 8, Bo 0.\n") and host.stock.find("a watch") is none
+}
+
+test "she only asks a statue about the line that she has told, and a dropped guess is no turn" {
+  var host = in_contest("Ann and Bo", clock)
+  expect host.talk("a statue|never mind")
+    .ends_with("Does it have hands?\nWe'll let it drop.\nIt's Ann's turn, for 8 points.\n")
+  expect host.talk("a statue|no idea|no")
+    .ends_with("the riddle stands.\nIt's Ann's turn, for 8 points.\n")
+
+  reply = host.talk("a statue|yes|no")
+  expect reply.lines().filter(line => line.ends_with("?"))
+    == ["Does it have hands?", "Does it clap?"]
+  expect reply.ends_with("Ann scores 2 points.\nIt's Bo's turn, for 7 points.\n")
+  statue = host.stock.things[host.stock.find("a statue") else panic("it wasn't kept")]
+  [line] = recited_in(reply) else panic("one line is told")
+  expect not passes(statue, line, host.stock.vocabulary)
+}
+
+test "an armchair scores as a chair, a lesson takes no turn, and a bed is still worth 3" {
+  var host = in_contest("Ann", bed)
+  expect host.talk("an armchair").contains("  I have a head, and yet I never think.\nAnn scores 2 ")
+  expect host.stock.find("an armchair") is none
+  expect host.talk("score|teach a wasp|it stings|done")
+    .ends_with("It's Ann's turn, for 7 points.\n")
+  expect recited_in(host.talk("pass|pass|pass|pass|pass|pass"))[..2]
+    == ["I have a foot.", "I am soft."]
+  expect host.talk("a bed").contains("Ann scores 3 points.\n")
+  expect Room.heard.contains("Scores: Ann 5.\n")
+}
+
+fn Keeper.answer(self) -> Name { @round?.riddle.answer.name else panic("no riddle") }
+
+test "two climbers tie after four riddles, and her next is told whole" {
+  var host = in_contest("Ann, Bo", fish)
+  for opener in ["Bo", "Ann"] {
+    expect host.talk("{host.answer()}|yes").ends_with("It's {opener}'s turn, for 8 points.\n")
+  }
+
+  expect host.talk("give up|yes").ends_with("It's Bo's turn, for 8 points.\n")
+  expect host.talk("give up").contains(
+    "Scores: Ann 8, Bo 8.\nThe contest is over. Ann and Bo tie, and win with 8 points each.\n"
+  )
+  expect recited_in(host.talk("riddle")).size >= 3 and Room.heard.ends_with("What am I?\n")
+  expect host.talk("score").starts_with("There's no contest on. To start one")
+}
+
+test "the last riddle's points count toward the winner" {
+  var host = in_contest("Ann, Bo", fish)
+  _ = host.talk("riddle|riddle|riddle")
+  expect host.talk(host.answer()).contains("The contest is over. Bo wins by 8 to 0.\n")
+}
+
+test "a lesson's second answer only makes a riddle grow once all of its lines are told" {
+  var host = Keeper.new(few_things_lore(), 1)
+  _ = host.talk("contest Ann|give up")
+  host.begin_round(asking_about_comb().round?.riddle else panic("no riddle"))
+  host.teach_rake_like_a_comb()
+  expect recited_in(host.talk("again")) == ["I have teeth, but I never bite."]
+  expect host.talk(each("pass", "a saw")).contains("so it has grown.\n")
+  told = copy host.round?.riddle.lines else panic("no riddle")
+  expect host.stock.things.filter(thing => lines.all_fit(told, thing)).map(thing => thing.name)
+    == ["a comb"]
+}
