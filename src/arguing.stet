@@ -76,6 +76,13 @@ fn concede(vocabulary: Vocabulary, edit guess: Thing, clue: Clue, offered: Sense
   guess.fits(clue)
 }
 
+// In a contest the riddle goes on, and the line that the guess earned already rules it out.
+fn Keeper.give_way(edit self, guess: Thing) {
+  edit contest = @contest else return @accept(guess)
+  Room.say("Fair's fair: {guess.name} fits every line that you had, though it isn't my answer.")
+  announce(contest.win_argument())
+}
+
 fn Keeper.hear_objection(edit self, objection: Str) {
   // Either the player wins, or her ruling stands and she has learned nothing.
   claim @has_accepted(old self)
@@ -102,6 +109,10 @@ fn Keeper.hear_objection(edit self, objection: Str) {
 
   round = @round else return @nudge()
   rejection = round.rejection else return Room.say("Make a guess first, and then we can argue.")
+  if @contest is some(contest) and contest.arguer is none {
+    return Room.say("It's too late to argue for that guess.")
+  }
+
   told = copy round.riddle.lines[..rejection.lines_heard]
 
   // She may have been taught more about it since.
@@ -119,7 +130,8 @@ fn Keeper.hear_objection(edit self, objection: Str) {
   }
 
   if failed.size > 1 {
-    Room.say("You have {failed.size} points to win for {guess.name}, then.")
+    what = if @contest is none { "points" } else { "clues" }  // Points would sound like a score.
+    Room.say("You have {failed.size} {what} to win for {guess.name}, then.")
   }
 
   for clue in failed {
@@ -138,5 +150,5 @@ fn Keeper.hear_objection(edit self, objection: Str) {
   }
 
   @remember(guess)
-  @accept(guess)
+  @give_way(guess)
 }

@@ -200,3 +200,57 @@ test "a lesson's second answer only makes a riddle grow once all of its lines ar
   expect host.stock.things.filter(thing => lines.all_fit(told, thing)).map(thing => thing.name)
     == ["a comb"]
 }
+
+const tree_argument = "but it has hands because its leaves spread like them"
+
+test "an argument scores once, for the climber who was turned down, and adds no line" {
+  var host = in_contest("Ann and Bo", clock)
+  reply = host.talk("a tree")
+  expect reply.contains("A tree has no hands")
+    and reply.ends_with("It's Bo's turn, for 7 points.\n")
+  expect recited_in(reply) == ["I tell the time, and yet I never speak."]
+
+  won = host.talk(tree_argument)
+  expect won.ends_with("Ann scores 2 points.\nIt's Bo's turn, for 7 points.\n")
+  expect not ["?", "time", "clock"].any(part => won.contains(part)) and recited_in(won) == []
+  expect host.could_say("tree").has("have hands")
+  expect host.talk(tree_argument)
+    == "It's too late to argue for that guess.\nIt's Bo's turn, for 7 points.\n"
+  expect host.talk("score").starts_with("Scores: Ann 2, Bo 0.\n")
+}
+
+test "an argument is too late once a turn is taken, or the riddle is over" {
+  var host = in_contest("Ann and Bo", clock)
+  _ = host.talk("a tree|{each("pass", "hint", "a watch", "give up", "riddle", "a watch|yes")}")
+  before = copy host.contest
+  _ = host.talk(tree_argument)
+  expect host.contest == before and host.lessons.is_empty()
+}
+
+test "an argument is still in time after whatever takes no turn" {
+  var host = in_contest("Ann and Bo", clock)
+  between = each(
+    "again",
+    "score",
+    "but|no",
+    "but|never mind",
+    "a statue|never mind",
+    "a statue|no idea|no|no idea|no",
+    "teach a wasp|it stings|done",
+    "What has teeth?|yes",
+    "contest Cy",
+  )
+  expect host.talk("a tree|{between}|{tree_argument}")
+    .ends_with("Ann scores 2 points.\nIt's Bo's turn, for 7 points.\n")
+}
+
+test "an argument is for the latest guess, and for whoever made it" {
+  var host = in_contest("Ann, Bo, Cy", fish)
+  expect host.talk("a comb|a kettle|but").contains("Convince me that it has a tail.")
+  expect host.talk("give up|end contest").contains("Scores: Ann 0, Bo 0, Cy 0.")
+
+  host = in_contest("Ann, Bo, Cy", clock)
+  reply = host.talk("a river|a tree|but|its leaves spread like them|its rings count the years")
+  expect reply.contains("You have 2 clues to win for a tree, then.")
+  expect reply.ends_with("Bo scores 2 points.\nIt's Cy's turn, for 6 points.\n")
+}
