@@ -254,3 +254,171 @@ test "an argument is for the latest guess, and for whoever made it" {
   expect reply.contains("You have 2 clues to win for a tree, then.")
   expect reply.ends_with("Bo scores 2 points.\nIt's Cy's turn, for 6 points.\n")
 }
+
+type Move = guess(u8) | fitting_guess(u8) | answer | pass | argue | again | give_up | riddle
+type Moves = List<Move> where it.size <= 40
+
+// Keeps score by the ticket's words, from the lines that the climbers hear.
+type Referee {
+  points: List<Int>,
+  riddle: Int = 0,
+  opener: Int = 0,
+  player: Int = 0,
+  worth: Int = 8,
+  wronged: Int? = none,
+  heard: List<Text> = [],
+}
+
+fn Referee.next_turn(edit self, points: Int, is_wrong: Bool = false) {
+  @points[@player] += points
+  @wronged = if is_wrong { @player } else { none }
+  @player = if @player + 1 == @points.size { 0 } else { @player + 1 }
+  if @worth > 3 { @worth -= 1 }
+}
+
+fn Referee.next_riddle(edit self) {
+  opener = if @opener + 1 == @points.size { 0 } else { @opener + 1 }
+  self = Referee { points: @points, riddle: @riddle + 1, opener, player: opener }
+}
+
+fn Referee.scores(self) -> Text {
+  var listed = List<Text>()
+  for best in reverse 0..=@points.sum() {
+    for at, points in @points {
+      if points == best { listed.push("C{at} {points}") }
+    }
+  }
+
+  "Scores: {listed.join(", ")}.\n"
+}
+
+fn Referee.allows(self, thing: Thing, vocabulary: Vocabulary) -> Bool {
+  @heard.all(line => passes(thing, line, vocabulary))
+}
+
+// Plays a guess that isn't her answer, which has to bring one line that rules it out.
+fn Referee.hear_guess(edit self, edit host: Keeper, guess: Thing) {
+  does_fit = @allows(guess, host.stock.vocabulary)
+  reply = host.talk(guess.name)
+  expect reply.contains("fits every line") == does_fit and not reply.contains("?")
+  expect not passes(guess, recited_in(reply)[0], host.stock.vocabulary)
+  @heard.append(recited_in(reply))
+  @next_turn(if does_fit { 2 } else { 0 }, is_wrong: not does_fit)
+}
+
+// Returns false if the move ends the riddle.
+fn Referee.play(edit self, edit host: Keeper, move: Move) -> Bool {
+  others = host.stock.things.filter(thing => thing.name != host.answer())
+  match move {
+    :guess(pick) => @hear_guess(edit host, others[Int(pick) % others.size])
+    :fitting_guess(pick) => {
+      fitting = others.filter(thing => @allows(thing, host.stock.vocabulary))
+      if fitting.size > 0 { @hear_guess(edit host, fitting[Int(pick) % fitting.size]) }
+    }
+    :pass => {
+      @heard.append(recited_in(host.talk("pass")))
+      @next_turn(0)
+    }
+    :argue => {
+      reply = host.talk("but" + "|its shape is like that".repeat(8))
+      expect recited_in(reply) == [] and not reply.contains("points to win")
+      if reply.contains("fits every line") {
+        @points[@wronged.take() else panic("nobody had a guess to argue for")] += 2
+      }
+    }
+    :again => expect recited_in(host.talk("again")) == @heard
+    :answer => {
+      _ = host.talk(host.answer())
+      @next_turn(@worth)
+    }
+    :give_up => _ = host.talk("give up")
+    :riddle => _ = host.talk("riddle")
+  }
+
+  move is not :answer | :give_up | :riddle
+}
+
+test "a whole contest goes as a referee would have it" (moves: Moves, seed: u8, size: u8) {
+  set_time_limit(120s)
+  var referee = Referee { points: List.filled(Int(size) % 6 + 1, 0) }
+  var host = in_contest(List.filled_by(referee.points.size, at => "C{at}").join(", "), seed)
+  referee.heard = recited_in(Room.heard)
+  for move in moves {
+    if not referee.play(edit host, move) {
+      referee.next_riddle()
+      is_over = referee.riddle == 2 * referee.points.size
+      expect Room.heard.contains(referee.scores())
+      expect Room.heard.contains("The contest is over.") == is_over
+      if is_over { return }
+      if move != :riddle { _ = host.talk("yes") }
+      referee.heard = recited_in(Room.heard.cut_text("Riddle ").1 else panic("no riddle"))
+      expect referee.heard.size == 1
+    }
+
+    expect host.talk("score")
+      == referee.scores()
+        + "This is riddle {referee.riddle + 1} of {2 * referee.points.size}.\n"
+        + "It's C{referee.player}'s turn, for {referee.worth} points.\n"
+
+    fitting = host.stock.things.filter(thing => referee.allows(thing, host.stock.vocabulary))
+    expect fitting.any(thing => thing.name == host.answer())
+    expect fitting.size == 1 or host.round?.riddle.is_finished() == false
+  }
+}
+
+// Returns what she asks and objects, without the lines that she tells.
+fn talk_in(reply: Str) -> List<Text> {
+  reply.lines().filter(line => not line.starts_with("  ")).map(line => Text(line))
+}
+
+test "what she asks and objects is the same, whichever lines she's holding back" {
+  set_time_limit(120s)
+
+  // These two riddles start alike, and one is about a clock and the other about a pack of cards.
+  clock_host = in_contest("Ann, Bo", clock)
+  var cards_host = copy clock_host
+  cards_host.round = none
+  cards = cards_host.stock.find("a pack of cards") else panic("no such thing")
+  while cards_host.round?.riddle.lines != clock_host.round?.riddle.lines {
+    cards_host.begin_round(cards_host.riddle_about(cards) else panic("no riddle"))
+  }
+
+  known = clock_host.stock.things
+    .map(thing => thing.name)
+    .filter(name => name != "a clock" and name != "a pack of cards")
+  guesses = known + ["a statue|yes|no", "a statue|no", "a statue|yes|yes", "a statue|no idea|no"]
+  for guess in guesses {
+    var replies = List<List<Text>>()
+    for start in [clock_host, cards_host] {
+      var host = copy start
+      var said = List<Text>()
+      for script in [guess, "but|its shape is like that", "again|explain|score"] {
+        host.rng = random.new(1)
+        said.append(talk_in(host.talk(script)))
+      }
+
+      replies.push(said)
+    }
+
+    expect replies[0] == replies[1]
+  }
+}
+
+test "whatever is said in a contest, its lines stay true and nobody loses a point" (
+  evening: Exchanges,
+) {
+  var host = Keeper.new(few_things_lore(), 1)
+  _ = host.talk("contest Ann, Bo, Cy, Di, Ed, Flo")
+  for exchange in evening {
+    before = copy host.contest else return
+    _ = host.reply(exchange.lines().map(line => line[..]))
+    after = host.contest else return
+    for at, climber in before.climbers { expect after.climbers[at].points >= climber.points }
+
+    riddle = host.round?.riddle else continue
+    answer = host.stock.latest(riddle.answer)
+    var teller = copy host
+    expect recited_in(teller.talk("again")).all(line => passes(answer, line, host.stock.vocabulary))
+    expect lines.all_fit(riddle.untold, answer)
+  }
+}

@@ -59,3 +59,19 @@ test "$(grep -c 'earned' out)" -eq 6
 } | "$PROGRAM" --seed 1 --notebook short > out
 test "$(grep -c "^I've dropped" out)" -eq 300
 test "$(cat short)" = '{"lessons":[]}'
+
+# A climber has a very long name, far too many want to play, and a riddle lasts thousands of turns.
+{
+  echo "contest A, B, C, D, E and $word"
+  yes 'pass
+but
+score' | head -n 300
+  echo 'end contest'
+  echo "contest $(seq -f 'climber%g,' 100000 | tr '\n' ' ')and Flo"
+  echo 'contest A, B, C, D, E and F'
+  yes pass | head -n 3001
+  yes riddle | head -n 12
+} | "$PROGRAM" --seed 1 --notebook book > out
+test "$(grep -c '^The contest is over' out)" -eq 2
+grep -qF 'only room for six' out
+test "$(grep "^It's .'s turn, for 3" out | tail -n 1)" = "It's B's turn, for 3 points."
