@@ -76,8 +76,27 @@ fn concede(vocabulary: Vocabulary, edit guess: Thing, clue: Clue, offered: Sense
   guess.fits(clue)
 }
 
+// Whether an argument has just won the riddle or, in a contest, has scored and left it as it was.
+spec fn Keeper.has_given_way(self, earlier: Keeper) -> Bool {
+  match earlier.contest {
+    some(was) => @contest is some(now)
+      and now.is_after_argument(was)
+      and identical(@round, earlier.round)
+      and @solved == earlier.solved
+    none => @has_accepted(earlier)
+  }
+}
+
+// Whether a contest has had a further turn, or a won argument, since a guess was turned down.
+fn Keeper.is_too_late_to_argue(self) -> Bool {
+  @contest is some(contest) and contest.arguer is none
+}
+
 // In a contest the riddle goes on, and the line that the guess earned already rules it out.
 fn Keeper.give_way(edit self, guess: Thing) {
+  proved require @stock.has_all_of(guess) and not @is_too_late_to_argue()
+  claim @has_given_way(old self)
+
   edit contest = @contest else return @accept(guess)
   Room.say("Fair's fair: {guess.name} fits every line that you had, though it isn't my answer.")
   announce(contest.win_argument())
@@ -85,23 +104,27 @@ fn Keeper.give_way(edit self, guess: Thing) {
 
 fn Keeper.hear_objection(edit self, objection: Str) {
   // Either the player wins, or her ruling stands and she has learned nothing.
-  claim @has_accepted(old self)
-    or (identical(@round, old @round) and identical(@stock, old @stock) and @solved == old @solved)
+  claim @has_given_way(old self)
+    or (identical(@round, old @round)
+      and identical(@stock, old @stock)
+      and @solved == old @solved
+      and @contest == old @contest)
 
   // They only win with the guess that she turned down, if it now fits each line that came before
   // it.
-  claim before Keeper.accept(_, guess) {
+  claim before Keeper.give_way(_, guess) {
     old @round is some(round)
       and round.rejection is some(rejection)
       and guess.grew_from((old @stock).latest(rejection.guess))
       and every line in round.lines_before(rejection) { line.fits(guess) }
   }
 
-  // They only lose on one of those lines: if it's beyond argument, if they fail to win one of its
-  // clues, or if the guess still doesn't fit it.
+  // In time, they only lose on one of those lines: if it's beyond argument, if they fail to win one
+  // of its clues, or if the guess still doesn't fit it.
   claim if succeeds and old @round is some(round) and round.rejection is some(rejection) {
     heard = round.lines_before(rejection)
-    @has_accepted(old self)
+    @has_given_way(old self)
+      or (old self).is_too_late_to_argue()
       or beyond_argument(_, heard) returned some(_)
       or (last concede(_, _, clue, _) returned false and lines.clues_of(heard).has(clue))
       or (last weigh(_, guess, _) returned _ and any line in heard { not line.fits(guess) })
@@ -109,9 +132,7 @@ fn Keeper.hear_objection(edit self, objection: Str) {
 
   round = @round else return @nudge()
   rejection = round.rejection else return Room.say("Make a guess first, and then we can argue.")
-  if @contest is some(contest) and contest.arguer is none {
-    return Room.say("It's too late to argue for that guess.")
-  }
+  if @is_too_late_to_argue() { return Room.say("It's too late to argue for that guess.") }
 
   told = copy round.riddle.lines[..rejection.lines_heard]
 

@@ -24,17 +24,18 @@ spec fn was_told(riddle: Riddle, earlier: Round?) -> Bool {
 }
 
 // Whether her open riddle is as it was and she has told none, or else she has just told what's new
-// in it, and it has one answer. So its lines are always the ones that the player has heard.
+// in it, and it has one answer if it's finished. So its lines are always the ones that the player
+// has heard.
 spec fn Keeper.has_told_fairly(self, earlier: Round?) -> Bool {
   if @round is some(round) {
     (recite never called and identical(round.riddle, earlier?.riddle))
-      or (was_told(round.riddle, earlier) and round.riddle.has_one_answer_in(@stock))
+      or (was_told(round.riddle, earlier) and round.riddle.is_fair_in(@stock))
   }
 }
 
 fn Keeper.riddle_about(edit self, at: Size) -> Riddle? {
   require at < @stock.things.size
-  claim if result is some(riddle) { riddle.has_one_answer_in(@stock) }
+  claim if result is some(riddle) { riddle.is_fresh() and riddle.has_one_answer_in(@stock) }
   claim if riddles.stands_out(@stock, at) { result is not none }
   claim identical(self, Keeper { ..old self, rng: @rng })
 
@@ -48,7 +49,7 @@ spec fn Keeper.has_no_riddle(self) -> Bool {
 
 // Composes a riddle about something that she hasn't used yet, if there's any such thing.
 fn Keeper.fresh_riddle(edit self) -> Riddle? {
-  claim if result is some(riddle) { riddle.has_one_answer_in(@stock) }
+  claim if result is some(riddle) { riddle.is_fresh() and riddle.has_one_answer_in(@stock) }
 
   claim if result is none { @has_no_riddle() }
 
@@ -70,7 +71,9 @@ fn Keeper.fresh_riddle(edit self) -> Riddle? {
 }
 
 fn Keeper.begin_round(edit self, take riddle: Riddle) {
-  proved require riddle.has_one_answer_in(@stock)
+  proved require riddle.is_fresh() and riddle.has_one_answer_in(@stock)
+  claim @round is some(round) and (@contest is none or round.riddle.lines.size == 1)
+  claim @has_told_fairly(none)
 
   @asked.add(riddle.answer.name)
   if @contest is not none { riddle.hold_back() }
@@ -81,6 +84,9 @@ fn Keeper.begin_round(edit self, take riddle: Riddle) {
 
 // Lets out the answer of any open riddle, to make way for another.
 fn Keeper.give_away(edit self) {
+  claim @round is none and @keeps_scores_of(old @contest)
+  claim if old @round is none or old @contest is none { @contest == old @contest }
+
   round = @round.take() else return
   Room.say("That one was {round.riddle.answer.name}.")
   if @contest is not none { explain(round.riddle) }
@@ -90,6 +96,8 @@ fn Keeper.give_away(edit self) {
 
 fn Keeper.ask_new_riddle(edit self) {
   claim @round is not none or @has_no_riddle()
+  claim @keeps_scores_of(old @contest)
+  claim if old @round is none or old @contest is none { @contest == old @contest }
   claim @has_told_fairly(old @round)
 
   @give_away()
@@ -107,7 +115,8 @@ fn Keeper.ask_new_riddle(edit self) {
 // may well have several.
 fn retell(edit riddle: Riddle, from: Size, stock: Stock, edit rng: Rng) {
   proved require riddle.is_true_in(stock)
-  claim riddle.goes_on_from(old riddle) and riddle.has_one_answer_in(stock)
+  claim riddle.goes_on_from(old riddle) and riddle.is_fair_in(stock)
+  claim if not (old riddle).is_finished() { identical(riddle, old riddle) }
   claim last recite(told, start) returned _ and identical(told, riddle) and start == from
 
   size = riddle.lines.size
@@ -121,12 +130,22 @@ fn retell(edit riddle: Riddle, from: Size, stock: Stock, edit rng: Rng) {
 fn Keeper.repeat_riddle(edit self) {
   claim @has_told_fairly(old @round)
 
+  // This gives away no untold line.
+  claim if old @round is some(was) and not was.riddle.is_finished() {
+    identical(@round, old @round)
+  }
+
   edit round = @round else return @nudge()
   retell(edit round.riddle, 0, @stock, edit @rng)
 }
 
 fn Keeper.give_hint(edit self) {
   claim @has_told_fairly(old @round)
+  claim if old @round is none {
+    @contest == old @contest
+  } else {
+    @has_counted(:pass, old @contest)
+  }
 
   edit round = @round else return @nudge()
   told = round.riddle.lines.size
@@ -168,7 +187,7 @@ fn Keeper.end_round(edit self) {
 }
 
 fn Keeper.give_answer(edit self) {
-  claim @round is none
+  claim @round is none and @keeps_scores_of(old @contest)
 
   round = @round else return @nudge()
   Room.say("It was {round.riddle.answer.name}.")

@@ -19,6 +19,13 @@ pub type Contest {
   claim 1 <= @climbers.size <= max_climbers
   claim if @arguer is some(at) { at < @climbers.size }
 
+  // Nobody joins, leaves or loses a point.
+  claim every method {
+    @climbers.size == old @climbers.size and every at, was in old @climbers {
+      @climbers[at].name == was.name and @climbers[at].points >= was.points
+    }
+  }
+
 pub table Refusal | reason: Str {
   no_names        | "I need to know who's playing"
   too_many        | "There's only room for six at the stove"
@@ -51,6 +58,13 @@ fn items_in(list: Str) -> List<Text> {
 
 // Fails with a Refusal unless the list is of one to six names, each of one word, and no two alike.
 pub fn Contest.new(list: Str) -> Contest {
+  claim if succeeds {
+    result.played == 0
+      and result.turns == 0
+      and result.arguer is none
+      and every climber in result.climbers { climber.points == 0 }
+  }
+
   names = items_in(list)
   if names.all(name => name.is_empty()) { fail Refusal.no_names }
   if not names.all(name => is_one_word(name)) { fail Refusal.not_one_word }
@@ -67,12 +81,42 @@ pub fn Contest.is_over(self) -> Bool { @played >= @riddle_count() }
 pub fn Contest.player(self) -> Size { (@played + @turns) % @climbers.size }
 
 // Returns what her own answer would win on this turn.
-pub fn Contest.worth(self) -> Size { max(first_worth - @turns, least_worth) }
+pub fn Contest.worth(self) -> Size {
+  claim result == if @turns <= 5 { 8 - @turns } else { 3 }
+
+  max(first_worth - @turns, least_worth)
+}
 
 pub type Turn = pass | wrong_guess | other_answer | own_answer
 
 // Says who has just scored, and how much.
 pub data Award { name: Text, points: Size }
+
+// Whether one climber has gained these points, and nobody else has gained or lost any.
+pub spec fn Contest.has_awarded(self, scorer: Size, points: Size, earlier: Contest) -> Bool {
+  @climbers.size == earlier.climbers.size and every at, was in earlier.climbers {
+    @climbers[at].name == was.name
+      and @climbers[at].points == was.points + if at == scorer { points } else { 0 }
+  }
+}
+
+// Whether the climber whose turn it was has taken it, and scored by it.
+pub spec fn Contest.is_after_turn(self, turn: Turn, earlier: Contest) -> Bool {
+  points = if turn == :own_answer { earlier.worth() } else if turn == :other_answer { 2 } else { 0 }
+  @has_awarded(earlier.player(), points, earlier)
+    and @played == earlier.played
+    and @turns == earlier.turns + 1
+    and if turn == :wrong_guess { @arguer == earlier.player() } else { @arguer is none }
+}
+
+// Whether the climber who was turned down has scored, can't do so again, and has taken no turn.
+pub spec fn Contest.is_after_argument(self, earlier: Contest) -> Bool {
+  earlier.arguer is some(arguer)
+    and @has_awarded(arguer, 2, earlier)
+    and @arguer is none
+    and @played == earlier.played
+    and @turns == earlier.turns
+}
 
 fn Contest.award(edit self, at: Size, points: Size) -> Award {
   require at < @climbers.size
@@ -82,6 +126,8 @@ fn Contest.award(edit self, at: Size, points: Size) -> Award {
 }
 
 pub fn Contest.take_turn(edit self, turn: Turn) -> Award {
+  claim @is_after_turn(turn, old self)
+
   (at, worth) = (@player(), @worth())
   @turns += 1
   @arguer = if turn == :wrong_guess { at } else { none }
@@ -94,6 +140,9 @@ pub fn Contest.take_turn(edit self, turn: Turn) -> Award {
 
 // An argument takes no turn, and can only be won once.
 pub fn Contest.win_argument(edit self) -> Award {
+  proved require @arguer is not none
+  claim @is_after_argument(old self)
+
   at = @arguer.take() else panic("only a guess that has just been turned down is argued")
   @award(at, points_for_fit)
 }
@@ -108,5 +157,10 @@ pub fn Contest.end_riddle(edit self) {
 pub fn Contest.ranking(self) -> List<Climber> { @climbers.sorted_by(climber => -climber.points) }
 
 pub fn Contest.winners(self) -> List<Climber> {
+  claim every climber: Climber {
+    result.has(climber)
+      == (@climbers.has(climber) and not any other in @climbers { other.points > climber.points })
+  }
+
   @climbers.filter(climber => @climbers.all(other => other.points <= climber.points))
 }

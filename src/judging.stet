@@ -3,34 +3,49 @@ part of keeper
 
 // Whether the player has just won the riddle that was open.
 spec fn Keeper.has_accepted(self, earlier: Keeper) -> Bool {
-  @round is none and @solved == earlier.solved + 1
+  @round is none and @solved == earlier.solved + 1 and @has_paid_for_answer(earlier.contest)
 }
 
 // Whether the riddle is still open, and its next line after those that the player had heard rules
-// the guess out, and the spelling of what they `called` it. An argument would be about those that
-// they'd heard.
-spec fn Keeper.has_rejected(self, guess: Thing, called: Name, earlier: Keeper) -> Bool {
+// the guess out, and the spelling of what they `called` it.
+spec fn Keeper.has_ruled_out(self, guess: Thing, called: Name, earlier: Keeper) -> Bool {
   @round is some(round)
     and earlier.round is some(was)
     and round.riddle.goes_on_from(was.riddle)
     and round.riddle.lines.get(was.riddle.lines.size) is some(earned)
     and earned.rules_out(guess)
     and not earned.fits_spelling_of(called)
-    and round.rejection is some(rejection)
-    and identical(rejection.guess, guess)
-    and rejection.lines_heard == was.riddle.lines.size
     and @solved == earlier.solved
+}
+
+// Whether a guess has won the riddle or, if it's not her answer in a contest, has scored.
+spec fn Keeper.has_allowed(self, guess: Thing, called: Name, earlier: Keeper) -> Bool {
+  earlier.round is some(was)
+    and if earlier.contest is none or guess.name == was.riddle.answer.name {
+      @has_accepted(earlier)
+    } else {
+      @has_ruled_out(guess, called, earlier) and @has_counted(:other_answer, earlier.contest)
+    }
+}
+
+// Whether she has turned a guess down. An argument would be about the lines that had been heard.
+spec fn Keeper.has_rejected(self, guess: Thing, called: Name, earlier: Keeper) -> Bool {
+  @has_ruled_out(guess, called, earlier)
+    and @round?.rejection is some(rejection)
+    and identical(rejection.guess, guess)
+    and rejection.lines_heard == earlier.round?.riddle.lines.size
+    and @has_counted(:wrong_guess, earlier.contest)
 }
 
 // Whether she has acted as the lines that the player had heard say that she should.
 spec fn Keeper.has_judged(self, guess: Thing, called: Name, earlier: Keeper) -> Bool {
   earlier.round is some(round)
     and if every line in round.riddle.lines { line.fits(guess) } {
-      @has_accepted(earlier)
+      @has_allowed(guess, called, earlier)
     } else if any line in round.riddle.lines { line.rules_out(guess) } {
       @has_rejected(guess, called, earlier)
     } else {
-      identical(@round, earlier.round) and @solved == earlier.solved
+      identical(@round, earlier.round) and @solved == earlier.solved and @contest == earlier.contest
     }
 }
 
@@ -56,6 +71,10 @@ fn Keeper.accept(edit self, guess: Thing) {
 
 // In a contest, only her own answer ends the riddle. Another that fits scores, and is ruled out.
 fn Keeper.take_fit(edit self, guess: Thing, called: Name) {
+  proved require @stock.has_all_of(guess)
+  claim @has_allowed(guess, called, old self) and @has_told_fairly(old @round)
+  claim identical(@stock, old @stock) and @lessons == old @lessons
+
   edit round = @round else panic("only a guess at an open riddle is accepted")
   if @contest is none or guess.name == round.riddle.answer.name { return @accept(guess) }
 
@@ -115,6 +134,11 @@ fn weigh(vocabulary: Vocabulary, edit guess: Thing, told: [Line]) -> Verdict {
   // She asks nothing if she can already judge.
   claim if lines.verdict(told, old guess) != :unsure { succeeds and identical(guess, old guess) }
 
+  // She asks about nothing but these lines.
+  claim before questions.whether(_, property) {
+    any clue in lines.clues_of(told) { clue.property == property }
+  }
+
   // She's only left unsure of a clue that she has asked about.
   claim if succeeds and result == :unsure {
     every clue in lines.clues_of(told) {
@@ -168,10 +192,11 @@ spec fn Keeper.is_close_enough(self, name: Name) -> Bool {
 }
 
 fn Keeper.take_guess(edit self, name: Name) {
-  // A guess that's close enough wins, and she learns nothing by it.
+  // A guess that's close enough counts as the thing that it's close to, and she learns nothing.
   claim if (old self).is_close_enough(name) {
     succeeds
-      and @has_accepted(old self)
+      and old @stock.find_close(name) is some(at)
+      and @has_allowed(old @stock.things[at], name, old self)
       and identical(@stock, old @stock)
       and @lessons == old @lessons
   }
@@ -196,6 +221,14 @@ fn Keeper.take_guess(edit self, name: Name) {
       and old @stock.find(name) is some(at)
       and old @stock.things[at].name == round.riddle.answer.name {
     succeeds and @has_accepted(old self)
+  }
+
+  // A guess that's dropped, or made with no riddle open, takes no turn.
+  claim if fails or old @round is none { @contest == old @contest }
+
+  // She asks about the lines that she has told, and no others.
+  claim before weigh(_, _, asked_about) {
+    old @round is some(round) and asked_about == round.riddle.lines
   }
 
   claim @has_told_fairly(old @round)

@@ -40,6 +40,9 @@ pub type Keeper {
   // Nothing that she learns or forgets makes her open riddle untrue.
   claim if @round is some(round) { round.riddle.is_true_in(@stock) }
 
+  // She only holds lines back in a contest.
+  claim if @round is some(round) and @contest is none { round.riddle.is_finished() }
+
 // Fails if there's a notebook that can't be read, since going on might overwrite it.
 pub fn Keeper.new(take lore: Stock, seed: Int, take notebook_path: Path? = none) -> Keeper {
   claim if succeeds {
@@ -94,6 +97,14 @@ fn Keeper.nudge(self) {
 
 fn Keeper.obey(edit self, command: Command) {
   claim @has_told_fairly(old @round)
+  claim @keeps_scores_of(old @contest)
+
+  // A pass takes a turn, and nothing else does but what ends a riddle.
+  claim match command {
+    :pass | :hint if old @round is not none => @has_counted(:pass, old @contest)
+    :riddle | :give_up | :end_contest => true
+    else => old @contest is none or @contest == old @contest
+  }
 
   match command {
     :riddle => @ask_new_riddle()
@@ -122,6 +133,13 @@ fn Keeper.respond(edit self, request: Request) {
   // Nothing else wins a riddle.
   claim request is :guess(_) | :objection(_) or @solved == old @solved
   claim @has_told_fairly(old @round)
+
+  // Nor does anything else score. Only a command, besides, can take a turn.
+  claim match request {
+    :guess(_) | :objection(_) => true
+    :command(_) => @keeps_scores_of(old @contest)
+    else => @contest == old @contest
+  }
 
   match request {
     :command(command) => @obey(command)

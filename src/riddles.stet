@@ -19,13 +19,19 @@ pub type Riddle {
 }
   // She never lies in a riddle.
   claim every line in @lines { line.is_true_of(@answer) }
-  claim every line in @untold { line.is_true_of(@answer) }
+  claim every line in @untold { line.is_true_of(@answer) and line.clues().size > 0 }
 
 pub fn Riddle.is_finished(self) -> Bool { @untold.is_empty() }
 
+// Whether this is as she composes a riddle: whole, and with a clue in every line.
+pub spec fn Riddle.is_fresh(self) -> Bool {
+  @is_finished() and @lines.size > 0 and every line in @lines { line.clues().size > 0 }
+}
+
 // Holds back all but the first line.
 pub fn Riddle.hold_back(edit self) {
-  require @lines.size > 0 and @is_finished()
+  proved require @is_fresh()
+  claim identical(@answer, old @answer) and @lines.size == 1 and @lines + @untold == old @lines
 
   @untold = @lines.split_off(1)
 }
@@ -36,10 +42,11 @@ fn Riddle.tell_untold(edit self, at: Size) {
   @lines.push(@untold.remove(at))
 }
 
-// Whether this is the earlier riddle, perhaps with further lines.
+// Whether this is the earlier riddle, perhaps with further lines. A finished one stays finished.
 pub spec fn Riddle.goes_on_from(self, earlier: Riddle) -> Bool {
   identical(@answer, earlier.answer)
     and @lines.size >= earlier.lines.size
+    and @untold.size <= earlier.untold.size
     and every at, line in earlier.lines { @lines[at] == line }
 }
 
@@ -51,6 +58,11 @@ pub spec fn Riddle.is_true_in(self, stock: Stock) -> Bool {
 pub spec fn Riddle.has_one_answer_in(self, stock: Stock) -> Bool {
   @is_true_in(stock)
     and every thing in stock.things { all_fit(@lines, thing) == (thing.name == @answer.name) }
+}
+
+// Whether she may tell the riddle as it stands. Until it's finished, other things may fit it too.
+pub spec fn Riddle.is_fair_in(self, stock: Stock) -> Bool {
+  if @is_finished() { @has_one_answer_in(stock) } else { @is_true_in(stock) }
 }
 
 // Whatever she goes on to learn of the answer, each line stays true of it, and it fits them all.
@@ -205,6 +217,10 @@ fn single_out(
   }
 
   claim if result is some(riddle) {
+    riddle.is_finished() and every line in riddle.lines { start.has(line) or possible.has(line) }
+  }
+
+  claim if result is some(riddle) {
     every line in start {
       not line.is_true_of(things[answer_at]) or riddle.lines.has(line)
     }
@@ -289,7 +305,7 @@ pub fn compose(stock: Stock, answer_at: Size, edit rng: Rng, lore_size: Size = 0
       and every at, thing in stock.things { all_fit(riddle.lines, thing) == (at == answer_at) }
   }
 
-  claim if result is some(riddle) { riddle.lines.size > 0 }
+  claim if result is some(riddle) { riddle.is_fresh() }
 
   // She has a riddle for whatever she can tell from the rest.
   claim if stands_out(stock, answer_at) { result is not none }
@@ -358,8 +374,16 @@ pub fn Riddle.rule_out(edit self, guess: Thing, called: Name, stock: Stock, edit
   // If it's about a letter, it rules out the player's name too.
   claim not @lines[@lines.size - 1].fits_spelling_of(called)
 
-  // The line is new, unless she has already had to rule this guess out by name.
+  // It's the first untold line that rules the guess out, and the others stay untold.
+  claim match (old @untold).find_where(line => line.rules_out(guess)) {
+    some(at) => @lines[@lines.size - 1] == (old @untold)[at]
+      and @untold == (old @untold)[..at] + (old @untold)[at + 1..]
+    none => @untold == old @untold
+  }
+
+  // One that she makes up is new, unless she has already had to rule this guess out by name.
   claim not (old @lines).has(@lines[@lines.size - 1])
+    or @untold.size < old @untold.size
     or (@lines[@lines.size - 1] is :not_called(name, _) and name == guess.name)
 
   if @untold.find_where(line => line.rules_out(guess)) is some(at) { return @tell_untold(at) }
@@ -397,6 +421,9 @@ pub fn Riddle.narrow(edit self, stock: Stock, edit rng: Rng) {
 // false if she has nothing left to say.
 pub fn Riddle.add_hint(edit self, stock: Stock, edit rng: Rng) -> Bool {
   claim @goes_on_from(old self) and @lines.size == old @lines.size + if result { 1 } else { 0 }
+  claim if not (old self).is_finished() {
+    result and [@lines[@lines.size - 1]] + @untold == old @untold
+  }
 
   if not @is_finished() {
     @tell_untold(0)

@@ -1,6 +1,29 @@
 // How she runs a contest: its start, the turns, the scores and the winner.
 part of keeper
 
+// Whether a contest that was on, and still is, has the same scores.
+spec fn Keeper.keeps_scores_of(self, earlier: Contest?) -> Bool {
+  if earlier is some(was) and @contest is some(now) { now.climbers == was.climbers }
+}
+
+// Whether one turn has been taken, if there's a contest on.
+spec fn Keeper.has_counted(self, turn: Turn, earlier: Contest?) -> Bool {
+  was = earlier else return @contest is none
+  @contest is some(now) and now.is_after_turn(turn, was)
+}
+
+// Whether, if there was a contest on, she has given scores in which the climber whose turn it was
+// has won the riddle's worth. The contest goes on with those, unless it's over.
+spec fn Keeper.has_paid_for_answer(self, earlier: Contest?) -> Bool {
+  match earlier {
+    some(was) => last say_scores(told) returned _
+      and told.has_awarded(was.player(), was.worth(), was)
+      and told.played == was.played + 1
+      and if told.is_over() { @contest is none } else { @contest == told }
+    none => @contest is none
+  }
+}
+
 fn with_points(points: Size) -> Text { points.with_noun("point", "points") }
 
 fn say_how_to_start() {
@@ -18,6 +41,11 @@ fn say_rules(contest: Contest) {
 }
 
 fn Keeper.start_contest(edit self, names: Str) {
+  claim @has_told_fairly(old @round)
+
+  // A refusal changes nothing.
+  claim if old @contest is not none or @contest is none { identical(self, old self) }
+
   if @contest is not none {
     return Room.say(`There's a contest on already. To stop it, say "end contest".`)
   }
@@ -45,6 +73,8 @@ fn announce(award: contests.Award) {
 
 // Does nothing unless there's a contest on.
 fn Keeper.count_turn(edit self, turn: Turn) {
+  claim @has_counted(turn, old @contest)
+
   edit contest = @contest else return
   announce(contest.take_turn(turn))
 }
@@ -78,6 +108,8 @@ fn outcome_of(contest: Contest) -> Text {
 }
 
 fn Keeper.name_winners(edit self) {
+  proved require @round is none
+
   contest = @contest.take() else panic("only a contest that's on is ended")
   say_scores(contest)
   Room.say("The contest is over. {outcome_of(contest)}")
@@ -85,6 +117,8 @@ fn Keeper.name_winners(edit self) {
 
 // Counts a riddle whose answer is out as played, if there's a contest on.
 fn Keeper.count_riddle(edit self) {
+  proved require @round is none
+
   edit contest = @contest else return
   contest.end_riddle()
   if contest.is_over() { @name_winners() } else { say_scores(contest) }
