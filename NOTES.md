@@ -1,11 +1,10 @@
 # Notes
 
 ## Open questions
-- **Does "points only for scores" reach what she knows of a thing?** It's taken to be about her own
-  talk. In a contest she still quotes her lore and her lessons as they are, so a compass "points
-  north", and a saw's teeth are "the points along a saw's edge".
-- **What does "riddle" start when it ends a contest's last riddle?** She names the winner, and then
-  tells an ordinary riddle, whole.
+- **Is `is it old age?` a question?** It starts with an everyday adjective, but it's also a name that
+  wins a riddle. An adjective with a noun after it is taken for a name, and so is still a guess.
+- **Should she answer by what follows from her lore?** She knows that a key fits in your pocket, but
+  can't say whether it's small, since she couldn't judge a guess by "I am small".
 
 ## Rules that must always hold
 1. She never lies in a riddle. Every line is true of the answer, and she can explain each double
@@ -24,11 +23,13 @@
 12. A line that she hasn't told never counts against a guess, and nothing that she asks or objects
     gives it away.
 13. Points go only to the climber whose guess earned them, once, and are never taken away.
+14. My question never ends a riddle, scores or teaches her anything.
+15. Her yes or no agrees with the line that she adds.
 
 ## Other rules
 - If a lesson gives a finished riddle a second answer, that one is accepted until she next tells any
-  of the riddle: by "again", a hint or an earned line. She then adds a line that rules it out, and
-  says so.
+  of the riddle: by "again", a hint, an earned line or a question's line. She then adds a line that
+  rules it out, and says so.
 - She takes my word for what's true of a thing, unless it goes against something that she's sure of.
   She doesn't ask before she keeps a lesson or an explanation.
 - If I hedge something that she's sure of, she keeps what she knew and says so, since she may have
@@ -98,3 +99,16 @@
 - A line that she makes up in a contest repeats no part of one that she has yet to tell.
 - Between riddles, "score" names the riddle that has just ended. If nobody has scored, all tie.
 - At goodnight, a contest's riddle counts as solved only if her own answer was named.
+- In a contest, her own talk has "points" only for scores. She still quotes her lore and her lessons
+  as they are, so a compass "points north".
+- If "riddle" ends a contest's last riddle, she names the winner, and then tells an ordinary riddle,
+  whole.
+- She answers my question by all that she now knows, including a lesson that I gave while the riddle
+  was open. But she keeps to a line that she has told or is holding back, so after "I never clap",
+  a double meaning that I teach her doesn't make it a yes.
+- She says that she can't answer in the same words whatever the reason, so as to give nothing away.
+- A question that opens with "doesn't it", "isn't it" or the like is one with "not" in it.
+- A word that may name a thing or a material, as in "is it water?", is a guess until she knows of a
+  thing that is so.
+- An untold line is told whole even if a question has brought out half of it. A clue that's told
+  twice is only asked about, argued and explained once.
