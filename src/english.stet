@@ -310,6 +310,25 @@ pub fn of_you(phrase: [Text]) -> List<Text> {
   })
 }
 
+// Turns "keep me dry as you work" into "keep you dry as i work".
+pub fn as_answered(phrase: [Text]) -> List<Text> {
+  var turned = List<Text>()
+  for at, word in phrase {
+    before = turned.last() else ""
+    is_subject = at + 1 < phrase.size
+      and (opens_condition(before) or before is "as" | "before" | "after" | "more")
+    turned.push(match word {
+      "you" => if is_subject { "i" } else { "me" }
+      "are" if before == "i" => "am"
+      "your" => "my"
+      "yourself" => "myself"
+      else => of_you([word])[0]
+    })
+  }
+
+  turned
+}
+
 pub fn with_capital_i(phrase: Str) -> Text {
   phrase.words().map(word => if word == "i" { "I" } else { word }).join(" ")
 }

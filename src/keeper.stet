@@ -1,5 +1,5 @@
 // The hut keeper, who takes each thing that the player says in turn.
-part asking, judging, arguing, teaching, solving, memory, scoring
+part asking, answering, judging, arguing, teaching, solving, memory, scoring
 
 import random { Rng }
 import ./clauses
@@ -9,6 +9,7 @@ import ./english
 import ./hedges
 import ./lines { Line, Verdict }
 import ./notebook
+import ./queries
 import ./questions { Interruption }
 import ./reading { Reading, Statement }
 import ./requests { Command, Request }
@@ -58,6 +59,7 @@ pub fn Keeper.new(take lore: Stock, seed: Int, take notebook_path: Path? = none)
 
 const help_lines: List<Text> = [
   "a river: guess, in any words you like",
+  "does it swim?: ask one thing about my answer",
   "but ...: argue for the guess that I've just turned down",
   "hint: hear another line",
   "again: hear the riddle again",
@@ -144,6 +146,7 @@ fn Keeper.respond(edit self, request: Request) {
   match request {
     :command(command) => @obey(command)
     :guess(name) => @take_guess(name)
+    :question(statement) => @answer_question(statement)
     :yes => if @round is none { @ask_new_riddle() } else { @nudge() }
     :objection(text) => @hear_objection(text)
     :own_riddle(verse) => @solve(verse)
@@ -164,7 +167,7 @@ fn Keeper.converse(edit self) {
     } else {
       line = room.listen()
       if line.is_blank() { continue }
-      requests.parse(line)
+      queries.request_in(line)
     }
 
     @respond(request) catch Interruption(interruption) {

@@ -25,6 +25,7 @@ pub type Command =
 pub type Request =
   | command(Command)
   | guess(Name)
+  | question(statement: Text)  // put as a lesson would have it, such as "it does swim"
   | objection(Text)
   | own_riddle(Text)
   | yes
@@ -133,9 +134,13 @@ pub fn is_correction(line: Str) -> Bool {
   is_any(plain_words(line).trim_prefix("no "), corrections)
 }
 
+pub fn without_please(line: Str) -> Text {
+  plain_words(line).trim_prefix("please ").trim_suffix(" please")
+}
+
+// This finds no questions, since it takes her stock to tell one from a guess.
 pub fn parse(line: Str) -> Request {
-  whole = plain_words(line)
-  said = whole.trim_prefix("please ").trim_suffix(" please")
+  said = without_please(line)
   if said.is_empty() {
     return if line.trim() == "?" { :command(:help) } else { :unclear }
   }

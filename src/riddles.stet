@@ -2,7 +2,7 @@
 // which of them are used.
 import random { Rng }
 import unicode
-import ./clues { Clue }
+import ./clues { Clue, Property }
 import ./english
 import ./lines { Line, all_fit }
 import ./stock { Stock, name_key }
@@ -439,6 +439,28 @@ pub fn Riddle.add_hint(edit self, stock: Stock, edit rng: Rng) -> Bool {
 
   @lines.push(hint)
   true
+}
+
+pub fn Riddle.has_told(self, clue: Clue) -> Bool { @lines.any(line => line.clues().has(clue)) }
+
+// Returns what she could say of her answer on one property. `known` is the answer as she knows it
+// now. A lesson may have given it a double meaning for what a line denies, and she keeps to the
+// line.
+pub fn Riddle.clue_about(self, property: Property, known: Thing) -> Clue? {
+  for clue in [Clue { property }, Clue { property, is_denial: true }] {
+    if @has_told(clue) or @untold.any(line => line.clues().has(clue)) { return clue }
+  }
+
+  clue = Clue { property, is_denial: known.sense(property) == :surely_not }
+  if known.standing(clue) == :certain { clue } else { none }
+}
+
+// Adds the line that a question has gained.
+pub fn Riddle.add_clue(edit self, clue: Clue, known: Thing) {
+  proved require known.grew_from(@answer) and @clue_about(clue.property, known) == clue
+
+  if @answer.standing(clue) != :certain { @answer.catch_up(known, clue.property) }
+  @lines.push(:single(clue))
 }
 
 // A clue that's only true in a manner of speaking, and why it's true.

@@ -154,6 +154,19 @@ pub fn Thing.learn(edit self, fact: Fact) -> Bool {
   true
 }
 
+// Brings one property of an earlier copy of a thing up to date.
+pub fn Thing.catch_up(edit self, later: Thing, property: Property) {
+  proved require later.grew_from(self)
+
+  // The copy gains nothing that she doesn't know already.
+  claim later.grew_from(self) and @facts.get(property) == later.facts.get(property)
+  claim every other: Property {
+    other == property or @facts.get(other) == (old @facts).get(other)
+  }
+
+  if later.facts.get(property) is some(sense) { @facts[property] = sense }
+}
+
 // Returns each clue that she could say of this thing.
 pub fn Thing.clues(self) -> List<Clue> {
   claim every clue: Clue { result.has(clue) == (@standing(clue) == :certain) }

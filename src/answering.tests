@@ -1,0 +1,159 @@
+import ./lore
+
+with Room = Player {}
+
+// With these seeds, her first riddle is the one that's named.
+const fish_seed = 2
+const clock_seed = 53
+
+fn after_first_riddle(seed: Int) -> Keeper {
+  var host = Keeper.new(lore.starting_stock(), seed)
+  _ = host.talk("riddle")
+  host
+}
+
+// Expects this reply, and that nothing about her changes.
+fn Keeper.expect_only(self, question: Str, reply: Str) {
+  var host = copy self
+  expect host.talk(question) == "{reply}\n"
+  expect host.round == @round and host.contest == @contest and host.lessons == @lessons
+}
+
+test "a yes or a no is a further line, which she repeats in the order told" {
+  var host = after_first_riddle(clock_seed)
+  expect host.talk("does it live?") == "No.\n  I am not alive.\n"
+  expect host.talk("Can it fly?") == "No.\n  I never fly.\n"
+  expect host.talk("does it have numbers") == "Yes.\n  I have numbers.\n"
+  expect recited_in(host.talk("again")) == [
+    "I have hands, but I never clap.",
+    "I tell the time, and yet I never speak.",
+    "I strike.",
+    "I am not alive.",
+    "I never fly.",
+    "I have numbers.",
+  ]
+  expect host.talk("a clock").contains(": a clock.\n") and host.solved == 1
+}
+
+test "a double meaning is a yes, and is explained with the rest once the answer is out" {
+  var host = after_first_riddle(clock_seed)
+  expect host.talk("does it run?") == "Yes.\n  I run.\n"
+  host.expect_only("does it talk?", "No, as I've told you.")
+  host.expect_only("do you have hands?", "Yes, as I've told you.")
+  host.expect_only("can it run?", "Yes, as I've told you.")
+  expect recited_in(host.talk("give up")) == [
+    "I have hands: the pointers are its hands.",
+    "I tell the time: it shows you how the time is going.",
+    "I strike: it strikes the hours.",
+    "I run: it runs as long as you wind it.",
+  ]
+}
+
+test "she doesn't follow a denial, a choice, or more or less than one thing" {
+  host = after_first_riddle(fish_seed)
+  for question in [
+    "doesn't it swim?",
+    "doesnt it swim",
+    "Can't it swim?",
+    "don't you swim?",
+    "does it not swim?",
+    "does it have no wings?",
+    "does it never walk?",
+    "does it swim or walk?",
+    "does it swim and breathe?",
+    "does it swim without legs?",
+    "does it swim but slowly?",
+    "does it?",
+    "do you",
+    "can it swimming?",
+  ] {
+    host.expect_only(question, cannot_follow)
+  }
+}
+
+test "she doesn't answer by what she presumes, what's only sometimes so, or a near word" {
+  host = after_first_riddle(clock_seed)
+  for question in [
+    "does it have a tail?",
+    "does it have teeth?",
+    "does it tick?",
+    "can it climb?",
+  ] {
+    host.expect_only(question, cannot_answer)
+  }
+
+  asking_about("the wind").expect_only("does it howl?", cannot_answer)
+}
+
+test "a count or a rarely can get a no, but never a yes" {
+  var host = after_first_riddle(clock_seed)
+  for question in ["does it have 9 hands?", "does it hardly ever run?", "can it be silent?"] {
+    host.expect_only(question, cannot_answer)
+  }
+
+  expect host.talk("does it have four legs?|does it seldom fly?|does it sometimes run?")
+    == "No.\n  I have no legs.\nNo.\n  I never fly.\nYes.\n  I run.\n"
+
+  host = asking_about("a spider")
+  host.expect_only("does it have six legs?", cannot_answer)
+  expect host.talk("does it have eight legs?").starts_with("Yes")
+}
+
+test "she knows who's meant by you and me" {
+  (name, question, line) = each([
+    ("a key", "does it fit in my pocket?", "I fit in your pocket."),
+    ("a key", "do you fit in my pocket?", "I fit in your pocket."),
+    ("a key", "Please, does it fit in your pocket?", "I fit in your pocket."),
+    ("a key", "do you let me touch you, please?", "I let you touch me."),
+    ("a key", "can it be held?", "I get held."),
+    ("a snail", "do you carry your house?", "I carry my house."),
+    ("a snail", "does it carry its house?", "I carry my house."),
+    ("soap", "do you get wetter as you work?", "I get wetter as I work."),
+    ("an egg", "do you get broken before you are used?", "I get broken before I am used."),
+  ])
+  var host = asking_about(name)
+  expect host.talk(question).starts_with("Yes")
+  expect host.talk("again").contains(line.trim_suffix("."))
+}
+
+test "she answers by a lesson that came after the riddle, but keeps to a line that she has told" {
+  var host = after_first_riddle(clock_seed)
+  _ = host.talk("teach a clock|it ticks|it sings (the cuckoo does)|it flies (with time)|done")
+  _ = host.talk("teach a clock|it claps (its hands meet at noon)|done")
+  host.expect_only("does it clap?", "No, as I've told you.")
+  expect host.talk("does it tick?|does it sing?|does it fly?")
+    == "Yes.\n  I tick.\nYes.\n  I sing.\nYes.\n  I fly.\n"
+  expect host.talk("teach a clock|it chimes|undo|undo|done|does it chime?")
+    .ends_with("{cannot_answer}\n")
+  expect host.talk("a clock").contains("  I sing: the cuckoo does.\n  I fly: with time.\n")
+}
+
+test "a question's line makes the riddle grow if a lesson has given it a second answer" {
+  var host = asking_about_comb()
+  _ = host.talk("teach a comb|it tidies hair|done")
+  _ = host.talk("teach a rake|it has teeth but never bites|it is flat and tidies hair|done")
+  host.expect_only("does it bite?", "No, as I've told you.")
+  reply = host.talk("does it tidy hair?")
+  expect reply.starts_with("Yes.\n  I tidy hair.\n") and reply.ends_with("so it has grown.\n")
+}
+
+test "with no riddle open, she only offers one" {
+  between_riddles().expect_only(
+    each("does it bite?", "doesn't it bite?"),
+    `Say "riddle" for one of mine, or "help" for what else we can do.`,
+  )
+}
+
+test "a question isn't answered in a lesson, or while she waits for an answer" {
+  var host = after_first_riddle(clock_seed)
+  before = copy host.round
+  expect host.talk("teach a wasp|does it fly?").contains(`I can't follow "does it fly?". Try`)
+  expect host.talk("a robot|does it fly?").contains("Does it have hands?\nSay \"yes\"")
+  expect host.talk("What has teeth?|does it fly?|never mind").ends_with("We'll let it drop.\n")
+  expect host.round == before and host.lessons.is_empty()
+}
+
+test "her help tells of questions" {
+  var host = well_read()
+  expect host.talk("help").contains("does it swim?: ask")
+}
