@@ -1,3 +1,4 @@
+import system { FakeDisk }
 import ./lore
 
 with Room = Player {}
@@ -21,7 +22,7 @@ fn Keeper.expect_only(self, question: Str, reply: Str) {
 
 test "a yes or a no is a further line, which she repeats in the order told" {
   var host = after_first_riddle(clock_seed)
-  expect host.talk("does it live?") == "No.\n  I am not alive.\n"
+  expect host.talk("is it alive?") == "No.\n  I am not alive.\n"
   expect host.talk("Can it fly?") == "No.\n  I never fly.\n"
   expect host.talk("does it have numbers") == "Yes.\n  I have numbers.\n"
   expect recited_in(host.talk("again")) == [
@@ -139,7 +140,7 @@ test "a question's line makes the riddle grow if a lesson has given it a second 
 
 test "with no riddle open, she only offers one" {
   between_riddles().expect_only(
-    each("does it bite?", "doesn't it bite?"),
+    each("does it bite?", "doesn't it bite?", "is it flat?"),
     `Say "riddle" for one of mine, or "help" for what else we can do.`,
   )
 }
@@ -150,10 +151,108 @@ test "a question isn't answered in a lesson, or while she waits for an answer" {
   expect host.talk("teach a wasp|does it fly?").contains(`I can't follow "does it fly?". Try`)
   expect host.talk("a robot|does it fly?").contains("Does it have hands?\nSay \"yes\"")
   expect host.talk("What has teeth?|does it fly?|never mind").ends_with("We'll let it drop.\n")
+  expect host.talk("teach|is it alive?").contains("Tell me what the alive has")
   expect host.round == before and host.lessons.is_empty()
 }
 
 test "her help tells of questions" {
   var host = well_read()
-  expect host.talk("help").contains("does it swim?: ask")
+  expect host.talk("help").contains("does it swim? is it alive?: ask")
+}
+
+test "a fish is alive, and what she can't follow adds nothing" {
+  var host = after_first_riddle(fish_seed)
+  expect host.talk("are you alive?") == "Yes.\n  I am alive.\n"
+  for question in [
+    "doesn't it swim?",
+    "does it have no wings?",
+    "does it swim or walk?",
+    "isn't it wet?",
+    "aren't you wet?",
+    "is it not wet?",
+    "is it never wet?",
+    "is it alive or dead?",
+    "is it cold and wet?",
+    "is it made of wood or glass?",
+  ] {
+    host.expect_only(question, cannot_follow)
+  }
+
+  expect recited_in(host.talk("again")).size == 5
+  expect host.talk("a fish").contains(": a fish.\n")
+  expect host.talk("does it swim?").starts_with(`Say "riddle" for one of mine`)
+  expect host.round is none
+}
+
+test "an icicle is cold, but a cold, snow and an animal are guesses" {
+  var host = asking_about("an icicle")
+  expect host.talk("is it cold?") == "Yes.\n  I am cold.\n"
+  expect host.talk("is it made of water?") == "Yes.\n  I am made of water.\n"
+  for guess in ["is it a cold?", "is it snow?"] {
+    expect host.talk(guess).contains("You've earned another line:")
+    expect recited_in(Room.heard).size == 1
+  }
+
+  expect host.talk("is it an animal?").starts_with("I don't know enough about an animal")
+}
+
+test "is it starts a question before what describes a thing" {
+  host = well_read()
+  for rest in [
+    "made of cheese", "big", "bright red", "full of water", "cold to the touch", "big enough",
+    "dark", "salty", "frozen", "dead", "invisible", "good to eat", "in the sky", "like a dagger",
+  ] {
+    expect queries.request_in(host.stock, "Is it {rest}?") == :question("it is {rest}")
+    expect queries.request_in(host.stock, "Are you {rest}?") == :question("i am {rest}")
+  }
+}
+
+test "is it starts a guess before anything else" {
+  host = well_read()
+  for rest in [
+    "a cold", "the cold", "colds", "an old boot", "old age", "black ice", "water", "nothing",
+    "metal", "very cold", "poisonous", "not a clock", "snow or rain", "and", "",
+  ] {
+    for line in ["Is it {rest}?", "Are you {rest}?", "Isn't it {rest}?"] {
+      expect queries.request_in(host.stock, line) == requests.parse(line)
+    }
+  }
+}
+
+test "each of her things can still be guessed without its article, but for a cold and the dark" {
+  host = well_read()
+  names = host.stock.things.map(thing => thing.name) + other_names().map(other => other.name)
+  nouns = names.map(name => Text(english.without_article(name)))
+  expect nouns.filter(noun => queries.request_in(host.stock, "is it {noun}?") is not :guess(_))
+    == ["cold", "dark"]
+}
+
+test "a lesson gives her more that things may be, but never takes a guess with an article" {
+  var host = asking_about("a snake")
+  _ = host.talk("teach a snake|it is poisonous|it is a reptile|it is not snow|done")
+  expect host.talk("is it poisonous?") == "Yes.\n  I am poisonous.\n"
+  expect host.talk("is it snow?").contains("You've earned another line:")
+  expect host.talk("is it a reptile?").starts_with("I don't know enough about a reptile")
+}
+
+test "her yes or no goes with the line when the question has the opposite word" {
+  (name, question, reply) = each([
+    ("a fish", "is it silent?", "No.\n  I make a sound.\n"),
+    ("a fish", "is it invisible?", "No.\n  I let you see me.\n"),
+    ("a fish", "does it weigh nothing?", "No.\n  I have weight.\n"),
+    ("a fish", "is it dead?", "{cannot_answer}\n"),
+    ("a potato", "are you silent?", "Yes.\n  I never make a sound.\n"),
+  ])
+  var host = asking_about(name)
+  expect host.talk(question) == reply
+}
+
+test "a guess is judged by a question's line, and the notebook gains nothing"
+    with Fs, Disk, FileInfo, FileControl = FakeDisk.new() {
+  var host = Keeper.new(lore.starting_stock(), clock_seed, "book")
+  _ = host.talk("riddle|is it alive?")
+  reply = host.talk("a robot|yes|no|yes|no|yes|yes")
+  expect reply.contains("Does it strike?\nIs it alive?\n")
+  expect reply.contains("I grant you, but it is alive. You've earned another line:")
+  expect host.solved == 0 and host.lessons.is_empty() and not Fs.files.has("book")
 }

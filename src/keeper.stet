@@ -59,7 +59,7 @@ pub fn Keeper.new(take lore: Stock, seed: Int, take notebook_path: Path? = none)
 
 const help_lines: List<Text> = [
   "a river: guess, in any words you like",
-  "does it swim?: ask one thing about my answer",
+  "does it swim? is it alive?: ask one thing about my answer",
   "but ...: argue for the guess that I've just turned down",
   "hint: hear another line",
   "again: hear the riddle again",
@@ -167,7 +167,7 @@ fn Keeper.converse(edit self) {
     } else {
       line = room.listen()
       if line.is_blank() { continue }
-      queries.request_in(line)
+      queries.request_in(@stock, line)
     }
 
     @respond(request) catch Interruption(interruption) {

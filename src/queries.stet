@@ -1,31 +1,64 @@
 // Reads a question that the player asks about her answer, such as "Does it have legs?"
-import ./clues { Clue }
+import ./clues { Clue, Property }
 import ./english
 import ./reading
 import ./requests { Request }
+import ./stock { Stock }
 import ./vocabulary { Vocabulary }
 
-// Turns "does it swim" into "it does swim", and "don't you swim" into "i do not swim".
-fn as_statement(words: [Text]) -> Text? {
+// Whether she knows things to be so. She has "water" as a way to say "made of water", but a name or
+// a material only counts once she knows of a thing that is so.
+fn is_known_quality(stock: Stock, words: Str) -> Bool {
+  property = Property { kind: :is_so, words }
+  if property.likeness() is not none { return stock.vocabulary.recognizes(Clue { property }) }
+  if not stock.vocabulary.has_wording(property) { return false }
+
+  is_noun = stock.has_name(words)
+    or stock.vocabulary.has_wording(Property { kind: :is_so, words: "made of {words}" })
+  not is_noun or stock.things.any(thing => thing.fits(Clue { property }))
+}
+
+// Whether what follows "is it" describes a thing, and doesn't name one as "old age" does.
+fn describes(stock: Stock, phrase: [Text]) -> Bool {
+  rest = if phrase is ["not" | "no" | "never", ..] { phrase[1..] } else { phrase }
+  if rest is ["made", "of", ..] { return true }
+  if rest.is_empty() or english.is_article(rest[0]) { return false }
+
+  words = rest[..rest.find_where(word => word is "and" | "or" | "nor" | "but") else rest.size]
+  if is_known_quality(stock, english.of_me(words)) { return true }
+
+  end = words.find_where(word => {
+    not english.is_everyday_adjective(word) and not is_known_quality(stock, word)
+  }) else return not words.is_empty()
+
+  end > 0 and (english.is_preposition(words[end]) or english.is_adverb(words[end]))
+}
+
+// Turns "does it swim" into "it does swim", and "aren't you cold" into "i am not cold". Returns
+// none if the words are no question.
+fn as_statement(stock: Stock, words: [Text]) -> Text? {
   verb = try words.first()
   denial = if words.get(1) == "not" { words[1..2] } else { words[..0] }
   subject = try words.get(1 + denial.size)
-  rest = denial + words[2 + denial.size..]
-
-  // "Doesnt" is spelled out as "do not".
-  if subject == "it" and (verb is "does" | "can" or (verb == "do" and denial.size > 0)) {
-    return "it {verb} {rest.join(" ")}"
+  asked = denial + words[2 + denial.size..]
+  rest = if subject == "you" { english.as_answered(asked) } else { asked }
+  opening = match (verb[..], subject[..]) {
+    ("does" | "can", "it") => "it {verb}"
+    ("do", "it") if denial.size > 0 => "it does"  // "Doesnt" is spelled out as "do not".
+    ("do", "you") => "i do"
+    ("is", "it") if describes(stock, rest) => "it is"
+    ("are", "you") if describes(stock, rest) => "i am"
+    else => return none
   }
 
-  if subject == "you" and verb == "do" { return "i do {english.as_answered(rest).join(" ")}" }
-  none
+  "{opening} {rest.join(" ")}"
 }
 
 // Works out what the player wants, when she isn't waiting for a lesson or an answer.
-pub fn request_in(line: Str) -> Request {
+pub fn request_in(stock: Stock, line: Str) -> Request {
   request = requests.parse(line)
   if request is :guess(_) | :unclear
-      and as_statement(english.words(requests.without_please(line))) is some(statement) {
+      and as_statement(stock, english.words(requests.without_please(line))) is some(statement) {
     return :question(statement)
   }
 

@@ -82,6 +82,10 @@ pub fn Vocabulary.consequences_of(self, clue: Clue) -> List<Clue> {
   @consequences.get(clue) else []
 }
 
+pub fn Vocabulary.has_wording(self, property: Property) -> Bool {
+  @meanings.has(exact_phrase(property))
+}
+
 pub fn Vocabulary.has_verb(self, word: Str) -> Bool {
   // An old notebook may have had her take "down" for one.
   english.is_everyday_verb(word) or (@verbs.has(english.stem(word)) and english.may_be_verb(word))
