@@ -25,4 +25,5 @@ fn Keeper.answer_question(edit self, statement: Str) {
   told = round.riddle.lines.size
   round.riddle.add_clue(clue, known)
   retell(edit round.riddle, told, @stock, edit @rng)
+  @count_turn(:question)
 }

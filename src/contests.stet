@@ -87,7 +87,7 @@ pub fn Contest.worth(self) -> Size {
   max(first_worth - @turns, least_worth)
 }
 
-pub type Turn = pass | wrong_guess | other_answer | own_answer
+pub type Turn = pass | question | wrong_guess | other_answer | own_answer
 
 // Says who has just scored, and how much.
 pub data Award { name: Text, points: Size }
@@ -132,7 +132,7 @@ pub fn Contest.take_turn(edit self, turn: Turn) -> Award {
   @turns += 1
   @arguer = if turn == :wrong_guess { at } else { none }
   @award(at, match turn {
-    :pass | :wrong_guess => 0
+    :pass | :question | :wrong_guess => 0
     :other_answer => points_for_fit
     :own_answer => worth
   })

@@ -77,7 +77,8 @@ pub spec fn Line.fits_spelling_of(self, name: Name) -> Bool {
 
 pub fn all_fit(lines: [Line], thing: Thing) -> Bool { lines.all(line => line.fits(thing)) }
 
-pub fn clues_of(lines: [Line]) -> List<Clue> { lines.flat_map(line => line.clues()) }
+// Gives each clue once, though a question may bring out half of a line that's told later.
+pub fn clues_of(lines: [Line]) -> List<Clue> { Set.of(lines.flat_map(line => line.clues())).keys() }
 
 // How a guess stands with the lines that have been told.
 pub type Verdict = fits | ruled_out_by(position: Size) | unsure

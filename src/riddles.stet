@@ -455,12 +455,13 @@ pub fn Riddle.clue_about(self, property: Property, known: Thing) -> Clue? {
   if known.standing(clue) == :certain { clue } else { none }
 }
 
-// Adds the line that a question has gained.
+// Adds the line that a question has gained, and drops any untold one that would say nothing new.
 pub fn Riddle.add_clue(edit self, clue: Clue, known: Thing) {
   proved require known.grew_from(@answer) and @clue_about(clue.property, known) == clue
 
   if @answer.standing(clue) != :certain { @answer.catch_up(known, clue.property) }
   @lines.push(:single(clue))
+  @untold = @untold.filter(line => line.clues().any(held => not @has_told(held)))
 }
 
 // A clue that's only true in a manner of speaking, and why it's true.

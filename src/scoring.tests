@@ -221,7 +221,8 @@ test "an argument scores once, for the climber who was turned down, and adds no 
 
 test "an argument is too late once a turn is taken, or the riddle is over" {
   var host = in_contest("Ann and Bo", clock)
-  _ = host.talk("a tree|{each("pass", "hint", "a watch", "give up", "riddle", "a watch|yes")}")
+  between = each("pass", "hint", "is it alive?", "a watch", "give up", "riddle", "a watch|yes")
+  _ = host.talk("a tree|{between}")
   before = copy host.contest
   _ = host.talk(tree_argument)
   expect host.contest == before and host.lessons.is_empty()
@@ -239,6 +240,9 @@ test "an argument is still in time after whatever takes no turn" {
     "teach a wasp|it stings|done",
     "What has teeth?|yes",
     "contest Cy",
+    "does it clap?",
+    "does it tick?",
+    "doesn't it fly?",
   )
   expect host.talk("a tree|{between}|{tree_argument}")
     .ends_with("Ann scores 2 points.\nIt's Bo's turn, for 7 points.\n")
@@ -253,6 +257,46 @@ test "an argument is for the latest guess, and for whoever made it" {
   reply = host.talk("a river|a tree|but|its leaves spread like them|its rings count the years")
   expect reply.contains("You have 2 clues to win for a tree, then.")
   expect reply.ends_with("Bo scores 2 points.\nIt's Cy's turn, for 6 points.\n")
+}
+
+test "a question takes a turn if it gains a line, and that line isn't told again" {
+  var host = in_contest("Ann and Bo", clock)
+  expect host.talk("does it have numbers?")
+    == "Yes.\n  I have numbers.\nIt's Bo's turn, for 7 points.\n"
+  expect host.talk("a glove").contains("A glove has no numbers")
+  expect recited_in(Room.heard) == ["I tell the time, though I never speak."]
+  expect host.talk("does it have hands?")
+    == "Yes, as I've told you.\nIt's Ann's turn, for 6 points.\n"
+  expect host.talk("does it strike?") == "Yes.\n  I strike.\nIt's Bo's turn, for 5 points.\n"
+  [hint] = recited_in(host.talk("pass")) else panic("a pass brings one line")
+  expect not hint.contains("strike")
+  expect host.talk("a clock").contains("Ann scores 4 points.\n")
+  expect Room.heard.contains("Scores: Ann 4, Bo 0.\n")
+}
+
+test "an untold line is dropped only when both of its halves have been told" {
+  var host = in_contest("Ann and Bo", clock)
+  _ = host.talk("does it talk?")
+  var other = copy host
+  expect recited_in(other.talk("pass")) == ["I tell the time, though I never speak."]
+  expect recited_in(host.talk("does it tell the time?|pass")) == ["I tell the time.", "I strike."]
+}
+
+test "a clue that's told twice is asked about, argued and explained once" {
+  var host = in_contest("Ann and Bo", clock)
+  expect host.talk("does it tell the time?|pass").count("I tell the time") == 2
+  expect host.talk("a statue|yes|no|no idea|no").count("Does it tell the time?") == 1
+  expect Room.heard.contains("the riddle stands.")
+  expect host.talk("a glove|but|its fingers count the hours").count("Convince me") == 1
+  expect Room.heard.contains("Ann scores 2 points.") and not Room.heard.contains("clues to win")
+  expect host.talk("give up").count("I tell the time: ") == 1
+}
+
+test "she keeps to a line that she's holding back, whatever she's taught" {
+  var host = in_contest("Ann and Bo", clock)
+  _ = host.talk("teach a clock|it speaks (it ticks out loud)|done")
+  expect host.talk("does it speak?|pass").starts_with("No.\n  I never speak.\n")
+  expect recited_in(Room.heard) == ["I never speak.", "I tell the time, though I never speak."]
 }
 
 type Move = guess(u8) | fitting_guess(u8) | answer | pass | argue | again | give_up | riddle
