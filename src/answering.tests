@@ -256,3 +256,51 @@ test "a guess is judged by a question's line, and the notebook gains nothing"
   expect reply.contains("I grant you, but it is alive. You've earned another line:")
   expect host.solved == 0 and host.lessons.is_empty() and not Fs.files.has("book")
 }
+
+test "each question that she'd ask herself gets the answer in her lore, and teaches her nothing" {
+  set_time_limit(120s)
+  start = asking_about(each("a clock", "a person", "a river", "a secret"))
+  answer = start.round?.riddle.answer else panic("no riddle")
+  var host = copy start
+  for property, sense in answer.facts {
+    reply = host.talk(property.question())
+    if sense is :sometimes | :presumably_not {
+      expect reply == "{cannot_answer}\n"
+      continue
+    }
+
+    clue = Clue { property, is_denial: sense == :surely_not }
+    word = if clue.is_denial { "No" } else { "Yes" }
+    is_told = lines.clues_of(start.round?.riddle.lines else []).has(clue)
+    expect reply
+      == if is_told { "{word}, as I've told you.\n" } else { "{word}.\n  I {clue.after_i()}.\n" }
+  }
+
+  expect host.stock == start.stock and host.lessons.is_empty() and host.solved == 0
+  expect host.talk(answer.name).contains(": {answer.name}.\n")
+}
+
+const question_words: List<Text> = [
+  "have", "be", "a", "legs", "two", "alive", "cold", "silent", "swim", "walk", "you", "me", "it",
+  "and", "but", "without", "nothing", "sometimes", "if", "made of", "look like", ",", "(", "?",
+]
+
+test "whatever is asked, the riddle stays open and gains at most a true line" (
+  picks: Picks,
+  noise: Text,
+) {
+  start = after_first_riddle(fish_seed)
+  answer = start.round?.riddle.answer else panic("no riddle")
+  words = picks.map(pick => question_words.get(Int(pick) % (question_words.size + 1)) else noise)
+  for opening in ["does it", "can it", "do you", "is it", "are you"] {
+    for size in 0..=words.size {
+      line = "{opening} {words[..size].join(" ")}"
+      if queries.request_in(start.stock, line) is not :question(_) { continue }
+      var host = copy start
+      gained = recited_in(host.talk(line))
+      expect gained.size == if Room.heard.lines()[0] is "Yes." | "No." { 1 } else { 0 }
+      expect gained.all(told => passes(answer, told, host.stock.vocabulary))
+      expect host.round?.riddle.answer == answer and host.lessons.is_empty() and host.solved == 0
+    }
+  }
+}

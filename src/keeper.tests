@@ -1333,6 +1333,8 @@ const exchanges: List<Text> = [
   "THING|no|no|no",
   "but|it's so shaped|it's so shaped|yes",
   "but|sometimes|not at all|no",
+  "does it bite?|does it gather hay?",
+  "is it flat?|does it have teeth?|can it run?|do you cut?",
   "again",
   "hint",
   "riddle",

@@ -299,7 +299,18 @@ test "she keeps to a line that she's holding back, whatever she's taught" {
   expect recited_in(Room.heard) == ["I never speak.", "I tell the time, though I never speak."]
 }
 
-type Move = guess(u8) | fitting_guess(u8) | answer | pass | argue | again | give_up | riddle
+type Move =
+  | guess(u8)
+  | fitting_guess(u8)
+  | question(u16)
+  | lucky_question(u8)  // on a clue that she has told or is holding back
+  | answer
+  | pass
+  | argue
+  | again
+  | give_up
+  | riddle
+
 type Moves = List<Move> where it.size <= 40
 
 // Keeps score by the ticket's words, from the lines that the climbers hear.
@@ -350,6 +361,21 @@ fn Referee.hear_guess(edit self, edit host: Keeper, guess: Thing) {
   @next_turn(if does_fit { 2 } else { 0 }, is_wrong: not does_fit)
 }
 
+fn Referee.clues_heard(self, vocabulary: Vocabulary) -> List<Clue> {
+  @heard.flat_map(line => reading.read(vocabulary, line).clues())
+}
+
+// Plays a question, which takes a turn just if she's sure of the answer and has yet to say it.
+fn Referee.hear_question(edit self, edit host: Keeper, property: Property) {
+  answer = host.stock.latest(Thing.new(host.answer()))
+  is_told = @clues_heard(host.stock.vocabulary).any(clue => clue.property == property)
+  is_sure = answer.sense(property) is some(:plainly | :figuratively(_) | :surely_not)
+  gained = recited_in(host.talk(property.question()))
+  expect gained.size == if is_sure and not is_told { 1 } else { 0 }
+  if gained.size > 0 { @next_turn(0) }
+  @heard.append(gained)
+}
+
 // Returns false if the move ends the riddle.
 fn Referee.play(edit self, edit host: Keeper, move: Move) -> Bool {
   others = host.stock.things.filter(thing => thing.name != host.answer())
@@ -359,8 +385,21 @@ fn Referee.play(edit self, edit host: Keeper, move: Move) -> Bool {
       fitting = others.filter(thing => @allows(thing, host.stock.vocabulary))
       if fitting.size > 0 { @hear_guess(edit host, fitting[Int(pick) % fitting.size]) }
     }
+    :question(pick) => {
+      properties = host.stock.things[0].facts.keys()
+      @hear_question(edit host, properties[Int(pick) % properties.size])
+    }
+    :lucky_question(pick) => {
+      riddle = copy host.round?.riddle else panic("no riddle")
+      clues = lines.clues_of(riddle.untold + riddle.lines)
+      @hear_question(edit host, clues[Int(pick) % clues.size].property)
+    }
     :pass => {
-      @heard.append(recited_in(host.talk("pass")))
+      before = @clues_heard(host.stock.vocabulary)
+      gained = recited_in(host.talk("pass"))
+      @heard.append(gained)
+      expect gained.is_empty()
+        or @clues_heard(host.stock.vocabulary).any(clue => not before.has(clue))
       @next_turn(0)
     }
     :argue => {

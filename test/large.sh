@@ -75,3 +75,25 @@ score' | head -n 300
 test "$(grep -c '^The contest is over' out)" -eq 2
 grep -qF 'only room for six' out
 test "$(grep "^It's .'s turn, for 3" out | tail -n 1)" = "It's B's turn, for 3 points."
+
+# A question is very long, and a contest's riddle gains a line for each of many things she's taught.
+{
+  echo "does it have $(seq -f 'fin%g,' 20000 | tr '\n' ' ')and legs?"
+  echo "are you $(yes big | head -n 20000 | tr '\n' ' ')?"
+  echo "do you $word?"
+} | timeout 20 "$PROGRAM" --seed 1 --notebook book > out
+test "$(grep -c "^I can't follow that question" out)" -eq 1
+test "$(grep -c "^I can't say for certain" out)" -eq 2
+
+answer=$(printf 'contest A, B\ngive up\n' | "$PROGRAM" --seed 1 | sed -n 's/^It was \(.*\)\.$/\1/p')
+{
+  printf 'contest A, B\nteach %s\n' "$answer"
+  seq -f 'it has a fin%g.' 2000 | tr '\n' ' '
+  printf '\ndone\nnever mind\n'
+  seq -f 'does it have a fin%g?' 2000
+  seq -f 'do you have a fin%g?' 2000
+  echo "$answer"
+} | timeout 60 "$PROGRAM" --seed 1 > out
+test "$(grep -c '^    I have a fin' out)" -eq 2000
+test "$(grep -c "^Yes, as I've told you" out)" -eq 2000
+grep -qF 'A scores 3 points.' out
