@@ -19,7 +19,7 @@ spec fn was_told(riddle: Riddle, earlier: Round?) -> Bool {
     and identical(told, riddle)
     and (from == 0
       or (earlier is some(round)
-        and riddle.goes_on_from(round.riddle)
+        and riddle.grew_from(round.riddle)
         and from == round.riddle.lines.size))
 }
 

@@ -131,15 +131,16 @@ fn Keeper.obey(edit self, command: Command) {
 fn Keeper.respond(edit self, request: Request) {
   claim if request is :guess(name) { Keeper.take_guess(_, name) called }
   claim if request is :objection(text) { Keeper.hear_objection(_, text) called }
+  claim if request is :question(statement) { Keeper.answer_question(_, statement) called }
 
   // Nothing else wins a riddle.
   claim request is :guess(_) | :objection(_) or @solved == old @solved
   claim @has_told_fairly(old @round)
 
-  // Nor does anything else score. Only a command, besides, can take a turn.
+  // Nor does anything else score. Only a command or a question, besides, can take a turn.
   claim match request {
     :guess(_) | :objection(_) => true
-    :command(_) => @keeps_scores_of(old @contest)
+    :command(_) | :question(_) => @keeps_scores_of(old @contest)
     else => @contest == old @contest
   }
 

@@ -78,7 +78,13 @@ pub spec fn Line.fits_spelling_of(self, name: Name) -> Bool {
 pub fn all_fit(lines: [Line], thing: Thing) -> Bool { lines.all(line => line.fits(thing)) }
 
 // Gives each clue once, though a question may bring out half of a line that's told later.
-pub fn clues_of(lines: [Line]) -> List<Clue> { Set.of(lines.flat_map(line => line.clues())).keys() }
+pub fn clues_of(lines: [Line]) -> List<Clue> {
+  claim every clue: Clue {
+    result.has(clue) == any line in lines { line.clues().has(clue) }
+  }
+
+  Set.of(lines.flat_map(line => line.clues())).keys()
+}
 
 // How a guess stands with the lines that have been told.
 pub type Verdict = fits | ruled_out_by(position: Size) | unsure

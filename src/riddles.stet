@@ -42,12 +42,18 @@ fn Riddle.tell_untold(edit self, at: Size) {
   @lines.push(@untold.remove(at))
 }
 
-// Whether this is the earlier riddle, perhaps with further lines. A finished one stays finished.
-pub spec fn Riddle.goes_on_from(self, earlier: Riddle) -> Bool {
-  identical(@answer, earlier.answer)
+// Whether this is the earlier riddle, perhaps with further lines, and with more that she has since
+// learned of its answer. A finished one stays finished.
+pub spec fn Riddle.grew_from(self, earlier: Riddle) -> Bool {
+  @answer.grew_from(earlier.answer)
     and @lines.size >= earlier.lines.size
     and @untold.size <= earlier.untold.size
     and every at, line in earlier.lines { @lines[at] == line }
+}
+
+// The same, with its answer just as it was.
+pub spec fn Riddle.goes_on_from(self, earlier: Riddle) -> Bool {
+  identical(@answer, earlier.answer) and @grew_from(earlier)
 }
 
 // Whether the stock has the answer, with all that was true of it when the riddle was composed.
@@ -441,12 +447,30 @@ pub fn Riddle.add_hint(edit self, stock: Stock, edit rng: Rng) -> Bool {
   true
 }
 
-pub fn Riddle.has_told(self, clue: Clue) -> Bool { @lines.any(line => line.clues().has(clue)) }
+pub fn Riddle.has_told(self, clue: Clue) -> Bool {
+  claim result == any line in @lines { line.clues().has(clue) }
+
+  @lines.any(line => line.clues().has(clue))
+}
 
 // Returns what she could say of her answer on one property. `known` is the answer as she knows it
 // now. A lesson may have given it a double meaning for what a line denies, and she keeps to the
 // line.
 pub fn Riddle.clue_about(self, property: Property, known: Thing) -> Clue? {
+  claim if result is some(clue) {
+    clue.property == property
+      and (@answer.standing(clue) == :certain or known.standing(clue) == :certain)
+  }
+
+  claim if result is none {
+    known.sense(property) is not some(:plainly | :figuratively(_) | :surely_not)
+  }
+
+  // It never goes against a line, told or untold.
+  claim every line in @lines + @untold {
+    every clue in line.clues() { clue.property != property or result == clue }
+  }
+
   for clue in [Clue { property }, Clue { property, is_denial: true }] {
     if @has_told(clue) or @untold.any(line => line.clues().has(clue)) { return clue }
   }
@@ -458,6 +482,13 @@ pub fn Riddle.clue_about(self, property: Property, known: Thing) -> Clue? {
 // Adds the line that a question has gained, and drops any untold one that would say nothing new.
 pub fn Riddle.add_clue(edit self, clue: Clue, known: Thing) {
   proved require known.grew_from(@answer) and @clue_about(clue.property, known) == clue
+  claim @lines == old @lines + [:single(clue)] and @grew_from(old self) and known.grew_from(@answer)
+
+  // An untold line stays just if some of it has yet to be told.
+  claim every line: Line {
+    @untold.has(line)
+      == ((old @untold).has(line) and any held in line.clues() { not @has_told(held) })
+  }
 
   if @answer.standing(clue) != :certain { @answer.catch_up(known, clue.property) }
   @lines.push(:single(clue))
