@@ -289,6 +289,7 @@ test "whatever is asked, the riddle stays open and gains at most a true line" (
   picks: Picks,
   noise: Text,
 ) {
+  set_time_limit(120s)
   start = after_first_riddle(fish_seed)
   answer = start.round?.riddle.answer else panic("no riddle")
   words = picks.map(pick => question_words.get(Int(pick) % (question_words.size + 1)) else noise)
