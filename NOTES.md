@@ -1,10 +1,8 @@
 # Notes
 
 ## Open questions
-- **Is `is it old age?` a question?** It starts with an everyday adjective, but it's also a name that
-  wins a riddle. An adjective with a noun after it is taken for a name, and so is still a guess.
-- **Should she answer by what follows from her lore?** She knows that a key fits in your pocket, but
-  can't say whether it's small, since she couldn't judge a guess by "I am small".
+- **Is `yes, because it's a fish` a double meaning?** A yes is only plain alone or repeated, so an
+  explained one is kept as a double meaning, as in a lesson. The thing then fits "I never swim" too.
 
 ## Rules that must always hold
 1. She never lies in a riddle. Every line is true of the answer, and she can explain each double
@@ -64,6 +62,8 @@
 - An explanation that only denies the point or explains nothing, such as "not at all" or "as if", is
   no double meaning. She asks again, or in a lesson can't follow the line. A bare "maybe" means "no
   idea".
+- She asks again if the explanation of a yes or a no opens with "not", "only", "but", "some" or a
+  condition, or that of a no with a word such as "in". A hedge anywhere in it counts.
 - If no fresh property rules out a wrong guess, the further line is about a letter in her name for
   the answer. That's usual for a guess that's new to her. It rules out both the name that I typed
   and her own, but a later guess is only held to it by her own.

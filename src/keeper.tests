@@ -1542,14 +1542,18 @@ test "a yes or a no that's taken back or qualified gives her no line" {
   }
 }
 
-test "a yes or a no that's only added to is taken" {
+test "a yes or a no is taken if it only repeats itself, and not if it's added to" {
   conversation = "What is flat and cuts?|a saw|REPLY"
-  for reply in ["yes", "yes it is", "yes, like a sheet", "Yeah, of course"] {
+  for reply in ["yes", "yes it is", "Yeah, of course"] {
     expect flat_lines_after(conversation, reply) == ["am flat"]
   }
 
-  for reply in ["no way", "no it isn't", "no, never", "no, it's bumpy", "no it has bumps", "nope"] {
+  for reply in ["no way", "no it isn't", "no, never", "no, because it's bumpy", "nope"] {
     expect flat_lines_after(conversation, reply) == ["am not flat"]
+  }
+
+  for reply in ["yes, like a sheet", "no, it's bumpy", "no it has bumps", "no (in winter)"] {
+    expect flat_lines_after(conversation, reply) == [] and Room.heard.ends_with(`mind".` + "\n")
   }
 }
 

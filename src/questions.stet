@@ -23,8 +23,13 @@ pub fn reply() -> Text {
   line
 }
 
-// `mixed` opens with a yes or a no, but doesn't keep to it.
-type Answer = sense(Sense) | in_a_way(Reason?) | doubt | mixed | other(Reason?)
+type Answer =
+  | sense(Sense)
+  | explained_yes(Reason)
+  | in_a_way(Reason?)
+  | doubt
+  | mixed  // It opens with a yes or a no, but doesn't keep to it.
+  | other(Reason?)
 
 const non_reasons = "because|just because|it just does|it just is|it just has|i say so|trust me|"
   + "obviously|somehow"
@@ -50,16 +55,74 @@ pub fn is_hedged(line: Str) -> Bool {
     or (whole.had_hedge and after_any(said, "yes|yeah|not always") is not none)
 }
 
-const qualifiers =
-  "but|and|though|although|except|unless|if|when|only|sense|manner|figuratively|" + "metaphorically"
+// With these a yes or a no only says itself again, as in "yes, it does" or "no, never".
+const echoes = "it|they|i|that|do|does|is|are|am|has|have|got|can|will|a|an|any|of|course|ever|"
+  + "really|certainly|definitely|absolutely|indeed|please|thanks|because"
 
-// Whether what follows a yes or a no might take some of it back.
-fn is_qualified(rest: Str) -> Bool {
-  words = english.words(rest)
-  hedges.take_out(words).had_hedge or words.any(word => requests.is_any(word, qualifiers))
+const yes_echoes = "{requests.yeses}|always"
+const no_echoes = "{requests.noes}|not|none|way"
+
+// Returns whether a text opens with a yes, and its other words, if it opens with a yes or a no.
+fn opening_answer(text: Str) -> (Bool, List<Text>)? {
+  said = requests.plain_words(text)
+  if said.starts_with("it ") { return none }  // "It has cogs" is no yes.
+  if after_any(said, "of course not|{requests.noes}") is some(rest) {
+    return (false, english.words(rest.replace("at all", "")))
+  }
+
+  (true, english.words(try after_any(said, requests.yeses)))
 }
 
-fn answer_in(line: Str) -> Answer {
+// Returns the sense of a yes or a no that stands alone or repeats itself, perhaps with a hedge. It
+// may repeat the `topic` that she asked about, as "yes, it swims" does.
+fn bare_sense(text: Str, topic: Str) -> Sense? {
+  (is_yes, rest) = try opening_answer(text)
+  (said, own) = (hedges.take_out(rest), stems_in(topic))
+  more = said.words.filter(word => {
+    not requests.is_any(word, if is_yes { yes_echoes } else { no_echoes })
+  })
+
+  if not more.all(word => requests.is_any(word, echoes) or own.has(english.stem(word))) {
+    return none
+  }
+
+  if said.had_hedge { return :sometimes }
+  if is_yes { return :plainly }
+
+  // "No, it is" takes the no back, and so does "no, no, it is".
+  subject = said.words.find_where(word => word is "it" | "they" | "i") else 0
+  is_kept =
+    english.has_denial(said.words[subject..]) or more.all(word => word is "thanks" | "because")
+  if is_kept { :surely_not } else { none }
+}
+
+// Splits a line around its explanation, if it ends with one in brackets or after "because".
+fn around_explanation(line: Str) -> (Str, Reason)? {
+  (before, bracketed) = line.cut('(')
+  if before.lower_ascii().bytes.find_bytes("because") is some(at) {
+    return (line[..at], try reason_in(line[at + "because".size..]))
+  }
+
+  (aside, after) = (try bracketed).cut(')')
+  if english.words(after else "").is_empty() { (before, try reason_in(aside)) } else { none }
+}
+
+// Reads a line that opens with a yes or a no. Returns none if other words may take some of it back.
+fn yes_or_no_in(line: Str, topic: Str) -> Answer? {
+  if bare_sense(line, topic) is some(sense) { return :sense(sense) }
+  (answer, reason) = try around_explanation(line)
+  sense = try bare_sense(answer, topic)
+  words = english.words(reason)
+  if sense == :sometimes or hedges.take_out(words).had_hedge { return :sense(:sometimes) }
+
+  // "Not in winter" and "if it must" explain nothing, even in brackets.
+  first = try words.first()
+  if first is "not" | "only" | "but" | "some" or english.opens_condition(first) { return none }
+  if sense == :plainly { return :explained_yes(reason) }
+  if english.is_preposition(first) or explains_nothing(reason) { none } else { :sense(sense) }
+}
+
+fn answer_in(line: Str, topic: Str = "") -> Answer {
   said = requests.plain_words(line)
   for hedge in ["in a way", "in a sense", "sort of", "kind of", "figuratively"] {
     if after_any(said.trim_prefix("yes ").trim_prefix("only "), hedge) is not none {
@@ -76,19 +139,7 @@ fn answer_in(line: Str) -> Answer {
 
   if requests.is_any(said, requests.noes) { return :sense(:surely_not) }
   if requests.is_any(said, requests.yeses) { return :sense(:plainly) }
-  if after_any(said, "no|nope|of course not") is some(rest) {
-    // In "no doubt" and "no clue", the "no" isn't a word by itself.
-    is_alone = not line.trim().lower_ascii().starts_with("no ")
-      or after_any(rest, "it|they|i|no|not|never|way|thanks|of course") is not none
-    is_plain = is_alone and not is_qualified(rest) and not requests.is_any(rest, requests.yeses)
-    return if is_plain { :sense(:surely_not) } else { :mixed }
-  }
-
-  if after_any(said, "yes|yeah") is some(rest) {
-    is_plain = not is_qualified(rest) and not english.has_denial(english.words(rest))
-    return if is_plain { :sense(:plainly) } else { :mixed }
-  }
-
+  if opening_answer(line) is not none { return yes_or_no_in(line, topic) else :mixed }
   :other(reason_in(line))
 }
 
@@ -96,7 +147,7 @@ pub fn yes_or_no(question: Str) -> Bool {
   Room.say(question)
   loop {
     match answer_in(reply()) {
-      :sense(:plainly) => return true
+      :sense(:plainly) | :explained_yes(_) => return true
       :sense(:surely_not) => return false
       else => Room.say(`Yes or no? Or say "never mind".`)
     }
@@ -182,7 +233,7 @@ pub fn sense_explained(vocabulary: Vocabulary, reason: Reason, property: Propert
 spec fn is_how_reply_was_read(sense: Sense, property: Property) -> Bool {
   last reply returned line
     and (last restated(_, line, property) returned some(sense)
-      or last answer_in(line) returned :sense(sense)
+      or last answer_in(line, _) returned :sense(sense)
       or last sense_explained(_, _, property) returned some(sense))
 }
 
@@ -199,10 +250,10 @@ pub fn in_what_way(vocabulary: Vocabulary, question: Str, property: Property) ->
   loop {
     line = reply()
     if restated(vocabulary, line, property) is some(sense) { return sense }
-    match answer_in(line) {
+    match answer_in(line, Clue { property }.after_i()) {
       :sense(sense) => return sense
       :doubt => return none
-      :in_a_way(some(reason)) | :other(some(reason)) => {
+      :explained_yes(reason) | :in_a_way(some(reason)) | :other(some(reason)) => {
         if sense_explained(vocabulary, reason, property) is some(sense) { return sense }
         Room.say(ask_again)
       }
@@ -218,10 +269,10 @@ pub fn whether(vocabulary: Vocabulary, property: Property) -> Sense? {
 
   Room.say(property.question())
   loop {
-    match answer_in(reply()) {
+    match answer_in(reply(), Clue { property }.after_i()) {
       :sense(sense) => return sense
       :doubt => return none
-      :in_a_way(some(reason)) => {
+      :explained_yes(reason) | :in_a_way(some(reason)) => {
         return sense_explained(vocabulary, reason, property)
           else in_what_way(vocabulary, ask_again, property)
       }
@@ -232,6 +283,7 @@ pub fn whether(vocabulary: Vocabulary, property: Property) -> Sense? {
 }
 
 expect answer_in("Yes, it does") == :sense(:plainly) and answer_in("no way") == :sense(:surely_not)
+expect answer_in("no, no, it does") == :mixed and answer_in("no, no") == :sense(:surely_not)
 expect answer_in("No idea") == :doubt and answer_in("sort of") == :in_a_way(none)
 expect answer_in("In a way: because its tines are Teeth.") == :in_a_way("its tines are Teeth")
 expect answer_in("it has cogs") == :other("it has cogs") and answer_in(" ... ") == :other(none)
