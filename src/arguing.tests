@@ -25,3 +25,102 @@ test "a reason wins an argument, with or without because" {
     .ends_with("Ann scores 2 points.\nIt's Bo's turn, for 7 points.\n")
   expect host.senses("glove").has(("tell the time", :figuratively("it has a watch sewn on")))
 }
+
+// None of these opens a reason, is a command, or names a thing that she knows.
+const remarks: List<Text> = [
+  "I give in",
+  "fair enough",
+  "sorry",
+  "you win",
+  "my mistake",
+  "pigs might fly",
+  "definitely",
+  "well",
+  "in a way",
+  "but",
+  "a goose",
+  "people wear watches",
+  "oh all right",
+  "gloved hands do",
+]
+
+test "whatever doesn't open as a reason does, she asks again, and nothing changes" (
+  picks: FewPicks,
+) {
+  start = glove_turned_down()
+  remark = picked(remarks, picks).join(", ")
+  for pattern in ["REMARK", "yes, REMARK", "usually REMARK", "REMARK because it has a watch"] {
+    var host = copy start
+    reply = host.talk("but|{pattern.replace("REMARK", remark)}")
+    expect reply.count("Convince me") == 2 and reply.contains(`Start with "because"`)
+    expect host.stock == start.stock and host.lessons.is_empty() and host.contest == start.contest
+  }
+}
+
+test "each thing that she knows, named in an argument, is just the next guess" {
+  pattern = each("NAME", "Is it NAME?", "it's NAME", "maybe NAME")
+  start = glove_turned_down()
+  for name in start.stock.things.map(thing => thing.name) + ["a spud", "clocks"] {
+    var arguer = copy start, guesser = copy start
+    line = pattern.replace("NAME", name)
+    expect arguer.talk("but|{line}").cut('\n').1 == guesser.talk(line)
+    expect arguer.stock == guesser.stock and arguer.contest == guesser.contest
+  }
+}
+
+// Returns what Ann has scored by an argument, and the senses in which a glove then tells the time.
+fn argued(script: Str) -> (Int, List<Sense>) {
+  var host = glove_turned_down()
+  _ = host.talk(script)
+  senses = host.lessons.flat_map(lesson => lesson.facts).map(fact => fact.sense)
+  (host.contest?.climbers[0].points else panic("no contest"), senses)
+}
+
+test "a sentence with any of the right openings is a reason, and a mere opening is not" {
+  for reason in [
+    "Its cuff has a watch",
+    "it's fitted with a watch",
+    "it is cold",
+    "they have watches",
+    "they're sold with watches",
+    "their cuffs have watches",
+    "a glove has a watch",
+    "The glove's cuff has a watch",
+    "gloves have watches",
+  ] {
+    expect argued("but|{reason}") == (2, [:figuratively(reason)])
+  }
+
+  for opening in ["because", "it", "its", "they", "its fine", "their cuffs", "the glove's"] {
+    expect argued("but|{opening}").1 == []
+  }
+}
+
+test "a bare yes, no or hedge needs no opening" {
+  for reply in ["yes", "yes, it does", "it tells the time"] {
+    expect argued("but|{reply}") == (2, [:plainly])
+  }
+
+  for reply in ["sometimes", "yes, usually", "only now and then", "some do"] {
+    expect argued("but|{reply}") == (2, [:sometimes])
+  }
+
+  for reply in ["no", "no, it doesn't", "maybe", "no idea"] {
+    expect glove_turned_down().talk("but|{reply}").contains("Then my ruling stands.")
+  }
+}
+
+test "an argument that calls the guess by its name goes as one that calls it it" {
+  script = each([
+    "but|IT can't tell the time",
+    "but|because IT doesn't tell the time",
+    "but|IT sometimes tells the time",
+    "but because IT never tells the time",
+    "but IT has fingers because it is shaped like a hand",
+    "but IT tells the time because it has a watch",
+  ])
+  (points, senses) = argued(script.replace("IT", "it"))
+  for name in ["a glove", "the glove"] {
+    expect argued(script.replace("IT", name)) == (points, senses)
+  }
+}

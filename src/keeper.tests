@@ -2142,6 +2142,11 @@ const lesson_lines: List<Text> = [
 ]
 
 type Picks = List<u8> where it.size <= 12
+type FewPicks = List<u8> where 1 <= it.size <= 3
+
+fn picked(from: [Text], picks: FewPicks) -> List<Text> {
+  picks.map(pick => from[Int(pick) % from.size])
+}
 
 fn lesson_from(name: Str, picks: Picks) -> List<Text> {
   ["teach {name}"] + picks.map(pick => lesson_lines[Int(pick) % lesson_lines.size])

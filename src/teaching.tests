@@ -41,12 +41,6 @@ const further_words: List<Text> = [
   "half of it", "like a sheet", "yet", "mostly", "on top", "I hope", "but", "(not in winter)",
 ]
 
-type FewPicks = List<u8> where 1 <= it.size <= 3
-
-fn picked(from: [Text], picks: FewPicks) -> List<Text> {
-  picks.map(pick => from[Int(pick) % from.size])
-}
-
 test "she asks again whatever else follows a yes or a no, and keeps only the next answer" (
   picks: FewPicks,
   has_comma: Bool,
