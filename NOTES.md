@@ -23,6 +23,8 @@
 13. Points go only to the climber whose guess earned them, once, and are never taken away.
 14. My question never ends a riddle, scores or teaches her anything.
 15. Her yes or no agrees with the line that she adds.
+16. A reply that she can't take as a reason, an answer or a name scores nothing, and leaves her
+    stock and notebook as they were.
 
 ## Other rules
 - If a lesson gives a finished riddle a second answer, that one is accepted until she next tells any
@@ -76,6 +78,8 @@
   questions about it, there's no verdict and no further line.
 - An argument is judged by the lines that came before the guess. She gives way to a double meaning,
   or on something that she only presumed, but never on a plain fact that a line denies.
+- A reason needs a word after its opening, or two after "its" or "their". Any name that means just
+  the same as the guess's may open it, and so may its plural.
 - She passes over a thing that she can't tell from another, and uses each of the rest before she
   repeats one. One time in three, she starts with the things that she's been taught.
 - Asking for a new riddle, or leaving, gives away the open one's answer. Teaching her or asking her

@@ -32,10 +32,10 @@ fn beyond_argument(guess: Thing, told: [Line]) -> Text? {
 
 // Returns the sense that's argued for in a line such as "it has teeth because its cogs do", unless
 // the line denies the clue or is about some other one.
-fn Keeper.sense_argued(self, line: Str, clue: Clue) -> Sense? {
+fn Keeper.sense_argued(self, guess: Name, line: Str, clue: Clue) -> Sense? {
   (point, explanation) = line.cut_text("because ")
   reason = try questions.reason_in(try explanation)
-  argued = reading.read(@stock.vocabulary, point).statements
+  argued = reading.read(@stock.vocabulary, subjects.with_pronouns([guess], point)).statements
   if argued.is_empty() {
     said = hedges.take_out(english.words(point))
     if said.had_hedge { return :sometimes }
@@ -44,30 +44,23 @@ fn Keeper.sense_argued(self, line: Str, clue: Clue) -> Sense? {
     return :sometimes
   }
 
-  questions.sense_explained(@stock.vocabulary, reason, clue.property)
+  questions.sense_for_guess(@stock, guess, reason, clue.property)
 }
 
 // Hears the player out on one clue that the guess fails. Returns whether she's persuaded.
-fn concede(vocabulary: Vocabulary, edit guess: Thing, clue: Clue, offered: Sense?) -> Bool {
+fn concede(stock: Stock, edit guess: Thing, clue: Clue, offered: Sense?) -> Bool {
   proved require not clue.is_denial  // or the player's "yes" would be taken the wrong way
   claim guess.grew_from(old guess)
   claim if succeeds and result { guess.fits(clue) }
 
   // She always gives way to a double meaning.
   claim if offered is some(:figuratively(_)) { succeeds and result }
-  claim if succeeds and offered is none and questions.in_what_way returned some(:figuratively(_)) {
+  claim if succeeds and offered is none and questions.convince_me returned some(:figuratively(_)) {
     result
   }
 
-  sense = offered
-    else questions.in_what_way(
-      vocabulary,
-      "Convince me that it {clue.after_it()}. In what way?",
-      clue.property,
-    )
-    else return false
-
-  uptake = take_fact(vocabulary, edit guess, Fact { property: clue.property, sense })
+  sense = offered else questions.convince_me(stock, guess.name, clue.property) else return false
+  uptake = take_fact(stock.vocabulary, edit guess, Fact { property: clue.property, sense })
   if uptake == :clashed { return false }
   if uptake == :unmoved and sense != :surely_not {
     Room.say("Not literally, I'm sure of that. It would take a double meaning.")
@@ -158,10 +151,8 @@ fn Keeper.hear_objection(edit self, objection: Str) {
   for clue in failed {
     invariant @stock.is_behind(guess) and guess.grew_from(disputed)
 
-    offered = if failed.size == 1 { @sense_argued(objection, clue) } else { none }
-    if not concede(@stock.vocabulary, edit guess, clue, offered) {
-      return Room.say("Then my ruling stands.")
-    }
+    offered = if failed.size == 1 { @sense_argued(guess.name, objection, clue) } else { none }
+    if not concede(@stock, edit guess, clue, offered) { return Room.say("Then my ruling stands.") }
 
     Room.say(@one_of(["I'll allow that.", "Hm. That's fair.", "I hadn't thought of that."]))
   }

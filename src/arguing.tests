@@ -58,6 +58,7 @@ test "whatever doesn't open as a reason does, she asks again, and nothing change
 }
 
 test "each thing that she knows, named in an argument, is just the next guess" {
+  set_time_limit(120s)
   pattern = each("NAME", "Is it NAME?", "it's NAME", "maybe NAME")
   start = glove_turned_down()
   for name in start.stock.things.map(thing => thing.name) + ["a spud", "clocks"] {

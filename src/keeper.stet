@@ -161,10 +161,10 @@ fn Keeper.respond(edit self, request: Request) {
 }
 
 fn Keeper.converse(edit self) {
-  var waiting: Command? = none  // what the player broke off a question to ask for
+  var waiting: Request? = none  // what the player broke off a question to ask for
   loop {
-    request: Request = if waiting.take() is some(command) {
-      :command(command)
+    request: Request = if waiting.take() is some(asked) {
+      asked
     } else {
       line = room.listen()
       if line.is_blank() { continue }
@@ -172,7 +172,7 @@ fn Keeper.converse(edit self) {
     }
 
     @respond(request) catch Interruption(interruption) {
-      waiting = interruption.command
+      waiting = interruption.request
       if waiting is none { Room.say("We'll let it drop.") }
     }
 
@@ -204,7 +204,8 @@ pub fn Keeper.keep_evening(edit self) {
     last Statement.fact returned fact
       or last questions.whether(_, fact.property) returned some(fact.sense)
       or last questions.in_what_way(_, _, fact.property) returned some(fact.sense)
-      or (last Keeper.sense_argued(_, _, clue) returned some(fact.sense)
+      or last questions.convince_me(_, _, fact.property) returned some(fact.sense)
+      or (last Keeper.sense_argued(_, _, _, clue) returned some(fact.sense)
         and clue.property == fact.property)
   }
 

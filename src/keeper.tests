@@ -1199,10 +1199,11 @@ test "whatever she knew before, she echoes a statement just when she holds it as
 // they say then.
 const chances_to_explain: List<Text> = [
   "a saw|but|REPLY",
-  "a saw|but|in a way, REPLY",
+  "a saw|but|because REPLY",
   "a saw|but because REPLY",
   "a saw|but it's flat because REPLY",
   "What is flat and cuts?|a saw|REPLY",
+  "What is flat and cuts?|a saw|in a way, REPLY",
   "a plank|yes|no|in a way|REPLY",
   "a plank|yes|no|sort of: REPLY",
 ]

@@ -4,6 +4,7 @@ import ./english
 import ./reading
 import ./requests { Request }
 import ./stock { Stock }
+import ./things { Name }
 import ./vocabulary { Vocabulary }
 
 // Whether she knows things to be so. She has "water" as a way to say "made of water", but a name or
@@ -63,6 +64,24 @@ pub fn request_in(stock: Stock, line: Str) -> Request {
   }
 
   request
+}
+
+// Returns the name in a line that only names a thing that she knows. "It is cold" names no cold.
+pub fn known_name_in(stock: Stock, line: Str) -> Name? {
+  :guess(name) = request_in(stock, line) else return none
+  is_description =
+    english.words(line) is ["it", "is", ..] and describes(stock, english.words(line)[2..])
+  if stock.find(name) is none or is_description { none } else { name }
+}
+
+// Returns the words that follow a thing's name, if they open with it in any of its forms.
+pub fn after_name(stock: Stock, name: Name, words: [Text]) -> List<Text>? {
+  for size in reverse 1..=min(words.size, requests.max_name_words + 1) {
+    opening = words[..size].join(" ")
+    if stock.is_same_name(opening.trim_suffix("'s"), name) { return copy words[size..] }
+  }
+
+  none
 }
 
 // What a question asks. The clue is a denial if it's put as "Is it silent?" is.

@@ -1,25 +1,29 @@
 // The questions that she puts to the player, and how she takes the replies.
+part convincing
+
 import ./clues { Clue, Property }
 import ./english
 import ./hedges
+import ./queries
 import ./reading
-import ./requests { Command, after_any }
+import ./requests { Request, after_any }
 import ./room { Room }
-import ./things { Reason, Sense }
+import ./stock { Stock }
+import ./things { Name, Reason, Sense }
 import ./vocabulary { Vocabulary }
 
 // The player has dropped the subject, perhaps to ask for something else.
-pub data Interruption { command: Command? }
+pub data Interruption { request: Request? }
 
 pub fn allow_never_mind(line: Str) {
-  if requests.parse(line) == :never_mind { fail Interruption { command: none } }
+  if requests.parse(line) == :never_mind { fail Interruption { request: none } }
 }
 
 // Returns the player's next line, unless it changes the subject.
 pub fn reply() -> Text {
   line = room.listen()
   allow_never_mind(line)
-  if requests.parse(line) is :command(command) { fail Interruption { command } }
+  if requests.parse(line) is :command(command) { fail Interruption { request: :command(command) } }
   line
 }
 
@@ -122,6 +126,8 @@ fn yes_or_no_in(line: Str, topic: Str) -> Answer? {
   if english.is_preposition(first) or explains_nothing(reason) { none } else { :sense(sense) }
 }
 
+const partial_yeses = "some do|some are|it depends"
+
 fn answer_in(line: Str, topic: Str = "") -> Answer {
   said = requests.plain_words(line)
   for hedge in ["in a way", "in a sense", "sort of", "kind of", "figuratively"] {
@@ -133,9 +139,7 @@ fn answer_in(line: Str, topic: Str = "") -> Answer {
 
   if after_any(said, requests.doubts) is not none { return :doubt }
   if said.trim_suffix(" not") is "maybe" | "perhaps" | "possibly" | "probably" { return :doubt }
-  if is_hedged(line) or after_any(said, "some do|some are|it depends") is not none {
-    return :sense(:sometimes)
-  }
+  if is_hedged(line) or after_any(said, partial_yeses) is not none { return :sense(:sometimes) }
 
   if requests.is_any(said, requests.noes) { return :sense(:surely_not) }
   if requests.is_any(said, requests.yeses) { return :sense(:plainly) }

@@ -36,7 +36,7 @@ pub type Request =
   | unclear
 
 // Anything longer, not counting its article, is taken for a sentence.
-const max_name_words = 5
+pub const max_name_words = 5
 
 // Returns what follows the first of these phrases that `text` starts with.
 pub fn after_any(text: Str, phrases: Str) -> Str? {

@@ -48,6 +48,11 @@ pub fn Stock.are_close(self, name: Str, other: Str) -> Bool {
   (@find_close(other) else @find(other)) == at
 }
 
+// Whether two names mean just the same thing, whether or not she knows it.
+pub fn Stock.is_same_name(self, name: Str, other: Str) -> Bool {
+  name_key(name) == name_key(other) or (@find(other) is some(at) and @find(name) == at)
+}
+
 // Whether a name is a thing's, or is close to one.
 pub fn Stock.has_name(self, name: Str) -> Bool {
   @find(name) is not none or @find_close(name) is not none
