@@ -68,3 +68,17 @@ test "a plain yes or no is taken, and so is one with a hedge or an explanation" 
     expect flatness_after("What is flat?|a plank|{answer}{rest}") == [expected]
   }
 }
+
+test "a fox isn't green for having green eyes" {
+  var host = well_read()
+  reply = host.talk(
+    "teach a fox|it has eyes that are round and green|it lives in places that are cold and wet|"
+      + "it makes you cold and wet|its seeds have wings and fly|people sit on it and eat"
+  )
+  expect host.could_say("fox")
+    == ["have eyes that are round", "live in places that are cold", "make you cold"]
+  expect ["green", "wet", "fly", "eat"].all(word => reply.contains(`I can't follow "` + word + `"`))
+
+  expect host.talk("teach a frog|it is cold and wet|it has legs and is green")
+    .ends_with("So it is cold and is wet.\nSo it has legs and is green.\n")
+}
