@@ -82,3 +82,124 @@ test "a fox isn't green for having green eyes" {
   expect host.talk("teach a frog|it is cold and wet|it has legs and is green")
     .ends_with("So it is cold and is wet.\nSo it has legs and is green.\n")
 }
+
+// The start of a line that turns to something else, and some ways to go on about that.
+const turns_to_others: List<(Text, Text)> = [
+  (
+    "it has eyes that are round",
+    "green|very sharp|not white|are wet|never swim|can swim|they swim",
+  ),
+  ("it has a tail that is long", "green|furry|is wet|never swims|can swim|hoards nuts"),
+  ("it has a tail, that is long", "green|is wet|swims"),
+  ("it has a lid that opens", "swims|creaks|can swim|never swims|squirts water"),
+  ("it has eyes that have lids", "lashes|a tail|no legs|green spots"),
+  ("it has a tail with spots", "stripes|a horn|no legs"),
+  ("it has eyes, round", "green|not white"),
+  ("it lives in places that are cold", "wet|not hot|have trees|never swim"),
+  ("it is made of wood that is hard", "brown|not white|furry|never swims"),
+  ("it is a plant that makes you cold", "wet|not hot"),
+  ("it eats birds whose wings are red", "green|have spots"),
+  ("it hides when the sun is hot", "white|swims"),
+  ("it makes you cold", "wet|not hot"),
+  ("it makes you sleepy", "wet|not hot"),
+  ("it turns things black", "soft|not white"),
+  ("it can make you laugh", "swim|sing"),
+  ("you can make it cold", "wet|not hot"),
+  ("it has flippers instead of arms", "legs|a tail"),
+  ("its seeds have wings", "fly|are green|green|a tail|have legs|never swim|they fly|no legs"),
+  ("its tail is long", "green|is wet|has spots|never swims|can swim"),
+  ("the males have antlers", "swim|are green|have legs|can't swim"),
+  ("young ones are brown", "white|swim|have spots"),
+  ("leaves are green", "fall|have spots"),
+  ("people sit on it", "eat|are wet|never swim|have legs"),
+  ("farmers groom it", "eat|never swim"),
+  ("in winter people skate on it", "fall|are wet"),
+  ("children ride it", "sing|have legs|can't swim"),
+  ("a baby is called a foal", "swims|is wet|has spots"),
+]
+
+test "however a line goes on about something else, she learns no more than from its start" (
+  picks: FewPicks,
+  links: [u8; 3],
+) {
+  set_time_limit(120s)
+  start = well_read()
+  joints: List<Text> = [" and ", ", ", " but ", " or ", ", and also "]
+  for (opening, endings) in turns_to_others {
+    var rest = ""
+    for at, ending in picked(endings.split('|').map(ending => Text(ending)), picks) {
+      rest.add(joints[Int(links[at]) % joints.size] + ending)
+    }
+
+    for before in ["", "It has a mane. "] {
+      var short = copy start, long = copy start
+      _ = short.talk("teach a fox|{before}{opening}")
+      reply = long.talk("teach a fox|{before}{opening}{rest}")
+      known = short.senses("fox").map(fact => fact.0)
+      gained = long.senses("fox").map(fact => fact.0).filter(words => not known.has(words))
+
+      // "Makes you cold or wet" does say that it may make you wet.
+      strays = gained.filter(words => {
+        not (words.has(' ') and known.last()?.cut_last(' ').0 == words.cut_last(' ').0)
+      })
+
+      expect (opening + rest, strays) == (opening + rest, [])
+      expect reply.contains("I can't follow") or not gained.is_empty()
+    }
+  }
+}
+
+test "a part with a subject of its own teaches nothing, wherever it stands" {
+  other = each([
+    "children ride it",
+    "farmers groom it",
+    "a baby is called a foal",
+    "the foal gallops",
+    "its tail is long",
+    "people eat apples",
+    "those are green",
+    "they are green",
+    "that is long",
+  ])
+  for joint in [". ", "; ", ", ", " and ", " but "] {
+    var host = well_read()
+    reply = host.talk("teach a pony|It has ears{joint}{other}. It is small")
+    expect host.could_say("pony") == ["have ears", "am small"] and reply.contains("I can't follow")
+  }
+}
+
+test "what a part or something else lacks isn't what the thing lacks" {
+  said = each("it has a tail", "it eats birds", "its seeds fly", "people ride it")
+  var host = well_read()
+  reply = host.talk("teach a rat|{said} {each("without", "with no")} fur")
+  expect not host.could_say("rat").has("have no fur") and reply.contains("I can't follow")
+}
+
+test "she learns nothing of a part from a riddle that beats her" {
+  var host = between_riddles()
+  riddle = each("I have eyes that are round and not flat", "My seeds have wings and never run")
+  _ = host.talk("{riddle}. What am I?|a fox|yes")
+  expect not host.could_say("fox").any(line => line is "am not flat" | "never run")
+}
+
+test "what can only be the thing's own is still learned" {
+  (line, sentences) = each([
+    ("it has eyes that are round and is green", "it has eyes that are round|it is green"),
+    ("it has eyes that are round and swims", "it has eyes that are round|it swims"),
+    ("it makes you cold and is wet and hot", "it makes you cold|it is wet|it is hot"),
+    ("it is a bird that is small and white", "it is a bird that is small|it is white"),
+    ("it is made of wood and hot", "it is made of wood|it is hot"),
+    ("it feels cold and hot", "it feels cold|it is hot"),
+    ("it is hot when young and white when old", "it is hot when young|it is white when old"),
+    ("it has eyes that are round and a tail", "it has eyes that are round|it has a tail"),
+    ("it doesn't make you cold or hot", "it doesn't make you cold|it doesn't make you hot"),
+    ("they make you cry and have legs", "it makes you cry|it has legs"),
+    ("it has a mane. A long tail", "it has a mane|it has a long tail"),
+    ("it has claws. Ghosts swim", "it has claws|it swims"),
+    ("they have claws and they swim", "it has claws|it swims"),
+    ("it swims in the sea without legs", "it swims in the sea|it has no legs"),
+    ("its tail is long and it swims and sings", "it swims|it sings"),
+    ("its tail is long. Has legs and swims", "it has legs|it swims"),
+  ])
+  expect taken_from_lines(line).0 == taken_from_lines(sentences).0
+}
