@@ -15,7 +15,7 @@
 6. What I teach her joins her stock, and never makes a line that she has told untrue.
 7. She never learns, or solves by, the opposite of what I denied.
 8. What I said is only sometimes so never becomes a line in her riddle.
-9. Every line that she makes from my lesson follows from what I told her.
+9. Every line that she makes of a thing follows from what I said of that thing.
 10. What I tell her of one thing never changes what she knows of another.
 11. A line that I take back leaves no trace, and every line that she has told stays true.
 12. A line that she hasn't told never counts against a guess, and nothing that she asks or objects
@@ -86,7 +86,8 @@
   a riddle leaves it open. She won't explain or forget anything while it's open.
 - With no question waiting, "never mind", "nevermind", "cancel", "stop" and "forget it" only get a
   reminder of how things stand.
-- In a lesson's sentence about "they", "their" and "themselves" are taken to mean the thing.
+- In a lesson's sentence about "they", "their" and "themselves" are taken to mean the thing. If a
+  sentence's "they" may be something else, she quotes it as "those".
 - A name of more than five words besides its article is taken for a sentence. A new name with no
   article gets "the".
 - A lesson in a notebook stays as she wrote it, even if she misread it, until it's forgotten. That

@@ -76,9 +76,9 @@ pub fn split(vocabulary: Vocabulary, text: Str, is_lesson: Bool = false) -> List
   var hedged = with_nouns(vocabulary, with_hedges(found))
   if is_lesson { mark_player(edit hedged) }
   mark_conditions(edit hedged)
-  mark_other_subjects(vocabulary, edit hedged)
   share_your_verbs(vocabulary, edit hedged)
   mark_lists(vocabulary, edit hedged)
+  mark_other_subjects(vocabulary, edit hedged, is_lesson)
   hedged
 }
 

@@ -213,6 +213,19 @@ pub fn first_person(verb: Str) -> Text {
 // Whether the word has the ending of a verb that follows "it", which most plurals have too.
 pub fn is_third_person(word: Str) -> Bool { first_person(word) != word }
 
+// Whether a word could be a plural noun.
+pub fn is_plural(word: Str) -> Bool {
+  word is "people" | "children" | "men" | "women" | "mice" | "geese" | "teeth" | "feet"
+    or word is "these" | "those"
+    or (is_third_person(word) and word is not "is" | "has" | "does" | "its" | "this" | "as")
+}
+
+// Whether a later "they" could mean something in these words. The verb after "it" is no plural.
+pub fn has_plural_object(phrase: [Text]) -> Bool {
+  rest = if phrase is ["it", _, ..] { phrase[2..] } else { phrase }
+  rest.any(word => is_plural(word))
+}
+
 // Returns a spelling that a word shares with its plural or its third person. It's only for
 // comparing words, and may not be a word itself.
 pub fn stem(word: Str) -> Text {

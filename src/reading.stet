@@ -133,26 +133,11 @@ fn is_action(vocabulary: Vocabulary, link: Link, said: Predicate, context: Conte
   is_third_person or previous.property.kind == :does
 }
 
-// Whether a clause starts with a plural and its verb, as "ducks have wings" does. "Smoke" is no
-// verb in "it has a chimney and belches smoke", so she needs a plainer one in the middle of a
-// sentence.
-fn has_other_subject(vocabulary: Vocabulary, link: Link, words: [Text]) -> Bool {
-  [first, next, ..] = words else return false
-  if not english.is_third_person(first) or vocabulary.has_verb(first) { return false }
-  if next is "have" | "are" | "can" | "do" | "will" | "never" or english.is_helping_verb(next) {
-    return true
-  }
-
-  is_verb = english.is_everyday_verb(next) or (link == :stop and vocabulary.has_verb(next))
-  is_verb and not english.is_third_person(next)
-}
-
 // Reads a clause that may lean on the one before it, as "a tail" does in "I have a head and a
 // tail".
 fn continuation(vocabulary: Vocabulary, link: Link, said: Predicate, context: Context) -> Clue? {
   first = try said.words.first()
   if first == "no" { return complement(:has, said.words, true) }
-  if has_other_subject(vocabulary, link, said.words) { return none }
 
   // "Slowly crawls" is nothing that a thing has or is.
   if english.is_adverb(first)

@@ -47,8 +47,22 @@ fn with_pronoun(names: [Name], sentence: Str) -> Text {
   sentence
 }
 
-// Turns "A piano has keys" into "it has keys", and "Moles dig" into "they dig".
+// Turns "A piano has keys" into "it has keys", and "Moles dig" into "they dig". In "It has eyes.
+// They are green", the "they" isn't the thing, and becomes "those".
 pub fn with_pronouns(names: [Name], text: Str) -> Text {
   lower = unicode.lower(text).replace("’", "'")
-  clauses.sentences(lower).map(sentence => with_pronoun(names, sentence)).join(".")
+  var turned = List<Text>(), has_other_plural = false
+  for sentence in clauses.sentences(lower) {
+    if has_other_plural and around(sentence, "they") is some((opening, rest)) {
+      turned.push("{opening} those{rest}")
+      continue
+    }
+
+    said = with_pronoun(names, sentence)
+    has_other_plural =
+      around(said, "they") is none and english.has_plural_object(english.words(said))
+    turned.push(said)
+  }
+
+  turned.join(".")
 }

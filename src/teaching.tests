@@ -106,6 +106,9 @@ const turns_to_others: List<(Text, Text)> = [
   ("it can make you laugh", "swim|sing"),
   ("you can make it cold", "wet|not hot"),
   ("it has flippers instead of arms", "legs|a tail"),
+  ("it has flippers in place of arms", "legs|a tail"),
+  ("they keep you warm", "dry|wet"),
+  ("fox cubs are small", "green|swim|have spots"),
   ("its seeds have wings", "fly|are green|green|a tail|have legs|never swim|they fly|no legs"),
   ("its tail is long", "green|is wet|has spots|never swims|can swim"),
   ("the males have antlers", "swim|are green|have legs|can't swim"),
@@ -121,9 +124,11 @@ const turns_to_others: List<(Text, Text)> = [
 test "however a line goes on about something else, she learns no more than from its start" (
   picks: FewPicks,
   links: [u8; 3],
+  is_second: Bool,
 ) {
   set_time_limit(120s)
   start = well_read()
+  before = if is_second { "It has a mane. " } else { "" }
   joints: List<Text> = [" and ", ", ", " but ", " or ", ", and also "]
   for (opening, endings) in turns_to_others {
     var rest = ""
@@ -131,28 +136,39 @@ test "however a line goes on about something else, she learns no more than from 
       rest.add(joints[Int(links[at]) % joints.size] + ending)
     }
 
-    for before in ["", "It has a mane. "] {
-      var short = copy start, long = copy start
-      _ = short.talk("teach a fox|{before}{opening}")
-      reply = long.talk("teach a fox|{before}{opening}{rest}")
-      known = short.senses("fox").map(fact => fact.0)
-      gained = long.senses("fox").map(fact => fact.0).filter(words => not known.has(words))
+    var short = copy start, long = copy start
+    _ = short.talk("teach a fox|{before}{opening}")
+    reply = long.talk("teach a fox|{before}{opening}{rest}")
+    known = short.senses("fox").map(fact => fact.0)
+    gained = long.senses("fox").map(fact => fact.0).filter(words => not known.has(words))
 
-      // "Makes you cold or wet" does say that it may make you wet.
-      strays = gained.filter(words => {
-        not (words.has(' ') and known.last()?.cut_last(' ').0 == words.cut_last(' ').0)
-      })
+    // "Makes you cold or wet" does say that it may make you wet.
+    strays = gained.filter(words => {
+      not (words.has(' ') and known.last()?.cut_last(' ').0 == words.cut_last(' ').0)
+    })
 
-      expect (opening + rest, strays) == (opening + rest, [])
-      expect reply.contains("I can't follow") or not gained.is_empty()
-    }
+    expect (opening + rest, strays) == (opening + rest, [])
+    expect reply.contains("I can't follow") or not gained.is_empty()
   }
+}
+
+test "a plant that makes you cold or wet isn't sometimes wet" {
+  expect echo_of("a fern", "it is a plant that makes you cold or wet")
+    .starts_with("So it is a plant that makes you cold (sometimes).\nI can't follow")
+}
+
+test "nor is a fox round for its eyes, nor does it fly for its seeds" {
+  line = each("it has eyes, round or not white", "its seeds have wings, and also they fly")
+  var host = well_read()
+  _ = host.talk("teach a fox|{line}")
+  expect host.senses("fox").all(fact => fact.0 == "an eye")
 }
 
 test "a part with a subject of its own teaches nothing, wherever it stands" {
   other = each([
     "children ride it",
     "farmers groom it",
+    "birds nest in it",
     "a baby is called a foal",
     "the foal gallops",
     "its tail is long",
