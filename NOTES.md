@@ -43,6 +43,8 @@
 - What's only sometimes so lets a guess pass, but she makes no clue of it.
 - In my riddle, a thing that fits my own words comes before one that fits near words. She describes
   her guess in the words in which she knows it.
+- Any run of her ways to say no is one no. Denying her guess, as in "not a clock", is one of them,
+  but only for the guess that she has just made.
 - She won't count on a near word to tell two things apart, so "small and round" gets no riddle while
   she knows a coin. That goes for either thing's words. To judge a guess by such a word, she asks.
 - She refuses a fact that goes against one in other words, where her lore says that one follows from

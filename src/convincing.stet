@@ -11,7 +11,7 @@ fn is_bare_answer(line: Str, topic: Str) -> Bool {
 // Whether a line opens as a reason has to, and goes on far enough to be a sentence.
 fn opens_as_reason(stock: Stock, guess: Name, line: Str) -> Bool {
   words = english.words(line)
-  if queries.after_name(stock, guess, words) is some(rest) { return not rest.is_empty() }
+  if queries.after_name(stock, guess, words.join(" ")) is some(rest) { return not rest.is_empty() }
   match (words.first() else "").cut('\'').0 {
     "because" | "it" | "they" => words.size > 1
     "its" | "their" => words.size > 2
@@ -24,8 +24,8 @@ fn opens_as_reason(stock: Stock, guess: Name, line: Str) -> Bool {
 pub fn sense_for_guess(stock: Stock, guess: Name, reason: Reason, property: Property) -> Sense? {
   claim if result is some(sense) { last sense_explained(_, _, property) returned some(sense) }
 
-  if queries.after_name(stock, guess, english.words(reason)) is some(rest) {
-    sense = sense_explained(stock.vocabulary, "it {rest.join(" ")}", property)
+  if queries.after_name(stock, guess, requests.plain_words(reason)) is some(rest) {
+    sense = sense_explained(stock.vocabulary, "it {rest}", property)
     if sense is not some(:figuratively(_)) { return sense }
   }
 

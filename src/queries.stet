@@ -20,7 +20,7 @@ fn is_known_quality(stock: Stock, words: Str) -> Bool {
 }
 
 // Whether what follows "is it" describes a thing, and doesn't name one as "old age" does.
-fn describes(stock: Stock, phrase: [Text]) -> Bool {
+pub fn describes(stock: Stock, phrase: [Text]) -> Bool {
   rest = if phrase is ["not" | "no" | "never", ..] { phrase[1..] } else { phrase }
   if rest is ["made", "of", ..] { return true }
   if rest.is_empty() or english.is_article(rest[0]) { return false }
@@ -74,14 +74,16 @@ pub fn known_name_in(stock: Stock, line: Str) -> Name? {
   if stock.find(name) is none or is_description { none } else { name }
 }
 
-// Returns the words that follow a thing's name, if they open with it in any of its forms.
-pub fn after_name(stock: Stock, name: Name, words: [Text]) -> List<Text>? {
-  for size in reverse 1..=min(words.size, requests.max_name_words + 1) {
-    opening = words[..size].join(" ")
-    if stock.is_same_name(opening.trim_suffix("'s"), name) { return copy words[size..] }
+// Returns what follows a thing's name, if these plain words open with it in any of its forms.
+pub fn after_name(stock: Stock, name: Name, said: Str) -> Str? {
+  var rest = said, found: Str? = none
+  for _ in 0..=requests.max_name_words {
+    rest = rest.cut(' ').1 else ""
+    opening = said[..said.size - rest.size].trim()
+    if stock.is_same_name(opening.trim_suffix("'s"), name) { found = rest }
   }
 
-  none
+  found
 }
 
 // What a question asks. The clue is a denial if it's put as "Is it silent?" is.

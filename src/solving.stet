@@ -27,16 +27,41 @@ const praises = "that is right|that is correct|that is it|exactly|indeed|yup|you
   + "you have it|well done|spot on|good guess|bravo"
 
 const regrets = "try again|guess again|nah|sorry|no sorry|sorry no|not quite|close|nearly|almost|"
-  + "afraid not|i am afraid not|that is wrong|that is not it|incorrect"
+  + "afraid not|i am afraid not|that is wrong|that is not it|incorrect|you're wrong|youre wrong|"
+  + "you are wrong"
 
-fn Keeper.retort_in(self, line: Str) -> Retort? {
+const denial_openers = "it is not|it was not|i am not|that is not|the answer is not|not"
+
+// Returns what follows a denial of her guess. "It isn't cold" is no denial of a cold.
+fn Keeper.after_denial_of(self, guess: Name, said: Str) -> Str? {
+  rest = try requests.after_any(said, denial_openers)
+  after = try queries.after_name(@stock, guess, rest)
+  name = english.words(rest[..rest.size - after.size])
+  if queries.describes(@stock, name) { none } else { after }
+}
+
+// Whether these plain words only say no, however often, as "no it is not a clock try again" does.
+fn Keeper.only_says_no(self, said: Str, guess: Name?) -> Bool {
+  var rest = said
+  loop {
+    denied = if guess is some(name) { @after_denial_of(name, rest) } else { none }
+    rest = denied
+      else requests.after_any(rest, regrets)
+      else requests.after_any(rest, requests.noes)
+      else return false
+    if rest.is_empty() { return true }
+  }
+}
+
+// `guess` is what she has just offered, if anything.
+fn Keeper.retort_in(self, line: Str, guess: Name? = none) -> Retort? {
   said = requests.plain_words(line)
   if requests.is_any(said, praises) { return :yes }
   if requests.is_any(said, requests.yeses) or requests.after_any(said, "yes") is not none {
     return :yes
   }
 
-  if requests.is_any(said, requests.noes) or requests.is_any(said, regrets) { return :no }
+  if @only_says_no(said, guess) { return :no }
 
   // "No legs" is a denial, and not a no with something after it.
   if opens_with_denial(@stock.vocabulary, line) { return :further_line(line) }
@@ -66,9 +91,27 @@ fn opens_with_denial(vocabulary: Vocabulary, line: Str) -> Bool {
     or reading.read(vocabulary, line).clues().any(clue => vocabulary.recognizes(clue))
 }
 
-fn Keeper.hear_retort(self) -> Retort {
+// Whether a line can only have been meant as this name. "Nice try" would pass for one.
+fn Keeper.is_plainly_named(self, line: Str, name: Name) -> Bool {
+  // A name that was typed with no article has been given a "the".
+  @stock.find(name) is not none or requests.plain_words(line).ends_with(name)
+}
+
+fn Keeper.hear_retort(self, guess: Name?) -> Retort {
+  // She takes a name that's new to her, and has no article, only after a yes.
+  claim if succeeds and result is :answer(name) {
+    last Keeper.is_plainly_named(_, _, name) returned true or last questions.yes_or_no returned true
+  }
+
   loop {
-    if @retort_in(questions.reply()) is some(retort) { return retort }
+    line = questions.reply()
+    if @retort_in(line, guess) is some(retort) {
+      :answer(name) = retort else return retort
+      question = `Is "` + english.without_article(name) + `" your answer?`
+      if @is_plainly_named(line, name) or questions.yes_or_no(question) { return retort }
+      Room.say("Then your riddle still stands.")
+    }
+
     Room.say(`Say yes or no, give me another line, or name the answer. Or say "never mind".`)
   }
 }
@@ -172,7 +215,7 @@ fn Keeper.solve(edit self, verse: Str) {
       }
   }
 
-  claim before Keeper.hear_retort(_) {
+  claim before Keeper.hear_retort(_, _) {
     last solver.best_guess returned found
       and (found is none or (last offer(guess, _) returned _ and identical(found, guess)))
   }
@@ -195,7 +238,7 @@ fn Keeper.solve(edit self, verse: Str) {
       Room.say("You have me there. Give me another line, or tell me the answer.")
     }
 
-    var retort = @hear_retort()
+    var retort = @hear_retort(guess?.name)
     if guess is some(thing) {
       if retort == :yes
           or (retort is :answer(name) and @stock.find(name) == @stock.find(thing.name)) {
@@ -215,7 +258,7 @@ fn Keeper.solve(edit self, verse: Str) {
         }
 
         Room.say(owed + `, or tell me the answer, or say "try again".`)
-        retort = @hear_retort()
+        retort = @hear_retort(guess?.name)
       }
     }
 

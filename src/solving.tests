@@ -15,7 +15,7 @@ test "no, try again is a no, and no thing" {
 test "she checks that nice try or mud is the answer, but not a slug" {
   var host = well_read()
   expect host.talk("What has no legs?|nice try").ends_with(`Is "nice try" your answer?` + "\n")
-  expect host.talk("What has no legs?|nice try|no|mud|yes").contains("I have the mud in my stock.")
+  expect host.talk("What has no legs?|nice try|no|mud|yes").contains("I have the mud in my stock")
   expect host.lessons.map(lesson => lesson.name) == ["the mud"]
 
   reply = host.talk("What has no legs?|no, it's a slug")
