@@ -219,3 +219,13 @@ test "what can only be the thing's own is still learned" {
   ])
   expect taken_from_lines(line).0 == taken_from_lines(sentences).0
 }
+
+test "talk in a lesson isn't learned" {
+  var host = well_read()
+  reply = host.talk(
+    "teach a fox|it has a bushy tail|that's right|yes|it has wings|that's not true|it has horns|"
+      + "thats wrong|I'm done"
+  )
+  expect host.senses("fox") == [("a bushy tail", Sense.plainly)]
+  expect reply.ends_with("to the next party:\n  I have a bushy tail.\n")
+}
