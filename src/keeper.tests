@@ -2100,6 +2100,7 @@ const corrections: List<Text> = [
   "that is wrong",
   "wrong",
   "that's not right",
+  "that's not true",
   "that's not what I meant",
   "take that back",
   "undo",
@@ -2107,7 +2108,7 @@ const corrections: List<Text> = [
 ]
 
 test "each correction takes a line back, with or without a no, and is never learned" {
-  phrase = each(corrections)
+  phrase = each(corrections).replace("'", each("'", ""))
   for line in [phrase, "no {phrase}", "No, {phrase}!", "{english.capitalized(phrase)}."] {
     var host = between_riddles()
     reply = host.talk("teach|{line}|a rake|{line}|it cuts|it gathers hay|{line}")

@@ -229,3 +229,30 @@ test "talk in a lesson isn't learned" {
   expect host.senses("fox") == [("a bushy tail", Sense.plainly)]
   expect reply.ends_with("to the next party:\n  I have a bushy tail.\n")
 }
+
+test "no talk changes what a lesson teaches, or which line is taken back" (picks: Picks, at: u8) {
+  statement = lesson_lines[3..][Int(at) % (lesson_lines.size - 3)].trim_prefix("it ")
+  talk = plain_answers.map(answer => answer.0).filter(answer => not answer.ends_with(" flat"))
+    + ["right", "ok", "thanks", "I don't know", "it does", "yes, it does"]
+    + ["that's ", "thats ", "That is ", "that's right, it "].map(opening => opening + statement)
+  lesson = lesson_from("a rake", picks)
+  expected = stock_after(between_riddles(), lesson)
+  for line in talk {
+    expect (line, stock_after(between_riddles(), lesson.flat_map(said => [said, line])) == expected)
+      == (line, true)
+  }
+}
+
+test "a yes in front of a statement is no part of it" {
+  var host = between_riddles()
+  _ = host.talk(
+    "teach a rake|{each("yes, it cuts", "yes it cuts", "it cuts, yes", "it has teeth, yes")}"
+  )
+  expect not host.senses("rake").any(fact => fact.0.contains("ye"))
+}
+
+test "each way to say done ends a lesson as done does" {
+  line = each("I'm done", "I am done", "I'm finished", "im done", "I’m done!", "thats all")
+  expect between_riddles().talk("teach a rake|it has teeth|{line}|no")
+    == between_riddles().talk("teach a rake|it has teeth|done|no")
+}
