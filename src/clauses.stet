@@ -190,7 +190,7 @@ pub fn predicate(words: [Text]) -> Predicate {
         said.starts_with_verb = true
       }
       "still" | "always" | "just" | "only" => said.is_emphatic = true
-      "also" | "either" | "even" | "ever" | "then" => {}
+      "also" | "either" | "even" | "ever" | "then" | "yes" => {}
       else => {
         if english.is_helping_verb(word) { said.starts_with_verb = true }
         break

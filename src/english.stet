@@ -70,6 +70,7 @@ fn spelled_out(word: Str) -> Text {
       | "couldnt" | "wouldnt" | "shouldnt" | "mustnt" => "{word.trim_suffix("nt")} not"
     "i'm" | "im" => "i am"
     "i've" => "i have"
+    "thats" => "that is"
     "it's" | "that's" | "what's" => "{word.trim_suffix("'s")} is"
     else => if word.strip_suffix("n't") is some(verb) { "{verb} not" } else { word }
   }

@@ -147,6 +147,13 @@ fn answer_in(line: Str, topic: Str = "") -> Answer {
   :other(reason_in(line))
 }
 
+// Whether a line of a lesson is only said to her, as "yes" and "that's right" are.
+pub fn is_talk(line: Str) -> Bool {
+  requests.parse(line) is :yes | :no | :stuck | :small_talk
+    or bare_sense(line, "") is not none
+    or english.words(line) is ["that", "is", ..]
+}
+
 pub fn yes_or_no(question: Str) -> Bool {
   Room.say(question)
   loop {

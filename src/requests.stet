@@ -127,12 +127,17 @@ pub const noes = "no|n|nope|never|wrong|it does not|it do not|it is not|it has n
 pub const doubts = "i do not know|do not know|dunno|no idea|not sure|i am not sure|skip"
 
 const corrections =
-  "that is wrong|wrong|that is not right|that is not what i meant|take that back|" + "undo|oops"
+  "that is wrong|wrong|that is not right|that is not true|that is not what i meant|"
+    + "take that back|undo|oops"
 
 // Whether a line of a lesson takes an earlier one back.
 pub fn is_correction(line: Str) -> Bool {
   is_any(plain_words(line).trim_prefix("no "), corrections)
 }
+
+const lesson_endings = "|done|i am done|i am finished|that is all|that is it|no more"
+
+pub fn ends_lesson(line: Str) -> Bool { is_any(plain_words(line), lesson_endings) }
 
 pub fn without_please(line: Str) -> Text {
   plain_words(line).trim_prefix("please ").trim_suffix(" please")

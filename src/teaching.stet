@@ -294,7 +294,7 @@ fn ask_name(question: Str) -> Name {
     line = questions.reply()
     if requests.is_correction(line) {
       Room.say(nothing_to_take_back)
-    } else if requests.name_in(line) is some(name) {
+    } else if not questions.is_talk(line) and requests.name_in(line) is some(name) {
       return name
     }
 
@@ -309,8 +309,10 @@ fn Keeper.take_lesson(edit self, named: Name?) {
   // However much is taken back, she keeps each lesson that she had before this one.
   claim @adds_to_lessons_of(old self)
 
-  // A correction is never read as a statement.
-  claim before Keeper.learn_line(_, _, _, line) { not requests.is_correction(line) }
+  // A correction is never read as a statement, and nor is talk.
+  claim before Keeper.learn_line(_, _, _, line) {
+    not requests.is_correction(line) and last questions.is_talk(line) returned false
+  }
 
   called = named else ask_name("Gladly. What's the thing?")
   var thing = @identify(called)
@@ -328,8 +330,13 @@ fn Keeper.take_lesson(edit self, named: Name?) {
     invariant every at in taught { at >= (old @lessons).size and @can_go_back_to(at) }
 
     line = questions.reply()
-    if requests.is_any(requests.plain_words(line), "|done|that is all|that is it|no more") { break }
+    if requests.ends_lesson(line) { break }
     if not requests.is_correction(line) {
+      if questions.is_talk(line) {
+        Room.say(`That tells me nothing about it. Go on, or say "undo" or "done".`)
+        continue
+      }
+
       (at, pair_count) = (@lessons.size, @stock.contradictions.size)
       @learn_line(edit thing, called, line)
       lesson = @lessons.get(at) else continue

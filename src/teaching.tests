@@ -251,6 +251,12 @@ test "a yes in front of a statement is no part of it" {
   expect not host.senses("rake").any(fact => fact.0.contains("ye"))
 }
 
+test "talk is no name for the thing to be taught" {
+  var host = between_riddles()
+  _ = host.talk("teach|{each("yes", "no thanks", "ok")}|a rake|it cuts")
+  expect host.lessons.map(lesson => lesson.name) == ["a rake"]
+}
+
 test "each way to say done ends a lesson as done does" {
   line = each("I'm done", "I am done", "I'm finished", "im done", "I’m done!", "thats all")
   expect between_riddles().talk("teach a rake|it has teeth|{line}|no")
