@@ -505,3 +505,10 @@ test "whatever is said in a contest, its lines stay true and nobody loses a poin
     expect lines.all_fit(riddle.untold, answer)
   }
 }
+
+test "I pass is a pass in a contest, and a riddle outside one" {
+  var host = Keeper.new(lore.starting_stock(), 193)
+  _ = host.talk("riddle|contest Ann and Bo")
+  expect host.talk("I pass") == "  I run, and yet I have no legs.\nIt's Bo's turn, for 7 points.\n"
+  expect host.talk("end contest|I pass").ends_with("Is it a cold?\n")
+}
