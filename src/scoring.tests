@@ -512,3 +512,30 @@ test "I pass is a pass in a contest, and a riddle outside one" {
   expect host.talk("I pass") == "  I run, and yet I have no legs.\nIt's Bo's turn, for 7 points.\n"
   expect host.talk("end contest|I pass").ends_with("Is it a cold?\n")
 }
+
+test "wherever she's listening in a contest, each way to pass does what pass does" {
+  before = each(
+    "again",
+    "give up",
+    "a statue",
+    "a rivre",
+    "a tree|but",
+    "teach",
+    "teach a wasp|it stings",
+    "What has teeth?",
+    "What has teeth?|mud",
+  )
+  start = in_contest("Ann and Bo", clock)
+  var plain = copy start
+  expected = plain.talk("{before}|pass|score")
+  for line in ["I pass", "I'll pass", "i pass.", "I’ll pass, please"] {
+    var host = copy start
+    expect host.talk("{before}|{line}|score") == expected and host.lessons == plain.lessons
+  }
+}
+
+test "I pass is only a pass as a whole line, and only in a contest" {
+  var host = in_contest("Ann and Bo", clock)
+  expect host.talk("I pass. What am I?").ends_with("Is it a cold?\n")
+  expect host.talk("end contest|teach a storm|I pass").ends_with("So it passes.\n")
+}
