@@ -10,7 +10,7 @@ import ./hedges
 import ./lines { Line, Verdict }
 import ./notebook
 import ./queries
-import ./questions { Interruption }
+import ./questions { Evening, Interruption, Occasion }
 import ./reading { Reading, Statement }
 import ./requests { Command, Request }
 import ./riddles { Riddle }
@@ -163,17 +163,20 @@ fn Keeper.respond(edit self, request: Request) {
 fn Keeper.converse(edit self) {
   var waiting: Request? = none  // what the player broke off a question to ask for
   loop {
+    is_contest = @contest is not none
     request: Request = if waiting.take() is some(asked) {
       asked
     } else {
       line = room.listen()
       if line.is_blank() { continue }
-      queries.request_in(@stock, line)
+      queries.request_in(@stock, line, is_contest)
     }
 
-    @respond(request) catch Interruption(interruption) {
-      waiting = interruption.request
-      if waiting is none { Room.say("We'll let it drop.") }
+    with Occasion = Evening { has_contest: is_contest } {
+      @respond(request) catch Interruption(interruption) {
+        waiting = interruption.request
+        if waiting is none { Room.say("We'll let it drop.") }
+      }
     }
 
     if waiting is none { @call_turn() }

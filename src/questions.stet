@@ -15,6 +15,17 @@ import ./vocabulary { Vocabulary }
 // The player has dropped the subject, perhaps to ask for something else.
 pub data Interruption { request: Request? }
 
+// Says which commands there are, at whatever depth she's asking a question.
+pub port Occasion {
+  is_contest() -> Bool
+}
+
+pub data Evening { has_contest: Bool }
+
+pub Evening is Occasion {
+  fn is_contest(self) -> Bool { @has_contest }
+}
+
 pub fn allow_never_mind(line: Str) {
   if requests.parse(line) == :never_mind { fail Interruption { request: none } }
 }
@@ -23,7 +34,10 @@ pub fn allow_never_mind(line: Str) {
 pub fn reply() -> Text {
   line = room.listen()
   allow_never_mind(line)
-  if requests.parse(line) is :command(command) { fail Interruption { request: :command(command) } }
+  if requests.parse(line, Occasion.is_contest()) is :command(command) {
+    fail Interruption { request: :command(command) }
+  }
+
   line
 }
 

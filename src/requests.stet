@@ -144,13 +144,14 @@ pub fn without_please(line: Str) -> Text {
 }
 
 // This finds no questions, since it takes her stock to tell one from a guess.
-pub fn parse(line: Str) -> Request {
+pub fn parse(line: Str, is_contest: Bool = false) -> Request {
   said = without_please(line)
   if said.is_empty() {
     return if line.trim() == "?" { :command(:help) } else { :unclear }
   }
 
   if is_any(said, "never mind|nevermind|cancel|stop|forget it") { return :never_mind }
+  if is_contest and is_any(said, "i pass|i'll pass") { return :command(:pass) }
   if command_in(said) is some(command) { return :command(command) }
   if after_any(said, "contest") is some(rest) {
     return :command(:contest(if rest.is_empty() { "" } else { climbers_in(line) }))
