@@ -111,21 +111,18 @@ type Ending =
 
 fn ending_of(vocabulary: Vocabulary, words: [Text]) -> Ending {
   for at, word in reverse words {
-    inner = predicate(words[at + 1..])
-    is_opened = opens_inner_clause(word) or (word == "to" and inner.may_have_verb(vocabulary))
-    if is_opened and inner.words.size > 1 {
-      return if inner.words.any(later => later is "is" | "are" | "am") {
-        :description
-      } else {
-        :list
-      }
-    }
-
     if words[at..] is ["instead", "of", ..] | ["rather", "than", ..] | ["in", "place", "of", ..] {
       return :list
     }
 
     if word == "with" and words[0] is "has" | "have" { return :list }
+    if word != "to" and not opens_inner_clause(word) { continue }
+
+    inner = predicate(words[at + 1..])
+    if inner.words.size > 1 and (word != "to" or inner.may_have_verb(vocabulary)) {
+      has_be = inner.words.any(later => later is "is" | "are" | "am")
+      return if has_be { :description } else { :list }
+    }
   }
 
   [verb, next, ..] = words else return :closed

@@ -97,3 +97,21 @@ answer=$(printf 'contest A, B\ngive up\n' | "$PROGRAM" --seed 1 | sed -n 's/^It 
 test "$(grep -c '^    I have a fin' out)" -eq 2000
 test "$(grep -c "^Yes, as I've told you" out)" -eq 2000
 grep -qF 'A scores 3 points.' out
+
+# A no, a reason and a lesson each go on and on.
+many() { yes "$1" | head -n 20000 | tr '\n' ' '; }
+{
+  printf 'contest Ann and Bo\na glove\nbut\n'
+  many 'I give in,'
+  printf '\nthe glove %s\n' "$(many 'has a watch and')"
+  printf "What has hands but can't clap?\n%s\n" "$(many 'no, not a clock, try again,')"
+  printf 'never mind\nteach a newt\nit has gills\n%s\n' "$(many yes)"
+  printf 'its seeds have wings %s\n' "$(many 'and fly')"
+  printf 'it has eyes %s and green\n' "$(many 'that are not when you')"
+  printf 'it has eyes %s\n' "$(many also)"
+  printf "I'm done\nno, %s in winter\nno, %s\n" "$(many never)" "$(many never)"
+} | timeout 20 "$PROGRAM" --seed 63 | tr '\n' ' ' > out
+grep -qF 'Ann scores 2 points.' out
+grep -qF 'It fits every line, and' out
+grep -qF 'Does it swim?  Say "yes", "no"' out
+if grep -qE 'So it flies|is green' out; then echo 'she learned of something else'; exit 1; fi
