@@ -53,6 +53,9 @@ fn concede(stock: Stock, edit guess: Thing, clue: Clue, offered: Sense?) -> Bool
   claim guess.grew_from(old guess)
   claim if succeeds and result { guess.fits(clue) }
 
+  // If the objection brought no reason, it takes a reply that she could take as one.
+  claim if succeeds and result and offered is none { questions.convince_me returned some(_) }
+
   // She always gives way to a double meaning.
   claim if offered is some(:figuratively(_)) { succeeds and result }
   claim if succeeds and offered is none and questions.convince_me returned some(:figuratively(_)) {

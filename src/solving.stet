@@ -220,6 +220,8 @@ fn Keeper.solve(edit self, verse: Str) {
       and (found is none or (last offer(guess, _) returned _ and identical(found, guess)))
   }
 
+  claim before Keeper.learn_answer(_, name, _) { last Keeper.hear_retort returned :answer(name) }
+
   // Her own riddle stays open, and she tells no other meanwhile.
   claim identical(@round, old @round) and (@round is none or recite never called)
 
