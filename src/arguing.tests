@@ -48,8 +48,16 @@ test "whatever doesn't open as a reason does, she asks again, and nothing change
   picks: FewPicks,
 ) {
   start = glove_turned_down()
-  remark = picked(remarks, picks).join(", ")
+  parts = picked(remarks, picks)
+  remark = parts.join(", ")
   for pattern in ["REMARK", "yes, REMARK", "usually REMARK", "REMARK because it has a watch"] {
+    // "Yes, definitely" is still a bare yes, and "usually but" a bare hedge. They're tried below.
+    if parts.all(
+      part => (pattern[..], part[..]) is ("yes, REMARK", "definitely") | ("usually REMARK", "but")
+    ) {
+      continue
+    }
+
     var host = copy start
     reply = host.talk("but|{pattern.replace("REMARK", remark)}")
     expect reply.count("Convince me") == 2 and reply.contains(`Start with "because"`)
@@ -98,11 +106,11 @@ test "a sentence with any of the right openings is a reason, and a mere opening 
 }
 
 test "a bare yes, no or hedge needs no opening" {
-  for reply in ["yes", "yes, it does", "it tells the time"] {
+  for reply in ["yes", "yes, it does", "yes, definitely", "it tells the time"] {
     expect argued("but|{reply}") == (2, [:plainly])
   }
 
-  for reply in ["sometimes", "yes, usually", "only now and then", "some do"] {
+  for reply in ["sometimes", "yes, usually", "usually but", "only now and then", "some do"] {
     expect argued("but|{reply}") == (2, [:sometimes])
   }
 
