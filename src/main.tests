@@ -223,6 +223,7 @@ test "a line that one evening takes back stays if another taught it too" with sc
 }
 
 test "one evening can take a line back while another writes" with scenarios {
+  set_time_limit(120s)
   with_tool(
     () => check_concurrent(
       "--seed 1 --notebook book",
