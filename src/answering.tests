@@ -3,16 +3,6 @@ import ./lore
 
 with Room = Player {}
 
-// With these seeds, her first riddle is the one that's named.
-const fish_seed = 2
-const clock_seed = 53
-
-fn after_first_riddle(seed: Int) -> Keeper {
-  var host = Keeper.new(lore.starting_stock(), seed)
-  _ = host.talk("riddle")
-  host
-}
-
 // Expects this reply, and that nothing about her changes.
 fn Keeper.expect_only(self, question: Str, reply: Str) {
   var host = copy self

@@ -29,6 +29,17 @@ fn Keeper.reply(edit self, script: [Str]) -> Text {
   Room.heard
 }
 
+// With these seeds, her first riddle is the one that's named.
+const fish_seed = 2    // a tail but no legs; a face but never smiles; bones; gills
+const bed_seed = 9     // legs but never walks; a head but never thinks; a foot; soft
+const clock_seed = 53  // hands but never claps; tells the time but never speaks; strikes
+
+fn after_first_riddle(seed: Int) -> Keeper {
+  var host = Keeper.new(lore.starting_stock(), seed)
+  _ = host.talk("riddle")
+  host
+}
+
 const few_things = "a comb ~ brush\na saw\na dog: hound\na river"
 
 const few_properties = """

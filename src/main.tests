@@ -28,6 +28,20 @@ test "she answers each line as it comes" with scenarios {
   })
 }
 
+test "at goodnight she gives her answer away, counts what's solved and warns of lost lessons"
+    with scenarios {
+  with_tool(() => {
+    input = "teach a yak\nit grunts\ndone\na clock\nriddle\nmy turn\nI have a neck\ngoodnight\n"
+    evening = run_command("--seed 53", input: input)
+    expect evening.exit_code == 0
+      and evening.stdout.contains(
+        "I won't have you lie awake over it. It was a secret.\n"
+          + "That's 1 riddle of mine solved tonight.\n"
+          + "(She'll have forgotten your lessons by morning."
+      )
+  })
+}
+
 const oar_lesson = "teach an oar\nit has a blade (the flat end) but never cuts\ndone\n"
 
 test "a lesson lasts from one evening to the next, until it's taken back" with scenarios {
@@ -244,6 +258,21 @@ test "a line that can't be struck out is reported, and is gone for the evening" 
     expect evening.wait_for_exit(1s) == 1 and read_file("book") == "shopping list"
     expect evening.stdout().contains("can't strike it out")
       and evening.stdout().contains("new to me")
+  })
+}
+
+test "a thing that can't be struck out is reported, and is gone for the evening" with scenarios {
+  with_tool(() => {
+    evening = start_command("--seed 53 --notebook book")
+    evening.type_text("give up\nteach a yak\nit grunts\ndone\n")
+    expect becomes_true(1s, () => evening.stdout().contains("I have a yak in my stock"))
+    write_file("book", "shopping list")
+    evening.type_text("forget the yak\nabout a yak\ngoodnight\n")
+    expect evening.wait_for_exit(1s) == 1 and read_file("book") == "shopping list"
+    expect evening.stdout().contains(
+      "I've forgotten all that I was taught about a yak.\nBut I can't strike it out of my notebook"
+    )
+    expect evening.stdout().contains("That's new to me.")
   })
 }
 

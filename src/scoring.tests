@@ -2,11 +2,6 @@ import ./lore
 
 with Room = Player {}
 
-// With these seeds, her first riddle is the one that's named.
-const fish = 2    // a tail but no legs; a face but never smiles; bones; gills
-const clock = 53  // hands but never claps; tells the time but never speaks; strikes
-const bed = 9     // legs but never walks; a head but never thinks; a foot; soft
-
 fn in_contest(names: Str, seed: Int) -> Keeper {
   var host = Keeper.new(lore.starting_stock(), seed)
   _ = host.talk("contest {names}")
@@ -14,8 +9,11 @@ fn in_contest(names: Str, seed: Int) -> Keeper {
 }
 
 test "she gives the rules, the first line alone, and whose turn it is" {
-  _ = in_contest("Ann, Bo and Cy", fish)
+  _ = in_contest("Ann, Bo and Cy", fish_seed)
   expect Room.heard.starts_with("A contest of 6 riddles, then, for Ann, Bo and Cy.")
+  expect Room.heard.contains(
+    "wins 8, less one for each turn taken, but never under 3. Anything else that fits scores 2,"
+  )
   expect Room.heard.contains("\nRiddle 1 of 6.\n")
   expect Room.heard.ends_with(
     "  I have a tail, but I have no legs.\nWhat am I?\nIt's Ann's turn, for 8 points.\n"
@@ -24,7 +22,7 @@ test "she gives the rules, the first line alone, and whose turn it is" {
 }
 
 test "a pass or a hint takes a turn and brings the next line, and again brings none" {
-  var host = in_contest("Ann, Bo", fish)
+  var host = in_contest("Ann, Bo", fish_seed)
   expect host.talk(each("pass", "hint"))
     == "  I have a face, and yet I never smile.\nIt's Bo's turn, for 7 points.\n"
   expect host.talk("again")
@@ -41,7 +39,7 @@ test "a pass takes a turn even if she has nothing left to tell" {
 }
 
 test "a riddle that's given up or passed over is played, and she explains just what she told" {
-  var host = in_contest("Ann, Bo", clock)
+  var host = in_contest("Ann, Bo", clock_seed)
   reply = host.talk(each("give up|yes", "give up|pass|a clock|riddle", "riddle"))
   expect reply.contains(
     " was a clock.\n  I have hands: the pointers are its hands.\nThe rest is plain fact.\n"
@@ -52,7 +50,7 @@ test "a riddle that's given up or passed over is played, and she explains just w
 }
 
 test "a new riddle in place of the last ends the contest, and is told whole" {
-  var host = in_contest("Ann", fish)
+  var host = in_contest("Ann", fish_seed)
   after = host.talk("riddle|riddle").cut_text("The contest is over. Ann wins, with 0 points.\n").1
   expect recited_in(after else "").size >= 3 and host.contest is none
 }
@@ -78,7 +76,7 @@ test "a contest that can't start changes nothing, and one that can gives her rid
 }
 
 test "a contest may end early, with or without a riddle open" {
-  var host = in_contest("Ann, Bo", clock)
+  var host = in_contest("Ann, Bo", clock_seed)
   reply = host.talk(each("end contest", "give up|end contest"))
   expect reply.count("It was a clock.\n  I have hands: ") == 1
   expect reply.ends_with(
@@ -86,6 +84,13 @@ test "a contest may end early, with or without a riddle open" {
   )
   expect host.round is none and host.contest is none
   expect not host.talk("explain").contains("the time")
+}
+
+test "a contest that's ended explains just the line that was told, then and later" {
+  var host = after_first_riddle(clock_seed)
+  explanation = "It was a lantern.\n  I drink: it draws oil up the wick.\nThe rest is plain fact.\n"
+  expect host.talk("contest Ann|end contest").contains("{explanation}Scores: Ann 0.\nThe contest")
+  expect host.talk("explain") == explanation
 }
 
 test "with no contest on, its commands only get a word on how to start one" {
@@ -111,7 +116,7 @@ test "her help and her greeting tell of contests" {
 }
 
 test "a snake scores 2 and brings the gills, and a fish then wins 6" {
-  var host = in_contest("Ann, Bo and Cy", fish)
+  var host = in_contest("Ann, Bo and Cy", fish_seed)
   expect host.talk("a snake")
     .ends_with("  I have gills.\nAnn scores 2 points.\nIt's Bo's turn, for 7 points.\n")
   expect not Room.heard.contains("fish")
@@ -130,7 +135,7 @@ test "a snake scores 2 and brings the gills, and a fish then wins 6" {
 }
 
 test "a glove only scores once, and a watch wins for a clock" {
-  var host = in_contest("Ann and Bo", clock)
+  var host = in_contest("Ann and Bo", clock_seed)
   expect host.talk("a glove").contains("  I tell the time, and yet I never speak.\nAnn scores 2 ")
   reply = host.talk("a glove")
   expect reply.contains("You've earned another line:\n  I strike.\n")
@@ -140,7 +145,7 @@ test "a glove only scores once, and a watch wins for a clock" {
 }
 
 test "she only asks a statue about the line that she has told, and a dropped guess is no turn" {
-  var host = in_contest("Ann and Bo", clock)
+  var host = in_contest("Ann and Bo", clock_seed)
   expect host.talk("a statue|never mind")
     .ends_with("Does it have hands?\nWe'll let it drop.\nIt's Ann's turn, for 8 points.\n")
   expect host.talk("a statue|no idea|no")
@@ -156,7 +161,7 @@ test "she only asks a statue about the line that she has told, and a dropped gue
 }
 
 test "an armchair scores as a chair, a lesson takes no turn, and a bed is still worth 3" {
-  var host = in_contest("Ann", bed)
+  var host = in_contest("Ann", bed_seed)
   expect host.talk("an armchair").contains("  I have a head, and yet I never think.\nAnn scores 2 ")
   expect host.stock.find("an armchair") is none
   expect host.talk("score|teach a wasp|it stings|done")
@@ -170,7 +175,7 @@ test "an armchair scores as a chair, a lesson takes no turn, and a bed is still 
 fn Keeper.answer(self) -> Name { @round?.riddle.answer.name else panic("no riddle") }
 
 test "two climbers tie after four riddles, and her next is told whole" {
-  var host = in_contest("Ann, Bo", fish)
+  var host = in_contest("Ann, Bo", fish_seed)
   for opener in ["Bo", "Ann"] {
     expect host.talk("{host.answer()}|yes").ends_with("It's {opener}'s turn, for 8 points.\n")
   }
@@ -184,7 +189,7 @@ test "two climbers tie after four riddles, and her next is told whole" {
 }
 
 test "the last riddle's points count toward the winner" {
-  var host = in_contest("Ann, Bo", fish)
+  var host = in_contest("Ann, Bo", fish_seed)
   _ = host.talk("riddle|riddle|riddle")
   expect host.talk(host.answer()).contains("The contest is over. Bo wins by 8 to 0.\n")
 }
@@ -204,7 +209,7 @@ test "a lesson's second answer only makes a riddle grow once all of its lines ar
 const tree_argument = "but it has hands because its leaves spread like them"
 
 test "an argument scores once, for the climber who was turned down, and adds no line" {
-  var host = in_contest("Ann and Bo", clock)
+  var host = in_contest("Ann and Bo", clock_seed)
   reply = host.talk("a tree")
   expect reply.contains("A tree has no hands")
     and reply.ends_with("It's Bo's turn, for 7 points.\n")
@@ -220,7 +225,7 @@ test "an argument scores once, for the climber who was turned down, and adds no 
 }
 
 test "an argument is too late once a turn is taken, or the riddle is over" {
-  var host = in_contest("Ann and Bo", clock)
+  var host = in_contest("Ann and Bo", clock_seed)
   between = each("pass", "hint", "is it alive?", "a watch", "give up", "riddle", "a watch|yes")
   _ = host.talk("a tree|{between}")
   before = copy host.contest
@@ -229,7 +234,7 @@ test "an argument is too late once a turn is taken, or the riddle is over" {
 }
 
 test "an argument is still in time after whatever takes no turn" {
-  var host = in_contest("Ann and Bo", clock)
+  var host = in_contest("Ann and Bo", clock_seed)
   between = each(
     "again",
     "score",
@@ -249,18 +254,18 @@ test "an argument is still in time after whatever takes no turn" {
 }
 
 test "an argument is for the latest guess, and for whoever made it" {
-  var host = in_contest("Ann, Bo, Cy", fish)
+  var host = in_contest("Ann, Bo, Cy", fish_seed)
   expect host.talk("a comb|a kettle|but").contains("Convince me that it has a tail.")
   expect host.talk("give up|end contest").contains("Scores: Ann 0, Bo 0, Cy 0.")
 
-  host = in_contest("Ann, Bo, Cy", clock)
+  host = in_contest("Ann, Bo, Cy", clock_seed)
   reply = host.talk("a river|a tree|but|its leaves spread like them|its rings count the years")
   expect reply.contains("You have 2 clues to win for a tree, then.")
   expect reply.ends_with("Bo scores 2 points.\nIt's Cy's turn, for 6 points.\n")
 }
 
 test "a question takes a turn if it gains a line, and that line isn't told again" {
-  var host = in_contest("Ann and Bo", clock)
+  var host = in_contest("Ann and Bo", clock_seed)
   expect host.talk("does it have numbers?")
     == "Yes.\n  I have numbers.\nIt's Bo's turn, for 7 points.\n"
   expect host.talk("a glove").contains("A glove has no numbers")
@@ -275,7 +280,7 @@ test "a question takes a turn if it gains a line, and that line isn't told again
 }
 
 test "an untold line is dropped only when both of its halves have been told" {
-  var host = in_contest("Ann and Bo", clock)
+  var host = in_contest("Ann and Bo", clock_seed)
   _ = host.talk("does it talk?")
   var other = copy host
   expect recited_in(other.talk("pass")) == ["I tell the time, though I never speak."]
@@ -283,7 +288,7 @@ test "an untold line is dropped only when both of its halves have been told" {
 }
 
 test "a clue that's told twice is asked about, argued and explained once" {
-  var host = in_contest("Ann and Bo", clock)
+  var host = in_contest("Ann and Bo", clock_seed)
   expect host.talk("does it tell the time?|pass").count("I tell the time") == 2
   expect host.talk("a statue|yes|no|no idea|no").count("Does it tell the time?") == 1
   expect Room.heard.contains("the riddle stands.")
@@ -293,7 +298,7 @@ test "a clue that's told twice is asked about, argued and explained once" {
 }
 
 test "she keeps to a line that she's holding back, whatever she's taught" {
-  var host = in_contest("Ann and Bo", clock)
+  var host = in_contest("Ann and Bo", clock_seed)
   _ = host.talk("teach a clock|it speaks (it ticks out loud)|done")
   expect host.talk("does it speak?|pass").starts_with("No.\n  I never speak.\n")
   expect recited_in(Room.heard) == ["I never speak.", "I tell the time, though I never speak."]
@@ -458,7 +463,7 @@ test "what she asks and objects is the same, whichever lines she's holding back"
   set_time_limit(120s)
 
   // These two riddles start alike, and one is about a clock and the other about a pack of cards.
-  clock_host = in_contest("Ann, Bo", clock)
+  clock_host = in_contest("Ann, Bo", clock_seed)
   var cards_host = copy clock_host
   cards_host.round = none
   cards = cards_host.stock.find("a pack of cards") else panic("no such thing")
@@ -525,7 +530,7 @@ test "wherever she's listening in a contest, each way to pass does what pass doe
     "What has teeth?",
     "What has teeth?|mud",
   )
-  start = in_contest("Ann and Bo", clock)
+  start = in_contest("Ann and Bo", clock_seed)
   var plain = copy start
   expected = plain.talk("{before}|pass|score")
   for line in ["I pass", "I'll pass", "i pass.", "I’ll pass, please"] {
@@ -535,7 +540,7 @@ test "wherever she's listening in a contest, each way to pass does what pass doe
 }
 
 test "I pass is only a pass as a whole line, and only in a contest" {
-  var host = in_contest("Ann and Bo", clock)
+  var host = in_contest("Ann and Bo", clock_seed)
   expect host.talk("I pass. What am I?").ends_with("Is it a cold?\n")
   expect host.talk("end contest|teach a storm|I pass").ends_with("So it passes.\n")
 }

@@ -71,3 +71,10 @@ test "a name that she knows, or that has an article, is taken at once" {
   reply = host.talk("What is flat?|{each("saw", "it's hounds", "an oar", "no, the mud")}")
   expect reply.contains("Is that plainly so?") and not reply.contains("your answer?")
 }
+
+test "an empty line ends a riddle of several lines, and hers is as it was" {
+  var host = after_first_riddle(clock_seed)
+  expect host.talk("my turn|I have a neck|I have no head||yes").contains("Is it a bottle?\n")
+  expect recited_in(host.talk("again"))
+    == ["I have hands, but I never clap.", "I tell the time, and yet I never speak.", "I strike."]
+}
