@@ -5,7 +5,10 @@ part of questions
 fn is_bare_answer(line: Str, topic: Str) -> Bool {
   bare_sense(line, topic) is not none
     or hedges.take_out(english.words(line)).is_bare()
-    or requests.is_any(requests.plain_words(line), "{requests.doubts}|{partial_yeses}")
+    or requests.is_any(
+      requests.plain_words(line),
+      "{reply_words.doubts}|{reply_words.partial_yeses}",
+    )
 }
 
 // Whether a line opens as a reason has to, and goes on far enough to be a sentence.

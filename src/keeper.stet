@@ -12,6 +12,7 @@ import ./notebook
 import ./queries
 import ./questions { Evening, Interruption, Occasion }
 import ./reading { Reading, Statement }
+import ./reply_words
 import ./requests { Command, Request }
 import ./riddles { Riddle }
 import ./room { Ending, Room }

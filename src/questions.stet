@@ -6,6 +6,7 @@ import ./english
 import ./hedges
 import ./queries
 import ./reading
+import ./reply_words
 import ./requests { Request, after_any }
 import ./room { Room }
 import ./stock { Stock }
@@ -49,15 +50,16 @@ type Answer =
   | mixed  // It opens with a yes or a no, but doesn't keep to it.
   | other(Reason?)
 
-const non_reasons = "because|just because|it just does|it just is|it just has|i say so|trust me|"
-  + "obviously|somehow"
-
 // Returns a player's explanation without the words and marks around it, if it explains anything.
 pub fn reason_in(text: Str) -> Reason? {
   marks = ascii_set(" \t,.:;!()-")
   reason = text.trim_chars(marks).trim_prefix("because ").trim_prefix("Because ").trim()
   said = requests.plain_words(reason)
-  if said.is_empty() or requests.is_any(said, non_reasons) { none } else { Reason.of(reason) }
+  if said.is_empty() or requests.is_any(said, reply_words.non_reasons) {
+    none
+  } else {
+    Reason.of(reason)
+  }
 }
 
 // Whether an answer or an aside is a hedge, opens with one or with an exception, or is a yes with a
@@ -73,22 +75,15 @@ pub fn is_hedged(line: Str) -> Bool {
     or (whole.had_hedge and after_any(said, "yes|yeah|not always") is not none)
 }
 
-// With these a yes or a no only says itself again, as in "yes, it does" or "no, never".
-const echoes = "it|they|i|that|do|does|is|are|am|has|have|got|can|will|a|an|any|of|course|ever|"
-  + "really|certainly|definitely|absolutely|indeed|please|thanks|because"
-
-const yes_echoes = "{requests.yeses}|always"
-const no_echoes = "{requests.noes}|not|none|way"
-
 // Returns whether a text opens with a yes, and its other words, if it opens with a yes or a no.
 fn opening_answer(text: Str) -> (Bool, List<Text>)? {
   said = requests.plain_words(text)
   if said.starts_with("it ") { return none }  // "It has cogs" is no yes.
-  if after_any(said, "of course not|{requests.noes}") is some(rest) {
+  if after_any(said, "of course not|{reply_words.noes}") is some(rest) {
     return (false, english.words(rest.replace("at all", "")))
   }
 
-  (true, english.words(try after_any(said, requests.yeses)))
+  (true, english.words(try after_any(said, reply_words.yeses)))
 }
 
 // Returns the sense of a yes or a no that stands alone or repeats itself, perhaps with a hedge. It
@@ -97,10 +92,12 @@ fn bare_sense(text: Str, topic: Str) -> Sense? {
   (is_yes, rest) = try opening_answer(text)
   (said, own) = (hedges.take_out(rest), stems_in(topic))
   more = said.words.filter(word => {
-    not requests.is_any(word, if is_yes { yes_echoes } else { no_echoes })
+    not requests.is_any(word, if is_yes { reply_words.yes_padding } else { reply_words.no_padding })
   })
 
-  if not more.all(word => requests.is_any(word, echoes) or own.has(english.stem(word))) {
+  if not more.all(
+    word => requests.is_any(word, reply_words.padding) or own.has(english.stem(word))
+  ) {
     return none
   }
 
@@ -140,8 +137,6 @@ fn yes_or_no_in(line: Str, topic: Str) -> Answer? {
   if english.is_preposition(first) or explains_nothing(reason) { none } else { :sense(sense) }
 }
 
-const partial_yeses = "some do|some are|it depends"
-
 fn answer_in(line: Str, topic: Str = "") -> Answer {
   said = requests.plain_words(line)
   for hedge in ["in a way", "in a sense", "sort of", "kind of", "figuratively"] {
@@ -151,12 +146,14 @@ fn answer_in(line: Str, topic: Str = "") -> Answer {
     }
   }
 
-  if after_any(said, requests.doubts) is not none { return :doubt }
+  if after_any(said, reply_words.doubts) is not none { return :doubt }
   if said.trim_suffix(" not") is "maybe" | "perhaps" | "possibly" | "probably" { return :doubt }
-  if is_hedged(line) or after_any(said, partial_yeses) is not none { return :sense(:sometimes) }
+  if is_hedged(line) or after_any(said, reply_words.partial_yeses) is not none {
+    return :sense(:sometimes)
+  }
 
-  if requests.is_any(said, requests.noes) { return :sense(:surely_not) }
-  if requests.is_any(said, requests.yeses) { return :sense(:plainly) }
+  if requests.is_any(said, reply_words.noes) { return :sense(:surely_not) }
+  if requests.is_any(said, reply_words.yeses) { return :sense(:plainly) }
   if opening_answer(line) is not none { return yes_or_no_in(line, topic) else :mixed }
   :other(reason_in(line))
 }
@@ -202,11 +199,10 @@ fn is_about(vocabulary: Vocabulary, clue: Clue, property: Property) -> Bool {
     or stems_in(english.without_article(property.words)).all(stem => said.has(stem))
 }
 
-const fillers = "i|it|they|that|do|does|is|are|be|has|have|got|can|could|will|a|an|any|one|at|in|"
-  + "the|of|ever|even|just|but|think|least|bit|course|way"
-
 fn is_filler(word: Str) -> Bool {
-  english.is_denial(word) or english.is_helping_verb(word) or requests.is_any(word, fillers)
+  english.is_denial(word)
+    or english.is_helping_verb(word)
+    or requests.is_any(word, reply_words.fillers)
 }
 
 // Whether a text says no and nothing else, as "certainly not" does, and as "it was never flat" does
@@ -217,18 +213,12 @@ pub fn is_bare_denial(text: Str, topic: Str = "") -> Bool {
     and words.all(word => is_filler(word) or english.is_adverb(word) or own.has(english.stem(word)))
 }
 
-// With these a player agrees, disagrees or doubts, but says nothing of a thing.
-const reply_words = "yes|ok|okay|thanks|right|true|sure|so|as|if|nah|nope|false|untrue|wrong|doubt|"
-  + "am|you|you're|who|what|know|knows|idea|clue|guess|suppose|mean"
-
-const stock_replies = "you wish|fat chance|no chance|dream on|in your dreams|just kidding|"
-  + "just joking|i can not say|i can not tell"
-
 // Whether a text is a question, or has no word that could explain anything.
 fn explains_nothing(text: Str) -> Bool {
   text.ends_with("?")
-    or requests.is_any(requests.plain_words(text), stock_replies)
-    or english.words(text).all(word => is_filler(word) or requests.is_any(word, reply_words))
+    or requests.is_any(requests.plain_words(text), reply_words.brush_offs)
+    or english.words(text)
+      .all(word => is_filler(word) or requests.is_any(word, reply_words.opinions))
 }
 
 // Returns the sense in which an explanation gives a thing the property. That's a double meaning,

@@ -1,6 +1,7 @@
 // Works out what the player wants from a line that they've typed.
 import ./clauses
 import ./english
+import ./reply_words
 import ./things { Name }
 
 // What the player may ask for at any time, even when she's waiting for a yes or a no.
@@ -122,22 +123,12 @@ fn climbers_in(line: Str) -> Text {
   if plain_words(last) == "please" { before.trim().trim_suffix(",") } else { names }
 }
 
-pub const yeses = "yes|y|yeah|yep|aye|right|correct|sure|of course|it does|it is|it has|plainly"
-pub const noes = "no|n|nope|never|wrong|it does not|it do not|it is not|it has not|not really"
-pub const doubts = "i do not know|do not know|dunno|no idea|not sure|i am not sure|skip"
-
-const corrections =
-  "that is wrong|wrong|that is not right|that is not true|that is not what i meant|"
-    + "take that back|undo|oops"
-
 // Whether a line of a lesson takes an earlier one back.
 pub fn is_correction(line: Str) -> Bool {
-  is_any(plain_words(line).trim_prefix("no "), corrections)
+  is_any(plain_words(line).trim_prefix("no "), reply_words.corrections)
 }
 
-const lesson_endings = "|done|i am done|i am finished|that is all|that is it|no more"
-
-pub fn ends_lesson(line: Str) -> Bool { is_any(plain_words(line), lesson_endings) }
+pub fn ends_lesson(line: Str) -> Bool { is_any(plain_words(line), reply_words.lesson_endings) }
 
 pub fn without_please(line: Str) -> Text {
   plain_words(line).trim_prefix("please ").trim_suffix(" please")
@@ -157,9 +148,9 @@ pub fn parse(line: Str, is_contest: Bool = false) -> Request {
     return :command(:contest(if rest.is_empty() { "" } else { climbers_in(line) }))
   }
 
-  if is_any(said, yeses) or is_any(said, "ok|okay|go on") { return :yes }
-  if is_any(said, noes) or said == "no thanks" { return :no }
-  if is_any(said, doubts) { return :stuck }
+  if is_any(said, reply_words.yeses) or is_any(said, "ok|okay|go on") { return :yes }
+  if is_any(said, reply_words.noes) or said == "no thanks" { return :no }
+  if is_any(said, reply_words.doubts) { return :stuck }
   if is_any(said, "hello|hi|thanks|thank you|hm|hmm|oh|ah|ha|nice|good one") { return :small_talk }
   if after_any(said, "but|argue|objection|i object|unfair|that fits|it fits") is not none {
     return :objection(line.trim())

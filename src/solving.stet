@@ -22,19 +22,9 @@ fn hear_verse() -> Text {
   }
 }
 
-// These would otherwise pass for the name of the answer, or for a further line.
-const praises = "that is right|that is correct|that is it|exactly|indeed|yup|you got it|got it|"
-  + "you have it|well done|spot on|good guess|bravo"
-
-const regrets = "try again|guess again|nah|sorry|no sorry|sorry no|not quite|close|nearly|almost|"
-  + "afraid not|i am afraid not|that is wrong|that is not it|incorrect|you're wrong|youre wrong|"
-  + "you are wrong"
-
-const denial_openers = "it is not|it was not|i am not|that is not|the answer is not|not"
-
 // Returns what follows a denial of her guess. "It isn't cold" is no denial of a cold.
 fn Keeper.after_denial_of(self, guess: Name, said: Str) -> Str? {
-  rest = try requests.after_any(said, denial_openers)
+  rest = try requests.after_any(said, reply_words.denial_openers)
   after = try queries.after_name(@stock, guess, rest)
   name = english.words(rest[..rest.size - after.size])
   if queries.describes(@stock, name) { none } else { after }
@@ -46,8 +36,8 @@ fn Keeper.only_says_no(self, said: Str, guess: Name?) -> Bool {
   loop {
     denied = if guess is some(name) { @after_denial_of(name, rest) } else { none }
     rest = denied
-      else requests.after_any(rest, regrets)
-      else requests.after_any(rest, requests.noes)
+      else requests.after_any(rest, reply_words.noes_to_her_guess)
+      else requests.after_any(rest, reply_words.noes)
       else return false
     if rest.is_empty() { return true }
   }
@@ -56,8 +46,8 @@ fn Keeper.only_says_no(self, said: Str, guess: Name?) -> Bool {
 // `guess` is what she has just offered, if anything.
 fn Keeper.retort_in(self, line: Str, guess: Name? = none) -> Retort? {
   said = requests.plain_words(line)
-  if requests.is_any(said, praises) { return :yes }
-  if requests.is_any(said, requests.yeses) or requests.after_any(said, "yes") is not none {
+  if requests.is_any(said, reply_words.yeses_to_her_guess) { return :yes }
+  if requests.is_any(said, reply_words.yeses) or requests.after_any(said, "yes") is not none {
     return :yes
   }
 
