@@ -34,7 +34,7 @@ fn beyond_argument(guess: Thing, told: [Line]) -> Text? {
 // the line denies the clue or is about some other one.
 fn Keeper.sense_argued(self, guess: Name, line: Str, clue: Clue) -> Sense? {
   (point, explanation) = line.cut_text("because ")
-  reason = try questions.reason_in(try explanation)
+  reason = try replies.reason_in(try explanation)
   argued = reading.read(@stock.vocabulary, subjects.with_pronouns([guess], point)).statements
   if argued.is_empty() {
     said = hedges.take_out(english.words(point))
@@ -44,7 +44,7 @@ fn Keeper.sense_argued(self, guess: Name, line: Str, clue: Clue) -> Sense? {
     return :sometimes
   }
 
-  questions.sense_for_guess(@stock, guess, reason, clue.property)
+  replies.sense_for_guess(@stock, guess, reason, clue.property)
 }
 
 // Hears the player out on one clue that the guess fails. Returns whether she's persuaded.
@@ -54,15 +54,15 @@ fn concede(stock: Stock, edit guess: Thing, clue: Clue, offered: Sense?) -> Bool
   claim if succeeds and result { guess.fits(clue) }
 
   // If the objection brought no reason, it takes a reply that she could take as one.
-  claim if succeeds and result and offered is none { questions.convince_me returned some(_) }
+  claim if succeeds and result and offered is none { prompts.convince_me returned some(_) }
 
   // She always gives way to a double meaning.
   claim if offered is some(:figuratively(_)) { succeeds and result }
-  claim if succeeds and offered is none and questions.convince_me returned some(:figuratively(_)) {
+  claim if succeeds and offered is none and prompts.convince_me returned some(:figuratively(_)) {
     result
   }
 
-  sense = offered else questions.convince_me(stock, guess.name, clue.property) else return false
+  sense = offered else prompts.convince_me(stock, guess.name, clue.property) else return false
   uptake = take_fact(stock.vocabulary, edit guess, Fact { property: clue.property, sense })
   if uptake == :clashed { return false }
   if uptake == :unmoved and sense != :surely_not {

@@ -135,21 +135,21 @@ fn weigh(vocabulary: Vocabulary, edit guess: Thing, told: [Line]) -> Verdict {
   claim if lines.verdict(told, old guess) != :unsure { succeeds and identical(guess, old guess) }
 
   // She asks about nothing but these lines.
-  claim before questions.whether(_, property) {
+  claim before prompts.whether(_, property) {
     any clue in lines.clues_of(told) { clue.property == property }
   }
 
   // She's only left unsure of a clue that she has asked about.
   claim if succeeds and result == :unsure {
     every clue in lines.clues_of(told) {
-      guess.facts.has(clue.property) or questions.whether(_, clue.property) called
+      guess.facts.has(clue.property) or prompts.whether(_, clue.property) called
     }
   }
 
   for clue in lines.clues_of(told) {
     if lines.verdict(told, guess) != :unsure { break }
     if guess.standing(clue) == :unknown
-        and questions.whether(vocabulary, clue.property) is some(sense) {
+        and prompts.whether(vocabulary, clue.property) is some(sense) {
       _ = take_fact(vocabulary, edit guess, Fact { property: clue.property, sense })
     }
   }
@@ -173,7 +173,7 @@ fn Keeper.identify(self, name: Name) -> Thing {
 
   if @stock.find(name) is some(at) { return @stock.things[at] }
   if @stock.find_similar(name) is some(at)
-      and questions.yes_or_no("Do you mean {@stock.things[at].name}?") {
+      and prompts.yes_or_no("Do you mean {@stock.things[at].name}?") {
     return @stock.things[at]
   }
 

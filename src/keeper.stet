@@ -9,9 +9,10 @@ import ./english
 import ./hedges
 import ./lines { Line, Verdict }
 import ./notebook
+import ./prompts { Evening, Interruption, Occasion }
 import ./queries
-import ./questions { Evening, Interruption, Occasion }
 import ./reading { Reading, Statement }
+import ./replies
 import ./reply_words
 import ./requests { Command, Request }
 import ./riddles { Riddle }
@@ -206,9 +207,9 @@ pub fn Keeper.keep_evening(edit self) {
   // She learns nothing but what she has just been told: a statement, an answer or an argument.
   claim before take_fact(_, _, fact) {
     last Statement.fact returned fact
-      or last questions.whether(_, fact.property) returned some(fact.sense)
-      or last questions.in_what_way(_, _, fact.property) returned some(fact.sense)
-      or last questions.convince_me(_, _, fact.property) returned some(fact.sense)
+      or last prompts.whether(_, fact.property) returned some(fact.sense)
+      or last prompts.in_what_way(_, _, fact.property) returned some(fact.sense)
+      or last prompts.convince_me(_, _, fact.property) returned some(fact.sense)
       or (last Keeper.sense_argued(_, _, _, clue) returned some(fact.sense)
         and clue.property == fact.property)
   }

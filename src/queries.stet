@@ -4,7 +4,6 @@ import ./english
 import ./reading
 import ./requests { Request }
 import ./stock { Stock }
-import ./things { Name }
 import ./vocabulary { Vocabulary }
 
 // Whether she knows things to be so. She has "water" as a way to say "made of water", but a name or
@@ -64,26 +63,6 @@ pub fn request_in(stock: Stock, line: Str, is_contest: Bool = false) -> Request 
   }
 
   request
-}
-
-// Returns the name in a line that only names a thing that she knows. "It is cold" names no cold.
-pub fn known_name_in(stock: Stock, line: Str) -> Name? {
-  :guess(name) = request_in(stock, line) else return none
-  is_description =
-    english.words(line) is ["it", "is", ..] and describes(stock, english.words(line)[2..])
-  if stock.find(name) is none or is_description { none } else { name }
-}
-
-// Returns what follows a thing's name, if these plain words open with it in any of its forms.
-pub fn after_name(stock: Stock, name: Name, said: Str) -> Str? {
-  var rest = said, found: Str? = none
-  for _ in 0..=requests.max_name_words {
-    rest = rest.cut(' ').1 else ""
-    opening = said[..said.size - rest.size].trim()
-    if stock.is_same_name(opening.trim_suffix("'s"), name) { found = rest }
-  }
-
-  found
 }
 
 // What a question asks. The clue is a denial if it's put as "Is it silent?" is.

@@ -5,7 +5,8 @@
 // turns down her guess at a riddle. Given as an explanation it explains nothing, and it's no answer
 // to "Does it swim?".
 
-// These three count wherever she's listening.
+// These three count in an answer to her question and when she isn't waiting for one, and in a
+// lesson they're talk.
 pub const yeses = "yes|y|yeah|yep|aye|right|correct|sure|of course|it does|it is|it has|plainly"
 pub const noes = "no|n|nope|never|wrong|it does not|it do not|it is not|it has not|not really"
 pub const doubts = "i do not know|do not know|dunno|no idea|not sure|i am not sure|skip"

@@ -123,13 +123,6 @@ fn climbers_in(line: Str) -> Text {
   if plain_words(last) == "please" { before.trim().trim_suffix(",") } else { names }
 }
 
-// Whether a line of a lesson takes an earlier one back.
-pub fn is_correction(line: Str) -> Bool {
-  is_any(plain_words(line).trim_prefix("no "), reply_words.corrections)
-}
-
-pub fn ends_lesson(line: Str) -> Bool { is_any(plain_words(line), reply_words.lesson_endings) }
-
 pub fn without_please(line: Str) -> Text {
   plain_words(line).trim_prefix("please ").trim_suffix(" please")
 }

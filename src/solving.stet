@@ -14,7 +14,7 @@ fn hear_verse() -> Text {
   loop {
     line = room.listen()
     if requests.parse(line) == :command(:quit) { fail Ending.goodnight }
-    questions.allow_never_mind(line)
+    prompts.allow_never_mind(line)
     verse.add("{line}. ")
     if line.is_blank() or line.trim().ends_with("?") or clauses.asks_what_it_is(line) {
       return verse
@@ -25,7 +25,7 @@ fn hear_verse() -> Text {
 // Returns what follows a denial of her guess. "It isn't cold" is no denial of a cold.
 fn Keeper.after_denial_of(self, guess: Name, said: Str) -> Str? {
   rest = try requests.after_any(said, reply_words.denial_openers)
-  after = try queries.after_name(@stock, guess, rest)
+  after = try replies.after_name(@stock, guess, rest)
   name = english.words(rest[..rest.size - after.size])
   if queries.describes(@stock, name) { none } else { after }
 }
@@ -90,15 +90,15 @@ fn Keeper.is_plainly_named(self, line: Str, name: Name) -> Bool {
 fn Keeper.hear_retort(self, guess: Name?) -> Retort {
   // She takes a name that's new to her, and has no article, only after a yes.
   claim if succeeds and result is :answer(name) {
-    last Keeper.is_plainly_named(_, _, name) returned true or last questions.yes_or_no returned true
+    last Keeper.is_plainly_named(_, _, name) returned true or last prompts.yes_or_no returned true
   }
 
   loop {
-    line = questions.reply()
+    line = prompts.reply()
     if @retort_in(line, guess) is some(retort) {
       :answer(name) = retort else return retort
       question = `Is "` + english.without_article(name) + `" your answer?`
-      if @is_plainly_named(line, name) or questions.yes_or_no(question) { return retort }
+      if @is_plainly_named(line, name) or prompts.yes_or_no(question) { return retort }
       Room.say("Then your riddle still stands.")
     }
 
@@ -145,7 +145,7 @@ fn learn_clue(vocabulary: Vocabulary, edit answer: Thing, statement: Statement) 
     return take_in(vocabulary, edit answer, statement, none)
   }
 
-  sense = questions.in_what_way(
+  sense = prompts.in_what_way(
     vocabulary,
     `You said "I ` + clue.after_i() + `". Is that plainly so? Say "yes", or tell me in what way.`,
     clue.property,

@@ -132,9 +132,9 @@ fn Keeper.read_explained(self, names: [Name], line: Str) -> Explained {
 
     (aside, rest) = part.cut(')')
     asides.push(aside)
-    if questions.is_hedged(aside) {
+    if replies.is_hedged(aside) {
       said.add(" sometimes")
-    } else if questions.reason_in(aside) is some(reason) {
+    } else if replies.reason_in(aside) is some(reason) {
       so_far = reading.read(@stock.vocabulary, subjects.with_pronouns(names, said))
       reasons[so_far.statements.size + so_far.unread.size - 1] = reason
     }
@@ -144,7 +144,7 @@ fn Keeper.read_explained(self, names: [Name], line: Str) -> Explained {
 
   var heard = reading.read(@stock.vocabulary, subjects.with_pronouns(names, said), is_lesson: true)
   asides.extend(heard.unread.map(unread => unread.words))
-  has_bare_denial = asides.any(aside => questions.is_bare_denial(aside))
+  has_bare_denial = asides.any(aside => replies.is_bare_denial(aside))
   for edit statement in heard.statements {
     given = reasons.get(statement.position)
     if statement.clue.is_denial {
@@ -155,7 +155,7 @@ fn Keeper.read_explained(self, names: [Name], line: Str) -> Explained {
     // She can't tell how much of the line a "not really" takes back.
     if has_bare_denial { return unfollowed(line) }
     reason = given else continue
-    sense = questions.sense_explained(@stock.vocabulary, reason, statement.clue.property)
+    sense = replies.sense_explained(@stock.vocabulary, reason, statement.clue.property)
       else return unfollowed(line)
     if sense == :sometimes { statement.is_hedged = true }
   }
@@ -248,7 +248,7 @@ fn Keeper.follow_up(edit self, edit thing: Thing) {
     property = pair.second.property
     asked.push(property)
     Room.say("You say that it {pair.first.after_it()}.")
-    sense = questions.whether(@stock.vocabulary, property) else continue
+    sense = prompts.whether(@stock.vocabulary, property) else continue
     _ = take_fact(@stock.vocabulary, edit thing, Fact { property, sense })
     @remember(thing)
   }
@@ -291,10 +291,10 @@ const nothing_to_take_back = "There's nothing in this lesson to take back."
 fn ask_name(question: Str) -> Name {
   Room.say(question)
   loop {
-    line = questions.reply()
-    if requests.is_correction(line) {
+    line = prompts.reply()
+    if replies.is_correction(line) {
       Room.say(nothing_to_take_back)
-    } else if not questions.is_talk(line) and requests.name_in(line) is some(name) {
+    } else if not replies.is_talk(line) and requests.name_in(line) is some(name) {
       return name
     }
 
@@ -311,7 +311,7 @@ fn Keeper.take_lesson(edit self, named: Name?) {
 
   // A correction is never read as a statement, and nor is talk.
   claim before Keeper.learn_line(_, _, _, line) {
-    not requests.is_correction(line) and last questions.is_talk(line) returned false
+    not replies.is_correction(line) and last replies.is_talk(line) returned false
   }
 
   called = named else ask_name("Gladly. What's the thing?")
@@ -329,10 +329,10 @@ fn Keeper.take_lesson(edit self, named: Name?) {
     invariant taught.is_sorted()
     invariant every at in taught { at >= (old @lessons).size and @can_go_back_to(at) }
 
-    line = questions.reply()
-    if requests.ends_lesson(line) { break }
-    if not requests.is_correction(line) {
-      if questions.is_talk(line) {
+    line = prompts.reply()
+    if replies.ends_lesson(line) { break }
+    if not replies.is_correction(line) {
+      if replies.is_talk(line) {
         Room.say(`That tells me nothing about it. Go on, or say "undo" or "done".`)
         continue
       }

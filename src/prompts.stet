@@ -1,0 +1,139 @@
+// The questions that she puts to the player, again and again until she has a reply that she can
+// take. replies.stet reads each one.
+import ./clues { Clue, Property }
+import ./replies
+import ./requests { Request }
+import ./room { Room }
+import ./stock { Stock }
+import ./things { Name, Sense }
+import ./vocabulary { Vocabulary }
+
+// The player has dropped the subject, perhaps to ask for something else.
+pub data Interruption { request: Request? }
+
+// Says which commands there are, at whatever depth she's asking a question.
+pub port Occasion {
+  is_contest() -> Bool
+}
+
+pub data Evening { has_contest: Bool }
+
+pub Evening is Occasion {
+  fn is_contest(self) -> Bool { @has_contest }
+}
+
+pub fn allow_never_mind(line: Str) {
+  if requests.parse(line) == :never_mind { fail Interruption { request: none } }
+}
+
+// Returns the player's next line, unless it changes the subject.
+pub fn reply() -> Text {
+  line = room.listen()
+  allow_never_mind(line)
+  if requests.parse(line, Occasion.is_contest()) is :command(command) {
+    fail Interruption { request: :command(command) }
+  }
+
+  line
+}
+
+pub fn yes_or_no(question: Str) -> Bool {
+  Room.say(question)
+  loop {
+    match replies.answer_in(reply()) {
+      :sense(:plainly) | :explained_yes(_) => return true
+      :sense(:surely_not) => return false
+      else => Room.say(`Yes or no? Or say "never mind".`)
+    }
+  }
+}
+
+// Whether the player's last reply gives the property this sense.
+spec fn is_how_reply_was_read(sense: Sense, property: Property) -> Bool {
+  last reply returned line
+    and (last replies.restated(_, line, property) returned some(sense)
+      or last replies.answer_in(line, _) returned :sense(sense)
+      or last replies.sense_explained(_, _, property) returned some(sense))
+}
+
+const ask_for_reason = "In what way? I have to be able to explain it."
+const ask_for_one_answer = `Say "yes", "no", "sometimes", "in a way", "no idea" or "never mind".`
+const ask_again = `That's no explanation. Say "no", or tell me in what way it's so.`
+
+// Returns the sense that the player gives, which is a double meaning if they explain one, or none
+// if they can't say.
+pub fn in_what_way(vocabulary: Vocabulary, question: Str, property: Property) -> Sense? {
+  claim if succeeds and result is some(sense) { is_how_reply_was_read(sense, property) }
+
+  Room.say(question)
+  loop {
+    line = reply()
+    if replies.restated(vocabulary, line, property) is some(sense) { return sense }
+    match replies.answer_in(line, Clue { property }.after_i()) {
+      :sense(sense) => return sense
+      :doubt => return none
+      :explained_yes(reason) | :in_a_way(some(reason)) | :other(some(reason)) => {
+        if replies.sense_explained(vocabulary, reason, property) is some(sense) { return sense }
+        Room.say(ask_again)
+      }
+      :in_a_way(none) | :other(none) => Room.say(ask_for_reason)
+      :mixed => Room.say(ask_for_one_answer)
+    }
+  }
+}
+
+// Asks whether the thing under discussion has a property. Returns none if the player can't say.
+pub fn whether(vocabulary: Vocabulary, property: Property) -> Sense? {
+  claim if succeeds and result is some(sense) { is_how_reply_was_read(sense, property) }
+
+  Room.say(property.question())
+  loop {
+    match replies.answer_in(reply(), Clue { property }.after_i()) {
+      :sense(sense) => return sense
+      :doubt => return none
+      :explained_yes(reason) | :in_a_way(some(reason)) => {
+        return replies.sense_explained(vocabulary, reason, property)
+          else in_what_way(vocabulary, ask_again, property)
+      }
+      :in_a_way(none) => return in_what_way(vocabulary, ask_for_reason, property)
+      :mixed | :other(_) => Room.say(ask_for_one_answer)
+    }
+  }
+}
+
+// Returns the sense in which the player argues that a guess has a property, or none if they can't
+// say. If they name something else, that's the next guess.
+pub fn convince_me(stock: Stock, guess: Name, property: Property) -> Sense? {
+  claim if succeeds and result is some(sense) { is_how_reply_was_read(sense, property) }
+
+  // Nothing counts but a bare answer, or a sentence that opens as a reason.
+  claim if succeeds and result is not none {
+    last reply returned line
+      and (last replies.is_bare_answer(line, _) returned true
+        or last replies.opens_as_reason(_, guess, line) returned true)
+  }
+
+  clue = Clue { property }
+  (demand, topic) = ("Convince me that it {clue.after_it()}.", clue.after_i())
+  Room.say("{demand} In what way?")
+  loop {
+    line = reply()
+    if replies.known_name_in(stock, line) is some(name) {
+      fail Interruption { request: :guess(name) }
+    }
+
+    if replies.is_bare_answer(line, topic) or replies.opens_as_reason(stock, guess, line) {
+      if replies.restated(stock.vocabulary, line, property) is some(sense) { return sense }
+      match replies.answer_in(line, topic) {
+        :sense(sense) => return sense
+        :doubt => return none
+        :other(some(reason)) => {
+          if replies.sense_for_guess(stock, guess, reason, property) is some(sense) { return sense }
+        }
+        else => {}
+      }
+    }
+
+    Room.say(demand + ` Start with "because", or say "no". I have to be able to explain it.`)
+  }
+}
