@@ -13,7 +13,6 @@ import ./prompts { Evening, Interruption, Occasion }
 import ./queries
 import ./reading { Reading, Statement }
 import ./replies
-import ./reply_words
 import ./requests { Command, Request }
 import ./riddles { Riddle }
 import ./room { Ending, Room }

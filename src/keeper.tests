@@ -455,7 +455,8 @@ fn taken_from(predicate: Str) -> List<List<Text>> {
 
   // She now has the lesson's words, so none of them baffles her.
   :own_riddle(verse) = requests.parse("Riddle me this, what {predicate}?") else panic("no riddle")
-  some(:further_line(line)) = host.retort_in("No, it {predicate}") else panic("no further line")
+  some(:further_line(line)) =
+    replies.retort_in(host.stock, "No, it {predicate}") else panic("no further line")
   for text in [verse, line] {
     heard = reading.read(host.stock.vocabulary, text)
     taken.push(solver.understand(host.stock.vocabulary, heard).clues.map(clue => clue.after_i()))
@@ -514,7 +515,7 @@ test "a further line may open with its denial" {
     ("no it has legs", "have legs"),
     ("No, not hot, white or sharp", "am not hot; am not white; am not sharp"),
   ])
-  some(:further_line(text)) = host.retort_in(line) else panic("no further line")
+  some(:further_line(text)) = replies.retort_in(host.stock, line) else panic("no further line")
   expect reading.read(host.stock.vocabulary, text).clues().map(clue => clue.after_i()).join("; ")
     == expected
 }

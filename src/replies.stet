@@ -1,7 +1,8 @@
 // Reads what the player says back when she's waiting for something. This file has answers to her
 // questions, and what may be said to her in a lesson. prompts.stet does the asking.
-part explanations
+part explanations, retorts
 
+import ./clauses
 import ./clues { Clue, Property }
 import ./english
 import ./hedges
@@ -152,7 +153,7 @@ pub fn known_name_in(stock: Stock, line: Str) -> Name? {
 }
 
 // Returns what follows a thing's name, if these plain words open with it in any of its forms.
-pub fn after_name(stock: Stock, name: Name, said: Str) -> Str? {
+fn after_name(stock: Stock, name: Name, said: Str) -> Str? {
   var rest = said, found: Str? = none
   for _ in 0..=requests.max_name_words {
     rest = rest.cut(' ').1 else ""

@@ -4,9 +4,6 @@ part of keeper
 // A player's riddle so far, and the answers that they've turned down.
 type Puzzle { heard: Reading = Reading {}, refused: List<Text> = [] }
 
-// What the player says after a guess of hers, or after she has given up.
-type Retort = yes | no | further_line(Text) | answer(Name)
-
 // Returns the lines of a riddle, up to its question or an empty line.
 fn hear_verse() -> Text {
   Room.say(`Go on, then. Take as many lines as you like, and end with "What am I?"`)
@@ -22,83 +19,21 @@ fn hear_verse() -> Text {
   }
 }
 
-// Returns what follows a denial of her guess. "It isn't cold" is no denial of a cold.
-fn Keeper.after_denial_of(self, guess: Name, said: Str) -> Str? {
-  rest = try requests.after_any(said, reply_words.denial_openers)
-  after = try replies.after_name(@stock, guess, rest)
-  name = english.words(rest[..rest.size - after.size])
-  if queries.describes(@stock, name) { none } else { after }
-}
-
-// Whether these plain words only say no, however often, as "no it is not a clock try again" does.
-fn Keeper.only_says_no(self, said: Str, guess: Name?) -> Bool {
-  var rest = said
-  loop {
-    denied = if guess is some(name) { @after_denial_of(name, rest) } else { none }
-    rest = denied
-      else requests.after_any(rest, reply_words.noes_to_her_guess)
-      else requests.after_any(rest, reply_words.noes)
-      else return false
-    if rest.is_empty() { return true }
-  }
-}
-
-// `guess` is what she has just offered, if anything.
-fn Keeper.retort_in(self, line: Str, guess: Name? = none) -> Retort? {
-  said = requests.plain_words(line)
-  if requests.is_any(said, reply_words.yeses_to_her_guess) { return :yes }
-  if requests.is_any(said, reply_words.yeses) or requests.after_any(said, "yes") is not none {
-    return :yes
-  }
-
-  if @only_says_no(said, guess) { return :no }
-
-  // "No legs" is a denial, and not a no with something after it.
-  if opens_with_denial(@stock.vocabulary, line) { return :further_line(line) }
-
-  // "It's cold" is a further line, and "it's a cold" is the answer.
-  rest = requests.after_any(said, "no|nope|wrong") else said[..]
-  typed = requests.as_typed(line, rest)
-  clues = reading.read(@stock.vocabulary, typed).clues()
-  is_description = clues.any(clue => @stock.vocabulary.recognizes(clue))
-    and requests.after_any(rest, "it is a|it is an|it is the") is none
-    and requests.after_any(rest, "it") is not none
-  if not is_description and requests.name_in(rest) is some(name) { return :answer(name) }
-  if clues.is_empty() { none } else { :further_line(typed) }
-}
-
-// Whether a line such as "no legs" or "no fins or gills" says what the answer lacks.
-fn opens_with_denial(vocabulary: Vocabulary, line: Str) -> Bool {
-  if not line.trim().lower_ascii().starts_with("no ") { return false }
-  rest = copy english.words(line)[1..]
-  first = rest.first() else return false
-  said = clauses.predicate(rest)
-  if said.words.size < rest.size or said.has_linking_verb() or english.is_article(first) {
-    return false
-  }
-
-  clauses.split(vocabulary, line).size > 1
-    or reading.read(vocabulary, line).clues().any(clue => vocabulary.recognizes(clue))
-}
-
-// Whether a line can only have been meant as this name. "Nice try" would pass for one.
-fn Keeper.is_plainly_named(self, line: Str, name: Name) -> Bool {
-  // A name that was typed with no article has been given a "the".
-  @stock.find(name) is not none or requests.plain_words(line).ends_with(name)
-}
-
-fn Keeper.hear_retort(self, guess: Name?) -> Retort {
+fn Keeper.hear_retort(self, guess: Name?) -> replies.Retort {
   // She takes a name that's new to her, and has no article, only after a yes.
   claim if succeeds and result is :answer(name) {
-    last Keeper.is_plainly_named(_, _, name) returned true or last prompts.yes_or_no returned true
+    last replies.is_plainly_named(_, _, name) returned true or last prompts.yes_or_no returned true
   }
 
   loop {
     line = prompts.reply()
-    if @retort_in(line, guess) is some(retort) {
+    if replies.retort_in(@stock, line, guess) is some(retort) {
       :answer(name) = retort else return retort
       question = `Is "` + english.without_article(name) + `" your answer?`
-      if @is_plainly_named(line, name) or prompts.yes_or_no(question) { return retort }
+      if replies.is_plainly_named(@stock, line, name) or prompts.yes_or_no(question) {
+        return retort
+      }
+
       Room.say("Then your riddle still stands.")
     }
 

@@ -53,7 +53,7 @@ const stray_words: List<Text> = [
 test "a new name with no article is only kept after a yes" (picks: FewPicks) {
   said = each("", "no, ", "it's ") + picked(stray_words, picks).join(" ")
   start = between_riddles()
-  if start.retort_in(said) is not some(:answer(_)) { return }
+  if replies.retort_in(start.stock, said) is not some(:answer(_)) { return }
 
   for refusal in ["", "|no", "|never mind", "|sometimes|no idea", "|yes, but no", "|things"] {
     var host = copy start
