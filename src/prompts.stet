@@ -62,22 +62,33 @@ const ask_again = `That's no explanation. Say "no", or tell me in what way it's 
 
 // Returns the sense that the player gives, which is a double meaning if they explain one, or none
 // if they can't say.
-pub fn in_what_way(vocabulary: Vocabulary, question: Str, property: Property) -> Sense? {
+//
+// A sentence such as "it has a pointer" only counts once she has asked in what way. Until then it
+// could be meant as a yes or as a no.
+fn hear_sense(vocabulary: Vocabulary, property: Property, has_asked_how: Bool) -> Sense? {
   claim if succeeds and result is some(sense) { is_how_reply_was_read(sense, property) }
 
-  Room.say(question)
+  var takes_sentence = has_asked_how
   loop {
     line = reply()
-    if replies.restated(vocabulary, line, property) is some(sense) { return sense }
+    if takes_sentence and replies.restated(vocabulary, line, property) is some(sense) {
+      return sense
+    }
+
     match replies.answer_in(line, Clue { property }.after_i()) {
       :sense(sense) => return sense
       :doubt => return none
+      :mixed => Room.say(ask_for_one_answer)
+      :other(_) if not takes_sentence => Room.say(ask_for_one_answer)
       :explained_yes(reason) | :in_a_way(some(reason)) | :other(some(reason)) => {
         if replies.sense_explained(vocabulary, reason, property) is some(sense) { return sense }
         Room.say(ask_again)
+        takes_sentence = true
       }
-      :in_a_way(none) | :other(none) => Room.say(ask_for_reason)
-      :mixed => Room.say(ask_for_one_answer)
+      :in_a_way(none) | :other(none) => {
+        Room.say(ask_for_reason)
+        takes_sentence = true
+      }
     }
   }
 }
@@ -87,22 +98,23 @@ pub fn whether(vocabulary: Vocabulary, property: Property) -> Sense? {
   claim if succeeds and result is some(sense) { is_how_reply_was_read(sense, property) }
 
   Room.say(property.question())
-  loop {
-    match replies.answer_in(reply(), Clue { property }.after_i()) {
-      :sense(sense) => return sense
-      :doubt => return none
-      :explained_yes(reason) | :in_a_way(some(reason)) => {
-        return replies.sense_explained(vocabulary, reason, property)
-          else in_what_way(vocabulary, ask_again, property)
-      }
-      :in_a_way(none) => return in_what_way(vocabulary, ask_for_reason, property)
-      :mixed | :other(_) => Room.say(ask_for_one_answer)
-    }
-  }
+  hear_sense(vocabulary, property, has_asked_how: false)
+}
+
+// The same, with a question that invites an explanation from the start.
+pub fn in_what_way(vocabulary: Vocabulary, question: Str, property: Property) -> Sense? {
+  claim if succeeds and result is some(sense) { is_how_reply_was_read(sense, property) }
+
+  Room.say(question)
+  hear_sense(vocabulary, property, has_asked_how: true)
 }
 
 // Returns the sense in which the player argues that a guess has a property, or none if they can't
-// say. If they name something else, that's the next guess.
+// say. This differs from `hear_sense` in three ways:
+// - The player may have given up the argument, so a thing's name is the next guess.
+// - A remark such as "fair enough" mustn't win, so a reason has to open as one. That leaves out
+//   "yes, because" and "in a way". Her one way of asking again says how to open.
+// - The guess is under dispute, so a reason may call it by its name.
 pub fn convince_me(stock: Stock, guess: Name, property: Property) -> Sense? {
   claim if succeeds and result is some(sense) { is_how_reply_was_read(sense, property) }
 
