@@ -9,7 +9,7 @@ import ./english
 import ./hedges
 import ./lines { Line, Verdict }
 import ./notebook
-import ./prompts { Evening, Interruption, Occasion }
+import ./prompts { ContestFlag, Interruption, Occasion }
 import ./queries
 import ./reading { Reading, Statement }
 import ./replies
@@ -161,19 +161,21 @@ fn Keeper.respond(edit self, request: Request) {
   }
 }
 
+// Returns what the player asks for in their next line that isn't blank.
+fn hear_request(stock: Stock) -> Request {
+  loop {
+    line = room.listen()
+    if line.is_blank() { continue }
+    if prompts.is_contest_pass(line) { return :command(:pass) }
+    return queries.request_in(stock, line)
+  }
+}
+
 fn Keeper.converse(edit self) {
   var waiting: Request? = none  // what the player broke off a question to ask for
   loop {
-    is_contest = @contest is not none
-    request: Request = if waiting.take() is some(asked) {
-      asked
-    } else {
-      line = room.listen()
-      if line.is_blank() { continue }
-      queries.request_in(@stock, line, is_contest)
-    }
-
-    with Occasion = Evening { has_contest: is_contest } {
+    with Occasion = ContestFlag { is_on: @contest is not none } {
+      request = waiting.take() else hear_request(@stock)
       @respond(request) catch Interruption(interruption) {
         waiting = interruption.request
         if waiting is none { Room.say("We'll let it drop.") }

@@ -11,30 +11,29 @@ import ./vocabulary { Vocabulary }
 // The player has dropped the subject, perhaps to ask for something else.
 pub data Interruption { request: Request? }
 
-// Says which commands there are, at whatever depth she's asking a question.
+// "I pass" is a command only in a contest, and may come at any depth of her questions. This port
+// saves each of them from passing that down.
 pub port Occasion {
   is_contest() -> Bool
 }
 
-pub data Evening { has_contest: Bool }
+pub data ContestFlag { is_on: Bool }
 
-pub Evening is Occasion {
-  fn is_contest(self) -> Bool { @has_contest }
+pub ContestFlag is Occasion {
+  fn is_contest(self) -> Bool { @is_on }
 }
 
-pub fn allow_never_mind(line: Str) {
-  if requests.parse(line) == :never_mind { fail Interruption { request: none } }
-}
+pub fn is_contest_pass(line: Str) -> Bool { Occasion.is_contest() and requests.is_i_pass(line) }
 
 // Returns the player's next line, unless it changes the subject.
 pub fn reply() -> Text {
   line = room.listen()
-  allow_never_mind(line)
-  if requests.parse(line, Occasion.is_contest()) is :command(command) {
-    fail Interruption { request: :command(command) }
+  if is_contest_pass(line) { fail Interruption { request: :command(:pass) } }
+  match requests.parse(line) {
+    :never_mind => fail Interruption { request: none }
+    :command(command) => fail Interruption { request: :command(command) }
+    else => line
   }
-
-  line
 }
 
 pub fn yes_or_no(question: Str) -> Bool {

@@ -55,8 +55,8 @@ fn as_statement(stock: Stock, words: [Text]) -> Text? {
 }
 
 // Works out what the player wants, when she isn't waiting for a lesson or an answer.
-pub fn request_in(stock: Stock, line: Str, is_contest: Bool = false) -> Request {
-  request = requests.parse(line, is_contest)
+pub fn request_in(stock: Stock, line: Str) -> Request {
+  request = requests.parse(line)
   if request is :guess(_) | :unclear
       and as_statement(stock, english.words(requests.without_please(line))) is some(statement) {
     return :question(statement)

@@ -127,15 +127,17 @@ pub fn without_please(line: Str) -> Text {
   plain_words(line).trim_prefix("please ").trim_suffix(" please")
 }
 
+// `parse` leaves these out, since outside a contest "I pass" is a riddle or a line of a lesson.
+pub fn is_i_pass(line: Str) -> Bool { is_any(without_please(line), "i pass|i'll pass") }
+
 // This finds no questions, since it takes her stock to tell one from a guess.
-pub fn parse(line: Str, is_contest: Bool = false) -> Request {
+pub fn parse(line: Str) -> Request {
   said = without_please(line)
   if said.is_empty() {
     return if line.trim() == "?" { :command(:help) } else { :unclear }
   }
 
   if is_any(said, "never mind|nevermind|cancel|stop|forget it") { return :never_mind }
-  if is_contest and is_any(said, "i pass|i'll pass") { return :command(:pass) }
   if command_in(said) is some(command) { return :command(command) }
   if after_any(said, "contest") is some(rest) {
     return :command(:contest(if rest.is_empty() { "" } else { climbers_in(line) }))

@@ -10,8 +10,9 @@ fn hear_verse() -> Text {
   var verse = ""
   loop {
     line = room.listen()
-    if requests.parse(line) == :command(:quit) { fail Ending.goodnight }
-    prompts.allow_never_mind(line)
+    request = requests.parse(line)
+    if request == :command(:quit) { fail Ending.goodnight }
+    if request == :never_mind { fail Interruption { request: none } }
     verse.add("{line}. ")
     if line.is_blank() or line.trim().ends_with("?") or clauses.asks_what_it_is(line) {
       return verse
