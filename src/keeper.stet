@@ -1,5 +1,5 @@
 // The hut keeper, who takes each thing that the player says in turn.
-part asking, answering, judging, arguing, teaching, solving, memory, scoring
+part asking, answering, judging, arguing, teaching, solving, learning, memory, describing, scoring
 
 import random { Rng }
 import ./clauses

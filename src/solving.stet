@@ -54,9 +54,8 @@ fn Keeper.add_lines(self, edit puzzle: Puzzle, verse: Str) {
 }
 
 fn offer(guess: Thing, leads: [solver.Lead]) {
-  fitting = solver.nearest(guess, leads)
-    .filter(clue => guess.fits(clue))
-    .map(clue => described(guess, clue))
+  fitting =
+    solver.nearest(guess, leads).filter(clue => guess.fits(clue)).map(clue => guess.after_it(clue))
   doubt = if solver.nearly_fits(guess, leads) { "" } else { "This doesn't meet every line, mind. " }
   Room.say("{doubt}I know something that {english.listed(fitting)}. Is it {guess.name}?")
 }
@@ -78,7 +77,7 @@ fn learn_clue(vocabulary: Vocabulary, edit answer: Thing, statement: Statement) 
   clue = statement.clue
   if answer.fits(clue) { return true }
   if clue.is_denial or statement.is_hedged {
-    return take_in(vocabulary, edit answer, statement, none)
+    return believe(vocabulary, edit answer, statement, none)
   }
 
   sense = prompts.in_what_way(

@@ -24,15 +24,19 @@ pub spec fn Fact.says(self, clue: Clue) -> Bool {
   }
 }
 
+// Words a clue as it's said of a thing, without the "it", and marks a sense that isn't the plain
+// one.
+fn marked(clue: Clue, sense: Sense?) -> Text {
+  match sense {
+    some(:figuratively(reason)) if not clue.is_denial => "{clue.after_it()} ({reason})"
+    some(:sometimes) => "{clue.after_it()} (sometimes)"
+    else => clue.after_it()
+  }
+}
+
 // Returns the fact as it's said of a thing, without the "it".
 pub fn Fact.after_it(self) -> Text {
-  clue = Clue { property: @property }
-  match @sense {
-    :plainly => clue.after_it()
-    :figuratively(reason) => "{clue.after_it()} ({reason})"
-    :sometimes => "{clue.after_it()} (sometimes)"
-    :surely_not | :presumably_not => clue.opposite().after_it()
-  }
+  marked(Clue { property: @property, is_denial: @sense is :surely_not | :presumably_not }, @sense)
 }
 
 // A name as it's used in a sentence, such as "a comb", "the moon" or "snow".
@@ -47,6 +51,9 @@ pub fn Thing.new(name: Name) -> Thing { Thing { name, facts: Map() } }
 pub fn Thing.noun(self) -> Str { english.without_article(@name) }
 
 pub fn Thing.sense(self, property: Property) -> Sense? { @facts.get(property) }
+
+// Words a clue that fits the thing, with the sense in which it does.
+pub fn Thing.after_it(self, clue: Clue) -> Text { marked(clue, @sense(clue.property)) }
 
 pub fn Thing.holds(self, fact: Fact) -> Bool { @facts.get(fact.property) == fact.sense }
 
