@@ -2,6 +2,7 @@
 part asking, answering, judging, arguing, teaching, solving, learning, memory, describing, scoring
 
 import random { Rng }
+import ./brackets
 import ./clauses
 import ./clues { Clue, Contradiction, Property }
 import ./contests { Contest, Turn }

@@ -63,6 +63,11 @@ pub fn Stock.latest(self, thing: Thing) -> Thing {
   if @find(thing.name) is some(at) { @things[at] } else { thing }
 }
 
+// Returns the thing with this name, which has no facts if it's new to her.
+pub fn Stock.all_known_of(self, name: Name) -> Thing {
+  if @find(name) is some(at) { @things[at] } else { Thing.new(name) }
+}
+
 // Only her lore gives a thing more than one name.
 pub fn Lesson.is_about(self, name: Str, lore: Stock) -> Bool {
   name_key(@name) == name_key(name) or (lore.find(name) is some(at) and lore.find(@name) == at)

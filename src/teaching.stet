@@ -4,59 +4,6 @@ part of keeper
 // She'd be tiresome if she asked more than this after a lesson.
 const max_follow_ups = 4
 
-// What a line says, and the explanation that follows each statement, by its position.
-type Explained { heard: Reading, reasons: Map<Int, Reason> }
-
-fn unfollowed(line: Str) -> Explained {
-  unread = reading.Unread { words: line.trim(), may_be_denied: true }
-  Explained { heard: Reading { unread: [unread] }, reasons: Map() }
-}
-
-// Reads a line such as "it has keys (the black and white kind) but never opens a lock".
-fn Keeper.read_explained(self, names: [Name], line: Str) -> Explained {
-  if line.count("?") > if clauses.asks_what_it_is(line) { 1 } else { 0 } { return unfollowed(line) }
-
-  bracketed = line.replace(" because ", " (")
-  var said = "", reasons = Map<Int, Reason>(), asides = List<Text>()
-  for at, part in bracketed.split_text("(") {
-    if at == 0 {
-      said = part
-      continue
-    }
-
-    (aside, rest) = part.cut(')')
-    asides.push(aside)
-    if replies.is_hedged(aside) {
-      said.add(" sometimes")
-    } else if replies.reason_in(aside) is some(reason) {
-      so_far = reading.read(@stock.vocabulary, subjects.with_pronouns(names, said))
-      reasons[so_far.statements.size + so_far.unread.size - 1] = reason
-    }
-
-    said.add(" {rest else ""}")
-  }
-
-  var heard = reading.read(@stock.vocabulary, subjects.with_pronouns(names, said), is_lesson: true)
-  asides.extend(heard.unread.map(unread => unread.words))
-  has_bare_denial = asides.any(aside => replies.is_bare_denial(aside))
-  for edit statement in heard.statements {
-    given = reasons.get(statement.position)
-    if statement.clue.is_denial {
-      if clauses.is_condition(english.words(given else "")) { statement.is_hedged = true }
-      continue
-    }
-
-    // She can't tell how much of the line a "not really" takes back.
-    if has_bare_denial { return unfollowed(line) }
-    reason = given else continue
-    sense = replies.sense_explained(@stock.vocabulary, reason, statement.clue.property)
-      else return unfollowed(line)
-    if sense == :sometimes { statement.is_hedged = true }
-  }
-
-  Explained { heard, reasons }
-}
-
 fn echo(kept: [Fact]) {
   if kept.is_empty() { return }
   Room.say("So it {english.listed(kept.map(fact => fact.after_it()))}.")
@@ -70,13 +17,13 @@ fn Keeper.learn_line(edit self, edit thing: Thing, called: Name, line: Str) {
   claim @adds_to_lessons_of(old self)
 
   // She's given each statement that she has read in the line, and no other.
-  claim any Keeper.read_explained(_, _, read) returned explained {
+  claim any brackets.read(_, _, read) returned explained {
     read == line
       and every statement in explained.heard.statements { believe(statement: statement) called }
   }
 
   claim before believe(_, _, statement, _) {
-    last Keeper.read_explained returned explained and explained.heard.statements.has(statement)
+    last brackets.read returned explained and explained.heard.statements.has(statement)
   }
 
   // Whatever she echoes was in the line, and is in her stock just as it's echoed.
@@ -88,7 +35,8 @@ fn Keeper.learn_line(edit self, edit thing: Thing, called: Name, line: Str) {
     every fact in kept { @stock.holds(thing.name, fact) }
   }
 
-  Explained { heard, reasons } = @read_explained([thing.name, called], line)
+  brackets.Explained { heard, reasons } =
+    brackets.read(@stock.vocabulary, [thing.name, called], line)
   var believed = List<Fact>()
   for at, statement in heard.statements {
     invariant thing.grew_from(old thing) and (believed.size > 0 or identical(thing, old thing))
@@ -193,21 +141,22 @@ fn Keeper.take_lesson(edit self, named: Name?) {
 
     line = prompts.reply()
     if replies.ends_lesson(line) { break }
-    if not replies.is_correction(line) {
-      if replies.is_talk(line) {
-        Room.say(`That tells me nothing about it. Go on, or say "undo" or "done".`)
-        continue
-      }
 
+    // A correction comes first, since "that's wrong" would pass for talk too.
+    if replies.is_correction(line) {
+      if taught.pop() is some(at) {
+        @take_back(at)
+        thing = @stock.all_known_of(thing.name)  // The copy here still has what was taken back.
+      } else {
+        Room.say(nothing_to_take_back)
+      }
+    } else if replies.is_talk(line) {
+      Room.say(`That tells me nothing about it. Go on, or say "undo" or "done".`)
+    } else {
       (at, pair_count) = (@lessons.size, @stock.contradictions.size)
       @learn_line(edit thing, called, line)
       lesson = @lessons.get(at) else continue
       if not lesson.facts.is_empty() or @stock.contradictions.size > pair_count { taught.push(at) }
-    } else if taught.pop() is some(at) {
-      @take_back(at)
-      thing = @stock.latest(Thing.new(thing.name))
-    } else {
-      Room.say(nothing_to_take_back)
     }
   }
 
