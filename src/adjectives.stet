@@ -22,7 +22,7 @@ fn may_describe_on(vocabulary: Vocabulary, clause: Clause) -> Bool {
 
   said = predicate(clause.words)
   starts_afresh = said.words.size < clause.words.size
-    or said.may_have_verb(vocabulary)
+    or said.has_known_verb(vocabulary)
     or english.is_third_person(first)
     or english.opens_object(first)
     or english.is_quantity(first)
@@ -44,7 +44,7 @@ fn with_nouns(vocabulary: Vocabulary, take parts: List<Clause>) -> List<Clause> 
     }
 
     said = predicate(clause.words)
-    if clause.link == :stop or said.starts_with_verb or said.may_have_verb(vocabulary) {
+    if clause.link == :stop or said.starts_with_verb or said.has_known_verb(vocabulary) {
       is_had = said.words is ["has" | "have", ..]
     }
 

@@ -1,5 +1,5 @@
-// Splits a sentence into clauses, and finds where the verb of each one starts.
-part adjectives, conditions, not_only, other_subjects, your_verbs
+// Splits a sentence into clauses, and marks how each one goes with the others.
+part adjectives, conditions, not_only, other_subjects, predicates, your_verbs
 
 import ./clues { Clue, Property }
 import ./english
@@ -144,9 +144,9 @@ fn mark_lists(vocabulary: Vocabulary, edit found: [Clause]) {
 fn is_middle_item(vocabulary: Vocabulary, clause: Clause, last: Clause) -> Bool {
   if clause.link is not :comma | :stop or english.has_denial(clause.words) { return false }
   (item, closing) = (predicate(clause.words), predicate(last.words))
-  if not item.starts_with_verb and not item.has_plain_verb(vocabulary) { return true }
+  if not item.starts_with_verb and not item.has_sure_verb(vocabulary) { return true }
   if clause.link == :stop { return false }
-  closing.starts_with_verb or (not item.starts_with_verb and closing.may_have_verb(vocabulary))
+  closing.starts_with_verb or (not item.starts_with_verb and closing.has_known_verb(vocabulary))
 }
 
 fn is_closing_question(words: [Text]) -> Bool {
@@ -155,67 +155,3 @@ fn is_closing_question(words: [Text]) -> Bool {
 
 // Whether the text ends as a riddle does.
 pub fn asks_what_it_is(text: Str) -> Bool { is_closing_question(english.words(text).last_items(3)) }
-
-// A clause without the words that come before its verb.
-pub data Predicate {
-  words: [Text],
-  is_denial: Bool = false,
-  starts_with_verb: Bool = false,
-  has_helper: Bool = false,       // such as "can", after which a verb has no ending
-  is_third_person: Bool? = none,  // of its subject, if it has one
-  is_emphatic: Bool = false,      // as "only a foot" is
-  is_about_you: Bool = false,
-}
-
-pub fn predicate(words: [Text]) -> Predicate {
-  var said = Predicate { words }
-  while said.words.first() is some(word) {
-    match word {
-      "i" | "it" | "what" | "who" | "they" => {
-        said.starts_with_verb = true
-        said.is_third_person = word is not "i" | "they"
-      }
-      "you" => {
-        said.starts_with_verb = true
-        said.is_about_you = true
-      }
-      "that" | "which" => said.starts_with_verb = true
-      "can" | "could" | "do" | "does" | "will" => {
-        said.starts_with_verb = true
-        said.has_helper = true
-      }
-      "not" | "neither" => said.is_denial = true
-      "never" => {
-        said.is_denial = true
-        said.starts_with_verb = true
-      }
-      "still" | "always" | "just" | "only" => said.is_emphatic = true
-      "also" | "either" | "even" | "ever" | "then" | "yes" => {}
-      else => {
-        if english.is_helping_verb(word) { said.starts_with_verb = true }
-        break
-      }
-    }
-
-    said.words = said.words[1..]
-  }
-
-  said
-}
-
-// Whether it says what a thing has, is or looks like.
-pub fn Predicate.has_linking_verb(self) -> Bool {
-  @words.first() is some(word)
-    and english.first_person(word) is "have" | "am" | "are" | "be" | "look" | "resemble"
-}
-
-// Whether its first word is one that she knows as a verb, though it may be a noun too.
-fn Predicate.may_have_verb(self, vocabulary: Vocabulary) -> Bool {
-  @has_linking_verb() or (@words.first() is some(word) and vocabulary.has_verb(word))
-}
-
-// Whether its first word could hardly be anything but a verb, as in "eats lettuce".
-pub fn Predicate.has_plain_verb(self, vocabulary: Vocabulary) -> Bool {
-  @has_linking_verb()
-    or (@words.size > 1 and vocabulary.has_verb(@words[0]) and english.is_third_person(@words[0]))
-}

@@ -31,7 +31,7 @@ fn starts_exception(vocabulary: Vocabulary, word: Str, before: Clause, after: [T
 
   said = predicate(after)
   not said.starts_with_verb
-    and (predicate(before.words).has_linking_verb() or not said.may_have_verb(vocabulary))
+    and (predicate(before.words).has_linking_verb() or not said.has_known_verb(vocabulary))
     and not said.has_linking_verb()
 }
 

@@ -32,7 +32,7 @@ fn role_of(vocabulary: Vocabulary, said: Predicate, context: Context) -> Role? {
   is_third_person = english.is_third_person(first)
   if kind == :does or (kind != :has and is_third_person) { return none }
 
-  if not english.may_be_verb(first) or not context.is_in_step(first) { return :as_before }
+  if not english.has_verb_form(first) or not context.is_in_step(first) { return :as_before }
   is_noun = vocabulary.has_noun(first)
   if next is "that" | "which" | "than" or (is_noun and next == "of") { return :as_before }
   if vocabulary.has_verb(first) { return :doing }

@@ -166,7 +166,7 @@ fn is_past(word: Str) -> Bool {
 }
 
 // Whether a word could be a verb in the present tense, which is all that she can put into words.
-pub fn may_be_verb(word: Str) -> Bool {
+pub fn has_verb_form(word: Str) -> Bool {
   is_other_form = is_past(word) or past_tenses.has(word) or gerund_root(word) is not none
   is_small = is_helping_verb(word) or is_preposition(word) or is_article(word)
   is_noun = word.has('\'') or word is "brass" | "canvas" | "gas" | "glass" | "lens" | "sports"

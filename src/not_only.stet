@@ -24,7 +24,7 @@ fn first_half(words: [Text]) -> FirstHalf? {
 fn FirstHalf.is_matched_by(self, vocabulary: Vocabulary, second: [Text]) -> Bool {
   first = predicate(@rest).words
   (some(verb), some(word)) = (first.first(), second.first()) else return false
-  if verb is "am" | "are" | "be" or not english.may_be_verb(word) or vocabulary.has_noun(word) {
+  if verb is "am" | "are" | "be" or not english.has_verb_form(word) or vocabulary.has_noun(word) {
     return false
   }
 
@@ -55,7 +55,7 @@ fn FirstHalf.shared_with(self, vocabulary: Vocabulary, second: [Text]) -> List<T
 
   // After "has" or "is", she reads it as she would after "and", since it may have a verb of its
   // own.
-  is_alone = (lead.has_linking_verb() and word != "like") or said.has_plain_verb(vocabulary)
+  is_alone = (lead.has_linking_verb() and word != "like") or said.has_sure_verb(vocabulary)
   if is_alone { [] } else { @lead }
 }
 

@@ -11,18 +11,6 @@ fn is_auxiliary(word: Str) -> Bool {
     or english.is_helping_verb(word)
 }
 
-fn is_determiner(word: Str) -> Bool {
-  english.opens_object(word) or english.is_quantity(word) or word is "no" | "any"
-}
-
-fn may_be_noun(word: Str) -> Bool {
-  not (is_determiner(word)
-    or english.may_describe(word)
-    or english.is_preposition(word)
-    or english.is_adverb(word)
-    or word is "like" | "and" | "or")
-}
-
 // Whether these words are a noun and its verb, and then the rest of a clause. "Rings" is no verb in
 // "it has legs and brass rings", so she needs a plainer one in the middle of a sentence.
 fn is_subject_and_verb(vocabulary: Vocabulary, words: [Text], is_start: Bool) -> Bool {
@@ -61,11 +49,12 @@ fn has_own_subject(vocabulary: Vocabulary, clause: Clause) -> Bool {
   is_pointer = first is "the" | "its" | "their" | "my" | "your" | "this" | "these" | "those"
   if is_pointer and is_start { return true }
 
-  may_be_verb = vocabulary.has_verb(first) or (english.is_third_person(first) and not is_pointer)
+  may_open_with_verb =
+    vocabulary.has_verb(first) or (english.is_third_person(first) and not is_pointer)
   for at, word in said.words {
     if word is "it" | "i" | "they" | "you" or opens_inner_clause(word) { break }
     if is_subject_and_verb(vocabulary, said.words[at..], is_start) { return true }
-    if may_be_verb { break }
+    if may_open_with_verb { break }
   }
 
   false
@@ -89,7 +78,7 @@ fn inner_verb(vocabulary: Vocabulary, words: [Text]) -> Text? {
   for at, word in words {
     if word != "to" and not opens_inner_clause(word) { continue }
     inner = predicate(words[at + 1..])
-    if word is "that" | "which" | "who" or (word == "to" and inner.may_have_verb(vocabulary)) {
+    if word is "that" | "which" | "who" or (word == "to" and inner.has_known_verb(vocabulary)) {
       return try inner.words.first()
     }
 
@@ -119,7 +108,7 @@ fn ending_of(vocabulary: Vocabulary, words: [Text]) -> Ending {
     if word != "to" and not opens_inner_clause(word) { continue }
 
     inner = predicate(words[at + 1..])
-    if inner.words.size > 1 and (word != "to" or inner.may_have_verb(vocabulary)) {
+    if inner.words.size > 1 and (word != "to" or inner.has_known_verb(vocabulary)) {
       has_be = inner.words.any(later => later is "is" | "are" | "am")
       return if has_be { :description } else { :list }
     }
@@ -155,16 +144,6 @@ fn is_quality(vocabulary: Vocabulary, words: [Text]) -> Bool {
       and not vocabulary.has_noun(phrase))
 }
 
-// Whether a clause with no subject starts with a verb, or with what's built like one.
-fn opens_with_verb(vocabulary: Vocabulary, said: Predicate) -> Bool {
-  said.starts_with_verb
-    or said.may_have_verb(vocabulary)
-    or (said.words is [first, _, ..]
-      and english.is_third_person(first)
-      and may_be_noun(first)
-      and not vocabulary.has_noun(first))
-}
-
 // What the clauses since the thing was last the subject have brought in, besides the thing.
 type Others {
   is_thing_plural: Bool = false,  // whether that subject was "they"
@@ -188,7 +167,7 @@ fn goes_on_from(vocabulary: Vocabulary, verb: Str, clause: Clause) -> Bool {
     english.is_third_person(verb) == english.is_third_person(first)
   }
 
-  is_in_step and (is_new_word or opens_with_verb(vocabulary, said))
+  is_in_step and (is_new_word or said.has_possible_verb(vocabulary))
 }
 
 // Whether a clause with no subject may be about one of the others.
@@ -203,7 +182,7 @@ fn Others.may_own(self, vocabulary: Vocabulary, clause: Clause) -> Bool {
   if @verb is some(verb) and goes_on_from(vocabulary, verb, clause) { return true }
   if said.starts_with_verb or said.has_linking_verb() { return false }
 
-  is_verb = opens_with_verb(vocabulary, said)
+  is_verb = said.has_possible_verb(vocabulary)
   if @has_doer and is_verb and not english.is_third_person(first) { return true }
 
   // "Tall when young and short when old" are two of a kind.
@@ -232,7 +211,7 @@ fn Others.follow(edit self, vocabulary: Vocabulary, clause: Clause, is_lesson: B
     @has_plural = true
   }
 
-  if opens_with_verb(vocabulary, predicate(clause.words)) {
+  if predicate(clause.words).has_possible_verb(vocabulary) {
     // In "is a plant that makes you cold or wet", she'd take the "wet" to go on from the "is".
     is_under_be = predicate(clause.words).words is ["is" | "am" | "are" | "be", ..]
     @ending = if ending == :object and is_under_be { :description } else { ending }
@@ -273,7 +252,7 @@ fn Others.take_subject(edit self, vocabulary: Vocabulary, clause: Clause, is_les
 fn Others.leave_for(edit self, vocabulary: Vocabulary, clause: Clause, is_lesson: Bool) {
   said = predicate(clause.words)
   if said.has_pronoun()
-      or (clause.link == :stop and (not is_lesson or opens_with_verb(vocabulary, said))) {
+      or (clause.link == :stop and (not is_lesson or said.has_possible_verb(vocabulary))) {
     self = Others { is_thing_plural: opens_with_they(clause) }
   } else if clause.link == :contrast and not is_lesson {
     @verb = none
@@ -281,8 +260,6 @@ fn Others.leave_for(edit self, vocabulary: Vocabulary, clause: Clause, is_lesson
     if @ending != :closed { @ending = :object }
   }
 }
-
-fn Predicate.has_pronoun(self) -> Bool { @is_third_person is not none or @is_about_you }
 
 fn mark_other_subjects(vocabulary: Vocabulary, edit found: [Clause], is_lesson: Bool) {
   var others = Others {}, follows_condition = false
@@ -293,7 +270,7 @@ fn mark_other_subjects(vocabulary: Vocabulary, edit found: [Clause], is_lesson: 
       said = predicate(clause.words)
       is_other_condition = follows_condition
         and clause.link == :alternative
-        and opens_with_verb(vocabulary, said)
+        and said.has_possible_verb(vocabulary)
         and not said.has_pronoun()
       is_other =
         is_other_condition or (not clause.is_about_you and others.may_own(vocabulary, clause))

@@ -32,7 +32,7 @@ fn Context.is_left_by(self, vocabulary: Vocabulary, clause: Clause, said: Predic
   if clause.link is :alternative | :nor { return false }
   is_marked = said.is_emphatic or clause.hedge == :leading
   if said.starts_with_verb or (is_marked and not clause.is_listed) { return true }
-  if clause.is_about_you or not @has_own_verb(vocabulary, clause, said) { return false }
+  if clause.is_about_you or not @reads_as_verb(vocabulary, clause, said) { return false }
 
   // "It never walks and swims" may deny both, but "it doesn't walk and swims" can't.
   is_third_person = english.is_third_person(said.words[0])
@@ -54,9 +54,10 @@ fn Context.is_in_step(self, word: Str) -> Bool {
 
 fn Context.follows_one_word(self) -> Bool { @previous?.property.words.has(' ') == false }
 
-fn Context.has_own_verb(self, vocabulary: Vocabulary, clause: Clause, said: Predicate) -> Bool {
+// Whether she takes a clause with no subject to bring a verb of its own, and not a further object.
+fn Context.reads_as_verb(self, vocabulary: Vocabulary, clause: Clause, said: Predicate) -> Bool {
   if said.has_linking_verb() { return true }
-  if clause.is_listed and not said.has_plain_verb(vocabulary) { return false }
+  if clause.is_listed and not said.has_sure_verb(vocabulary) { return false }
   if not is_action(vocabulary, clause.link, said, self) { return false }
 
   // A verb that's new to her is only plain if it couldn't be a second object.

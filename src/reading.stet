@@ -103,7 +103,7 @@ fn lacking(vocabulary: Vocabulary, words: [Text]) -> Clue? {
 // has to have the right ending, and stand where little else could.
 fn is_action(vocabulary: Vocabulary, link: Link, said: Predicate, context: Context) -> Bool {
   first = said.words.first() else return false
-  if not english.may_be_verb(first) { return false }
+  if not english.has_verb_form(first) { return false }
   is_third_person = english.is_third_person(first)
   is_known = vocabulary.has_verb(first)
   if said.has_helper { return is_known or not is_third_person }
@@ -211,10 +211,10 @@ fn other_item(vocabulary: Vocabulary, said: Predicate, context: Context) -> Clue
   if previous.kind == :does and said.words.size > 1 { return other_phrase(previous, said) }
   if said.words.size > 1 { return none }
 
-  may_be_verb = (vocabulary.has_verb(word) or context.lists_verbs)
+  is_further_verb = (vocabulary.has_verb(word) or context.lists_verbs)
     and english.is_third_person(word) == context.verb_is_third_person
     and (context.denial is none or context.governs_verbs or previous.kind == :does)
-  if may_be_verb or said.starts_with_verb { return none }
+  if is_further_verb or said.starts_with_verb { return none }
   if previous.kind == :does {
     (start, some(_)) = previous.words.cut_last(' ') else return none
     return action(english.words("{start} {word}"), said.is_denial)
@@ -236,7 +236,7 @@ fn read_clause(vocabulary: Vocabulary, clause: Clause, said: Predicate, context:
   if clause.is_unclear { return none }
   if clause.link == :lack { return lacking(vocabulary, clause.words) }
   if said.is_about_you or clause.is_about_you {
-    if not english.may_be_verb(try said.words.first()) { return none }
+    if not english.has_verb_form(try said.words.first()) { return none }
     return action([Text("let"), Text("you")] + said.words, said.is_denial)
   }
 

@@ -88,7 +88,7 @@ pub fn Vocabulary.has_wording(self, property: Property) -> Bool {
 
 pub fn Vocabulary.has_verb(self, word: Str) -> Bool {
   // An old notebook may have had her take "down" for one.
-  english.is_everyday_verb(word) or (@verbs.has(english.stem(word)) and english.may_be_verb(word))
+  english.is_everyday_verb(word) or (@verbs.has(english.stem(word)) and english.has_verb_form(word))
 }
 
 pub fn Vocabulary.has_noun(self, word: Str) -> Bool {

@@ -29,7 +29,7 @@ fn may_go_on(head: Predicate, clause: Clause) -> Bool {
 
   // These may be about the thing: "what can you see but can't walk", "you see me but have no body".
   is_either = verb == "have" or (head.has_object_first() and said.has_helper)
-  english.may_be_verb(verb)
+  english.has_verb_form(verb)
     and not (english.is_third_person(verb)
       or english.opens_object(verb)
       or verb is "am" | "are" | "no")
