@@ -1,6 +1,7 @@
 // Splits a sentence into clauses, and marks how each one goes with the others.
-part adjectives, conditions, not_only, other_subjects, predicates, your_verbs
+part adjectives, conditions, not_only, other_subjects, player_words, predicates, your_verbs
 
+import ./antecedents { Antecedents }
 import ./clues { Clue, Property }
 import ./english
 import ./hedges

@@ -221,12 +221,6 @@ pub fn is_plural(word: Str) -> Bool {
     or (is_third_person(word) and word is not "is" | "has" | "does" | "its" | "this" | "as")
 }
 
-// Whether a later "they" could mean something in these words. The verb after "it" is no plural.
-pub fn has_plural_object(phrase: [Text]) -> Bool {
-  rest = if phrase is ["it", _, ..] { phrase[2..] } else { phrase }
-  rest.any(word => is_plural(word))
-}
-
 // Returns a spelling that a word shares with its plural or its third person. It's only for
 // comparing words, and may not be a word itself.
 pub fn stem(word: Str) -> Text {

@@ -146,13 +146,12 @@ fn is_quality(vocabulary: Vocabulary, words: [Text]) -> Bool {
 
 // What the clauses since the thing was last the subject have brought in, besides the thing.
 type Others {
-  is_thing_plural: Bool = false,  // whether that subject was "they"
-  has_subject: Bool = false,      // as after "its seeds have wings"
-  verb: Text? = none,             // one of theirs, that a further verb may go on from
+  antecedents: Antecedents = Antecedents {},
+  has_subject: Bool = false,  // as after "its seeds have wings"
+  verb: Text? = none,         // one of theirs, that a further verb may go on from
   ending: Ending = :closed,
   has_doer: Bool = false,    // as after "make you laugh"
   has_object: Bool = false,  // one that "without" may be about
-  has_plural: Bool = false,  // one that "they" may mean
 }
 
 // Whether a clause starts with what could be a further verb after one that isn't the thing's. "Can"
@@ -207,9 +206,7 @@ fn Others.follow(edit self, vocabulary: Vocabulary, clause: Clause, is_lesson: B
   words = own_words(clause.words)
   ending = ending_of(vocabulary, words)
   @verb = inner_verb(vocabulary, words) else @verb
-  if is_lesson and not @is_thing_plural and english.has_plural_object(clause.words) {
-    @has_plural = true
-  }
+  if is_lesson { @antecedents.note(clause.words) }
 
   if predicate(clause.words).has_possible_verb(vocabulary) {
     // In "is a plant that makes you cold or wet", she'd take the "wet" to go on from the "is".
@@ -242,7 +239,9 @@ fn Others.take_subject(edit self, vocabulary: Vocabulary, clause: Clause, is_les
   }
 
   is_other = has_own_subject(vocabulary, clause)
-    or (opens_with_they(clause) and clause.link != :stop and (@has_subject or @has_plural))
+    or (opens_with_they(clause)
+      and clause.link != :stop
+      and (@has_subject or @antecedents.has_other_plural))
   if is_other { @has_subject = true }
   is_other
 }
@@ -253,7 +252,7 @@ fn Others.leave_for(edit self, vocabulary: Vocabulary, clause: Clause, is_lesson
   said = predicate(clause.words)
   if said.has_pronoun()
       or (clause.link == :stop and (not is_lesson or said.has_possible_verb(vocabulary))) {
-    self = Others { is_thing_plural: opens_with_they(clause) }
+    self = Others { antecedents: Antecedents { is_thing_plural: opens_with_they(clause) } }
   } else if clause.link == :contrast and not is_lesson {
     @verb = none
     @has_doer = false
@@ -284,20 +283,5 @@ fn mark_other_subjects(vocabulary: Vocabulary, edit found: [Clause], is_lesson: 
     }
 
     follows_condition = clause.words.any(word => english.opens_condition(word))
-  }
-}
-
-// Where a lesson calls the thing "it" or "they", "I" is the player, who is "you" in her lines.
-fn mark_player(edit found: [Clause]) {
-  var is_about_it = false
-  for edit clause in found {
-    if clause.link == :stop { is_about_it = clause.words is ["it" | "they", ..] }
-    is_opinion = predicate(clause.words).words
-      is ["think" | "believe" | "guess" | "suppose" | "doubt", "it" | "they", ..]
-    if clause.words is ["i", ..] and (is_about_it or is_opinion) {
-      clause.is_unclear = true
-    } else if is_about_it {
-      clause.words = english.of_you(clause.words)
-    }
   }
 }

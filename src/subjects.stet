@@ -1,5 +1,6 @@
 // Puts "it" or "they" in place of a thing's name where it starts a sentence of a lesson.
 import unicode
+import ./antecedents { Antecedents }
 import ./clauses
 import ./english
 import ./hedges
@@ -48,19 +49,20 @@ fn with_pronoun(names: [Name], sentence: Str) -> Text {
 }
 
 // Turns "A piano has keys" into "it has keys", and "Moles dig" into "they dig". In "It has eyes.
-// They are green", the "they" isn't the thing, and becomes "those".
+// They are green", the "they" may not be the thing. It becomes "those", which she reads as another
+// subject, since by then a "they" that starts a sentence is always the thing.
 pub fn with_pronouns(names: [Name], text: Str) -> Text {
   lower = unicode.lower(text).replace("’", "'")
-  var turned = List<Text>(), has_other_plural = false
+  var turned = List<Text>(), antecedents = Antecedents {}
   for sentence in clauses.sentences(lower) {
-    if has_other_plural and around(sentence, "they") is some((opening, rest)) {
+    if antecedents.has_other_plural and around(sentence, "they") is some((opening, rest)) {
       turned.push("{opening} those{rest}")
       continue
     }
 
     said = with_pronoun(names, sentence)
-    has_other_plural =
-      around(said, "they") is none and english.has_plural_object(english.words(said))
+    antecedents = Antecedents { is_thing_plural: around(said, "they") is not none }
+    if not antecedents.is_thing_plural { antecedents.note(english.words(said)) }
     turned.push(said)
   }
 
