@@ -1,5 +1,12 @@
 // Splits a sentence into clauses, and marks how each one goes with the others.
-part adjectives, conditions, not_only, other_subjects, player_words, predicates, your_verbs
+part adjectives
+part conditions
+part loose_ends
+part not_only
+part other_subjects
+part player_words
+part predicates
+part your_verbs
 
 import ./antecedents { Antecedents }
 import ./clues { Clue, Property }
