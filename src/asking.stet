@@ -82,15 +82,21 @@ fn Keeper.begin_round(edit self, take riddle: Riddle) {
   @round = Round { riddle }
 }
 
+// Puts her open riddle away once its answer has been said, where "explain" can find it.
+fn Keeper.close_round(edit self, is_explained: Bool = true) {
+  round = @round.take() else panic("only an open round is closed")
+  if is_explained { explain(round.riddle) }
+  @last_riddle = round.riddle
+}
+
 // Lets out the answer of any open riddle, to make way for another.
 fn Keeper.give_away(edit self) {
   claim @round is none and @keeps_scores_of(old @contest)
   claim if old @round is none or old @contest is none { @contest == old @contest }
 
-  round = @round.take() else return
+  round = @round else return
   Room.say("That one was {round.riddle.answer.name}.")
-  if @contest is not none { explain(round.riddle) }
-  @last_riddle = round.riddle
+  @close_round(is_explained: @contest is not none)
   @count_riddle()
 }
 
@@ -179,9 +185,7 @@ fn Keeper.explain_last_riddle(self) {
 fn Keeper.end_round(edit self) {
   claim @round is none and @solved == old @solved
 
-  round = @round.take() else panic("only an open round is ended")
-  explain(round.riddle)
-  @last_riddle = round.riddle
+  @close_round()
   @count_riddle()
   Room.say(@one_of(["Another?", "Shall I make another?", "The night's young. Another?"]))
 }

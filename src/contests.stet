@@ -4,9 +4,9 @@ import ./english
 
 const max_climbers = 6
 const riddles_each = 2
-const first_worth = 8
-const least_worth = 3
-const points_for_fit = 2  // for a guess that fits, but isn't her own answer
+pub const first_worth = 8
+pub const least_worth = 3
+pub const points_for_fit = 2  // for a guess that fits, but isn't her own answer
 
 pub data Climber { name: Text, points: Size = 0 }
 

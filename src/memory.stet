@@ -112,6 +112,32 @@ spec fn Keeper.can_go_back_to(self, count: Size) -> Bool {
     }
 }
 
+// Some of her lessons: those from one on, or those about one thing.
+type Selection = from(at: Size) | about(Name)
+
+// Her stock can't unlearn anything, so she builds it afresh from the lessons that are left.
+fn Keeper.drop_lessons(edit self, selection: Selection) {
+  proved require match selection {
+    :from(at) => @can_go_back_to(at)
+    :about(_) => @round is none
+  }
+
+  match selection {
+    :from(at) => @lessons.truncate(at)
+    :about(name) => {
+      @lessons.retain(lesson => not lesson.is_about(name, @lore))
+      prove every lesson in @lessons { not lesson.is_about(name, @lore) }
+    }
+  }
+
+  @stock = with_lessons(@lore, @lessons)
+}
+
+fn Keeper.report_unstruck(edit self, failure: notebook.Failure) {
+  Room.say("But I can't strike it out of my notebook: {failure.message}")
+  @has_lost_notes = true
+}
+
 // Drops one of her lessons. Any that came after it only repeated what she knew, and go with it.
 fn Keeper.take_back(edit self, at: Size) {
   require at < @lessons.size
@@ -127,17 +153,13 @@ fn Keeper.take_back(edit self, at: Size) {
     or @has_lost_notes
     or every lesson in (old @lessons)[at..] { notebook.take_back(_, lesson) returned _ }
 
-  dropped = @lessons.split_off(at)
-  @stock = with_lessons(@lore, @lessons)
+  dropped = copy @lessons[at..]
+  @drop_lessons(:from(at))
   Room.say("I've dropped {gain_from(dropped[0])}. Go on.")
 
   path = @notebook_path else return
   for lesson in reverse dropped {
-    notebook.take_back(path, lesson) catch e {
-      Room.say("But I can't strike it out of my notebook: {e.message}")
-      @has_lost_notes = true
-      return
-    }
+    notebook.take_back(path, lesson) catch e { return @report_unstruck(e) }
   }
 }
 
@@ -176,14 +198,9 @@ fn Keeper.forget(edit self, name: Name) {
     return Room.say("Nobody has taught me anything about {known_as}, and what I know I keep.")
   }
 
-  @lessons.retain(lesson => not lesson.is_about(name, @lore))
-  prove every lesson in @lessons { not lesson.is_about(name, @lore) }
-  @stock = with_lessons(@lore, @lessons)
+  @drop_lessons(:about(name))
   Room.say("I've forgotten all that I was taught about {known_as}.")
 
   path = @notebook_path else return
-  notebook.strike_out(path, name, @lore) catch e {
-    Room.say("But I can't strike it out of my notebook: {e.message}")
-    @has_lost_notes = true
-  }
+  notebook.strike_out(path, name, @lore) catch e { @report_unstruck(e) }
 }

@@ -34,9 +34,10 @@ fn say_rules(contest: Contest) {
   Room.say(
     "A contest of {contest.riddle_count()} riddles, then, for "
       + "{english.listed(contest.climbers.map(climber => climber.name))}. I tell each a line at a "
-      + `time, and on your turn you guess or say "pass". My own answer wins 8, less one for each `
-      + "turn taken, but never under 3. Anything else that fits scores 2, and the riddle goes on. "
-      + `You can say "score" or "end contest" at any time.`
+      + `time, and on your turn you guess or say "pass". My own answer wins `
+      + "{contests.first_worth}, less one for each turn taken, but never under "
+      + "{contests.least_worth}. Anything else that fits scores {contests.points_for_fit}, and the "
+      + `riddle goes on. You can say "score" or "end contest" at any time.`
   )
 }
 
@@ -126,10 +127,9 @@ fn Keeper.count_riddle(edit self) {
 
 fn Keeper.end_contest(edit self) {
   if @contest is none { return say_how_to_start() }
-  if @round.take() is some(round) {
+  if @round is some(round) {
     Room.say("It was {round.riddle.answer.name}.")
-    explain(round.riddle)
-    @last_riddle = round.riddle
+    @close_round()
   }
 
   @name_winners()

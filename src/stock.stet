@@ -69,9 +69,7 @@ pub fn Stock.all_known_of(self, name: Name) -> Thing {
 }
 
 // Only her lore gives a thing more than one name.
-pub fn Lesson.is_about(self, name: Str, lore: Stock) -> Bool {
-  name_key(@name) == name_key(name) or (lore.find(name) is some(at) and lore.find(@name) == at)
-}
+pub fn Lesson.is_about(self, name: Str, lore: Stock) -> Bool { lore.is_same_name(@name, name) }
 
 // Whether two stocks know the same of the thing with this name, or neither knows it.
 pub spec fn Stock.agrees_on(self, name: Str, other: Stock) -> Bool {
