@@ -162,13 +162,13 @@ fn near_clues_of(stock: Stock, answer: Thing) -> NearClues {
 }
 
 // Whether she has no view of a clue, or none but a presumption.
-fn is_untold(thing: Thing, clue: Clue) -> Bool {
+fn has_no_view(thing: Thing, clue: Clue) -> Bool {
   thing.sense(clue.property) is none | some(:presumably_not)
 }
 
 fn might_fit_clue(clue: Clue, rival: Thing, near_clues: NearClues) -> Bool {
   rival.fits(clue)
-    or (is_untold(rival, clue)
+    or (has_no_view(rival, clue)
       and near_clues.get(clue) is some(near)
       and near.any(other => rival.fits(other)))
 }

@@ -191,8 +191,9 @@ pub fn Stock.learn(edit self, lesson: Lesson) -> Size {
   claim result < @things.size and @find(lesson.name) == result
   claim every fact in lesson.facts { @things[result].facts.has(fact.property) }
 
-  // No thing is lost, and no clue that was true of one stops being true.
-  claim @things.size >= old @things.size
+  // No thing is lost, none but this one is gained, and no clue that was true of one stops being
+  // true.
+  claim @things.size == max(old @things.size, result + 1)
   claim every at, thing in old @things {
     @things[at].name == thing.name and every clue: Clue {
       if is_true(clue, thing) { is_true(clue, @things[at]) }
@@ -206,7 +207,6 @@ pub fn Stock.learn(edit self, lesson: Lesson) -> Size {
     or ((old self).find(lesson.name) is none
       and result == old @things.size
       and @things[result].name == lesson.name)
-  claim @things.size == max(old @things.size, result + 1)
   claim every at, thing in old @things { at == result or identical(@things[at], thing) }
   claim every key: Text {
     @positions.get(key)

@@ -146,15 +146,14 @@ pub fn Thing.learn(edit self, fact: Fact) -> Bool {
     if is_true(clue, old self) { is_true(clue, self) }
   }
 
-  // A fact on something new is always taken in, and no other fact changes.
-  claim if not (old @facts).has(fact.property) { result }
+  // She takes in just the facts that she's open to, and no other fact changes.
+  claim result == (old self).is_open_to(fact)
   claim if result { @facts.get(fact.property) == fact.sense } else { identical(self, old self) }
   claim every other: Property {
     other == fact.property or @facts.get(other) == (old @facts).get(other)
   }
 
   claim @name == old @name
-  claim result == (old self).is_open_to(fact)
 
   if @facts.get(fact.property) is some(held) and not gives_way(held, fact.sense) { return false }
   @facts[fact.property] = fact.sense
