@@ -419,6 +419,20 @@ fn with_listed_properties() -> Keeper {
   Keeper.new(lore.parse("a comb", [listed_properties], ""), 1)
 }
 
+// Returns the clues by which she'd solve a riddle.
+fn Keeper.clues_in(self, riddle: Str) -> List<Clue> {
+  solver.understand(@stock.vocabulary, reading.read(@stock.vocabulary, riddle)).clues
+}
+
+// What she takes from some lines in a lesson, and then from the same lines as a riddle.
+data Taken { senses: List<(Text, Sense)>, is_followed: Bool, clues: List<Clue> }
+
+fn taken_from(text: Str) -> Taken {
+  var host = with_listed_properties()
+  is_followed = not host.talk("teach a ghost|{text}").contains("I can't follow")
+  Taken { senses: host.senses("ghost"), is_followed, clues: host.clues_in(text.replace("|", ". ")) }
+}
+
 // A way to open a denial, three items that may follow it, and how she'd deny each of them.
 const denied_lists: List<(Text, Text, Text)> = [
   ("has no", "legs|fins|arms", "have no legs|have no fins|have no arms"),
@@ -447,22 +461,18 @@ const denied_lists: List<(Text, Text, Text)> = [
   ("goes with no", "legs|fins|arms", "have no legs|have no fins|have no arms"),
 ]
 
-// Returns what she learns from a lesson, and what she goes by in a riddle and in a further line.
-fn taken_from(predicate: Str) -> List<List<Text>> {
+// Returns the lines that she has of a predicate, in each place where a player may say it: a lesson,
+// a riddle and a further line.
+fn lines_in_each_place(predicate: Str) -> List<List<Text>> {
   var host = with_listed_properties()
-  _ = host.reply(["teach a worm", "it {predicate}"])
-  var taken: List<List<Text>> = [host.could_say("worm")]
+  _ = host.talk("teach a worm|it {predicate}")
 
   // She now has the lesson's words, so none of them baffles her.
   :own_riddle(verse) = requests.parse("Riddle me this, what {predicate}?") else panic("no riddle")
   some(:further_line(line)) =
     replies.retort_in(host.stock, "No, it {predicate}") else panic("no further line")
-  for text in [verse, line] {
-    heard = reading.read(host.stock.vocabulary, text)
-    taken.push(solver.understand(host.stock.vocabulary, heard).clues.map(clue => clue.after_i()))
-  }
-
-  taken.map(clues => clues.filter(clue => clue != "go").sorted())
+  solved_by = [verse, line].map(text => host.clues_in(text).map(clue => clue.after_i()))
+  ([host.could_say("worm")] + solved_by).map(clues => clues.filter(clue => clue != "go").sorted())
 }
 
 fn rotated(items: Str, by: Size) -> List<Text> {
@@ -476,8 +486,8 @@ test "a denial reaches each item of a list that closes with or, and nothing that
     [a, b, c] = rotated(items, turn) else panic("three items")
     for list in ["{a}, {b} or {c}", "{a}, {b}, or {c}", "{a}, {b} nor {c}", "{a} or {b} or {c}"] {
       denied = rotated(denials, 0).sorted()
-      expect taken_from("{opener} {list}") == List.filled(3, denied)
-      expect taken_from("is wet, {opener} {list}, and is dull")
+      expect lines_in_each_place("{opener} {list}") == List.filled(3, denied)
+      expect lines_in_each_place("is wet, {opener} {list}, and is dull")
         == List.filled(3, (denied + ["am wet", "am dull"]).sorted())
     }
   }
@@ -489,7 +499,7 @@ test "however a list goes on after a denial, she affirms none of it" {
     [a, b, c] = rotated(items, turn) else panic("three items")
     if c == "has legs" or b == "has legs" { continue }  // That starts afresh, unless "or" follows.
     for list in ["{a} and {b}", "{a}, {b}", "{a}, {b} and {c}", "{a} and {b} or {c}", "{a}/{b}"] {
-      for clues in taken_from("{opener} {list}") {
+      for clues in lines_in_each_place("{opener} {list}") {
         expect clues.has(rotated(denials, turn)[0])
         expect clues.filter(clue => not rotated(denials, 0).has(clue)) == []
       }
@@ -498,11 +508,10 @@ test "however a list goes on after a denial, she affirms none of it" {
 }
 
 test "she affirms nothing that follows a denial that she can't place" {
-  var host = with_listed_properties()
+  host = with_listed_properties()
   start = each("is a thing that can't", "was never able to", "is unable to", "would not")
-  heard = reading.read(host.stock.vocabulary, "it {start} walk, {each("sing or", "sing and")} swim")
-  expect solver.understand(host.stock.vocabulary, heard).clues.filter(clue => not clue.is_denial)
-    == []
+  clues = host.clues_in("it {start} walk, {each("sing or", "sing and")} swim")
+  expect clues.filter(clue => not clue.is_denial) == []
 }
 
 test "a further line may open with its denial" {
@@ -1062,19 +1071,10 @@ test "both turns of phrase are followed in a riddle" {
     .starts_with("I know something that runs (we say that water runs) and roars (")
 }
 
-// Returns what she takes from some lines in a lesson, and then from the same lines as a riddle.
-fn taken_from_lines(text: Str) -> (List<(Text, Sense)>, List<Clue>, Bool) {
-  var host = with_listed_properties()
-  _ = host.reply(["teach a ghost"] + text.split('|').list())
-  is_followed = not Room.heard.contains("I can't follow")
-  heard = reading.read(host.stock.vocabulary, text.replace("|", ". "))
-  (host.senses("ghost"), solver.understand(host.stock.vocabulary, heard).clues, is_followed)
-}
-
 fn expect_same_as(line: Str, sentences: Str) {
-  (senses, clues, is_followed) = taken_from_lines(sentences)
-  expect is_followed and senses.size == sentences.count("|") + 1 and clues.size == senses.size
-  expect taken_from_lines(line) == (senses, clues, true)
+  (expected, count) = (taken_from(sentences), sentences.count("|") + 1)
+  expect expected.is_followed and expected.senses.size == count and expected.clues.size == count
+  expect taken_from(line) == expected
 }
 
 test "each verb that you can or can't do to a thing is taken as in a sentence of its own" {
@@ -1220,10 +1220,18 @@ const chances_to_explain: List<Text> = [
   "a plank|yes|no|sort of: REPLY",
 ]
 
-// Returns the senses in which she has been taught that anything is flat.
-fn flatness_after(conversation: Str) -> List<Sense> {
+// Each way of reaching a question of hers on whether a thing is flat, outside an argument.
+const questions_on_flatness: List<Text> = [
+  "a plank|yes|no|REPLY",
+  "What is flat?|a plank|REPLY",
+  "What is flat and cuts?|a saw|REPLY",
+]
+
+// Returns the senses in which she has been taught that anything is flat. `reply` takes the place of
+// REPLY in the conversation.
+fn flatness_after(conversation: Str, reply: Str = "") -> List<Sense> {
   var host = asking_about_comb()
-  _ = host.reply(conversation.split('|').list())
+  _ = host.talk(conversation.replace("REPLY", reply))
   host.lessons
     .flat_map(lesson => lesson.facts)
     .filter_map(fact => if fact.property.words == "flat" { fact.sense } else { none })
@@ -1244,7 +1252,7 @@ test "however it's put, a denial isn't taken for a double meaning" {
     "it isn't level",
     "it is not level on top",
   ] {
-    senses = flatness_after(conversation.replace("REPLY", denial))
+    senses = flatness_after(conversation, denial)
     expect senses.filter(sense => sense != :surely_not) == []
   }
 }
@@ -1252,8 +1260,7 @@ test "however it's put, a denial isn't taken for a double meaning" {
 test "however it's put, a hedge isn't taken for a double meaning" {
   (conversation, hedge) = (each(chances_to_explain), each(hedge_words))
   for reply in ["HEDGE", "it HEDGE is", "it is HEDGE level", "it is HEDGE flat on top"] {
-    expect flatness_after(conversation.replace("REPLY", reply.replace("HEDGE", hedge)))
-      == [:sometimes]
+    expect flatness_after(conversation, reply.replace("HEDGE", hedge)) == [:sometimes]
   }
 }
 
@@ -1266,7 +1273,7 @@ test "a hedge or a denial counts when it comes before because" {
 test "a real explanation may have a denial or a hedge in it" {
   conversation = each(chances_to_explain)
   for reason in ["it has no bumps", "it isn't flat but its note is", "its note is often flat"] {
-    expect flatness_after(conversation.replace("REPLY", reason)) == [:figuratively(reason)]
+    expect flatness_after(conversation, reason) == [:figuratively(reason)]
   }
 }
 
@@ -1507,7 +1514,7 @@ test "a reply that explains nothing is no double meaning, wherever it's given" {
     "I think so",
     "a bit",
   ] {
-    senses = flatness_after(conversation.replace("REPLY", reply))
+    senses = flatness_after(conversation, reply)
     expect senses.filter(sense => sense != :surely_not) == []
   }
 }
@@ -1518,24 +1525,9 @@ test "no doubt is not a no" {
   expect host.could_say("rake") == ["have teeth"]
 }
 
-// Each way of reaching her question whether a thing is flat.
-const chances_to_answer: List<Text> = [
-  "a plank|yes|no|REPLY",
-  "a river|but|its rocks are teeth|REPLY|never mind",
-  "What is flat and cuts?|a saw|REPLY",
-]
-
-// Returns each line about flatness that she could say of anything but a comb.
-fn flat_lines_after(conversation: Str, reply: Str) -> List<Text> {
-  var host = asking_about_comb()
-  _ = host.reply(conversation.replace("REPLY", reply).split('|').list())
-  ["plank", "river", "saw"]
-    .flat_map(name => host.could_say(name))
-    .filter(line => line.ends_with(" flat"))
-}
-
 test "a yes or a no that's taken back or qualified gives her no line" {
-  (conversation, opening) = (each(chances_to_answer), each("yes", "yeah", "no", "nope"))
+  conversation = each(questions_on_flatness + ["a river|but|its rocks are teeth|REPLY|never mind"])
+  opening = each("yes", "yeah", "no", "nope")
   opposite = if opening.starts_with("y") { "it isn't" } else { "it is" }
   for rest in [
     opposite,
@@ -1547,26 +1539,26 @@ test "a yes or a no that's taken back or qualified gives her no line" {
     "unless it's bent",
     "it sometimes lies flat",
   ] {
-    expect flat_lines_after(conversation, "{opening}, {rest}") == []
+    expect flatness_after(conversation, "{opening}, {rest}").all(sense => sense == :sometimes)
   }
 
   for reply in ["no doubt", "no clue", "no one knows", "no question about it"] {
-    expect not flat_lines_after(conversation, reply).has("am not flat")
+    expect not flatness_after(conversation, reply).has(:surely_not)
   }
 }
 
 test "a yes or a no is taken if it only repeats itself, and not if it's added to" {
   conversation = "What is flat and cuts?|a saw|REPLY"
   for reply in ["yes", "yes it is", "Yeah, of course"] {
-    expect flat_lines_after(conversation, reply) == ["am flat"]
+    expect flatness_after(conversation, reply) == [:plainly]
   }
 
   for reply in ["no way", "no it isn't", "no, never", "no, because it's bumpy", "nope"] {
-    expect flat_lines_after(conversation, reply) == ["am not flat"]
+    expect flatness_after(conversation, reply) == [:surely_not]
   }
 
   for reply in ["yes, like a sheet", "no, it's bumpy", "no it has bumps", "no (in winter)"] {
-    expect flat_lines_after(conversation, reply) == [] and Room.heard.ends_with(`mind".` + "\n")
+    expect flatness_after(conversation, reply) == [] and Room.heard.ends_with(`mind".` + "\n")
   }
 }
 
@@ -1659,10 +1651,10 @@ test "however a denial is spelled, she takes the same from it" {
     "it ain't hot",
     "it mustn't swim",
   ])
-  expected = taken_from_lines(line)
-  expect expected.1.all(clue => clue.is_denial)
+  expected = taken_from(line)
+  expect expected.clues.all(clue => clue.is_denial)
   for mark in ["", "’", "‘", "`", "´", "ʼ"] {
-    expect taken_from_lines(line.replace("'", mark)) == expected
+    expect taken_from(line.replace("'", mark)) == expected
   }
 }
 
@@ -1678,10 +1670,9 @@ test "however a denial is implied, she doesn't go by its opposite" {
     ("it has fins instead of ITEM", "legs|arms"),
     ("it has everything except ITEM", "legs|arms"),
   ])
-  vocabulary = with_listed_properties().stock.vocabulary
+  host = with_listed_properties()
   for item in items.split('|') {
-    heard = reading.read(vocabulary, pattern.replace("ITEM", item))
-    expect solver.understand(vocabulary, heard).clues.filter(clue => not clue.is_denial) == []
+    expect host.clues_in(pattern.replace("ITEM", item)).filter(clue => not clue.is_denial) == []
   }
 }
 
@@ -1743,9 +1734,7 @@ test "a condition on a denial stays in its line, and isn't solved by as if it we
   expect host.could_say("mole").join("|") == kept
   if kept.is_empty() and not line.contains(" but ") { return }
 
-  vocabulary = with_listed_properties().stock.vocabulary
-  expect solver.understand(vocabulary, reading.read(vocabulary, line)).clues
-    .all(clue => { clue.after_i() == "eat" })
+  expect with_listed_properties().clues_in(line).all(clue => clue.after_i() == "eat")
 }
 
 test "a part that's no condition still stands by itself" {
@@ -1801,7 +1790,7 @@ test "a verb that can only be the thing's is learned" {
     ("it likes to hop and swims", "it likes to hop|it swims"),
     ("I belong to you and swim", "I belong to you|I swim"),
   ])
-  expect taken_from_lines(line) == taken_from_lines(sentences)
+  expect taken_from(line) == taken_from(sentences)
 }
 
 test "a millipede's numbers stay whole" {

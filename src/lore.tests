@@ -148,16 +148,11 @@ test "she reads each wording in her lore as it was said, or as one that means ju
   expect swaps == []
 }
 
-fn guess_from(stock: Stock, phrase: Str) -> Text? {
-  understood = solver.understand(stock.vocabulary, reading.read(stock.vocabulary, "I {phrase}"))
-  solver.best_guess(stock, understood.clues, [])?.name
-}
-
 test "in a riddle, each wording leads her to the same guess as the first of its entry" {
   stock = starting_stock()
   for (wording, first) in all_wordings() {
     if wording == first { continue }
-    expect guess_from(stock, wording) == guess_from(stock, first)
-    expect guess_from(stock, wording) is not none
+    guess = solver.first_guess(stock, "I {wording}")
+    expect guess is not none and guess == solver.first_guess(stock, "I {first}")
   }
 }

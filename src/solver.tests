@@ -2,7 +2,7 @@ import random
 import ./lore
 import ./stock { Stock }
 
-fn first_guess(stock: Stock, riddle: Str) -> Text? {
+pub fn first_guess(stock: Stock, riddle: Str) -> Text? {
   understood = understand(stock.vocabulary, reading.read(stock.vocabulary, riddle))
   best_guess(stock, understood.clues, [])?.name
 }

@@ -15,9 +15,6 @@ test "a newt that doesn't swim in winter may still swim" {
   expect host.talk("{newt_lesson}|{each("no, never", "no, it doesn't")}").contains("I never swim")
 }
 
-// Each way of reaching a question of hers on whether a thing is flat, outside an argument.
-const questions_on_flatness: List<Text> = ["a plank|yes|no|REPLY", "What is flat?|a plank|REPLY"]
-
 // A yes or a no that stands alone or repeats itself, and the sense that it gives.
 const plain_answers: List<(Text, Sense)> = [
   ("yes", :plainly),
@@ -49,8 +46,8 @@ test "she asks again whatever else follows a yes or a no, and keeps only the nex
   rest = picked(further_words, picks).join(" ")
   for (answer, _) in plain_answers {
     reply = "{answer}{if has_comma { "," } else { "" }} {rest}"
-    expect flatness_after(conversation.replace("REPLY", reply)) == []
-    expect flatness_after(conversation.replace("REPLY", "{reply}|sometimes")) == [:sometimes]
+    expect flatness_after(conversation, reply) == []
+    expect flatness_after(conversation, "{reply}|sometimes") == [:sometimes]
   }
 }
 
@@ -217,7 +214,7 @@ test "what can only be the thing's own is still learned" {
     ("its tail is long and it swims and sings", "it swims|it sings"),
     ("its tail is long. Has legs and swims", "it has legs|it swims"),
   ])
-  expect taken_from_lines(line).0 == taken_from_lines(sentences).0
+  expect taken_from(line).senses == taken_from(sentences).senses
 }
 
 test "talk in a lesson isn't learned" {
