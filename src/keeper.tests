@@ -22,9 +22,9 @@ fn Player.prepare(edit self, script: [Str]) {
 
 with Room = Player {}
 
-// Returns all that she says in reply to these lines.
-fn Keeper.reply(edit self, script: [Str]) -> Text {
-  Room.prepare(script)
+// Returns all that she says in reply to these lines, which have a | between them.
+fn Keeper.talk(edit self, script: Str) -> Text {
+  Room.prepare(script.split('|').list())
   @converse() catch Ending.goodnight {}
   Room.heard
 }
@@ -74,38 +74,38 @@ fn asking_about_comb() -> Keeper {
 
 test "the right guess ends the riddle, and she explains it" {
   var host = asking_about_comb()
-  expect host.reply(["again"]) == "  I have teeth, but I never bite.\n  I am flat.\n"
-  expect not host.reply(["explain"]).contains("prongs")
-  expect host.reply(["Is it combs?"]).contains(": a comb.\n  I have teeth: its prongs are teeth.\n")
+  expect host.talk("again") == "  I have teeth, but I never bite.\n  I am flat.\n"
+  expect not host.talk("explain").contains("prongs")
+  expect host.talk("Is it combs?").contains(": a comb.\n  I have teeth: its prongs are teeth.\n")
   expect host.round is none and host.solved == 1
-  expect host.reply(["explain"]).starts_with("It was a comb.\n  I have teeth: its prongs")
+  expect host.talk("explain").starts_with("It was a comb.\n  I have teeth: its prongs")
 }
 
 test "a wrong guess is told why, and earns a line" {
   var host = asking_about_comb()
-  reply = host.reply(["hound"])
+  reply = host.talk("hound")
   expect reply.contains("A dog has teeth, I grant you, but it bites. You've earned another line:")
   expect reply.contains("  You'll find the letter ")
-  expect host.reply(["river"]).contains("A river has no teeth, so far as I know.")
+  expect host.talk("river").contains("A river has no teeth, so far as I know.")
   expect host.round?.riddle.lines.size == 4 and host.solved == 0
 }
 
 test "giving up or moving on lets the answer out" {
   var host = asking_about_comb()
-  expect host.reply([each("give up", "another")]).contains(" was a comb.\n")
+  expect host.talk(each("give up", "another")).contains(" was a comb.\n")
   expect host.solved == 0
 }
 
 test "she goes through her whole stock before she repeats an answer" {
   var host = Keeper.new(lore.starting_stock(), 1)
-  for _ in 0..host.stock.things.size { _ = host.reply(["riddle"]) }
+  for _ in 0..host.stock.things.size { _ = host.talk("riddle") }
   expect host.asked.size == host.stock.things.size
-  expect host.reply(["riddle"]).contains("What am I?")
+  expect host.talk("riddle").contains("What am I?")
 }
 
 test "a new thing that fits every line wins, and joins her stock" {
   var host = asking_about_comb()
-  reply = host.reply(["a rake", "in a way", "its tines are teeth", "no", "what?", "sometimes"])
+  reply = host.talk("a rake|in a way|its tines are teeth|no|what?|sometimes")
   expect reply.contains("Does it have teeth?\nIn what way?")
   expect reply.contains("Does it bite?\nIs it flat?\nSay \"yes\"")
   expect reply.contains("a rake fits every line") and reply.contains("I had a comb in mind.")
@@ -116,7 +116,7 @@ test "a new thing that fits every line wins, and joins her stock" {
 
 test "a new thing that fails a line is ruled out, and isn't kept" {
   var host = asking_about_comb()
-  reply = host.reply(["a shark", "yes", "yes"])
+  reply = host.talk("a shark|yes|yes")
   expect reply.contains("A shark has teeth, I grant you, but it bites. You've earned another line:")
   expect host.round?.riddle.lines.last()?.rules_out(Thing.new("a shark")) == true
   expect host.stock.find("shark") is none
@@ -124,27 +124,27 @@ test "a new thing that fails a line is ruled out, and isn't kept" {
 
 test "she gives no verdict that neither of them is sure of" {
   var host = asking_about_comb()
-  expect host.reply(["a rake", "yes", "no idea", "yes"]).ends_with("the riddle stands.\n")
+  expect host.talk("a rake|yes|no idea|yes").ends_with("the riddle stands.\n")
   expect host.round?.riddle.lines.size == 2 and host.solved == 0
 }
 
 test "she checks a name that's near one of hers" {
   var host = asking_about_comb()
-  expect host.reply(["rivre", "yes"]).starts_with("Do you mean a river?\n")
-  expect host.reply(["a pocket comb", "yes"]).contains(": a comb.")
+  expect host.talk("rivre|yes").starts_with("Do you mean a river?\n")
+  expect host.talk("a pocket comb|yes").contains(": a comb.")
 }
 
 test "the player can break off her questions" {
   var host = asking_about_comb()
-  expect host.reply(["a rake", "never mind"]).ends_with("We'll let it drop.\n")
-  expect host.reply(["a rake", "yes", "give up"]).contains("It was a comb.")
+  expect host.talk("a rake|never mind").ends_with("We'll let it drop.\n")
+  expect host.talk("a rake|yes|give up").contains("It was a comb.")
   expect host.stock.find("rake") is none
 }
 
 test "an argument is judged by the lines that came before the guess" {
   var host = asking_about_comb()
-  _ = host.reply(["a saw"])
-  reply = host.reply(["but it is flat!", "it's cut from a sheet of steel"])
+  _ = host.talk("a saw")
+  reply = host.talk("but it is flat!|it's cut from a sheet of steel")
   expect reply.starts_with("Convince me that it is flat.")
     and reply.contains("a saw fits every line")
 
@@ -154,125 +154,119 @@ test "an argument is judged by the lines that came before the guess" {
 
 test "an objection may bring its own reason" {
   var host = asking_about_comb()
-  expect host.reply(["a saw", "but it's flat because it's a sheet"]).contains("so you win")
+  expect host.talk("a saw|but it's flat because it's a sheet").contains("so you win")
   expect host.stock.things[1].facts.values().has(:figuratively("it's a sheet"))
 }
 
 test "a reason for some other clue doesn't win the point" {
   var host = asking_about_comb()
-  _ = host.reply(["a saw"])
-  expect host.reply(["but it has teeth because it cuts"])
-    .starts_with("Convince me that it is flat.")
+  _ = host.talk("a saw")
+  expect host.talk("but it has teeth because it cuts").starts_with("Convince me that it is flat.")
 }
 
 test "every failed clue has to be won, and a lost argument teaches her nothing" {
   var host = asking_about_comb()
   before = copy host.stock.things
-  reply = host.reply(["a river", "but", "its rocks are like teeth", "no"])
+  reply = host.talk("a river|but|its rocks are like teeth|no")
   expect reply.contains("You have 2 points") and reply.ends_with("Then my ruling stands.\n")
   expect host.stock.things == before and host.solved == 0
 }
 
 test "she stands firm on plain fact" {
   var host = asking_about_comb()
-  expect host.reply(["but"]).starts_with("Make a guess first")
-  expect host.reply(["a dog", "but mine doesn't"])
+  expect host.talk("but").starts_with("Make a guess first")
+  expect host.talk("a dog|but mine doesn't")
     .ends_with("I said that I never bite, and a dog bites, in the plainest sense.\n")
-  expect host.reply(["a yew", "but"]).contains("I told you: You'll find the letter")
+  expect host.talk("a yew|but").contains("I told you: You'll find the letter")
 }
 
 test "a bare contradiction is no argument" {
   var host = asking_about_comb()
-  reply = host.reply(["a plate", "no", "but", "it just does", each("yes", "It has teeth!")])
+  reply = host.talk("a plate|no|but|it just does|{each("yes", "It has teeth!")}")
   expect reply.contains("I have to be able to explain it.\nNot literally")
   expect host.solved == 0
 }
 
 fn between_riddles() -> Keeper {
   var host = asking_about_comb()
-  _ = host.reply(["give up"])
+  _ = host.talk("give up")
   host
 }
 
 test "a thing that she's taught joins her stock, and she makes a riddle of it" {
   var host = between_riddles()
-  reply = host.reply([
-    "teach",
-    "a piano",
-    "A piano has keys (the black and white kind) but never opens a lock",
-    "the lid",
-    "done",
-  ])
+  reply = host.talk(
+    "teach|a piano|A piano has keys (the black and white kind) but never opens a lock|the lid|done"
+  )
   expect reply.contains("So it has keys (the black and white kind) and never opens a lock.\n")
   expect reply.contains(`I can't follow "the lid"`)
   expect reply.ends_with("  I have keys, but I never open a lock.\n")
-  expect host.reply(["things"]) == "I know 5 things: comb, dog, piano, river and saw.\n"
-  expect host.reply(["about pianos"])
+  expect host.talk("things") == "I know 5 things: comb, dog, piano, river and saw.\n"
+  expect host.talk("about pianos")
     .ends_with("  It has keys (the black and white kind).\n  It never opens a lock.\n")
-  expect host.reply(["riddle", "riddle", "riddle", "riddle"]).contains("I have keys")
+  expect host.talk("riddle|riddle|riddle|riddle").contains("I have keys")
 }
 
 test "she asks after the other half of a contradiction, and says if she can't tell things apart" {
   var host = between_riddles()
-  reply = host.reply(["teach a rake", "it has teeth", "", "no"])
+  reply = host.talk("teach a rake|it has teeth||no")
   expect reply.contains("You say that it has teeth.\nDoes it bite?\n")
   expect reply.contains("fits a comb too")
-  expect host.reply(["teach a rake", "it gathers hay", "done"]).contains("  I gather hay.\n")
+  expect host.talk("teach a rake|it gathers hay|done").contains("  I gather hay.\n")
 }
 
 test "she won't be taught what would make her riddle a lie" {
   var host = asking_about_comb()
-  reply = host.reply(["teach a comb", "it bites and is not flat", "done", "comb"])
+  reply = host.talk("teach a comb|it bites and is not flat|done|comb")
   expect reply.contains("I know that a comb never bites.") and reply.contains("a comb is flat.")
   expect host.solved == 1
 }
 
 test "a name with nothing to it isn't kept" {
   var host = between_riddles()
-  _ = host.reply(["teach a thingummy", "done"])
+  _ = host.talk("teach a thingummy|done")
   expect host.stock.things.size == 4
 }
 
 test "she solves a riddle of one line or several, and her own stays open" {
   var host = asking_about_comb()
-  expect host.reply(["What runs but never bites?", "yes"])
+  expect host.talk("What runs but never bites?|yes")
     .starts_with("I know something that runs (water runs) and never bites. Is it a river?\n")
-  expect host.reply(["my turn", "I have teeth", "and I run", "What am I?", "a dog"])
-    .contains("Is it a dog?\n")
+  expect host.talk("my turn|I have teeth|and I run|What am I?|a dog").contains("Is it a dog?\n")
   expect not Room.heard.contains("one to you") and host.round is not none
 }
 
 test "she claims a further line for a fair guess, and uses it" {
   var host = between_riddles()
-  reply = host.reply(["What has teeth and bites?", "no", "it runs", "yes"])
+  reply = host.talk("What has teeth and bites?|no|it runs|yes")
   expect reply.contains("Is it a saw?\nIt fits every line") and reply.contains("Is it a dog?")
 }
 
 test "a riddle that beats her teaches her its answer" {
   var host = between_riddles()
   riddle = "What has a tongue but never talks?"
-  reply = host.reply([riddle, "It's a boot", "the flap under the laces"])
+  reply = host.talk("{riddle}|It's a boot|the flap under the laces")
   expect reply.starts_with(`I can make nothing of "I have a tongue" or "I never talk".`)
   expect reply.contains("A boot! That's one to you.")
   expect reply.ends_with("  I have a tongue, but I never talk.\n")
-  expect host.reply([riddle, "yes"])
+  expect host.talk("{riddle}|yes")
     .contains("(the flap under the laces) and never talks. Is it a boot?")
 }
 
 test "she objects to a riddle that's false of its answer" {
   var host = between_riddles()
-  reply = host.reply(["What runs but never bites?", "no, it's a dog"])
+  reply = host.talk("What runs but never bites?|no, it's a dog")
   expect reply.contains("I know that a dog bites.") and reply.contains("don't count myself beaten")
 }
 
 test "she forgets what she was taught, but not mid-riddle, and not what she knew" {
   var host = asking_about_comb()
   before = copy host.stock.things
-  _ = host.reply(["teach a rake", "it gathers hay", "done", "teach a hound", "it barks", "done"])
-  expect host.reply(["forget the rake"]).starts_with("Not in the middle of a riddle")
-  _ = host.reply(["give up", "forget the rake", "forget hounds"])
+  _ = host.talk("teach a rake|it gathers hay|done|teach a hound|it barks|done")
+  expect host.talk("forget the rake").starts_with("Not in the middle of a riddle")
+  _ = host.talk("give up|forget the rake|forget hounds")
   expect host.stock.things == before
-  expect host.reply(["forget the dog"]).contains("what I know I keep")
+  expect host.talk("forget the dog").contains("what I know I keep")
 }
 
 const chatter: List<Text> = [
@@ -322,7 +316,9 @@ test "whatever is said, her open riddle stays true, and its answer is accepted" 
 ) {
   var host = asking_about_comb()
   for talk in talks {
-    _ = host.reply(talk.map(pick => chatter.get(Int(pick) % (chatter.size + 1)) else noise[..]))
+    // The noise may have a | in it, so this doesn't go through `talk`.
+    Room.prepare(talk.map(pick => chatter.get(Int(pick) % (chatter.size + 1)) else noise[..]))
+    host.converse() catch Ending.goodnight {}
 
     round = host.round else continue
     answer = host.stock.things[host.stock.find(round.riddle.answer.name) else panic("it's gone")]
@@ -331,19 +327,19 @@ test "whatever is said, her open riddle stays true, and its answer is accepted" 
 
   answer = copy host.round?.riddle.answer.name else return
   solved = host.solved
-  _ = host.reply([answer])
+  _ = host.talk(answer)
   expect host.solved == solved + 1
 }
 
 test "each of her riddles turns down a wrong name with a line, and then takes the right one" {
   var host = Keeper.new(lore.starting_stock(), 2)
   for _ in 0..host.stock.things.size {
-    _ = host.reply(["riddle"])
+    _ = host.talk("riddle")
     riddle = copy host.round?.riddle else panic("no riddle")
     others = host.stock.things.map(thing => thing.name).filter(name => name != riddle.answer.name)
-    expect host.reply([others[host.rng.below(others.size)]]).contains("You've earned another line")
+    expect host.talk(others[host.rng.below(others.size)]).contains("You've earned another line")
     expect host.round?.riddle.lines.size == riddle.lines.size + 1
-    expect host.reply([riddle.answer.noun()]).contains(": {riddle.answer.name}.\n")
+    expect host.talk(riddle.answer.noun()).contains(": {riddle.answer.name}.\n")
   }
 }
 
@@ -358,41 +354,34 @@ fn Keeper.could_say(self, name: Str) -> List<Text> {
 
 test "a denied list is denied in a lesson" {
   var host = well_read()
-  expect host.reply([
-    "teach a worm",
-    "it has no legs, arms or eyes",
-    "it lives in the soil",
-    "done",
-  ]).contains("So it has no legs, has no arms and has no eye.\n")
+  expect host.talk("teach a worm|it has no legs, arms or eyes|it lives in the soil|done")
+    .contains("So it has no legs, has no arms and has no eye.\n")
   expect host.could_say("worm")
     == ["have no legs", "have no arms", "have no eye", "live in the soil"]
-  expect host.reply(["about a worm"]).ends_with("a worm.\n  It lives in the soil.\n")
+  expect host.talk("about a worm").ends_with("a worm.\n  It lives in the soil.\n")
 
-  reply =
-    host.reply(["teach a slug", "it doesn't walk, fly, or swim", "it is not hot, white or sharp"])
+  reply = host.talk("teach a slug|it doesn't walk, fly, or swim|it is not hot, white or sharp")
   expect reply.contains("So it never walks, never flies and never swims.\n")
   expect reply.contains("So it is not hot, is not white and is not sharp.\n")
 }
 
 test "a denied list is denied in a riddle" {
   var host = well_read()
-  expect host.reply(["What has a neck but no head, arms or legs?"]).starts_with(
+  expect host.talk("What has a neck but no head, arms or legs?").starts_with(
     "I know something that has a neck (the narrow part is its neck), has no head, has no "
       + "arms and has no legs. Is it "
   )
-  expect host.reply(["What has a face but can't walk, talk or see?"])
+  expect host.talk("What has a face but can't walk, talk or see?")
     .starts_with("I know something that has a face (")
   expect Room.heard.contains("), never walks, never speaks and never sees. Is it ")
 }
 
 test "a clause that starts afresh is affirmed, and one that a denial may reach is not" {
   var host = well_read()
-  reply = host.reply([
-    "teach a slug",
-    "it has no bones, eats lettuce and leaves a trail",
-    "it has no legs and a soft body",
-    "it has no arms and hands",
-  ])
+  reply = host.talk(
+    "teach a slug|it has no bones, eats lettuce and leaves a trail|"
+      + "it has no legs and a soft body|it has no arms and hands"
+  )
   expect reply.contains("So it has no bones, eats lettuce and leaves a trail.\n")
   expect reply.contains("So it has no legs and has a soft body.\n")
   expect reply.contains("So it has no arms.\nI can't follow \"hands\".")
@@ -531,25 +520,16 @@ test "a further line may open with its denial" {
 
 test "a denial that's given as an answer isn't taken for a double meaning" {
   var host = between_riddles()
-  _ = host.reply([
-    "What has a tongue?",
-    "a boot",
-    each("it has no tongue", "It doesn't have a tongue"),
-  ])
+  _ = host.talk("What has a tongue?|a boot|{each("it has no tongue", "It doesn't have a tongue")}")
   expect host.could_say("boot") == ["have no tongue"]
 }
 
 test "what's only sometimes so is marked, and makes no clue" {
   var host = well_read()
-  reply = host.reply([
-    "teach a mole",
-    "it has a velvet coat",
-    "it sometimes swims",
-    "it rarely sees the sun",
-    "it is black, brown or grey",
-    "it usually digs",
-    "done",
-  ])
+  reply = host.talk(
+    "teach a mole|it has a velvet coat|it sometimes swims|it rarely sees the sun|"
+      + "it is black, brown or grey|it usually digs|done"
+  )
   expect reply.contains("So it swims (sometimes).\nSo it sees the sun (sometimes).\n")
   expect reply.contains(
     "So it is black (sometimes), is brown (sometimes) and is grey (sometimes).\n"
@@ -613,11 +593,11 @@ test "a hedge or a choice is learned as only sometimes so, and what's beside it 
   for hedge in hedge_words {
     line = pattern.replace("HEDGE", hedge)
     var host = with_listed_properties()
-    _ = host.reply(["teach a mole", line])
+    _ = host.talk("teach a mole|{line}")
     expect host.senses("mole") == hedged and host.could_say("mole") == []
     expect Room.heard.count(" (sometimes)") >= hedged.size
 
-    _ = host.reply(["teach a vole", "it is wet. {line}, and is dull"])
+    _ = host.talk("teach a vole|it is wet. {line}, and is dull")
     expect host.could_say("vole") == ["am wet", "am dull"]
   }
 }
@@ -635,33 +615,28 @@ test "a hedge is kept in a riddle that beats her, in an answer and in an argumen
     "a saw|but it's HEDGE flat because it's a sheet",
   ])
   var host = asking_about_comb()
-  _ = host.reply(conversation.replace("HEDGE", hedge).split('|').list())
+  _ = host.talk(conversation.replace("HEDGE", hedge))
   expect host.lessons.first()?.facts[0].sense == :sometimes
 }
 
 test "a hedge in a riddle points her to things that do it" {
   var host = between_riddles()
-  expect host.reply(["What {each("sometimes", "often", "usually")} cuts?"])
+  expect host.talk("What {each("sometimes", "often", "usually")} cuts?")
     == "I know something that cuts. Is it a saw?\n"
 }
 
 test "a hedge doesn't unsettle what she's sure of, and she says so" {
   var host = asking_about_comb()
-  reply = host.reply(["teach a comb", "it is sometimes flat", "it often bites"])
+  reply = host.talk("teach a comb|it is sometimes flat|it often bites")
   expect reply.contains("for I know that a comb is flat.\n")
   expect reply.contains("for I know that a comb never bites.\n") and host.lessons.is_empty()
 }
 
 test "she doesn't make verbs of words that aren't" {
   var host = well_read()
-  reply = host.reply([
-    "teach a mole",
-    "it was born blind",
-    "it goes up and down",
-    "it usually digs",
-    "done",
-    "about a mole",
-  ])
+  reply = host.talk(
+    "teach a mole|it was born blind|it goes up and down|it usually digs|done|about a mole"
+  )
   expect not ["wass", "downs", "usuallies", "I down."].any(garbled => reply.contains(garbled))
   expect reply.contains(`I can't follow "it was born blind".`)
   expect reply.contains("So it goes up.\nI can't follow \"down\".")
@@ -690,7 +665,7 @@ test "a part that doesn't start with a verb is never learned as something that a
 
   for words in not_verbs {
     var host = with_listed_properties()
-    _ = host.reply(["teach a mole", "{subject} {words}"])
+    _ = host.talk("teach a mole|{subject} {words}")
     expect host.senses("mole") == [] and Room.heard.contains("I can't follow")
   }
 
@@ -698,7 +673,7 @@ test "a part that doesn't start with a verb is never learned as something that a
     for words in not_verbs + more_objects {
       for link in [" and ", ", ", " but "] {
         var host = with_listed_properties()
-        _ = host.reply(["teach a mole", "{subject} {start}{link}{words} (so they say)"])
+        _ = host.talk("teach a mole|{subject} {start}{link}{words} (so they say)")
         expect host.senses("mole") == [(learned, Sense.plainly)]
         expect Room.heard.contains(`I can't follow "` + words)
       }
@@ -710,7 +685,7 @@ test "what she does follow, she says back as it was said" {
   first = each("has a tail", "is soft", "digs", "eats worms", "looks like a twig")
   for second in ["crawls", "swims", "hunts beetles", "has legs", "is hot", "flies"] {
     var host = with_listed_properties()
-    expect host.reply(["teach a mole", "it {first} and {second}"])
+    expect host.talk("teach a mole|it {first} and {second}")
       .ends_with("So it {first} and {second}.\n")
   }
 }
@@ -718,40 +693,37 @@ test "what she does follow, she says back as it was said" {
 test "a part that she can't follow isn't made into something that a thing has or is" {
   var host = with_listed_properties()
   (start, learned) = each([("has fur", "have fur"), ("is soft", "am soft")])
-  _ = host.reply([
-    "teach a mole",
-    "it {start} and {each("was born white", "may be hot")} and sharp",
-  ])
+  _ = host.talk("teach a mole|it {start} and {each("was born white", "may be hot")} and sharp")
   expect host.could_say("mole") == [learned]
 }
 
 test "never mind is no guess" {
   var host = asking_about_comb()
-  riddle = host.reply(["again"])
+  riddle = host.talk("again")
   for phrase in ["never mind", "cancel"] {
-    expect host.reply([phrase]).starts_with("My riddle still stands.")
+    expect host.talk(phrase).starts_with("My riddle still stands.")
   }
 
-  expect host.reply(["again"]) == riddle
-  _ = host.reply(["give up"])
-  expect host.reply(["never mind"]).starts_with(`Say "riddle"`)
+  expect host.talk("again") == riddle
+  _ = host.talk("give up")
+  expect host.talk("never mind").starts_with(`Say "riddle"`)
 }
 
 test "whatever drops a question only reminds the player how things stand, if there's none" {
   phrase = each("never mind", "nevermind", "cancel", "stop", "forget it")
   line = each("{phrase}", "{english.capitalized(phrase)}!", " {phrase}. ", "{phrase}, please")
   var questioner = asking_about_comb()
-  expect questioner.reply(["a rake", line]).ends_with("We'll let it drop.\n")
+  expect questioner.talk("a rake|{line}").ends_with("We'll let it drop.\n")
 
   for before in ["", "a dog", "hint", "give up", "a comb", "teach a rake|it gathers hay|done"] {
     var host = asking_about_comb(), untouched = asking_about_comb()
-    _ = host.reply(before.split('|').list())
-    _ = untouched.reply(before.split('|').list())
+    _ = host.talk(before)
+    _ = untouched.talk(before)
 
-    reminder = untouched.reply(["no idea"])
-    expect host.reply([line]) == reminder
-    after: List<Str> = ["again", "but", "never mind", "hint", "things", "riddle"]
-    expect host.reply(after) == untouched.reply(after)
+    reminder = untouched.talk("no idea")
+    expect host.talk(line) == reminder
+    after = "again|but|never mind|hint|things|riddle"
+    expect host.talk(after) == untouched.talk(after)
   }
 }
 
@@ -767,22 +739,22 @@ test "a pony doesn't fit in your pocket" {
     ("a mouse", "lives in a house", "hut"),
   ])
   var host = well_read()
-  reply = host.reply(["teach {name}", "it {said}", "it has a mane", "done", "about {name}"])
+  reply = host.talk("teach {name}|it {said}|it has a mane|done|about {name}")
   expect reply.contains("So it {said}.\n") and reply.contains("  It {said}.\n  It has a mane.\n")
   expect reply.contains("  I have a mane.\n") and not reply.contains(swapped)
 }
 
 test "what isn't made of iron may be made of metal, and what talks speaks" {
   var host = well_read()
-  expect host.reply(["teach a saucepan", "it is not made of iron", "it is made of metal"])
+  expect host.talk("teach a saucepan|it is not made of iron|it is made of metal")
     .ends_with("So it is not made of iron.\nSo it is made of metal.\n")
-  expect host.reply(["teach a parrot", "it talks"]).ends_with("So it speaks.\n")
+  expect host.talk("teach a parrot|it talks").ends_with("So it speaks.\n")
 }
 
 test "a near word still points her to an answer" {
   var host = well_read()
-  expect host.reply(["What has a sole but no soul?"]).ends_with("Is it a boot?\n")
-  expect host.reply(["What has a thumb and four fingers but is not alive?"])
+  expect host.talk("What has a sole but no soul?").ends_with("Is it a boot?\n")
+  expect host.talk("What has a thumb and four fingers but is not alive?")
     .ends_with("Is it a glove?\n")
 }
 
@@ -802,7 +774,7 @@ test "a phrase that's only spelled like one of hers is said back as it was said"
     "is shaped like a snake",
   ] {
     var host = well_read()
-    if not host.reply(["teach a gadget", "it {said}"]).ends_with("So it {said}.\n") {
+    if not host.talk("teach a gadget|it {said}").ends_with("So it {said}.\n") {
       changed.push(Room.heard.lines().last() else "")
     }
   }
@@ -820,7 +792,7 @@ test "she keeps the player's word wherever she learns" {
     ("What howls and is not small?|a wolf|yes", "howl|am not small"),
   ])
   var host = well_read()
-  _ = host.reply(conversation.split('|').list())
+  _ = host.talk(conversation)
   expect host.could_say("wolf").join("|") == learned
   expect not host.senses("wolf").any(((words, _)) => words == "roar")
 }
@@ -837,15 +809,15 @@ test "a thing that she's taught is found by a near word, and described in its ow
     ("carries a house", "carries its house"),
   ])
   var host = well_read()
-  _ = host.reply(["teach a beast", "it {taught}", "it has fangs", "done"])
-  expect host.reply(["What {asked} and has fangs?"])
+  _ = host.talk("teach a beast|it {taught}|it has fangs|done")
+  expect host.talk("What {asked} and has fangs?")
     == "I know something that {taught} and has fangs. Is it a beast?\n"
 }
 
 test "she makes no riddle that she'd answer with something else" {
   var host = well_read()
   lesson = each("it is small and round", "it howls", "it has a sole", "it is not made of iron")
-  expect host.reply(["teach a gadget", lesson, "done"]).contains("Teach me more")
+  expect host.talk("teach a gadget|{lesson}|done").contains("Teach me more")
 }
 
 test "she won't be told in other words the opposite of what she's sure of" {
@@ -858,33 +830,29 @@ test "she won't be told in other words the opposite of what she's sure of" {
     ("has no blood", "bleeds"),
   ])
   var host = well_read()
-  expect host.reply(["teach a gadget", "it {first}", "it {second}"])
+  expect host.talk("teach a gadget|it {first}|it {second}")
     .ends_with("That can't be so, for I know that a gadget {first}.\n")
   expect host.senses("gadget").size == 1
 }
 
 test "nor will she take it as the answer to a question" {
   var host = well_read()
-  reply = host.reply(["What is dead and has fangs?", "a dog", "yes", "yes"])
+  reply = host.talk("What is dead and has fangs?|a dog|yes|yes")
   expect reply.contains("That can't be so, for I know that a dog is alive.\n")
   expect reply.contains("I don't count myself beaten") and not host.could_say("dog").has("am dead")
 }
 
 test "what a thing does isn't learned as something that it has" {
   var host = well_read()
-  reply = host.reply([
-    "teach a tractor",
-    "it has wheels and pulls a plough",
-    "it has a hose and sucks up dust",
-    "it has a lamp and warns ships",
-    "it has jaws and sharp teeth",
-    "it has keys and pedals",
-  ])
+  reply = host.talk(
+    "teach a tractor|it has wheels and pulls a plough|it has a hose and sucks up dust|"
+      + "it has a lamp and warns ships|it has jaws and sharp teeth|it has keys and pedals"
+  )
   expect reply.contains("So it has wheels and pulls a plough.\n")
   expect reply.contains("So it has a hose.\nI can't follow \"sucks up dust\".")
   expect reply.contains("So it has a lamp and warns ships.\n")
   expect reply.contains("So it has jaws and has sharp teeth.\nSo it has keys and has pedals.\n")
-  expect host.reply(["never mind", "What has a spout and pours tea?"])
+  expect host.talk("never mind|What has a spout and pours tea?")
     .contains(`I can make nothing of "I pour tea".`)
 }
 
@@ -918,7 +886,7 @@ test "after what a thing has or is, what it does is learned as that, or not at a
       ("they are red", verb, is_plain_after_i),
     ] {
       var host = with_listed_properties()
-      _ = host.reply(["teach a gadget", "{start}{link}{form} {rest}"])
+      _ = host.talk("teach a gadget|{start}{link}{form} {rest}")
       expect host.could_say("gadget")[1..].join("|") == if is_plain { "{verb} {rest}" } else { "" }
       expect Room.heard.contains("I can't follow") == not is_plain
     }
@@ -948,7 +916,7 @@ test "a further thing that it has is learned as that, or not at all" {
   ])
   for start in ["it has a lid", "they have lids"] {
     var host = with_listed_properties()
-    _ = host.reply(["teach a gadget", "{start} and {part}"])
+    _ = host.talk("teach a gadget|{start} and {part}")
     learned = host.could_say("gadget")[1..].join("|")
     expect learned == "have {part.replace("its ", "my ")}"
       or (not is_plain and learned == "" and Room.heard.contains("I can't follow"))
@@ -964,7 +932,7 @@ test "a lone verb isn't taken for a noun that's spelled like it" {
     ("it has a trunk and rings", "has a trunk and has rings"),
   ])
   var host = well_read()
-  expect host.reply(["teach a gadget", line]).ends_with("So it {echo}.\n")
+  expect host.talk("teach a gadget|{line}").ends_with("So it {echo}.\n")
 }
 
 test "the thing's name in the plural is no verb" {
@@ -975,13 +943,13 @@ test "the thing's name in the plural is no verb" {
     ("a lighthouse", "lighthouses are tall", "is tall"),
   ])
   var host = well_read()
-  expect host.reply(["teach {name}", line]).ends_with("So it {echo}.\n")
+  expect host.talk("teach {name}|{line}").ends_with("So it {echo}.\n")
 }
 
 // Returns all that she says to one line of a lesson.
 fn echo_of(name: Str, line: Str) -> Text {
   var host = Keeper.new(lore.parse(few_things, [listed_properties], ""), 1)
-  host.reply(["teach {name}", line]).cut('\n').1 else ""
+  host.talk("teach {name}|{line}").cut('\n').1 else ""
 }
 
 test "a regular plural of the thing's name means they, at the start of any sentence" {
@@ -1046,28 +1014,21 @@ test "what's said of several is learned of one" {
 
 test "you can't see, hear or touch a ghost, which not only moans but rattles" {
   var host = well_read(), other = well_read()
-  reply = host.reply([
-    "teach a ghost",
-    "you can't see, hear or touch it",
-    "it not only moans but also rattles",
-  ])
-  _ = other.reply([
-    "teach a ghost",
-    "you can't see it",
-    "you can't hear it",
-    "you can't touch it",
-    "it moans and rattles",
-  ])
+  reply =
+    host.talk("teach a ghost|you can't see, hear or touch it|it not only moans but also rattles")
+  _ = other.talk(
+    "teach a ghost|you can't see it|you can't hear it|you can't touch it|it moans and rattles"
+  )
   expect host.senses("ghost") == other.senses("ghost") and host.senses("ghost").size == 5
   expect reply.ends_with("So it moans and rattles.\n")
 }
 
 test "both turns of phrase are followed in a riddle" {
   var host = well_read()
-  one_by_one = host.reply(["You can't see me. You can't hold me. You can't touch me. What am I?"])
-  expect host.reply(["You can't see, hold or touch me. What am I?"]) == one_by_one
+  one_by_one = host.talk("You can't see me. You can't hold me. You can't touch me. What am I?")
+  expect host.talk("You can't see, hold or touch me. What am I?") == one_by_one
   expect one_by_one.starts_with("I know something that never lets you see it")
-  expect host.reply(["I not only run but roar. What am I?"])
+  expect host.talk("I not only run but roar. What am I?")
     .starts_with("I know something that runs (we say that water runs) and roars (")
 }
 
@@ -1163,7 +1124,7 @@ test "not only one but the other affirms both" {
 
 test "not only one but the other is no contradiction, and makes no verb of a second object" {
   var host = with_listed_properties()
-  _ = host.reply(["teach a ghost", "it not only moans but rattles"])
+  _ = host.talk("teach a ghost|it not only moans but rattles")
   expect host.stock.contradictions == []
   expect echo_of("a mole", "it not only eats worms but beetles")
     .starts_with("So it eats worms.\nI can't follow \"beetles\".")
@@ -1175,7 +1136,7 @@ test "not only one but the other is no contradiction, and makes no verb of a sec
 
 test "she doesn't echo what she hasn't kept" {
   var host = well_read()
-  expect host.reply(["teach a clock", "it has no hands", "it is made of wood"]).ends_with(
+  expect host.talk("teach a clock|it has no hands|it is made of wood").ends_with(
     "I'll keep to what I knew, that a clock has hands (the pointers are its hands).\n"
       + "I'll keep to what I knew, that a clock is made of wood (sometimes).\n"
   )
@@ -1196,8 +1157,8 @@ test "whatever she knew before, she echoes a statement just when she holds it as
   for name in ["a rake", "a dog", "a comb", "a river"] {
     for before in ["gathers hay"] + ways_with_teeth.map(way => way.0) {
       var host = between_riddles()
-      _ = host.reply(["teach {name}", "it {before}"])
-      reply = host.reply(["teach {name}", "it {said}"]).cut('\n').1 else ""
+      _ = host.talk("teach {name}|it {before}")
+      reply = host.talk("teach {name}|it {said}").cut('\n').1 else ""
       if host.senses(name).has(("teeth", sense)) {
         expect reply == "So it {said}.\n"
       } else {
@@ -1278,48 +1239,48 @@ test "a real explanation may have a denial or a hedge in it" {
 }
 
 fn Keeper.teach_rake_like_a_comb(edit self) {
-  _ = @reply(["teach a rake", "it has teeth (its tines) but never bites", "it is flat", "done"])
+  _ = @talk("teach a rake|it has teeth (its tines) but never bites|it is flat|done")
 }
 
 test "if a lesson gives her open riddle a second answer, it grows when she next tells any of it" {
   var host = asking_about_comb()
   host.teach_rake_like_a_comb()
-  reply = host.reply([each("again", "a dog")])
+  reply = host.talk(each("again", "a dog"))
   told = copy host.round?.riddle.lines else panic("no riddle")
   expect host.stock.things.filter(thing => lines.all_fit(told, thing)).map(thing => thing.name)
     == ["a comb"]
   expect reply.contains("  {told[told.size - 1].text(told.size - 1)}\n")
-  expect host.reply(["a rake"]).contains("You've earned another line")
+  expect host.talk("a rake").contains("You've earned another line")
 }
 
 test "she says why the riddle has grown, and only when it has" {
   var host = asking_about_comb()
   host.teach_rake_like_a_comb()
-  expect host.reply(["again"]).ends_with("so it has grown.\n")
-  expect not host.reply(["again"]).contains("grown") and host.round?.riddle.lines.size == 3
+  expect host.talk("again").ends_with("so it has grown.\n")
+  expect not host.talk("again").contains("grown") and host.round?.riddle.lines.size == 3
 }
 
 test "until the player has heard a further line, the second answer wins" {
   var host = asking_about_comb()
   host.teach_rake_like_a_comb()
-  expect host.reply(["a rake"]).contains("a rake fits every line that you had, so you win")
+  expect host.talk("a rake").contains("a rake fits every line that you had, so you win")
 }
 
 test "a hint leaves her riddle with one answer too" {
   var host = well_read()
-  _ = host.reply(["riddle"])
+  _ = host.talk("riddle")
   answer = copy host.round?.riddle.answer else panic("no riddle")
   var twin = Thing.new("a twin")
   for property, sense in answer.facts { _ = twin.learn(Fact { property, sense }) }
   host.remember(twin)
-  expect host.reply(["hint"]).ends_with("so it has grown.\n")
-  expect host.reply(["a twin"]).contains("You've earned another line")
+  expect host.talk("hint").ends_with("so it has grown.\n")
+  expect host.talk("a twin").contains("You've earned another line")
 }
 
 test "a taught thing's riddle rules out what she can, and doesn't rest on what she never asked" {
   var host = Keeper.new(lore.starting_stock(), each(0..8))
   lesson = "it grunts, hauls salt, wears tassels and butts strangers. It has teeth. It never flies"
-  reply = host.reply(["teach a yak", lesson, "done"] + List.filled(max_follow_ups, "no idea"))
+  reply = host.talk("teach a yak|{lesson}|done" + "|no idea".repeat(max_follow_ups))
   verse = reply.cut_text("next party:").1 else panic("no riddle")
   heard = reading.read(host.stock.vocabulary, verse).clues()
   left = host.stock.things.filter(thing => heard.all(clue => thing.standing(clue) != :ruled_out))
@@ -1331,7 +1292,7 @@ test "a taught thing's riddle rules out what she can, and doesn't rest on what s
 
 test "a lesson about something else makes her own riddles no longer" {
   var fresh = well_read(), taught = well_read()
-  _ = taught.reply(["teach a yak", "it has legs"])
+  _ = taught.talk("teach a yak|it has legs")
   for at in 0..fresh.stock.things.size {
     expect taught.riddle_about(at)?.lines == fresh.riddle_about(at)?.lines
   }
@@ -1368,9 +1329,9 @@ const few_names: List<Text> = [
 type Exchange { script: u8, name: u8 }
 type Exchanges = List<Exchange> where it.size <= 24
 
-fn Exchange.lines(self) -> List<Text> {
+fn Exchange.text(self) -> Text {
   name = few_names[Int(@name) % few_names.size]
-  exchanges[Int(@script) % exchanges.size].replace("THING", name).split('|').map(line => Text(line))
+  exchanges[Int(@script) % exchanges.size].replace("THING", name)
 }
 
 test "whatever is said, she knows the next evening just what she knew at bedtime" (
@@ -1378,7 +1339,7 @@ test "whatever is said, she knows the next evening just what she knew at bedtime
 ) with Fs, Disk, FileInfo, FileControl = FakeDisk.new() {
   var host = Keeper.new(few_things_lore(), 1, "book")
   for exchange in evening {
-    _ = host.reply(exchange.lines().map(line => line[..]))
+    _ = host.talk(exchange.text())
     next = Keeper.new(few_things_lore(), 1, "book")
     expect next.stock == host.stock and not host.has_lost_notes
   }
@@ -1386,10 +1347,10 @@ test "whatever is said, she knows the next evening just what she knew at bedtime
 
 test "forgetting a thing leaves all that she knows of the others" (evening: Exchanges) {
   var taught = asking_about_comb()
-  for exchange in evening { _ = taught.reply(exchange.lines().map(line => line[..])) }
+  for exchange in evening { _ = taught.talk(exchange.text()) }
   for name in few_names {
     var host = copy taught
-    _ = host.reply(["give up", "forget {name}"])
+    _ = host.talk("give up|forget {name}")
     others =
       taught.stock.things.filter(thing => taught.stock.find(thing.name) != taught.stock.find(name))
     expect host.stock.things.filter(thing => host.stock.find(thing.name) != host.stock.find(name))
@@ -1423,16 +1384,16 @@ test "whatever is said, the words that she recites fit one thing, and each guess
 ) {
   var host = asking_about_comb()
   for exchange in evening {
-    _ = host.reply(exchange.lines().map(line => line[..]))
+    _ = host.talk(exchange.text())
     var teller = copy host
-    verse = recited_in(teller.reply(["again"]))
+    verse = recited_in(teller.talk("again"))
     if verse.is_empty() { continue }
 
     vocabulary = teller.stock.vocabulary
     var winners = 0
     for thing in teller.stock.things {
       var judge = copy teller
-      reply = judge.reply([thing.name])
+      reply = judge.talk(thing.name)
       if verse.all(line => passes(thing, line, vocabulary)) {
         expect judge.solved == teller.solved + 1
         winners += 1
@@ -1447,7 +1408,7 @@ test "whatever is said, the words that she recites fit one thing, and each guess
 
 test "a denial in a lesson's brackets is no double meaning" {
   var host = between_riddles()
-  reply = host.reply(["teach a rake", "it bites (not really)"])
+  reply = host.talk("teach a rake|it bites (not really)")
   expect host.could_say("rake") == []
   expect reply.contains(`I can't follow "it bites (not really)".`)
 }
@@ -1470,7 +1431,7 @@ test "wherever an aside takes a statement back, she learns nothing from it, and 
   line = each(places_for_asides)
   for denial in ["not", "never", "not really", "not at all", "it isn't", "certainly not"] {
     var host = between_riddles()
-    reply = host.reply(["teach a rake", line.replace("ASIDE", denial)])
+    reply = host.talk("teach a rake|{line.replace("ASIDE", denial)}")
     expect host.senses("rake") == [] and reply.contains("I can't follow")
   }
 }
@@ -1521,7 +1482,7 @@ test "a reply that explains nothing is no double meaning, wherever it's given" {
 
 test "no doubt is not a no" {
   var host = between_riddles()
-  _ = host.reply(["teach a rake", "it has teeth", "done", each("no doubt", "no clue")])
+  _ = host.talk("teach a rake|it has teeth|done|{each("no doubt", "no clue")}")
   expect host.could_say("rake") == ["have teeth"]
 }
 
@@ -1564,7 +1525,7 @@ test "a yes or a no is taken if it only repeats itself, and not if it's added to
 
 test "well done is no answer to a riddle" {
   var host = between_riddles()
-  _ = host.reply(["What never bites?", "well done"])
+  _ = host.talk("What never bites?|well done")
   expect host.stock.things.size == 4
 }
 
@@ -1574,16 +1535,16 @@ test "an everyday verdict on her guess does what a plain one does" {
     ("no", "nah|no, sorry|Sorry, no|not quite|close|afraid not|I'm afraid not|that's wrong"),
   ])
   var expected = between_riddles()
-  reply = expected.reply(["What never bites?", plain])
+  reply = expected.talk("What never bites?|{plain}")
   for other in others.split('|') {
     var host = between_riddles()
-    expect host.reply(["What never bites?", other]) == reply
+    expect host.talk("What never bites?|{other}") == reply
   }
 }
 
 test "what a thing can be is only sometimes so" {
   var host = between_riddles()
-  _ = host.reply(["teach a rake", "it can be red", "it bites, now and then"])
+  _ = host.talk("teach a rake|it can be red|it bites, now and then")
   expect host.senses("rake") == [("red", Sense.sometimes), ("bite", Sense.sometimes)]
 }
 
@@ -1631,7 +1592,7 @@ test "maybe is no answer, and wins no point" {
 
 test "what's far from hot isn't hot" {
   var host = well_read()
-  reply = host.reply([each("What is far from hot?", "Riddle me this: it isnt hot")])
+  reply = host.talk(each("What is far from hot?", "Riddle me this: it isnt hot"))
   expect not reply.contains("something that is hot")
 }
 
@@ -1678,7 +1639,7 @@ test "however a denial is implied, she doesn't go by its opposite" {
 
 test "what can't live without water isn't dead" {
   var host = well_read()
-  _ = host.reply(["teach a newt", "it can't live without water", "it never bites, unless provoked"])
+  _ = host.talk("teach a newt|it can't live without water|it never bites, unless provoked")
   expect host.could_say("newt") == ["never live without water"]
 }
 
@@ -1705,7 +1666,7 @@ test "a condition is never cut off from what it limits" {
     "it can't walk or swim",
   ] {
     var host = with_listed_properties()
-    _ = host.reply(["teach a mole", "It sings. {pattern.replace("SAID", said)}. It has a tail."])
+    _ = host.talk("teach a mole|It sings. {pattern.replace("SAID", said)}. It has a tail.")
     expect host.could_say("mole") == ["sing", "have a tail"]
   }
 }
@@ -1730,7 +1691,7 @@ test "a condition on a denial stays in its line, and isn't solved by as if it we
     ("it is anything but hot", ""),
   ])
   var host = with_listed_properties()
-  _ = host.reply(["teach a mole", line])
+  _ = host.talk("teach a mole|{line}")
   expect host.could_say("mole").join("|") == kept
   if kept.is_empty() and not line.contains(" but ") { return }
 
@@ -1752,7 +1713,7 @@ test "a part that's no condition still stands by itself" {
 
 test "what eats birds, which fly, doesn't fly" {
   var host = between_riddles()
-  _ = host.reply(["teach a cat", "it eats birds, which fly"])
+  _ = host.talk("teach a cat|it eats birds, which fly")
   expect host.could_say("cat") == ["eat birds"]
 }
 
@@ -1776,7 +1737,7 @@ test "a verb that may belong to something else gives her no line" {
     ("never sing", "never sings"),
   ] {
     var host = with_listed_properties()
-    reply = host.reply(["teach a cat", pattern.replace("DOES", third).replace("DO", plain)])
+    reply = host.talk("teach a cat|{pattern.replace("DOES", third).replace("DO", plain)}")
     expect host.could_say("cat").join("|") == kept and reply.contains("I can't follow")
   }
 }
@@ -1795,7 +1756,7 @@ test "a verb that can only be the thing's is learned" {
 
 test "a millipede's numbers stay whole" {
   var host = between_riddles()
-  _ = host.reply(["teach a millipede", "it has 1,000 legs", "it weighs 2.5 grams"])
+  _ = host.talk("teach a millipede|it has 1,000 legs|it weighs 2.5 grams")
   expect host.could_say("millipede") == ["have 1,000 legs", "weigh 2.5 grams"]
 }
 
@@ -1808,7 +1769,7 @@ test "any number is said back as it was typed" (whole: u16, part: u16) {
 
 test "a zebra doesn't have black" {
   var host = between_riddles()
-  _ = host.reply(["teach a zebra", "it has black and white stripes", "it has a long, bushy tail"])
+  _ = host.talk("teach a zebra|it has black and white stripes|it has a long, bushy tail")
   expect host.could_say("zebra") == ["have black and white stripes", "have a long bushy tail"]
 }
 
@@ -1826,7 +1787,7 @@ test "describing words stay with their noun" {
   ])
   for words in ["big, curly", "black and white", "red or green", "red, white and blue"] {
     var host = with_listed_properties()
-    _ = host.reply(["teach a mole", pattern.replace("WORDS", words)])
+    _ = host.talk("teach a mole|{pattern.replace("WORDS", words)}")
     expect host.could_say("mole").join("|") == kept.replace("WORDS", words.replace(",", ""))
   }
 }
@@ -1844,7 +1805,7 @@ test "a describing word that's complete stays apart from what follows it" {
 
 test "a parasol is neither the weather nor the player" {
   var host = between_riddles()
-  _ = host.reply(["teach a parasol", "it opens when it rains", "it keeps me dry"])
+  _ = host.talk("teach a parasol|it opens when it rains|it keeps me dry")
   expect host.could_say("parasol") == ["open when it rains", "keep you dry"]
 }
 
@@ -1870,7 +1831,7 @@ test "just the pronouns that mean the thing become I" {
     ("it can", "sing", "sing"),
   ] {
     var host = with_listed_properties()
-    _ = host.reply(["teach a mole", "{start} {line.replace("DOES", verb)}"])
+    _ = host.talk("teach a mole|{start} {line.replace("DOES", verb)}")
     expect host.could_say("mole") == [kept.replace("DO", said)]
   }
 }
@@ -1886,19 +1847,19 @@ test "I and me are the thing where it speaks for itself, and not where the playe
     ("I doubt they swim", ""),
   ])
   var host = with_listed_properties()
-  _ = host.reply(["teach a mole", line])
+  _ = host.talk("teach a mole|{line}")
   expect host.could_say("mole").join("|") == kept
 }
 
 test "in a riddle, I is the answer whoever else is spoken of" {
   var host = between_riddles()
-  expect host.reply(["They pull me about, but I never bite. I am flat. What am I?"])
+  expect host.talk("They pull me about, but I never bite. I am flat. What am I?")
     .ends_with("I know something that never bites and is flat. Is it a comb?\n")
 }
 
 test "a question in a lesson is no fact" {
   var host = between_riddles()
-  _ = host.reply(["teach a rake", "does it bite?"])
+  _ = host.talk("teach a rake|does it bite?")
   expect host.senses("rake") == []
 }
 
@@ -1906,33 +1867,29 @@ test "nothing that's put as a question is learned" {
   said = each(ways_with_teeth.map(way => way.0) + ["is flat", "never bites", "runs and cuts"])
   for line in ["it {said}?", "what {said}?", "it {said}, doesn't it?", "it {said}? I forget."] {
     var host = between_riddles()
-    expect host.reply(["teach a rake", line]).contains("I can't follow") and host.lessons.is_empty()
+    expect host.talk("teach a rake|{line}").contains("I can't follow") and host.lessons.is_empty()
   }
 }
 
 test "the question that closes a riddle spoils no lesson" {
   var host = between_riddles()
-  _ = host.reply(["teach a rake", "I gather hay. What am I?"])
+  _ = host.talk("teach a rake|I gather hay. What am I?")
   expect host.could_say("rake") == ["gather hay"]
 }
 
 test "iron is metal, so it's no way to tell two things apart" {
   var host = well_read()
-  _ = host.reply(["teach a gadget", "it has a widget and is made of iron", "done"])
-  expect host.reply(["teach a gizmo", "it has a widget and is made of metal", "done"])
+  _ = host.talk("teach a gadget|it has a widget and is made of iron|done")
+  expect host.talk("teach a gizmo|it has a widget and is made of metal|done")
     .contains("might fit a gadget too")
 }
 
 test "she takes her own name for a thing of five words" {
   var host = between_riddles()
-  _ = host.reply(["teach pair of old leather boots", "it gathers hay", "done"])
+  _ = host.talk("teach pair of old leather boots|it gathers hay|done")
   host.begin_round(host.riddle_about(4) else panic("no riddle"))
-  expect host.reply(["the pair of old leather boots"])
-    .contains(": the pair of old leather boots.\n")
+  expect host.talk("the pair of old leather boots").contains(": the pair of old leather boots.\n")
 }
-
-// Returns all that she says in reply to these lines, which have a | between them.
-fn Keeper.talk(edit self, script: Str) -> Text { @reply(script.split('|').list()) }
 
 // She has all of her lore, and has just told a riddle with this answer.
 fn asking_about(name: Str) -> Keeper {
@@ -2230,7 +2187,7 @@ test "a violin has an O, and a fiddle has a D" {
   var host = Keeper.new(lore.starting_stock(), 43)
   _ = host.talk("riddle")
   expect host.round?.riddle.answer.name == "a radio"
-  earned = recited_in(host.reply(List.filled(20, "is it a violin?")))
+  earned = recited_in(host.talk(List.filled(20, "is it a violin?").join("|")))
   expect earned.filter(line => line.contains(" letter ")).sorted() == [
     "You'll find no letter L in my name.",
     "You'll find the letter A in my name.",

@@ -499,7 +499,7 @@ test "whatever is said in a contest, its lines stay true and nobody loses a poin
   _ = host.talk("contest Ann, Bo, Cy, Di, Ed, Flo")
   for exchange in evening {
     before = copy host.contest else return
-    _ = host.reply(exchange.lines().map(line => line[..]))
+    _ = host.talk(exchange.text())
     after = host.contest else return
     for at, climber in before.climbers { expect after.climbers[at].points >= climber.points }
 
