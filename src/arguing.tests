@@ -3,6 +3,58 @@ import ./lore
 
 with Room = Player {}
 
+test "an argument is judged by the lines that came before the guess" {
+  var host = asking_about_comb()
+  _ = host.talk("a saw")
+  reply = host.talk("but it is flat!|it's cut from a sheet of steel")
+  expect reply.starts_with("Convince me that it is flat.")
+    and reply.contains("a saw fits every line")
+
+  // A saw now fits all that she can say of a comb, so she has no fair riddle about one.
+  expect riddles.compose(host.stock, 0, edit host.rng) is none
+}
+
+test "an objection may bring its own reason" {
+  var host = asking_about_comb()
+  expect host.talk("a saw|but it's flat because it's a sheet").contains("so you win")
+  expect host.stock.things[1].facts.values().has(:figuratively("it's a sheet"))
+}
+
+test "a reason for some other clue doesn't win the point" {
+  var host = asking_about_comb()
+  _ = host.talk("a saw")
+  expect host.talk("but it has teeth because it cuts").starts_with("Convince me that it is flat.")
+}
+
+test "every failed clue has to be won, and a lost argument teaches her nothing" {
+  var host = asking_about_comb()
+  before = copy host.stock.things
+  reply = host.talk("a river|but|its rocks are like teeth|no")
+  expect reply.contains("You have 2 points") and reply.ends_with("Then my ruling stands.\n")
+  expect host.stock.things == before and host.solved == 0
+}
+
+test "she stands firm on plain fact" {
+  var host = asking_about_comb()
+  expect host.talk("but").starts_with("Make a guess first")
+  expect host.talk("a dog|but mine doesn't")
+    .ends_with("I said that I never bite, and a dog bites, in the plainest sense.\n")
+  expect host.talk("a yew|but").contains("I told you: You'll find the letter")
+}
+
+test "a bare contradiction is no argument" {
+  var host = asking_about_comb()
+  reply = host.talk("a plate|no|but|it just does|{each("yes", "It has teeth!")}")
+  expect reply.contains("I have to be able to explain it.\nNot literally")
+  expect host.solved == 0
+}
+
+test "a hedge or a denial counts when it comes before because" {
+  expect flatness_after("a saw|but {each("sometimes", "it often is")} because it's a sheet")
+    == [:sometimes]
+  expect flatness_after("a saw|but {each("it isn't", "it was never flat")} because it's bent") == []
+}
+
 // Ann's glove has been turned down for "I tell the time, but I never speak", and it's Bo's turn.
 fn glove_turned_down(notebook_path: Path? = none) -> Keeper {
   var host = Keeper.new(lore.starting_stock(), 63, notebook_path)
@@ -23,7 +75,7 @@ test "a reason wins an argument, with or without because" {
   var host = glove_turned_down()
   expect host.talk("but why?|{each("because ", "")}it has a watch sewn on")
     .ends_with("Ann scores 2 points.\nIt's Bo's turn, for 7 points.\n")
-  expect host.senses("glove").has(("tell the time", :figuratively("it has a watch sewn on")))
+  expect senses(host, "glove").has(("tell the time", :figuratively("it has a watch sewn on")))
 }
 
 // None of these opens a reason, is a command, or names a thing that she knows.

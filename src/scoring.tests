@@ -218,7 +218,7 @@ test "an argument scores once, for the climber who was turned down, and adds no 
   won = host.talk(tree_argument)
   expect won.ends_with("Ann scores 2 points.\nIt's Bo's turn, for 7 points.\n")
   expect not ["?", "time", "clock"].any(part => won.contains(part)) and recited_in(won) == []
-  expect host.could_say("tree").has("have hands")
+  expect could_say(host, "tree").has("have hands")
   expect host.talk(tree_argument)
     == "It's too late to argue for that guess.\nIt's Bo's turn, for 7 points.\n"
   expect host.talk("score").starts_with("Scores: Ann 2, Bo 0.\n")

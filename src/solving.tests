@@ -1,4 +1,71 @@
+import ./lesson_helpers { with_listed_properties }
+
 with Room = Player {}
+
+test "she solves a riddle of one line or several, and her own stays open" {
+  var host = asking_about_comb()
+  expect host.talk("What runs but never bites?|yes")
+    .starts_with("I know something that runs (water runs) and never bites. Is it a river?\n")
+  expect host.talk("my turn|I have teeth|and I run|What am I?|a dog").contains("Is it a dog?\n")
+  expect not Room.heard.contains("one to you") and host.round is not none
+}
+
+test "she claims a further line for a fair guess, and uses it" {
+  var host = between_riddles()
+  reply = host.talk("What has teeth and bites?|no|it runs|yes")
+  expect reply.contains("Is it a saw?\nIt fits every line") and reply.contains("Is it a dog?")
+}
+
+test "a riddle that beats her teaches her its answer" {
+  var host = between_riddles()
+  riddle = "What has a tongue but never talks?"
+  reply = host.talk("{riddle}|It's a boot|the flap under the laces")
+  expect reply.starts_with(`I can make nothing of "I have a tongue" or "I never talk".`)
+  expect reply.contains("A boot! That's one to you.")
+  expect reply.ends_with("  I have a tongue, but I never talk.\n")
+  expect host.talk("{riddle}|yes")
+    .contains("(the flap under the laces) and never talks. Is it a boot?")
+}
+
+test "she objects to a riddle that's false of its answer" {
+  var host = between_riddles()
+  reply = host.talk("What runs but never bites?|no, it's a dog")
+  expect reply.contains("I know that a dog bites.") and reply.contains("don't count myself beaten")
+}
+
+test "well done is no answer to a riddle" {
+  var host = between_riddles()
+  _ = host.talk("What never bites?|well done")
+  expect host.stock.things.size == 4
+}
+
+test "an everyday verdict on her guess does what a plain one does" {
+  (plain, others) = each([
+    ("yes", "That's right!|that's it|that's correct|exactly|yup|you got it|Well done|spot on"),
+    ("no", "nah|no, sorry|Sorry, no|not quite|close|afraid not|I'm afraid not|that's wrong"),
+  ])
+  var expected = between_riddles()
+  reply = expected.talk("What never bites?|{plain}")
+  for other in others.split('|') {
+    var host = between_riddles()
+    expect host.talk("What never bites?|{other}") == reply
+  }
+}
+
+test "a further line may open with its denial" {
+  host = with_listed_properties()
+  (line, expected) = each([
+    ("no legs, arms or tail", "have no legs; have no arms; have no tail"),
+    ("No legs", "have no legs"),
+    ("no fins and legs", "have no fins"),
+    ("neither hot, white nor sharp", "am not hot; am not white; am not sharp"),
+    ("no it has legs", "have legs"),
+    ("No, not hot, white or sharp", "am not hot; am not white; am not sharp"),
+  ])
+  some(:further_line(text)) = replies.retort_in(host.stock, line) else panic("no further line")
+  expect reading.read(host.stock.vocabulary, text).clues().map(clue => clue.after_i()).join("; ")
+    == expected
+}
 
 const clock_riddle = "What has hands but can't clap?"
 

@@ -1,220 +1,240 @@
+import system { FakeDisk }
+import ./lesson_helpers { echo_of }
+
 with Room = Player {}
 
-const newt_lesson = "teach a newt|it has gills|it has a crest|done"
-
-test "a newt that doesn't swim in winter may still swim" {
-  var host = well_read()
-  expect host.talk(newt_lesson).ends_with("Does it swim?\n")
-
-  host = well_read()
-  reply = host.talk("{newt_lesson}|no, not in winter|no, not very well|yes, some do|sometimes")
-  expect reply.count(`Say "yes", "no", "sometimes"`) == 3
-  expect recited_in(reply).sorted() == ["I have a crest.", "I have gills."]
-
-  host = well_read()
-  expect host.talk("{newt_lesson}|{each("no, never", "no, it doesn't")}").contains("I never swim")
-}
-
-// A yes or a no that stands alone or repeats itself, and the sense that it gives.
-const plain_answers: List<(Text, Sense)> = [
-  ("yes", :plainly),
-  ("Yeah, of course", :plainly),
-  ("yes, it is", :plainly),
-  ("yes, yes, it's flat", :plainly),
-  ("yep", :plainly),
-  ("sure, they are", :plainly),
-  ("no", :surely_not),
-  ("no, never", :surely_not),
-  ("No, it isn't", :surely_not),
-  ("nope, not at all", :surely_not),
-  ("no, it is not flat", :surely_not),
-  ("never", :surely_not),
-  ("of course not", :surely_not),
-]
-
-// Any one of these says more than a yes or a no does.
-const further_words: List<Text> = [
-  "in winter", "not when wet", "some are", "the males", "very", "much", "all", "it's bumpy",
-  "half of it", "like a sheet", "yet", "mostly", "on top", "I hope", "but", "(not in winter)",
-]
-
-test "she asks again whatever else follows a yes or a no, and keeps only the next answer" (
-  picks: FewPicks,
-  has_comma: Bool,
-) {
-  conversation = each(questions_on_flatness)
-  rest = picked(further_words, picks).join(" ")
-  for (answer, _) in plain_answers {
-    reply = "{answer}{if has_comma { "," } else { "" }} {rest}"
-    expect flatness_after(conversation, reply) == []
-    expect flatness_after(conversation, "{reply}|sometimes") == [:sometimes]
-  }
-}
-
-test "a plain yes or no is taken, and so is one with a hedge or an explanation" {
-  (answer, sense) = each(plain_answers)
-  explained: Sense = if sense == :plainly { :figuratively("its note is off") } else { sense }
-  for (rest, expected) in [
-    ("", sense),
-    (", usually", Sense.sometimes),
-    (" (usually)", Sense.sometimes),
-    (" (its note is off)", explained),
-    (", because its note is off", explained),
-    (". Because its note is off.", explained),
-  ] {
-    expect flatness_after("What is flat?|a plank|{answer}{rest}") == [expected]
-  }
-}
-
-test "a fox isn't green for having green eyes" {
-  var host = well_read()
+test "a thing that she's taught joins her stock, and she makes a riddle of it" {
+  var host = between_riddles()
   reply = host.talk(
-    "teach a fox|it has eyes that are round and green|it lives in places that are cold and wet|"
-      + "it makes you cold and wet|its seeds have wings and fly|people sit on it and eat"
+    "teach|a piano|A piano has keys (the black and white kind) but never opens a lock|the lid|done"
   )
-  expect host.could_say("fox")
-    == ["have eyes that are round", "live in places that are cold", "make you cold"]
-  expect ["green", "wet", "fly", "eat"].all(word => reply.contains(`I can't follow "` + word + `"`))
-
-  expect host.talk("teach a frog|it is cold and wet|it has legs and is green")
-    .ends_with("So it is cold and is wet.\nSo it has legs and is green.\n")
+  expect reply.contains("So it has keys (the black and white kind) and never opens a lock.\n")
+  expect reply.contains(`I can't follow "the lid"`)
+  expect reply.ends_with("  I have keys, but I never open a lock.\n")
+  expect host.talk("things") == "I know 5 things: comb, dog, piano, river and saw.\n"
+  expect host.talk("about pianos")
+    .ends_with("  It has keys (the black and white kind).\n  It never opens a lock.\n")
+  expect host.talk("riddle|riddle|riddle|riddle").contains("I have keys")
 }
 
-// The start of a line that turns to something else, and some ways to go on about that.
-const turns_to_others: List<(Text, Text)> = [
-  (
-    "it has eyes that are round",
-    "green|very sharp|not white|are wet|never swim|can swim|they swim",
-  ),
-  ("it has a tail that is long", "green|furry|is wet|never swims|can swim|hoards nuts"),
-  ("it has a tail, that is long", "green|is wet|swims"),
-  ("it has a lid that opens", "swims|creaks|can swim|never swims|squirts water"),
-  ("it has eyes that have lids", "lashes|a tail|no legs|green spots"),
-  ("it has a tail with spots", "stripes|a horn|no legs"),
-  ("it has eyes, round", "green|not white"),
-  ("it lives in places that are cold", "wet|not hot|have trees|never swim"),
-  ("it is made of wood that is hard", "brown|not white|furry|never swims"),
-  ("it is a plant that makes you cold", "wet|not hot"),
-  ("it eats birds whose wings are red", "green|have spots"),
-  ("it hides when the sun is hot", "white|swims"),
-  ("it makes you cold", "wet|not hot"),
-  ("it makes you sleepy", "wet|not hot"),
-  ("it turns things black", "soft|not white"),
-  ("it can make you laugh", "swim|sing"),
-  ("you can make it cold", "wet|not hot"),
-  ("it has flippers instead of arms", "legs|a tail"),
-  ("it has flippers in place of arms", "legs|a tail"),
-  ("they keep you warm", "dry|wet"),
-  ("fox cubs are small", "green|swim|have spots"),
-  ("its seeds have wings", "fly|are green|green|a tail|have legs|never swim|they fly|no legs"),
-  ("its tail is long", "green|is wet|has spots|never swims|can swim"),
-  ("the males have antlers", "swim|are green|have legs|can't swim"),
-  ("young ones are brown", "white|swim|have spots"),
-  ("leaves are green", "fall|have spots"),
-  ("people sit on it", "eat|are wet|never swim|have legs"),
-  ("farmers groom it", "eat|never swim"),
-  ("in winter people skate on it", "fall|are wet"),
-  ("children ride it", "sing|have legs|can't swim"),
-  ("a baby is called a foal", "swims|is wet|has spots"),
+test "she asks after the other half of a contradiction, and says if she can't tell things apart" {
+  var host = between_riddles()
+  reply = host.talk("teach a rake|it has teeth||no")
+  expect reply.contains("You say that it has teeth.\nDoes it bite?\n")
+  expect reply.contains("fits a comb too")
+  expect host.talk("teach a rake|it gathers hay|done").contains("  I gather hay.\n")
+}
+
+test "a name with nothing to it isn't kept" {
+  var host = between_riddles()
+  _ = host.talk("teach a thingummy|done")
+  expect host.stock.things.size == 4
+}
+
+test "she doesn't echo what she hasn't kept" {
+  var host = well_read()
+  expect host.talk("teach a clock|it has no hands|it is made of wood").ends_with(
+    "I'll keep to what I knew, that a clock has hands (the pointers are its hands).\n"
+      + "I'll keep to what I knew, that a clock is made of wood (sometimes).\n"
+  )
+  expect not Room.heard.contains("So it") and host.lessons.is_empty()
+}
+
+// A way to tell her about teeth, and the sense that it gives them.
+const ways_with_teeth: List<(Text, Sense)> = [
+  ("has teeth", :plainly),
+  ("has teeth (its tines)", :figuratively("its tines")),
+  ("has teeth (its spikes)", :figuratively("its spikes")),
+  ("has teeth (sometimes)", :sometimes),
+  ("has no teeth", :surely_not),
 ]
 
-test "however a line goes on about something else, she learns no more than from its start" (
-  picks: FewPicks,
-  links: [u8; 3],
-  is_second: Bool,
-) {
-  set_time_limit(120s)
-  start = well_read()
-  before = if is_second { "It has a mane. " } else { "" }
-  joints: List<Text> = [" and ", ", ", " but ", " or ", ", and also "]
-  for (opening, endings) in turns_to_others {
-    var rest = ""
-    for at, ending in picked(endings.split('|').map(ending => Text(ending)), picks) {
-      rest.add(joints[Int(links[at]) % joints.size] + ending)
+test "whatever she knew before, she echoes a statement just when she holds it as it was said" {
+  (said, sense) = each(ways_with_teeth)
+  for name in ["a rake", "a dog", "a comb", "a river"] {
+    for before in ["gathers hay"] + ways_with_teeth.map(way => way.0) {
+      var host = between_riddles()
+      _ = host.talk("teach {name}|it {before}")
+      reply = host.talk("teach {name}|it {said}").cut('\n').1 else ""
+      if senses(host, name).has(("teeth", sense)) {
+        expect reply == "So it {said}.\n"
+      } else {
+        expect not reply.contains("So it") and reply.contains(" that {name} has ")
+      }
+    }
+  }
+}
+
+test "a question in a lesson is no fact" {
+  var host = between_riddles()
+  _ = host.talk("teach a rake|does it bite?")
+  expect senses(host, "rake") == []
+}
+
+test "nothing that's put as a question is learned" {
+  said = each(ways_with_teeth.map(way => way.0) + ["is flat", "never bites", "runs and cuts"])
+  for line in ["it {said}?", "what {said}?", "it {said}, doesn't it?", "it {said}? I forget."] {
+    var host = between_riddles()
+    expect host.talk("teach a rake|{line}").contains("I can't follow") and host.lessons.is_empty()
+  }
+}
+
+test "the question that closes a riddle spoils no lesson" {
+  var host = between_riddles()
+  _ = host.talk("teach a rake|I gather hay. What am I?")
+  expect could_say(host, "rake") == ["gather hay"]
+}
+
+test "she says how to take a line back, in her help and at the start of a lesson" {
+  var host = between_riddles()
+  expect host.talk(each("help", "teach a rake")).contains("undo")
+}
+
+test "a correction takes a line back, and her riddle still stands" {
+  var host = asking_about("a clock")
+  riddle = host.talk("again")
+  reply = host.talk(
+    "teach a wasp|it stings|ducks quack|no, that's wrong|it has wings and buzzes|oops|"
+      + "it has no wings|done"
+  )
+  expect reply.contains("So it ducks quack.\nI've dropped that it ducks quack. Go on.\n")
+  expect reply.contains("I've dropped that it has wings and buzzes. Go on.\nSo it has no wings.\n")
+  expect senses(host, "wasp") == [("sting", Sense.plainly), ("wings", Sense.surely_not)]
+  expect host.talk("again") == riddle
+}
+
+test "she only takes back what this lesson taught her" {
+  var host = well_read()
+  expect host.talk("teach a wasp|it stings|undo|undo|done")
+    .contains("I've dropped that it stings. Go on.\nThere's nothing in this lesson to take back.\n")
+  expect host.talk("about a wasp").starts_with("That's new to me.")
+
+  _ = host.talk("teach a wasp|it stings|done")
+  expect host.talk("teach a wasp|undo").ends_with("nothing in this lesson to take back.\n")
+  expect could_say(host, "wasp") == ["sting"]
+
+  cat = host.talk("about a cat")
+  expect host.talk("teach a cat|it purrs and hunts voles|undo|done")
+    .contains("I've dropped that it hunts voles.")
+  expect host.talk("about a cat") == cat and cat.contains("It purrs.")
+}
+
+const corrections: List<Text> = [
+  "that's wrong",
+  "that is wrong",
+  "wrong",
+  "that's not right",
+  "that's not true",
+  "that's not what I meant",
+  "take that back",
+  "undo",
+  "oops",
+]
+
+test "each correction takes a line back, with or without a no, and is never learned" {
+  phrase = each(corrections).replace("'", each("'", ""))
+  for line in [phrase, "no {phrase}", "No, {phrase}!", "{english.capitalized(phrase)}."] {
+    var host = between_riddles()
+    reply = host.talk("teach|{line}|a rake|{line}|it cuts|it gathers hay|{line}")
+    expect reply.count("There's nothing in this lesson to take back.") == 2
+    expect reply.ends_with("I've dropped that it gathers hay. Go on.\n")
+    expect could_say(host, "rake") == ["cut"] and host.stock.things.size == 5
+  }
+}
+
+test "a line that's more than a correction is still a statement" {
+  said = each("is wrong", "is not right", "takes that back", "has no undo")
+  expect echo_of("a rake", "it {said}") == "So it {said}.\n"
+}
+
+const lesson_lines: List<Text> = [
+  "undo",
+  "no, that's wrong",
+  "oops",
+  "it has teeth",
+  "it has teeth (its tines) but never bites",
+  "it bites",
+  "it bites (at tangles)",
+  "it never bites",
+  "it sometimes runs",
+  "it runs but never cuts",
+  "it runs and never cuts",
+  "it has tines and gathers hay",
+  "it has a tine",
+  "it is flat but gathers hay",
+  "it isn't flat",
+  "ducks quack",
+  "it was born blind",
+]
+
+fn lesson_from(name: Str, picks: Picks) -> List<Text> {
+  ["teach {name}"] + picks.map(pick => lesson_lines[Int(pick) % lesson_lines.size])
+}
+
+// Returns what she'd know after a lesson.
+fn stock_after(start: Keeper, lesson: [Text]) -> Stock {
+  var host = Keeper { ..start, notebook_path: none }
+  _ = host.talk(lesson.join("|"))
+  host.stock
+}
+
+// Returns a lesson without its corrections. Each one cuts it short before the latest line that
+// taught her anything.
+fn fair_copy(start: Keeper, lesson: [Text]) -> Text {
+  var kept = copy lesson[..1]
+  for line in lesson[1..] {
+    if not lesson_lines[..3].has(line) {
+      kept.push(line)
+      continue
     }
 
-    var short = copy start, long = copy start
-    _ = short.talk("teach a fox|{before}{opening}")
-    reply = long.talk("teach a fox|{before}{opening}{rest}")
-    known = short.senses("fox").map(fact => fact.0)
-    gained = long.senses("fox").map(fact => fact.0).filter(words => not known.has(words))
-
-    // "Makes you cold or wet" does say that it may make you wet.
-    strays = gained.filter(words => {
-      not (words.has(' ') and known.last()?.cut_last(' ').0 == words.cut_last(' ').0)
-    })
-
-    expect (opening + rest, strays) == (opening + rest, [])
-    expect reply.contains("I can't follow") or not gained.is_empty()
+    known = stock_after(start, kept)
+    for size in reverse 1..kept.size {
+      if stock_after(start, kept[..size]) == known { continue }
+      kept.truncate(size)
+      break
+    }
   }
+
+  kept.join("|")
 }
 
-test "a plant that makes you cold or wet isn't sometimes wet" {
-  expect echo_of("a fern", "it is a plant that makes you cold or wet")
-    .starts_with("So it is a plant that makes you cold (sometimes).\nI can't follow")
+// Returns an evening with this notebook, which has had a lesson and may have a riddle open.
+fn after_lesson(notebook_path: Path, lesson: [Text], has_riddle: Bool) -> Keeper {
+  var host = Keeper.new(few_things_lore(), 1, notebook_path)
+  _ = host.talk(lesson.join("|"))
+  if has_riddle { _ = host.talk("riddle") }
+  host
 }
 
-test "nor is a fox round for its eyes, nor does it fly for its seeds" {
-  line = each("it has eyes, round or not white", "its seeds have wings, and also they fly")
-  var host = well_read()
-  _ = host.talk("teach a fox|{line}")
-  expect host.senses("fox").all(fact => fact.0 == "an eye")
+test "whatever is taken back, it's as if it had never been typed" (
+  earlier: Picks,
+  picks: Picks,
+  name_pick: u8,
+  has_riddle: Bool,
+) with Fs, Disk, FileInfo, FileControl = FakeDisk.new() {
+  name = few_names[Int(name_pick) % few_names.size]
+  var host = after_lesson("book", lesson_from(name, earlier), has_riddle)
+  var fair = after_lesson("fair", lesson_from(name, earlier), has_riddle)
+  lesson = lesson_from(name, picks)
+
+  // Her reply to "the end" marks where her questions start.
+  ending = "|the end|done|no|yes|no|yes|again"
+  expected = fair.talk(fair_copy(fair, lesson) + ending).cut_text("the end").1
+  expect host.talk(lesson.join("|") + ending).cut_text("the end").1 == expected
+  expect expected is not none and host.stock == fair.stock and host.round == fair.round
+  expect notebook.read("book") == notebook.read("fair") and not host.has_lost_notes
 }
 
-test "a part with a subject of its own teaches nothing, wherever it stands" {
-  other = each([
-    "children ride it",
-    "farmers groom it",
-    "birds nest in it",
-    "a baby is called a foal",
-    "the foal gallops",
-    "its tail is long",
-    "people eat apples",
-    "those are green",
-    "they are green",
-    "that is long",
-  ])
-  for joint in [". ", "; ", ", ", " and ", " but "] {
-    var host = well_read()
-    reply = host.talk("teach a pony|It has ears{joint}{other}. It is small")
-    expect host.could_say("pony") == ["have ears", "am small"] and reply.contains("I can't follow")
-  }
-}
-
-test "what a part or something else lacks isn't what the thing lacks" {
-  said = each("it has a tail", "it eats birds", "its seeds fly", "people ride it")
-  var host = well_read()
-  reply = host.talk("teach a rat|{said} {each("without", "with no")} fur")
-  expect not host.could_say("rat").has("have no fur") and reply.contains("I can't follow")
-}
-
-test "she learns nothing of a part from a riddle that beats her" {
+test "she passes over a line that taught her nothing, and says if one only added a contradiction" {
   var host = between_riddles()
-  riddle = each("I have eyes that are round and not flat", "My seeds have wings and never run")
-  _ = host.talk("{riddle}. What am I?|a fox|yes")
-  expect not host.could_say("fox").any(line => line is "am not flat" | "never run")
-}
-
-test "what can only be the thing's own is still learned" {
-  (line, sentences) = each([
-    ("it has eyes that are round and is green", "it has eyes that are round|it is green"),
-    ("it has eyes that are round and swims", "it has eyes that are round|it swims"),
-    ("it makes you cold and is wet and hot", "it makes you cold|it is wet|it is hot"),
-    ("it is a bird that is small and white", "it is a bird that is small|it is white"),
-    ("it is made of wood and hot", "it is made of wood|it is hot"),
-    ("it feels cold and hot", "it feels cold|it is hot"),
-    ("it is hot when young and white when old", "it is hot when young|it is white when old"),
-    ("it has eyes that are round and a tail", "it has eyes that are round|it has a tail"),
-    ("it doesn't make you cold or hot", "it doesn't make you cold|it doesn't make you hot"),
-    ("they make you cry and have legs", "it makes you cry|it has legs"),
-    ("it has a mane. A long tail", "it has a mane|it has a long tail"),
-    ("it has claws. Ghosts swim", "it has claws|it swims"),
-    ("they have claws and they swim", "it has claws|it swims"),
-    ("it swims in the sea without legs", "it swims in the sea|it has no legs"),
-    ("its tail is long and it swims and sings", "it swims|it sings"),
-    ("its tail is long. Has legs and swims", "it has legs|it swims"),
-  ])
-  expect taken_from(line).senses == taken_from(sentences).senses
+  lesson =
+    "teach a saw|it gathers hay|it cuts but gathers hay|it cuts but gathers hay|it never cuts"
+  expect host.talk("{lesson}|undo|undo").ends_with(
+    `I've dropped just the "but" in "it cuts but gathers hay". Go on.`
+      + "\nI've dropped that it gathers hay. Go on.\n"
+  )
+  expect host.stock == host.lore and host.lessons.is_empty()
 }
 
 test "talk in a lesson isn't learned" {
@@ -223,13 +243,15 @@ test "talk in a lesson isn't learned" {
     "teach a fox|it has a bushy tail|that's right|yes|it has wings|that's not true|it has horns|"
       + "thats wrong|I'm done"
   )
-  expect host.senses("fox") == [("a bushy tail", Sense.plainly)]
+  expect senses(host, "fox") == [("a bushy tail", Sense.plainly)]
   expect reply.ends_with("to the next party:\n  I have a bushy tail.\n")
 }
 
 test "no talk changes what a lesson teaches, or which line is taken back" (picks: Picks, at: u8) {
   statement = lesson_lines[3..][Int(at) % (lesson_lines.size - 3)].trim_prefix("it ")
-  talk = plain_answers.map(answer => answer.0).filter(answer => not answer.ends_with(" flat"))
+  talk = replies.plain_answers
+      .map(answer => answer.0)
+      .filter(answer => not answer.ends_with(" flat"))
     + ["right", "ok", "thanks", "I don't know", "it does", "yes, it does"]
     + ["that's ", "thats ", "That is ", "that's right, it "].map(opening => opening + statement)
   lesson = lesson_from("a rake", picks)
@@ -245,7 +267,7 @@ test "a yes in front of a statement is no part of it" {
   _ = host.talk(
     "teach a rake|{each("yes, it cuts", "yes it cuts", "it cuts, yes", "it has teeth, yes")}"
   )
-  expect not host.senses("rake").any(fact => fact.0.contains("ye"))
+  expect not senses(host, "rake").any(fact => fact.0.contains("ye"))
 }
 
 test "talk is no name for the thing to be taught" {
