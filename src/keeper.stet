@@ -10,11 +10,11 @@ import ./english
 import ./hedges
 import ./lines { Line, Verdict }
 import ./notebook
-import ./prompts { ContestFlag, Interruption, Occasion }
+import ./prompts { Interruption }
 import ./queries
 import ./reading { Reading, Statement }
 import ./replies
-import ./requests { Command, Request }
+import ./requests { Command, ContestFlag, Occasion, Request }
 import ./riddles { Riddle }
 import ./room { Ending, Room }
 import ./solver
@@ -166,9 +166,7 @@ fn Keeper.respond(edit self, request: Request) {
 fn hear_request(stock: Stock) -> Request {
   loop {
     line = room.listen()
-    if line.is_blank() { continue }
-    if prompts.is_contest_pass(line) { return :command(:pass) }
-    return queries.request_in(stock, line)
+    if not line.is_blank() { return queries.request_in(stock, line) }
   }
 }
 

@@ -11,24 +11,9 @@ import ./vocabulary { Vocabulary }
 // The player has dropped the subject, perhaps to ask for something else.
 pub data Interruption { request: Request? }
 
-// "I pass" is a command only in a contest, and may come at any depth of her questions. This port
-// saves each of them from passing that down.
-pub port Occasion {
-  is_contest() -> Bool
-}
-
-pub data ContestFlag { is_on: Bool }
-
-pub ContestFlag is Occasion {
-  fn is_contest(self) -> Bool { @is_on }
-}
-
-pub fn is_contest_pass(line: Str) -> Bool { Occasion.is_contest() and requests.is_i_pass(line) }
-
 // Returns the player's next line, unless it changes the subject.
 pub fn reply() -> Text {
   line = room.listen()
-  if is_contest_pass(line) { fail Interruption { request: :command(:pass) } }
   match requests.parse(line) {
     :never_mind => fail Interruption { request: none }
     :command(command) => fail Interruption { request: :command(command) }

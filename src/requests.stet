@@ -36,6 +36,18 @@ pub type Request =
   | small_talk
   | unclear
 
+// "I pass" is a command only in a contest, and may come at any depth of her questions. This port
+// saves each of them from passing that down.
+pub port Occasion {
+  is_contest() -> Bool
+}
+
+pub data ContestFlag { is_on: Bool }
+
+pub ContestFlag is Occasion {
+  fn is_contest(self) -> Bool { @is_on }
+}
+
 // Anything longer, not counting its article, is taken for a sentence.
 pub const max_name_words = 5
 
@@ -127,9 +139,6 @@ pub fn without_please(line: Str) -> Text {
   plain_words(line).trim_prefix("please ").trim_suffix(" please")
 }
 
-// `parse` leaves these out, since outside a contest "I pass" is a riddle or a line of a lesson.
-pub fn is_i_pass(line: Str) -> Bool { is_any(without_please(line), "i pass|i'll pass") }
-
 // This finds no questions, since it takes her stock to tell one from a guess.
 pub fn parse(line: Str) -> Request {
   said = without_please(line)
@@ -138,6 +147,7 @@ pub fn parse(line: Str) -> Request {
   }
 
   if is_any(said, "never mind|nevermind|cancel|stop|forget it") { return :never_mind }
+  if is_any(said, "i pass|i'll pass") and Occasion.is_contest() { return :command(:pass) }
   if command_in(said) is some(command) { return :command(command) }
   if after_any(said, "contest") is some(rest) {
     return :command(:contest(if rest.is_empty() { "" } else { climbers_in(line) }))
