@@ -17,6 +17,18 @@ test "a seed repeats an evening, and the end of the input is a goodnight" with s
   })
 }
 
+const readme: Str = embed "../README.md"
+
+test "the evening in README.md runs as shown" with scenarios {
+  shown = (readme.cut_text("```text\n").1 else panic("no example")).cut_text("```").0.lines()
+  typed = shown.filter_map(line => line.strip_prefix("> "))
+  said = shown.filter(line => not line.starts_with("> "))
+  expect readme.contains("`tmp/main --seed 53`") and typed.size > 0
+  with_tool(() => {
+    expect run_command("--seed 53", input: typed.join("\n") + "\n").stdout == said.join("\n") + "\n"
+  })
+}
+
 test "she answers each line as it comes" with scenarios {
   with_tool(() => {
     process = start_command("")
