@@ -258,6 +258,7 @@ fn single_out(
     // A further line can only narrow the field, so a rival that's out stays out.
     invariant every done in 0..at { done == answer_at or not all_fit(lines, things[done]) }
 
+    // A close rival is also ruled out by a line, if any line could do that.
     invariant every done in 0..at {
       done == answer_at
         or done >= close_rivals
